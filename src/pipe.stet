@@ -1,0 +1,104 @@
+// The pipe between the two sensors, and how a time shift maps to a place on it.
+//
+// Lengths are whole millimeters and times are whole nanoseconds, so the arithmetic is exact and
+// can be proved.
+
+pub type Meters = Decimal(3)
+pub type MetersPerSecond = Decimal(3)
+pub type Nanoseconds = Int
+
+// These limits are far beyond any real survey. They keep the arithmetic from overflowing.
+pub const max_length: Meters = 100_000
+pub type Length = Meters where 0 < it <= max_length, "must be above 0 and at most 100000"
+pub type Speed = MetersPerSecond where 1 <= it <= 100_000, "must be from 1 to 100000"
+
+pub const nanoseconds_per_second = 1_000_000_000
+
+pub data Segment { material: Text, length: Length, speed: Speed }
+
+// The time that sound takes to pass through the whole segment, rounded down.
+pub fn Segment.travel_time(self) -> Nanoseconds {
+  claim result * @speed.units <= @length.units * 1_000_000_000 < (result + 1) * @speed.units
+  claim result > 0
+
+  @length.units * nanoseconds_per_second / @speed.units
+}
+
+// The segments are in order, from the first sensor to the second.
+pub type Pipe { pub readonly segments: List<Segment> }
+  claim @segments.size > 0
+
+// Returns none if there are no segments, or if together they're longer than `max_length`.
+pub fn Pipe.of(take segments: List<Segment>) -> Pipe? {
+  if segments.is_empty() or segments.sum(segment => segment.length) > max_length { return none }
+  Pipe { segments }
+}
+
+pub fn Pipe.length(self) -> Meters { @segments.sum(segment => segment.length) }
+
+// The time that sound takes from one sensor to the other. No leak can cause a larger shift.
+pub fn Pipe.crossing_time(self) -> Nanoseconds {
+  claim result == time_through(@segments)
+
+  @segments.sum(segment => segment.travel_time())
+}
+
+// A place on the pipe. `distance` is from the first sensor, and `offset` is from the start of the
+// segment that has this index.
+pub data Spot { distance: Meters, segment: Size, offset: Meters }
+
+pub spec fn time_through(segments: [Segment]) -> Int {
+  segments.sum(segment => segment.travel_time())
+}
+
+pub spec fn millimeters_in(segments: [Segment]) -> Int {
+  segments.sum(segment => segment.length.units)
+}
+
+// Whether a leak at `spot` would be heard `shift` later at the first sensor than at the second. The
+// spot may be short of the exact place by up to a millimeter.
+pub spec fn explains(segments: [Segment], spot: Spot, shift: Int) -> Bool {
+  if spot.segment >= segments.size { return false }
+  here = segments[spot.segment]
+  before = segments[..spot.segment]
+
+  // Sound takes `time_through(before) + t` to the first sensor, where t is its time in this
+  // segment, and the rest of the crossing time to the second. The shift is their difference.
+  twice_t = shift + time_through(segments) - 2 * time_through(before)
+  spot.distance.units == millimeters_in(before) + spot.offset.units
+    and 0 <= spot.offset <= here.length
+    and 2 * spot.offset.units * 1_000_000_000 <= twice_t * here.speed.units
+    and twice_t * here.speed.units < 2 * (spot.offset.units + 1) * 1_000_000_000
+}
+
+// Finds the place whose sound reaches the first sensor `shift` later than it reaches the second.
+// Returns none if the shift is too large for the pipe to explain.
+pub fn Pipe.spot_for(self, shift: Nanoseconds) -> Spot? {
+  claim (result is none) == (shift.abs() > time_through(@segments))
+  claim if result is some(spot) { explains(@segments, spot, shift) }
+
+  // Nobody is sent to dig outside the two sensors.
+  claim if result is some(spot) { 0 <= spot.distance.units <= millimeters_in(@segments) }
+
+  crossing = @crossing_time()
+  if shift < -crossing or shift > crossing { return none }
+
+  // The sound's time to the first sensor is half of `crossing + shift`. Keeping it doubled avoids
+  // rounding it.
+  var twice_left = crossing + shift, start: Meters = 0
+  for index, segment in @segments {
+    invariant twice_left == crossing + shift - 2 * time_through(@segments[..index])
+    invariant twice_left >= 0 and start.units == millimeters_in(@segments[..index])
+
+    twice_through = 2 * segment.travel_time()
+    if twice_left <= twice_through {
+      offset = Meters.units(twice_left * segment.speed.units / (2 * nanoseconds_per_second))
+      return Spot { distance: start + offset, segment: index, offset }
+    }
+
+    twice_left -= twice_through
+    start += segment.length
+  }
+
+  panic("a shift within the crossing time falls in some segment")
+}
