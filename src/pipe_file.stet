@@ -1,0 +1,28 @@
+// Reads the description of a pipe, which is a CSV file with a row for each segment.
+import csv
+import ./pipe { Pipe, Segment }
+
+data Row { material: Text, length_m: pipe.Length, speed_m_s: pipe.Speed }
+
+Row is csv.Csv
+
+pub type Problem = bad_table(Text) | no_segments | too_long
+
+pub fn Problem.message(self) -> Text {
+  match self {
+    :bad_table(reason) => reason
+    :no_segments => "the pipe has no segments"
+    :too_long => "the pipe is longer than {pipe.max_length.to_int(:down)} m"
+  }
+}
+
+pub fn parse(text: Str) -> Pipe {
+  rows = csv.decode<Row>(text, ',', csv.RecordOptions { trim_cells: true }) catch e {
+    fail Problem.bad_table("{e}")
+  }
+
+  if rows.is_empty() { fail Problem.no_segments }
+  segments =
+    rows.map(row => Segment { material: row.material, length: row.length_m, speed: row.speed_m_s })
+  Pipe.of(segments) else fail Problem.too_long
+}

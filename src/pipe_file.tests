@@ -1,0 +1,37 @@
+const header = "material,length_m,speed_m_s\n"
+
+fn refusal(text: Str) -> Text {
+  _ = parse(text) catch problem { return problem.message() }
+  "accepted"
+}
+
+test "each row is a segment, in order" {
+  expect parse("{header}cast iron,60,1200\r\n\nPVC, 40.25, 400.5\n").segments == [
+    Segment { material: "cast iron", length: 60, speed: 1200 },
+    Segment { material: "PVC", length: 40.25, speed: 400.5 },
+  ]
+}
+
+test "columns are found by name" {
+  expect parse("speed_m_s,material,length_m\n400,PVC,40\n").segments
+    == [Segment { material: "PVC", length: 40, speed: 400 }]
+}
+
+test "a pipe needs segments, and its length is limited" {
+  expect refusal(header) == "the pipe has no segments"
+  expect refusal("{header}a,60000,400\nb,40000,400\n") == "accepted"
+  expect refusal("{header}a,60000,400\nb,40000.001,400\n") == "the pipe is longer than 100000 m"
+}
+
+test "a bad length or speed is refused, with its line and column" {
+  bad = each("0", "-5", "", "fast", "NaN", "100001", "1.0001")
+  length = refusal("{header}iron,60,1200\nPVC,{bad},400\n")
+  speed = refusal("{header}iron,60,1200\nPVC,40,{bad}\n")
+  expect length.contains("line 3") and length.contains("length_m")
+  expect speed.contains("line 3") and speed.contains("speed_m_s")
+}
+
+test "a row or a header with a missing or extra cell is refused" {
+  text = each("", "iron,60,1200\n", "{header}iron,60\n", "{header}iron,60,5,1200\n")
+  expect refusal(text) != "accepted"
+}
