@@ -1,0 +1,40 @@
+// Checks that the two sensors' recordings belong together.
+import ./wav
+
+pub type Recordings {
+  pub readonly sample_rate: wav.SampleRate,
+  pub readonly first: List<F32>,
+  pub readonly second: List<F32>,
+}
+  claim @first.size == @second.size
+
+pub table Problem   | message: Str {
+  wrong_channels    | "give two mono recordings, or one stereo recording"
+  different_rates   | "the recordings have different sample rates"
+  different_lengths | "the recordings have different lengths, so they may not have begun together"
+  first_silent      | "the first sensor's recording is silent"
+  second_silent     | "the second sensor's recording is silent"
+  identical         | "the recordings are identical, so they aren't from two sensors"
+}
+
+// Takes one stereo sound, with the first sensor on the left, or a mono sound for each sensor.
+pub fn Recordings.of(take sounds: List<wav.Sound>) -> Recordings {
+  sample_rate = sounds.first()?.sample_rate else fail Problem.wrong_channels
+  if sounds.any(sound => sound.sample_rate != sample_rate) { fail Problem.different_rates }
+
+  var channels = List<List<F32>>()
+  for sound in take sounds { channels.append(take sound.channels) }
+  if channels.size != 2 { fail Problem.wrong_channels }
+  second = channels.remove(1)
+  first = channels.remove(0)
+
+  if first.size != second.size { fail Problem.different_lengths }
+  if is_silent(first) { fail Problem.first_silent }
+  if is_silent(second) { fail Problem.second_silent }
+
+  // One recording given twice would match itself perfectly, like a leak halfway along.
+  if first == second { fail Problem.identical }
+  Recordings { sample_rate, first, second }
+}
+
+fn is_silent(samples: [F32]) -> Bool { samples.all(sample => sample == samples[0]) }

@@ -1,0 +1,30 @@
+fn sound(channels: List<List<F32>>, sample_rate: wav.SampleRate = 8000) -> wav.Sound {
+  wav.Sound { sample_rate, channels }
+}
+
+const rising: List<F32> = [0.0, 0.5]
+const falling: List<F32> = [0.5, 0.0]
+
+test "two mono sounds and one stereo sound give the same recordings" {
+  expected = Recordings { sample_rate: 8000, first: rising, second: falling }
+  expect Recordings.of([sound([rising]), sound([falling])]) == expected
+  expect Recordings.of([sound([rising, falling])]) == expected
+}
+
+test "there must be two channels in all" {
+  expect Recordings.of([]) fails :wrong_channels
+  expect Recordings.of([sound([rising])]) fails :wrong_channels
+  expect Recordings.of([sound([rising, falling]), sound([falling])]) fails :wrong_channels
+}
+
+test "recordings that don't belong together are refused" {
+  expect Recordings.of([sound([rising]), sound([falling], 4000)]) fails :different_rates
+  expect Recordings.of([sound([rising]), sound([[0.5, 0.0, 0.5]])]) fails :different_lengths
+  expect Recordings.of([sound([rising, rising])]) fails :identical
+}
+
+test "a dead sensor is named" {
+  expect Recordings.of([sound([[0.25, 0.25], rising])]) fails :first_silent
+  expect Recordings.of([sound([rising, [0.0, 0.0]])]) fails :second_silent
+  expect Recordings.of([sound([[], []])]) fails :first_silent
+}
