@@ -1,0 +1,118 @@
+// Decides which samples, shifts and frequencies a correlation compares.
+//
+// The first recording is cut into three pieces. Each slides along a longer stretch of the second,
+// so that every shift has the same overlap, and peaks at different shifts can be compared fairly.
+//
+//     first          |  piece  |
+//     second  |margin|         |margin|
+import ./fourier
+import ./spectrum { Fade }
+
+pub const piece_count = 3
+
+// A recording must last this many times as long as sound takes to cross the pipe.
+const min_crossings = 8.0
+
+// With fewer independent frequencies than this, a band's level can't be measured.
+const min_frequencies = 64.0
+
+// Shifts are searched well beyond what the pipe can explain, so that a peak out there is noticed.
+const min_reach_in_crossings = 1.25
+const usual_reach_seconds = 2.0
+
+// The frequencies to listen to.
+pub data Filter { low_hz: Int, high_hz: Int } where 0 < low_hz < high_hz
+
+// The bins of a spectrum from `start` up to `end`, counted from `Plan.first_bin`.
+pub data Band { start: Size, end: Size }
+
+pub data Plan {
+  reach: Size,  // The largest shift that's searched, in samples.
+  margin: Size,
+  piece: Fade,
+  stretch: Fade,
+  transform_size: Size,
+  filter: Filter,  // What was asked for, less any frequencies that the recordings can't hold.
+  first_bin: Size,
+  bin_count: Size,
+  bands: List<Band>,
+}
+
+pub type Problem = too_short_for_pipe(needed_seconds: F64) | too_short_for_filter | rate_too_low
+
+pub fn Problem.message(self) -> Text {
+  match self {
+    :too_short_for_pipe(needed_seconds) => {
+      rounded_up = (needed_seconds * 10.0).ceil() / 10.0
+      "the recordings are too short for this pipe, which needs {rounded_up.to_fixed(1)} s or more"
+    }
+    :too_short_for_filter => "the recordings are too short for such a narrow range of frequencies"
+    :rate_too_low => "the sample rate is too low to hold any of the frequencies asked for"
+  }
+}
+
+pub fn Plan.new(
+  sample_count: Size,
+  sample_rate: Int,
+  crossing_seconds: F64,
+  asked: Filter,
+) -> Plan {
+  rate = F64(sample_rate)
+  seconds = F64(sample_count) / rate
+  needed_seconds = min_crossings * crossing_seconds
+  if seconds < needed_seconds { fail Problem.too_short_for_pipe(needed_seconds) }
+  if asked.low_hz >= sample_rate / 2 { fail Problem.rate_too_low }
+  filter = Filter { ..asked, high_hz: min(asked.high_hz, sample_rate / 2) }
+
+  reach = round_up(
+    rate * max(min_reach_in_crossings * crossing_seconds, min(usual_reach_seconds, seconds / 8.0))
+  )
+
+  // The two recordings' fades resemble each other where they line up. This margin puts that beyond
+  // the shifts that are searched.
+  ramp = reach / 4
+  margin = reach + 2 * ramp
+  piece_size = (sample_count - 2 * margin) / piece_count
+
+  piece_seconds = F64(piece_size) / rate
+  if F64(filter.high_hz - filter.low_hz) * piece_seconds < min_frequencies {
+    fail Problem.too_short_for_filter
+  }
+
+  transform_size = fourier.size_for(piece_size + 2 * margin)
+  bins_per_hz = F64(transform_size) / rate
+  first_bin = round_up(F64(filter.low_hz) * bins_per_hz)
+  bin_count = round_up(F64(filter.high_hz) * bins_per_hz) - first_bin
+  Plan {
+    reach,
+    margin,
+    piece: Fade { size: piece_size, ramp: piece_size / 8 },
+    stretch: Fade { size: piece_size + 2 * margin, ramp },
+    transform_size,
+    filter,
+    first_bin,
+    bin_count,
+    bands: half_octaves(
+      first_bin,
+      bin_count,
+      round_up(min_frequencies / piece_seconds * bins_per_hz),
+    ),
+  }
+}
+
+// Splits the bins into bands of about half an octave, or wider where that's under `min_bins`.
+fn half_octaves(first_bin: Size, bin_count: Size, min_bins: Size) -> List<Band> {
+  var bands = List<Band>(), start = 0
+  while start < bin_count {
+    next = start + max(min_bins, (first_bin + start) * 2 / 5)
+    end = if bin_count - next < min_bins { bin_count } else { next }
+    bands.push(Band { start, end })
+    start = end
+  }
+
+  bands
+}
+
+fn round_up(count: F64) -> Size {
+  count.ceil().to_int() else panic("a count of samples or bins is about a recording's size at most")
+}
