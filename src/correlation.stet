@@ -1,0 +1,94 @@
+// Cross-correlates the two recordings, to show how alike they are at each shift.
+//
+// Everything here is the correlation's envelope. The correlation itself swings once for each cycle
+// of the sound, and those swings would look like separate peaks. The envelope is also the same if
+// one sensor is wired backward.
+import math
+import sorted
+import ./fourier { Complex }
+import ./plan { Plan, piece_count }
+import ./recordings { Recordings }
+import ./spectrum
+
+// With this many points for each bin of the spectrum, even the narrowest peak has eight across it.
+const points_per_bin = 4
+
+pub data Point {
+  // From 0 if the sensors have nothing in common, to about 1 if they hear just the same sound.
+  strength: F64,
+
+  // How many times higher this is than the median of all shifts, in whichever piece of the
+  // recording that's least. A leak never stops, but chance and passing noises don't repeat.
+  clarity: F64,
+}
+
+// Each point's shift is `step` seconds more than the last one's.
+pub data Curve { first_shift: F64, step: F64, points: List<Point> }
+
+pub fn correlate(recordings: Recordings, plan: Plan) -> Curve {
+  spectra = List.filled_by(piece_count, piece => cross_spectrum(recordings, plan, piece))
+  weights = List.filled(plan.bin_count, 1.0)
+
+  // Only the filter's bins are transformed back, which doesn't change the envelope.
+  size = fourier.size_for(plan.bin_count * points_per_bin)
+  step = F64(plan.transform_size) / F64(size) / F64(recordings.sample_rate)
+  steps_each_way = plan.reach * size / plan.transform_size
+  pieces = spectra.map(bins => correlation_of(bins, weights, size, steps_each_way))
+  Curve { first_shift: -F64(steps_each_way) * step, step, points: combine(pieces) }
+}
+
+// The spectrum of one piece's correlation. A bin's average size is 1 if the recordings match.
+fn cross_spectrum(recordings: Recordings, plan: Plan, piece: Size) -> List<Complex> {
+  start = piece * plan.piece.size
+  first = leveled_bins(recordings.first[start + plan.margin..], plan.piece, plan.margin, plan)
+  second = leveled_bins(recordings.second[start..], plan.stretch, 0, plan)
+
+  // This makes up for the part of the longer stretch that the piece doesn't overlap.
+  scale = (plan.piece.total_power() * plan.stretch.total_power()).sqrt() / plan.piece.total_gain()
+  List.filled_by(plan.bin_count, bin => first[bin].times(second[bin].conjugate()).scaled(scale))
+}
+
+fn leveled_bins(samples: [F32], fade: spectrum.Fade, start: Size, plan: Plan) -> List<Complex> {
+  whole = spectrum.of(samples[..fade.size], fade, start, plan.transform_size)
+  var bins = copy whole[plan.first_bin..plan.first_bin + plan.bin_count]
+  for band in plan.bands { spectrum.level(edit bins[band.start..band.end]) }
+  bins
+}
+
+// Returns one piece's correlation, from the most negative shift to the most positive.
+fn correlation_of(
+  bins: [Complex],
+  weights: [F64],
+  size: Size,
+  steps_each_way: Size,
+) -> List<Complex> {
+  total_weight = math.sum(weights)
+  var values = List.filled(size, fourier.zero)
+  for index, bin in bins { values[index] = bin.scaled(weights[index] / total_weight) }
+  fourier.inverse(edit values)
+  values[size - steps_each_way..] + values[..steps_each_way + 1]
+}
+
+fn combine(pieces: [List<Complex>]) -> List<Point> {
+  backgrounds = pieces.map(piece => median_magnitude(piece))
+  List.filled_by(pieces[0].size, index => {
+    var total = fourier.zero, clarity = F64.infinity()
+    for number, piece in pieces {
+      total = total.plus(piece[index])
+
+      // A piece in which a sensor was silent is no evidence of anything.
+      background = backgrounds[number]
+      clarity =
+        min(clarity, if background > 0.0 { piece[index].magnitude() / background } else { 0.0 })
+    }
+
+    Point { strength: total.magnitude() / F64(pieces.size), clarity }
+  })
+}
+
+fn median_magnitude(values: [Complex]) -> F64 {
+  var powers = values.map(value => value.power())
+  middle = powers.size / 2
+  sorted.select_nth(edit powers, middle, (a, b) => a < b)
+  powers[middle].sqrt()
+}

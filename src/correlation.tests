@@ -1,0 +1,45 @@
+import ./scene { Scene }
+
+fn curve_of(made: Scene) -> Curve {
+  filter = plan.Filter { low_hz: 10, high_hz: 3000 }
+  correlate(made.recordings(), Plan(made.first.size, scene.sample_rate, 0.15, filter))
+}
+
+// The highest point, and its shift in milliseconds.
+fn Curve.top(self) -> (Point, F64) {
+  index = @points.find_max_by(point => point.strength) else panic("a curve has points")
+  (@points[index], 1000.0 * (@first_shift + F64(index) * @step))
+}
+
+test "the curve is highest at the shift between the sensors" {
+  shift_ms = each(-400.0, -37.3, 0.0, 12.6, 149.0)
+  var made = Scene()
+  made.add_leak(shift_ms)
+  (top, found_ms) = curve_of(made).top()
+  expect found_ms.is_near(shift_ms, 0.1) and top.clarity > 10.0
+}
+
+test "the same sound at both sensors has a strength of 1, whatever its shift, gain or sign" {
+  var made = Scene(hiss: 0.0)
+  made.add_leak(each(0.0, -450.0), low_hz: 0.0, high_hz: 2000.0)
+  gain = each(1000.0, -0.001)
+  for edit sample in made.second { sample *= gain }
+  expect curve_of(made).top().0.strength.is_near(1.0, 0.05)
+}
+
+test "sound that's half shared has a strength of one half" {
+  var made = Scene()
+  made.add_leak(20.0, low_hz: 0.0, high_hz: 2000.0)
+  expect curve_of(made).top().0.strength.is_near(0.5, 0.05)
+}
+
+test "unrelated noise has no clear point" {
+  expect curve_of(Scene(seed: each(0..10))).points.all(point => point.clarity < 3.0)
+}
+
+test "a sensor that goes dead partway gives no clear point" {
+  var made = Scene()
+  made.add_leak(20.0)
+  made.first[8000..].fill(0.0)
+  expect curve_of(made).points.all(point => point.clarity == 0.0 and point.strength.is_finite())
+}

@@ -1,0 +1,75 @@
+// Makes up what two sensors hear. It works on samples alone, and shares no code with the analysis.
+import math { pi }
+import random
+import ./recordings { Recordings }
+import ./wav
+
+pub const sample_rate = 4000
+
+pub data Scene { first: List<F64>, second: List<F64>, rng: random.Rng }
+
+// Each sensor begins with a hiss of its own. Levels are root mean squares.
+pub fn Scene.new(seed: Int = 1, seconds: Int = 4, hiss: F64 = 1.0) -> Scene {
+  var rng = random.new(seed)
+  first = white_noise(edit rng, seconds * sample_rate, hiss)
+  second = white_noise(edit rng, seconds * sample_rate, hiss)
+  Scene { first, second, rng }
+}
+
+// Adds a steady rush that reaches the first sensor `shift_ms` later than the second.
+pub fn Scene.add_leak(
+  edit self,
+  shift_ms: F64,
+  level: F64 = 1.0,
+  low_hz: F64 = 100.0,
+  high_hz: F64 = 1500.0,
+) {
+  delay = shift_ms * F64(sample_rate) / 1000.0
+  whole_delay = delay.floor().to_int() else panic("the shift is small")
+  lead = whole_delay.abs()
+  source = white_noise(edit @rng, @first.size + 2 * lead + taps, level)
+  add_filtered(
+    edit @first,
+    source[lead - whole_delay..],
+    band_pass(low_hz, high_hz, delay - delay.floor()),
+  )
+  add_filtered(edit @second, source[lead..], band_pass(low_hz, high_hz, 0.0))
+}
+
+pub fn Scene.channels(self) -> List<List<F32>> {
+  [@first.map(sample => F32(sample)), @second.map(sample => F32(sample))]
+}
+
+pub fn Scene.recordings(self) -> Recordings {
+  Recordings.of([wav.Sound { sample_rate, channels: @channels() }])
+}
+
+fn white_noise(edit rng: random.Rng, count: Size, level: F64) -> List<F64> {
+  var samples = List<F64>()
+  for _ in 0..count { samples.push(level * rng.normal()) }
+  samples
+}
+
+const taps = 128
+
+// A windowed sinc filter that keeps white noise's level, and delays it by a fraction of a sample.
+fn band_pass(low_hz: F64, high_hz: F64, delay: F64) -> List<F64> {
+  low = 2.0 * low_hz / F64(sample_rate)
+  high = 2.0 * high_hz / F64(sample_rate)
+  List.filled_by(taps, tap => {
+    time = F64(tap - taps / 2) + delay
+    ideal = if time == 0.0 {
+      high - low
+    } else {
+      ((pi * high * time).sin() - (pi * low * time).sin()) / (pi * time)
+    }
+
+    ideal * (pi * time / F64(taps)).cos().powi(2) / (high - low).sqrt()
+  })
+}
+
+fn add_filtered(edit samples: [F64], source: [F64], filter: [F64]) {
+  for index in 0..samples.size {
+    samples[index] += math.dot(source[index..index + taps], filter)
+  }
+}
