@@ -1,0 +1,38 @@
+fn curve_of(heights: [F64]) -> Curve {
+  points = heights.map(height => Point { strength: height, clarity: 10.0 * height })
+  Curve { first_shift: -0.002, step: 0.001, points }
+}
+
+test "a ripple on a peak isn't a second peak" {
+  expect summits([0.1, 0.9, 0.8, 1.0, 0.85, 0.95, 0.1]) == [3]
+}
+
+test "summits with a dip between them are separate" {
+  expect summits([0.1, 0.9, 0.7, 1.0, 0.1]) == [1, 3]
+}
+
+test "a flat top is one peak, and an end can be a peak" {
+  expect summits([0.1, 0.5, 0.5, 0.5, 0.1]) == [1]
+  expect summits([1.0, 0.1, 1.0]) == [0, 2]
+  expect summits([0.0, 0.0]).is_empty() and summits([]).is_empty()
+}
+
+test "a peak's shift can fall between points" {
+  expect find(curve_of([0.0, 0.2, 0.5, 0.2, 0.0]))
+    == [Peak { shift: 0, strength: 0.5, clarity: 5.0 }]
+  expect find(curve_of([0.0, 0.5, 0.5, 0.0, 0.0])).map(peak => peak.shift) == [-500_000]
+}
+
+// This states the rule for each point by itself: the curve must dip before it gets any higher.
+test "the summits are the points that stand apart from all higher ones" (levels: List<u8>) {
+  heights = levels.map(level => F64(level % 16))
+  expected = List.filled_by(heights.size, index => index).filter(index => {
+    height = heights[index]
+    left = heights[..index].last_where(other => other >= height or other < dip * height)
+    right = heights[index + 1..].first_where(other => other > height or other < dip * height)
+    height > 0.0 and (left else 0.0) < height and (right else 0.0) < height
+  })
+
+  expect summits(heights) == expected
+  expect find(curve_of(heights)).map(peak => peak.shift).is_sorted()
+}
