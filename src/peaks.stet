@@ -6,7 +6,8 @@ import ./pipe { Nanoseconds }
 const dip = 0.8
 
 // These are exact versions of a `correlation.Point`'s measures.
-pub type Strength = Decimal(6)
+pub type Millionths = Decimal(6)
+pub type Strength = Millionths where it >= 0
 pub type Clarity = Decimal(1)
 
 // `shift` is how much later the sound reached the first sensor than the second.
@@ -45,7 +46,7 @@ fn peak_at(curve: Curve, index: Size) -> Peak {
   seconds = curve.first_shift + (F64(index) + offset_of_top(curve.points, index)) * curve.step
   shift = (seconds * F64(pipe.nanoseconds_per_second)).round().to_int()
     else panic("a shift is shorter than the recordings")
-  strength = Strength.from_float(point.strength, :half_even) else panic("a strength is finite")
+  strength = Millionths.from_float(point.strength, :half_even) else panic("a strength is finite")
   clarity = Clarity.from_float(point.clarity, :down) else panic("a clarity is finite")
   Peak { shift, strength, clarity }
 }

@@ -1,0 +1,62 @@
+import ./pipe { Segment }
+
+// Sound crosses this in 100 ms, so each millisecond of shift is half a meter.
+fn iron_pipe() -> Pipe {
+  Pipe.of([Segment { material: "iron", length: 100, speed: 1000 }]) else panic("the pipe is valid")
+}
+
+fn peak(shift_ms: Int, strength: Strength = 0.5, clarity: Clarity = 10.0) -> Peak {
+  Peak { shift: shift_ms * 1_000_000, strength, clarity }
+}
+
+fn Finding.summary(self) -> Text {
+  match @place {
+    :in_pipe(spot) => "{spot.distance.to_int(:down)} m"
+    else => "{@place}"
+  }
+}
+
+fn summary_of(found: [Peak], tie: Tie = 70) -> Text {
+  match judge(iron_pipe(), found, tie) {
+    :no_clear_peak => "nothing"
+    :single(finding) => finding.summary()
+    :ambiguous(findings) => findings.map(finding => finding.summary()).join(" or ")
+  }
+}
+
+test "a lone clear peak is the leak" {
+  expect summary_of([peak(-40)]) == "30 m"
+  expect summary_of([peak(-40, clarity: 4.0)]) == "30 m"
+}
+
+test "a peak lost in the noise is nowhere, however strong" {
+  expect summary_of([]) == "nothing"
+  expect summary_of([peak(-40, 0.9, clarity: 3.9), peak(0, 0.9, clarity: 3.9)]) == "nothing"
+  expect summary_of([peak(-40, 0.1), peak(0, 0.9, clarity: 2.9)]) == "30 m"
+}
+
+test "peaks that are about equally strong are all given" {
+  expect summary_of([peak(-40), peak(0, 0.1), peak(20), peak(60, 0.4)]) == "30 m or 60 m or 80 m"
+  expect summary_of([peak(-40, 0.35), peak(20, 0.5)]) == "30 m or 60 m"
+  expect summary_of([peak(-40, 0.349_999), peak(20, 0.5)]) == "60 m"
+  expect summary_of([peak(-40, 0.25), peak(20, 0.5)], tie: 50) == "30 m or 60 m"
+  expect summary_of([peak(-40), peak(20)], tie: 100) == "30 m or 60 m"
+}
+
+test "a rival that's just too faint makes the result ambiguous, but gets no position" {
+  expect summary_of([peak(-40, 0.05, clarity: 4.1), peak(20, 0.048, clarity: 3.9)])
+    == "30 m or too_faint"
+}
+
+test "a shift near the crossing time is at a sensor, and a larger one is nowhere" {
+  shifts = [-102, -101, -99, -98, 98, 99, 101, 102]
+  expect shifts.map(shift => summary_of([peak(shift)])).join(", ")
+    == "too_large, at_first_sensor, at_first_sensor, 1 m, "
+      + "99 m, at_second_sensor, at_second_sensor, too_large"
+}
+
+test "a shift that's too large still competes with the others" {
+  expect summary_of([peak(-40), peak(300)]) == "30 m or too_large"
+  expect summary_of([peak(-40, 0.1), peak(300)]) == "too_large"
+  expect summary_of([peak(-40), peak(300, 0.1)]) == "30 m"
+}
