@@ -1,0 +1,24 @@
+// Runs the whole analysis, from the recordings to a verdict.
+import ./correlation
+import ./peaks
+import ./pipe { Pipe, nanoseconds_per_second }
+import ./plan { Filter, Plan }
+import ./recordings { Recordings }
+import ./verdict { Tie, Verdict }
+
+// The verdict, and what it was based on.
+pub data Survey { verdict: Verdict, seconds: F64, filter: Filter, reach_seconds: F64 }
+
+pub fn run(pipe: Pipe, recordings: Recordings, filter: Filter, tie: Tie) -> Survey {
+  crossing_seconds = F64(pipe.crossing_time()) / F64(nanoseconds_per_second)
+  plan = Plan(recordings.first.size, recordings.sample_rate, crossing_seconds, filter)
+  found = peaks.find(correlation.correlate(recordings, plan))
+
+  rate = F64(recordings.sample_rate)
+  Survey {
+    verdict: verdict.judge(pipe, found, tie),
+    seconds: F64(recordings.first.size) / rate,
+    filter: plan.filter,
+    reach_seconds: F64(plan.reach) / rate,
+  }
+}

@@ -1,0 +1,75 @@
+import ./pipe { Segment }
+import ./scene { Scene }
+
+// 60 m of iron, which sound crosses in 50 ms, and then 40 m of plastic, which takes 100 ms.
+fn mixed_pipe() -> Pipe {
+  Pipe.of([
+    Segment { material: "iron", length: 60, speed: 1200 },
+    Segment { material: "PVC", length: 40, speed: 400 },
+  ]) else panic("the pipe is valid")
+}
+
+fn shift_ms_at(meters: F64) -> F64 {
+  to_first = if meters <= 60.0 { meters / 1.2 } else { 50.0 + (meters - 60.0) / 0.4 }
+  to_first - (150.0 - to_first)
+}
+
+fn verdict_on(made: Scene) -> Verdict {
+  run(mixed_pipe(), made.recordings(), Filter { low_hz: 10, high_hz: 3000 }, 70).verdict
+}
+
+fn is_near(finding: verdict.Finding, meters: F64, tolerance: F64 = 0.1) -> Bool {
+  finding.place is :in_pipe(spot) and F64(spot.distance).is_near(meters, tolerance)
+}
+
+test "a leak in either material is found to within 10 cm" {
+  meters = each(2.0, 31.7, 59.5, 60.0, 60.5, 70.0, 99.0)
+  var made = Scene()
+  made.add_leak(shift_ms_at(meters))
+  expect verdict_on(made) is :single(finding) and is_near(finding, meters)
+}
+
+test "a leak that's quieter than the hiss is found" {
+  var made = Scene(seed: each(0..5))
+  made.add_leak(shift_ms_at(25.0), level: 0.5)
+  expect verdict_on(made) is :single(finding) and is_near(finding, 25.0)
+}
+
+test "two leaks that are about equally loud are both given" {
+  var made = Scene(seed: each(0..3))
+  far = each(22.0, 85.0)
+  made.add_leak(shift_ms_at(20.0))
+  made.add_leak(shift_ms_at(far), level: 0.95)
+  expect verdict_on(made) is :ambiguous([a, b]) and is_near(a, 20.0) and is_near(b, far)
+}
+
+test "a much quieter second source doesn't make the result ambiguous" {
+  var made = Scene()
+  made.add_leak(shift_ms_at(20.0))
+  made.add_leak(shift_ms_at(85.0), level: 0.6)
+  expect verdict_on(made) is :single(finding) and is_near(finding, 20.0)
+}
+
+test "a shift too large for the pipe is no location" {
+  var made = Scene(hiss: each(0.0, 1.0))
+  made.add_leak(each(-450.0, -153.0, 153.0, 300.0))
+  expect verdict_on(made) is :single(finding) and finding.place is :too_large
+}
+
+test "a shift beyond the search doesn't wrap around into the pipe" {
+  var made = Scene(hiss: 0.0)
+  made.add_leak(each(-1.0, 1.0) * each(700.0, 1024.0, 1500.0, 2048.0, 3000.0, 4096.0))
+  expect verdict_on(made) is :no_clear_peak
+}
+
+test "a pump behind a sensor is no location" {
+  var made = Scene()
+  made.add_leak(-150.0)
+  expect verdict_on(made) is :single(finding) and finding.place is :at_first_sensor
+}
+
+test "hiss alone, or a leak that's lost in it, is no location" {
+  var made = Scene(seed: each(0..20))
+  made.add_leak(shift_ms_at(25.0), level: each(0.0, 0.1))
+  expect verdict_on(made) is :no_clear_peak
+}
