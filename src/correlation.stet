@@ -27,7 +27,7 @@ pub data Curve { first_shift: F64, step: F64, points: List<Point> }
 
 pub fn correlate(recordings: Recordings, plan: Plan) -> Curve {
   spectra = List.filled_by(piece_count, piece => cross_spectrum(recordings, plan, piece))
-  weights = List.filled(plan.bin_count, 1.0)
+  weights = weights_for(spectra, plan)
 
   // Only the filter's bins are transformed back, which doesn't change the envelope.
   size = fourier.size_for(plan.bin_count * points_per_bin)
@@ -53,6 +53,31 @@ fn leveled_bins(samples: [F32], fade: spectrum.Fade, start: Size, plan: Plan) ->
   var bins = copy whole[plan.first_bin..plan.first_bin + plan.bin_count]
   for band in plan.bands { spectrum.level(edit bins[band.start..band.end]) }
   bins
+}
+
+// Gives each bin a weight, so that the bands that carry a leak count for more than those that only
+// add noise.
+fn weights_for(spectra: [List<Complex>], plan: Plan) -> List<F64> {
+  var weights = List<F64>()
+  for band in plan.bands {
+    // Two unrelated pieces agree by chance this much. Bands that do no better aren't told apart, or
+    // the weights would make a peak out of noise.
+    chance = 1.0 / plan.frequencies_in(band).sqrt()
+    weights.grow_by(band.end - band.start, max(agreement(spectra, band), chance).sqrt())
+  }
+
+  weights
+}
+
+// How well the pieces' spectra match each other in a band, from about 0 for noise to about 1.
+fn agreement(spectra: [List<Complex>], band: plan.Band) -> F64 {
+  var total = 0.0
+  for number, bins in spectra {
+    next = spectra[(number + 1) % spectra.size]
+    for bin in band.start..band.end { total += bins[bin].times(next[bin].conjugate()).re }
+  }
+
+  total / F64(spectra.size * (band.end - band.start))
 }
 
 // Returns one piece's correlation, from the most negative shift to the most positive.

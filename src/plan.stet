@@ -100,6 +100,12 @@ pub fn Plan.new(
   }
 }
 
+// How many independent frequencies a piece has in this band. That's fewer than the band's bins,
+// since a piece is padded with silence.
+pub fn Plan.frequencies_in(self, band: Band) -> F64 {
+  F64(band.end - band.start) * F64(@piece.size) / F64(@transform_size)
+}
+
 // Splits the bins into bands of about half an octave, or wider where that's under `min_bins`.
 fn half_octaves(first_bin: Size, bin_count: Size, min_bins: Size) -> List<Band> {
   var bands = List<Band>(), start = 0

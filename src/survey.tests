@@ -35,6 +35,18 @@ test "a leak that's quieter than the hiss is found" {
   expect verdict_on(made) is :single(finding) and is_near(finding, 25.0)
 }
 
+test "the swings of a narrow-band leak's correlation aren't separate peaks" {
+  var made = Scene(seed: each(0..5), seconds: 8)
+  made.add_leak(shift_ms_at(80.0), low_hz: 600.0, high_hz: 900.0)
+  expect verdict_on(made) is :single(finding) and is_near(finding, 80.0)
+}
+
+test "a low rumble in plastic is found, though most bands hold only hiss" {
+  var made = Scene(seed: each(0..5), seconds: 10)
+  made.add_leak(shift_ms_at(80.0), level: 0.5, low_hz: 30.0, high_hz: 150.0)
+  expect verdict_on(made) is :single(finding) and is_near(finding, 80.0, tolerance: 0.3)
+}
+
 test "two leaks that are about equally loud are both given" {
   var made = Scene(seed: each(0..3))
   far = each(22.0, 85.0)
