@@ -43,7 +43,7 @@ fn summits(heights: [F64]) -> List<Size> {
 
 fn peak_at(curve: Curve, index: Size) -> Peak {
   point = curve.points[index]
-  seconds = curve.first_shift + (F64(index) + offset_of_top(curve.points, index)) * curve.step
+  seconds = curve.first_shift + center_of(curve.points, index) * curve.step
   shift = (seconds * F64(pipe.nanoseconds_per_second)).round().to_int()
     else panic("a shift is shorter than the recordings")
   strength = Millionths.from_float(point.strength, :half_even) else panic("a strength is finite")
@@ -51,12 +51,19 @@ fn peak_at(curve: Curve, index: Size) -> Peak {
   Peak { shift, strength, clarity }
 }
 
-// The true top lies between points. This fits a parabola, and returns its top's offset in steps.
-fn offset_of_top(points: [Point], index: Size) -> F64 {
-  if index == 0 or index == points.size - 1 { return 0.0 }
+// Returns the center of mass of a peak's cap, as an index with a fraction. The summit itself is a
+// worse guide, since a small ripple can move it a long way on a broad peak.
+fn center_of(points: [Point], summit: Size) -> F64 {
+  base = dip * points[summit].strength
+  var start = summit, end = summit + 1
+  while start > 0 and points[start - 1].strength > base { start -= 1 }
+  while end < points.size and points[end].strength > base { end += 1 }
 
-  // A summit is higher than the point before it and no lower than the next, so the sum is above 0.
-  rise = points[index].strength - points[index - 1].strength
-  fall = points[index].strength - points[index + 1].strength
-  0.5 * (rise - fall) / (rise + fall)
+  var mass = 0.0, moment = 0.0
+  for index in start..end {
+    mass += points[index].strength - base
+    moment += (points[index].strength - base) * F64(index - summit)
+  }
+
+  F64(summit) + moment / mass
 }

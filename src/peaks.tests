@@ -23,6 +23,11 @@ test "a peak's shift can fall between points" {
   expect find(curve_of([0.0, 0.5, 0.5, 0.0, 0.0])).map(peak => peak.shift) == [-500_000]
 }
 
+test "a ripple hardly moves a broad peak" {
+  [peak] = find(curve_of([0.0, 1.0, 0.99, 0.99, 0.99, 0.99, 0.0])) else panic("there's one peak")
+  expect (peak.shift - 1_000_000).abs() < 50_000
+}
+
 // This states the rule for each point by itself: the curve must dip before it gets any higher.
 test "the summits are the points that stand apart from all higher ones" (levels: List<u8>) {
   heights = levels.map(level => F64(level % 16))
