@@ -4,7 +4,6 @@
 // of the sound, and those swings would look like separate peaks. The envelope is also the same if
 // one sensor is wired backward.
 import math
-import sorted
 import ./fourier { Complex }
 import ./plan { Plan, piece_count }
 import ./recordings { Recordings }
@@ -13,11 +12,16 @@ import ./spectrum
 // With this many points for each bin of the spectrum, even the narrowest peak has eight across it.
 const points_per_bin = 4
 
+// To look for peaks that repeat, the shifts are cut into this many sections. In plain noise, each
+// section's highest point is about `usual_crest` times the median.
+const section_count = 8
+const usual_crest = 2.7
+
 pub data Point {
   // From 0 if the sensors have nothing in common, to about 1 if they hear just the same sound.
   strength: F64,
 
-  // How many times higher this is than the median of all shifts, in whichever piece of the
+  // How many times higher this is than the background, in whichever piece of the
   // recording that's least. A leak never stops, but chance and passing noises don't repeat.
   clarity: F64,
 }
@@ -51,7 +55,11 @@ fn cross_spectrum(recordings: Recordings, plan: Plan, piece: Size) -> List<Compl
 fn leveled_bins(samples: [F32], fade: spectrum.Fade, start: Size, plan: Plan) -> List<Complex> {
   whole = spectrum.of(samples[..fade.size], fade, start, plan.transform_size)
   var bins = copy whole[plan.first_bin..plan.first_bin + plan.bin_count]
-  for band in plan.bands { spectrum.level(edit bins[band.start..band.end]) }
+  for band in plan.bands {
+    spectrum.remove_tones(edit bins[band.start..band.end], plan.tone_spill())
+    spectrum.level(edit bins[band.start..band.end])
+  }
+
   bins
 }
 
@@ -95,7 +103,7 @@ fn correlation_of(
 }
 
 fn combine(pieces: [List<Complex>]) -> List<Point> {
-  backgrounds = pieces.map(piece => median_magnitude(piece))
+  backgrounds = pieces.map(piece => background_of(piece.map(value => value.magnitude())))
   List.filled_by(pieces[0].size, index => {
     var total = fourier.zero, clarity = F64.infinity()
     for number, piece in pieces {
@@ -111,9 +119,17 @@ fn combine(pieces: [List<Complex>]) -> List<Point> {
   })
 }
 
-fn median_magnitude(values: [Complex]) -> F64 {
-  var powers = values.map(value => value.power())
-  middle = powers.size / 2
-  sorted.select_nth(edit powers, middle, (a, b) => a < b)
-  powers[middle].sqrt()
+// The height of the noise, which is usually the median. But what's left of a hum makes a row of
+// peaks across all shifts, with little between them. So a height that every section reaches is
+// noise too.
+fn background_of(heights: [F64]) -> F64 {
+  var lowest_crest = F64.infinity()
+  for section in 0..section_count {
+    start = heights.size * section / section_count
+    end = heights.size * (section + 1) / section_count
+    crest = heights[start..end].max() else panic("a plan has many shifts in each section")
+    lowest_crest = min(lowest_crest, crest)
+  }
+
+  max(spectrum.median(heights), lowest_crest / usual_crest)
 }

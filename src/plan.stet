@@ -106,6 +106,9 @@ pub fn Plan.frequencies_in(self, band: Band) -> F64 {
   F64(band.end - band.start) * F64(@piece.size) / F64(@transform_size)
 }
 
+// How many bins to each side a tone spills into, which is two of a piece's independent frequencies.
+pub fn Plan.tone_spill(self) -> Size { 2 * @transform_size / @piece.size }
+
 // Splits the bins into bands of about half an octave, or wider where that's under `min_bins`.
 fn half_octaves(first_bin: Size, bin_count: Size, min_bins: Size) -> List<Band> {
   var bands = List<Band>(), start = 0

@@ -36,6 +36,15 @@ pub fn Scene.add_leak(
   add_filtered(edit @second, source[lead..], band_pass(low_hz, high_hz, 0.0))
 }
 
+// Adds a pure tone, such as mains hum, that reaches the first sensor `shift_ms` later.
+pub fn Scene.add_tone(edit self, hz: F64, shift_ms: F64, level: F64) {
+  for index in 0..@first.size {
+    seconds = F64(index) / F64(sample_rate)
+    @first[index] += level * 2.0.sqrt() * (2.0 * pi * hz * (seconds - shift_ms / 1000.0)).sin()
+    @second[index] += level * 2.0.sqrt() * (2.0 * pi * hz * seconds).sin()
+  }
+}
+
 pub fn Scene.channels(self) -> List<List<F32>> {
   [@first.map(sample => F32(sample)), @second.map(sample => F32(sample))]
 }

@@ -1,6 +1,11 @@
 // Turns a stretch of one sensor's recording into a spectrum, and filters it.
 import math { pi }
+import sorted
 import ./fourier { Complex }
+
+// A bin with this many times its band's median power is taken for a tone. A leak's own noise is
+// that far above its median in one bin out of 1,024.
+const tone_power = 10.0
 
 // How a stretch of `size` samples fades in and out. An abrupt start would sound like a click.
 pub data Fade { size: Size, ramp: Size }
@@ -30,12 +35,34 @@ pub fn of(samples: [F32], fade: Fade, start: Size, size: Size) -> List<Complex> 
   values
 }
 
+// Silences pure tones, such as the hum of a pump or the mains. A tone matches itself once in each
+// cycle, so it says nothing about where it comes from. It also spills into the bins beside it, so
+// `spill` of those are silenced on each side.
+pub fn remove_tones(edit band: [Complex], spill: Size) {
+  powers = band.map(bin => bin.power())
+  limit = tone_power * median(powers)
+  for index, power in powers {
+    if power > limit {
+      band[max(index - spill, 0)..min(index + spill + 1, band.size)].fill(fourier.zero)
+    }
+  }
+}
+
 // Scales a band of frequencies to an average power of 1, so that a loud rumble in one band can't
-// drown a leak in another. A silent band stays silent.
+// drown a leak in another. Silent bins don't count, or a band that's mostly silenced would have
+// its last few bins raised into tones.
 pub fn level(edit band: [Complex]) {
-  power = math.sum_of(band, bin => bin.power()) / F64(band.size)
+  power = math.sum_of(band, bin => bin.power())
   if power == 0.0 { return }
 
-  gain = 1.0 / power.sqrt()
+  gain = (F64(band.count(bin => bin != fourier.zero)) / power).sqrt()
   for edit bin in band { bin = bin.scaled(gain) }
+}
+
+pub fn median(take values: List<F64>) -> F64 {
+  require not values.is_empty()
+
+  middle = values.size / 2
+  sorted.select_nth(edit values, middle, (a, b) => a < b)
+  values[middle]
 }

@@ -85,3 +85,26 @@ test "hiss alone, or a leak that's lost in it, is no location" {
   made.add_leak(shift_ms_at(25.0), level: each(0.0, 0.1))
   expect verdict_on(made) is :no_clear_peak
 }
+
+test "a hum alone is no location, however loud" {
+  var made = Scene(seed: each(0..3))
+  made.add_tone(each(50.0, 60.0, 437.3), shift_ms: each(0.0, 3.0), level: each(0.3, 10.0, 1e4))
+  expect verdict_on(made) is :no_clear_peak
+}
+
+test "a hum with many harmonics is no location" {
+  var made = Scene(seed: each(0..3))
+  level = each(0.01, 0.03, 0.05, 0.1, 1.0, 100.0)
+  for harmonic in 1..=30 { made.add_tone(50.0 * F64(harmonic), shift_ms: 1.0, level) }
+  expect verdict_on(made) is :no_clear_peak
+}
+
+test "a leak is found under a much louder hum" {
+  var made = Scene()
+  made.add_leak(shift_ms_at(25.0))
+  for harmonic in 1..=30 {
+    made.add_tone(50.0 * F64(harmonic), shift_ms: 0.0, level: 5.0)
+  }
+
+  expect verdict_on(made) is :single(finding) and is_near(finding, 25.0)
+}
