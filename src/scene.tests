@@ -45,6 +45,14 @@ pub fn Scene.add_tone(edit self, hz: F64, shift_ms: F64, level: F64) {
   }
 }
 
+// Adds a burst of 50 ms that reaches the second sensor at `at_ms`, and the first `shift_ms` later.
+pub fn Scene.add_knock(edit self, at_ms: Int, shift_ms: Int, level: F64) {
+  for index, sample in white_noise(edit @rng, sample_rate / 20, level) {
+    @first[(at_ms + shift_ms) * sample_rate / 1000 + index] += sample
+    @second[at_ms * sample_rate / 1000 + index] += sample
+  }
+}
+
 pub fn Scene.channels(self) -> List<List<F32>> {
   [@first.map(sample => F32(sample)), @second.map(sample => F32(sample))]
 }

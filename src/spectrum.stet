@@ -7,6 +7,10 @@ import ./fourier { Complex }
 // that far above its median in one bin out of 1,024.
 const tone_power = 10.0
 
+// A sample this many times the median size is taken for a knock. For steady noise, that's four
+// standard deviations.
+const knock_level = 6.0
+
 // How a stretch of `size` samples fades in and out. An abrupt start would sound like a click.
 pub data Fade { size: Size, ramp: Size }
 
@@ -25,10 +29,12 @@ pub fn Fade.total_power(self) -> F64 { F64(@size) - 1.25 * F64(@ramp) }
 pub fn of(samples: [F32], fade: Fade, start: Size, size: Size) -> List<Complex> {
   require samples.size == fade.size, start + samples.size <= size
 
-  mean = math.sum_of(samples, sample => F64(sample)) / F64(samples.size)
+  // A knock is clipped, or it would drown the rest of the stretch.
+  center = median(samples.map(sample => F64(sample)))
+  limit = knock_level * median(samples.map(sample => (F64(sample) - center).abs()))
   var values = List.filled(size, fourier.zero)
   for index, sample in samples {
-    values[start + index].re = (F64(sample) - mean) * fade.gain(index)
+    values[start + index].re = (F64(sample) - center).clamp(-limit, limit) * fade.gain(index)
   }
 
   fourier.transform(edit values)

@@ -108,3 +108,16 @@ test "a leak is found under a much louder hum" {
 
   expect verdict_on(made) is :single(finding) and is_near(finding, 25.0)
 }
+
+test "a knock on the pipe is no location, whenever it comes" {
+  var made = Scene()
+  made.add_knock(at_ms: 25 * each(0..155), shift_ms: 20, level: each(5.0, 1000.0))
+  expect verdict_on(made) is :no_clear_peak
+}
+
+test "a leak is found in spite of a loud knock" {
+  var made = Scene()
+  made.add_leak(shift_ms_at(25.0))
+  made.add_knock(at_ms: each(1000, 2000, 3000), shift_ms: 20, level: 1000.0)
+  expect verdict_on(made) is :single(finding) and is_near(finding, 25.0)
+}
