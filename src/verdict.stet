@@ -3,7 +3,7 @@ import ./peaks { Clarity, Peak, Strength }
 import ./pipe { Pipe, Spot, explains, time_through }
 
 // Chance alone almost never reaches this clarity. Only a peak that does gets a position.
-pub const clear: Clarity = 4.0
+const clear: Clarity = 4.0
 
 // A peak from here up to `clear` is too faint to dig for, but can still make a result ambiguous.
 const audible: Clarity = 3.0
@@ -16,6 +16,14 @@ pub type Place = in_pipe(Spot) | at_first_sensor | at_second_sensor | too_large 
 pub data Finding { peak: Peak, place: Place }
 
 pub type Verdict = no_clear_peak | single(Finding) | ambiguous(List<Finding>)
+
+pub fn Verdict.findings(self) -> List<Finding> {
+  match self {
+    :no_clear_peak => []
+    :single(finding) => [finding]
+    :ambiguous(findings) => findings
+  }
+}
 
 // Whether the report has to mention this peak.
 spec fn counts(peak: Peak, peaks: [Peak], tie: Int) -> Bool {

@@ -1,0 +1,63 @@
+import ./peaks { Peak, Strength }
+import ./pipe { Segment }
+import ./plan { Filter }
+
+fn peak(shift_ms: Int, strength: Strength = 0.5, clarity: peaks.Clarity = 12.5) -> Peak {
+  Peak { shift: shift_ms * 1_000_000, strength, clarity }
+}
+
+fn report_on(found: [Peak], material: Str = "PVC") -> Text {
+  mixed = Pipe.of([
+    Segment { material: "iron", length: 60, speed: 1200 },
+    Segment { material, length: 40, speed: 400 },
+  ]) else panic("the pipe is valid")
+  filter = Filter { low_hz: 10, high_hz: 2000 }
+  result = verdict.judge(mixed, found, 70)
+  text(mixed, Survey { verdict: result, seconds: 4.0, filter, reach_seconds: 0.5 })
+}
+
+test "a leak's report" {
+  expect report_on([peak(10)]) == """
+    LEAK at 72.0 m from the first sensor.
+
+       Shift  Strength  Clarity  Distance from the first sensor
+    10.00 ms     0.500     12.5  72.0 m, which is 12.0 m into segment 2 (PVC)
+
+    Pipe: 100.0 m in 2 segments, which sound crosses in 150.00 ms.
+    Searched: 4.0 s of sound, 10 to 2000 Hz, shifts up to 500 ms either way.
+
+    """
+}
+
+test "an ambiguous report gives every peak, and a position for those that have one" {
+  found = [peak(-150), peak(-100, 0.45), peak(0), peak(20, 0.4, 3.5), peak(150), peak(200)]
+  expect report_on(found).starts_with("""
+    AMBIGUOUS: 6 separate peaks are about equally strong.
+    There may be several sources, or echoes. Move a sensor and record again before digging.
+
+         Shift  Strength  Clarity  Distance from the first sensor
+    -150.00 ms     0.500     12.5  none: at or behind the first sensor
+    -100.00 ms     0.450     12.5  30.0 m, which is 30.0 m into segment 1 (iron)
+       0.00 ms     0.500     12.5  70.0 m, which is 10.0 m into segment 2 (PVC)
+      20.00 ms     0.400      3.5  none: too close to the noise
+     150.00 ms     0.500     12.5  none: at or behind the second sensor
+     200.00 ms     0.500     12.5  none: the shift is too large for this pipe
+
+    """)
+}
+
+test "a report with no location says why, and names no place" {
+  (found, reason) = each(
+    (peak(0, clarity: 3.9), "no steady peak"),
+    (peak(200), "the peak's shift is too large"),
+    (peak(-150), "the sound comes from the first sensor's"),
+    (peak(150), "the sound comes from the second sensor's"),
+  )
+  report = report_on([found])
+  expect report.starts_with("NO LOCATION: {reason}")
+  expect report.count(" m ") == 1 and not report.contains(" m,")  // That's the pipe's length.
+}
+
+test "a material's name can't add lines to the report" {
+  expect report_on([peak(10)], "a\nLEAK").lines().size == report_on([peak(10)]).lines().size
+}
