@@ -1,10 +1,49 @@
 #!/bin/sh
-# Checks that the built program, $PROGRAM, starts and reports errors. It runs in an empty folder.
+# Runs the built program, $PROGRAM, on recordings that Python writes. It runs in an empty folder.
 set -eu
+examples=$(dirname "$0")/../examples
 
-"$PROGRAM" --help | grep -q usage
+# Runs the program, saves what it prints in the file out, and checks its exit code.
+expect_exit() {
+  expected_code=$1
+  shift
+  code=0
+  "$PROGRAM" "$@" > out 2>&1 || code=$?
+  [ "$code" = "$expected_code" ] || { echo "$*: exited with $code: $(cat out)"; exit 1; }
+}
 
-code=0
-"$PROGRAM" missing.csv missing.wav 2> err || code=$?
-[ "$code" = 2 ]
-grep -q 'missing.csv: no such file or folder' err
+expect_text() {
+  grep -qF -- "$1" out || { echo "expected '$1', but got: $(cat out)"; exit 1; }
+}
+
+# Takes the expected exit code, and then the leaks' distances.
+survey() {
+  expected_code=$1
+  shift
+  python3 "$examples/make_recording.py" "$examples/pipe.csv" made.wav "$@"
+  expect_exit "$expected_code" "$examples/pipe.csv" made.wav
+}
+
+survey 0 72
+expect_text 'LEAK at 72.0 m from the first sensor.'
+
+# The same recording, with a pipe that's too short to explain it.
+printf 'material,length_m,speed_m_s\niron,6,1200\n' > short.csv
+expect_exit 1 short.csv made.wav
+expect_text 'too large for this pipe'
+
+survey 3 30 72
+expect_text '30.0 m, which is 30.0 m into segment 1 (cast iron)'
+expect_text '72.0 m, which is 12.0 m into segment 2 (PVC)'
+
+survey 1 100
+expect_text 'at or behind the second sensor'
+
+survey 1
+expect_text 'no steady peak'
+
+expect_exit 2 missing.csv made.wav
+expect_text 'missing.csv: no such file or folder'
+
+expect_exit 0 --help
+expect_text usage
