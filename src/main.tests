@@ -75,6 +75,15 @@ test "bad input is refused with a reason, and no report" with scenarios {
   })
 }
 
+test "frequencies that the recordings can't support are refused" with scenarios {
+  with_files(Scene(seconds: 2), () => {
+    expect run_command("pipe.csv both.wav --low 2000")
+      == refusal("the sample rate is too low to hold any of the frequencies asked for")
+    expect run_command("pipe.csv both.wav --low 100 --high 110")
+      == refusal("the recordings are too short for such a narrow range of frequencies")
+  })
+}
+
 test "bad options are refused" with scenarios {
   option = each("--low 0", "--low 3000", "--high 5", "--tie 0", "--tie 101")
   with_files(Scene(seconds: 2), () => {

@@ -1,5 +1,6 @@
 import ./pipe { Segment }
 import ./scene { Scene }
+import ./wav
 
 // 60 m of iron, which sound crosses in 50 ms, and then 40 m of plastic, which takes 100 ms.
 fn mixed_pipe() -> Pipe {
@@ -120,4 +121,34 @@ test "a leak is found in spite of a loud knock" {
   made.add_leak(shift_ms_at(25.0))
   made.add_knock(at_ms: each(1000, 2000, 3000), shift_ms: 20, level: 1000.0)
   expect verdict_on(made) is :single(finding) and is_near(finding, 25.0)
+}
+
+test "a strong echo makes the result ambiguous" {
+  var made = Scene(hiss: each(0.0, 1.0))
+  made.add_leak(shift_ms_at(70.0))
+  direct = copy made.first
+  for index in 200..direct.size { made.first[index] += 0.9 * direct[index - 200] }
+  expect verdict_on(made) is :ambiguous([a, b]) and is_near(a, 70.0) and is_near(b, 80.0)
+}
+
+// The samples repeat a short pattern, at the extremes of loudness, length and sample rate.
+test "odd recordings are refused or judged, and never cause a panic" (
+  first: List<i8>,
+  second: List<i8>,
+  size: u16,
+  rate: u32,
+  low: u8,
+  width: u32,
+  exponent: i8,
+) {
+  scale = F32(1.0.ldexp(min(Int(exponent), 120)))
+  channels = [first, second].map(pattern => List.filled_by(Int(size) % 3000, index => {
+    if index % (pattern.size + 1) == 0 { 0.0 } else { F32(pattern[index % pattern.size]) * scale }
+  }))
+
+  sound = wav.Sound { sample_rate: max(Int(rate), 1), channels }
+  filter = Filter { low_hz: Int(low) + 1, high_hz: Int(low) + Int(width) + 2 }
+  short_pipe = Pipe.of([Segment { material: "", length: 0.001, speed: each(1, 100_000) }])
+    else panic("the pipe is valid")
+  _ = run(short_pipe, Recordings.of([sound]), filter, 70) catch _ {}
 }
