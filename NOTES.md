@@ -16,3 +16,20 @@
    all of them, with their strengths.
 5. A lone, clear peak inside the pipe is reported as the leak.
 6. Damaged or mismatched input is refused with a reason, and never gives a location.
+
+## Other rules
+- Lengths and speeds have at most three decimal places. A pipe is at most 100 km long, and a speed
+  is from 1 to 100,000 m/s.
+- Samples are PCM of 8, 16, 24 or 32 bits, or floats of 32 or 64 bits.
+- Recordings that are silent, or identical to each other, are refused.
+- A recording must last eight times as long as sound takes to cross the pipe. It's also refused if
+  it's too short to resolve its range of frequencies, as under about 3 s is for a range of 100 Hz.
+- Frequencies above half the sample rate are left out, and the report gives the range that was used.
+- Shifts are searched up to an eighth of the recording or 2 s, whichever is less, but always to 1.25
+  times the crossing time. A sound with a larger shift than that gives no peak.
+- Two summits are separate peaks if the correlation between them dips below 80% of the lower one.
+- A peak with a clarity from 3 to 4 gets no position, but can make a result ambiguous.
+- Peaks are listed in order from the first sensor. Those that are weaker than `--tie` are left out.
+- Pure tones are ignored, and so is a sound that doesn't last through the recording. A buzz with
+  dozens of harmonics, each far louder than everything else, can still show as an ambiguous result.
+- A sensor's gain and polarity make no difference.
