@@ -87,6 +87,7 @@ pub fn Pipe.spot_for(self, shift: Nanoseconds) -> Spot? {
   // rounding it.
   var twice_left = crossing + shift, start: Meters = 0
   for index, segment in @segments {
+    // What's left is the time that the earlier segments don't account for.
     invariant twice_left == crossing + shift - 2 * time_through(@segments[..index])
     invariant twice_left >= 0 and start.units == millimeters_in(@segments[..index])
 
