@@ -1,12 +1,7 @@
 # Notes
 
 ## Open questions about the spec
-- **Is a peak at a sensor a dig location?** Any sound from behind a sensor gives the same shift as a
-  leak right at it. We say no: a shift within 1% of the pipe's crossing time is reported as "at or
-  behind" that sensor, with no position.
-- **What if a shift that's too large is about as strong as one that fits the pipe?** We call that
-  ambiguous, and give a position only for the one that fits. If the one that's too large is much
-  stronger, there's no location, since the pipe description or the timing is then in doubt.
+None.
 
 ## Rules that must always hold
 1. The distance I'm given accounts for each segment's own length and sound speed.
@@ -18,6 +13,10 @@
 6. Damaged or mismatched input is refused with a reason, and never gives a location.
 
 ## Other rules
+- A peak at a sensor isn't a dig location, since any sound from behind the sensor gives the same
+  shift. A shift within 1% of the pipe's crossing time is "at or behind" it, with no position.
+- If a shift that's too large is about as strong as one that fits the pipe, the result is ambiguous,
+  and only the one that fits gets a position. If it's much stronger, there's no location.
 - Lengths and speeds have at most three decimal places. A pipe is at most 100 km long, and a speed
   is from 1 to 100,000 m/s.
 - Samples are PCM of 8, 16, 24 or 32 bits, or floats of 32 or 64 bits.
