@@ -4,8 +4,9 @@
 // of the sound, and those swings would look like separate peaks. The envelope is also the same if
 // one sensor is wired backward.
 import math
+import parallel
 import ./fourier { Complex }
-import ./plan { Plan, piece_count }
+import ./plan { Band, Plan, piece_count }
 import ./recordings { Recordings }
 import ./spectrum
 
@@ -29,19 +30,15 @@ pub data Point {
 // Each point's shift is `step` seconds more than the last one's.
 pub data Curve { first_shift: F64, step: F64, points: List<Point> }
 
-pub fn correlate(recordings: Recordings, plan: Plan) -> Curve {
-  spectra = List.filled_by(piece_count, piece => cross_spectrum(recordings, plan, piece))
-  weights = weights_for(spectra, plan)
+// The spectrum of each piece's correlation.
+pub type Spectra { pub readonly plan: Plan, sample_rate: Int, pieces: List<List<Complex>> }
 
-  // Only the filter's bins are transformed back, which doesn't change the envelope.
-  size = fourier.size_for(plan.bin_count * points_per_bin)
-  step = F64(plan.transform_size) / F64(size) / F64(recordings.sample_rate)
-  steps_each_way = plan.reach * size / plan.transform_size
-  pieces = spectra.map(bins => correlation_of(bins, weights, size, steps_each_way))
-  Curve { first_shift: -F64(steps_each_way) * step, step, points: combine(pieces) }
+pub fn Spectra.new(recordings: Recordings, plan: Plan) -> Spectra {
+  pieces = List.filled_by(piece_count, piece => cross_spectrum(recordings, plan, piece))
+  Spectra { plan, sample_rate: recordings.sample_rate, pieces }
 }
 
-// The spectrum of one piece's correlation. A bin's average size is 1 if the recordings match.
+// A bin's average size is 1 if the recordings match.
 fn cross_spectrum(recordings: Recordings, plan: Plan, piece: Size) -> List<Complex> {
   start = piece * plan.piece.size
   first = leveled_bins(recordings.first[start + plan.margin..], plan.piece, plan.margin, plan)
@@ -63,43 +60,54 @@ fn leveled_bins(samples: [F32], fade: spectrum.Fade, start: Size, plan: Plan) ->
   bins
 }
 
-// Gives each bin a weight, so that the bands that carry a leak count for more than those that only
-// add noise.
-fn weights_for(spectra: [List<Complex>], plan: Plan) -> List<F64> {
-  var weights = List<F64>()
-  for band in plan.bands {
-    // Two unrelated pieces agree by chance this much. Bands that do no better aren't told apart, or
-    // the weights would make a peak out of noise.
-    chance = 1.0 / plan.frequencies_in(band).sqrt()
-    weights.grow_by(band.end - band.start, max(agreement(spectra, band), chance).sqrt())
-  }
-
-  weights
-}
-
 // How well the pieces' spectra match each other in a band, from about 0 for noise to about 1.
-fn agreement(spectra: [List<Complex>], band: plan.Band) -> F64 {
+pub fn Spectra.agreement(self, band: Band) -> F64 {
   var total = 0.0
-  for number, bins in spectra {
-    next = spectra[(number + 1) % spectra.size]
-    for bin in band.start..band.end { total += bins[bin].times(next[bin].conjugate()).re }
+  for number, piece in @pieces {
+    next = @pieces[(number + 1) % @pieces.size]
+    for bin in band.start..band.end { total += piece[bin].times(next[bin].conjugate()).re }
   }
 
-  total / F64(spectra.size * (band.end - band.start))
+  total / F64(@pieces.size * band.size())
 }
 
-// Returns one piece's correlation, from the most negative shift to the most positive.
-fn correlation_of(
-  bins: [Complex],
-  weights: [F64],
-  size: Size,
-  steps_each_way: Size,
-) -> List<Complex> {
-  total_weight = math.sum(weights)
-  var values = List.filled(size, fourier.zero)
-  for index, bin in bins { values[index] = bin.scaled(weights[index] / total_weight) }
-  fourier.inverse(edit values)
-  values[size - steps_each_way..] + values[..steps_each_way + 1]
+// How much of a curve each band makes up, given the weight of each band's bins.
+fn Spectra.shares(self, weights: [F64]) -> List<F64> {
+  parts = List.filled_by(weights.size, number => weights[number] * F64(@plan.bands[number].size()))
+  total = math.sum(parts)
+  parts.map(part => part / total)
+}
+
+// Takes a weight for each band, at least one of which is above 0.
+pub fn Spectra.curve(self, weights: [F64]) -> Curve {
+  lowest = weights.find_where(weight => weight > 0.0) else panic("some band has a weight")
+  highest = weights.find_last_where(weight => weight > 0.0) else lowest
+  bands = @plan.bands[lowest..highest + 1]
+  shares = @shares(weights)[lowest..]
+
+  // Only those bands' bins are transformed back, which doesn't change the envelope. However few
+  // they are, each section of the shifts needs some points.
+  start = bands[0].start
+  size = fourier.size_for(
+    max(
+      (@plan.bands[highest].end - start) * points_per_bin,
+      section_count * @plan.transform_size / @plan.reach,
+    )
+  )
+  step = F64(@plan.transform_size) / F64(size) / F64(@sample_rate)
+  steps_each_way = @plan.reach * size / @plan.transform_size
+  pieces = parallel.map(@pieces, piece => {
+    var values = List.filled(size, fourier.zero)
+    for number, band in bands {
+      gain = shares[number] / F64(band.size())
+      for bin in band.start..band.end { values[bin - start] = piece[bin].scaled(gain) }
+    }
+
+    fourier.inverse(edit values)
+    values[size - steps_each_way..] + values[..steps_each_way + 1]
+  })
+
+  Curve { first_shift: -F64(steps_each_way) * step, step, points: combine(pieces) }
 }
 
 fn combine(pieces: [List<Complex>]) -> List<Point> {

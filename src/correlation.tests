@@ -1,9 +1,12 @@
+import ./listening
 import ./scene { Scene }
 
-fn curve_of(made: Scene) -> Curve {
+fn spectra_of(made: Scene) -> Spectra {
   filter = plan.Filter { low_hz: 10, high_hz: 3000 }
-  correlate(made.recordings(), Plan(made.first.size, scene.sample_rate, 0.15, filter))
+  Spectra(made.recordings(), Plan(made.first.size, scene.sample_rate, 0.15, filter))
 }
+
+fn curve_of(made: Scene) -> Curve { listening.curve(spectra_of(made)) }
 
 // The highest point, and its shift in milliseconds.
 fn Curve.top(self) -> (Point, F64) {
@@ -42,4 +45,16 @@ test "a sensor that goes dead partway gives no clear point" {
   made.add_leak(20.0)
   made.first[8000..].fill(0.0)
   expect curve_of(made).points.all(point => point.clarity == 0.0 and point.strength.is_finite())
+}
+
+test "a band with no weight isn't heard" {
+  var made = Scene()
+  made.add_leak(-40.0, low_hz: 100.0, high_hz: 400.0)
+  made.add_leak(25.0, low_hz: 900.0, high_hz: 1900.0)
+  spectra = spectra_of(made)
+  count = spectra.plan.bands.size
+  (heard, shift_ms) = each((2, -40.0), (count - 2, 25.0))
+  weights = List.filled_by(count, number => if number == heard { 3.0 } else { 0.0 })
+  (top, found_ms) = spectra.curve(weights).top()
+  expect found_ms.is_near(shift_ms, 2.0) and 0.5 < top.strength < 1.0
 }

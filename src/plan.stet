@@ -26,6 +26,8 @@ pub data Filter { low_hz: Int, high_hz: Int } where 0 < low_hz < high_hz
 // The bins of a spectrum from `start` up to `end`, counted from `Plan.first_bin`.
 pub data Band { start: Size, end: Size }
 
+pub fn Band.size(self) -> Size { @end - @start }
+
 pub data Plan {
   reach: Size,  // The largest shift that's searched, in samples.
   margin: Size,
@@ -103,7 +105,7 @@ pub fn Plan.new(
 // How many independent frequencies a piece has in this band. That's fewer than the band's bins,
 // since a piece is padded with silence.
 pub fn Plan.frequencies_in(self, band: Band) -> F64 {
-  F64(band.end - band.start) * F64(@piece.size) / F64(@transform_size)
+  F64(band.size()) * F64(@piece.size) / F64(@transform_size)
 }
 
 // How many bins to each side a tone spills into, which is two of a piece's independent frequencies.

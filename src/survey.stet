@@ -1,5 +1,6 @@
 // Runs the whole analysis, from the recordings to a verdict.
-import ./correlation
+import ./correlation { Spectra }
+import ./listening
 import ./peaks
 import ./pipe { Pipe, nanoseconds_per_second }
 import ./plan { Filter, Plan }
@@ -12,7 +13,7 @@ pub data Survey { verdict: Verdict, seconds: F64, filter: Filter, reach_seconds:
 pub fn run(pipe: Pipe, recordings: Recordings, filter: Filter, tie: Tie) -> Survey {
   crossing_seconds = F64(pipe.crossing_time()) / F64(nanoseconds_per_second)
   plan = Plan(recordings.first.size, recordings.sample_rate, crossing_seconds, filter)
-  found = peaks.find(correlation.correlate(recordings, plan))
+  found = peaks.find(listening.curve(Spectra(recordings, plan)))
 
   rate = F64(recordings.sample_rate)
   Survey {
