@@ -1,6 +1,9 @@
 // The fast Fourier transform, for sizes that are a power of two.
 import math { tau }
 
+// A smaller transform is done too soon to be worth a core of its own.
+const min_parallel_size = 1 << 16
+
 pub data Complex { re: F64, im: F64 }
 
 pub const zero = Complex { re: 0.0, im: 0.0 }
@@ -67,8 +70,12 @@ fn rotations(size: Size) -> List<Complex> {
 fn combine_halves(edit values: [Complex], rotations: [Complex]) {
   half = values.size / 2
   if half == 0 { return }
-  combine_halves(edit values[..half], rotations)
-  combine_halves(edit values[half..], rotations)
+  if half >= min_parallel_size {
+    values.parallel_chunks(half, (_, edit part) => combine_halves(edit part, rotations))
+  } else {
+    combine_halves(edit values[..half], rotations)
+    combine_halves(edit values[half..], rotations)
+  }
 
   stride = rotations.size / half
   for index in 0..half {

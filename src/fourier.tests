@@ -24,7 +24,7 @@ test "the transform matches its definition" {
 }
 
 test "the inverse gives the signal back, times its size" {
-  signal = random_values(each(1, 2, 64))
+  signal = random_values(each(1, 2, 64, 2 * min_parallel_size))
   var values = copy signal
   transform(edit values)
   inverse(edit values)
