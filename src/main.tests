@@ -92,3 +92,51 @@ test "bad options are refused" with scenarios {
     expect result.stderr.contains(option.cut(' ').0)
   })
 }
+
+// The recordings in samples/ are the owner's. These two have 16 s of hiss and of leaks in 100 m of
+// PE, whose sound is mostly from 15 to 40 Hz.
+const plastic_one_leak: [u8] = embed "samples/plastic_one_leak.wav"
+const plastic_two_leaks: [u8] = embed "samples/plastic_two_leaks.wav"
+const plastic_csv = "material,length_m,speed_m_s\nPE,100,350\n"
+
+fn with_sample(pipe_text: Str, sample: [u8], commands: fn()) {
+  scenarios.run(main, autostart: false, files: [("pipe.csv", pipe_text)], () => {
+    write_file("both.wav", sample)
+    commands()
+  })
+}
+
+// The last column of each row of a report's table.
+fn places_in(result: CommandResult) -> List<Text> {
+  rows = result.stdout.lines().filter(line => line.contains(" ms  "))
+  rows.map(row => row.words().list()[4..].join(" "))
+}
+
+fn is_near(place: Str, meters: F64, tolerance: F64) -> Bool {
+  place.cut(' ').0.to_float() is some(distance) and distance.is_near(meters, tolerance)
+}
+
+test "a leak in plastic is one leak, with or without --high" with scenarios {
+  options = each("", "--high 100")
+  with_sample(plastic_csv, plastic_one_leak, () => {
+    result = run_command("pipe.csv both.wav {options}")
+    expect result.exit_code == 0 and result.stdout.starts_with("LEAK at ")
+    expect places_in(result) is [place] and is_near(place, 30.0, 0.5)
+  })
+}
+
+test "a leak in plastic is one shift that's too large for a shorter pipe" with scenarios {
+  with_sample("material,length_m,speed_m_s\nPE,20,350\n", plastic_one_leak, () => {
+    result = run_command("pipe.csv both.wav")
+    expect result.exit_code == 1 and result.stdout.starts_with("NO LOCATION: ")
+    expect places_in(result) == ["none: the shift is too large for this pipe"]
+  })
+}
+
+test "two leaks in plastic are two rows" with scenarios {
+  with_sample(plastic_csv, plastic_two_leaks, () => {
+    result = run_command("pipe.csv both.wav")
+    expect result.exit_code == 3 and result.stdout.starts_with("AMBIGUOUS: 2 ")
+    expect places_in(result) is [a, b] and is_near(a, 30.0, 0.5) and is_near(b, 70.0, 0.5)
+  })
+}
