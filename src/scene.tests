@@ -1,6 +1,7 @@
-// Makes up what two sensors hear. It works on samples alone, and shares no code with the analysis.
+// Makes up what two sensors hear. It shares only the Fourier transform with the analysis.
 import math { pi }
 import random
+import ./fourier { Complex }
 import ./recordings { Recordings }
 import ./wav
 
@@ -34,6 +35,52 @@ pub fn Scene.add_leak(
     band_pass(low_hz, high_hz, delay - delay.floor()),
   )
   add_filtered(edit @second, source[lead..], band_pass(low_hz, high_hz, 0.0))
+}
+
+// A sound that's shaped in frequency, so that it can be narrower than `add_leak` allows. Beyond each
+// edge, it falls by 6 dB an octave for each `order`.
+pub data Rush { low_hz: F64, high_hz: F64, level: F64, order: Int = 2 }
+
+// Adds a steady rush that reaches the first sensor `shift_ms` later than the second.
+pub fn Scene.add_rush(edit self, rush: Rush, shift_ms: F64) {
+  for index, pair in @rush_pairs(rush, shift_ms) {
+    @first[index] += pair.re
+    @second[index] += pair.im
+  }
+}
+
+// The first sensor's samples are the real parts, and the second's are the imaginary ones.
+fn Scene.rush_pairs(edit self, rush: Rush, shift_ms: F64) -> List<Complex> {
+  size = fourier.size_for(@first.size)
+  var values = List.filled(size, fourier.zero), power = 0.0
+  for bin in 1..size / 2 {
+    hz = F64(bin * sample_rate) / F64(size)
+    loss = (1.0 + (rush.low_hz / hz).powi(2 * rush.order)) * (1.0 + (hz / rush.high_hz).powi(2 * rush.order))
+    second = Complex { re: @rng.normal(), im: @rng.normal() }.scaled(1.0 / loss.sqrt())
+    angle = -2.0 * pi * hz * shift_ms / 1000.0
+    first = second.times(Complex { re: angle.cos(), im: angle.sin() })
+    values[bin] = Complex { re: first.re - second.im, im: first.im + second.re }
+    values[size - bin] = Complex { re: first.re + second.im, im: second.re - first.im }
+    power += 2.0 * second.power()
+  }
+
+  fourier.inverse(edit values)
+  values[..@first.size].map(pair => pair.scaled(rush.level / power.sqrt()))
+}
+
+// Draws a number, with each doubling from `low` to `high` as likely as any other.
+pub fn Scene.draw(edit self, low: F64, high: F64) -> F64 { low * (high / low).pow(@rng.float()) }
+
+// Draws a leak of one or two octaves that begins at up to `max_low_hz`. It's loud enough for about
+// this clarity over a hiss of 1, if nothing but its own frequencies is heard.
+pub fn Scene.draw_rush(edit self, max_low_hz: F64, clarity: F64) -> Rush {
+  low_hz = @draw(15.0, max_low_hz)
+  width = max(low_hz * @draw(1.0, 3.0), 30.0)
+  seconds = F64(@first.size) / F64(sample_rate)
+  piece_seconds = (seconds - min(6.0, 0.375 * seconds)) / 3.0
+  shared = min(0.9 * clarity / (width * piece_seconds).sqrt(), 0.98)
+  level = (shared / (1.0 - shared) * width / F64(sample_rate / 2)).sqrt()
+  Rush { low_hz, high_hz: low_hz + width, level }
 }
 
 // Adds a pure tone, such as mains hum, that reaches the first sensor `shift_ms` later.

@@ -1,0 +1,60 @@
+// Draws whole kinds of recordings, and expects the leaks that were put in them, and nothing else.
+import ./pipe { Pipe, Segment }
+import ./plan { Filter }
+import ./scene { Scene }
+import ./survey
+
+const speed = 350.0
+
+// The shift of a leak this far along 100 m of plastic.
+fn shift_ms_at(meters: F64) -> F64 { (2.0 * meters - 100.0) / speed * 1000.0 }
+
+// The distance in each row of the verdict, with the default options. A row without one gives -1.
+fn distances_in(made: Scene) -> List<F64> {
+  plastic =
+    Pipe.of([Segment { material: "PE", length: 100, speed: 350 }]) else panic("the pipe is valid")
+  result = survey.run(plastic, made.recordings(), Filter { low_hz: 10, high_hz: 3000 }, 70)
+  result.verdict.findings().map(finding => {
+    if finding.place is :in_pipe(spot) { F64(spot.distance) } else { -1.0 }
+  })
+}
+
+fn are_near(found: [F64], leaks: [F64], tolerance: F64 = 1.0) -> Bool {
+  found.size == leaks.size
+    and List
+      .filled_by(leaks.size, row => found[row] - leaks[row])
+      .all(miss => miss.abs() <= tolerance)
+}
+
+test "one leak is one leak, whatever its frequencies" {
+  var made = Scene(seed: each(0..40), seconds: 16)
+  meters = made.draw(5.0, 95.0)
+  made.add_rush(
+    made.draw_rush(max_low_hz: 400.0, clarity: made.draw(8.0, 30.0)),
+    shift_ms_at(meters),
+  )
+  expect are_near(distances_in(made), [meters])
+}
+
+test "two leaks that sound alike are two rows, whatever their frequencies" {
+  var made = Scene(seed: each(0..20), seconds: 16)
+  leaks = [made.draw(5.0, 35.0), made.draw(65.0, 95.0)]
+  rush = made.draw_rush(max_low_hz: 400.0, clarity: made.draw(9.0, 30.0))
+  for meters in leaks { made.add_rush(rush, shift_ms_at(meters)) }
+  expect are_near(distances_in(made), leaks)
+}
+
+test "leaks that are close together are all given" {
+  var made = Scene(seed: each(0..10), seconds: 8)
+  rush = scene.Rush { low_hz: 30.0, high_hz: made.draw(300.0, 1500.0), level: made.draw(0.5, 3.0) }
+  gap = made.draw(2.0, 6.0) / rush.high_hz * speed / 2.0
+  leaks = List.filled_by(each(2, 3), number => 40.0 + F64(number) * gap)
+  for meters in leaks { made.add_rush(rush, shift_ms_at(meters)) }
+  expect are_near(distances_in(made), leaks, tolerance: gap / 4.0)
+}
+
+test "a faint leak that's spread over all frequencies is found" {
+  var made = Scene(seed: each(0..10), seconds: 8)
+  made.add_rush(scene.Rush { low_hz: 20.0, high_hz: 1900.0, level: 0.34 }, shift_ms_at(30.0))
+  expect are_near(distances_in(made), [30.0], tolerance: 0.1)
+}
