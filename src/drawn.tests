@@ -30,7 +30,7 @@ test "one leak is one leak, whatever its frequencies" {
   var made = Scene(seed: each(0..40), seconds: 16)
   meters = made.draw(5.0, 95.0)
   made.add_rush(
-    made.draw_rush(max_low_hz: 400.0, clarity: made.draw(8.0, 30.0)),
+    made.draw_rush(max_low_hz: 400.0, clarity: made.draw(8.0, 16.0)),
     shift_ms_at(meters),
   )
   expect are_near(distances_in(made), [meters])
@@ -39,7 +39,7 @@ test "one leak is one leak, whatever its frequencies" {
 test "two leaks that sound alike are two rows, whatever their frequencies" {
   var made = Scene(seed: each(0..20), seconds: 16)
   leaks = [made.draw(5.0, 35.0), made.draw(65.0, 95.0)]
-  rush = made.draw_rush(max_low_hz: 400.0, clarity: made.draw(9.0, 30.0))
+  rush = made.draw_rush(max_low_hz: 400.0, clarity: made.draw(9.0, 16.0))
   for meters in leaks { made.add_rush(rush, shift_ms_at(meters)) }
   expect are_near(distances_in(made), leaks)
 }

@@ -37,8 +37,8 @@ pub fn Scene.add_leak(
   add_filtered(edit @second, source[lead..], band_pass(low_hz, high_hz, 0.0))
 }
 
-// A sound that's shaped in frequency, so that it can be narrower than `add_leak` allows. Beyond each
-// edge, it falls by 6 dB an octave for each `order`.
+// A sound that's shaped in frequency, so that it can be narrower than `add_leak` allows. Beyond
+// each edge, it falls by 6 dB an octave for each `order`.
 pub data Rush { low_hz: F64, high_hz: F64, level: F64, order: Int = 2 }
 
 // Adds a steady rush that reaches the first sensor `shift_ms` later than the second.
@@ -55,7 +55,8 @@ fn Scene.rush_pairs(edit self, rush: Rush, shift_ms: F64) -> List<Complex> {
   var values = List.filled(size, fourier.zero), power = 0.0
   for bin in 1..size / 2 {
     hz = F64(bin * sample_rate) / F64(size)
-    loss = (1.0 + (rush.low_hz / hz).powi(2 * rush.order)) * (1.0 + (hz / rush.high_hz).powi(2 * rush.order))
+    loss = (1.0 + (rush.low_hz / hz).powi(2 * rush.order))
+      * (1.0 + (hz / rush.high_hz).powi(2 * rush.order))
     second = Complex { re: @rng.normal(), im: @rng.normal() }.scaled(1.0 / loss.sqrt())
     angle = -2.0 * pi * hz * shift_ms / 1000.0
     first = second.times(Complex { re: angle.cos(), im: angle.sin() })
@@ -78,7 +79,9 @@ pub fn Scene.draw_rush(edit self, max_low_hz: F64, clarity: F64) -> Rush {
   width = max(low_hz * @draw(1.0, 3.0), 30.0)
   seconds = F64(@first.size) / F64(sample_rate)
   piece_seconds = (seconds - min(6.0, 0.375 * seconds)) / 3.0
-  shared = min(0.9 * clarity / (width * piece_seconds).sqrt(), 0.98)
+
+  // The soft edges spread the sound over more hiss than the width alone holds.
+  shared = min(1.3 * clarity / (width * piece_seconds).sqrt(), 0.85)
   level = (shared / (1.0 - shared) * width / F64(sample_rate / 2)).sqrt()
   Rush { low_hz, high_hz: low_hz + width, level }
 }
