@@ -9,7 +9,8 @@ None.
 3. A peak that's lost in the noise never becomes a place to dig.
 4. When separate peaks are about equally strong, I'm told that the result is ambiguous, and I see
    all of them, with their strengths.
-5. A lone, clear peak inside the pipe is reported as the leak.
+5. A lone, clear peak inside the pipe is reported as the leak. One plain leak is one leak, in plastic
+   as in iron, and I needn't know its frequencies.
 6. Damaged or mismatched input is refused with a reason, and never gives a location.
 
 ## Other rules
@@ -26,7 +27,8 @@ None.
 - Frequencies above half the sample rate are left out, and the report gives the range that was used.
 - Shifts are searched up to an eighth of the recording or 2 s, whichever is less, but always to 1.25
   times the crossing time. A sound with a larger shift than that gives no peak.
-- Two summits are separate peaks if the correlation between them dips below 80% of the lower one.
+- Two summits are separate peaks if the correlation between them dips below 80% of the lower one,
+  and by more than the hiss of frequencies with no leak in them could make it.
 - A peak with a clarity from 3 to 4 gets no position, but can make a result ambiguous.
 - Peaks are listed in order from the first sensor. Those that are weaker than `--tie` are left out.
 - Pure tones are ignored, and so is a sound that doesn't last through the recording. A buzz with

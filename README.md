@@ -47,7 +47,11 @@ To try it, make up a recording of two leaks, at 30 m and 72 m:
 | An error | 2 | A file or an option is wrong, or the report couldn't be written. |
 | `AMBIGUOUS` | 3 | Several separate peaks are about equally strong. |
 
-`--low HZ` and `--high HZ` set the frequencies to listen to, which are 10 to 3000 by default.
+You needn't know a leak's frequencies. The program listens to all of them together, and then to just
+the bands that carry a steady sound. It reports whichever way shows the most peaks, or else the
+clearest one. Strengths can be compared within a report, but not between reports.
+
+`--low HZ` and `--high HZ` bound the frequencies that are heard, which are 10 to 3000 by default.
 `--tie PERCENT` sets what "about equally strong" means, which is 70% of the strongest clear peak by
 default. Lower it to look for a second, smaller leak.
 

@@ -30,6 +30,8 @@ pub data Point {
 // Each point's shift is `step` seconds more than the last one's.
 pub data Curve { first_shift: F64, step: F64, points: List<Point> }
 
+pub fn Curve.strengths(self) -> List<F64> { @points.map(point => point.strength) }
+
 // The spectrum of each piece's correlation.
 pub type Spectra { pub readonly plan: Plan, sample_rate: Int, pieces: List<List<Complex>> }
 
@@ -72,7 +74,7 @@ pub fn Spectra.agreement(self, band: Band) -> F64 {
 }
 
 // How much of a curve each band makes up, given the weight of each band's bins.
-fn Spectra.shares(self, weights: [F64]) -> List<F64> {
+pub fn Spectra.shares(self, weights: [F64]) -> List<F64> {
   parts = List.filled_by(weights.size, number => weights[number] * F64(@plan.bands[number].size()))
   total = math.sum(parts)
   parts.map(part => part / total)
@@ -130,7 +132,7 @@ fn combine(pieces: [List<Complex>]) -> List<Point> {
 // The height of the noise, which is usually the median. But what's left of a hum makes a row of
 // peaks across all shifts, with little between them. So a height that every section reaches is
 // noise too.
-fn background_of(heights: [F64]) -> F64 {
+pub fn background_of(heights: [F64]) -> F64 {
   var lowest_crest = F64.infinity()
   for section in 0..section_count {
     start = heights.size * section / section_count

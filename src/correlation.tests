@@ -6,7 +6,8 @@ fn spectra_of(made: Scene) -> Spectra {
   Spectra(made.recordings(), Plan(made.first.size, scene.sample_rate, 0.15, filter))
 }
 
-fn curve_of(made: Scene) -> Curve { listening.curve(spectra_of(made)) }
+// The first way of listening hears all bands.
+fn curve_of(made: Scene) -> Curve { listening.hearings(spectra_of(made))[0].curve }
 
 // The highest point, and its shift in milliseconds.
 fn Curve.top(self) -> (Point, F64) {

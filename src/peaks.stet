@@ -1,9 +1,13 @@
 // Finds the separate peaks of a correlation.
-import ./correlation { Curve, Point }
+import ./correlation { Curve }
+import ./listening { Hearing }
 import ./pipe { Nanoseconds }
 
 // Two summits are separate if the curve between them dips below this share of the lower one.
 const dip = 0.8
+
+// The dip must also be deeper than hiss makes by itself, which is this many standard deviations.
+const hiss_dip = 6.0
 
 // These are exact versions of a `correlation.Point`'s measures.
 pub type Millionths = Decimal(6)
@@ -14,23 +18,25 @@ pub type Clarity = Decimal(1)
 pub data Peak { shift: Nanoseconds, strength: Strength, clarity: Clarity }
 
 // Returns every peak, however faint, in order of shift.
-pub fn find(curve: Curve) -> List<Peak> {
-  summits(curve.points.map(point => point.strength)).map(index => peak_at(curve, index))
+pub fn find(hearing: Hearing) -> List<Peak> {
+  heights = hearing.curve.strengths()
+  tops = summits(heights, hiss_dip * hearing.hiss)
+  tops.map(index => peak_at(hearing.curve, heights, index))
 }
 
 // Returns the index of each separate summit. A curve that's still rising at one end has one there.
-fn summits(heights: [F64]) -> List<Size> {
+fn summits(heights: [F64], min_depth: F64 = 0.0) -> List<Size> {
   var found = List<Size>(), summit: Size? = none, valley = 0.0
   for index, height in heights {
     if summit is some(top) {
       if height > heights[top] {
         summit = index
-      } else if height < dip * heights[top] {
+      } else if is_dip(height, heights[top], min_depth) {
         found.push(top)
         summit = none
         valley = height
       }
-    } else if valley < dip * height {
+    } else if is_dip(valley, height, min_depth) {
       summit = index
     } else {
       valley = min(valley, height)
@@ -41,9 +47,13 @@ fn summits(heights: [F64]) -> List<Size> {
   found
 }
 
-fn peak_at(curve: Curve, index: Size) -> Peak {
+fn is_dip(valley: F64, summit: F64, min_depth: F64) -> Bool {
+  valley < dip * summit and valley < summit - min_depth
+}
+
+fn peak_at(curve: Curve, heights: [F64], index: Size) -> Peak {
   point = curve.points[index]
-  seconds = curve.first_shift + center_of(curve.points, index) * curve.step
+  seconds = curve.first_shift + center_of(heights, index) * curve.step
   shift = (seconds * F64(pipe.nanoseconds_per_second)).round().to_int()
     else panic("a shift is shorter than the recordings")
   strength = Millionths.from_float(point.strength, :half_even) else panic("a strength is finite")
@@ -53,16 +63,16 @@ fn peak_at(curve: Curve, index: Size) -> Peak {
 
 // Returns the center of mass of a peak's cap, as an index with a fraction. The summit itself is a
 // worse guide, since a small ripple can move it a long way on a broad peak.
-fn center_of(points: [Point], summit: Size) -> F64 {
-  base = dip * points[summit].strength
+fn center_of(heights: [F64], summit: Size) -> F64 {
+  base = dip * heights[summit]
   var start = summit, end = summit + 1
-  while start > 0 and points[start - 1].strength > base { start -= 1 }
-  while end < points.size and points[end].strength > base { end += 1 }
+  while start > 0 and heights[start - 1] > base { start -= 1 }
+  while end < heights.size and heights[end] > base { end += 1 }
 
   var mass = 0.0, moment = 0.0
   for index in start..end {
-    mass += points[index].strength - base
-    moment += (points[index].strength - base) * F64(index - summit)
+    mass += heights[index] - base
+    moment += (heights[index] - base) * F64(index - summit)
   }
 
   F64(summit) + moment / mass

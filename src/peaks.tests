@@ -1,6 +1,6 @@
-fn curve_of(heights: [F64]) -> Curve {
-  points = heights.map(height => Point { strength: height, clarity: 10.0 * height })
-  Curve { first_shift: -0.002, step: 0.001, points }
+fn hearing_of(heights: [F64]) -> Hearing {
+  points = heights.map(height => correlation.Point { strength: height, clarity: 10.0 * height })
+  Hearing { curve: Curve { first_shift: -0.002, step: 0.001, points }, hiss: 0.0 }
 }
 
 test "a ripple on a peak isn't a second peak" {
@@ -11,6 +11,12 @@ test "summits with a dip between them are separate" {
   expect summits([0.1, 0.9, 0.7, 1.0, 0.1]) == [1, 3]
 }
 
+test "a dip that hiss could have made doesn't separate summits" {
+  hearing = hearing_of([0.1, 0.9, 0.6, 1.0, 0.1])
+  expect find(Hearing { ..hearing, hiss: 0.04 }).size == 2
+  expect find(Hearing { ..hearing, hiss: 0.06 }).map(peak => peak.strength) == [1.0]
+}
+
 test "a flat top is one peak, and an end can be a peak" {
   expect summits([0.1, 0.5, 0.5, 0.5, 0.1]) == [1]
   expect summits([1.0, 0.1, 1.0]) == [0, 2]
@@ -18,13 +24,13 @@ test "a flat top is one peak, and an end can be a peak" {
 }
 
 test "a peak's shift can fall between points" {
-  expect find(curve_of([0.0, 0.2, 0.5, 0.2, 0.0]))
+  expect find(hearing_of([0.0, 0.2, 0.5, 0.2, 0.0]))
     == [Peak { shift: 0, strength: 0.5, clarity: 5.0 }]
-  expect find(curve_of([0.0, 0.5, 0.5, 0.0, 0.0])).map(peak => peak.shift) == [-500_000]
+  expect find(hearing_of([0.0, 0.5, 0.5, 0.0, 0.0])).map(peak => peak.shift) == [-500_000]
 }
 
 test "a ripple hardly moves a broad peak" {
-  [peak] = find(curve_of([0.0, 1.0, 0.99, 0.99, 0.99, 0.99, 0.0])) else panic("there's one peak")
+  [peak] = find(hearing_of([0.0, 1.0, 0.99, 0.99, 0.99, 0.99, 0.0])) else panic("there's one peak")
   expect (peak.shift - 1_000_000).abs() < 50_000
 }
 
@@ -39,5 +45,5 @@ test "the summits are the points that stand apart from all higher ones" (levels:
   })
 
   expect summits(heights) == expected
-  expect find(curve_of(heights)).map(peak => peak.shift).is_sorted()
+  expect find(hearing_of(heights)).map(peak => peak.shift).is_sorted()
 }

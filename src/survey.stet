@@ -13,13 +13,18 @@ pub data Survey { verdict: Verdict, seconds: F64, filter: Filter, reach_seconds:
 pub fn run(pipe: Pipe, recordings: Recordings, filter: Filter, tie: Tie) -> Survey {
   crossing_seconds = F64(pipe.crossing_time()) / F64(nanoseconds_per_second)
   plan = Plan(recordings.first.size, recordings.sample_rate, crossing_seconds, filter)
-  found = peaks.find(listening.curve(Spectra(recordings, plan)))
 
   rate = F64(recordings.sample_rate)
   Survey {
-    verdict: verdict.judge(pipe, found, tie),
+    verdict: best_verdict(pipe, recordings, plan, tie),
     seconds: F64(recordings.first.size) / rate,
     filter: plan.filter,
     reach_seconds: F64(plan.reach) / rate,
   }
+}
+
+// Listens in each way, and takes the fullest verdict.
+fn best_verdict(pipe: Pipe, recordings: Recordings, plan: Plan, tie: Tie) -> Verdict {
+  hearings = listening.hearings(Spectra(recordings, plan))
+  verdict.fullest(hearings.map(hearing => verdict.judge(pipe, peaks.find(hearing), tie)))
 }

@@ -66,6 +66,22 @@ pub fn judge(pipe: Pipe, peaks: [Peak], tie: Tie) -> Verdict {
   if findings.size == 1 { :single(findings[0]) } else { :ambiguous(findings) }
 }
 
+// Chooses among the verdicts from several ways of listening. It's the one with the most peaks, and
+// among those the one with the clearest peak.
+pub fn fullest(verdicts: [Verdict]) -> Verdict {
+  require not verdicts.is_empty()
+  claim verdicts.has(result)
+
+  // Nobody is sent to one place while some way of listening shows more.
+  claim every other in verdicts { other.findings().size <= result.findings().size }
+
+  verdicts.max_by(one => (one.findings().size, one.clarity())) else panic("there's a verdict")
+}
+
+fn Verdict.clarity(self) -> Clarity {
+  @findings().map(finding => finding.peak.clarity).max() else 0
+}
+
 fn best_clear_strength(peaks: [Peak]) -> Strength? {
   peaks.filter(peak => peak.clarity >= clear).max_by(peak => peak.strength)?.strength
 }

@@ -60,3 +60,13 @@ test "a shift that's too large still competes with the others" {
   expect summary_of([peak(-40, 0.1), peak(300)]) == "too_large"
   expect summary_of([peak(-40), peak(300, 0.1)]) == "30 m"
 }
+
+test "the verdict with the most peaks is chosen, and then the clearest" {
+  nothing = judge(iron_pipe(), [], 70)
+  faint = judge(iron_pipe(), [peak(-41, clarity: 5.0)], 70)
+  plain = judge(iron_pipe(), [peak(-40, clarity: 9.0)], 70)
+  two = judge(iron_pipe(), [peak(-40, clarity: 4.0), peak(20, clarity: 4.0)], 70)
+  expect fullest([nothing, faint]) == faint and fullest([nothing]) == nothing
+  expect fullest([faint, plain]) == plain and fullest([plain, faint]) == plain
+  expect fullest([plain, two]) == two and fullest([two, plain]) == two
+}
