@@ -48,6 +48,15 @@ test "a low rumble in plastic is found, though most bands hold only hiss" {
   expect verdict_on(made) is :single(finding) and is_near(finding, 80.0, tolerance: 0.3)
 }
 
+test "a loud leak that lies across the edge of a band isn't taken for tones" {
+  var made = Scene(seconds: 20)
+  made.add_rush(
+    scene.Rush { low_hz: 17.0, high_hz: 30.0, level: 3.0, order: 40 },
+    shift_ms_at(70.0),
+  )
+  expect verdict_on(made) is :single(finding) and is_near(finding, 70.0, tolerance: 1.0)
+}
+
 test "two leaks that are about equally loud are both given" {
   var made = Scene(seed: each(0..3))
   far = each(22.0, 85.0)
