@@ -36,6 +36,15 @@ test "one leak is one leak, whatever its frequencies" {
   expect are_near(distances_in(made), [meters])
 }
 
+test "one octave with sheer edges is one leak, wherever it falls among the bands" {
+  (seconds, lowest_hz) = each((10, 30.0), (20, 14.0))
+  var made = Scene(seed: each(0..15), seconds)
+  low_hz = made.draw(lowest_hz, 1.6 * lowest_hz)
+  rush = scene.Rush { low_hz, high_hz: 2.0 * low_hz, level: made.draw(0.5, 10.0), order: 40 }
+  made.add_rush(rush, shift_ms_at(30.0))
+  expect are_near(distances_in(made), [30.0])
+}
+
 test "two leaks that sound alike are two rows, whatever their frequencies" {
   var made = Scene(seed: each(0..20), seconds: 16)
   leaks = [made.draw(5.0, 35.0), made.draw(65.0, 95.0)]
