@@ -54,8 +54,10 @@ fn cross_spectrum(recordings: Recordings, plan: Plan, piece: Size) -> List<Compl
 fn leveled_bins(samples: [F32], fade: spectrum.Fade, start: Size, plan: Plan) -> List<Complex> {
   whole = spectrum.of(samples[..fade.size], fade, start, plan.transform_size)
   var bins = copy whole[plan.first_bin..plan.first_bin + plan.bin_count]
+  powers = bins.map(bin => bin.power())
   for band in plan.bands {
-    spectrum.remove_tones(edit bins[band.start..band.end], plan.tone_spill())
+    usual = spectrum.usual_power(powers, band.start, band.end)
+    spectrum.remove_tones(edit bins[band.start..band.end], usual, plan.tone_spill())
     spectrum.level(edit bins[band.start..band.end])
   }
 

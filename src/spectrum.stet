@@ -3,7 +3,7 @@ import math { pi }
 import sorted
 import ./fourier { Complex }
 
-// A bin with this many times its band's median power is taken for a tone. A leak's own noise is
+// A bin with this many times its band's usual power is taken for a tone. A leak's own noise is
 // that far above its median in one bin out of 1,024.
 const tone_power = 10.0
 
@@ -41,12 +41,22 @@ pub fn of(samples: [F32], fade: Fade, start: Size, size: Size) -> List<Complex> 
   values
 }
 
+// The power that a tone has to stand out from, in the band from `start` up to `end`. That's the
+// band's median, or the median around one of its edges if that's higher. Otherwise a leak that
+// reaches only a little way into the band would be taken for tones there.
+pub fn usual_power(powers: [F64], start: Size, end: Size) -> F64 {
+  half = (end - start) / 2
+  below = median(copy powers[max(start - half, 0)..end - half])
+  above = median(copy powers[start + half..min(end + half, powers.size)])
+  max(median(copy powers[start..end]), max(below, above))
+}
+
 // Silences pure tones, such as the hum of a pump or the mains. A tone matches itself once in each
 // cycle, so it says nothing about where it comes from. It also spills into the bins beside it, so
 // `spill` of those are silenced on each side.
-pub fn remove_tones(edit band: [Complex], spill: Size) {
+pub fn remove_tones(edit band: [Complex], usual: F64, spill: Size) {
   powers = band.map(bin => bin.power())
-  limit = tone_power * median(powers)
+  limit = tone_power * usual
   for index, power in powers {
     if power > limit {
       band[max(index - spill, 0)..min(index + spill + 1, band.size)].fill(fourier.zero)
@@ -61,7 +71,12 @@ pub fn level(edit band: [Complex]) {
   power = math.sum_of(band, bin => bin.power())
   if power == 0.0 { return }
 
-  gain = (F64(band.count(bin => bin != fourier.zero)) / power).sqrt()
+  average = power / F64(band.count(bin => bin != fourier.zero))
+
+  // A sound that fills under half of the band isn't raised to make up for the rest, or a sliver of
+  // it would become a tone. `loud_average` is the average power of the part that it fills.
+  loud_average = math.sum_of(band, bin => bin.power().powi(2)) / power / 2.0
+  gain = 1.0 / max(average, loud_average / 2.0).sqrt()
   for edit bin in band { bin = bin.scaled(gain) }
 }
 

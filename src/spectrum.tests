@@ -22,3 +22,18 @@ test "a leveled band has an average power of 1, unless it's silent" {
   level(edit silence)
   expect silence == [fourier.zero; 2]
 }
+
+test "a sound that crosses a band's edge sets its usual power, and a tone doesn't" {
+  var powers = List.filled(24, 1.0)
+  powers[10] = 1000.0
+  expect usual_power(powers, 8, 16) == 1.0
+  powers[14..19].fill(50.0)
+  expect [0, 8, 16].map(start => usual_power(powers, start, start + 8)) == [1.0, 50.0, 50.0]
+}
+
+test "a sliver of sound in a band isn't raised into a tone" {
+  var band = List.filled(100, Complex { re: 0.01, im: 0.0 })
+  band[..3].fill(Complex { re: 0.0, im: 50.0 })
+  level(edit band)
+  expect band[0].power().is_near(4.0, 0.01)
+}
