@@ -57,6 +57,13 @@ test "a loud leak that lies across the edge of a band isn't taken for tones" {
   expect verdict_on(made) is :single(finding) and is_near(finding, 70.0, tolerance: 1.0)
 }
 
+test "a leak that's loud in two ranges of frequencies is one leak" {
+  var made = Scene(seconds: 8)
+  made.add_leak(shift_ms_at(25.0), low_hz: 100.0, high_hz: 200.0)
+  made.add_leak(shift_ms_at(25.0), low_hz: 600.0, high_hz: 700.0)
+  expect verdict_on(made) is :single(finding) and is_near(finding, 25.0)
+}
+
 test "two leaks that are about equally loud are both given" {
   var made = Scene(seed: each(0..3))
   far = each(22.0, 85.0)
