@@ -45,6 +45,16 @@ test "one octave with sheer edges is one leak, wherever it falls among the bands
   expect are_near(distances_in(made), [30.0])
 }
 
+test "one leak is one leak, whatever else it has at higher frequencies" {
+  var made = Scene(seed: each(0..25), seconds: 16)
+  low = made.draw_rush(max_low_hz: 100.0, clarity: made.draw(8.0, 16.0))
+  low_hz = made.draw(low.high_hz, 1200.0)
+  high_hz = made.draw(1.2 * low_hz, 1900.0)
+  high = scene.Rush { low_hz, high_hz, level: made.draw(0.1, 0.6), order: 8 }
+  for rush in [low, high] { made.add_rush(rush, shift_ms_at(30.0)) }
+  expect are_near(distances_in(made), [30.0])
+}
+
 test "two leaks that sound alike are two rows, whatever their frequencies" {
   var made = Scene(seed: each(0..20), seconds: 16)
   leaks = [made.draw(5.0, 35.0), made.draw(65.0, 95.0)]
