@@ -29,6 +29,8 @@ None.
   times the crossing time. A sound with a larger shift than that gives no peak.
 - Two summits are separate peaks if the correlation between them dips below 80% of the lower one,
   and by more than the hiss of frequencies with no leak in them could make it.
+- A row of summits that one source could make, by being loud in two ranges of frequencies, is one
+  peak, at the row's middle.
 - A peak with a clarity from 3 to 4 gets no position, but can make a result ambiguous.
 - Peaks are listed in order from the first sensor. Those that are weaker than `--tie` are left out.
 - Pure tones are ignored, and so is a sound that doesn't last through the recording. A buzz with

@@ -32,6 +32,14 @@ pub data Curve { first_shift: F64, step: F64, points: List<Point> }
 
 pub fn Curve.strengths(self) -> List<F64> { @points.map(point => point.strength) }
 
+// The strength at any shift. Beyond the first or the last point, it's that point's.
+pub fn Curve.strength_at(self, shift: F64) -> F64 {
+  place = ((shift - @first_shift) / @step).clamp(0.0, F64(@points.size - 1))
+  index = place.to_int_clamped(0, @points.size - 2)
+  before = @points[index].strength
+  before + (place - F64(index)) * (@points[index + 1].strength - before)
+}
+
 // The spectrum of each piece's correlation.
 pub type Spectra { pub readonly plan: Plan, sample_rate: Int, pieces: List<List<Complex>> }
 

@@ -5,6 +5,7 @@
 //   and is best at telling two close leaks apart.
 // - To the bands that carry a steady sound. This finds a leak whose few bands would be drowned by
 //   the hiss of all the others, as happens in plastic.
+import math
 import ./correlation { Curve, Spectra }
 import ./plan { piece_count }
 
@@ -20,6 +21,10 @@ const end_share = 0.05
 pub data Hearing {
   curve: Curve,
 
+  // For each point, the strength that it would have if no band canceled another. Where bands beat
+  // against each other, this stays smooth.
+  outline: List<F64>,
+
   // The standard deviation of the ripples that bands with no sound put on the others' peaks.
   hiss: F64,
 }
@@ -34,8 +39,13 @@ pub fn hearings(spectra: Spectra) -> List<Hearing> {
   broad = broad_weights(spectra)
   focused = focused_weights(spectra, broad, sounds)
   [broad, focused].filter(weights => has_weight(weights)).map(weights => {
+    curve = spectra.curve(weights)
     shares = spectra.shares(weights)
-    Hearing { curve: spectra.curve(weights), hiss: hiss_of(spectra.plan, shares, sounds) }
+    Hearing {
+      curve,
+      outline: outline_of(curve, bands, shares),
+      hiss: hiss_of(spectra.plan, shares, sounds),
+    }
   })
 }
 
@@ -67,6 +77,13 @@ fn focused_weights(spectra: Spectra, broad: [F64], sounds: [F64]) -> List<F64> {
     List.filled_by(sounds.size, number => if sounds[number] > 0.0 { 0.0 } else { broad[number] })
   shared = if has_weight(rest) { steady_strength(spectra.curve(rest)) } else { 0.0 }
   sounds.map(sound => if sound > 0.0 { sound } else { shared })
+}
+
+fn outline_of(curve: Curve, bands: [Curve], shares: [F64]) -> List<F64> {
+  List.filled_by(curve.points.size, index => {
+    shift = curve.first_shift + F64(index) * curve.step
+    math.sum_of_pairs(bands, shares, (band, share) => share * band.strength_at(shift))
+  })
 }
 
 fn hiss_of(plan: plan.Plan, shares: [F64], sounds: [F64]) -> F64 {

@@ -9,6 +9,9 @@ const dip = 0.8
 // The dip must also be deeper than hiss makes by itself, which is this many standard deviations.
 const hiss_dip = 6.0
 
+// Noise may leave a beat's counterparts with as little as this share of their height.
+const likeness = 0.7
+
 // These are exact versions of a `correlation.Point`'s measures.
 pub type Millionths = Decimal(6)
 pub type Strength = Millionths where it >= 0
@@ -21,7 +24,7 @@ pub data Peak { shift: Nanoseconds, strength: Strength, clarity: Clarity }
 pub fn find(hearing: Hearing) -> List<Peak> {
   heights = hearing.curve.strengths()
   tops = summits(heights, hiss_dip * hearing.hiss)
-  tops.map(index => peak_at(hearing.curve, heights, index))
+  without_beats(tops, heights, hearing.outline).map(index => peak_at(hearing.curve, heights, index))
 }
 
 // Returns the index of each separate summit. A curve that's still rising at one end has one there.
@@ -49,6 +52,46 @@ fn summits(heights: [F64], min_depth: F64 = 0.0) -> List<Size> {
 
 fn is_dip(valley: F64, summit: F64, min_depth: F64) -> Bool {
   valley < dip * summit and valley < summit - min_depth
+}
+
+// A leak that's loud in two ranges of frequencies has a row of summits, where those beat against
+// each other. They all lie under one hill of the outline, and only the middle one is kept.
+fn without_beats(tops: [Size], heights: [F64], outline: [F64]) -> List<Size> {
+  var kept = List<Size>(), first = 0
+  hills = summits(outline)
+  for number, hill in hills {
+    end = if hills.get(number + 1) is some(next) {
+      hill + (outline[hill..next].find_min_by(height => height) else panic("hills are apart"))
+    } else {
+      outline.size
+    }
+
+    row = tops[first..tops.partition_point(top => top < end)]
+    first += row.size
+    highest = row.map(top => heights[top]).max() else continue
+    tall = row.filter(top => heights[top] >= dip * highest)
+    center = center_of(outline, hill)
+    middle = tall.min_by(top => (F64(top) - center).abs()) else panic("the highest one is tall")
+    kept.append(row.filter(top => top == middle or not is_beat(heights, middle, top)))
+  }
+
+  kept
+}
+
+// Whether one source at `middle` could have made the summit at `top`. Whatever its frequencies, its
+// curve is the same on both sides, which isn't so for two leaks. And if the curve is still high at
+// some distance, it can't be low at twice that distance, which it is for three leaks in a row.
+fn is_beat(heights: [F64], middle: Size, top: Size) -> Bool {
+  distance = top - middle
+  share = heights[top] / heights[middle]
+  farther = max(height_near(heights, middle - 2 * distance), height_near(heights, top + distance))
+  height_near(heights, middle - distance) >= likeness * heights[top]
+    and farther >= likeness * (2.0 * share * share - 1.0) * heights[middle]
+}
+
+// A summit can fall between points, so this looks one to each side. It's 0 beyond the curve.
+fn height_near(heights: [F64], index: Int) -> F64 {
+  [index - 1, index, index + 1].filter_map(near => heights.get(near)).max() else 0.0
 }
 
 fn peak_at(curve: Curve, heights: [F64], index: Size) -> Peak {

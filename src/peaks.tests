@@ -1,6 +1,6 @@
 fn hearing_of(heights: [F64]) -> Hearing {
   points = heights.map(height => correlation.Point { strength: height, clarity: 10.0 * height })
-  Hearing { curve: Curve { first_shift: -0.002, step: 0.001, points }, hiss: 0.0 }
+  Hearing { curve: Curve { first_shift: -0.002, step: 0.001, points }, outline: heights, hiss: 0.0 }
 }
 
 test "a ripple on a peak isn't a second peak" {
@@ -15,6 +15,31 @@ test "a dip that hiss could have made doesn't separate summits" {
   hearing = hearing_of([0.1, 0.9, 0.6, 1.0, 0.1])
   expect find(Hearing { ..hearing, hiss: 0.04 }).size == 2
   expect find(Hearing { ..hearing, hiss: 0.06 }).map(peak => peak.strength) == [1.0]
+}
+
+// The strengths of the peaks among these summits, which all lie under one broad hill.
+fn peaks_under_a_hill(tops: [F64]) -> List<F64> {
+  heights = tops.flat_map(top => List.filled(3, 0.0) + [top]) + List.filled(3, 0.0)
+  hearing = Hearing { ..hearing_of(heights), outline: List.filled(heights.size, 1.0) }
+  find(hearing).map(peak => F64(peak.strength))
+}
+
+test "a row of beats is one peak, at its middle" {
+  expect peaks_under_a_hill([0.5, 0.75, 1.0, 0.75, 0.5]) == [1.0]
+
+  // Noise can make the beat beside the middle the highest.
+  expect peaks_under_a_hill([0.5, 0.625, 0.875, 1.0, 0.9375, 0.9375, 0.875, 0.625, 0.5]) == [0.9375]
+}
+
+test "two or three leaks aren't beats, and nor are peaks on separate hills" {
+  expect peaks_under_a_hill([0.0, 0.875, 1.0, 0.0]) == [0.875, 1.0]
+  expect peaks_under_a_hill([0.0, 0.875, 1.0, 0.875, 0.0]) == [0.875, 1.0, 0.875]
+  expect find(hearing_of([0.5, 0.0, 0.75, 0.0, 1.0, 0.0, 0.75, 0.0, 0.5])).size == 5
+}
+
+test "a summit is dropped only for one that's about as strong" (levels: List<u8>) {
+  tops = levels.map(level => F64(level % 16))
+  expect (peaks_under_a_hill(tops).max() else 0.0) >= 0.8 * (tops.max() else 0.0)
 }
 
 test "a flat top is one peak, and an end can be a peak" {
