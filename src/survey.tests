@@ -72,6 +72,13 @@ test "two leaks that are about equally loud are both given" {
   expect verdict_on(made) is :ambiguous([a, b]) and is_near(a, 20.0) and is_near(b, far)
 }
 
+test "a low leak in plastic is given beside an equally loud, wide one in iron" {
+  var made = Scene(seconds: 16)
+  made.add_leak(shift_ms_at(20.0))
+  made.add_rush(scene.Rush { low_hz: 15.0, high_hz: 45.0, level: 1.0 }, shift_ms_at(80.0))
+  expect verdict_on(made) is :ambiguous([a, b]) and is_near(a, 20.0) and is_near(b, 80.0, 1.0)
+}
+
 test "a much quieter second source doesn't make the result ambiguous" {
   var made = Scene()
   made.add_leak(shift_ms_at(20.0))
