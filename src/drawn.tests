@@ -63,6 +63,17 @@ test "two leaks that sound alike are two rows, whatever their frequencies" {
   expect are_near(distances_in(made), leaks)
 }
 
+test "two leaks that sound different are two rows, unless one is much quieter" {
+  var made = Scene(seed: each(0..20), seconds: 16)
+  narrow = made.draw_rush(max_low_hz: 60.0, clarity: 16.0)
+  wide = made.draw_rush(max_low_hz: 400.0, clarity: made.draw(16.0, 30.0))
+  level = max(narrow.level, wide.level)
+  (share, rows) = each((1.0, 2), (0.25, 1))
+  made.add_rush(scene.Rush { ..wide, level }, shift_ms_at(20.0))
+  made.add_rush(scene.Rush { ..narrow, level: share * level }, shift_ms_at(80.0))
+  expect are_near(distances_in(made), [20.0, 80.0][..rows])
+}
+
 test "leaks that are close together are all given" {
   var made = Scene(seed: each(0..10), seconds: 8)
   rush = scene.Rush { low_hz: 30.0, high_hz: made.draw(300.0, 1500.0), level: made.draw(0.5, 3.0) }
