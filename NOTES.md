@@ -31,6 +31,8 @@ None.
   and by more than the hiss of frequencies with no leak in them could make it.
 - A row of summits that one source could make, by being loud in two ranges of frequencies, is one
   peak, at the row's middle.
+- Two sources with different frequencies are about equally strong if they're about equally loud, or
+  if their peaks are about equally high with the bands evened out.
 - A peak with a clarity from 3 to 4 gets no position, but can make a result ambiguous.
 - Peaks are listed in order from the first sensor. Those that are weaker than `--tie` are left out.
 - Pure tones are ignored, and so is a sound that doesn't last through the recording. A buzz with

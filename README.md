@@ -47,9 +47,10 @@ To try it, make up a recording of two leaks, at 30 m and 72 m:
 | An error | 2 | A file or an option is wrong, or the report couldn't be written. |
 | `AMBIGUOUS` | 3 | Several separate peaks are about equally strong. |
 
-You needn't know a leak's frequencies. The program listens to all of them together, and then to just
-the bands that carry a steady sound. It reports whichever way shows the most peaks, or else the
-clearest one. Strengths can be compared within a report, but not between reports.
+You needn't know a leak's frequencies. The program listens to all of them, and to just the bands that
+carry a steady sound, both evened out and as loud as they were recorded. It reports whichever way
+shows the most peaks, or else the clearest one. So strengths can be compared within a report, but not
+between reports.
 
 `--low HZ` and `--high HZ` bound the frequencies that are heard, which are 10 to 3000 by default.
 `--tie PERCENT` sets what "about equally strong" means, which is 70% of the strongest clear peak by

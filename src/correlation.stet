@@ -40,8 +40,11 @@ pub fn Curve.strength_at(self, shift: F64) -> F64 {
   before + (place - F64(index)) * (@points[index + 1].strength - before)
 }
 
+// The filter's bins, once they're leveled, and how loud each band was before that.
+data Leveled { bins: List<Complex>, loudness: List<F64> }
+
 // The spectrum of each piece's correlation.
-pub type Spectra { pub readonly plan: Plan, sample_rate: Int, pieces: List<List<Complex>> }
+pub type Spectra { pub readonly plan: Plan, sample_rate: Int, pieces: List<Leveled> }
 
 pub fn Spectra.new(recordings: Recordings, plan: Plan) -> Spectra {
   pieces = List.filled_by(piece_count, piece => cross_spectrum(recordings, plan, piece))
@@ -49,27 +52,33 @@ pub fn Spectra.new(recordings: Recordings, plan: Plan) -> Spectra {
 }
 
 // A bin's average size is 1 if the recordings match.
-fn cross_spectrum(recordings: Recordings, plan: Plan, piece: Size) -> List<Complex> {
+fn cross_spectrum(recordings: Recordings, plan: Plan, piece: Size) -> Leveled {
   start = piece * plan.piece.size
   first = leveled_bins(recordings.first[start + plan.margin..], plan.piece, plan.margin, plan)
   second = leveled_bins(recordings.second[start..], plan.stretch, 0, plan)
 
   // This makes up for the part of the longer stretch that the piece doesn't overlap.
   scale = (plan.piece.total_power() * plan.stretch.total_power()).sqrt() / plan.piece.total_gain()
-  List.filled_by(plan.bin_count, bin => first[bin].times(second[bin].conjugate()).scaled(scale))
+  Leveled {
+    bins: List.filled_by(
+      plan.bin_count,
+      bin => first.bins[bin].times(second.bins[bin].conjugate()).scaled(scale),
+    ),
+    loudness: List.filled_by(plan.bands.size, band => first.loudness[band] * second.loudness[band]),
+  }
 }
 
-fn leveled_bins(samples: [F32], fade: spectrum.Fade, start: Size, plan: Plan) -> List<Complex> {
+fn leveled_bins(samples: [F32], fade: spectrum.Fade, start: Size, plan: Plan) -> Leveled {
   whole = spectrum.of(samples[..fade.size], fade, start, plan.transform_size)
-  var bins = copy whole[plan.first_bin..plan.first_bin + plan.bin_count]
+  var bins = copy whole[plan.first_bin..plan.first_bin + plan.bin_count], loudness = List<F64>()
   powers = bins.map(bin => bin.power())
   for band in plan.bands {
     usual = spectrum.usual_power(powers, band.start, band.end)
     spectrum.remove_tones(edit bins[band.start..band.end], usual, plan.tone_spill())
-    spectrum.level(edit bins[band.start..band.end])
+    loudness.push(spectrum.level(edit bins[band.start..band.end]))
   }
 
-  bins
+  Leveled { bins, loudness }
 }
 
 // How well the pieces' spectra match each other in a band, from about 0 for noise to about 1.
@@ -77,10 +86,17 @@ pub fn Spectra.agreement(self, band: Band) -> F64 {
   var total = 0.0
   for number, piece in @pieces {
     next = @pieces[(number + 1) % @pieces.size]
-    for bin in band.start..band.end { total += piece[bin].times(next[bin].conjugate()).re }
+    for bin in band.start..band.end {
+      total += piece.bins[bin].times(next.bins[bin].conjugate()).re
+    }
   }
 
   total / F64(@pieces.size * band.size())
+}
+
+// The weight that undoes the leveling of the band with this number.
+pub fn Spectra.loudness(self, number: Size) -> F64 {
+  spectrum.median(@pieces.map(piece => piece.loudness[number]))
 }
 
 // How much of a curve each band makes up, given the weight of each band's bins.
@@ -112,7 +128,7 @@ pub fn Spectra.curve(self, weights: [F64]) -> Curve {
     var values = List.filled(size, fourier.zero)
     for number, band in bands {
       gain = shares[number] / F64(band.size())
-      for bin in band.start..band.end { values[bin - start] = piece[bin].scaled(gain) }
+      for bin in band.start..band.end { values[bin - start] = piece.bins[bin].scaled(gain) }
     }
 
     fourier.inverse(edit values)

@@ -1,10 +1,12 @@
 // Decides how much each band of frequencies counts.
 //
-// No one answer suits every recording, so there are up to two ways of listening:
+// No one answer suits every recording, so there are up to three ways of listening:
 // - To all bands. This finds a faint leak whose sound is spread too thin to show in any one band,
 //   and is best at telling two close leaks apart.
 // - To the bands that carry a steady sound. This finds a leak whose few bands would be drowned by
 //   the hiss of all the others, as happens in plastic.
+// - To those same bands, as loud as they were recorded. Leveling favors a leak with a wide range of
+//   frequencies, and this gives an equally loud one with a narrow range an equal strength.
 import math
 import ./correlation { Curve, Spectra }
 import ./plan { piece_count }
@@ -38,7 +40,11 @@ pub fn hearings(spectra: Spectra) -> List<Hearing> {
   sounds = bands.map(curve => steady_strength(curve))
   broad = broad_weights(spectra)
   focused = focused_weights(spectra, broad, sounds)
-  [broad, focused].filter(weights => has_weight(weights)).map(weights => {
+  as_recorded = List.filled_by(count, number => {
+    if focused[number] > 0.0 { spectra.loudness(number) } else { 0.0 }
+  })
+
+  [broad, focused, as_recorded].filter(weights => has_weight(weights)).map(weights => {
     curve = spectra.curve(weights)
     shares = spectra.shares(weights)
     Hearing {

@@ -66,10 +66,10 @@ pub fn remove_tones(edit band: [Complex], usual: F64, spill: Size) {
 
 // Scales a band of frequencies to an average power of 1, so that a loud rumble in one band can't
 // drown a leak in another. Silent bins don't count, or a band that's mostly silenced would have
-// its last few bins raised into tones.
-pub fn level(edit band: [Complex]) {
+// its last few bins raised into tones. Returns the size that a bin had before.
+pub fn level(edit band: [Complex]) -> F64 {
   power = math.sum_of(band, bin => bin.power())
-  if power == 0.0 { return }
+  if power == 0.0 { return 0.0 }
 
   average = power / F64(band.count(bin => bin != fourier.zero))
 
@@ -78,6 +78,7 @@ pub fn level(edit band: [Complex]) {
   loud_average = math.sum_of(band, bin => bin.power().powi(2)) / power / 2.0
   gain = 1.0 / max(average, loud_average / 2.0).sqrt()
   for edit bin in band { bin = bin.scaled(gain) }
+  1.0 / gain
 }
 
 pub fn median(take values: List<F64>) -> F64 {

@@ -15,11 +15,11 @@ test "a tone lands in its own bin, and a constant offset is dropped" {
 
 test "a leveled band has an average power of 1, unless it's silent" {
   var band = [Complex { re: 30.0, im: 40.0 }, Complex { re: 0.0, im: -50.0 }]
-  level(edit band)
+  expect level(edit band).is_near(50.0, 1e-9)
   expect band.all(bin => bin.power().is_near(1.0, 1e-9))
 
   var silence = [fourier.zero; 2]
-  level(edit silence)
+  expect level(edit silence) == 0.0
   expect silence == [fourier.zero; 2]
 }
 
@@ -34,6 +34,6 @@ test "a sound that crosses a band's edge sets its usual power, and a tone doesn'
 test "a sliver of sound in a band isn't raised into a tone" {
   var band = List.filled(100, Complex { re: 0.01, im: 0.0 })
   band[..3].fill(Complex { re: 0.0, im: 50.0 })
-  level(edit band)
+  _ = level(edit band)
   expect band[0].power().is_near(4.0, 0.01)
 }
