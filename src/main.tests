@@ -140,3 +140,31 @@ test "two leaks in plastic are two rows" with scenarios {
     expect places_in(result) is [a, b] and is_near(a, 30.0, 0.5) and is_near(b, 70.0, 0.5)
   })
 }
+
+// These have 32 s of hiss, and a noise of 5 s that's about 20 times as loud. In the first, there's
+// a leak at 25 m and one sensor hears the noise. In the second, both do.
+const truck_and_leak: [u8] = embed "samples/truck_and_leak.wav"
+const truck_alone: [u8] = embed "samples/truck_alone.wav"
+const cast_iron_csv = "material,length_m,speed_m_s\ncast iron,60,1200\nPVC,40,400\n"
+
+test "a passing truck doesn't hide a leak" with scenarios {
+  with_sample(cast_iron_csv, truck_and_leak, () => {
+    result = run_command("pipe.csv both.wav")
+    expect result.exit_code == 0 and result.stdout.starts_with("LEAK at ")
+    expect places_in(result) is [place] and is_near(place, 25.0, 0.2)
+  })
+}
+
+test "a passing truck is no location" with scenarios {
+  with_sample(cast_iron_csv, truck_alone, () => {
+    stdout = """
+      NO LOCATION: no steady peak stands out from the noise.
+      Record for longer, check that both sensors touch the pipe, or try other frequencies.
+
+      Pipe: 100.0 m in 2 segments, which sound crosses in 150.00 ms.
+      Searched: 32.0 s of sound, 10 to 1024 Hz, shifts up to 2000 ms either way.
+
+      """
+    expect run_command("pipe.csv both.wav") == CommandResult { exit_code: 1, stdout }
+  })
+}
