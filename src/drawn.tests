@@ -88,3 +88,30 @@ test "a faint leak that's spread over all frequencies is found" {
   made.add_rush(scene.Rush { low_hz: 20.0, high_hz: 1900.0, level: 0.34 }, shift_ms_at(30.0))
   expect are_near(distances_in(made), [30.0], tolerance: 0.1)
 }
+
+// Adds a noise of any frequencies and loudness, at any time, which one sensor hears or both.
+fn add_truck(edit made: Scene, shift_ms: F64, seconds: F64, min_level: F64) {
+  low_hz = made.draw(5.0, 100.0)
+  level = made.draw(min_level, made.rng.choice([10.0, 1e6]) else panic("there's a choice"))
+  rush = scene.Rush { low_hz, high_hz: low_hz * made.draw(2.0, 200.0), level }
+  start = made.rng.float() * (F64(made.first.size / scene.sample_rate) - seconds)
+  gains =
+    made.rng.choice([(1.0, 0.0), (0.0, 1.0), (1.0, 1.0), (1.0, 0.3)]) else panic("there's a choice")
+  course = made.rng.choice(scene.Course.all) else panic("there's a choice")
+  made.add_passing(rush, shift_ms, start, seconds, gains, course)
+}
+
+test "a passing noise neither hides a leak nor moves it" {
+  set_time_limit(120s)
+  var made = Scene(seed: each(0..40), seconds: 30)
+  meters = made.draw(10.0, 90.0)
+  rush = made.draw_rush(max_low_hz: 400.0, clarity: 16.0)
+  made.add_rush(rush, shift_ms_at(meters))
+  [before] = distances_in(made) else panic("the leak is found without the noise")
+
+  // A noise pulls the leak's peak most from just beside it. That peak is about this wide.
+  width = speed / 2.0 / (rush.high_hz - rush.low_hz)
+  place = if made.rng.chance(0.5) { meters + width / 2.0 } else { made.draw(1.0, 100.0) }
+  add_truck(edit made, shift_ms_at(place), seconds: min(made.draw(1.0, 25.0), 5.0), min_level: 0.1)
+  expect are_near(distances_in(made), [before], tolerance: width / 20.0)
+}

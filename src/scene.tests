@@ -49,6 +49,28 @@ pub fn Scene.add_rush(edit self, rush: Rush, shift_ms: F64) {
   }
 }
 
+// How a passing noise's loudness goes, from its start to its end.
+pub type Course = even | swelling | pulsing
+
+// Adds a rush that lasts for `seconds`. It reaches the second sensor `start` seconds in, and the
+// first `shift_ms` later. `gains` says how well each sensor hears it.
+pub fn Scene.add_passing(edit self, rush: Rush, shift_ms: F64, start: F64, seconds: F64, gains: (F64, F64) = (1.0, 1.0), course: Course = :even) {
+  for index, pair in @rush_pairs(rush, shift_ms) {
+    time = F64(index) / F64(sample_rate) - start
+    @first[index] += gains.0 * course.gain((time - shift_ms / 1000.0) / seconds) * pair.re
+    @second[index] += gains.1 * course.gain(time / seconds) * pair.im
+  }
+}
+
+fn Course.gain(self, progress: F64) -> F64 {
+  if progress < 0.0 or progress >= 1.0 { return 0.0 }
+  match self {
+    :even => 1.0
+    :swelling => (pi * progress).sin().powi(2)
+    :pulsing => if (9.0 * pi * progress).sin() > 0.0 { 1.0 } else { 0.0 }
+  }
+}
+
 // The first sensor's samples are the real parts, and the second's are the imaginary ones.
 fn Scene.rush_pairs(edit self, rush: Rush, shift_ms: F64) -> List<Complex> {
   size = fourier.size_for(@first.size)
