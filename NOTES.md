@@ -1,7 +1,9 @@
 # Notes
 
 ## Open questions about the spec
-None.
+- **Must the limit on passing noise hold for a pipe that sound takes over 2 s to cross?** Cutting out
+  a noise also costs as much time as the leak's shift. So on such a pipe, a leak near a sensor can
+  need more than 30 s. README.md says so.
 
 ## Rules that must always hold
 1. The distance I'm given accounts for each segment's own length and sound speed.
@@ -37,4 +39,7 @@ None.
 - Peaks are listed in order from the first sensor. Those that are weaker than `--tie` are left out.
 - Pure tones are ignored, and so is a sound that doesn't last through the recording. A buzz with
   dozens of harmonics, each far louder than everything else, can still show as an ambiguous result.
+- The worst passing noise is cut out, whatever its frequencies, if it's about twice the usual power
+  or more in some band. If no peak is clear in what's left, the whole recording is judged. The report
+  gives the whole recording's length, and the shifts that were searched in the part that was judged.
 - A sensor's gain and polarity make no difference.

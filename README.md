@@ -56,6 +56,12 @@ between reports.
 `--tie PERCENT` sets what "about equally strong" means, which is 70% of the strongest clear peak by
 default. Lower it to look for a second, smaller leak.
 
+**Passing noise.** In a recording of 30 s or more, one passing noise of up to 5 s doesn't hide or move
+a leak whose clarity would be 15 or more without it. That holds however loud the noise is, whenever
+it comes, and whether one sensor hears it or both, on a pipe that sound crosses in up to 2 s (700 m
+of PE). The noise is cut out of both recordings, so the clarity is a little lower. A longer noise, or
+a second one, can still hide a leak.
+
 A position is only as good as the speeds that you give. Two sources whose shifts differ by less than
 about 1 / (the sound's bandwidth) merge into one peak.
 

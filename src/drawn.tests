@@ -6,13 +6,13 @@ import ./survey
 
 const speed = 350.0
 
-// The shift of a leak this far along 100 m of plastic.
-fn shift_ms_at(meters: F64) -> F64 { (2.0 * meters - 100.0) / speed * 1000.0 }
+// The shift of a leak this far along the plastic pipe.
+fn shift_ms_at(meters: F64, length: F64 = 100.0) -> F64 { (2.0 * meters - length) / speed * 1000.0 }
 
 // The distance in each row of the verdict, with the default options. A row without one gives -1.
-fn distances_in(made: Scene) -> List<F64> {
+fn distances_in(made: Scene, length: pipe.Length = 100) -> List<F64> {
   plastic =
-    Pipe.of([Segment { material: "PE", length: 100, speed: 350 }]) else panic("the pipe is valid")
+    Pipe.of([Segment { material: "PE", length, speed: 350 }]) else panic("the pipe is valid")
   result = survey.run(plastic, made.recordings(), Filter { low_hz: 10, high_hz: 3000 }, 70)
   result.verdict.findings().map(finding => {
     if finding.place is :in_pipe(spot) { F64(spot.distance) } else { -1.0 }
@@ -99,6 +99,14 @@ fn add_truck(edit made: Scene, shift_ms: F64, seconds: F64, min_level: F64) {
     made.rng.choice([(1.0, 0.0), (0.0, 1.0), (1.0, 1.0), (1.0, 0.3)]) else panic("there's a choice")
   course = made.rng.choice(scene.Course.all) else panic("there's a choice")
   made.add_passing(rush, shift_ms, start, seconds, gains, course)
+}
+
+test "a truck doesn't hide a leak near the end of a long pipe" {
+  var made = Scene(seconds: 30)
+  made.add_rush(made.draw_rush(max_low_hz: 100.0, clarity: 15.0), shift_ms_at(10.0, length: 700.0))
+  truck = scene.Rush { low_hz: 10.0, high_hz: 500.0, level: 1000.0 }
+  made.add_passing(truck, each(0.0, 2000.0), start: 2.5 * F64(each(0..10)), seconds: 5.0)
+  expect are_near(distances_in(made, length: 700), [10.0])
 }
 
 test "a passing noise neither hides a leak nor moves it" {

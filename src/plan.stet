@@ -112,7 +112,7 @@ pub fn Plan.frequencies_in(self, band: Band) -> F64 {
 pub fn Plan.tone_spill(self) -> Size { 2 * @transform_size / @piece.size }
 
 // Splits the bins into bands of about half an octave, or wider where that's under `min_bins`.
-fn half_octaves(first_bin: Size, bin_count: Size, min_bins: Size) -> List<Band> {
+pub fn half_octaves(first_bin: Size, bin_count: Size, min_bins: Size) -> List<Band> {
   var bands = List<Band>(), start = 0
   while start < bin_count {
     next = start + max(min_bins, (first_bin + start) * 2 / 5)

@@ -1,4 +1,5 @@
 // Checks that the two sensors' recordings belong together.
+import ./spectrum { Fade }
 import ./wav
 
 pub type Recordings {
@@ -38,3 +39,27 @@ pub fn Recordings.of(take sounds: List<wav.Sound>) -> Recordings {
 }
 
 fn is_silent(samples: [F32]) -> Bool { samples.all(sample => sample == samples[0]) }
+
+// Leaves out the samples from `start` up to `end`.
+pub fn Recordings.without(self, start: Size, end: Size, blend: Size) -> Recordings {
+  Recordings {
+    sample_rate: @sample_rate,
+    first: joined(@first[..start], @first[end..], blend),
+    second: joined(@second[..start], @second[end..], blend),
+  }
+}
+
+// The two sides overlap by up to `blend` samples, since a sudden jump in a hum would be a click.
+fn joined(before: [F32], after: [F32], blend: Size) -> List<F32> {
+  claim result.size == before.size + after.size - min(blend, min(before.size, after.size))
+
+  ramp = min(blend, min(before.size, after.size))
+  fade_in = Fade { size: 2 * ramp, ramp }
+  start = before.size - ramp
+  List.filled_by(start + after.size, index => {
+    if index < start { return before[index] }
+    if index >= before.size { return after[index - start] }
+    gain = fade_in.gain(index - start)
+    F32((1.0 - gain) * F64(before[index]) + gain * F64(after[index - start]))
+  })
+}

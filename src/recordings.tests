@@ -28,3 +28,17 @@ test "a dead sensor is named" {
   expect Recordings.of([sound([rising, [0.0, 0.0]])]) fails :second_silent
   expect Recordings.of([sound([[], []])]) fails :first_silent
 }
+
+test "a cut takes the same samples from both recordings, and blends what's left" {
+  whole = Recordings {
+    sample_rate: 8000,
+    first: [1.0, 1.0, 9.0, 3.0, 3.0],
+    second: [2.0, 2.0, 9.0, 0.0, 0.0],
+  }
+
+  expect whole.without(2, 3, blend: 0).first == [1.0, 1.0, 3.0, 3.0]
+  expect whole.without(2, 3, blend: 1)
+    == Recordings { sample_rate: 8000, first: [1.0, 2.0, 3.0], second: [2.0, 1.0, 0.0] }
+  expect whole.without(0, 3, blend: 9).first == [3.0, 3.0]
+  expect whole.without(2, 5, blend: 9).second == [2.0, 2.0]
+}

@@ -54,7 +54,15 @@ pub type Course = even | swelling | pulsing
 
 // Adds a rush that lasts for `seconds`. It reaches the second sensor `start` seconds in, and the
 // first `shift_ms` later. `gains` says how well each sensor hears it.
-pub fn Scene.add_passing(edit self, rush: Rush, shift_ms: F64, start: F64, seconds: F64, gains: (F64, F64) = (1.0, 1.0), course: Course = :even) {
+pub fn Scene.add_passing(
+  edit self,
+  rush: Rush,
+  shift_ms: F64,
+  start: F64,
+  seconds: F64,
+  gains: (F64, F64) = (1.0, 1.0),
+  course: Course = :even,
+) {
   for index, pair in @rush_pairs(rush, shift_ms) {
     time = F64(index) / F64(sample_rate) - start
     @first[index] += gains.0 * course.gain((time - shift_ms / 1000.0) / seconds) * pair.re

@@ -1,6 +1,7 @@
 // Runs the whole analysis, from the recordings to a verdict.
 import ./correlation { Spectra }
 import ./listening
+import ./passing
 import ./peaks
 import ./pipe { Pipe, nanoseconds_per_second }
 import ./plan { Filter, Plan }
@@ -11,16 +12,45 @@ import ./verdict { Tie, Verdict }
 pub data Survey { verdict: Verdict, seconds: F64, filter: Filter, reach_seconds: F64 }
 
 pub fn run(pipe: Pipe, recordings: Recordings, filter: Filter, tie: Tie) -> Survey {
-  crossing_seconds = F64(pipe.crossing_time()) / F64(nanoseconds_per_second)
-  plan = Plan(recordings.first.size, recordings.sample_rate, crossing_seconds, filter)
+  plan = plan_for(pipe, recordings, filter)
+  (result, used) = verdict_around_noise(pipe, recordings, plan, tie)
 
   rate = F64(recordings.sample_rate)
   Survey {
-    verdict: best_verdict(pipe, recordings, plan, tie),
+    verdict: result,
     seconds: F64(recordings.first.size) / rate,
-    filter: plan.filter,
-    reach_seconds: F64(plan.reach) / rate,
+    filter: used.filter,
+    reach_seconds: F64(used.reach) / rate,
   }
+}
+
+fn crossing_seconds(pipe: Pipe) -> F64 { F64(pipe.crossing_time()) / F64(nanoseconds_per_second) }
+
+fn plan_for(pipe: Pipe, recordings: Recordings, filter: Filter) -> Plan {
+  Plan(recordings.first.size, recordings.sample_rate, crossing_seconds(pipe), filter)
+}
+
+// Cuts out any passing noise first. If no peak is clear then, a faint leak may need the whole
+// recording. Returns the verdict, and the plan that led to it.
+fn verdict_around_noise(
+  pipe: Pipe,
+  recordings: Recordings,
+  plan: Plan,
+  tie: Tie,
+) -> (Verdict, Plan) {
+  if passing.find(recordings, crossing_seconds(pipe)) is some(noise) {
+    rest = recordings.without(noise.start, noise.end, blend: plan.stretch.ramp)
+    if clear_verdict(pipe, rest, plan.filter, tie) is some(found) { return found }
+  }
+
+  (best_verdict(pipe, recordings, plan, tie), plan)
+}
+
+// Returns none if no peak is clear, or if these edited recordings are too short to tell.
+fn clear_verdict(pipe: Pipe, edited: Recordings, filter: Filter, tie: Tie) -> (Verdict, Plan)? {
+  plan = plan_for(pipe, edited, filter) catch _ { return none }
+  result = best_verdict(pipe, edited, plan, tie)
+  if result is :no_clear_peak { none } else { (result, plan) }
 }
 
 // Listens in each way, and takes the fullest verdict.
