@@ -139,6 +139,13 @@ test "a knock on the pipe is no location, whenever it comes" {
   expect verdict_on(made) is :no_clear_peak
 }
 
+test "a truck that's in every piece of a short recording is no location" {
+  var made = Scene(seconds: 10)
+  truck = scene.Rush { low_hz: 20.0, high_hz: 1000.0, level: 20.0 }
+  made.add_passing(truck, shift_ms: 20.0, start: 2.5, seconds: 5.0)
+  expect verdict_on(made) is :no_clear_peak
+}
+
 test "a leak is found in spite of a loud knock" {
   var made = Scene()
   made.add_leak(shift_ms_at(25.0))
