@@ -123,3 +123,23 @@ test "a passing noise neither hides a leak nor moves it" {
   add_truck(edit made, shift_ms_at(place), seconds: min(made.draw(1.0, 25.0), 5.0), min_level: 0.1)
   expect are_near(distances_in(made), [before], tolerance: width / 20.0)
 }
+
+test "a passing noise alone is no location, even if it fills half of the recording" {
+  set_time_limit(120s)
+  seconds = each(4, 8, 10, 16, 30)
+  var made = Scene(seed: each(0..16), seconds)
+  shift_ms = shift_ms_at(made.draw(5.0, 95.0))
+
+  // Under 21 s, a piece is shorter than the noise, which then has to be loud enough to be noticed.
+  min_level = if seconds < 21 { 2.0 } else { 0.1 }
+  add_truck(edit made, shift_ms, seconds: min(5.0, F64(seconds) / 2.0), min_level)
+  expect distances_in(made).is_empty()
+}
+
+test "a faint leak is still found beside a rumble that fills half of the recording" {
+  var made = Scene(seed: each(0..10), seconds: 8)
+  made.add_rush(scene.Rush { low_hz: 200.0, high_hz: 1900.0, level: 0.4 }, shift_ms_at(30.0))
+  rumble = scene.Rush { low_hz: 10.0, high_hz: 50.0, level: 1.0, order: 8 }
+  made.add_passing(rumble, shift_ms: 0.0, start: 2.0, seconds: 4.0)
+  expect are_near(distances_in(made), [30.0], tolerance: 0.1)
+}
