@@ -37,6 +37,8 @@
   if their peaks are about equally high with the bands evened out.
 - A peak with a clarity from 3 to 4 gets no position, but can make a result ambiguous.
 - Peaks are listed in order from the first sensor. Those that are weaker than `--tie` are left out.
+- In a recording under 21 s, a passing noise can be heard in all three pieces. It's ignored if it's
+  loud enough to be cut out, and lasts no more than 5 s or half of the recording.
 - Pure tones are ignored, and so is a sound that doesn't last through the recording. A buzz with
   dozens of harmonics, each far louder than everything else, can still show as an ambiguous result.
 - The worst passing noise is cut out, whatever its frequencies, if it's about twice the usual power

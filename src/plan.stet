@@ -111,6 +111,11 @@ pub fn Plan.frequencies_in(self, band: Band) -> F64 {
 // How many bins to each side a tone spills into, which is two of a piece's independent frequencies.
 pub fn Plan.tone_spill(self) -> Size { 2 * @transform_size / @piece.size }
 
+// Whether a sound that lasts from sample `start` up to `end` is heard in every piece.
+pub fn Plan.is_spanned_by(self, start: Size, end: Size) -> Bool {
+  start < @margin + @piece.size and end > @margin + (piece_count - 1) * @piece.size
+}
+
 // Splits the bins into bands of about half an octave, or wider where that's under `min_bins`.
 pub fn half_octaves(first_bin: Size, bin_count: Size, min_bins: Size) -> List<Band> {
   var bands = List<Band>(), start = 0

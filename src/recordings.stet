@@ -49,6 +49,15 @@ pub fn Recordings.without(self, start: Size, end: Size, blend: Size) -> Recordin
   }
 }
 
+// Begins with the sample at `start`, and moves those before it to the end.
+pub fn Recordings.rotated(self, start: Size, blend: Size) -> Recordings {
+  Recordings {
+    sample_rate: @sample_rate,
+    first: joined(@first[start..], @first[..start], blend),
+    second: joined(@second[start..], @second[..start], blend),
+  }
+}
+
 // The two sides overlap by up to `blend` samples, since a sudden jump in a hum would be a click.
 fn joined(before: [F32], after: [F32], blend: Size) -> List<F32> {
   claim result.size == before.size + after.size - min(blend, min(before.size, after.size))

@@ -42,3 +42,9 @@ test "a cut takes the same samples from both recordings, and blends what's left"
   expect whole.without(0, 3, blend: 9).first == [3.0, 3.0]
   expect whole.without(2, 5, blend: 9).second == [2.0, 2.0]
 }
+
+test "a rotation moves the start of both recordings to their end" {
+  whole = Recordings { sample_rate: 8000, first: [1.0, 2.0, 3.0], second: [4.0, 5.0, 6.0] }
+  expect whole.rotated(1, blend: 0)
+    == Recordings { sample_rate: 8000, first: [2.0, 3.0, 1.0], second: [5.0, 6.0, 4.0] }
+}

@@ -30,8 +30,7 @@ fn plan_for(pipe: Pipe, recordings: Recordings, filter: Filter) -> Plan {
   Plan(recordings.first.size, recordings.sample_rate, crossing_seconds(pipe), filter)
 }
 
-// Cuts out any passing noise first. If no peak is clear then, a faint leak may need the whole
-// recording. Returns the verdict, and the plan that led to it.
+// Cuts out any passing noise first. Returns the verdict, and the plan that led to it.
 fn verdict_around_noise(
   pipe: Pipe,
   recordings: Recordings,
@@ -39,8 +38,18 @@ fn verdict_around_noise(
   tie: Tie,
 ) -> (Verdict, Plan) {
   if passing.find(recordings, crossing_seconds(pipe)) is some(noise) {
-    rest = recordings.without(noise.start, noise.end, blend: plan.stretch.ramp)
-    if clear_verdict(pipe, rest, plan.filter, tie) is some(found) { return found }
+    blend = plan.stretch.ramp
+    if clear_verdict(pipe, recordings.without(noise.start, noise.end, blend), plan.filter, tie)
+        is some(found) {
+      return found
+    }
+
+    // A faint leak may need the whole recording. But a noise that's in every piece would pass for a
+    // leak, so then it's moved to the two ends, which leaves the middle piece without it.
+    if plan.is_spanned_by(noise.start, noise.end) {
+      rotated = recordings.rotated((noise.start + noise.end) / 2, blend)
+      return clear_verdict(pipe, rotated, plan.filter, tie) else (:no_clear_peak, plan)
+    }
   }
 
   (best_verdict(pipe, recordings, plan, tie), plan)
