@@ -125,6 +125,18 @@ pub fn Scene.add_tone(edit self, hz: F64, shift_ms: F64, level: F64) {
   }
 }
 
+// Adds a hum that both sensors pick up at once. Its harmonics are equally loud and in step, so it has a spike in each cycle, and its frequency drifts up and down by `drift_hz`.
+pub fn Scene.add_buzz(edit self, hz: F64, harmonics: Int, level: F64, drift_hz: F64) {
+  for index in 0..@first.size {
+    seconds = F64(index) / F64(sample_rate)
+    angle = 2.0 * pi * (hz * seconds + drift_hz * seconds.sin())
+    var sample = 0.0
+    for harmonic in 1..=harmonics { sample += level * (F64(harmonic) * angle).sin() }
+    @first[index] += sample
+    @second[index] += sample
+  }
+}
+
 // Adds a burst of 50 ms that reaches the second sensor at `at_ms`, and the first `shift_ms` later.
 pub fn Scene.add_knock(edit self, at_ms: Int, shift_ms: Int, level: F64) {
   for index, sample in white_noise(edit @rng, sample_rate / 20, level) {

@@ -123,6 +123,12 @@ test "a hum with many harmonics is no location" {
   expect verdict_on(made) is :no_clear_peak
 }
 
+test "a loud buzz whose frequency drifts is no location" {
+  var made = Scene(seconds: 16)
+  made.add_buzz(50.0, harmonics: 10, level: 100.0, drift_hz: 0.1)
+  expect verdict_on(made) is :no_clear_peak
+}
+
 test "a leak is found under a much louder hum" {
   var made = Scene()
   made.add_leak(shift_ms_at(25.0))
