@@ -143,3 +143,11 @@ test "a faint leak is still found beside a rumble that fills half of the recordi
   made.add_passing(rumble, shift_ms: 0.0, start: 2.0, seconds: 4.0)
   expect are_near(distances_in(made), [30.0], tolerance: 0.1)
 }
+
+test "a hum is no location, whatever its waveform and drift" {
+  var made = Scene(seed: each(0..12), seconds: each(8, 16))
+  hz = made.draw(20.0, 120.0)
+  harmonics = made.rng.between(1, 12)
+  made.add_buzz(hz, harmonics, level: made.draw(0.1, 500.0), drift_hz: made.draw(0.01, 0.1))
+  expect distances_in(made).is_empty()
+}
