@@ -13,7 +13,8 @@
    all of them, with their strengths.
 5. A lone, clear peak inside the pipe is reported as the leak. One plain leak is one leak, in plastic
    as in iron, and I needn't know its frequencies.
-6. Damaged or mismatched input is refused with a reason, and never gives a location.
+6. Hiss, hum or a passing noise never becomes a place to dig.
+7. Damaged or mismatched input is refused with a reason, and never gives a location.
 
 ## Other rules
 - A peak at a sensor isn't a dig location, since any sound from behind the sensor gives the same
@@ -40,7 +41,8 @@
 - In a recording under 21 s, a passing noise can be heard in all three pieces. It's ignored if it's
   loud enough to be cut out, and lasts no more than 5 s or half of the recording.
 - Pure tones are ignored, and so is a sound that doesn't last through the recording. A buzz with
-  dozens of harmonics, each far louder than everything else, can still show as an ambiguous result.
+  dozens of harmonics, each far louder than everything else, can still show as an ambiguous result,
+  mostly in recordings under 10 s.
 - The worst passing noise is cut out, whatever its frequencies, if it's about twice the usual power
   or more in some band. If no peak is clear in what's left, the whole recording is judged. The report
   gives the whole recording's length, and the shifts that were searched in the part that was judged.

@@ -18,6 +18,10 @@ const points_per_bin = 4
 const section_count = 8
 const usual_crest = 2.7
 
+// What's left of a very loud hum rises toward both ends of the shifts, where the recordings' fades
+// nearly line up. One point in this many is near each end, and those are always beyond the pipe.
+const points_per_end_point = 12
+
 pub data Point {
   // From 0 if the sensors have nothing in common, to about 1 if they hear just the same sound.
   strength: F64,
@@ -69,7 +73,7 @@ fn cross_spectrum(recordings: Recordings, plan: Plan, piece: Size) -> Leveled {
 }
 
 fn leveled_bins(samples: [F32], fade: spectrum.Fade, start: Size, plan: Plan) -> Leveled {
-  whole = spectrum.of(samples[..fade.size], fade, start, plan.transform_size)
+  whole = spectrum.of(samples[..fade.size], fade, start, plan.transform_size, plan.buzz_period)
   var bins = copy whole[plan.first_bin..plan.first_bin + plan.bin_count], loudness = List<F64>()
   powers = bins.map(bin => bin.power())
   for band in plan.bands {
@@ -139,16 +143,21 @@ pub fn Spectra.curve(self, weights: [F64]) -> Curve {
 }
 
 fn combine(pieces: [List<Complex>]) -> List<Point> {
-  backgrounds = pieces.map(piece => background_of(piece.map(value => value.magnitude())))
+  heights = pieces.map(piece => piece.map(value => value.magnitude()))
+  usual = heights.map(piece => background_of(piece))
+  at_ends = List.filled_by(
+    usual.size,
+    number => max(usual[number], crest_at_ends(heights[number]) / usual_crest),
+  )
   List.filled_by(pieces[0].size, index => {
     var total = fourier.zero, clarity = F64.infinity()
     for number, piece in pieces {
       total = total.plus(piece[index])
 
       // A piece in which a sensor was silent is no evidence of anything.
-      background = backgrounds[number]
+      background = if is_near_an_end(index, piece.size) { at_ends[number] } else { usual[number] }
       clarity =
-        min(clarity, if background > 0.0 { piece[index].magnitude() / background } else { 0.0 })
+        min(clarity, if background > 0.0 { heights[number][index] / background } else { 0.0 })
     }
 
     Point { strength: total.magnitude() / F64(pieces.size), clarity }
@@ -168,4 +177,14 @@ pub fn background_of(heights: [F64]) -> F64 {
   }
 
   max(spectrum.median(heights), lowest_crest / usual_crest)
+}
+
+pub fn is_near_an_end(index: Size, size: Size) -> Bool {
+  min(index, size - 1 - index) < size / points_per_end_point
+}
+
+// The height that both ends reach. A source's peak is at only one of them.
+fn crest_at_ends(heights: [F64]) -> F64 {
+  count = heights.size / points_per_end_point
+  min(heights.first_items(count).max() else 0.0, heights.last_items(count).max() else 0.0)
 }

@@ -16,10 +16,6 @@ import ./plan { piece_count }
 const min_height = 4.7
 const min_clarity = 1.5
 
-// What's left of a very loud hum rises toward both ends of the shifts. So a band doesn't count if
-// its top is within this share of them from an end, which is always beyond the pipe.
-const end_share = 0.05
-
 pub data Hearing {
   curve: Curve,
 
@@ -63,8 +59,7 @@ fn steady_strength(curve: Curve) -> F64 {
     curve.points.map(point => if point.clarity >= min_clarity { point.strength } else { 0.0 })
   top = heights.find_max_by(height => height) else panic("a curve has points")
   stands_out = heights[top] > min_height * correlation.background_of(curve.strengths())
-  is_at_an_end = F64(min(top, heights.size - 1 - top)) < end_share * F64(heights.size)
-  if stands_out and not is_at_an_end { heights[top] } else { 0.0 }
+  if stands_out and not correlation.is_near_an_end(top, heights.size) { heights[top] } else { 0.0 }
 }
 
 // Two unrelated pieces agree by chance to some degree. Bands that do no better aren't told apart,

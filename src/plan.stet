@@ -20,6 +20,9 @@ const min_frequencies = 64.0
 const min_reach_in_crossings = 1.25
 const usual_reach_seconds = 2.0
 
+// Spikes that come less often than this are knocks.
+const lowest_buzz_hz = 10
+
 // The frequencies to listen to.
 pub data Filter { low_hz: Int, high_hz: Int } where 0 < low_hz < high_hz
 
@@ -38,6 +41,7 @@ pub data Plan {
   first_bin: Size,
   bin_count: Size,
   bands: List<Band>,
+  buzz_period: Size,  // The most samples that a buzz takes to repeat.
 }
 
 pub type Problem = too_short_for_pipe(needed_seconds: F64) | too_short_for_filter | rate_too_low
@@ -99,6 +103,7 @@ pub fn Plan.new(
       bin_count,
       round_up(min_frequencies / piece_seconds * bins_per_hz),
     ),
+    buzz_period: sample_rate.ceil_div(lowest_buzz_hz),
   }
 }
 

@@ -125,7 +125,8 @@ pub fn Scene.add_tone(edit self, hz: F64, shift_ms: F64, level: F64) {
   }
 }
 
-// Adds a hum that both sensors pick up at once. Its harmonics are equally loud and in step, so it has a spike in each cycle, and its frequency drifts up and down by `drift_hz`.
+// Adds a hum that both sensors pick up at once. Its harmonics are equally loud and in step, so it
+// has a spike in each cycle, and its frequency drifts up and down by `drift_hz`.
 pub fn Scene.add_buzz(edit self, hz: F64, harmonics: Int, level: F64, drift_hz: F64) {
   for index in 0..@first.size {
     seconds = F64(index) / F64(sample_rate)

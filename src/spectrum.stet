@@ -11,6 +11,9 @@ const tone_power = 10.0
 // standard deviations.
 const knock_level = 6.0
 
+// It must also be this many times as high as the spikes that come all the time.
+const spike_level = 1.5
+
 // How a stretch of `size` samples fades in and out. An abrupt start would sound like a click.
 pub data Fade { size: Size, ramp: Size }
 
@@ -26,12 +29,12 @@ pub fn Fade.total_power(self) -> F64 { F64(@size) - 1.25 * F64(@ramp) }
 
 // Returns the spectrum of `size` samples that are silent, apart from `samples` beginning at
 // `start`.
-pub fn of(samples: [F32], fade: Fade, start: Size, size: Size) -> List<Complex> {
+pub fn of(samples: [F32], fade: Fade, start: Size, size: Size, buzz_period: Size) -> List<Complex> {
   require samples.size == fade.size, start + samples.size <= size
 
   // A knock is clipped, or it would drown the rest of the stretch.
   center = median(samples.map(sample => F64(sample)))
-  limit = knock_level * median(samples.map(sample => (F64(sample) - center).abs()))
+  limit = knock_limit(samples.map(sample => (F64(sample) - center).abs()), buzz_period)
   var values = List.filled(size, fourier.zero)
   for index, sample in samples {
     values[start + index].re = (F64(sample) - center).clamp(-limit, limit) * fade.gain(index)
@@ -39,6 +42,15 @@ pub fn of(samples: [F32], fade: Fade, start: Size, size: Size) -> List<Complex> 
 
   fourier.transform(edit values)
   values
+}
+
+// Takes the size of each sample. A buzz has spikes too, but at least one in every `buzz_period`
+// samples. Clipping those would spread it over all frequencies, where it would pass for a leak.
+fn knock_limit(take sizes: List<F64>, buzz_period: Size) -> F64 {
+  spikes = sizes.chunks(buzz_period)
+    .filter(period => period.size == buzz_period)
+    .filter_map(period => period.max())
+  max(spike_level * (spikes.min() else 0.0), knock_level * median(sizes))
 }
 
 // The power that a tone has to stand out from, in the band from `start` up to `end`. That's the

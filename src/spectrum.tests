@@ -7,7 +7,7 @@ test "a fade's totals are the sums of its gains" {
 
 test "a tone lands in its own bin, and a constant offset is dropped" {
   samples = List.filled_by(64, index => F32(3.0 + (2.0 * pi * 5.0 * F64(index) / 64.0).cos()))
-  bins = of(samples, Fade { size: 64, ramp: 0 }, 0, 64)
+  bins = of(samples, Fade { size: 64, ramp: 0 }, 0, 64, buzz_period: 16)
   for frequency, bin in bins[..32] {
     expect bin.magnitude().is_near(if frequency == 5 { 32.0 } else { 0.0 }, 1e-4)
   }
@@ -36,4 +36,11 @@ test "a sliver of sound in a band isn't raised into a tone" {
   band[..3].fill(Complex { re: 0.0, im: 50.0 })
   _ = level(edit band)
   expect band[0].power().is_near(4.0, 0.01)
+}
+
+test "spikes are clipped unless they come in every period" {
+  var sizes = List.filled_by(40, index => if index % 10 == 3 { 100.0 } else { 1.0 })
+  expect knock_limit(sizes, buzz_period: 10) > 100.0
+  sizes[23] = 1.0
+  expect knock_limit(sizes, buzz_period: 10) == 6.0
 }
