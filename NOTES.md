@@ -1,9 +1,12 @@
 # Notes
 
 ## Open questions about the spec
-- **Must the limit on passing noise hold for a pipe that sound takes over 2 s to cross?** Cutting out
-  a noise also costs as much time as the leak's shift. So on such a pipe, a leak near a sensor can
-  need more than 30 s. README.md says so.
+- **Must the limit on passing noise hold for a pipe that sound takes over 2 s to cross?** Cutting
+  out a noise also costs as much time as the leak's shift. So on such a pipe, a leak near a sensor
+  can need more than 30 s. README.md says so.
+- **Must two equal leaks both show if each is only just clear enough alone?** Each is noise to the
+  other, so a clarity of 8 becomes about 4. Then a row may have no position, and at times one leak
+  or both are lost in the noise. We keep rule 3, and README.md advises a longer recording.
 
 ## Rules that must always hold
 1. The distance I'm given accounts for each segment's own length and sound speed.
@@ -11,8 +14,8 @@
 3. A peak that's lost in the noise never becomes a place to dig.
 4. When separate peaks are about equally strong, I'm told that the result is ambiguous, and I see
    all of them, with their strengths.
-5. A lone, clear peak inside the pipe is reported as the leak. One plain leak is one leak, in plastic
-   as in iron, and I needn't know its frequencies.
+5. A lone, clear peak inside the pipe is reported as the leak. One plain leak is one leak, in
+   plastic as in iron, and I needn't know its frequencies.
 6. Hiss, hum or a passing noise never becomes a place to dig.
 7. Damaged or mismatched input is refused with a reason, and never gives a location.
 
@@ -44,6 +47,8 @@
   dozens of harmonics, each far louder than everything else, can still show as an ambiguous result,
   mostly in recordings under 10 s.
 - The worst passing noise is cut out, whatever its frequencies, if it's about twice the usual power
-  or more in some band. If no peak is clear in what's left, the whole recording is judged. The report
-  gives the whole recording's length, and the shifts that were searched in the part that was judged.
+  or more in some band. If no peak is clear in what's left, the whole recording is judged. The
+  report gives the whole recording's length, and the shifts that were searched in the part that was
+  judged.
 - A sensor's gain and polarity make no difference.
+
