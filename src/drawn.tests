@@ -36,6 +36,19 @@ test "one leak is one leak, whatever its frequencies" {
   expect are_near(distances_in(made), [meters])
 }
 
+// Draws a leak that's from 1 to 100 times as loud as one with a clarity of 16.
+fn draw_loud_rush(edit made: Scene) -> scene.Rush {
+  rush = made.draw_rush(max_low_hz: 400.0, clarity: 16.0)
+  scene.Rush { ..rush, level: made.draw(1.0, 100.0) * rush.level }
+}
+
+test "one very clear leak is one leak, whatever its frequencies" {
+  var made = Scene(seed: each(100..120), seconds: 16)
+  meters = made.draw(5.0, 95.0)
+  made.add_rush(draw_loud_rush(edit made), shift_ms_at(meters))
+  expect are_near(distances_in(made), [meters], tolerance: 0.3)
+}
+
 test "one octave with sheer edges is one leak, wherever it falls among the bands" {
   (seconds, lowest_hz) = each((10, 30.0), (20, 14.0))
   var made = Scene(seed: each(0..15), seconds)
@@ -61,6 +74,14 @@ test "two leaks that sound alike are two rows, whatever their frequencies" {
   rush = made.draw_rush(max_low_hz: 400.0, clarity: made.draw(9.0, 16.0))
   for meters in leaks { made.add_rush(rush, shift_ms_at(meters)) }
   expect are_near(distances_in(made), leaks)
+}
+
+test "two very clear leaks that sound alike are two rows, whatever their frequencies" {
+  var made = Scene(seed: each(100..115), seconds: 16)
+  leaks = [made.draw(5.0, 35.0), made.draw(65.0, 95.0)]
+  rush = draw_loud_rush(edit made)
+  for meters in leaks { made.add_rush(rush, shift_ms_at(meters)) }
+  expect are_near(distances_in(made), leaks, tolerance: 0.5)
 }
 
 test "two leaks that sound different are two rows, unless one is much quieter" {
