@@ -17,14 +17,27 @@ pub type Millionths = Decimal(6)
 pub type Strength = Millionths where it >= 0
 pub type Clarity = Decimal(1)
 
-// `shift` is how much later the sound reached the first sensor than the second.
-pub data Peak { shift: Nanoseconds, strength: Strength, clarity: Clarity }
+pub data Peak {
+  // How much later the sound reached the first sensor than the second.
+  shift: Nanoseconds,
+
+  // How far to each side of `shift` the peak is nearly at its full height.
+  spread: Spread,
+
+  strength: Strength,
+  clarity: Clarity,
+}
+
+pub type Spread = Nanoseconds where it >= 0
+
+// A separate summit, and how many points away its farthest tall beat is.
+data Top { index: Size, beats: Size = 0 }
 
 // Returns every peak, however faint, in order of shift.
 pub fn find(hearing: Hearing) -> List<Peak> {
   heights = hearing.curve.strengths()
   tops = summits(heights, hiss_dip * hearing.hiss)
-  without_beats(tops, heights, hearing.outline).map(index => peak_at(hearing.curve, heights, index))
+  without_beats(tops, heights, hearing.outline).map(top => peak_at(hearing.curve, heights, top))
 }
 
 // Returns the index of each separate summit. A curve that's still rising at one end has one there.
@@ -56,8 +69,8 @@ fn is_dip(valley: F64, summit: F64, min_depth: F64) -> Bool {
 
 // A leak that's loud in two ranges of frequencies has a row of summits, where those beat against
 // each other. They all lie under one hill of the outline, and only the middle one is kept.
-fn without_beats(tops: [Size], heights: [F64], outline: [F64]) -> List<Size> {
-  var kept = List<Size>(), first = 0
+fn without_beats(tops: [Size], heights: [F64], outline: [F64]) -> List<Top> {
+  var kept = List<Top>(), first = 0
   hills = summits(outline)
   for number, hill in hills {
     end = if hills.get(number + 1) is some(next) {
@@ -72,7 +85,14 @@ fn without_beats(tops: [Size], heights: [F64], outline: [F64]) -> List<Size> {
     tall = row.filter(top => heights[top] >= dip * highest)
     center = center_of(outline, hill)
     middle = tall.min_by(top => (F64(top) - center).abs()) else panic("the highest one is tall")
-    kept.append(row.filter(top => top == middle or not is_beat(heights, middle, top)))
+    beats = tall.filter(top => is_beat(heights, middle, top)).map(top => (top - middle).abs())
+    for top in row {
+      if top == middle {
+        kept.push(Top { index: top, beats: beats.max() else 0 })
+      } else if not is_beat(heights, middle, top) {
+        kept.push(Top { index: top })
+      }
+    }
   }
 
   kept
@@ -94,24 +114,35 @@ fn height_near(heights: [F64], index: Int) -> F64 {
   [index - 1, index, index + 1].filter_map(near => heights.get(near)).max() else 0.0
 }
 
-fn peak_at(curve: Curve, heights: [F64], index: Size) -> Peak {
-  point = curve.points[index]
-  seconds = curve.first_shift + center_of(heights, index) * curve.step
-  shift = (seconds * F64(pipe.nanoseconds_per_second)).round().to_int()
-    else panic("a shift is shorter than the recordings")
+fn peak_at(curve: Curve, heights: [F64], top: Top) -> Peak {
+  point = curve.points[top.index]
+  shift = nanoseconds(curve.first_shift + center_of(heights, top.index) * curve.step)
+  (start, end) = cap_of(heights, top.index)
+  spread = nanoseconds((F64(end - start) / 2.0 + F64(top.beats)) * curve.step)
   strength = Millionths.from_float(point.strength, :half_even) else panic("a strength is finite")
   clarity = Clarity.from_float(point.clarity, :down) else panic("a clarity is finite")
-  Peak { shift, strength, clarity }
+  Peak { shift, spread, strength, clarity }
+}
+
+fn nanoseconds(seconds: F64) -> Nanoseconds {
+  (seconds * F64(pipe.nanoseconds_per_second)).round().to_int()
+    else panic("a shift is shorter than the recordings")
+}
+
+// A peak's cap is the points around its summit that don't dip. Returns their start and end.
+fn cap_of(heights: [F64], summit: Size) -> (Size, Size) {
+  base = dip * heights[summit]
+  var start = summit, end = summit + 1
+  while start > 0 and heights[start - 1] > base { start -= 1 }
+  while end < heights.size and heights[end] > base { end += 1 }
+  (start, end)
 }
 
 // Returns the center of mass of a peak's cap, as an index with a fraction. The summit itself is a
 // worse guide, since a small ripple can move it a long way on a broad peak.
 fn center_of(heights: [F64], summit: Size) -> F64 {
   base = dip * heights[summit]
-  var start = summit, end = summit + 1
-  while start > 0 and heights[start - 1] > base { start -= 1 }
-  while end < heights.size and heights[end] > base { end += 1 }
-
+  (start, end) = cap_of(heights, summit)
   var mass = 0.0, moment = 0.0
   for index in start..end {
     mass += heights[index] - base

@@ -50,8 +50,16 @@ test "a flat top is one peak, and an end can be a peak" {
 
 test "a peak's shift can fall between points" {
   expect find(hearing_of([0.0, 0.2, 0.5, 0.2, 0.0]))
-    == [Peak { shift: 0, strength: 0.5, clarity: 5.0 }]
+    == [Peak { shift: 0, spread: 500_000, strength: 0.5, clarity: 5.0 }]
   expect find(hearing_of([0.0, 0.5, 0.5, 0.0, 0.0])).map(peak => peak.shift) == [-500_000]
+}
+
+test "a peak spreads over its cap, and over the tall beats that were dropped for it" {
+  expect find(hearing_of([0.0, 0.7, 0.9, 1.0, 0.9, 0.7])).map(peak => peak.spread) == [1_500_000]
+
+  heights = [0.5, 0.9, 1.0, 0.9, 0.5].flat_map(top => List.filled(3, 0.0) + [top]) + [0.0, 0.0, 0.0]
+  beats = Hearing { ..hearing_of(heights), outline: List.filled(heights.size, 1.0) }
+  expect find(beats).map(peak => peak.spread) == [4_500_000]
 }
 
 test "a ripple hardly moves a broad peak" {

@@ -3,7 +3,7 @@ import ./pipe { Segment }
 import ./plan { Filter }
 
 fn peak(shift_ms: Int, strength: Strength = 0.5, clarity: peaks.Clarity = 12.5) -> Peak {
-  Peak { shift: shift_ms * 1_000_000, strength, clarity }
+  Peak { shift: shift_ms * 1_000_000, spread: 1_000_000, strength, clarity }
 }
 
 fn report_on(found: [Peak], material: Str = "PVC") -> Text {

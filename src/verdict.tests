@@ -6,7 +6,7 @@ fn iron_pipe() -> Pipe {
 }
 
 fn peak(shift_ms: Int, strength: Strength = 0.5, clarity: Clarity = 10.0) -> Peak {
-  Peak { shift: shift_ms * 1_000_000, strength, clarity }
+  Peak { shift: shift_ms * 1_000_000, spread: 1_000_000, strength, clarity }
 }
 
 fn Finding.summary(self) -> Text {
