@@ -95,6 +95,19 @@ test "two leaks that sound different are two rows, unless one is much quieter" {
   expect are_near(distances_in(made), [20.0, 80.0][..rows])
 }
 
+test "the louder of two leaks always has a row, whatever their frequencies" {
+  var made = Scene(seed: each(0..20), seconds: 16)
+  low = made.draw_rush(max_low_hz: 60.0, clarity: 16.0)
+  low_hz = made.draw(100.0, 600.0)
+  high = scene.Rush { low_hz, high_hz: made.draw(2.0 * low_hz, 1900.0), level: 1.0, order: 8 }
+  (low_level, high_level) = (made.draw(1.0, 10.0), made.draw(1.0, 10.0))
+  made.add_rush(scene.Rush { ..low, level: low_level, order: 8 }, shift_ms_at(80.0))
+  made.add_rush(scene.Rush { ..high, level: high_level }, shift_ms_at(20.0))
+  found = distances_in(made)
+  louder = if low_level > high_level { 80.0 } else { 20.0 }
+  expect are_near(found, [20.0, 80.0]) or are_near(found, [louder])
+}
+
 test "leaks that are close together are all given" {
   var made = Scene(seed: each(0..10), seconds: 8)
   rush = scene.Rush { low_hz: 30.0, high_hz: made.draw(300.0, 1500.0), level: made.draw(0.5, 3.0) }

@@ -62,8 +62,8 @@ fn clear_verdict(pipe: Pipe, edited: Recordings, filter: Filter, tie: Tie) -> (V
   if result is :no_clear_peak { none } else { (result, plan) }
 }
 
-// Listens in each way, and takes the fullest verdict.
+// Listens in each way, and combines the verdicts.
 fn best_verdict(pipe: Pipe, recordings: Recordings, plan: Plan, tie: Tie) -> Verdict {
   hearings = listening.hearings(Spectra(recordings, plan))
-  verdict.fullest(hearings.map(hearing => verdict.judge(pipe, peaks.find(hearing), tie)))
+  verdict.combined(hearings.map(hearing => verdict.judge(pipe, peaks.find(hearing), tie)))
 }

@@ -79,6 +79,14 @@ test "a low leak in plastic is given beside an equally loud, wide one in iron" {
   expect verdict_on(made) is :ambiguous([a, b]) and is_near(a, 20.0) and is_near(b, 80.0, 1.0)
 }
 
+test "a low leak is given beside a wide one, however much louder it is" {
+  var made = Scene(seconds: 16)
+  made.add_leak(shift_ms_at(25.0), low_hz: 300.0, high_hz: 1500.0)
+  low = scene.Rush { low_hz: 20.0, high_hz: 150.0, level: each(1.0, 1.3, 2.0, 10.0), order: 8 }
+  made.add_rush(low, shift_ms_at(80.0))
+  expect verdict_on(made) is :ambiguous([a, b]) and is_near(a, 25.0) and is_near(b, 80.0)
+}
+
 test "a much quieter second source doesn't make the result ambiguous" {
   var made = Scene()
   made.add_leak(shift_ms_at(20.0))

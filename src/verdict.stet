@@ -66,13 +66,58 @@ pub fn judge(pipe: Pipe, peaks: [Peak], tie: Tie) -> Verdict {
   if findings.size == 1 { :single(findings[0]) } else { :ambiguous(findings) }
 }
 
-// Chooses among the verdicts from several ways of listening. It's the one with the most peaks, and
-// among those the one with the clearest peak.
-pub fn fullest(verdicts: [Verdict]) -> Verdict {
+// Whether a row stands for this peak, since they're no farther apart than they spread.
+pub spec fn shows(rows: [Finding], peak: Peak) -> Bool {
+  any row in rows {
+    (row.peak.shift - peak.shift).abs() <= row.peak.spread + peak.spread
+  }
+}
+
+// Makes one verdict out of those from several ways of listening. It's the fullest one, and any peak
+// that only another one shows.
+pub fn combined(verdicts: [Verdict]) -> Verdict {
+  require not verdicts.is_empty()
+
+  // Nobody is sent to one place while some way of listening shows another, or shows more.
+  claim every other in verdicts {
+    other.findings().size <= result.findings().size
+      and every finding in other.findings() { shows(result.findings(), finding.peak) }
+  }
+
+  // No row is made up.
+  claim every row in result.findings() {
+    any other in verdicts { other.findings().has(row) }
+  }
+
+  // Ways of listening that agree don't turn one leak into two.
+  claim if (every one in verdicts {
+    every other in verdicts {
+      if not other.findings().is_empty() {
+        every finding in one.findings() { shows(other.findings(), finding.peak) }
+      }
+    }
+  }) {
+    verdicts.has(result)
+  }
+
+  best = fullest(verdicts)
+  var rows = best.findings()
+  for finding in verdicts.flat_map(other => other.findings()) {
+    if not rows.any(row => overlap(row.peak, finding.peak)) { rows.push(finding) }
+  }
+
+  if rows.size == best.findings().size { return best }
+  :ambiguous(rows.sorted_by(row => row.peak.shift))
+}
+
+fn overlap(a: Peak, b: Peak) -> Bool {
+  a.shift - a.spread <= b.shift + b.spread and b.shift - b.spread <= a.shift + a.spread
+}
+
+// The verdict with the most peaks, and among those the one with the clearest peak.
+fn fullest(verdicts: [Verdict]) -> Verdict {
   require not verdicts.is_empty()
   claim verdicts.has(result)
-
-  // Nobody is sent to one place while some way of listening shows more.
   claim every other in verdicts { other.findings().size <= result.findings().size }
 
   verdicts.max_by(one => (one.findings().size, one.clarity())) else panic("there's a verdict")

@@ -70,3 +70,20 @@ test "the verdict with the most peaks is chosen, and then the clearest" {
   expect fullest([faint, plain]) == plain and fullest([plain, faint]) == plain
   expect fullest([plain, two]) == two and fullest([two, plain]) == two
 }
+
+test "a peak that only one way of listening shows gets a row, in order" {
+  near = judge(iron_pipe(), [peak(-40, clarity: 5.0)], 70)
+  far = judge(iron_pipe(), [peak(20, clarity: 30.0)], 70)
+  both = Verdict.ambiguous(near.findings() + far.findings())
+  expect combined([near, far]) == both and combined([far, :no_clear_peak, near, near]) == both
+
+  others = judge(iron_pipe(), [peak(-41), peak(60)], 70)
+  expect combined([both, others]).findings().map(row => row.summary()) == ["30 m", "60 m", "80 m"]
+}
+
+test "peaks from two ways of listening are one row if they overlap" {
+  clearest = judge(iron_pipe(), [peak(0, clarity: 30.0)], 70)
+  side = each(-1, 1)
+  expect combined([judge(iron_pipe(), [peak(2 * side)], 70), clearest]) == clearest
+  expect combined([judge(iron_pipe(), [peak(3 * side)], 70), clearest]) is :ambiguous([_, _])
+}
