@@ -1,6 +1,12 @@
 // Checks that the two sensors' recordings belong together.
+import math { pi }
+import parallel
 import ./spectrum { Fade }
 import ./wav
+
+// A value between two samples is made from this many around it, at one of this many fractions.
+const taps = 32
+const fractions = 1024
 
 pub type Recordings {
   pub readonly sample_rate: wav.SampleRate,
@@ -56,6 +62,38 @@ pub fn Recordings.rotated(self, start: Size, blend: Size) -> Recordings {
     first: joined(@first[start..], @first[..start], blend),
     second: joined(@second[start..], @second[..start], blend),
   }
+}
+
+// Undoes a drift, which is how many seconds the shifts grow by in each second. The two recordings
+// begin together, so the start stays where it is.
+pub fn Recordings.retimed(self, drift: F64) -> Recordings {
+  filters = List.filled_by(fractions, fraction => filter_for(F64(fraction) / F64(fractions)))
+  last = @second.size - 1
+  second = parallel.filled_by(@second.size, index => {
+    place = (F64(index * fractions) * (1.0 - drift)).round().to_int() else panic("a drift is small")
+    start = place / fractions + 1 - taps / 2
+
+    // Beyond its two ends, the recording stays as it is there.
+    var total = 0.0
+    for tap, weight in filters[place % fractions] {
+      total += weight * F64(@second[(start + tap).clamp(0, last)])
+    }
+
+    F32(total.clamp(-F64(F32.max_value()), F64(F32.max_value())))
+  })
+
+  Recordings { sample_rate: @sample_rate, first: @first, second }
+}
+
+// A windowed sinc, which gives the value that's this fraction of the way to the next sample.
+fn filter_for(fraction: F64) -> List<F64> {
+  weights = List.filled_by(taps, tap => {
+    angle = pi * (F64(tap + 1 - taps / 2) - fraction)
+    if angle == 0.0 { 1.0 } else { angle.sin() / angle * (angle / F64(taps)).cos().powi(2) }
+  })
+
+  total = math.sum(weights)
+  weights.map(weight => weight / total)
 }
 
 // The two sides overlap by up to `blend` samples, since a sudden jump in a hum would be a click.

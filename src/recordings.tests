@@ -48,3 +48,21 @@ test "a rotation moves the start of both recordings to their end" {
   expect whole.rotated(1, blend: 0)
     == Recordings { sample_rate: 8000, first: [2.0, 3.0, 1.0], second: [5.0, 6.0, 4.0] }
 }
+
+test "retiming changes the second recording's pace, from its start" {
+  (drift, cycles_per_sample) = (each(-2e-4, 0.0, 5e-5), each(0.01, 0.4))
+  wave =
+    List.filled_by(20_000, index => F32(5.0 + (2.0 * pi * cycles_per_sample * F64(index)).sin()))
+  retimed = Recordings { sample_rate: 8000, first: wave, second: wave }.retimed(drift)
+  expect retimed.first == wave and retimed.second.size == wave.size
+  for index in 20..wave.size - 20 {
+    angle = 2.0 * pi * cycles_per_sample * F64(index) * (1.0 - drift)
+    expect F64(retimed.second[index]).is_near(5.0 + angle.sin(), 0.01)
+  }
+}
+
+test "retiming keeps the largest samples finite" {
+  square = List.filled_by(100, index => if index % 8 < 4 { F32.max_value() } else { 0.0 })
+  retimed = Recordings { sample_rate: 8000, first: square, second: square }.retimed(0.01)
+  expect retimed.second.all(sample => sample.is_finite())
+}
