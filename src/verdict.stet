@@ -66,10 +66,20 @@ pub fn judge(pipe: Pipe, peaks: [Peak], tie: Tie) -> Verdict {
   if findings.size == 1 { :single(findings[0]) } else { :ambiguous(findings) }
 }
 
-// Whether a row stands for this peak, since they're no farther apart than they spread.
-pub spec fn shows(rows: [Finding], peak: Peak) -> Bool {
-  any row in rows {
-    (row.peak.shift - peak.shift).abs() <= row.peak.spread + peak.spread
+// Whether each finding has a row that stands for it, by being no farther off than the two spread.
+pub spec fn shows_all(rows: [Finding], findings: [Finding]) -> Bool {
+  every finding in findings {
+    any row in rows {
+      (row.peak.shift - finding.peak.shift).abs() <= row.peak.spread + finding.peak.spread
+    }
+  }
+}
+
+// Whether each verdict that has any peaks shows those of all the others.
+spec fn agree(verdicts: [Verdict]) -> Bool {
+  every one in verdicts {
+    one.findings().is_empty()
+      or every other in verdicts { shows_all(one.findings(), other.findings()) }
   }
 }
 
@@ -79,35 +89,53 @@ pub fn combined(verdicts: [Verdict]) -> Verdict {
   require not verdicts.is_empty()
 
   // Nobody is sent to one place while some way of listening shows another, or shows more.
-  claim every other in verdicts {
-    other.findings().size <= result.findings().size
-      and every finding in other.findings() { shows(result.findings(), finding.peak) }
-  }
+  claim every other in verdicts { shows_all(result.findings(), other.findings()) }
+  claim every other in verdicts { other.findings().size <= result.findings().size }
 
-  // No row is made up.
+  // No row is made up, and a lone one is some way's own verdict.
   claim every row in result.findings() {
     any other in verdicts { other.findings().has(row) }
   }
 
+  claim verdicts.has(result) or (result is :ambiguous(listed) and listed.size >= 2)
+
   // Ways of listening that agree don't turn one leak into two.
-  claim if (every one in verdicts {
-    every other in verdicts {
-      if not other.findings().is_empty() {
-        every finding in one.findings() { shows(other.findings(), finding.peak) }
-      }
-    }
-  }) {
-    verdicts.has(result)
-  }
+  claim if agree(verdicts) { verdicts.has(result) }
 
   best = fullest(verdicts)
-  var rows = best.findings()
-  for finding in verdicts.flat_map(other => other.findings()) {
-    if not rows.any(row => overlap(row.peak, finding.peak)) { rows.push(finding) }
+  shown = best.findings()
+  var rows = copy shown
+  for done, other in verdicts {
+    invariant rows.size >= shown.size and (rows.size > shown.size or rows == shown)
+    invariant every one in verdicts[..done] { shows_all(rows, one.findings()) }
+    invariant every row in rows {
+      any one in verdicts { one.findings().has(row) }
+    }
+
+    invariant if (every one in verdicts { shows_all(shown, one.findings()) }) { rows == shown }
+
+    rows = with_missing(rows, other.findings())
   }
 
-  if rows.size == best.findings().size { return best }
-  :ambiguous(rows.sorted_by(row => row.peak.shift))
+  if rows.size == shown.size { return best }
+  :ambiguous(in_order(rows))
+}
+
+// Adds a row for each finding that has none.
+fn with_missing(rows: [Finding], findings: [Finding]) -> List<Finding> {
+  claim shows_all(result, findings)
+  claim result.size >= rows.size and result[..rows.size] == rows
+  claim every row in result { rows.has(row) or findings.has(row) }
+  claim if shows_all(rows, findings) { result == rows }
+
+  rows + findings.filter(finding => not rows.any(row => overlap(row.peak, finding.peak)))
+}
+
+fn in_order(rows: [Finding]) -> List<Finding> {
+  claim result.size == rows.size
+  claim (every row in rows { result.has(row) }) and every row in result { rows.has(row) }
+
+  rows.sorted_by(row => row.peak.shift)
 }
 
 fn overlap(a: Peak, b: Peak) -> Bool {
