@@ -146,6 +146,21 @@ pub fn Scene.add_knock(edit self, at_ms: Int, shift_ms: Int, level: F64) {
   }
 }
 
+// Gives the second recorder a clock that's slow by this many parts in a million, so that every
+// shift grows as time goes on. A negative number makes them shrink.
+pub fn Scene.add_drift(edit self, ppm: F64) {
+  lead = taps + @second.size / 1000
+  source = List.filled(lead, 0.0) + @second + List.filled(lead, 0.0)
+  for start in 0..@second.size by 50 {
+    delay = -ppm * 1e-6 * F64(start + 25)
+    whole_delay = delay.floor().to_int() else panic("the drift is small")
+    filter = band_pass(0.0, F64(sample_rate / 2), delay - delay.floor())
+    edit part = @second[start..start + 50]
+    part.fill(0.0)
+    add_filtered(edit part, source[lead + start - whole_delay - taps / 2..], filter)
+  }
+}
+
 pub fn Scene.channels(self) -> List<List<F32>> {
   [@first.map(sample => F32(sample)), @second.map(sample => F32(sample))]
 }
