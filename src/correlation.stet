@@ -98,14 +98,17 @@ pub fn Spectra.agreement(self, band: Band) -> F64 {
   total / F64(@pieces.size * band.size())
 }
 
-// Each piece's correlation at a shift, in just one band. It's scaled so that noise has a power of 1.
+// Each piece's correlation at a shift, in just one band. It's scaled so that noise has a power
+// of 1.
 pub fn Spectra.values_at(self, shift: F64, band: Band) -> List<Complex> {
   radians_per_bin = math.tau * shift * F64(@sample_rate) / F64(@plan.transform_size)
   var totals = List.filled(@pieces.size, fourier.zero)
   for bin in band.start..band.end {
     angle = radians_per_bin * F64(bin)
     turn = Complex { re: angle.cos(), im: angle.sin() }
-    for number, piece in @pieces { totals[number] = totals[number].plus(piece.bins[bin].times(turn)) }
+    for number, piece in @pieces {
+      totals[number] = totals[number].plus(piece.bins[bin].times(turn))
+    }
   }
 
   totals.map(total => total.scaled(@plan.frequencies_in(band).sqrt() / F64(band.size())))

@@ -185,3 +185,23 @@ test "a hum is no location, whatever its waveform and drift" {
   made.add_buzz(hz, harmonics, level: made.draw(0.1, 500.0), drift_hz: made.draw(0.01, 0.1))
   expect distances_in(made).is_empty()
 }
+
+test "a drift between the clocks neither splits leaks, nor merges them, nor moves them" {
+  set_time_limit(120s)
+  var made = Scene(seed: each(0..6), seconds: 30)
+  first = made.draw(5.0, 60.0)
+  leaks = [first, first + made.draw(2.0, 30.0)][..each(1, 2)]
+  rush = scene.Rush {
+    low_hz: made.draw(15.0, 200.0),
+    high_hz: made.draw(500.0, 1500.0),
+    level: made.draw(1.0, 10.0),
+  }
+
+  for meters in leaks { made.add_rush(rush, shift_ms_at(meters)) }
+  if made.rng.chance(0.5) {
+    add_truck(edit made, shift_ms: 0.0, seconds: 5.0, min_level: 2.0)
+  }
+
+  made.add_drift(ppm: made.draw(30.0, 200.0) * if made.rng.chance(0.5) { 1.0 } else { -1.0 })
+  expect are_near(distances_in(made), leaks, tolerance: 0.2)
+}

@@ -1,5 +1,6 @@
 // Runs the whole analysis, from the recordings to a verdict.
 import ./correlation { Spectra }
+import ./drift
 import ./listening
 import ./passing
 import ./peaks
@@ -11,16 +12,22 @@ import ./verdict { Tie, Verdict }
 // The verdict, and what it was based on.
 pub data Survey { verdict: Verdict, seconds: F64, filter: Filter, reach_seconds: F64 }
 
+// A verdict, the plan that led to it, and any drift of its clearest peak.
+data Analysis { verdict: Verdict, plan: Plan, drift: F64? = none }
+
+// Cutting out a noise makes a drift seem larger, so undoing it can take a few tries.
+const max_retimings = 3
+
 pub fn run(pipe: Pipe, recordings: Recordings, filter: Filter, tie: Tie) -> Survey {
   plan = plan_for(pipe, recordings, filter)
-  (result, used) = verdict_around_noise(pipe, recordings, plan, tie)
+  result = analyze_without_drift(pipe, recordings, plan, tie)
 
   rate = F64(recordings.sample_rate)
   Survey {
-    verdict: result,
+    verdict: result.verdict,
     seconds: F64(recordings.first.size) / rate,
-    filter: used.filter,
-    reach_seconds: F64(used.reach) / rate,
+    filter: result.plan.filter,
+    reach_seconds: F64(result.plan.reach) / rate,
   }
 }
 
@@ -30,16 +37,24 @@ fn plan_for(pipe: Pipe, recordings: Recordings, filter: Filter) -> Plan {
   Plan(recordings.first.size, recordings.sample_rate, crossing_seconds(pipe), filter)
 }
 
-// Cuts out any passing noise first. Returns the verdict, and the plan that led to it.
-fn verdict_around_noise(
-  pipe: Pipe,
-  recordings: Recordings,
-  plan: Plan,
-  tie: Tie,
-) -> (Verdict, Plan) {
+// Undoes any drift between the recorders' clocks, as long as that makes the result clearer.
+fn analyze_without_drift(pipe: Pipe, recordings: Recordings, plan: Plan, tie: Tie) -> Analysis {
+  var best = analyze_around_noise(pipe, recordings, plan, tie), total = 0.0
+  for _ in 0..max_retimings {
+    total += best.drift else break
+    again = analyze_around_noise(pipe, recordings.retimed(total), plan, tie)
+    if again.verdict.clarity() <= best.verdict.clarity() { break }
+    best = again
+  }
+
+  best
+}
+
+// Cuts out any passing noise first.
+fn analyze_around_noise(pipe: Pipe, recordings: Recordings, plan: Plan, tie: Tie) -> Analysis {
   if passing.find(recordings, crossing_seconds(pipe)) is some(noise) {
     blend = plan.stretch.ramp
-    if clear_verdict(pipe, recordings.without(noise.start, noise.end, blend), plan.filter, tie)
+    if analyze_edited(pipe, recordings.without(noise.start, noise.end, blend), plan.filter, tie)
         is some(found) {
       return found
     }
@@ -48,22 +63,31 @@ fn verdict_around_noise(
     // leak, so then it's moved to the two ends, which leaves the middle piece without it.
     if plan.is_spanned_by(noise.start, noise.end) {
       rotated = recordings.rotated((noise.start + noise.end) / 2, blend)
-      return clear_verdict(pipe, rotated, plan.filter, tie) else (:no_clear_peak, plan)
+      return analyze_edited(pipe, rotated, plan.filter, tie)
+        else Analysis { verdict: :no_clear_peak, plan }
     }
   }
 
-  (best_verdict(pipe, recordings, plan, tie), plan)
+  analyze(pipe, recordings, plan, tie)
 }
 
 // Returns none if no peak is clear, or if these edited recordings are too short to tell.
-fn clear_verdict(pipe: Pipe, edited: Recordings, filter: Filter, tie: Tie) -> (Verdict, Plan)? {
+fn analyze_edited(pipe: Pipe, edited: Recordings, filter: Filter, tie: Tie) -> Analysis? {
   plan = plan_for(pipe, edited, filter) catch _ { return none }
-  result = best_verdict(pipe, edited, plan, tie)
-  if result is :no_clear_peak { none } else { (result, plan) }
+  result = analyze(pipe, edited, plan, tie)
+  if result.verdict is :no_clear_peak { none } else { result }
 }
 
 // Listens in each way, and combines the verdicts.
-fn best_verdict(pipe: Pipe, recordings: Recordings, plan: Plan, tie: Tie) -> Verdict {
-  hearings = listening.hearings(Spectra(recordings, plan))
-  verdict.combined(hearings.map(hearing => verdict.judge(pipe, peaks.find(hearing), tie)))
+fn analyze(pipe: Pipe, recordings: Recordings, plan: Plan, tie: Tie) -> Analysis {
+  spectra = Spectra(recordings, plan)
+  hearings = listening.hearings(spectra)
+  result = verdict.combined(hearings.map(hearing => verdict.judge(pipe, peaks.find(hearing), tie)))
+  Analysis { verdict: result, plan, drift: drift_of(spectra, result) }
+}
+
+fn drift_of(spectra: Spectra, result: Verdict) -> F64? {
+  findings = result.findings()
+  clearest = try findings.max_by(finding => finding.peak.clarity)
+  drift.find(spectra, F64(clearest.peak.shift) / F64(nanoseconds_per_second))
 }

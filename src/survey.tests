@@ -64,6 +64,13 @@ test "a leak that's loud in two ranges of frequencies is one leak" {
   expect verdict_on(made) is :single(finding) and is_near(finding, 25.0)
 }
 
+test "a leak whose peak is smeared by the recorders' clocks is one leak, at its true place" {
+  var made = Scene(seconds: 64)
+  made.add_rush(scene.Rush { low_hz: 20.0, high_hz: 900.0, level: 1.0 }, shift_ms_at(25.0))
+  made.add_drift(ppm: each(50.0, -50.0))
+  expect verdict_on(made) is :single(finding) and is_near(finding, 25.0)
+}
+
 test "two leaks that are about equally loud are both given" {
   var made = Scene(seed: each(0..3))
   far = each(22.0, 85.0)
