@@ -38,7 +38,7 @@ pub fn Pipe.length(self) -> Meters { @segments.sum(segment => segment.length) }
 
 // The time that sound takes from one sensor to the other. No leak can cause a larger shift.
 pub fn Pipe.crossing_time(self) -> Nanoseconds {
-  claim result == time_through(@segments)
+  claim result == time_through(@segments) and result > 0
 
   @segments.sum(segment => segment.travel_time())
 }

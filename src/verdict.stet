@@ -33,12 +33,19 @@ spec fn counts(peak: Peak, peaks: [Peak], tie: Int) -> Bool {
 }
 
 // A peak gets a position if it's clear and its shift is under 99% of the crossing time, and only
-// then.
-spec fn is_placed_right(pipe: Pipe, peak: Peak, place: Place) -> Bool {
-  fits = 100 * peak.shift.abs() < 99 * time_through(pipe.segments)
+// then. Otherwise there's just one right reason. A sound at the first sensor reaches it a whole
+// crossing time early, and one at the second reaches it that much late.
+pub spec fn is_placed_right(pipe: Pipe, peak: Peak, place: Place) -> Bool {
+  crossing = time_through(pipe.segments)
+  is_clear = peak.clarity >= 4.0
   match place {
-    :in_pipe(spot) => peak.clarity >= 4.0 and fits and explains(pipe.segments, spot, peak.shift)
-    else => peak.clarity < 4.0 or not fits
+    :in_pipe(spot) => is_clear
+      and 100 * peak.shift.abs() < 99 * crossing
+      and explains(pipe.segments, spot, peak.shift)
+    :at_first_sensor => is_clear and 100 * (peak.shift + crossing).abs() <= crossing
+    :at_second_sensor => is_clear and 100 * (peak.shift - crossing).abs() <= crossing
+    :too_large => is_clear and 100 * peak.shift.abs() > 101 * crossing
+    :too_faint => not is_clear
   }
 }
 
@@ -161,6 +168,10 @@ fn best_clear_strength(peaks: [Peak]) -> Strength? {
 
 fn place_of(pipe: Pipe, peak: Peak) -> Place {
   claim is_placed_right(pipe, peak, result)
+
+  // Nobody is told to move the sensor that the sound reached last.
+  claim if result is :at_first_sensor { peak.shift < 0 }
+  claim if result is :at_second_sensor { peak.shift > 0 }
 
   if peak.clarity < clear { return :too_faint }
 
