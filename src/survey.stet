@@ -7,7 +7,7 @@ import ./peaks
 import ./pipe { Pipe, nanoseconds_per_second }
 import ./plan { Filter, Plan }
 import ./recordings { Recordings }
-import ./verdict { Tie, Verdict }
+import ./verdict { Tie, Verdict, is_valid }
 
 // The verdict, and what it was based on.
 pub data Survey { verdict: Verdict, seconds: F64, filter: Filter, reach_seconds: F64 }
@@ -19,6 +19,8 @@ data Analysis { verdict: Verdict, plan: Plan, drift: F64? = none }
 const max_retimings = 3
 
 pub fn run(pipe: Pipe, recordings: Recordings, filter: Filter, tie: Tie) -> Survey {
+  claim if succeeds { is_valid(pipe, result.verdict) }
+
   plan = plan_for(pipe, recordings, filter)
   result = analyze_without_drift(pipe, recordings, plan, tie)
 
@@ -39,6 +41,8 @@ fn plan_for(pipe: Pipe, recordings: Recordings, filter: Filter) -> Plan {
 
 // Undoes any drift between the recorders' clocks, as long as that makes the result clearer.
 fn analyze_without_drift(pipe: Pipe, recordings: Recordings, plan: Plan, tie: Tie) -> Analysis {
+  claim is_valid(pipe, result.verdict)
+
   var best = analyze_around_noise(pipe, recordings, plan, tie), total = 0.0
   for _ in 0..max_retimings {
     total += best.drift else break
@@ -52,6 +56,8 @@ fn analyze_without_drift(pipe: Pipe, recordings: Recordings, plan: Plan, tie: Ti
 
 // Cuts out any passing noise first.
 fn analyze_around_noise(pipe: Pipe, recordings: Recordings, plan: Plan, tie: Tie) -> Analysis {
+  claim is_valid(pipe, result.verdict)
+
   if passing.find(recordings, crossing_seconds(pipe)) is some(noise) {
     blend = plan.stretch.ramp
     if analyze_edited(pipe, recordings.without(noise.start, noise.end, blend), plan.filter, tie)
@@ -73,6 +79,8 @@ fn analyze_around_noise(pipe: Pipe, recordings: Recordings, plan: Plan, tie: Tie
 
 // Returns none if no peak is clear, or if these edited recordings are too short to tell.
 fn analyze_edited(pipe: Pipe, edited: Recordings, filter: Filter, tie: Tie) -> Analysis? {
+  claim if result is some(found) { is_valid(pipe, found.verdict) }
+
   plan = plan_for(pipe, edited, filter) catch _ { return none }
   result = analyze(pipe, edited, plan, tie)
   if result.verdict is :no_clear_peak { none } else { result }
@@ -80,9 +88,11 @@ fn analyze_edited(pipe: Pipe, edited: Recordings, filter: Filter, tie: Tie) -> A
 
 // Listens in each way, and combines the verdicts.
 fn analyze(pipe: Pipe, recordings: Recordings, plan: Plan, tie: Tie) -> Analysis {
+  claim is_valid(pipe, result.verdict)
+
   spectra = Spectra(recordings, plan)
   hearings = listening.hearings(spectra)
-  result = verdict.combined(hearings.map(hearing => verdict.judge(pipe, peaks.find(hearing), tie)))
+  result = verdict.on_all(pipe, hearings.map(hearing => peaks.find(hearing)), tie)
   Analysis { verdict: result, plan, drift: drift_of(spectra, result) }
 }
 

@@ -49,7 +49,20 @@ pub spec fn is_placed_right(pipe: Pipe, peak: Peak, place: Place) -> Bool {
   }
 }
 
+// What's true of any verdict on this pipe, whichever peaks it came from.
+pub spec fn is_valid(pipe: Pipe, verdict: Verdict) -> Bool {
+  match verdict {
+    :no_clear_peak => true
+    :single(finding) =>
+      finding.peak.clarity >= 4.0 and is_placed_right(pipe, finding.peak, finding.place)
+    :ambiguous(findings) => findings.size >= 2
+      and every finding in findings { is_placed_right(pipe, finding.peak, finding.place) }
+  }
+}
+
 pub fn judge(pipe: Pipe, peaks: [Peak], tie: Tie) -> Verdict {
+  claim is_valid(pipe, result)
+
   spec counted = peaks.filter(peak => counts(peak, peaks, tie))
   claim match result {
     :no_clear_peak => every peak in peaks { peak.clarity < 4.0 }
@@ -73,12 +86,29 @@ pub fn judge(pipe: Pipe, peaks: [Peak], tie: Tie) -> Verdict {
   if findings.size == 1 { :single(findings[0]) } else { :ambiguous(findings) }
 }
 
-// Whether each finding has a row that stands for it, by being no farther off than the two spread.
-pub spec fn shows_all(rows: [Finding], findings: [Finding]) -> Bool {
-  every finding in findings {
-    any row in rows {
-      (row.peak.shift - finding.peak.shift).abs() <= row.peak.spread + finding.peak.spread
+// Takes the peaks from each way of listening.
+pub fn on_all(pipe: Pipe, ways: [List<Peak>], tie: Tie) -> Verdict {
+  require not ways.is_empty()
+  claim is_valid(pipe, result)
+
+  // Nobody is sent to one place while a clear peak elsewhere is the strongest in some way.
+  claim every peaks in ways {
+    every peak in peaks {
+      if counts(peak, peaks, tie) {
+        any row in result.findings() { are_one(row.peak, peak) }
+      }
     }
+  }
+
+  combined(ways.map(peaks => judge(pipe, peaks, tie)))
+}
+
+// Two peaks are the same one if they're no farther apart than they spread.
+spec fn are_one(a: Peak, b: Peak) -> Bool { (a.shift - b.shift).abs() <= a.spread + b.spread }
+
+spec fn shows_all(rows: [Finding], findings: [Finding]) -> Bool {
+  every finding in findings {
+    any row in rows { are_one(row.peak, finding.peak) }
   }
 }
 
@@ -92,7 +122,7 @@ spec fn agree(verdicts: [Verdict]) -> Bool {
 
 // Makes one verdict out of those from several ways of listening. It's the fullest one, and any peak
 // that only another one shows.
-pub fn combined(verdicts: [Verdict]) -> Verdict {
+fn combined(verdicts: [Verdict]) -> Verdict {
   require not verdicts.is_empty()
 
   // Nobody is sent to one place while some way of listening shows another, or shows more.
