@@ -4,16 +4,33 @@ import ./pipe { Meters, Nanoseconds, Pipe }
 import ./survey { Survey }
 import ./verdict { Finding, Place, Verdict }
 
-pub fn text(pipe: Pipe, survey: Survey) -> Text {
-  findings = survey.verdict.findings()
-  var sections: List<Text> = [headline(survey.verdict)]
-  if not findings.is_empty() { sections.push(peak_table(pipe, findings)) }
-  sections.push(basis(pipe, survey))
-  sections.join("\n\n") + "\n"
+// Whether a report begins with the right words for its verdict.
+pub spec fn announces(report: [u8], result: Verdict) -> Bool {
+  match result {
+    :no_clear_peak => report.starts_with("NO LOCATION: no steady peak")
+    :ambiguous(_) => report.starts_with("AMBIGUOUS: ")
+    :single(finding) => match finding.place {
+      :in_pipe(spot) => report.starts_with("LEAK at {meters(spot.distance)} from the first sensor.")
+      :at_first_sensor => report.starts_with("NO LOCATION: the sound comes from the first ")
+      :at_second_sensor => report.starts_with("NO LOCATION: the sound comes from the second ")
+      :too_large => report.starts_with("NO LOCATION: the peak's shift is too large")
+      :too_faint => false
+    }
+  }
 }
 
-fn headline(result: Verdict) -> Text {
-  match result {
+pub fn text(pipe: Pipe, survey: Survey) -> Text {
+  claim announces(result.bytes, survey.verdict)
+
+  findings = survey.verdict.findings()
+  peaks = if findings.is_empty() { "" } else { "{peak_table(pipe, findings)}\n\n" }
+  "{headline(survey.verdict)}\n\n{peaks}{basis(pipe, survey)}\n"
+}
+
+fn headline(verdict: Verdict) -> Text {
+  claim announces(result.bytes, verdict)
+
+  match verdict {
     :no_clear_peak => """
       NO LOCATION: no steady peak stands out from the noise.
       Record for longer, check that both sensors touch the pipe, or try other frequencies.
@@ -47,17 +64,44 @@ fn from_behind(sensor: Str) -> Text {
 }
 
 fn peak_table(pipe: Pipe, findings: [Finding]) -> Text {
-  var rows: List<List<Text>> = [["Shift", "Strength", "Clarity", "Distance from the first sensor"]]
-  for finding in findings {
-    peak = finding.peak
-    strength = F64(peak.strength).to_fixed(3)
-    rows.push([milliseconds(peak.shift), strength, "{peak.clarity}", position(pipe, finding.place)])
+  unicode.format_table(table_rows(pipe, findings), [:right, :right, :right, :left]).trim_end()
+}
+
+fn table_rows(pipe: Pipe, findings: [Finding]) -> List<List<Text>> {
+  // Below the headings, each finding has a row that ends with its own place.
+  claim result.size == findings.size + 1
+  claim every index, finding in findings {
+    result[index + 1].size == 4 and describes(result[index + 1][3].bytes, finding.place)
   }
 
-  unicode.format_table(rows, [:right, :right, :right, :left]).trim_end()
+  headings: List<Text> = ["Shift", "Strength", "Clarity", "Distance from the first sensor"]
+  List.filled(1, headings) + findings.map(finding => row_for(pipe, finding))
+}
+
+fn row_for(pipe: Pipe, finding: Finding) -> List<Text> {
+  claim result.size == 4 and describes(result[3].bytes, finding.place)
+
+  peak = finding.peak
+  strength = F64(peak.strength).to_fixed(3)
+  [milliseconds(peak.shift), strength, "{peak.clarity}", position(pipe, finding.place)]
+}
+
+// A cell has a distance just if there's a place to dig. People count segments from 1.
+spec fn describes(cell: [u8], place: Place) -> Bool {
+  match place {
+    :in_pipe(spot) => cell.starts_with(
+      "{meters(spot.distance)}, which is {meters(spot.offset)} into segment {spot.segment + 1} ("
+    )
+    :at_first_sensor => cell == "none: at or behind the first sensor".bytes
+    :at_second_sensor => cell == "none: at or behind the second sensor".bytes
+    :too_large => cell.starts_with("none: the shift is too large")
+    :too_faint => cell.starts_with("none: too close to the noise")
+  }
 }
 
 fn position(pipe: Pipe, place: Place) -> Text {
+  claim describes(result.bytes, place)
+
   match place {
     :in_pipe(spot) => {
       segment = "segment {spot.segment + 1} ({pipe.segments[spot.segment].material})"
@@ -82,6 +126,17 @@ fn basis(pipe: Pipe, survey: Survey) -> Text {
 }
 
 // The place is known to a few centimeters at best.
-fn meters(length: Meters) -> Text { "{F64(length).to_fixed(1)} m" }
+fn meters(length: Meters) -> Text {
+  claim if length >= 0 {
+    any whole: Int {
+      any digit in 0..10 {
+        result == "{whole}.{digit} m" and (1000 * whole + 100 * digit - length.units).abs() <= 50
+      }
+    }
+  }
+
+  tenths = (length.units + 50) / 100
+  "{tenths / 10}.{tenths % 10} m"
+}
 
 fn milliseconds(time: Nanoseconds) -> Text { "{(F64(time) / 1e6).to_fixed(2)} ms" }

@@ -61,3 +61,11 @@ test "a report with no location says why, and names no place" {
 test "a material's name can't add lines to the report" {
   expect report_on([peak(10)], "a\nLEAK").lines().size == report_on([peak(10)]).lines().size
 }
+
+test meters {
+  0       => "0.0 m"
+  0.049   => "0.0 m"
+  0.05    => "0.1 m"
+  29.95   => "30.0 m"
+  100_000 => "100000.0 m"
+}
