@@ -55,30 +55,56 @@ fn read_recordings(files: [cli.File]) -> Recordings {
   Recordings.of(sounds) catch problem { fail Failure { message: problem.message } }
 }
 
-fn exit_code(result: Verdict) -> u8 {
-  match result {
+fn exit_code(found: Verdict) -> u8 {
+  match found {
     :single(finding) if finding.place is :in_pipe(_) => 0
     :single(_) | :no_clear_peak => 1
     :ambiguous(_) => 3
   }
 }
 
+// Whether a script that reads only the exit code learns what a person does from the report.
+spec fn code_matches(code: Int, printed: [u8]) -> Bool {
+  (code == 0 and printed.starts_with("LEAK at "))
+    or (code == 1 and printed.starts_with("NO LOCATION: "))
+    or (code == 3 and printed.starts_with("AMBIGUOUS: "))
+}
+
 fn run(options: Options) -> u8 {
+  // All that's printed is the report on the survey of the pipe and the recordings that were read.
+  claim if succeeds {
+    any survey.run(pipe, recordings, _, tie) returned found {
+      (any read_pipe(_) returned given { given == pipe })
+        and (any read_recordings(_) returned given { identical(given, recordings) })
+        and tie == options.tie
+        and verdict.is_valid(pipe, found.verdict)
+        and io.printed() == report.text(pipe, found).bytes
+    }
+  }
+
+  claim if succeeds {
+    io.printed() is some(printed) and code_matches(result, printed)
+  }
+
   pipe = read_pipe(options.pipe)
   recordings = read_recordings(options.recordings)
   filter = Filter { low_hz: options.low, high_hz: options.high }
-  result = survey.run(pipe, recordings, filter, options.tie) catch problem {
+  found = survey.run(pipe, recordings, filter, options.tie) catch problem {
     fail Failure { message: problem.message() }
   }
 
-  io.write_stdout(report.text(pipe, result)) catch e {
+  io.write_stdout(report.text(pipe, found)) catch e {
     fail Failure { message: "the report is incomplete: {e.unquoted()}" }
   }
 
-  exit_code(result.verdict)
+  exit_code(found.verdict)
 }
 
 fn main() -> u8 {
+  claim every run returned code { result == code }
+  claim (run returned _) or result == 2
+  claim after run(_) failed _ { io.report called }
+
   options = cli.read<Options>("leakfind") catch e { return cli.report(e) }
   run(options) catch failure {
     io.report(error_code, "leakfind: {system.unquoted_line(failure.message)}")
