@@ -60,7 +60,7 @@ fn read_format(body: [u8]) -> Format {
   var tag = reader.le16()
   channel_count = Int(reader.le16())
   sample_rate = SampleRate.of(reader.le32()) else fail Problem.bad_header
-  _bytes_per_second = reader.le32()
+  bytes_per_second = Int(reader.le32())
   frame_bytes = reader.le16()
   bits = reader.le16()
   if tag == extensible_tag {
@@ -71,6 +71,9 @@ fn read_format(body: [u8]) -> Format {
   encoding = Encoding.all.first_where(known => known.tag == tag and 8 * known.bytes == bits)
     else fail Problem.unsupported
   if channel_count == 0 or frame_bytes != channel_count * encoding.bytes { fail Problem.bad_header }
+
+  // A damaged sample rate would scale every shift, and nothing else in a stereo file shows it.
+  if bytes_per_second != sample_rate * Int(frame_bytes) { fail Problem.bad_header }
   Format { encoding, channel_count, sample_rate }
 }
 

@@ -47,6 +47,12 @@ test "a file that's cut anywhere is refused" {
   expect parse(file[..each(12..file.size)]) fails :cut_short
 }
 
+test "a format with any one byte damaged is refused" {
+  var format = format_of(1, 16, channel_count: 2)
+  format[each(0..format.size)] ^= each(0x01, 0x02, 0x10, 0xFF)
+  expect parse(file_of(format, List.filled(48, u8(1)))) fails :bad_header | :unsupported
+}
+
 test "a damaged byte never causes a panic" (position: u8, byte: u8) {
   var file = float_wav([[0.5, 0.25], [0.0, 1.0]], 8000)
   file[Int(position) % file.size] = byte
