@@ -13,6 +13,19 @@ import ./survey
 import ./verdict { Tie, Verdict }
 import ./wav
 
+// Nothing is reported unless every file was intact, and the recordings belong together.
+claim before io.write_stdout(_) {
+  (io.read never failed)
+    and (io.read_text never failed)
+    and (pipe_file.parse never failed)
+    and (wav.parse never failed)
+    and (every wav.parse(file) returned _ { wav.is_intact(file) })
+    and (any Recordings.of(sounds) returned _ { recordings.belong_together(sounds) })
+    and (survey.run never failed)
+}
+
+claim never uses Console except [io.write_stdout, cli.read, cli.report]
+
 // Estimates where a pipe is leaking, from two sensors that were recorded at once.
 // Exits with 0 for one location, 1 for none, 2 for an error, and 3 if the result is ambiguous.
 data Options {

@@ -30,6 +30,10 @@ pub type Pipe { pub readonly segments: List<Segment> }
 
 // Returns none if there are no segments, or if together they're longer than `max_length`.
 pub fn Pipe.of(take segments: List<Segment>) -> Pipe? {
+  claim (result is none)
+    == ((old segments).is_empty() or millimeters_in(old segments) > 100_000_000)
+  claim if result is some(pipe) { pipe.segments == old segments }
+
   if segments.is_empty() or segments.sum(segment => segment.length) > max_length { return none }
   Pipe { segments }
 }

@@ -17,6 +17,16 @@ pub fn Problem.message(self) -> Text {
 }
 
 pub fn parse(text: Str) -> Pipe {
+  // Each row of a well-formed table is a segment, in order, with its own length and speed.
+  claim if succeeds {
+    any csv.decode<Row>(source, _, _) returned rows {
+      source == text and rows.size == result.segments.size and every index, row in rows {
+        result.segments[index].length == row.length_m
+          and result.segments[index].speed == row.speed_m_s
+      }
+    }
+  }
+
   rows = csv.decode<Row>(text, ',', csv.RecordOptions { trim_cells: true }) catch e {
     fail Problem.bad_table("{e}")
   }

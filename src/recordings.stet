@@ -24,8 +24,33 @@ pub table Problem   | message: Str {
   identical         | "the recordings are identical, so they aren't from two sensors"
 }
 
+spec fn channels_of(sounds: [wav.Sound]) -> [List<F32>] { sounds.flat_map(sound => sound.channels) }
+
+spec fn varies(samples: [F32]) -> Bool {
+  any sample in samples { sample != samples[0] }
+}
+
+// Whether these are two live sensors, which were recorded at the same rate and for as long.
+pub spec fn belong_together(sounds: [wav.Sound]) -> Bool {
+  channels = channels_of(sounds)
+  channels.size == 2
+    and (every sound in sounds { sound.sample_rate == sounds[0].sample_rate })
+    and channels[0].size == channels[1].size
+    and varies(channels[0])
+    and varies(channels[1])
+    and channels[0] != channels[1]
+}
+
 // Takes one stereo sound, with the first sensor on the left, or a mono sound for each sensor.
 pub fn Recordings.of(take sounds: List<wav.Sound>) -> Recordings {
+  claim succeeds == belong_together(old sounds)
+
+  // The sensors aren't swapped, which would mirror the place to dig.
+  claim if succeeds {
+    identical(channels_of(old sounds), [result.first, result.second])
+      and result.sample_rate == (old sounds)[0].sample_rate
+  }
+
   sample_rate = sounds.first()?.sample_rate else fail Problem.wrong_channels
   if sounds.any(sound => sound.sample_rate != sample_rate) { fail Problem.different_rates }
 

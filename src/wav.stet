@@ -27,9 +27,59 @@ table Encoding | tag: Int  | bytes: Int {
   float64      | float_tag | 8
 }
 
-data Format { encoding: Encoding, channel_count: Int, sample_rate: SampleRate }
+type ChannelCount = Int where 1 <= it < 1 << 16
+
+data Format { encoding: Encoding, channel_count: ChannelCount, sample_rate: SampleRate }
+
+fn Format.frame_bytes(self) -> Int { @channel_count * @encoding.bytes }
+
+// The number that's stored in two or four bytes, or 0 if those aren't there.
+spec fn short_at(bytes: [u8], at: Int) -> Int { bytes.le16(at) else 0 }
+spec fn long_at(bytes: [u8], at: Int) -> Int { bytes.le32(at) else 0 }
+
+// Whether a format chunk names a known encoding, and its numbers agree with each other.
+spec fn is_good_format(body: [u8]) -> Bool {
+  tag = if short_at(body, 0) == 0xFFFE { short_at(body, 24) } else { short_at(body, 0) }
+  (channels, rate, bits) = (short_at(body, 2), long_at(body, 4), short_at(body, 14))
+  frame_bytes = short_at(body, 12)
+  ((tag == 1 and bits is 8 | 16 | 24 | 32) or (tag == 3 and bits is 32 | 64))
+    and channels > 0
+    and rate > 0
+    and 8 * frame_bytes == channels * bits
+    and long_at(body, 8) == rate * frame_bytes
+}
+
+// Whether these chunks are whole, up to the end of the samples, and those are whole frames of a
+// good format. `frame_bytes` is from the last format so far, or 0 if there was none.
+spec fn are_intact(chunks: [u8], frame_bytes: Int) -> Bool {
+  size = long_at(chunks, 4)
+  if size < 0 or chunks.size < 8 + size { return false }
+  if chunks[..4] == "data".bytes { return frame_bytes > 0 and size % frame_bytes == 0 }
+
+  next = 8 + size + size % 2
+  if chunks.size < next { return false }
+  if chunks[..4] != "fmt ".bytes { return are_intact(chunks[next..], frame_bytes) }
+  is_good_format(chunks[8..8 + size])
+    and are_intact(chunks[next..], short_at(chunks[8..8 + size], 12))
+}
+
+pub spec fn is_intact(file: [u8]) -> Bool {
+  file.size >= 12
+    and file[..4] == "RIFF".bytes
+    and file[8..12] == "WAVE".bytes
+    and are_intact(file[12..], 0)
+}
+
+spec fn is_finite(sound: Sound) -> Bool {
+  every samples in sound.channels {
+    every sample in samples { sample.is_finite() }
+  }
+}
 
 pub fn parse(file: [u8]) -> Sound {
+  claim if succeeds { is_intact(file) and is_finite(result) }
+  claim if is_intact(file) { succeeds or fails Problem.not_finite }
+
   if not (file.starts_with("RIFF") and file.slice(8, 12) is some(kind) and kind == "WAVE".bytes) {
     fail Problem.not_wav
   }
@@ -38,8 +88,14 @@ pub fn parse(file: [u8]) -> Sound {
 }
 
 fn read_chunks(chunks: [u8]) -> Sound {
+  claim if succeeds { are_intact(chunks, 0) and is_finite(result) }
+  claim if are_intact(chunks, 0) { succeeds or fails Problem.not_finite }
+
   var reader = cursor.new(chunks), format: Format? = none
   loop {
+    invariant are_intact(chunks, 0)
+      == are_intact(reader.rest, if format is some(known) { known.frame_bytes() } else { 0 })
+
     name = reader.bytes(4)
     size = reader.le32()
     body = reader.bytes(size)
@@ -56,6 +112,13 @@ fn read_chunks(chunks: [u8]) -> Sound {
 }
 
 fn read_format(body: [u8]) -> Format {
+  claim succeeds == is_good_format(body)
+  claim if succeeds {
+    result.sample_rate == long_at(body, 4)
+      and result.channel_count == short_at(body, 2)
+      and result.frame_bytes() == short_at(body, 12)
+  }
+
   var reader = cursor.new(body)
   var tag = reader.le16()
   channel_count = Int(reader.le16())
@@ -78,8 +141,18 @@ fn read_format(body: [u8]) -> Format {
 }
 
 fn read_samples(body: [u8], format: Format) -> Sound {
+  claim if body.size % format.frame_bytes() != 0 {
+    fails
+  } else {
+    succeeds or fails Problem.not_finite
+  }
+
+  claim if succeeds {
+    is_finite(result) and result.sample_rate == format.sample_rate
+  }
+
   width = format.encoding.bytes
-  frame_bytes = format.channel_count * width
+  frame_bytes = format.frame_bytes()
   if body.size % frame_bytes != 0 { fail Problem.cut_short }
 
   channels = List.filled_by(format.channel_count, channel => {
