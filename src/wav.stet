@@ -77,6 +77,7 @@ spec fn is_finite(sound: Sound) -> Bool {
 }
 
 pub fn parse(file: [u8]) -> Sound {
+  claim never panics
   claim if succeeds { is_intact(file) and is_finite(result) }
   claim if is_intact(file) { succeeds or fails Problem.not_finite }
 
