@@ -7,6 +7,10 @@
 - **Must two equal leaks both show if each is only just clear enough alone?** Each is noise to the
   other, so a clarity of 8 becomes about 4. Then a row may have no position, and at times one leak
   or both are lost in the noise. We keep rule 3, and README.md advises a longer recording.
+- **Is a sound whose frequencies travel at different speeds one leak?** It looks just like sources
+  with different frequencies, a little way apart. If the shifts of its lowest and highest
+  frequencies differ by more than the peak's width, it can be AMBIGUOUS, with rows a meter or two
+  apart. We keep rule 4.
 
 ## Rules that must always hold
 1. The distance I'm given accounts for each segment's own length and sound speed.
@@ -27,6 +31,8 @@
 - Lengths and speeds have at most three decimal places. A pipe is at most 100 km long, and a speed
   is from 1 to 100,000 m/s.
 - Samples are PCM of 8, 16, 24 or 32 bits, or floats of 32 or 64 bits.
+- A WAV file is refused if its bytes per second don't fit its sample rate. The size in its RIFF
+  header is ignored, and so is whatever follows the samples.
 - Recordings that are silent, or identical to each other, are refused.
 - A recording must last eight times as long as sound takes to cross the pipe. It's also refused if
   it's too short to resolve its range of frequencies, as under about 3 s is for a range of 100 Hz.
@@ -38,9 +44,15 @@
 - A row of summits that one source could make, by being loud in two ranges of frequencies, is one
   peak, at the row's middle.
 - Two sources with different frequencies are about equally strong if they're about equally loud, or
-  if their peaks are about equally high with the bands evened out.
+  if their peaks are about equally high with the bands evened out. If one is the louder, and the
+  other has the higher peak with the bands evened out, both are listed.
+- Peaks from two ways of listening are one row if their tops overlap. A top is the part above 80% of
+  the peak's height, with any beats that are as tall.
+- If the recorders' clocks differ, positions are worked out for the instant when they began. The
+  retimed result is used only if it's clearer, and the report doesn't mention it.
 - A peak with a clarity from 3 to 4 gets no position, but can make a result ambiguous.
-- Peaks are listed in order from the first sensor. Those that are weaker than `--tie` are left out.
+- Peaks are listed in order from the first sensor. Those that are weaker than `--tie` in every way
+  of listening are left out.
 - In a recording under 21 s, a passing noise can be heard in all three pieces. It's ignored if it's
   loud enough to be cut out, and lasts no more than 5 s or half of the recording.
 - Pure tones are ignored, and so is a sound that doesn't last through the recording. A buzz with

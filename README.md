@@ -50,12 +50,13 @@ To try it, make up a recording of two leaks, at 30 m and 72 m:
 
 You needn't know a leak's frequencies. The program listens to all of them, and to just the bands
 that carry a steady sound, both evened out and as loud as they were recorded. It reports whichever
-way shows the most peaks, or else the clearest one. So strengths can be compared within a report,
-but not between reports.
+way shows the most peaks, or else the clearest one, and adds any peak that only another way shows.
+A row's strength is from the way that showed it. So two leaks with different frequencies can both
+be listed with quite different strengths, and strengths can't be compared between reports.
 
 `--low HZ` and `--high HZ` bound the frequencies that are heard, which are 10 to 3000 by default.
-`--tie PERCENT` sets what "about equally strong" means, which is 70% of the strongest clear peak by
-default. Lower it to look for a second, smaller leak.
+`--tie PERCENT` sets what "about equally strong" means, which is 70% of the strongest clear peak in
+the same way of listening by default. Lower it to look for a second, smaller leak.
 
 **Passing noise.** In a recording of 30 s or more, one passing noise of up to 5 s doesn't hide or
 move a leak whose clarity would be 15 or more without it. That holds however loud the noise is,
@@ -63,28 +64,64 @@ whenever it comes, and whether one sensor hears it or both, on a pipe that sound
 2 s (700 m of PE). On a longer pipe, record for longer. The noise is cut out of both recordings, so
 the clarity is a little lower. A longer noise, or a second one, can still hide a leak.
 
+**Two recorders.** If their clocks differ, a leak's peak is smeared along the pipe. A difference of
+up to 200 ppm is measured from the sound and undone, which takes two to four times as long, and
+560 MB for five minutes at 48 kHz. That needs some peak to be clear in spite of the smear, so if a
+long recording shows none, try a shorter one. A difference that hardly smears a low leak's peak is
+left in, and can move it by a meter or two. One stereo recorder has no such trouble.
+
 A position is only as good as the speeds that you give. Two sources whose shifts differ by less than
 about 1 / (the sound's bandwidth) merge into one peak. Two leaks with the same frequencies are each
 about half as clear as one would be, so a pair in plastic may need a longer recording.
 
 ## What's proved
 
-For any pipe, and any peaks that were found:
+**Positions,** for any pipe, and any peaks that were found:
 - A position is the place that causes its peak's shift, going by each segment's own length and
   speed. That's to the millimeter, with each segment's travel time rounded to the nanosecond. It's
   never outside the sensors.
 - A peak gets a position only if it's clear and its shift is under 99% of the time that sound takes
   to cross the pipe. Every listed peak that meets both conditions gets one.
-- If any peak is clear, the verdict lists exactly those that have a clarity of 3 or more and are
-  about as strong as the strongest clear one. It's ambiguous just when there are two or more. If no
-  peak is clear, it lists none.
-- Each way of listening has its own peaks and verdict. The one that's chosen is one of those, and
-  none of the others lists more peaks.
+- Any other listed peak gets the right reason: too faint, at the first sensor, at the second, or too
+  large.
+
+**Which peaks are listed,** in one analysis of the recordings:
+- If a way of listening has a clear peak, its verdict lists exactly those that have a clarity of 3
+  or more and are about as strong as its strongest clear one. Otherwise it lists none.
+- Each of those peaks, from every way, has a row or overlaps one that does. No row is made up, and
+  no way lists more. The result is ambiguous just when there are two or more rows.
+- If the ways that show anything all show the same peaks, the result is one of their own verdicts.
+
+How wide a peak is, and so what it overlaps, is only tested. So is the choice of analysis, when a
+passing noise is cut out or the clocks differ.
+
+**The report:**
+- All that a successful run prints is the report on the pipe and the recordings that it read.
+- The exit code is 0 just when that begins with `LEAK at`, 1 with `NO LOCATION`, and 3 with
+  `AMBIGUOUS`. The headline is the right one for the verdict. A run that fails exits with 2.
+- The distance in the headline, and the distance and segment in each row, are the verdict's own, to
+  the nearest 0.1 m. For the rows, that's as far as the table's cells, which a library lays out.
+
+**Damaged and mismatched input:**
+- A WAV file is accepted only if its chunks are whole up to the end of the samples, its format is a
+  known one whose numbers agree, and its samples are whole frames of finite numbers. Nothing else
+  gets one refused, and no file makes the reader crash.
+- The recordings are accepted just when they're two channels with the same rate and length, that
+  aren't silent or identical. The channels stay in their order.
+- Each row that the CSV library reads becomes a segment, in order, with its own length and speed.
+- If a file can't be read or is refused, no report is printed, and a message goes to standard error.
+
+Damage that leaves a file well formed, such as changed samples or a mistyped speed, isn't noticed.
 
 ## What's only tested
 
-Reading the files, finding and cutting out a passing noise, filtering, weighting the bands, finding
-the peaks, telling them from ripples, measuring their shift, strength and clarity, and printing the
-verdict. So the limit on passing noise is tested, and not proved. The tests use made-up recordings
-of leaks, hiss, echoes, mains hum, knocks and trucks, many of them drawn at random. Nothing has been
-tried on a real pipe. Indexes and overflow are checked at run time.
+- Decoding the samples, reading the CSV's cells, and refusing recordings that are too short.
+- All of the signal processing: cutting out a passing noise, undoing a drift between the clocks,
+  filtering, weighting the bands, finding the peaks, telling them from ripples, and measuring their
+  shift, width, strength and clarity. So it's tested, and not proved, that one leak makes one peak
+  and that noise makes none, and so are the limits on passing noise and on clocks.
+- The order of the rows, the report's other figures, and the wording of the messages.
+
+The tests use made-up recordings of faint and loud leaks, hiss, echoes, mains hum, knocks, trucks
+and drifting clocks, many of them drawn at random. Nothing has been tried on a real pipe. The ranges
+of lengths and speeds are checked at run time, as are indexes and overflow outside the WAV reader.
