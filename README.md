@@ -115,7 +115,8 @@ Damage that leaves a file well formed, such as changed samples or a mistyped spe
 
 ## What's only tested
 
-- Decoding the samples, reading the CSV's cells, and refusing recordings that are too short.
+- Opening the files in their order, decoding the samples, reading the CSV's cells, and refusing
+  recordings that are too short.
 - All of the signal processing: cutting out a passing noise, undoing a drift between the clocks,
   filtering, weighting the bands, finding the peaks, telling them from ripples, and measuring their
   shift, width, strength and clarity. So it's tested, and not proved, that one leak makes one peak
