@@ -167,6 +167,32 @@ test "a truck that's in every piece of a short recording is no location" {
   expect verdict_on(made) is :no_clear_peak
 }
 
+test "two trucks that together reach every piece are no location" {
+  var made = Scene(seconds: 30)
+  truck = scene.Rush { low_hz: 20.0, high_hz: 800.0, level: 10.0 }
+  for start in [9.0, 21.0] {
+    made.add_passing(truck, shift_ms_at(30.0), start, seconds: 4.0)
+  }
+
+  expect verdict_on(made) is :no_clear_peak
+}
+
+test "a tap that runs for 14 s of 30 is no location" {
+  var made = Scene(seconds: 30)
+  tap = scene.Rush { low_hz: 20.0, high_hz: 800.0, level: 3.0 }
+  made.add_passing(tap, shift_ms_at(30.0), start: 8.0, seconds: 14.0)
+  expect verdict_on(made) is :no_clear_peak
+}
+
+test "a few knocks in one place are no location" {
+  var made = Scene(seconds: 30)
+  for at_ms in [4000, 6500, 9100, 12_800, 16_000, 17_700, 22_400, 25_000] {
+    made.add_knock(at_ms, shift_ms: 20, level: 20.0)
+  }
+
+  expect verdict_on(made) is :no_clear_peak
+}
+
 test "a leak is found in spite of a loud knock" {
   var made = Scene()
   made.add_leak(shift_ms_at(25.0))
