@@ -170,6 +170,52 @@ test "a passing noise alone is no location, even if it fills half of the recordi
   expect distances_in(made).is_empty()
 }
 
+// Adds a sound that comes from one place `count` times, evenly through the recording, and is heard
+// for this share of the time.
+fn add_bursts(edit made: Scene, rush: scene.Rush, meters: F64, count: Int, share: F64) {
+  period = F64(made.first.size / scene.sample_rate) / F64(count)
+  for number in 0..count {
+    start = period * (F64(number) + made.rng.float() * (1.0 - share))
+    made.add_passing(rush, shift_ms_at(meters), start, seconds: share * period)
+  }
+}
+
+fn draw_traffic(edit made: Scene) -> scene.Rush {
+  low_hz = made.draw(15.0, 200.0)
+  scene.Rush { low_hz, high_hz: low_hz * made.draw(4.0, 40.0), level: made.draw(1.0, 100.0) }
+}
+
+test "a sound that's heard for under half of the time is no location, however often it comes" {
+  set_time_limit(120s)
+  count = each(1, 2, 3, 5, 12)
+  var made = Scene(seed: 10 * count + each(0..5), seconds: 30)
+  (meters, share) = (made.draw(5.0, 95.0), made.draw(0.15, 0.5))
+  rush = draw_traffic(edit made)
+  add_bursts(edit made, rush, meters, count, share)
+  expect distances_in(made).is_empty()
+}
+
+test "a sound that comes and goes isn't listed beside a leak, or in its place" {
+  set_time_limit(120s)
+  var made = Scene(seed: each(0..10), seconds: 30)
+  made.add_rush(scene.Rush { low_hz: 100.0, high_hz: 1500.0, level: 0.7 }, shift_ms_at(70.0))
+  rush = scene.Rush { low_hz: 100.0, high_hz: 1500.0, level: made.draw(1.0, 3.0) }
+  (count, share) = (made.rng.between(3, 8), made.draw(0.2, 0.5))
+  add_bursts(edit made, rush, 30.0, count, share)
+  expect are_near(distances_in(made), [70.0], tolerance: 0.1)
+}
+
+test "a leak whose loudness rises and falls is still a leak" {
+  var made = Scene(seed: each(0..10), seconds: 16)
+  rush = made.draw_rush(max_low_hz: 400.0, clarity: made.draw(8.0, 30.0))
+  made.add_rush(rush, shift_ms_at(30.0))
+
+  // This doubles its power for half of the time.
+  count = made.rng.between(1, 8)
+  add_bursts(edit made, rush, 30.0, count, share: 0.5)
+  expect are_near(distances_in(made), [30.0])
+}
+
 test "a faint leak is still found beside a rumble that fills half of the recording" {
   var made = Scene(seed: each(0..10), seconds: 8)
   made.add_rush(scene.Rush { low_hz: 200.0, high_hz: 1900.0, level: 0.4 }, shift_ms_at(30.0))
