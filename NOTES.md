@@ -55,9 +55,11 @@
   of listening are left out.
 - In a recording under 21 s, a passing noise can be heard in all three pieces. It's ignored if it's
   loud enough to be cut out, and lasts no more than 5 s or half of the recording.
-- Pure tones are ignored, and so is a sound that doesn't last through the recording. A buzz with
-  dozens of harmonics, each far louder than everything else, can still show as an ambiguous result,
-  mostly in recordings under 10 s.
+- A sound is ignored if it's missing from one of the three pieces, or if for a quarter of their time
+  it's under a third of its average power in that piece. The pieces leave out about 3 s at each end
+  of the recording, or three sixteenths of one under 16 s.
+- Pure tones are ignored. A buzz with dozens of harmonics, each far louder than everything else, can
+  still show as an ambiguous result, mostly in recordings under 10 s.
 - The worst passing noise is cut out, whatever its frequencies, if it's about twice the usual power
   or more in some band. If no peak is clear in what's left, the whole recording is judged. The
   report gives the whole recording's length, and the shifts that were searched in the part that was

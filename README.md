@@ -62,7 +62,9 @@ the same way of listening by default. Lower it to look for a second, smaller lea
 move a leak whose clarity would be 15 or more without it. That holds however loud the noise is,
 whenever it comes, and whether one sensor hears it or both, on a pipe that sound crosses in under
 2 s (700 m of PE). On a longer pipe, record for longer. The noise is cut out of both recordings, so
-the clarity is a little lower. A longer noise, or a second one, can still hide a leak.
+the clarity is a little lower. A longer noise, or a second one, can still hide a leak. A sound that's
+heard for under half of such a recording isn't listed, however often it comes, unless it's so faint
+that its pauses are lost in the hiss.
 
 **Two recorders.** If their clocks differ, a leak's peak is smeared along the pipe. A difference of
 up to 200 ppm is measured from the sound and undone, which takes two to four times as long, and
@@ -118,9 +120,10 @@ Damage that leaves a file well formed, such as changed samples or a mistyped spe
 - Opening the files in their order, decoding the samples, reading the CSV's cells, and refusing
   recordings that are too short.
 - All of the signal processing: cutting out a passing noise, undoing a drift between the clocks,
-  filtering, weighting the bands, finding the peaks, telling them from ripples, and measuring their
-  shift, width, strength and clarity. So it's tested, and not proved, that one leak makes one peak
-  and that noise makes none, and so are the limits on passing noise and on clocks.
+  filtering, weighting the bands, finding the peaks, telling them from ripples and from sounds that
+  come and go, and measuring their shift, width, strength and clarity. So it's tested, and not
+  proved, that one leak makes one peak and that noise makes none, and so are the limits on passing
+  noise and on clocks.
 - The order of the rows, the report's other figures, and the wording of the messages.
 
 The tests use made-up recordings of faint and loud leaks, hiss, echoes, mains hum, knocks, trucks

@@ -8,10 +8,13 @@ import parallel
 import ./fourier { Complex }
 import ./plan { Band, Plan, piece_count }
 import ./recordings { Recordings }
-import ./spectrum
+import ./spectrum { Fade }
 
 // With this many points for each bin of the spectrum, even the narrowest peak has eight across it.
 const points_per_bin = 4
+
+// With this many, lining up two sounds to the nearest point loses a tenth of their peak at most.
+const sound_points_per_bin = 2
 
 // To look for peaks that repeat, the shifts are cut into this many sections. In plain noise, each
 // section's highest point is about `usual_crest` times the median.
@@ -47,8 +50,11 @@ pub fn Curve.strength_at(self, shift: F64) -> F64 {
 // The filter's bins, once they're leveled, and how loud each band was before that.
 data Leveled { bins: List<Complex>, loudness: List<F64> }
 
-// The spectrum of each piece's correlation.
-pub type Spectra { pub readonly plan: Plan, sample_rate: Int, pieces: List<Leveled> }
+// The leveled bins of each sensor, and those of their correlation.
+data Piece { first: List<Complex>, second: List<Complex>, bins: List<Complex>, loudness: List<F64> }
+
+// The spectra of each piece.
+pub type Spectra { pub readonly plan: Plan, sample_rate: Int, pieces: List<Piece> }
 
 pub fn Spectra.new(recordings: Recordings, plan: Plan) -> Spectra {
   pieces = List.filled_by(piece_count, piece => cross_spectrum(recordings, plan, piece))
@@ -56,23 +62,22 @@ pub fn Spectra.new(recordings: Recordings, plan: Plan) -> Spectra {
 }
 
 // A bin's average size is 1 if the recordings match.
-fn cross_spectrum(recordings: Recordings, plan: Plan, piece: Size) -> Leveled {
+fn cross_spectrum(recordings: Recordings, plan: Plan, piece: Size) -> Piece {
   start = piece * plan.piece.size
   first = leveled_bins(recordings.first[start + plan.margin..], plan.piece, plan.margin, plan)
   second = leveled_bins(recordings.second[start..], plan.stretch, 0, plan)
 
   // This makes up for the part of the longer stretch that the piece doesn't overlap.
   scale = (plan.piece.total_power() * plan.stretch.total_power()).sqrt() / plan.piece.total_gain()
-  Leveled {
-    bins: List.filled_by(
-      plan.bin_count,
-      bin => first.bins[bin].times(second.bins[bin].conjugate()).scaled(scale),
-    ),
-    loudness: List.filled_by(plan.bands.size, band => first.loudness[band] * second.loudness[band]),
-  }
+  bins = List.filled_by(
+    plan.bin_count,
+    bin => first.bins[bin].times(second.bins[bin].conjugate()).scaled(scale),
+  )
+  loudness = List.filled_by(plan.bands.size, band => first.loudness[band] * second.loudness[band])
+  Piece { first: first.bins, second: second.bins, bins, loudness }
 }
 
-fn leveled_bins(samples: [F32], fade: spectrum.Fade, start: Size, plan: Plan) -> Leveled {
+fn leveled_bins(samples: [F32], fade: Fade, start: Size, plan: Plan) -> Leveled {
   whole = spectrum.of(samples[..fade.size], fade, start, plan.transform_size, plan.buzz_period)
   var bins = copy whole[plan.first_bin..plan.first_bin + plan.bin_count], loudness = List<F64>()
   powers = bins.map(bin => bin.power())
@@ -128,34 +133,83 @@ pub fn Spectra.shares(self, weights: [F64]) -> List<F64> {
 
 // Takes a weight for each band, at least one of which is above 0.
 pub fn Spectra.curve(self, weights: [F64]) -> Curve {
-  lowest = weights.find_where(weight => weight > 0.0) else panic("some band has a weight")
-  highest = weights.find_last_where(weight => weight > 0.0) else lowest
-  bands = @plan.bands[lowest..highest + 1]
-  shares = @shares(weights)[lowest..]
-
-  // Only those bands' bins are transformed back, which doesn't change the envelope. However few
-  // they are, each section of the shifts needs some points.
-  start = bands[0].start
-  size = fourier.size_for(
-    max(
-      (@plan.bands[highest].end - start) * points_per_bin,
-      section_count * @plan.transform_size / @plan.reach,
-    )
-  )
-  step = F64(@plan.transform_size) / F64(size) / F64(@sample_rate)
+  size = @size_for(weights, points_per_bin)
+  step = @step_for(size)
   steps_each_way = @plan.reach * size / @plan.transform_size
+  shares = @shares(weights)
+  gains = List.filled_by(shares.size, number => shares[number] / F64(@plan.bands[number].size()))
   pieces = parallel.map(@pieces, piece => {
-    var values = List.filled(size, fourier.zero)
-    for number, band in bands {
-      gain = shares[number] / F64(band.size())
-      for bin in band.start..band.end { values[bin - start] = piece.bins[bin].scaled(gain) }
-    }
-
-    fourier.inverse(edit values)
+    values = @transformed_back(piece.bins, gains, size)
     values[size - steps_each_way..] + values[..steps_each_way + 1]
   })
 
   Curve { first_shift: -F64(steps_each_way) * step, step, points: combine(pieces) }
+}
+
+// The bins from the lowest band that has a weight to the highest.
+fn Spectra.heard(self, weights: [F64]) -> Band {
+  lowest = weights.find_where(weight => weight > 0.0) else panic("some band has a weight")
+  highest = weights.find_last_where(weight => weight > 0.0) else lowest
+  Band { start: @plan.bands[lowest].start, end: @plan.bands[highest].end }
+}
+
+// However few bins are heard, each section of the shifts needs some points.
+fn Spectra.size_for(self, weights: [F64], per_bin: Int) -> Size {
+  fourier.size_for(
+    max(@heard(weights).size() * per_bin, section_count * @plan.transform_size / @plan.reach)
+  )
+}
+
+fn Spectra.step_for(self, size: Size) -> F64 {
+  F64(@plan.transform_size) / F64(size) / F64(@sample_rate)
+}
+
+// Only the bins that are heard are transformed back, which doesn't change the envelope.
+fn Spectra.transformed_back(self, bins: [Complex], gains: [F64], size: Size) -> List<Complex> {
+  start = @heard(gains).start
+  var values = List.filled(size, fourier.zero)
+  for number, band in @plan.bands {
+    if gains[number] == 0.0 { continue }
+    for bin in band.start..band.end { values[bin - start] = bins[bin].scaled(gains[number]) }
+  }
+
+  fourier.inverse(edit values)
+  values
+}
+
+// What each sensor heard during one piece, with a point every `step` seconds. The piece begins at
+// the point `start`, and fades in and out.
+pub type Sounds { first: List<Complex>, second: List<Complex>, step: F64, start: Size, fade: Fade }
+
+// The sounds of each piece, whose correlation is the curve that has these weights.
+pub fn Spectra.sounds(self, weights: [F64]) -> List<Sounds> {
+  size = @size_for(weights, sound_points_per_bin)
+  gains = weights.map(weight => weight.sqrt())
+  parallel.map(@pieces, piece => Sounds {
+    first: @transformed_back(piece.first, gains, size),
+    second: @transformed_back(piece.second, gains, size),
+    step: @step_for(size),
+    start: @plan.margin * size / @plan.transform_size,
+    fade: Fade {
+      size: @plan.piece.size * size / @plan.transform_size,
+      ramp: @plan.piece.ramp * size / @plan.transform_size,
+    },
+  })
+}
+
+// Splits the correlation at a shift by when the sound was heard. The blocks at the two ends are
+// longer, to make up for the fade, so a steady sound has an equal part in each.
+pub fn Sounds.blocks_at(self, shift: F64, count: Size) -> List<Complex> {
+  lag = (shift / @step).round().to_int() else panic("a shift is shorter than the recordings")
+  var blocks = List.filled(count, fourier.zero), heard = 0.0
+  for index in 0..@fade.size {
+    edit block = blocks[(F64(count) * heard / @fade.total_gain()).to_int_clamped(0, count - 1)]
+    at = @start + index
+    block = block.plus(@first[at].times(@second[at - lag].conjugate()))
+    heard += @fade.gain(index)
+  }
+
+  blocks
 }
 
 fn combine(pieces: [List<Complex>]) -> List<Point> {

@@ -59,3 +59,18 @@ test "a band with no weight isn't heard" {
   (top, found_ms) = spectra.curve(weights).top()
   expect found_ms.is_near(shift_ms, 2.0) and 0.5 < top.strength < 1.0
 }
+
+test "a sound has an equal part in each block while it lasts, and none afterward" {
+  var made = Scene(seconds: 16, hiss: 0.1)
+  shift_ms = each(-1900.0, 0.0, 37.3)
+  made.add_leak(shift_ms, low_hz: 0.0, high_hz: 2000.0)
+
+  // The middle piece is from 6.3 s to 9.7 s. From halfway through it, the sensors share nothing.
+  made.first[32_000..].reverse()
+  spectra = spectra_of(made)
+  parts = spectra.sounds(List.filled(spectra.plan.bands.size, 1.0))
+    .map(piece => piece.blocks_at(shift_ms / 1000.0, 8).map(block => block.magnitude()))
+  whole = math.sum(parts[0]) / 8.0
+  expect (parts[0] + parts[1][..4]).all(part => (part / whole).is_near(1.0, 0.15))
+  expect (parts[1][4..] + parts[2]).all(part => part / whole < 0.15)
+}

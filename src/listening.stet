@@ -17,6 +17,7 @@ const min_height = 4.7
 const min_clarity = 1.5
 
 pub data Hearing {
+  weights: List<F64>,  // How much each band counts.
   curve: Curve,
 
   // For each point, the strength that it would have if no band canceled another. Where bands beat
@@ -44,6 +45,7 @@ pub fn hearings(spectra: Spectra) -> List<Hearing> {
     curve = spectra.curve(weights)
     shares = spectra.shares(weights)
     Hearing {
+      weights,
       curve,
       outline: outline_of(curve, bands, shares),
       hiss: hiss_of(spectra.plan, shares, sounds),

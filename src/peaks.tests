@@ -1,6 +1,11 @@
 fn hearing_of(heights: [F64]) -> Hearing {
   points = heights.map(height => correlation.Point { strength: height, clarity: 10.0 * height })
-  Hearing { curve: Curve { first_shift: -0.002, step: 0.001, points }, outline: heights, hiss: 0.0 }
+  Hearing {
+    weights: [],
+    curve: Curve { first_shift: -0.002, step: 0.001, points },
+    outline: heights,
+    hiss: 0.0,
+  }
 }
 
 test "a ripple on a peak isn't a second peak" {

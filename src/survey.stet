@@ -3,17 +3,19 @@ import ./correlation { Spectra }
 import ./drift
 import ./listening
 import ./passing
-import ./peaks
+import ./peaks { Clarity, Peak }
 import ./pipe { Pipe, nanoseconds_per_second }
 import ./plan { Filter, Plan }
 import ./recordings { Recordings }
+import ./steady
 import ./verdict { Tie, Verdict, is_valid }
 
 // The verdict, and what it was based on.
 pub data Survey { verdict: Verdict, seconds: F64, filter: Filter, reach_seconds: F64 }
 
-// A verdict, the plan that led to it, and any drift of its clearest peak.
-data Analysis { verdict: Verdict, plan: Plan, drift: F64? = none }
+// A verdict, and the plan that led to it. The clarity and the drift are those of the clearest peak,
+// even if it isn't steady, since a drift can make a leak seem to come and go.
+data Analysis { verdict: Verdict, plan: Plan, clarity: Clarity = 0, drift: F64? = none }
 
 // Cutting out a noise makes a drift seem larger, so undoing it can take a few tries.
 const max_retimings = 3
@@ -47,7 +49,7 @@ fn analyze_without_drift(pipe: Pipe, recordings: Recordings, plan: Plan, tie: Ti
   for _ in 0..max_retimings {
     total += best.drift else break
     again = analyze_around_noise(pipe, recordings.retimed(total), plan, tie)
-    if again.verdict.clarity() <= best.verdict.clarity() { break }
+    if again.clarity <= best.clarity { break }
     best = again
   }
 
@@ -83,7 +85,7 @@ fn analyze_edited(pipe: Pipe, edited: Recordings, filter: Filter, tie: Tie) -> A
 
   plan = plan_for(pipe, edited, filter) catch _ { return none }
   result = analyze(pipe, edited, plan, tie)
-  if result.verdict is :no_clear_peak { none } else { result }
+  if result.clarity == 0 { none } else { result }
 }
 
 // Listens in each way, and combines the verdicts.
@@ -92,8 +94,22 @@ fn analyze(pipe: Pipe, recordings: Recordings, plan: Plan, tie: Tie) -> Analysis
 
   spectra = Spectra(recordings, plan)
   hearings = listening.hearings(spectra)
-  result = verdict.on_all(pipe, hearings.map(hearing => peaks.find(hearing)), tie)
-  Analysis { verdict: result, plan, drift: drift_of(spectra, result) }
+  ways = hearings.map(hearing => peaks.find(hearing))
+  heard = verdict.on_all(pipe, ways, tie)
+  steady_ways =
+    List.filled_by(ways.size, way => steady_among(ways[way], spectra, hearings[way].weights))
+  Analysis {
+    verdict: verdict.on_all(pipe, steady_ways, tie),
+    plan,
+    clarity: heard.clarity(),
+    drift: drift_of(spectra, heard),
+  }
+}
+
+// Only the peaks that a verdict could list are worth checking.
+fn steady_among(found: [Peak], spectra: Spectra, weights: [F64]) -> List<Peak> {
+  sounds = spectra.sounds(weights)
+  found.filter(peak => peak.clarity >= verdict.audible and steady.is_steady(peak, sounds))
 }
 
 fn drift_of(spectra: Spectra, result: Verdict) -> F64? {

@@ -6,7 +6,7 @@ import ./pipe { Pipe, Spot, explains, time_through }
 const clear: Clarity = 4.0
 
 // A peak from here up to `clear` is too faint to dig for, but can still make a result ambiguous.
-const audible: Clarity = 3.0
+pub const audible: Clarity = 3.0
 
 // A peak is about as strong as another if it has at least this percentage of its strength.
 pub type Tie = Int where 1 <= it <= 100
