@@ -94,6 +94,13 @@ test "a low leak is given beside a wide one, however much louder it is" {
   expect verdict_on(made) is :ambiguous([a, b]) and is_near(a, 25.0) and is_near(b, 80.0)
 }
 
+test "a clear, wide leak has a position beside a low one that's as loud" {
+  var made = Scene(seed: 6, seconds: 8)
+  made.add_rush(scene.Rush { low_hz: 200.0, high_hz: 1500.0, level: 1.7 }, shift_ms_at(20.0))
+  made.add_rush(scene.Rush { low_hz: 15.0, high_hz: 30.0, level: 2.0, order: 4 }, shift_ms_at(80.0))
+  expect verdict_on(made).findings().any(finding => is_near(finding, 20.0, tolerance: 0.5))
+}
+
 test "a much quieter second source doesn't make the result ambiguous" {
   var made = Scene()
   made.add_leak(shift_ms_at(20.0))
