@@ -100,6 +100,15 @@ pub fn on_all(pipe: Pipe, ways: [List<Peak>], tie: Tie) -> Verdict {
     }
   }
 
+  // A peak that's listed as clear in some way is never passed off as too close to the noise.
+  claim every peaks in ways {
+    every peak in peaks {
+      if counts(peak, peaks, tie) and peak.clarity >= 4.0 {
+        any row in result.findings() { are_one(row.peak, peak) and row.place is not :too_faint }
+      }
+    }
+  }
+
   combined(ways.map(peaks => judge(pipe, peaks, tie)))
 }
 
