@@ -47,7 +47,8 @@
   if their peaks are about equally high with the bands evened out. If one is the louder, and the
   other has the higher peak with the bands evened out, both are listed.
 - Peaks from two ways of listening are one row if their tops overlap. A top is the part above 80% of
-  the peak's height, with any beats that are as tall.
+  the peak's height, with any beats that are as tall. If one is clear and the other isn't, the row
+  is the clear one's.
 - If the recorders' clocks differ, positions are worked out for the instant when they began. The
   retimed result is used only if it's clearer, and the report doesn't mention it.
 - A peak with a clarity from 3 to 4 gets no position, but can make a result ambiguous.

@@ -90,9 +90,11 @@ about half as clear as one would be, so a pair in plastic may need a longer reco
 **Which peaks are listed,** in one analysis of the recordings:
 - If a way of listening has a clear peak, its verdict lists exactly those that have a clarity of 3
   or more and are about as strong as its strongest clear one. Otherwise it lists none.
-- Each of those peaks, from every way, has a row or overlaps one that does. No row is made up, and
-  no way lists more. The result is ambiguous just when there are two or more rows.
-- If the ways that show anything all show the same peaks, the result is one of their own verdicts.
+- Each of those peaks, from every way, has a row or overlaps one that does. If the peak is clear, so
+  is that row. No row is made up, and no way lists more. The result is ambiguous just when there are
+  two or more rows.
+- If the ways that show anything all show the same peaks, and all of those are clear, the result is
+  one of their own verdicts.
 
 How wide a peak is, and so what it overlaps, is only tested. So is the choice of analysis, when a
 passing noise is cut out or the clocks differ.

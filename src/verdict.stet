@@ -109,7 +109,19 @@ pub fn on_all(pipe: Pipe, ways: [List<Peak>], tie: Tie) -> Verdict {
     }
   }
 
-  combined(ways.map(peaks => judge(pipe, peaks, tie)))
+  verdicts = ways.map(peaks => judge(pipe, peaks, tie))
+  prove every way, peaks in ways {
+    every peak in peaks {
+      if counts(peak, peaks, tie) {
+        any finding in verdicts[way].findings() { finding.peak == peak }
+      }
+    }
+  }
+
+  found = combined(verdicts)
+  prove every way, _ in ways { shows_clearly(found.findings(), verdicts[way].findings()) }
+  prove every row in found.findings() { (row.place is :too_faint) == (row.peak.clarity < 4.0) }
+  found
 }
 
 // Two peaks are the same one if they're no farther apart than they spread.
@@ -121,6 +133,18 @@ spec fn shows_all(rows: [Finding], findings: [Finding]) -> Bool {
   }
 }
 
+spec fn shows_clearly(rows: [Finding], findings: [Finding]) -> Bool {
+  every finding in findings {
+    if finding.peak.clarity >= 4.0 {
+      any row in rows { row.peak.clarity >= 4.0 and are_one(row.peak, finding.peak) }
+    }
+  }
+}
+
+spec fn are_clear(findings: [Finding]) -> Bool {
+  every finding in findings { finding.peak.clarity >= 4.0 }
+}
+
 // Whether each verdict that has any peaks shows those of all the others.
 spec fn agree(verdicts: [Verdict]) -> Bool {
   every one in verdicts {
@@ -130,12 +154,14 @@ spec fn agree(verdicts: [Verdict]) -> Bool {
 }
 
 // Makes one verdict out of those from several ways of listening. It's the fullest one, and any peak
-// that only another one shows.
+// that only another one shows, or shows clearly.
 fn combined(verdicts: [Verdict]) -> Verdict {
   require not verdicts.is_empty()
+  proved require every one in verdicts { one.findings().size >= 2 or are_clear(one.findings()) }
 
   // Nobody is sent to one place while some way of listening shows another, or shows more.
   claim every other in verdicts { shows_all(result.findings(), other.findings()) }
+  claim every other in verdicts { shows_clearly(result.findings(), other.findings()) }
   claim every other in verdicts { other.findings().size <= result.findings().size }
 
   // No row is made up, and a lone one is some way's own verdict.
@@ -145,26 +171,75 @@ fn combined(verdicts: [Verdict]) -> Verdict {
 
   claim verdicts.has(result) or (result is :ambiguous(listed) and listed.size >= 2)
 
-  // Ways of listening that agree don't turn one leak into two.
-  claim if agree(verdicts) { verdicts.has(result) }
+  // Ways of listening that agree on clear peaks don't turn one leak into two.
+  spec all_agree = agree(verdicts) and every one in verdicts { are_clear(one.findings()) }
+  claim if all_agree { verdicts.has(result) }
 
   best = fullest(verdicts)
   shown = best.findings()
   var rows = copy shown
   for done, other in verdicts {
-    invariant rows.size >= shown.size and (rows.size > shown.size or rows == shown)
+    invariant rows.size >= shown.size and (rows.size >= 2 or rows == shown)
+    invariant every one in verdicts[..done] { shows_clearly(rows, one.findings()) }
+    invariant every row in rows {
+      any one in verdicts { one.findings().has(row) }
+    }
+
+    invariant if all_agree { rows == shown }
+
+    rows = with_clear(rows, other.findings())
+  }
+
+  // The faint peaks come last, so that none can keep a clear one from having a row.
+  for done, other in verdicts {
+    invariant rows.size >= shown.size and (rows.size >= 2 or rows == shown)
+    invariant every one in verdicts { shows_clearly(rows, one.findings()) }
     invariant every one in verdicts[..done] { shows_all(rows, one.findings()) }
     invariant every row in rows {
       any one in verdicts { one.findings().has(row) }
     }
 
-    invariant if (every one in verdicts { shows_all(shown, one.findings()) }) { rows == shown }
+    invariant if all_agree { rows == shown }
 
     rows = with_missing(rows, other.findings())
   }
 
-  if rows.size == shown.size { return best }
+  if rows == shown { return best }
   :ambiguous(in_order(rows))
+}
+
+// Gives a clear row to each clear finding that has none. It takes the place of a faint one there.
+fn with_clear(rows: [Finding], findings: [Finding]) -> List<Finding> {
+  claim shows_clearly(result, findings)
+  claim result.size >= rows.size
+  claim every index, row in rows {
+    if row.peak.clarity >= 4.0 { result[index] == row }
+  }
+
+  claim every row in result { rows.has(row) or findings.has(row) }
+  claim if shows_clearly(rows, findings) { result == rows }
+
+  var listed = copy rows
+  for done, finding in findings {
+    invariant shows_clearly(listed, findings[..done])
+    invariant listed.size >= rows.size
+    invariant every index, row in rows {
+      if row.peak.clarity >= 4.0 { listed[index] == row }
+    }
+
+    invariant every row in listed { rows.has(row) or findings.has(row) }
+    invariant if shows_clearly(rows, findings) { listed == rows }
+
+    if finding.peak.clarity < clear { continue }
+    if listed.any(row => row.peak.clarity >= clear and overlap(row.peak, finding.peak)) { continue }
+    if listed.find_where(row => overlap(row.peak, finding.peak)) is some(faint) {
+      listed[faint] = finding
+    } else {
+      listed.push(finding)
+    }
+  }
+
+  listed
 }
 
 // Adds a row for each finding that has none.

@@ -87,3 +87,10 @@ test "peaks from two ways of listening are one row if they overlap" {
   expect combined([judge(iron_pipe(), [peak(2 * side)], 70), clearest]) == clearest
   expect combined([judge(iron_pipe(), [peak(3 * side)], 70), clearest]) is :ambiguous([_, _])
 }
+
+test "a peak that's faint in the fullest way gets its position from one in which it's clear" {
+  fuller = judge(iron_pipe(), [peak(-41, clarity: 3.5), peak(20, clarity: 7.0)], 70)
+  clearer = judge(iron_pipe(), [peak(-40, clarity: 30.0)], 70)
+  verdicts = each([fuller, clearer], [clearer, fuller])
+  expect combined(verdicts).findings().map(row => row.summary()) == ["30 m", "60 m"]
+}
