@@ -126,6 +126,12 @@ test "a pump behind a sensor is no location" {
   expect verdict_on(made) is :single(finding) and finding.place is :at_first_sensor
 }
 
+test "a low rumble from behind a sensor is no location, though its peak is broad" {
+  var made = Scene(seed: each(0..12), seconds: 10)
+  made.add_rush(scene.Rush { low_hz: 15.0, high_hz: 40.0, level: 0.17 }, -150.0)
+  expect verdict_on(made).findings().all(finding => finding.place is not :in_pipe(_))
+}
+
 test "hiss alone, or a leak that's lost in it, is no location" {
   var made = Scene(seed: each(0..20))
   made.add_leak(shift_ms_at(25.0), level: each(0.0, 0.1))
