@@ -117,6 +117,25 @@ test "leaks that are close together are all given" {
   expect are_near(distances_in(made), leaks, tolerance: gap / 4.0)
 }
 
+test "a sound from outside the sensors never gets a position, however short the pipe" {
+  length: pipe.Length = each(3, 10, 30)
+  var made = Scene(seed: each(0..20), seconds: 8)
+  rush = made.draw_rush(max_low_hz: 100.0, clarity: made.draw(5.0, 16.0))
+
+  // A shift can also be a little too large, as when the speed that's given is too high.
+  crossings = made.rng.choice([-1.0, 1.0, -1.03, 1.03]) else panic("there's a choice")
+  made.add_rush(rush, crossings * shift_ms_at(F64(length), F64(length)))
+  expect distances_in(made, length).all(distance => distance == -1.0)
+}
+
+test "a leak that's one peak's width inside a sensor gets a position" {
+  var made = Scene(seed: each(0..20), seconds: 8)
+  rush = made.draw_rush(max_low_hz: 100.0, clarity: made.draw(8.0, 16.0))
+  width = speed / 2.0 / (rush.high_hz - rush.low_hz)
+  made.add_rush(rush, shift_ms_at(width, length: 30.0))
+  expect are_near(distances_in(made, length: 30), [width], tolerance: width / 4.0)
+}
+
 test "a faint leak that's spread over all frequencies is found" {
   var made = Scene(seed: each(0..10), seconds: 8)
   made.add_rush(scene.Rush { low_hz: 20.0, high_hz: 1900.0, level: 0.34 }, shift_ms_at(30.0))
