@@ -26,6 +26,8 @@
 ## Other rules
 - A peak at a sensor isn't a dig location, since any sound from behind the sensor gives the same
   shift. A shift within 1% of the pipe's crossing time is "at or behind" it, with no position.
+- A peak also gets no position if its margin of error reaches a sensor. That margin is 1.25 times
+  the width of its top, over its clarity. For a faint, low sound in iron it can be 3 m.
 - If a shift that's too large is about as strong as one that fits the pipe, the result is ambiguous,
   and only the one that fits gets a position. If it's much stronger, there's no location.
 - Lengths and speeds have at most three decimal places. A pipe is at most 100 km long, and a speed

@@ -44,7 +44,7 @@ To try it, make up a recording of two leaks, at 30 m and 72 m:
 | Report | Exit code | When |
 |-|-|-|
 | `LEAK` | 0 | One clear peak stands alone, and it's inside the pipe. |
-| `NO LOCATION` | 1 | No peak is clear, or the lone peak is at a sensor or too large for the pipe. |
+| `NO LOCATION` | 1 | No peak is clear, or the lone peak may be at or behind a sensor, or is too large for the pipe. |
 | An error | 2 | A file or an option is wrong, or the report couldn't be written. |
 | `AMBIGUOUS` | 3 | Several separate peaks are about equally strong. |
 
@@ -82,10 +82,11 @@ about half as clear as one would be, so a pair in plastic may need a longer reco
 - A position is the place that causes its peak's shift, going by each segment's own length and
   speed. That's to the millimeter, with each segment's travel time rounded to the nanosecond. It's
   never outside the sensors.
-- A peak gets a position only if it's clear and its shift is under 99% of the time that sound takes
-  to cross the pipe. Every listed peak that meets both conditions gets one.
-- Any other listed peak gets the right reason: too faint, at the first sensor, at the second, or too
-  large.
+- A peak gets a position only if it's clear, its shift is under 99% of the time that sound takes to
+  cross the pipe, and its margin of error doesn't reach a sensor. Every listed peak that meets all
+  three conditions gets one.
+- Any other listed peak gets the right reason: too faint, at the first sensor, at the second, too
+  large, or too broad to be sure that it's between the sensors.
 
 **Which peaks are listed,** in one analysis of the recordings:
 - If a way of listening has a clear peak, its verdict lists exactly those that have a clarity of 3
@@ -123,9 +124,9 @@ Damage that leaves a file well formed, such as changed samples or a mistyped spe
   recordings that are too short.
 - All of the signal processing: cutting out a passing noise, undoing a drift between the clocks,
   filtering, weighting the bands, finding the peaks, telling them from ripples and from sounds that
-  come and go, and measuring their shift, width, strength and clarity. So it's tested, and not
-  proved, that one leak makes one peak and that noise makes none, and so are the limits on passing
-  noise and on clocks.
+  come and go, and measuring their shift, width, margin of error, strength and clarity. So it's
+  tested, and not proved, that one leak makes one peak and that noise makes none, and so are the
+  limits on passing noise and on clocks.
 - The order of the rows, the report's other figures, and the wording of the messages.
 
 The tests use made-up recordings of faint and loud leaks, hiss, echoes, mains hum, knocks, trucks

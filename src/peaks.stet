@@ -12,6 +12,10 @@ const hiss_dip = 6.0
 // Noise may leave a beat's counterparts with as little as this share of their height.
 const likeness = 0.7
 
+// Hiss moves a peak by about 0.6 times its spread over its clarity, as a standard deviation. Its
+// error allows for four of those.
+const error_factor = 2.5
+
 // These are exact versions of a `correlation.Point`'s measures.
 pub type Millionths = Decimal(6)
 pub type Strength = Millionths where it >= 0
@@ -23,6 +27,9 @@ pub data Peak {
 
   // How far to each side of `shift` the peak is nearly at its full height.
   spread: Spread,
+
+  // How far hiss may have moved `shift` from the sound's true one.
+  error: Spread,
 
   strength: Strength,
   clarity: Clarity,
@@ -118,10 +125,11 @@ fn peak_at(curve: Curve, heights: [F64], top: Top) -> Peak {
   point = curve.points[top.index]
   shift = nanoseconds(curve.first_shift + center_of(heights, top.index) * curve.step)
   (start, end) = cap_of(heights, top.index)
-  spread = nanoseconds((F64(end - start) / 2.0 + F64(top.beats)) * curve.step)
+  spread = (F64(end - start) / 2.0 + F64(top.beats)) * curve.step
+  error = nanoseconds(error_factor * spread / max(point.clarity, 1.0))
   strength = Millionths.from_float(point.strength, :half_even) else panic("a strength is finite")
   clarity = Clarity.from_float(point.clarity, :down) else panic("a clarity is finite")
-  Peak { shift, spread, strength, clarity }
+  Peak { shift, spread: nanoseconds(spread), error, strength, clarity }
 }
 
 fn nanoseconds(seconds: F64) -> Nanoseconds {

@@ -11,6 +11,7 @@ pub spec fn announces(report: [u8], result: Verdict) -> Bool {
     :ambiguous(_) => report.starts_with("AMBIGUOUS: ")
     :single(finding) => match finding.place {
       :in_pipe(spot) => report.starts_with("LEAK at {meters(spot.distance)} from the first sensor.")
+      :maybe_outside => report.starts_with("NO LOCATION: the peak is too broad")
       :at_first_sensor => report.starts_with("NO LOCATION: the sound comes from the first ")
       :at_second_sensor => report.starts_with("NO LOCATION: the sound comes from the second ")
       :too_large => report.starts_with("NO LOCATION: the peak's shift is too large")
@@ -46,6 +47,10 @@ fn headline(verdict: Verdict) -> Text {
 fn headline_for(place: Place) -> Text {
   match place {
     :in_pipe(spot) => "LEAK at {meters(spot.distance)} from the first sensor."
+    :maybe_outside => """
+      NO LOCATION: the peak is too broad to tell whether the sound comes from between the sensors.
+      Move the sensors farther apart, or record for longer.
+      """
     :at_first_sensor => from_behind("first")
     :at_second_sensor => from_behind("second")
     :too_large => """
@@ -92,6 +97,7 @@ spec fn describes(cell: [u8], place: Place) -> Bool {
     :in_pipe(spot) => cell.starts_with(
       "{meters(spot.distance)}, which is {meters(spot.offset)} into segment {spot.segment + 1} ("
     )
+    :maybe_outside => cell == "none: it may be outside the sensors".bytes
     :at_first_sensor => cell == "none: at or behind the first sensor".bytes
     :at_second_sensor => cell == "none: at or behind the second sensor".bytes
     :too_large => cell.starts_with("none: the shift is too large")
@@ -107,6 +113,7 @@ fn position(pipe: Pipe, place: Place) -> Text {
       segment = "segment {spot.segment + 1} ({pipe.segments[spot.segment].material})"
       "{meters(spot.distance)}, which is {meters(spot.offset)} into {segment}"
     }
+    :maybe_outside => "none: it may be outside the sensors"
     :at_first_sensor => "none: at or behind the first sensor"
     :at_second_sensor => "none: at or behind the second sensor"
     :too_large => "none: the shift is too large for this pipe"

@@ -3,7 +3,7 @@ import ./pipe { Segment }
 import ./plan { Filter }
 
 fn peak(shift_ms: Int, strength: Strength = 0.5, clarity: peaks.Clarity = 12.5) -> Peak {
-  Peak { shift: shift_ms * 1_000_000, spread: 1_000_000, strength, clarity }
+  Peak { shift: shift_ms * 1_000_000, spread: 1_000_000, error: 0, strength, clarity }
 }
 
 fn report_on(found: [Peak], material: Str = "PVC") -> Text {
@@ -50,6 +50,7 @@ test "a report with no location says why, and names no place" {
   (found, reason) = each(
     (peak(0, clarity: 3.9), "no steady peak"),
     (peak(200), "the peak's shift is too large"),
+    (Peak { ..peak(-140), error: 10_000_000 }, "the peak is too broad"),
     (peak(-150), "the sound comes from the first sensor's"),
     (peak(150), "the sound comes from the second sensor's"),
   )

@@ -11,7 +11,13 @@ pub const audible: Clarity = 3.0
 // A peak is about as strong as another if it has at least this percentage of its strength.
 pub type Tie = Int where 1 <= it <= 100
 
-pub type Place = in_pipe(Spot) | at_first_sensor | at_second_sensor | too_large | too_faint
+pub type Place =
+  | in_pipe(Spot)
+  | maybe_outside
+  | at_first_sensor
+  | at_second_sensor
+  | too_large
+  | too_faint
 
 pub data Finding { peak: Peak, place: Place }
 
@@ -32,16 +38,21 @@ spec fn counts(peak: Peak, peaks: [Peak], tie: Int) -> Bool {
   }
 }
 
-// A peak gets a position if it's clear and its shift is under 99% of the crossing time, and only
-// then. Otherwise there's just one right reason. A sound at the first sensor reaches it a whole
-// crossing time early, and one at the second reaches it that much late.
+// A peak gets a position if it's clear, and its shift is under 99% of the crossing time and short
+// of that time by more than its error, and only then. Otherwise there's just one right reason. A
+// sound at the first sensor reaches it a whole crossing time early, and one at the second reaches
+// it that much late.
 pub spec fn is_placed_right(pipe: Pipe, peak: Peak, place: Place) -> Bool {
   crossing = time_through(pipe.segments)
   is_clear = peak.clarity >= 4.0
   match place {
     :in_pipe(spot) => is_clear
       and 100 * peak.shift.abs() < 99 * crossing
+      and peak.shift.abs() + peak.error < crossing
       and explains(pipe.segments, spot, peak.shift)
+    :maybe_outside => is_clear
+      and 100 * peak.shift.abs() < 99 * crossing
+      and peak.shift.abs() + peak.error >= crossing
     :at_first_sensor => is_clear and 100 * (peak.shift + crossing).abs() <= crossing
     :at_second_sensor => is_clear and 100 * (peak.shift - crossing).abs() <= crossing
     :too_large => is_clear and 100 * peak.shift.abs() > 101 * crossing
@@ -287,6 +298,13 @@ fn place_of(pipe: Pipe, peak: Peak) -> Place {
   claim if result is :at_first_sensor { peak.shift < 0 }
   claim if result is :at_second_sensor { peak.shift > 0 }
 
+  // Nobody is sent to dig for a sound that could be from behind a sensor, for all that's measured.
+  claim if result is :in_pipe(_) {
+    every true_shift: Int {
+      if (true_shift - peak.shift).abs() <= peak.error { true_shift.abs() < pipe.crossing_time() }
+    }
+  }
+
   if peak.clarity < clear { return :too_faint }
 
   // Any sound from behind a sensor has a shift of the whole crossing time, give or take an error of
@@ -298,5 +316,7 @@ fn place_of(pipe: Pipe, peak: Peak) -> Place {
     return if peak.shift < 0 { :at_first_sensor } else { :at_second_sensor }
   }
 
+  // A broad or faint peak's error can be more than that.
+  if size + peak.error >= crossing { return :maybe_outside }
   :in_pipe(pipe.spot_for(peak.shift) else panic("the shift is less than the crossing time"))
 }

@@ -6,7 +6,7 @@ fn iron_pipe() -> Pipe {
 }
 
 fn peak(shift_ms: Int, strength: Strength = 0.5, clarity: Clarity = 10.0) -> Peak {
-  Peak { shift: shift_ms * 1_000_000, spread: 1_000_000, strength, clarity }
+  Peak { shift: shift_ms * 1_000_000, spread: 1_000_000, error: 0, strength, clarity }
 }
 
 fn Finding.summary(self) -> Text {
@@ -53,6 +53,12 @@ test "a shift near the crossing time is at a sensor, and a larger one is nowhere
   expect shifts.map(shift => summary_of([peak(shift)])).join(", ")
     == "too_large, at_first_sensor, at_first_sensor, 1 m, "
       + "99 m, at_second_sensor, at_second_sensor, too_large"
+}
+
+test "a shift whose error reaches a sensor is nowhere" {
+  shifts = [-100, -95, -94, 94, 95, 100]
+  expect shifts.map(shift => summary_of([Peak { ..peak(shift), error: 5_000_000 }])).join(", ")
+    == "at_first_sensor, maybe_outside, 3 m, 97 m, maybe_outside, at_second_sensor"
 }
 
 test "a shift that's too large still competes with the others" {
