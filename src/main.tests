@@ -75,6 +75,16 @@ test "bad input is refused with a reason, and no report" with scenarios {
   })
 }
 
+test "one recording given twice is refused, even if it's quieter or inverted" with scenarios {
+  var made = Scene()
+  gain = each(0.5, -1.0)
+  made.second = made.first.map(sample => gain * sample)
+  with_files(made, () => {
+    expect run_command("pipe.csv a.wav b.wav")
+      == refusal("one recording is a copy of the other, so they aren't from two sensors")
+  })
+}
+
 test "frequencies that the recordings can't support are refused" with scenarios {
   with_files(Scene(seconds: 2), () => {
     expect run_command("pipe.csv both.wav --low 2000")
