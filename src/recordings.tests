@@ -1,3 +1,5 @@
+import ./scene { Scene }
+
 fn sound(channels: List<List<F32>>, sample_rate: wav.SampleRate = 8000) -> wav.Sound {
   wav.Sound { sample_rate, channels }
 }
@@ -21,6 +23,41 @@ test "recordings that don't belong together are refused" {
   expect Recordings.of([sound([rising]), sound([falling], 4000)]) fails :different_rates
   expect Recordings.of([sound([rising]), sound([[0.5, 0.0, 0.5]])]) fails :different_lengths
   expect Recordings.of([sound([rising, rising])]) fails :identical
+}
+
+// Rounds to whole multiples of `step`, as PCM does. A step of 0 is for floats.
+fn saved(samples: [F64], step: F64) -> List<F32> {
+  samples.map(sample => F32(if step == 0.0 { sample } else { (sample / step).round() * step }))
+}
+
+test "a copy is refused, whatever its gain, polarity, offset, dither and format" {
+  var made = Scene(seed: each(0..10), seconds: 1)
+  steps = [0.0, 1e-4, 0.03]
+  original = saved(made.first, each(steps))
+  gain = each(1.0, -1.0) * made.draw(0.1, 100.0)
+  (offset, step, dither) = (each(0.0, 3.3), each(steps), each(0.0, 1.0))
+  var edited = List<F64>()
+  for sample in original {
+    edited.push(gain * F64(sample) + offset + dither * step * (made.rng.float() - made.rng.float()))
+  }
+
+  copied = saved(edited, step)
+  expect Recordings.of([sound([original, copied])]) fails _
+  expect Recordings.of([sound([copied, original])]) fails _
+}
+
+test "two sensors are accepted, however much louder than their hiss the sound that they share is" {
+  var made = Scene(seconds: 2)
+  level = each(0.0, 1.0, 100.0, 1e4)
+  match each(0..3) {
+    0 => made.add_leak(shift_ms: 0.0, level)
+    1 => made.add_tone(50.0, shift_ms: 0.0, level)
+    else => made.add_knock(at_ms: 500, shift_ms: 0, level: 1e4 * level)
+  }
+
+  step = each(0.0, 0.01, 1.5)
+  channels: List<List<F32>> = [saved(made.first, step), saved(made.second, step)]
+  expect Recordings.of([sound(channels)]).first == channels[0]
 }
 
 test "a dead sensor is named" {
