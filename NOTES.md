@@ -35,7 +35,8 @@
 - Samples are PCM of 8, 16, 24 or 32 bits, or floats of 32 or 64 bits.
 - A WAV file is refused if its bytes per second don't fit its sample rate. The size in its RIFF
   header is ignored, and so is whatever follows the samples.
-- Recordings that are silent, or identical to each other, are refused.
+- Recordings that are silent are refused. So are two that differ only by gain, polarity, offset and
+  rounding, since they're one recording given twice.
 - A recording must last eight times as long as sound takes to cross the pipe. It's also refused if
   it's too short to resolve its range of frequencies, as under about 3 s is for a range of 100 Hz.
 - Frequencies above half the sample rate are left out, and the report gives the range that was used.

@@ -24,7 +24,7 @@ test "the curve is highest at the shift between the sensors" {
 }
 
 test "the same sound at both sensors has a strength of 1, whatever its shift, gain or sign" {
-  var made = Scene(hiss: 0.0)
+  var made = Scene(hiss: 0.001)  // With none, and no shift, one would be a copy of the other.
   made.add_leak(each(0.0, -450.0), low_hz: 0.0, high_hz: 2000.0)
   gain = each(1000.0, -0.001)
   for edit sample in made.second { sample *= gain }

@@ -1,6 +1,7 @@
 // Checks that the two sensors' recordings belong together.
 import math { pi }
 import parallel
+import ./copies { are_copies }
 import ./spectrum { Fade }
 import ./wav
 
@@ -22,6 +23,7 @@ pub table Problem   | message: Str {
   first_silent      | "the first sensor's recording is silent"
   second_silent     | "the second sensor's recording is silent"
   identical         | "the recordings are identical, so they aren't from two sensors"
+  copied            | "one recording is a copy of the other, so they aren't from two sensors"
 }
 
 spec fn channels_of(sounds: [wav.Sound]) -> [List<F32>] { sounds.flat_map(sound => sound.channels) }
@@ -39,6 +41,7 @@ pub spec fn belong_together(sounds: [wav.Sound]) -> Bool {
     and varies(channels[0])
     and varies(channels[1])
     and channels[0] != channels[1]
+    and not are_copies(channels[0], channels[1])
 }
 
 // Takes one stereo sound, with the first sensor on the left, or a mono sound for each sensor.
@@ -66,6 +69,7 @@ pub fn Recordings.of(take sounds: List<wav.Sound>) -> Recordings {
 
   // One recording given twice would match itself perfectly, like a leak halfway along.
   if first == second { fail Problem.identical }
+  if are_copies(first, second) { fail Problem.copied }
   Recordings { sample_rate, first, second }
 }
 

@@ -4,8 +4,8 @@ fn sound(channels: List<List<F32>>, sample_rate: wav.SampleRate = 8000) -> wav.S
   wav.Sound { sample_rate, channels }
 }
 
-const rising: List<F32> = [0.0, 0.5]
-const falling: List<F32> = [0.5, 0.0]
+const rising: List<F32> = [0.0, 0.5, 0.5]
+const falling: List<F32> = [0.5, 0.5, 0.0]
 
 test "two mono sounds and one stereo sound give the same recordings" {
   expected = Recordings { sample_rate: 8000, first: rising, second: falling }
@@ -21,7 +21,7 @@ test "there must be two channels in all" {
 
 test "recordings that don't belong together are refused" {
   expect Recordings.of([sound([rising]), sound([falling], 4000)]) fails :different_rates
-  expect Recordings.of([sound([rising]), sound([[0.5, 0.0, 0.5]])]) fails :different_lengths
+  expect Recordings.of([sound([rising]), sound([[0.5, 0.0]])]) fails :different_lengths
   expect Recordings.of([sound([rising, rising])]) fails :identical
 }
 
@@ -30,9 +30,11 @@ fn saved(samples: [F64], step: F64) -> List<F32> {
   samples.map(sample => F32(if step == 0.0 { sample } else { (sample / step).round() * step }))
 }
 
+// The steps of floats, and of PCM with 16 and 8 bits.
+const steps = [0.0, 1.0 / 32768.0, 1.0 / 128.0]
+
 test "a copy is refused, whatever its gain, polarity, offset, dither and format" {
-  var made = Scene(seed: each(0..10), seconds: 1)
-  steps = [0.0, 1e-4, 0.03]
+  var made = Scene(seed: each(0..10), seconds: 1, hiss: 0.25)
   original = saved(made.first, each(steps))
   gain = each(1.0, -1.0) * made.draw(0.1, 100.0)
   (offset, step, dither) = (each(0.0, 3.3), each(steps), each(0.0, 1.0))
@@ -42,27 +44,28 @@ test "a copy is refused, whatever its gain, polarity, offset, dither and format"
   }
 
   copied = saved(edited, step)
-  expect Recordings.of([sound([original, copied])]) fails _
-  expect Recordings.of([sound([copied, original])]) fails _
+  expect Recordings.of([sound([original, copied])]) fails :copied
+  expect Recordings.of([sound([copied, original])]) fails :copied
 }
 
 test "two sensors are accepted, however much louder than their hiss the sound that they share is" {
-  var made = Scene(seconds: 2)
-  level = each(0.0, 1.0, 100.0, 1e4)
+  hiss = 0.005  // That's under one step of 8 bits.
+  var made = Scene(seconds: 2, hiss: hiss)
+  level = hiss * each(0.0, 1.0, 100.0, 1e4)
   match each(0..3) {
     0 => made.add_leak(shift_ms: 0.0, level)
     1 => made.add_tone(50.0, shift_ms: 0.0, level)
     else => made.add_knock(at_ms: 500, shift_ms: 0, level: 1e4 * level)
   }
 
-  step = each(0.0, 0.01, 1.5)
+  step = each(steps)
   channels: List<List<F32>> = [saved(made.first, step), saved(made.second, step)]
   expect Recordings.of([sound(channels)]).first == channels[0]
 }
 
 test "a dead sensor is named" {
-  expect Recordings.of([sound([[0.25, 0.25], rising])]) fails :first_silent
-  expect Recordings.of([sound([rising, [0.0, 0.0]])]) fails :second_silent
+  expect Recordings.of([sound([[0.25, 0.25, 0.25], rising])]) fails :first_silent
+  expect Recordings.of([sound([rising, [0.0, 0.0, 0.0]])]) fails :second_silent
   expect Recordings.of([sound([[], []])]) fails :first_silent
 }
 
