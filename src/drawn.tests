@@ -214,6 +214,17 @@ test "a sound that's heard for under half of the time is no location, however of
   expect distances_in(made).is_empty()
 }
 
+// The pieces of a recording of 30 s meet at 11 s and at 19 s.
+test "a long noise that only just reaches a piece is no location" {
+  set_time_limit(120s)
+  var made = Scene(seed: each(0..12), seconds: 30)
+  (overlap, seconds) = (made.draw(0.1, 0.6), made.draw(13.0, 15.0))
+  start = if made.rng.chance(0.5) { 11.0 - overlap } else { 19.0 + overlap - seconds }
+  tap = scene.Rush { low_hz: 20.0, high_hz: 800.0, level: made.draw(3.0, 50.0) }
+  made.add_passing(tap, shift_ms: 0.0, start, seconds)
+  expect distances_in(made).is_empty()
+}
+
 test "a sound that comes and goes isn't listed beside a leak, or in its place" {
   set_time_limit(120s)
   var made = Scene(seed: each(0..10), seconds: 30)
