@@ -60,8 +60,9 @@
 - In a recording under 21 s, a passing noise can be heard in all three pieces. It's ignored if it's
   loud enough to be cut out, and lasts no more than 5 s or half of the recording.
 - A sound is ignored if it's missing from one of the three pieces, or if for a quarter of their time
-  it's under a third of its average power in that piece. The pieces leave out about 3 s at each end
-  of the recording, or three sixteenths of one under 16 s.
+  it's under a third of its average power in that piece, or if half of a piece's sound comes in one
+  moment. The pieces leave out about 3 s at each end of the recording, or three sixteenths of one
+  under 16 s.
 - Pure tones are ignored. A buzz with dozens of harmonics, each far louder than everything else, can
   still show as an ambiguous result, mostly in recordings under 10 s.
 - The worst passing noise is cut out, whatever its frequencies, if it's about twice the usual power
