@@ -70,6 +70,16 @@ pub fn Scene.add_passing(
   }
 }
 
+// Adds a rush that comes `per_second` times a second, and is heard for this share of the time.
+pub fn Scene.add_hammering(edit self, rush: Rush, shift_ms: F64, per_second: F64, share: F64) {
+  for index, pair in @rush_pairs(rush, shift_ms) {
+    time = F64(index) / F64(sample_rate)
+    (first, second) = (per_second * (time - shift_ms / 1000.0), per_second * time)
+    if first - first.floor() < share { @first[index] += pair.re }
+    if second - second.floor() < share { @second[index] += pair.im }
+  }
+}
+
 fn Course.gain(self, progress: F64) -> F64 {
   if progress < 0.0 or progress >= 1.0 { return 0.0 }
   match self {

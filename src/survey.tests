@@ -206,6 +206,13 @@ test "a few knocks in one place are no location" {
   expect verdict_on(made) is :no_clear_peak
 }
 
+test "a road drill is no location" {
+  var made = Scene(seconds: 30)
+  drill = scene.Rush { low_hz: 100.0, high_hz: 1500.0, level: 10.0 }
+  made.add_hammering(drill, shift_ms_at(30.0), per_second: 8.0, share: 0.2)
+  expect verdict_on(made) is :no_clear_peak
+}
+
 test "a leak is found in spite of a loud knock" {
   var made = Scene()
   made.add_leak(shift_ms_at(25.0))
