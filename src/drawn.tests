@@ -214,6 +214,16 @@ test "a sound that's heard for under half of the time is no location, however of
   expect distances_in(made).is_empty()
 }
 
+test "loud hammering is no location, whatever its pace" {
+  set_time_limit(120s)
+  var made = Scene(seed: each(0..10), seconds: each(10, 30))
+  low_hz = made.draw(20.0, 200.0)
+  rush = scene.Rush { low_hz, high_hz: made.draw(800.0, 1900.0), level: made.draw(4.0, 100.0) }
+  (meters, per_second, share) = (made.draw(5.0, 95.0), made.draw(1.0, 30.0), made.draw(0.1, 0.45))
+  made.add_hammering(rush, shift_ms_at(meters), per_second, share)
+  expect distances_in(made).is_empty()
+}
+
 // The pieces of a recording of 30 s meet at 11 s and at 19 s.
 test "a long noise that only just reaches a piece is no location" {
   set_time_limit(120s)
