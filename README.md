@@ -64,7 +64,7 @@ whenever it comes, and whether one sensor hears it or both, on a pipe that sound
 2 s (700 m of PE). On a longer pipe, record for longer. The noise is cut out of both recordings, so
 the clarity is a little lower. A longer noise, or a second one, can still hide a leak. A sound that's
 heard for under half of such a recording isn't listed, however often it comes, unless it's so faint
-that its pauses are lost in the hiss.
+or so rapid that its pauses are lost in the noise.
 
 **Two recorders.** If their clocks differ, a leak's peak is smeared along the pipe. A difference of
 up to 200 ppm is measured from the sound and undone, which takes two to four times as long, and

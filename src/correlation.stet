@@ -16,6 +16,9 @@ const points_per_bin = 4
 // With this many, lining up two sounds to the nearest point loses a tenth of their peak at most.
 const sound_points_per_bin = 2
 
+// A block with fewer points than this would follow a steady sound's own swings.
+const min_block_points = 8
+
 // To look for peaks that repeat, the shifts are cut into this many sections. In plain noise, each
 // section's highest point is about `usual_crest` times the median.
 const section_count = 8
@@ -196,6 +199,8 @@ pub fn Spectra.sounds(self, weights: [F64]) -> List<Sounds> {
     },
   })
 }
+
+pub fn Sounds.max_blocks(self) -> Size { @fade.size / min_block_points }
 
 // Splits the correlation at a shift by when the sound was heard. The blocks at the two ends are
 // longer, to make up for the fade, so a steady sound has an equal part in each.
