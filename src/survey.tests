@@ -180,6 +180,13 @@ test "a truck that's in every piece of a short recording is no location" {
   expect verdict_on(made) is :no_clear_peak
 }
 
+test "a quiet truck in the middle of a short recording is no location" {
+  var made = Scene(seconds: 10)
+  truck = scene.Rush { low_hz: 50.0, high_hz: 1500.0, level: 0.5 }
+  made.add_passing(truck, shift_ms_at(30.0), start: 2.5, seconds: 5.0)
+  expect verdict_on(made) is :no_clear_peak
+}
+
 test "two trucks that together reach every piece are no location" {
   var made = Scene(seconds: 30)
   truck = scene.Rush { low_hz: 20.0, high_hz: 800.0, level: 10.0 }
