@@ -189,6 +189,29 @@ test "a passing noise alone is no location, even if it fills half of the recordi
   expect distances_in(made).is_empty()
 }
 
+// The pauses of a noise that's quieter still can be lost in the hiss.
+test "a passing noise that's too quiet to cut out is no location, whenever it comes" {
+  set_time_limit(120s)
+  seconds = each(6, 8, 10)
+  var made = Scene(seed: each(0..10), seconds)
+  rush = scene.Rush { low_hz: made.draw(20.0, 200.0), high_hz: 1500.0, level: made.draw(0.55, 0.8) }
+  half = F64(seconds) / 2.0
+  (meters, start) = (made.draw(5.0, 95.0), half * made.rng.float())
+  made.add_passing(rush, shift_ms_at(meters), start, seconds: half)
+  expect distances_in(made).is_empty()
+}
+
+test "a leak is found though the sensors are handled at both ends of the recording" {
+  var made = Scene(seed: each(0..10), seconds: 10)
+  made.add_rush(made.draw_rush(max_low_hz: 400.0, clarity: 12.0), shift_ms_at(30.0))
+  for (start, gains) in [(0.0, (1.0, 0.0)), (8.5, (0.0, 1.0))] {
+    rush = scene.Rush { low_hz: 20.0, high_hz: 800.0, level: made.draw(2.0, 100.0) }
+    made.add_passing(rush, shift_ms: 0.0, start, seconds: 1.5, gains)
+  }
+
+  expect are_near(distances_in(made), [30.0])
+}
+
 // Adds a sound that comes from one place `count` times, evenly through the recording, and is heard
 // for this share of the time.
 fn add_bursts(edit made: Scene, rush: scene.Rush, meters: F64, count: Int, share: F64) {
