@@ -57,12 +57,14 @@
 - A peak with a clarity from 3 to 4 gets no position, but can make a result ambiguous.
 - Peaks are listed in order from the first sensor. Those that are weaker than `--tie` in every way
   of listening are left out.
-- In a recording under 21 s, a passing noise can be heard in all three pieces. It's ignored if it's
-  loud enough to be cut out, and lasts no more than 5 s or half of the recording.
+- In a recording under 21 s, a passing noise can be heard in all three pieces. It's ignored if it
+  lasts no more than half of the recording, unless its pauses are lost in the hiss.
 - A sound is ignored if it's missing from one of the three pieces, or if for a quarter of their time
   it's under a third of its average power in that piece, or if half of a piece's sound comes in one
   moment. The pieces leave out about 3 s at each end of the recording, or three sixteenths of one
   under 16 s.
+- A sound that begins late and ends early can be ignored too, if it's missing from a fifth of the
+  recording or more.
 - Pure tones are ignored. A buzz with dozens of harmonics, each far louder than everything else, can
   still show as an ambiguous result, mostly in recordings under 10 s.
 - The worst passing noise is cut out, whatever its frequencies, if it's about twice the usual power

@@ -18,9 +18,10 @@ The pipe has a row for each segment, in order from the first sensor, in meters a
     PVC,40,400
 
 The recordings are uncompressed WAV files with the same sample rate and length. **They must begin at
-the same instant,** since a small offset looks just like a leak somewhere else. Aim for 10 seconds
-or more, and for 30 in plastic or beside a road. On four cores, five minutes at 48 kHz takes about
-5 seconds and 340 MB. With a passing noise, it takes 450 MB, and twice as long if no peak is clear.
+the same instant,** since a small offset looks just like a leak somewhere else. Keep both sensors
+on the pipe from start to end. Aim for 10 seconds or more, and for 30 in plastic or beside a road.
+On four cores, five minutes at 48 kHz takes about 7 seconds and 370 MB. With a passing noise, it
+takes 480 MB, and twice as long if no peak is clear.
 
 To try it, make up a recording of two leaks, at 30 m and 72 m:
 

@@ -53,7 +53,7 @@ pub fn Curve.strength_at(self, shift: F64) -> F64 {
 // The filter's bins, once they're leveled, and how loud each band was before that.
 data Leveled { bins: List<Complex>, loudness: List<F64> }
 
-// The leveled bins of each sensor, and those of their correlation.
+// The leveled bins of each sensor's whole stretch, and those of the piece's correlation.
 data Piece { first: List<Complex>, second: List<Complex>, bins: List<Complex>, loudness: List<F64> }
 
 // The spectra of each piece.
@@ -77,7 +77,8 @@ fn cross_spectrum(recordings: Recordings, plan: Plan, piece: Size) -> Piece {
     bin => first.bins[bin].times(second.bins[bin].conjugate()).scaled(scale),
   )
   loudness = List.filled_by(plan.bands.size, band => first.loudness[band] * second.loudness[band])
-  Piece { first: first.bins, second: second.bins, bins, loudness }
+  first_stretch = leveled_bins(recordings.first[start..], plan.stretch, 0, plan)
+  Piece { first: first_stretch.bins, second: second.bins, bins, loudness }
 }
 
 fn leveled_bins(samples: [F32], fade: Fade, start: Size, plan: Plan) -> Leveled {
@@ -180,11 +181,17 @@ fn Spectra.transformed_back(self, bins: [Complex], gains: [F64], size: Size) -> 
   values
 }
 
-// What each sensor heard during one piece, with a point every `step` seconds. The piece begins at
-// the point `start`, and fades in and out.
-pub type Sounds { first: List<Complex>, second: List<Complex>, step: F64, start: Size, fade: Fade }
+// What each sensor heard during one piece and its margins, with a point every `step` seconds. Each
+// margin has this many points.
+pub type Sounds {
+  first: List<Complex>,
+  second: List<Complex>,
+  step: F64,
+  stretch: Fade,
+  margin: Size,
+}
 
-// The sounds of each piece, whose correlation is the curve that has these weights.
+// The sounds around each piece, as the curve that has these weights hears them.
 pub fn Spectra.sounds(self, weights: [F64]) -> List<Sounds> {
   size = @size_for(weights, sound_points_per_bin)
   gains = weights.map(weight => weight.sqrt())
@@ -192,26 +199,29 @@ pub fn Spectra.sounds(self, weights: [F64]) -> List<Sounds> {
     first: @transformed_back(piece.first, gains, size),
     second: @transformed_back(piece.second, gains, size),
     step: @step_for(size),
-    start: @plan.margin * size / @plan.transform_size,
-    fade: Fade {
-      size: @plan.piece.size * size / @plan.transform_size,
-      ramp: @plan.piece.ramp * size / @plan.transform_size,
+    stretch: Fade {
+      size: @plan.stretch.size * size / @plan.transform_size,
+      ramp: @plan.stretch.ramp * size / @plan.transform_size,
     },
+    margin: @plan.margin * size / @plan.transform_size,
   })
 }
 
-pub fn Sounds.max_blocks(self) -> Size { @fade.size / min_block_points }
+// Which of a piece's margins is heard with it.
+pub type Margin = neither | before | after
 
-// Splits the correlation at a shift by when the sound was heard. The blocks at the two ends are
-// longer, to make up for the fade, so a steady sound has an equal part in each.
-pub fn Sounds.blocks_at(self, shift: F64, count: Size) -> List<Complex> {
+pub fn Sounds.max_blocks(self) -> Size { (@stretch.size - 2 * @margin) / min_block_points }
+
+// Splits the correlation at a shift by when the sound was heard. It leaves out the part of a margin
+// in which either sensor is faded, so a steady sound has an equal part in each block.
+pub fn Sounds.blocks_at(self, shift: F64, count: Size, margin: Margin = :neither) -> List<Complex> {
   lag = (shift / @step).round().to_int() else panic("a shift is shorter than the recordings")
-  var blocks = List.filled(count, fourier.zero), heard = 0.0
-  for index in 0..@fade.size {
-    edit block = blocks[(F64(count) * heard / @fade.total_gain()).to_int_clamped(0, count - 1)]
-    at = @start + index
+  start = if margin is :before { @stretch.ramp + max(lag, 0) } else { @margin }
+  end = @stretch.size - if margin is :after { @stretch.ramp + max(-lag, 0) } else { @margin }
+  var blocks = List.filled(count, fourier.zero)
+  for at in start..end {
+    edit block = blocks[(at - start) * count / (end - start)]
     block = block.plus(@first[at].times(@second[at - lag].conjugate()))
-    heard += @fade.gain(index)
   }
 
   blocks

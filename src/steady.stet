@@ -4,7 +4,7 @@
 // little longer than a piece, or one that comes several times. So each piece is cut into blocks, to
 // see when the peak's sound was heard. A leak is in all of them.
 import ./correlation { Sounds }
-import ./fourier
+import ./fourier { Complex }
 import ./peaks { Peak }
 import ./pipe { nanoseconds_per_second }
 
@@ -27,6 +27,8 @@ const moment_count = 32
 
 pub fn is_steady(peak: Peak, pieces: [Sounds]) -> Bool {
   shift = F64(peak.shift) / F64(nanoseconds_per_second)
+  if is_only_in_the_middle(pieces, shift) { return false }
+
   count = max(count_for(peak, pieces, block_clarity), min_blocks)
   if quiet_share(levels_in(pieces, shift, count)) >= max_quiet_share { return false }
 
@@ -34,6 +36,26 @@ pub fn is_steady(peak: Peak, pieces: [Sounds]) -> Bool {
   short_count = max(count_for(peak, pieces, short_block_clarity), moment_count)
   quiet_share(levels_in(pieces, shift, short_count)) < 0.5
     and levels_in(pieces, shift, moment_count).all(level => level < F64(moment_count) / 2.0)
+}
+
+// In a short recording, one noise can fill all the pieces. Its pauses are then in the margins at
+// the recording's two ends. Together they're longer than a piece and its margin.
+fn is_only_in_the_middle(pieces: [Sounds], shift: F64) -> Bool {
+  beginning = levels_of(pieces[0].blocks_at(shift, moment_count, :before))
+  ending = levels_of(pieces[pieces.size - 1].blocks_at(shift, moment_count, :after))
+  quiet_lead(beginning) + quiet_lead(ending.reversed()) >= moment_count
+}
+
+// The most blocks from the first one on that are quiet on average. Taken together, they show a
+// pause that would be lost in the hiss of each.
+fn quiet_lead(levels: [F64]) -> Size {
+  var total = 0.0, longest: Size = 0
+  for index, level in levels {
+    total += level
+    if total < quiet_level * F64(index + 1) { longest = index + 1 }
+  }
+
+  longest
 }
 
 // How many blocks to cut each piece into, for a steady peak to have this clarity in each.
@@ -46,12 +68,13 @@ fn quiet_share(levels: [F64]) -> F64 {
   F64(levels.count(level => level < quiet_level)) / F64(levels.size)
 }
 
-// Each block's share of its piece's average. Only the part that's in step with that counts.
 fn levels_in(pieces: [Sounds], shift: F64, count: Size) -> List<F64> {
-  pieces.flat_map(piece => {
-    blocks = piece.blocks_at(shift, count)
-    var total = fourier.zero
-    for block in blocks { total = total.plus(block) }
-    blocks.map(block => F64(count) * block.times(total.conjugate()).re / total.power())
-  })
+  pieces.flat_map(piece => levels_of(piece.blocks_at(shift, count)))
+}
+
+// Each block's share of their average. Only the part that's in step with that counts.
+fn levels_of(blocks: [Complex]) -> List<F64> {
+  var total = fourier.zero
+  for block in blocks { total = total.plus(block) }
+  blocks.map(block => F64(blocks.size) * block.times(total.conjugate()).re / total.power())
 }
