@@ -85,6 +85,16 @@ test "one recording given twice is refused, even if it's quieter or inverted" wi
   })
 }
 
+test "a hum that overloads the recorder is refused, and isn't a leak" with scenarios {
+  var made = Scene(seconds: 10, hiss: 0.001)
+  made.add_buzz(50.0, harmonics: 1, level: 5.0, drift_hz: 0.05)
+  made.clip(1.0, 1.0)
+  with_files(made, () => {
+    expect run_command("pipe.csv both.wav")
+      == refusal("the first sensor's recording is clipped, so check its gain and record again")
+  })
+}
+
 test "frequencies that the recordings can't support are refused" with scenarios {
   with_files(Scene(seconds: 2), () => {
     expect run_command("pipe.csv both.wav --low 2000")

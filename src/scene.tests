@@ -171,6 +171,12 @@ pub fn Scene.add_drift(edit self, ppm: F64) {
   }
 }
 
+// Gives each recorder a full scale, beyond which its samples are clipped.
+pub fn Scene.clip(edit self, first_limit: F64, second_limit: F64) {
+  for edit sample in @first { sample = sample.clamp(-first_limit, first_limit) }
+  for edit sample in @second { sample = sample.clamp(-second_limit, second_limit) }
+}
+
 pub fn Scene.channels(self) -> List<List<F32>> {
   [@first.map(sample => F32(sample)), @second.map(sample => F32(sample))]
 }
