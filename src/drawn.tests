@@ -1,6 +1,7 @@
 // Draws whole kinds of recordings, and expects the leaks that were put in them, and nothing else.
 import ./pipe { Pipe, Segment }
 import ./plan { Filter }
+import ./recordings
 import ./scene { Scene }
 import ./survey
 
@@ -293,6 +294,26 @@ test "a hum is no location, whatever its waveform and drift" {
   harmonics = made.rng.between(1, 12)
   made.add_buzz(hz, harmonics, level: made.draw(0.1, 500.0), drift_hz: made.draw(0.01, 0.1))
   expect distances_in(made).is_empty()
+}
+
+test "a hum is never listed, however much it overloads either recorder" {
+  var made = Scene(seed: each(0..40), seconds: 8)
+  level = made.draw(30.0, 30_000.0)
+  made.add_buzz(made.draw(45.0, 65.0), harmonics: 1, level, drift_hz: made.draw(0.001, 0.1))
+  made.clip(level / made.draw(0.8, 10.0), level / made.draw(0.8, 10.0))
+  expect (distances_in(made) catch recordings.Problem(_) { [] }).is_empty()
+}
+
+test "a leak is found though its loudest samples are clipped, or all those of a passing noise" {
+  var made = Scene(seed: each(0..10), seconds: 10)
+  made.add_rush(scene.Rush { low_hz: 50.0, high_hz: 1500.0, level: 1.0 }, shift_ms_at(30.0))
+  if each(false, true) {
+    truck = scene.Rush { low_hz: 20.0, high_hz: 800.0, level: 1000.0 }
+    made.add_passing(truck, shift_ms: 0.0, start: made.draw(0.1, 6.0), seconds: 4.0)
+  }
+
+  made.clip(made.draw(2.0, 6.0), made.draw(2.0, 6.0))
+  expect are_near(distances_in(made), [30.0], tolerance: 0.1)
 }
 
 test "a drift between the clocks neither splits leaks, nor merges them, nor moves them" {
