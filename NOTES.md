@@ -37,6 +37,8 @@
   header is ignored, and so is whatever follows the samples.
 - Recordings that are silent are refused. So are two that differ only by gain, polarity, offset and
   rounding, since they're one recording given twice.
+- A recording is refused as clipped if, in each quarter of it, over a quarter of the samples are at
+  its highest or lowest value. That includes one so quiet that it has only two values.
 - A recording must last eight times as long as sound takes to cross the pipe. It's also refused if
   it's too short to resolve its range of frequencies, as under about 3 s is for a range of 100 Hz.
 - Frequencies above half the sample rate are left out, and the report gives the range that was used.

@@ -113,7 +113,8 @@ passing noise is cut out or the clocks differ.
   known one whose numbers agree, and its samples are whole frames of finite numbers. Nothing else
   gets one refused, and no file makes the reader crash.
 - The recordings are accepted just when they're two channels with the same rate and length, that
-  aren't silent, identical or found to be copies of each other. The channels stay in their order.
+  aren't silent, identical, or found to be clipped or copies of each other. The channels stay in
+  their order.
 - Each row that the CSV library reads becomes a segment, in order, with its own length and speed.
 - If a file can't be read or is refused, no report is printed, and a message goes to standard error.
 
@@ -121,8 +122,9 @@ Damage that leaves a file well formed, such as changed samples or a mistyped spe
 
 ## What's only tested
 
-- Opening the files in their order, decoding the samples, reading the CSV's cells, telling that one
-  recording is a louder, quieter or inverted copy of the other, and refusing those that are too short.
+- Opening the files in their order, decoding the samples, reading the CSV's cells, telling that a
+  recording is clipped, or is a louder, quieter or inverted copy of the other, and refusing those
+  that are too short.
 - All of the signal processing: cutting out a passing noise, undoing a drift between the clocks,
   filtering, weighting the bands, finding the peaks, telling them from ripples and from sounds that
   come and go, and measuring their shift, width, margin of error, strength and clarity. So it's

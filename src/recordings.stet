@@ -1,6 +1,7 @@
 // Checks that the two sensors' recordings belong together.
 import math { pi }
 import parallel
+import ./clipping { is_clipped }
 import ./copies { are_copies }
 import ./spectrum { Fade }
 import ./wav
@@ -22,6 +23,8 @@ pub table Problem   | message: Str {
   different_lengths | "the recordings have different lengths, so they may not have begun together"
   first_silent      | "the first sensor's recording is silent"
   second_silent     | "the second sensor's recording is silent"
+  first_clipped     | "the first sensor's recording is clipped, so check its gain and record again"
+  second_clipped    | "the second sensor's recording is clipped, so check its gain and record again"
   identical         | "the recordings are identical, so they aren't from two sensors"
   copied            | "one recording is a copy of the other, so they aren't from two sensors"
 }
@@ -40,6 +43,8 @@ pub spec fn belong_together(sounds: [wav.Sound]) -> Bool {
     and channels[0].size == channels[1].size
     and varies(channels[0])
     and varies(channels[1])
+    and not is_clipped(channels[0])
+    and not is_clipped(channels[1])
     and channels[0] != channels[1]
     and not are_copies(channels[0], channels[1])
 }
@@ -66,6 +71,8 @@ pub fn Recordings.of(take sounds: List<wav.Sound>) -> Recordings {
   if first.size != second.size { fail Problem.different_lengths }
   if is_silent(first) { fail Problem.first_silent }
   if is_silent(second) { fail Problem.second_silent }
+  if is_clipped(first) { fail Problem.first_clipped }
+  if is_clipped(second) { fail Problem.second_clipped }
 
   // One recording given twice would match itself perfectly, like a leak halfway along.
   if first == second { fail Problem.identical }

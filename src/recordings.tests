@@ -69,6 +69,15 @@ test "a dead sensor is named" {
   expect Recordings.of([sound([[], []])]) fails :first_silent
 }
 
+test "an overloaded sensor is named, whatever its gain, and even if one side alone is clipped" {
+  made = Scene(seconds: 1)
+  (gain, lowest) = (each(1.0, -0.01), each(-1.0, -100.0))
+  clipped = saved(made.first.map(sample => gain * sample.clamp(lowest, 0.3)), step: 0.0)
+  whole = saved(made.second, step: 0.0)
+  expect Recordings.of([sound([clipped, whole])]) fails :first_clipped
+  expect Recordings.of([sound([whole, clipped])]) fails :second_clipped
+}
+
 test "a cut takes the same samples from both recordings, and blends what's left" {
   whole = Recordings {
     sample_rate: 8000,
