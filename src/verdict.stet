@@ -120,6 +120,11 @@ pub fn on_all(pipe: Pipe, ways: [List<Peak>], tie: Tie) -> Verdict {
     }
   }
 
+  // No row is made up, or is for a peak that's too weak or too faint to list.
+  claim every row in result.findings() {
+    any peaks in ways { peaks.has(row.peak) and counts(row.peak, peaks, tie) }
+  }
+
   verdicts = ways.map(peaks => judge(pipe, peaks, tie))
   prove every way, peaks in ways {
     every peak in peaks {
