@@ -10,7 +10,21 @@
 - **Is a sound whose frequencies travel at different speeds one leak?** It looks just like sources
   with different frequencies, a little way apart. If the shifts of its lowest and highest
   frequencies differ by more than the peak's width, it can be AMBIGUOUS, with rows a meter or two
-  apart. We keep rule 4.
+  apart. We keep rule 4. For the same reason, about 1% of leaks that are loud in two ranges of
+  frequencies get an extra row, mostly within half a meter. Rows that close could be merged.
+- **Should a peak need more clarity before anyone digs?** A sound that comes and goes, or its echo,
+  can be too faint to show its pauses. It's then a LEAK, mostly with a clarity from 4 to 7, which
+  breaks rule 6. Asking for 7 would stop most of those, and lose every real leak that's as faint.
+  We keep 4, and README.md advises recording again.
+- **Should any steady clipping be refused?** A hum that's only slightly clipped is accepted. If it's
+  60 dB or more above the hiss, it can be AMBIGUOUS or a LEAK, which breaks rule 6. Refusing it
+  would also refuse leaks that are slightly clipped, which are located well.
+- **Should a peak with no shift at all get a position?** Electrical noise that gets into both
+  channels looks just like a leak that's the same time from each sensor. We keep rule 5, so if that
+  noise is steady and isn't a hum, it's a LEAK there.
+- **Should a drift between the clocks be searched for when no peak is clear?** It's undone only
+  once some peak is clear, so it can hide a moderate leak in a long recording. Trying every drift
+  would take many times as long, and give hiss more chances to make a peak.
 
 ## Rules that must always hold
 1. The distance I'm given accounts for each segment's own length and sound speed.

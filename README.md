@@ -64,12 +64,13 @@ move a leak whose clarity would be 15 or more without it. That holds however lou
 whenever it comes, and whether one sensor hears it or both, on a pipe that sound crosses in under
 2 s (700 m of PE). On a longer pipe, record for longer. The noise is cut out of both recordings, so
 the clarity is a little lower. A longer noise, or a second one, can still hide a leak. A sound that's
-heard for under half of such a recording isn't listed, however often it comes, unless it's so faint
-or so rapid that its pauses are lost in the noise.
+heard for under half of such a recording isn't listed, however often it comes, unless it or an echo
+of it is so faint or so rapid that its pauses are lost in the noise. So if the clarity is under
+about 7, record again before digging.
 
 **Two recorders.** If their clocks differ, a leak's peak is smeared along the pipe. A difference of
 up to 200 ppm is measured from the sound and undone, which takes two to four times as long, and
-560 MB for five minutes at 48 kHz. That needs some peak to be clear in spite of the smear, so if a
+600 MB for five minutes at 48 kHz. That needs some peak to be clear in spite of the smear, so if a
 long recording shows none, try a shorter one. A difference that hardly smears a low leak's peak is
 left in, and can move it by a meter or two. One stereo recorder has no such trouble.
 
@@ -89,7 +90,7 @@ about half as clear as one would be, so a pair in plastic may need a longer reco
 - Any other listed peak gets the right reason: too faint, at the first sensor, at the second, too
   large, or too broad to be sure that it's between the sensors.
 
-**Which peaks are listed,** in one analysis of the recordings:
+**Which peaks are listed,** in one analysis of the recordings, out of those that were found steady:
 - If a way of listening has a clear peak, its verdict lists exactly those that have a clarity of 3
   or more and are about as strong as its strongest clear one. Otherwise it lists none.
 - Each of those peaks, from every way, has a row or overlaps one that does. If the peak is clear, so
@@ -98,8 +99,8 @@ about half as clear as one would be, so a pair in plastic may need a longer reco
 - If the ways that show anything all show the same peaks, and all of those are clear, the result is
   one of their own verdicts.
 
-How wide a peak is, and so what it overlaps, is only tested. So is the choice of analysis, when a
-passing noise is cut out or the clocks differ.
+How wide a peak is, and so what it overlaps, is only tested. So is handing every steady peak to the
+verdict, and the choice of analysis when a passing noise is cut out or the clocks differ.
 
 **The report:**
 - All that a successful run prints is the report on the pipe and the recordings that it read.
@@ -130,8 +131,10 @@ Damage that leaves a file well formed, such as changed samples or a mistyped spe
   come and go, and measuring their shift, width, margin of error, strength and clarity. So it's
   tested, and not proved, that one leak makes one peak and that noise makes none, and so are the
   limits on passing noise and on clocks.
+- Passing on `--low` and `--high`, and putting the table in the report.
 - The order of the rows, the report's other figures, and the wording of the messages.
 
-The tests use made-up recordings of faint and loud leaks, hiss, echoes, mains hum, knocks, trucks
-and drifting clocks, many of them drawn at random. Nothing has been tried on a real pipe. The ranges
-of lengths and speeds are checked at run time, as are indexes and overflow outside the WAV reader.
+The tests use made-up recordings of faint and loud leaks, hiss, echoes, mains hum, knocks, trucks,
+clipping and drifting clocks, many of them drawn at random. Nothing has been tried on a real pipe.
+The ranges of lengths and speeds are checked at run time, as are indexes and overflow outside the
+WAV reader.

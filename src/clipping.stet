@@ -6,7 +6,7 @@
 // A noise that lasts for half of the recording leaves one of this many parts alone.
 const part_count = 4
 
-// A hum begins to make peaks when about 40% of its samples are clipped.
+// With less clipping than this, a hum makes peaks only if it's some 60 dB above the hiss.
 const max_clipped_percent = 25
 
 // The recording's own extremes stand for full scale, since its gain may have been changed since.
