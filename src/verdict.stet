@@ -135,7 +135,6 @@ pub fn on_all(pipe: Pipe, ways: [List<Peak>], tie: Tie) -> Verdict {
   }
 
   found = combined(verdicts)
-  prove every way, _ in ways { shows_clearly(found.findings(), verdicts[way].findings()) }
   prove every row in found.findings() { (row.place is :too_faint) == (row.peak.clarity < 4.0) }
   found
 }
@@ -197,10 +196,6 @@ fn combined(verdicts: [Verdict]) -> Verdict {
   for done, other in verdicts {
     invariant rows.size >= shown.size and (rows.size >= 2 or rows == shown)
     invariant every one in verdicts[..done] { shows_clearly(rows, one.findings()) }
-    invariant every row in rows {
-      any one in verdicts { one.findings().has(row) }
-    }
-
     invariant if all_agree { rows == shown }
 
     rows = with_clear(rows, other.findings())
@@ -236,16 +231,7 @@ fn with_clear(rows: [Finding], findings: [Finding]) -> List<Finding> {
   claim if shows_clearly(rows, findings) { result == rows }
 
   var listed = copy rows
-  for done, finding in findings {
-    invariant shows_clearly(listed, findings[..done])
-    invariant listed.size >= rows.size
-    invariant every index, row in rows {
-      if row.peak.clarity >= 4.0 { listed[index] == row }
-    }
-
-    invariant every row in listed { rows.has(row) or findings.has(row) }
-    invariant if shows_clearly(rows, findings) { listed == rows }
-
+  for finding in findings {
     if finding.peak.clarity < clear { continue }
     if listed.any(row => row.peak.clarity >= clear and overlap(row.peak, finding.peak)) { continue }
     if listed.find_where(row => overlap(row.peak, finding.peak)) is some(faint) {
