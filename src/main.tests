@@ -188,3 +188,57 @@ test "a passing truck is no location" with scenarios {
     expect run_command("pipe.csv both.wav") == CommandResult { exit_code: 1, stdout }
   })
 }
+
+// What a run gives if its report on one of the owner's recordings of 8 s begins with these lines.
+fn report_of_8_s(exit_code: Int, lines: Str) -> CommandResult {
+  stdout = """
+    {lines}
+
+    Pipe: 100.0 m in 2 segments, which sound crosses in 150.00 ms.
+    Searched: 8.0 s of sound, 10 to 2048 Hz, shifts up to 1000 ms either way.
+
+    """
+  CommandResult { exit_code, stdout }
+}
+
+// In the first, each channel picks up 8% of the other. The second has interference and a leak at
+// 25 m. The third has only a leak, 20 cm from where sound takes equally long to each sensor.
+const crosstalk: [u8] = embed "samples/crosstalk.wav"
+const crosstalk_and_leak: [u8] = embed "samples/crosstalk_and_leak.wav"
+const leak_beside_no_shift: [u8] = embed "samples/leak_beside_no_shift.wav"
+
+test "crosstalk is no location" with scenarios {
+  with_sample(cast_iron_csv, crosstalk, () => {
+    expect run_command("pipe.csv both.wav") == report_of_8_s(1, """
+      NO LOCATION: the peak has no shift, so it may be electrical interference.
+      Check the cables. If it stays, move one sensor and record again.
+
+        Shift  Strength  Clarity  Distance from the first sensor
+      0.01 ms     0.153      8.8  none: no shift, so it may be electrical
+      """)
+  })
+}
+
+test "crosstalk competes with a leak, but gets no position" with scenarios {
+  with_sample(cast_iron_csv, crosstalk_and_leak, () => {
+    expect run_command("pipe.csv both.wav") == report_of_8_s(3, """
+      AMBIGUOUS: 2 separate peaks are about equally strong.
+      There may be several sources, or echoes. Move a sensor and record again before digging.
+
+           Shift  Strength  Clarity  Distance from the first sensor
+      -108.34 ms     0.380     19.2  25.0 m, which is 25.0 m into segment 1 (cast iron)
+         0.01 ms     0.388     20.2  none: no shift, so it may be electrical
+      """)
+  })
+}
+
+test "a leak with a shift of 1 ms keeps its position" with scenarios {
+  with_sample(cast_iron_csv, leak_beside_no_shift, () => {
+    expect run_command("pipe.csv both.wav") == report_of_8_s(0, """
+      LEAK at 70.2 m from the first sensor.
+
+        Shift  Strength  Clarity  Distance from the first sensor
+      1.00 ms     0.653     35.4  70.2 m, which is 10.2 m into segment 2 (PVC)
+      """)
+  })
+}
