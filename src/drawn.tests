@@ -288,6 +288,24 @@ test "a faint leak is still found beside a rumble that fills half of the recordi
   expect are_near(distances_in(made), [30.0], tolerance: 0.1)
 }
 
+test "crosstalk never gets a position, whatever the sensors hear by themselves" {
+  var made = Scene(seed: each(0..20), seconds: 8)
+  for gains in [(1.0, 0.0), (0.0, 1.0)] {
+    made.add_passing(draw_traffic(edit made), shift_ms: 0.0, start: 0.0, seconds: 8.0, gains)
+  }
+
+  (both_ways, polarity) = (made.rng.chance(0.5), if made.rng.chance(0.5) { 1.0 } else { -1.0 })
+  share = polarity * made.draw(0.01, 0.3)
+  made.add_crosstalk(share, if both_ways { share } else { 0.0 })
+  expect distances_in(made).all(distance => distance == -1.0)
+}
+
+test "a signal that's in both channels at once is listed with no position, however broad its peak" {
+  var made = Scene(seed: each(0..20), seconds: 8)
+  made.add_rush(made.draw_rush(max_low_hz: 400.0, clarity: made.draw(6.0, 30.0)), shift_ms: 0.0)
+  expect distances_in(made) == [-1.0]
+}
+
 test "a hum is no location, whatever its waveform and drift" {
   var made = Scene(seed: each(0..12), seconds: each(8, 16))
   hz = made.draw(20.0, 120.0)

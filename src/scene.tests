@@ -148,6 +148,15 @@ pub fn Scene.add_buzz(edit self, hz: F64, harmonics: Int, level: F64, drift_hz: 
   }
 }
 
+// Has each channel pick up this share of the other.
+pub fn Scene.add_crosstalk(edit self, first_share: F64, second_share: F64) {
+  for index in 0..@first.size {
+    (first, second) = (@first[index], @second[index])
+    @first[index] += first_share * second
+    @second[index] += second_share * first
+  }
+}
+
 // Adds a burst of 50 ms that reaches the second sensor at `at_ms`, and the first `shift_ms` later.
 pub fn Scene.add_knock(edit self, at_ms: Int, shift_ms: Int, level: F64) {
   for index, sample in white_noise(edit @rng, sample_rate / 20, level) {

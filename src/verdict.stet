@@ -296,6 +296,13 @@ fn place_of(pipe: Pipe, peak: Peak) -> Place {
     }
   }
 
+  // Nor for a signal that could have reached both channels at once, as an electrical one does.
+  claim if result is :in_pipe(_) {
+    every true_shift: Int {
+      if (true_shift - peak.shift).abs() <= peak.error { true_shift != 0 }
+    }
+  }
+
   if peak.clarity < clear { return :too_faint }
 
   // Any sound from behind a sensor has a shift of the whole crossing time, give or take an error of
