@@ -19,9 +19,6 @@
 - **Should any steady clipping be refused?** A hum that's only slightly clipped is accepted. If it's
   60 dB or more above the hiss, it can be AMBIGUOUS or a LEAK, which breaks rule 6. Refusing it
   would also refuse leaks that are slightly clipped, which are located well.
-- **Should a peak with no shift at all get a position?** Electrical noise that gets into both
-  channels looks just like a leak that's the same time from each sensor. We keep rule 5, so if that
-  noise is steady and isn't a hum, it's a LEAK there.
 - **Should a drift between the clocks be searched for when no peak is clear?** It's undone only
   once some peak is clear, so it can hide a moderate leak in a long recording. Trying every drift
   would take many times as long, and give hiss more chances to make a peak.
@@ -32,18 +29,20 @@
 3. A peak that's lost in the noise never becomes a place to dig.
 4. When separate peaks are about equally strong, I'm told that the result is ambiguous, and I see
    all of them, with their strengths.
-5. A lone, clear peak inside the pipe is reported as the leak. One plain leak is one leak, in
-   plastic as in iron, and I needn't know its frequencies.
+5. A lone, clear peak inside the pipe is reported as the leak, unless it has no shift. One plain
+   leak is one leak, in plastic as in iron, and I needn't know its frequencies.
 6. Hiss, hum or a passing noise never becomes a place to dig.
 7. Damaged or mismatched input is refused with a reason, and never gives a location.
+8. A peak with no shift never becomes a place to dig.
 
 ## Other rules
 - A peak at a sensor isn't a dig location, since any sound from behind the sensor gives the same
   shift. A shift within 1% of the pipe's crossing time is "at or behind" it, with no position.
 - A peak also gets no position if its margin of error reaches a sensor. That margin is 1.25 times
   the width of its top, over its clarity. For a faint, low sound in iron it can be 3 m.
-- If a shift that's too large is about as strong as one that fits the pipe, the result is ambiguous,
-  and only the one that fits gets a position. If it's much stronger, there's no location.
+- If a shift that's too large, or a peak with no shift, is about as strong as one that fits the
+  pipe, the result is ambiguous, and only the one that fits gets a position. If it's much stronger,
+  there's no location.
 - Lengths and speeds have at most three decimal places. A pipe is at most 100 km long, and a speed
   is from 1 to 100,000 m/s.
 - Samples are PCM of 8, 16, 24 or 32 bits, or floats of 32 or 64 bits.

@@ -45,7 +45,7 @@ To try it, make up a recording of two leaks, at 30 m and 72 m:
 | Report | Exit code | When |
 |-|-|-|
 | `LEAK` | 0 | One clear peak stands alone, and it's inside the pipe. |
-| `NO LOCATION` | 1 | No peak is clear, or the lone peak may be at or behind a sensor, or is too large for the pipe. |
+| `NO LOCATION` | 1 | No peak is clear, or the lone peak has no shift, may be at or behind a sensor, or is too large for the pipe. |
 | An error | 2 | A file or an option is wrong, or the report couldn't be written. |
 | `AMBIGUOUS` | 3 | Several separate peaks are about equally strong. |
 
@@ -58,6 +58,10 @@ be listed with quite different strengths, and strengths can't be compared betwee
 `--low HZ` and `--high HZ` bound the frequencies that are heard, which are 10 to 3000 by default.
 `--tie PERCENT` sets what "about equally strong" means, which is 70% of the strongest clear peak in
 the same way of listening by default. Lower it to look for a second, smaller leak.
+
+**Electrical interference** reaches both channels at once, so a peak gets no position if its shift
+is no farther from zero than 0.1 ms, or than its margin of error. A real leak looks the same if its
+sound takes equally long to reach each sensor. Move one sensor, and record again.
 
 **Passing noise.** In a recording of 30 s or more, one passing noise of up to 5 s doesn't hide or
 move a leak whose clarity would be 15 or more without it. That holds however loud the noise is,
@@ -85,10 +89,10 @@ about half as clear as one would be, so a pair in plastic may need a longer reco
   speed. That's to the millimeter, with each segment's travel time rounded to the nanosecond. It's
   never outside the sensors.
 - A peak gets a position only if it's clear, its shift is under 99% of the time that sound takes to
-  cross the pipe, and its margin of error doesn't reach a sensor. Every listed peak that meets all
-  three conditions gets one.
+  cross the pipe, its margin of error doesn't reach a sensor, and its shift is farther from zero
+  than both 0.1 ms and that margin. Every listed peak that meets all four conditions gets one.
 - Any other listed peak gets the right reason: too faint, at the first sensor, at the second, too
-  large, or too broad to be sure that it's between the sensors.
+  large, too broad to be sure that it's between the sensors, or no shift.
 
 **Which peaks are listed,** in one analysis of the recordings, out of those that were found steady:
 - If a way of listening has a clear peak, its verdict lists exactly those that have a clarity of 3
@@ -135,6 +139,6 @@ Damage that leaves a file well formed, such as changed samples or a mistyped spe
 - The order of the rows, the report's other figures, and the wording of the messages.
 
 The tests use made-up recordings of faint and loud leaks, hiss, echoes, mains hum, knocks, trucks,
-clipping and drifting clocks, many of them drawn at random. Nothing has been tried on a real pipe.
-The ranges of lengths and speeds are checked at run time, as are indexes and overflow outside the
-WAV reader.
+crosstalk, clipping and drifting clocks, many of them drawn at random. Nothing has been tried on a
+real pipe. The ranges of lengths and speeds are checked at run time, as are indexes and overflow
+outside the WAV reader.

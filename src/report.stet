@@ -11,6 +11,7 @@ pub spec fn announces(report: [u8], result: Verdict) -> Bool {
     :ambiguous(_) => report.starts_with("AMBIGUOUS: ")
     :single(finding) => match finding.place {
       :in_pipe(spot) => report.starts_with("LEAK at {meters(spot.distance)} from the first sensor.")
+      :no_shift => report.starts_with("NO LOCATION: the peak has no shift")
       :maybe_outside => report.starts_with("NO LOCATION: the peak is too broad")
       :at_first_sensor => report.starts_with("NO LOCATION: the sound comes from the first ")
       :at_second_sensor => report.starts_with("NO LOCATION: the sound comes from the second ")
@@ -47,6 +48,10 @@ fn headline(verdict: Verdict) -> Text {
 fn headline_for(place: Place) -> Text {
   match place {
     :in_pipe(spot) => "LEAK at {meters(spot.distance)} from the first sensor."
+    :no_shift => """
+      NO LOCATION: the peak has no shift, so it may be electrical interference.
+      Check the cables. If it stays, move one sensor and record again.
+      """
     :maybe_outside => """
       NO LOCATION: the peak is too broad to tell whether the sound comes from between the sensors.
       Move the sensors farther apart, or record for longer.
@@ -97,6 +102,7 @@ spec fn describes(cell: [u8], place: Place) -> Bool {
     :in_pipe(spot) => cell.starts_with(
       "{meters(spot.distance)}, which is {meters(spot.offset)} into segment {spot.segment + 1} ("
     )
+    :no_shift => cell == "none: no shift, so it may be electrical".bytes
     :maybe_outside => cell == "none: it may be outside the sensors".bytes
     :at_first_sensor => cell == "none: at or behind the first sensor".bytes
     :at_second_sensor => cell == "none: at or behind the second sensor".bytes
@@ -113,6 +119,7 @@ fn position(pipe: Pipe, place: Place) -> Text {
       segment = "segment {spot.segment + 1} ({pipe.segments[spot.segment].material})"
       "{meters(spot.distance)}, which is {meters(spot.offset)} into {segment}"
     }
+    :no_shift => "none: no shift, so it may be electrical"
     :maybe_outside => "none: it may be outside the sensors"
     :at_first_sensor => "none: at or behind the first sensor"
     :at_second_sensor => "none: at or behind the second sensor"

@@ -30,15 +30,24 @@ test "a leak's report" {
 }
 
 test "an ambiguous report gives every peak, and a position for those that have one" {
-  found = [peak(-150), peak(-100, 0.45), peak(0), peak(20, 0.4, 3.5), peak(150), peak(200)]
+  found = [
+    peak(-150),
+    peak(-100, 0.45),
+    peak(0),
+    peak(10),
+    peak(20, 0.4, 3.5),
+    peak(150),
+    peak(200),
+  ]
   expect report_on(found).starts_with("""
-    AMBIGUOUS: 6 separate peaks are about equally strong.
+    AMBIGUOUS: 7 separate peaks are about equally strong.
     There may be several sources, or echoes. Move a sensor and record again before digging.
 
          Shift  Strength  Clarity  Distance from the first sensor
     -150.00 ms     0.500     12.5  none: at or behind the first sensor
     -100.00 ms     0.450     12.5  30.0 m, which is 30.0 m into segment 1 (iron)
-       0.00 ms     0.500     12.5  70.0 m, which is 10.0 m into segment 2 (PVC)
+       0.00 ms     0.500     12.5  none: no shift, so it may be electrical
+      10.00 ms     0.500     12.5  72.0 m, which is 12.0 m into segment 2 (PVC)
       20.00 ms     0.400      3.5  none: too close to the noise
      150.00 ms     0.500     12.5  none: at or behind the second sensor
      200.00 ms     0.500     12.5  none: the shift is too large for this pipe
@@ -49,6 +58,7 @@ test "an ambiguous report gives every peak, and a position for those that have o
 test "a report with no location says why, and names no place" {
   (found, reason) = each(
     (peak(0, clarity: 3.9), "no steady peak"),
+    (peak(0), "the peak has no shift"),
     (peak(200), "the peak's shift is too large"),
     (Peak { ..peak(-140), error: 10_000_000 }, "the peak is too broad"),
     (peak(-150), "the sound comes from the first sensor's"),

@@ -24,10 +24,16 @@ fn is_near(finding: verdict.Finding, meters: F64, tolerance: F64 = 0.1) -> Bool 
 }
 
 test "a leak in either material is found to within 10 cm" {
-  meters = each(2.0, 31.7, 59.5, 60.0, 60.5, 70.0, 99.0)
+  meters = each(2.0, 31.7, 59.5, 60.0, 60.5, 69.9, 70.1, 99.0)
   var made = Scene()
   made.add_leak(shift_ms_at(meters))
   expect verdict_on(made) is :single(finding) and is_near(finding, meters)
+}
+
+test "a leak that's the same time from each sensor is no location" {
+  var made = Scene()
+  made.add_leak(shift_ms_at(70.0))
+  expect verdict_on(made) is :single(finding) and finding.place is :no_shift
 }
 
 test "a leak that's quieter than the hiss is found" {
@@ -52,9 +58,9 @@ test "a loud leak that lies across the edge of a band isn't taken for tones" {
   var made = Scene(seconds: 20)
   made.add_rush(
     scene.Rush { low_hz: 17.0, high_hz: 30.0, level: 3.0, order: 40 },
-    shift_ms_at(70.0),
+    shift_ms_at(75.0),
   )
-  expect verdict_on(made) is :single(finding) and is_near(finding, 70.0, tolerance: 1.0)
+  expect verdict_on(made) is :single(finding) and is_near(finding, 75.0, tolerance: 1.0)
 }
 
 test "a leak that's loud in two ranges of frequencies is one leak" {
@@ -229,10 +235,10 @@ test "a leak is found in spite of a loud knock" {
 
 test "a strong echo makes the result ambiguous" {
   var made = Scene(hiss: each(0.0, 1.0))
-  made.add_leak(shift_ms_at(70.0))
+  made.add_leak(shift_ms_at(72.0))
   direct = copy made.first
   for index in 200..direct.size { made.first[index] += 0.9 * direct[index - 200] }
-  expect verdict_on(made) is :ambiguous([a, b]) and is_near(a, 70.0) and is_near(b, 80.0)
+  expect verdict_on(made) is :ambiguous([a, b]) and is_near(a, 72.0) and is_near(b, 82.0)
 }
 
 // The samples repeat a short pattern, at the extremes of loudness, length and sample rate.

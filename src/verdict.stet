@@ -1,6 +1,6 @@
 // Decides what the peaks mean: one place to dig, several, or none.
 import ./peaks { Clarity, Peak, Strength }
-import ./pipe { Pipe, Spot, explains, time_through }
+import ./pipe { Nanoseconds, Pipe, Spot, explains, time_through }
 
 // Chance alone almost never reaches this clarity. Only a peak that does gets a position.
 const clear: Clarity = 4.0
@@ -8,11 +8,15 @@ const clear: Clarity = 4.0
 // A peak from here up to `clear` is too faint to dig for, but can still make a result ambiguous.
 pub const audible: Clarity = 3.0
 
+// A shift that's no larger than this is as good as none, however sharp its peak.
+const negligible_shift: Nanoseconds = 100_000
+
 // A peak is about as strong as another if it has at least this percentage of its strength.
 pub type Tie = Int where 1 <= it <= 100
 
 pub type Place =
   | in_pipe(Spot)
+  | no_shift
   | maybe_outside
   | at_first_sensor
   | at_second_sensor
@@ -38,10 +42,10 @@ spec fn counts(peak: Peak, peaks: [Peak], tie: Int) -> Bool {
   }
 }
 
-// A peak gets a position if it's clear, and its shift is under 99% of the crossing time and short
-// of that time by more than its error, and only then. Otherwise there's just one right reason. A
-// sound at the first sensor reaches it a whole crossing time early, and one at the second reaches
-// it that much late.
+// A peak gets a position if it's clear, its shift is under 99% of the crossing time and short of
+// that time by more than its error, and it's farther from zero than both 0.1 ms and that error, and
+// only then. Otherwise there's just one right reason. A sound at the first sensor reaches it a
+// whole crossing time early, and one at the second reaches it that much late.
 pub spec fn is_placed_right(pipe: Pipe, peak: Peak, place: Place) -> Bool {
   crossing = time_through(pipe.segments)
   is_clear = peak.clarity >= 4.0
@@ -49,7 +53,12 @@ pub spec fn is_placed_right(pipe: Pipe, peak: Peak, place: Place) -> Bool {
     :in_pipe(spot) => is_clear
       and 100 * peak.shift.abs() < 99 * crossing
       and peak.shift.abs() + peak.error < crossing
+      and peak.shift.abs() > max(100_000, peak.error)
       and explains(pipe.segments, spot, peak.shift)
+    :no_shift => is_clear
+      and 100 * peak.shift.abs() < 99 * crossing
+      and peak.shift.abs() + peak.error < crossing
+      and peak.shift.abs() <= max(100_000, peak.error)
     :maybe_outside => is_clear
       and 100 * peak.shift.abs() < 99 * crossing
       and peak.shift.abs() + peak.error >= crossing
@@ -316,5 +325,8 @@ fn place_of(pipe: Pipe, peak: Peak) -> Place {
 
   // A broad or faint peak's error can be more than that.
   if size + peak.error >= crossing { return :maybe_outside }
+
+  // Electrical interference reaches both channels at once.
+  if size <= negligible_shift or size <= peak.error { return :no_shift }
   :in_pipe(pipe.spot_for(peak.shift) else panic("the shift is less than the crossing time"))
 }

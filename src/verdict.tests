@@ -61,6 +61,24 @@ test "a shift whose error reaches a sensor is nowhere" {
     == "at_first_sensor, maybe_outside, 3 m, 97 m, maybe_outside, at_second_sensor"
 }
 
+test "a shift within 0.1 ms of zero, or within its error, is nowhere" {
+  side = each(-1, 1)
+  (limit, error) = each((100_000, 0), (100_000, 99_999), (3_000_000, 3_000_000))
+  expect summary_of([Peak { ..peak(0), shift: side * limit, error }]) == "no_shift"
+  expect summary_of([Peak { ..peak(0), shift: side * (limit + 1), error }]).ends_with(" m")
+}
+
+test "a peak with no shift keeps any other reason for having no position" {
+  expect summary_of([Peak { ..peak(0), error: 100_000_000 }]) == "maybe_outside"
+  expect summary_of([peak(-40), peak(0, clarity: 3.9)]) == "30 m or too_faint"
+}
+
+test "a peak with no shift still competes with the others" {
+  expect summary_of([peak(-40), peak(0)]) == "30 m or no_shift"
+  expect summary_of([peak(-40, 0.1), peak(0)]) == "no_shift"
+  expect summary_of([peak(-40), peak(0, 0.1)]) == "30 m"
+}
+
 test "a shift that's too large still competes with the others" {
   expect summary_of([peak(-40), peak(300)]) == "30 m or too_large"
   expect summary_of([peak(-40, 0.1), peak(300)]) == "too_large"
