@@ -242,3 +242,13 @@ test "a leak with a shift of 1 ms keeps its position" with scenarios {
       """)
   })
 }
+
+// This is only mains hum, with about 17% of its samples clipped.
+const clipped_hum: [u8] = embed "samples/clipped_hum.wav"
+
+test "a slightly clipped hum is refused" with scenarios {
+  with_sample(cast_iron_csv, clipped_hum, () => {
+    expect run_command("pipe.csv both.wav")
+      == refusal("the first sensor's recording is clipped, so check its gain and record again")
+  })
+}
