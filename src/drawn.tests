@@ -322,6 +322,19 @@ test "a hum is never listed, however much it overloads either recorder" {
   expect (distances_in(made) catch recordings.Problem(_) { [] }).is_empty()
 }
 
+test "a hum or a leak is refused if over 1% of it is clipped, all through" {
+  var made = Scene(seed: each(0..10), seconds: 4)
+  level = made.draw(1.0, 30_000.0)
+  if each(false, true) {
+    made.add_rush(scene.Rush { low_hz: 50.0, high_hz: 1500.0, level }, shift_ms_at(30.0))
+  } else {
+    made.add_buzz(made.draw(45.0, 65.0), made.rng.between(1, 12), level, drift_hz: 0.01)
+  }
+
+  made.clip_share(made.draw(0.015, 0.5))
+  expect made.recordings() fails :first_clipped
+}
+
 test "a leak is found though its loudest samples are clipped, or all those of a passing noise" {
   var made = Scene(seed: each(0..10), seconds: 10)
   made.add_rush(scene.Rush { low_hz: 50.0, high_hz: 1500.0, level: 1.0 }, shift_ms_at(30.0))

@@ -78,6 +78,25 @@ test "an overloaded sensor is named, whatever its gain, and even if one side alo
   expect Recordings.of([sound([whole, clipped])]) fails :second_clipped
 }
 
+test "a recording is refused just if over 1% of each quarter is at its highest or lowest value" {
+  made = Scene(seconds: 1)
+  (spared, count_there, count_elsewhere) = (each(0..4), each(0, 10, 11), each(11, 300))
+  var samples = saved(made.first, step: 0.0)
+  for quarter in 0..4 {
+    count = if quarter == spared { count_there } else { count_elsewhere }
+    for number in 0..count {
+      samples[1000 * quarter + 3 * number] = if number % 2 == 0 { 9.0 } else { -9.0 }
+    }
+  }
+
+  sounds = [sound([samples, saved(made.second, step: 0.0)])]
+  if count_there > 10 {
+    expect Recordings.of(sounds) fails :first_clipped
+  } else {
+    expect Recordings.of(sounds).first == samples
+  }
+}
+
 test "a cut takes the same samples from both recordings, and blends what's left" {
   whole = Recordings {
     sample_rate: 8000,

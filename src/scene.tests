@@ -186,6 +186,16 @@ pub fn Scene.clip(edit self, first_limit: F64, second_limit: F64) {
   for edit sample in @second { sample = sample.clamp(-second_limit, second_limit) }
 }
 
+// Gives each recorder the full scale that clips this share of its samples.
+pub fn Scene.clip_share(edit self, share: F64) {
+  @clip(size_reached_by(@first, share), size_reached_by(@second, share))
+}
+
+fn size_reached_by(samples: [F64], share: F64) -> F64 {
+  sizes = samples.map(sample => sample.abs()).sorted_by(size => -size)
+  sizes[(share * F64(sizes.size)).to_int() else panic("the share is below 1")]
+}
+
 pub fn Scene.channels(self) -> List<List<F32>> {
   [@first.map(sample => F32(sample)), @second.map(sample => F32(sample))]
 }
