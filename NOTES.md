@@ -16,9 +16,6 @@
   can be too faint to show its pauses. It's then a LEAK, mostly with a clarity from 4 to 7, which
   breaks rule 6. Asking for 7 would stop most of those, and lose every real leak that's as faint.
   We keep 4, and README.md advises recording again.
-- **Should any steady clipping be refused?** A hum that's only slightly clipped is accepted. If it's
-  60 dB or more above the hiss, it can be AMBIGUOUS or a LEAK, which breaks rule 6. Refusing it
-  would also refuse leaks that are slightly clipped, which are located well.
 - **Should a drift between the clocks be searched for when no peak is clear?** It's undone only
   once some peak is clear, so it can hide a moderate leak in a long recording. Trying every drift
   would take many times as long, and give hiss more chances to make a peak.
@@ -50,8 +47,7 @@
   header is ignored, and so is whatever follows the samples.
 - Recordings that are silent are refused. So are two that differ only by gain, polarity, offset and
   rounding, since they're one recording given twice.
-- A recording is refused as clipped if, in each quarter of it, over a quarter of the samples are at
-  its highest or lowest value. That includes one so quiet that it has only two values.
+- A recording that's so quiet that it has only a few values can be refused as clipped.
 - A recording must last eight times as long as sound takes to cross the pipe. It's also refused if
   it's too short to resolve its range of frequencies, as under about 3 s is for a range of 100 Hz.
 - Frequencies above half the sample rate are left out, and the report gives the range that was used.

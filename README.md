@@ -63,6 +63,10 @@ the same way of listening by default. Lower it to look for a second, smaller lea
 is no farther from zero than 0.1 ms, or than its margin of error. A real leak looks the same if its
 sound takes equally long to reach each sensor. Move one sensor, and record again.
 
+**Clipping** can make a hum pass for a leak. So a recording is refused if, in each quarter of it,
+over 1% of the samples are at its highest or lowest value, even if it holds a real leak. Lower the
+gain, and record again.
+
 **Passing noise.** In a recording of 30 s or more, one passing noise of up to 5 s doesn't hide or
 move a leak whose clarity would be 15 or more without it. That holds however loud the noise is,
 whenever it comes, and whether one sensor hears it or both, on a pipe that sound crosses in under

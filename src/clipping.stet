@@ -1,13 +1,13 @@
 // Tells whether a recorder was overloaded all through a recording.
 //
 // Clipping turns a hum into thousands of tones, which together pass for a leak. A passing noise may
-// be clipped, since it's cut out or ignored, and so may a leak's loudest samples.
+// be clipped, since it's cut out or ignored, and so may a leak's few loudest samples.
 
 // A noise that lasts for half of the recording leaves one of this many parts alone.
 const part_count = 4
 
-// With less clipping than this, a hum makes peaks only if it's some 60 dB above the hiss.
-const max_clipped_percent = 25
+// This is the owner's limit. It goes for leaks too, since recording again is cheaper than digging.
+const max_clipped_percent = 1
 
 // The recording's own extremes stand for full scale, since its gain may have been changed since.
 pub fn is_clipped(samples: [F32]) -> Bool {

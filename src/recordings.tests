@@ -60,7 +60,14 @@ test "two sensors are accepted, however much louder than their hiss the sound th
 
   step = each(steps)
   channels: List<List<F32>> = [saved(made.first, step), saved(made.second, step)]
-  expect Recordings.of([sound(channels)]).first == channels[0]
+  expect not are_copies(channels[0], channels[1])
+
+  // In 8 bits, the hiss alone has just five values, and is at the outer two for 2% of the time.
+  if level == 0.0 and step == 1.0 / 128.0 {
+    expect Recordings.of([sound(channels)]) fails :first_clipped
+  } else {
+    expect Recordings.of([sound(channels)]).first == channels[0]
+  }
 }
 
 test "a dead sensor is named" {
