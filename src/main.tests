@@ -95,6 +95,27 @@ test "a hum that overloads the recorder is refused, and isn't a leak" with scena
   })
 }
 
+test "a buzz with only 0.5% of its samples clipped is refused, and isn't a leak" with scenarios {
+  var made = Scene(seconds: 8)
+  made.add_buzz(50.0, harmonics: 8, level: 2000.0, drift_hz: 0.05, shift_ms: 5.0)
+  made.clip_share(0.005)
+  with_files(made, () => {
+    expect run_command("pipe.csv both.wav")
+      == refusal("the first sensor's recording is clipped, so check its gain and record again")
+  })
+}
+
+test "a hum that's clipped in only three quarters is refused, and isn't a leak" with scenarios {
+  var made = Scene(seconds: 8)
+  made.add_buzz(50.0, harmonics: 4, level: 2000.0, drift_hz: 0.02, shift_ms: 5.0)
+  made.turn_up(start: 2.0, gain: 10.0)
+  made.clip_share(0.3)
+  with_files(made, () => {
+    expect run_command("pipe.csv both.wav")
+      == refusal("the first sensor's recording is clipped, so check its gain and record again")
+  })
+}
+
 test "frequencies that the recordings can't support are refused" with scenarios {
   with_files(Scene(seconds: 2), () => {
     expect run_command("pipe.csv both.wav --low 2000")

@@ -135,16 +135,37 @@ pub fn Scene.add_tone(edit self, hz: F64, shift_ms: F64, level: F64) {
   }
 }
 
-// Adds a hum that both sensors pick up at once. Its harmonics are equally loud and in step, so it
-// has a spike in each cycle, and its frequency drifts up and down by `drift_hz`.
-pub fn Scene.add_buzz(edit self, hz: F64, harmonics: Int, level: F64, drift_hz: F64) {
+// Adds a hum that reaches the first sensor `shift_ms` later. Its harmonics are equally loud and in
+// step, so it has a spike in each cycle, and its frequency drifts up and down by `drift_hz`.
+pub fn Scene.add_buzz(
+  edit self,
+  hz: F64,
+  harmonics: Int,
+  level: F64,
+  drift_hz: F64,
+  shift_ms: F64 = 0.0,
+) {
   for index in 0..@first.size {
     seconds = F64(index) / F64(sample_rate)
-    angle = 2.0 * pi * (hz * seconds + drift_hz * seconds.sin())
-    var sample = 0.0
-    for harmonic in 1..=harmonics { sample += level * (F64(harmonic) * angle).sin() }
-    @first[index] += sample
-    @second[index] += sample
+    @first[index] += level * buzz_at(seconds - shift_ms / 1000.0, hz, harmonics, drift_hz)
+    @second[index] += level * buzz_at(seconds, hz, harmonics, drift_hz)
+  }
+}
+
+fn buzz_at(seconds: F64, hz: F64, harmonics: Int, drift_hz: F64) -> F64 {
+  angle = 2.0 * pi * (hz * seconds + drift_hz * seconds.sin())
+  var sample = 0.0
+  for harmonic in 1..=harmonics { sample += (F64(harmonic) * angle).sin() }
+  sample
+}
+
+// Makes all that's heard `gain` times as loud, in the course of half a second from `start`.
+pub fn Scene.turn_up(edit self, start: F64, gain: F64) {
+  for index in 0..@first.size {
+    progress = ((F64(index) / F64(sample_rate) - start) / 0.5).clamp(0.0, 1.0)
+    factor = 1.0 + (gain - 1.0) * (0.5 * pi * progress).sin().powi(2)
+    @first[index] *= factor
+    @second[index] *= factor
   }
 }
 
