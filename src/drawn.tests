@@ -322,6 +322,47 @@ test "a hum is never listed, however much it overloads either recorder" {
   expect (distances_in(made) catch recordings.Problem(_) { [] }).is_empty()
 }
 
+test "a hum never gets a position, however slightly it's clipped, and for however long" {
+  set_time_limit(120s)
+  var made = Scene(seed: each(0..25), seconds: 8)
+  (hz, harmonics) = (made.draw(45.0, 65.0), made.rng.between(1, 12))
+  (level, drift_hz) = (made.draw(100.0, 100_000.0), made.draw(0.01, 0.1))
+  made.add_buzz(hz, harmonics, level, drift_hz, shift_ms: made.draw(1.0, 20.0))
+  if each(false, true) {
+    made.turn_up(start: made.draw(2.0, 3.0), gain: made.draw(3.0, 100.0))
+    made.clip_share(made.draw(0.01, 0.55))
+  } else {
+    made.clip_share(made.draw(0.0005, 0.01))
+  }
+
+  expect (distances_in(made) catch recordings.Problem(_) { [] }).all(distance => distance == -1.0)
+}
+
+test "a leak is found under a slightly clipped hum, or an unclipped one that's far louder" {
+  var made = Scene(seed: each(0..6), seconds: 8)
+  made.add_rush(scene.Rush { low_hz: 50.0, high_hz: 1500.0, level: 1.0 }, shift_ms_at(30.0))
+  is_clipped = each(false, true)
+  level = if is_clipped { made.draw(2.0, 15.0) } else { made.draw(100.0, 1000.0) }
+  made.add_tone(made.draw(45.0, 65.0), shift_ms: 5.0, level)
+  if is_clipped { made.clip_share(0.005) }
+  expect are_near(distances_in(made), [30.0], tolerance: 0.1)
+}
+
+test "a leak is found though a passing hum is clipped" {
+  var made = Scene(seed: each(0..3), seconds: 30)
+  made.add_rush(scene.Rush { low_hz: 50.0, high_hz: 1500.0, level: 1.0 }, shift_ms_at(30.0))
+  var pump = Scene(seconds: 5, hiss: 0.0)
+  pump.add_tone(made.draw(45.0, 65.0), shift_ms: 5.0, level: 1000.0)
+  start = made.rng.below(25 * scene.sample_rate)
+  for index in 0..pump.first.size {
+    made.first[start + index] += pump.first[index]
+    made.second[start + index] += pump.second[index]
+  }
+
+  made.clip(1400.0, 1400.0)
+  expect are_near(distances_in(made), [30.0], tolerance: 0.1)
+}
+
 test "a hum or a leak is refused if over 1% of it is clipped, all through" {
   var made = Scene(seed: each(0..10), seconds: 4)
   level = made.draw(1.0, 30_000.0)
