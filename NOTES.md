@@ -1,6 +1,10 @@
 # Notes
 
 ## Open questions about the spec
+- **May a hum be refused when it's clipped by under 1%, or in only part of the recording?** That
+  limit alone breaks rule 9, since such a hum can still give a LEAK. So we refuse it too, but only
+  in place of a report that has a position. A real leak that's some 30 dB below a clipped hum is
+  then refused as well, where it could be located. README.md gives the rule.
 - **Must the limit on passing noise hold for a pipe that sound takes over 2 s to cross?** Cutting
   out a noise also costs as much time as the leak's shift. So on such a pipe, a leak near a sensor
   can need more than 30 s. README.md says so.
@@ -31,6 +35,7 @@
 6. Hiss, hum or a passing noise never becomes a place to dig.
 7. Damaged or mismatched input is refused with a reason, and never gives a location.
 8. A peak with no shift never becomes a place to dig.
+9. Clipping, however slight, never turns a hum into a place to dig.
 
 ## Other rules
 - A peak at a sensor isn't a dig location, since any sound from behind the sensor gives the same
@@ -47,6 +52,9 @@
   header is ignored, and so is whatever follows the samples.
 - Recordings that are silent are refused. So are two that differ only by gain, polarity, offset and
   rounding, since they're one recording given twice.
+- In looking for a clipped hum, a second is clipped if three or more of its samples are at the
+  recording's highest or lowest value. It's nearly all hum if the sound between its tones has under
+  0.1% of its power, or under a tenth of the share of its samples that are clipped.
 - A recording that's so quiet that it has only a few values can be refused as clipped.
 - A recording must last eight times as long as sound takes to cross the pipe. It's also refused if
   it's too short to resolve its range of frequencies, as under about 3 s is for a range of 100 Hz.

@@ -64,8 +64,10 @@ is no farther from zero than 0.1 ms, or than its margin of error. A real leak lo
 sound takes equally long to reach each sensor. Move one sensor, and record again.
 
 **Clipping** can make a hum pass for a leak. So a recording is refused if, in each quarter of it,
-over 1% of the samples are at its highest or lowest value, even if it holds a real leak. Lower the
-gain, and record again.
+over 1% of the samples are at its highest or lowest value, even if it holds a real leak. Less than
+that is enough for a hum that's far louder than all else. So if over a quarter of a recording's
+seconds are clipped at all and are nearly all hum, it's refused in place of any report that has a
+position. Lower the gain, and record again.
 
 **Passing noise.** In a recording of 30 s or more, one passing noise of up to 5 s doesn't hide or
 move a leak whose clarity would be 15 or more without it. That holds however loud the noise is,
@@ -124,6 +126,7 @@ verdict, and the choice of analysis when a passing noise is cut out or the clock
 - The recordings are accepted just when they're two channels with the same rate and length, that
   aren't silent, identical, or found to be clipped or copies of each other. The channels stay in
   their order.
+- No position is given for a recording that's found to be a clipped hum.
 - Each row that the CSV library reads becomes a segment, in order, with its own length and speed.
 - If a file can't be read or is refused, no report is printed, and a message goes to standard error.
 
@@ -132,8 +135,8 @@ Damage that leaves a file well formed, such as changed samples or a mistyped spe
 ## What's only tested
 
 - Opening the files in their order, decoding the samples, reading the CSV's cells, telling that a
-  recording is clipped, or is a louder, quieter or inverted copy of the other, and refusing those
-  that are too short.
+  recording is clipped, is a clipped hum, or is a louder, quieter or inverted copy of the other, and
+  refusing those that are too short.
 - All of the signal processing: cutting out a passing noise, undoing a drift between the clocks,
   filtering, weighting the bands, finding the peaks, telling them from ripples and from sounds that
   come and go, and measuring their shift, width, margin of error, strength and clarity. So it's

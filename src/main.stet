@@ -103,7 +103,10 @@ fn run(options: Options) -> u8 {
   recordings = read_recordings(options.recordings)
   filter = Filter { low_hz: options.low, high_hz: options.high }
   found = survey.run(pipe, recordings, filter, options.tie) catch problem {
-    fail Failure { message: problem.message() }
+    match problem {
+      plan.Problem(unfit) => fail Failure { message: unfit.message() }
+      recordings.Problem(clipped) => fail Failure { message: clipped.message }
+    }
   }
 
   io.write_stdout(report.text(pipe, found)) catch e {

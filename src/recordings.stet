@@ -1,7 +1,7 @@
 // Checks that the two sensors' recordings belong together.
 import math { pi }
 import parallel
-import ./clipping { is_clipped }
+import ./clipping { is_clipped, is_clipped_hum }
 import ./copies { are_copies }
 import ./spectrum { Fade }
 import ./wav
@@ -81,6 +81,13 @@ pub fn Recordings.of(take sounds: List<wav.Sound>) -> Recordings {
 }
 
 fn is_silent(samples: [F32]) -> Bool { samples.all(sample => sample == samples[0]) }
+
+// Fails if a peak could have been made by clipping that's too slight or too brief for `of` to
+// refuse.
+pub fn Recordings.refuse_clipped_hum(self) {
+  if is_clipped_hum(@first, @sample_rate) { fail Problem.first_clipped }
+  if is_clipped_hum(@second, @sample_rate) { fail Problem.second_clipped }
+}
 
 // Leaves out the samples from `start` up to `end`.
 pub fn Recordings.without(self, start: Size, end: Size, blend: Size) -> Recordings {

@@ -1,4 +1,5 @@
 // Runs the whole analysis, from the recordings to a verdict.
+import ./clipping { is_clipped_hum }
 import ./correlation { Spectra }
 import ./drift
 import ./listening
@@ -23,8 +24,17 @@ const max_retimings = 3
 pub fn run(pipe: Pipe, recordings: Recordings, filter: Filter, tie: Tie) -> Survey {
   claim if succeeds { is_valid(pipe, result.verdict) }
 
+  // Nobody is given a place to dig from a recording that's found to be a clipped hum.
+  claim if succeeds and (any row in result.verdict.findings() { row.place is :in_pipe(_) }) {
+    not is_clipped_hum(recordings.first, recordings.sample_rate)
+      and not is_clipped_hum(recordings.second, recordings.sample_rate)
+  }
+
   plan = plan_for(pipe, recordings, filter)
   result = analyze_without_drift(pipe, recordings, plan, tie)
+  if result.verdict.findings().any(row => row.place is :in_pipe(_)) {
+    recordings.refuse_clipped_hum()
+  }
 
   rate = F64(recordings.sample_rate)
   Survey {
