@@ -273,3 +273,17 @@ test "a slightly clipped hum is refused" with scenarios {
       == refusal("the first sensor's recording is clipped, so check its gain and record again")
   })
 }
+
+const faint_peak: [u8] = embed "samples/faint_peak.wav"
+
+test "a faint leak comes with a warning, and still exits with 0" with scenarios {
+  with_sample(cast_iron_csv, faint_peak, () => {
+    expect run_command("pipe.csv both.wav") == report_of_8_s(0, """
+      LEAK at 24.9 m from the first sensor.
+      The peak is faint, and may be a sound that comes and goes. Record again before digging.
+
+           Shift  Strength  Clarity  Distance from the first sensor
+      -108.42 ms     0.115      6.3  24.9 m, which is 24.9 m into segment 1 (cast iron)
+      """)
+  })
+}
