@@ -21,8 +21,21 @@ pub spec fn announces(report: [u8], result: Verdict) -> Bool {
   }
 }
 
+// Whether a LEAK's first line is followed by the warning if its clarity is under 7, and otherwise
+// by the blank line above the table.
+spec fn warns_if_faint(report: [u8], result: Verdict) -> Bool {
+  :single(finding) = result else return true
+  :in_pipe(spot) = finding.place else return true
+  if finding.peak.clarity < 7.0 {
+    report.starts_with("LEAK at {meters(spot.distance)} from the first sensor.\nThe peak is faint")
+  } else {
+    report.starts_with("LEAK at {meters(spot.distance)} from the first sensor.\n\n")
+  }
+}
+
 pub fn text(pipe: Pipe, survey: Survey) -> Text {
   claim announces(result.bytes, survey.verdict)
+  claim warns_if_faint(result.bytes, survey.verdict)
 
   findings = survey.verdict.findings()
   peaks = if findings.is_empty() { "" } else { "{peak_table(pipe, findings)}\n\n" }

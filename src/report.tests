@@ -69,6 +69,19 @@ test "a report with no location says why, and names no place" {
   expect report.count(" m ") == 1 and not report.contains(" m,")  // That's the pipe's length.
 }
 
+test "a report has the warning just if it's a LEAK with a clarity under 7" {
+  clarity: peaks.Clarity = each(4.0, 6.9, 7.0, 100.0)
+  is_faint = clarity <= 6.9
+  warning =
+    "The peak is faint, and may be a sound that comes and goes. Record again before digging."
+  leak = report_on([peak(10, clarity: clarity)])
+  expect leak.lines()[1] == if is_faint { warning } else { "" }
+  expect leak.count("is faint") == if is_faint { 1 } else { 0 }
+
+  shifts: List<Int> = each([], [0], [150], [200], [-100, 10])
+  expect not report_on(shifts.map(shift => peak(shift, clarity: clarity))).contains("is faint")
+}
+
 test "a material's name can't add lines to the report" {
   expect report_on([peak(10)], "a\nLEAK").lines().size == report_on([peak(10)]).lines().size
 }
