@@ -16,10 +16,6 @@
   frequencies differ by more than the peak's width, it can be AMBIGUOUS, with rows a meter or two
   apart. We keep rule 4. For the same reason, about 1% of leaks that are loud in two ranges of
   frequencies get an extra row, mostly within half a meter. Rows that close could be merged.
-- **Should a peak need more clarity before anyone digs?** A sound that comes and goes, or its echo,
-  can be too faint to show its pauses. It's then a LEAK, mostly with a clarity from 4 to 7, which
-  breaks rule 6. Asking for 7 would stop most of those, and lose every real leak that's as faint.
-  We keep 4, and README.md advises recording again.
 - **Should a drift between the clocks be searched for when no peak is clear?** It's undone only
   once some peak is clear, so it can hide a moderate leak in a long recording. Trying every drift
   would take many times as long, and give hiss more chances to make a peak.
@@ -32,10 +28,12 @@
    all of them, with their strengths.
 5. A lone, clear peak inside the pipe is reported as the leak, unless it has no shift. One plain
    leak is one leak, in plastic as in iron, and I needn't know its frequencies.
-6. Hiss, hum or a passing noise never becomes a place to dig.
+6. Hiss, hum or a passing noise never becomes a place to dig. The owner accepts that a sound that
+   comes and goes can, if its pauses are lost in the noise.
 7. Damaged or mismatched input is refused with a reason, and never gives a location.
 8. A peak with no shift never becomes a place to dig.
 9. Clipping, however slight, never turns a hum into a place to dig.
+10. I'm warned of every LEAK with a clarity under 7, and of no other.
 
 ## Other rules
 - A peak at a sensor isn't a dig location, since any sound from behind the sensor gives the same

@@ -75,8 +75,11 @@ whenever it comes, and whether one sensor hears it or both, on a pipe that sound
 2 s (700 m of PE). On a longer pipe, record for longer. The noise is cut out of both recordings, so
 the clarity is a little lower. A longer noise, or a second one, can still hide a leak. A sound that's
 heard for under half of such a recording isn't listed, however often it comes, unless it or an echo
-of it is so faint or so rapid that its pauses are lost in the noise. So if the clarity is under
-about 7, record again before digging.
+of it is so faint or so rapid that its pauses are lost in the noise. Then it can be a `LEAK`.
+
+**Faint peaks.** A `LEAK` with a clarity under 7.0 has a second line, which says to record again
+before digging. It still exits with 0. **No clarity is safe, though:** bursts that were quieter than
+the hiss, and came four times a second, have reached 23, and such a `LEAK` has no warning.
 
 **Two recorders.** If their clocks differ, a leak's peak is smeared along the pipe. A difference of
 up to 200 ppm is measured from the sound and undone, which takes two to four times as long, and
@@ -116,6 +119,7 @@ verdict, and the choice of analysis when a passing noise is cut out or the clock
 - All that a successful run prints is the report on the pipe and the recordings that it read.
 - The exit code is 0 just when that begins with `LEAK at`, 1 with `NO LOCATION`, and 3 with
   `AMBIGUOUS`. The headline is the right one for the verdict. A run that fails exits with 2.
+- A `LEAK`'s second line is the warning just when its clarity is under 7.0.
 - The distance in the headline, and the distance and segment in each row, are the verdict's own, to
   the nearest 0.1 m. For the rows, that's as far as the table's cells, which a library lays out.
 

@@ -1,8 +1,12 @@
 // Words a survey's result for the technician.
 import unicode
+import ./peaks { Clarity }
 import ./pipe { Meters, Nanoseconds, Pipe }
 import ./survey { Survey }
 import ./verdict { Finding, Place, Verdict }
+
+// Most of the sounds that come and go and still pass for a leak are below this. Some are far above.
+const warning_clarity: Clarity = 7.0
 
 // Whether a report begins with the right words for its verdict.
 pub spec fn announces(report: [u8], result: Verdict) -> Bool {
@@ -50,7 +54,7 @@ fn headline(verdict: Verdict) -> Text {
       NO LOCATION: no steady peak stands out from the noise.
       Record for longer, check that both sensors touch the pipe, or try other frequencies.
       """
-    :single(finding) => headline_for(finding.place)
+    :single(finding) => headline_for(finding)
     :ambiguous(findings) => """
       AMBIGUOUS: {findings.size} separate peaks are about equally strong.
       There may be several sources, or echoes. Move a sensor and record again before digging.
@@ -58,8 +62,12 @@ fn headline(verdict: Verdict) -> Text {
   }
 }
 
-fn headline_for(place: Place) -> Text {
-  match place {
+fn headline_for(finding: Finding) -> Text {
+  match finding.place {
+    :in_pipe(spot) if finding.peak.clarity < warning_clarity => """
+      LEAK at {meters(spot.distance)} from the first sensor.
+      The peak is faint, and may be a sound that comes and goes. Record again before digging.
+      """
     :in_pipe(spot) => "LEAK at {meters(spot.distance)} from the first sensor."
     :no_shift => """
       NO LOCATION: the peak has no shift, so it may be electrical interference.
