@@ -196,6 +196,43 @@ test "a passing truck doesn't hide a leak" with scenarios {
   })
 }
 
+// This has a truck, leaks at 25 m and 80 m, and a higher sound at 50 m.
+const truck_and_leaks: [u8] = embed "samples/truck_and_leaks.wav"
+
+test "--tie holds when a truck is cut out" with scenarios {
+  with_sample(cast_iron_csv, truck_and_leaks, () => {
+    stdout = """
+      AMBIGUOUS: 2 separate peaks are about equally strong.
+      There may be several sources, or echoes. Move a sensor and record again before digging.
+
+           Shift  Strength  Clarity  Distance from the first sensor
+      -108.36 ms     0.445     31.0  25.0 m, which is 25.0 m into segment 1 (cast iron)
+        50.04 ms     0.254     17.8  80.0 m, which is 20.0 m into segment 2 (PVC)
+
+      Pipe: 100.0 m in 2 segments, which sound crosses in 150.00 ms.
+      Searched: 32.0 s of sound, 10 to 1024 Hz, shifts up to 2000 ms either way.
+
+      """
+    expect run_command("pipe.csv both.wav --tie 40") == CommandResult { exit_code: 3, stdout }
+  })
+}
+
+test "--low holds when a truck is cut out" with scenarios {
+  with_sample(cast_iron_csv, truck_and_leaks, () => {
+    stdout = """
+      LEAK at 50.0 m from the first sensor.
+
+          Shift  Strength  Clarity  Distance from the first sensor
+      -66.62 ms     0.273     16.9  50.0 m, which is 50.0 m into segment 1 (cast iron)
+
+      Pipe: 100.0 m in 2 segments, which sound crosses in 150.00 ms.
+      Searched: 32.0 s of sound, 500 to 1024 Hz, shifts up to 2000 ms either way.
+
+      """
+    expect run_command("pipe.csv both.wav --low 500") == CommandResult { exit_code: 0, stdout }
+  })
+}
+
 test "a passing truck is no location" with scenarios {
   with_sample(cast_iron_csv, truck_alone, () => {
     stdout = """
@@ -284,6 +321,21 @@ test "a faint leak comes with a warning, and still exits with 0" with scenarios 
 
            Shift  Strength  Clarity  Distance from the first sensor
       -108.42 ms     0.115      6.3  24.9 m, which is 24.9 m into segment 1 (cast iron)
+      """)
+  })
+}
+
+const leak_and_faint_rival: [u8] = embed "samples/leak_and_faint_rival.wav"
+
+test "a peak with a clarity from 3 to 4 makes the result ambiguous" with scenarios {
+  with_sample(cast_iron_csv, leak_and_faint_rival, () => {
+    expect run_command("pipe.csv both.wav") == report_of_8_s(3, """
+      AMBIGUOUS: 2 separate peaks are about equally strong.
+      There may be several sources, or echoes. Move a sensor and record again before digging.
+
+           Shift  Strength  Clarity  Distance from the first sensor
+      -108.34 ms     0.108      5.5  25.0 m, which is 25.0 m into segment 1 (cast iron)
+        49.99 ms     0.076      3.6  none: too close to the noise
       """)
   })
 }

@@ -15,8 +15,8 @@ fn shift_ms_at(meters: F64) -> F64 {
   to_first - (150.0 - to_first)
 }
 
-fn verdict_on(made: Scene) -> Verdict {
-  run(mixed_pipe(), made.recordings(), Filter { low_hz: 10, high_hz: 3000 }, 70).verdict
+fn verdict_on(made: Scene, low_hz: Int = 10, high_hz: Int = 3000, tie: Tie = 70) -> Verdict {
+  run(mixed_pipe(), made.recordings(), Filter { low_hz, high_hz }, tie).verdict
 }
 
 fn is_near(finding: verdict.Finding, meters: F64, tolerance: F64 = 0.1) -> Bool {
@@ -239,6 +239,55 @@ test "a strong echo makes the result ambiguous" {
   direct = copy made.first
   for index in 200..direct.size { made.first[index] += 0.9 * direct[index - 200] }
   expect verdict_on(made) is :ambiguous([a, b]) and is_near(a, 72.0) and is_near(b, 82.0)
+}
+
+// Each of these has the recordings edited, and then analyzed again.
+type Trouble = truck | drift | both
+
+// A drift that's left in moves a leak in the plastic by 30 cm.
+fn add_trouble(edit made: Scene, trouble: Trouble) {
+  if trouble is :truck | :both {
+    truck = scene.Rush { low_hz: 20.0, high_hz: 1500.0, level: 100.0 }
+    made.add_passing(truck, shift_ms: 20.0, start: 12.0, seconds: 5.0)
+  }
+
+  if trouble is :drift | :both { made.add_drift(ppm: -100.0) }
+}
+
+test "a lower or a higher tie holds when a noise is cut out or a drift is undone" {
+  var made = Scene(seconds: 30)
+  for (meters, level) in [(65.0, 1.0), (80.0, 0.92), (95.0, 0.72)] {
+    made.add_leak(shift_ms_at(meters), level)
+  }
+
+  add_trouble(edit made, each(Trouble.all))
+  expect verdict_on(made, tie: 40) is :ambiguous([a, b, c])
+    and is_near(a, 65.0)
+    and is_near(b, 80.0)
+    and is_near(c, 95.0)
+  expect verdict_on(made, tie: 95) is :single(finding) and is_near(finding, 65.0)
+}
+
+test "the filter holds when a noise is cut out or a drift is undone" {
+  var made = Scene(seconds: 30)
+  made.add_leak(shift_ms_at(65.0), level: 2.0, low_hz: 100.0, high_hz: 500.0)
+  made.add_leak(shift_ms_at(80.0), level: 1.0, low_hz: 700.0, high_hz: 1100.0)
+  made.add_leak(shift_ms_at(95.0), level: 2.0, low_hz: 1300.0, high_hz: 1700.0)
+  add_trouble(edit made, each(Trouble.all))
+  expect verdict_on(made, low_hz: 600, high_hz: 1200) is :single(finding) and is_near(finding, 80.0)
+}
+
+test "a faint rival makes the result ambiguous when a noise is cut out or a drift is undone" {
+  var made = Scene(seconds: 30)
+  made.add_rush(scene.Rush { low_hz: 100.0, high_hz: 1500.0, level: 0.7 }, shift_ms_at(65.0))
+
+  // Each level gives a clarity of about 3.3.
+  (trouble, level) = each((Trouble.truck, 0.25), (Trouble.drift, 0.23), (Trouble.both, 0.27))
+  made.add_leak(shift_ms_at(80.0), level)
+  add_trouble(edit made, trouble)
+  expect verdict_on(made, tie: 10) is :ambiguous([a, b])
+    and is_near(a, 65.0)
+    and b.place is :too_faint
 }
 
 // The samples repeat a short pattern, at the extremes of loudness, length and sample rate.
