@@ -111,9 +111,12 @@ about half as clear as one would be, so a pair in plastic may need a longer reco
   two or more rows.
 - If the ways that show anything all show the same peaks, and all of those are clear, the result is
   one of their own verdicts.
+- Every analysis is planned for the `--low` and `--high` that were given, and judged by that `--tie`,
+  even when a passing noise is cut out or a drift is undone.
+- The check for steady sounds keeps every steady peak that has a clarity of 3 or more.
 
-How wide a peak is, and so what it overlaps, is only tested. So is handing every steady peak to the
-verdict, and the choice of analysis when a passing noise is cut out or the clocks differ.
+How wide a peak is, and so what it overlaps, is only tested. So is handing the peaks that were kept
+to the verdict, and the choice of analysis when a passing noise is cut out or the clocks differ.
 
 **The report:**
 - All that a successful run prints is the report on the pipe and the recordings that it read.
@@ -146,7 +149,7 @@ Damage that leaves a file well formed, such as changed samples or a mistyped spe
   come and go, and measuring their shift, width, margin of error, strength and clarity. So it's
   tested, and not proved, that one leak makes one peak and that noise makes none, and so are the
   limits on passing noise and on clocks.
-- Passing on `--low` and `--high`, and putting the table in the report.
+- Putting the table in the report.
 - The order of the rows, the report's other figures, and the wording of the messages.
 
 The tests use made-up recordings of faint and loud leaks, hiss, echoes, mains hum, knocks, trucks,

@@ -86,10 +86,10 @@ spec fn code_matches(code: Int, printed: [u8]) -> Bool {
 fn run(options: Options) -> u8 {
   // All that's printed is the report on the survey of the pipe and the recordings that were read.
   claim if succeeds {
-    any survey.run(pipe, recordings, _, tie) returned found {
+    any survey.run(pipe, recordings, filter, tie) returned found {
       (any read_pipe(_) returned given { given == pipe })
         and (any read_recordings(_) returned given { identical(given, recordings) })
-        and tie == options.tie
+        and (filter.low_hz, filter.high_hz, tie) == (options.low, options.high, options.tie)
         and verdict.is_valid(pipe, found.verdict)
         and io.printed() == report.text(pipe, found).bytes
     }

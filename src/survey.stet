@@ -24,6 +24,13 @@ const max_retimings = 3
 pub fn run(pipe: Pipe, recordings: Recordings, filter: Filter, tie: Tie) -> Survey {
   claim if succeeds { is_valid(pipe, result.verdict) }
 
+  // Every analysis has the options that were asked for, however the recordings were edited for it.
+  claim before verdict.on_all(_, _, used) { used == tie }
+  claim before Spectra.new(_, used) {
+    used.filter.low_hz == filter.low_hz
+      and used.filter.high_hz == min(filter.high_hz, recordings.sample_rate / 2)
+  }
+
   // Nobody is given a place to dig from a recording that's found to be a clipped hum.
   claim if succeeds and (any row in result.verdict.findings() { row.place is :in_pipe(_) }) {
     not is_clipped_hum(recordings.first, recordings.sample_rate)
@@ -118,6 +125,10 @@ fn analyze(pipe: Pipe, recordings: Recordings, plan: Plan, tie: Tie) -> Analysis
 
 // Only the peaks that a verdict could list are worth checking.
 fn steady_among(found: [Peak], spectra: Spectra, weights: [F64]) -> List<Peak> {
+  claim every peak in found {
+    if peak.clarity >= 3.0 and steady.is_steady(peak, spectra.sounds(weights)) { result.has(peak) }
+  }
+
   sounds = spectra.sounds(weights)
   found.filter(peak => peak.clarity >= verdict.audible and steady.is_steady(peak, sounds))
 }
