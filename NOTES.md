@@ -5,20 +5,6 @@
   limit alone breaks rule 9, since such a hum can still give a LEAK. So we refuse it too, but only
   in place of a report that has a position. A real leak that's some 30 dB below a clipped hum is
   then refused as well, where it could be located. README.md gives the rule.
-- **Must the limit on passing noise hold for a pipe that sound takes over 2 s to cross?** Cutting
-  out a noise also costs as much time as the leak's shift. So on such a pipe, a leak near a sensor
-  can need more than 30 s. README.md says so.
-- **Must two equal leaks both show if each is only just clear enough alone?** Each is noise to the
-  other, so a clarity of 8 becomes about 4. Then a row may have no position, and at times one leak
-  or both are lost in the noise. We keep rule 3, and README.md advises a longer recording.
-- **Is a sound whose frequencies travel at different speeds one leak?** It looks just like sources
-  with different frequencies, a little way apart. If the shifts of its lowest and highest
-  frequencies differ by more than the peak's width, it can be AMBIGUOUS, with rows a meter or two
-  apart. We keep rule 4. For the same reason, about 1% of leaks that are loud in two ranges of
-  frequencies get an extra row, mostly within half a meter. Rows that close could be merged.
-- **Should a drift between the clocks be searched for when no peak is clear?** It's undone only
-  once some peak is clear, so it can hide a moderate leak in a long recording. Trying every drift
-  would take many times as long, and give hiss more chances to make a peak.
 
 ## Rules that must always hold
 1. The distance I'm given accounts for each segment's own length and sound speed.
@@ -82,6 +68,13 @@
   under 16 s.
 - A sound that begins late and ends early can be ignored too, if it's missing from a fifth of the
   recording or more.
+- The limit on passing noise is for pipes that sound crosses in under 2 s. On a longer one, a leak
+  near a sensor can need more than 30 s.
+- Two barely clear leaks may need a longer recording. Until then, a row may have no position, or one
+  leak or both may be lost in the noise.
+- A sound whose frequencies travel at different speeds may get several rows, and so may a leak that's
+  loud in two ranges of frequencies. The rows aren't merged.
+- A drift is searched for only once some peak is clear.
 - Pure tones are ignored. A buzz with dozens of harmonics, each far louder than everything else, can
   still show as an ambiguous result, mostly in recordings under 10 s.
 - The worst passing noise is cut out, whatever its frequencies, if it's about twice the usual power

@@ -89,7 +89,8 @@ left in, and can move it by a meter or two. One stereo recorder has no such trou
 
 A position is only as good as the speeds that you give. Two sources whose shifts differ by less than
 about 1 / (the sound's bandwidth) merge into one peak. Two leaks with the same frequencies are each
-about half as clear as one would be, so a pair in plastic may need a longer recording.
+about half as clear as one would be, so a pair in plastic may need a longer recording. A sound whose
+frequencies travel at different speeds may get several rows.
 
 ## What's proved
 
