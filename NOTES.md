@@ -5,6 +5,15 @@
   limit alone breaks rule 9, since such a hum can still give a LEAK. So we refuse it too, but only
   in place of a report that has a position. A real leak that's some 30 dB below a clipped hum is
   then refused as well, where it could be located. README.md gives the rule.
+- **Should more count as no shift when there are two recorders?** Rule 8 goes by the measured shift.
+  A drift between the clocks that's left in gives interference a shift of up to a few milliseconds,
+  and it then gets a position. Noise can also move a low peak beyond its margin of error, rarely.
+- **Should a hum that's distorted in some other way be refused?** Clipping is seen only where
+  samples are at the recording's highest or lowest value, and not if noise was added afterward. And
+  rounding to 8 bits can turn an unclipped hum with almost no hiss into a LEAK, which breaks rule 6.
+- **May the search for a drift be changed, though that changes some figures?** Cutting out a noise
+  can make a drift of about 100 ppm seem twice as large. Undoing that much is no clearer, so the
+  drift is left in, and each leak can get two rows, about half a meter apart.
 
 ## Rules that must always hold
 1. The distance I'm given accounts for each segment's own length and sound speed.

@@ -61,7 +61,8 @@ the same way of listening by default. Lower it to look for a second, smaller lea
 
 **Electrical interference** reaches both channels at once, so a peak gets no position if its shift
 is no farther from zero than 0.1 ms, or than its margin of error. A real leak looks the same if its
-sound takes equally long to reach each sensor. Move one sensor, and record again.
+sound takes equally long to reach each sensor. Move one sensor, and record again. With two
+recorders, a difference between their clocks can give interference a shift, and so a position.
 
 **Clipping** can make a hum pass for a leak. So a recording is refused if, in each quarter of it,
 over 1% of the samples are at its highest or lowest value, even if it holds a real leak. Less than
@@ -85,7 +86,8 @@ the hiss, and came four times a second, have reached 23, and such a `LEAK` has n
 up to 200 ppm is measured from the sound and undone, which takes two to four times as long, and
 600 MB for five minutes at 48 kHz. That needs some peak to be clear in spite of the smear, so if a
 long recording shows none, try a shorter one. A difference that hardly smears a low leak's peak is
-left in, and can move it by a meter or two. One stereo recorder has no such trouble.
+left in, and can move it by a meter or two. With a passing noise, a large one can be left in too,
+and split a leak's row. One stereo recorder has no such trouble.
 
 A position is only as good as the speeds that you give. Two sources whose shifts differ by less than
 about 1 / (the sound's bandwidth) merge into one peak. Two leaks with the same frequencies are each
