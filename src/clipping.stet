@@ -3,6 +3,7 @@
 // Clipping turns a hum into thousands of tones, which together pass for a leak. A passing noise may
 // be clipped, since it's cut out or ignored, and so may a leak's few loudest samples.
 import math
+import parallel
 import ./fourier
 import ./spectrum { Fade }
 
@@ -44,13 +45,13 @@ pub fn is_clipped_hum(samples: [F32], sample_rate: Size) -> Bool {
   lowest = samples.min() else return false
   highest = samples.max() else return false
   seconds = samples.chunks(sample_rate).list()
-  hums = seconds.count(second => {
+  are_hums = parallel.map(seconds, second => {
     clipped = second.count(sample => sample == lowest or sample == highest)
     limit = max(faint_share, share_for_clipping * F64(clipped) / F64(second.size))
     clipped > unclipped_extremes and is_all_tones(second, except_share: limit)
   })
 
-  4 * hums > seconds.size
+  4 * are_hums.count(is_hum => is_hum) > seconds.size
 }
 
 // Whether the sound between the tones has under this share of a second's power. A second that's
