@@ -81,8 +81,8 @@
   near a sensor can need more than 30 s.
 - Two barely clear leaks may need a longer recording. Until then, a row may have no position, or one
   leak or both may be lost in the noise.
-- A sound whose frequencies travel at different speeds may get several rows, and so may a leak that's
-  loud in two ranges of frequencies. The rows aren't merged.
+- A sound whose frequencies travel at different speeds may get several rows, and so may a leak
+  that's loud in two ranges of frequencies. The rows aren't merged.
 - A drift is searched for only once some peak is clear.
 - Pure tones are ignored. A buzz with dozens of harmonics, each far louder than everything else, can
   still show as an ambiguous result, mostly in recordings under 10 s.

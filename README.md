@@ -74,9 +74,10 @@ position. Lower the gain, and record again.
 move a leak whose clarity would be 15 or more without it. That holds however loud the noise is,
 whenever it comes, and whether one sensor hears it or both, on a pipe that sound crosses in under
 2 s (700 m of PE). On a longer pipe, record for longer. The noise is cut out of both recordings, so
-the clarity is a little lower. A longer noise, or a second one, can still hide a leak. A sound that's
-heard for under half of such a recording isn't listed, however often it comes, unless it or an echo
-of it is so faint or so rapid that its pauses are lost in the noise. Then it can be a `LEAK`.
+the clarity is a little lower. A longer noise, or a second one, can still hide a leak. A sound
+that's heard for under half of such a recording isn't listed, however often it comes, unless it or
+an echo of it is so faint or so rapid that its pauses are lost in the noise. Then it can be a
+`LEAK`.
 
 **Faint peaks.** A `LEAK` with a clarity under 7.0 has a second line, which says to record again
 before digging. It still exits with 0. **No clarity is safe, though:** bursts that were quieter than
@@ -114,8 +115,8 @@ frequencies travel at different speeds may get several rows.
   two or more rows.
 - If the ways that show anything all show the same peaks, and all of those are clear, the result is
   one of their own verdicts.
-- Every analysis is planned for the `--low` and `--high` that were given, and judged by that `--tie`,
-  even when a passing noise is cut out or a drift is undone.
+- Every analysis is planned for the `--low` and `--high` that were given, and judged by that
+  `--tie`, even when a passing noise is cut out or a drift is undone.
 - The check for steady sounds keeps every steady peak that has a clarity of 3 or more.
 
 How wide a peak is, and so what it overlaps, is only tested. So is handing the peaks that were kept
@@ -136,7 +137,8 @@ to the verdict, and the choice of analysis when a passing noise is cut out or th
 - The recordings are accepted just when they're two channels with the same rate and length, that
   aren't silent, identical, or found to be clipped or copies of each other. The channels stay in
   their order.
-- No position is given for a recording that's found to be a clipped hum.
+- Of those, one that's found to be a clipped hum never gives a position. That's checked on every run
+  that has one. It's only tested that this finds the hums that matter, and spares other recordings.
 - Each row that the CSV library reads becomes a segment, in order, with its own length and speed.
 - If a file can't be read or is refused, no report is printed, and a message goes to standard error.
 
