@@ -102,6 +102,14 @@ pub fn judge(pipe: Pipe, peaks: [Peak], tie: Tie) -> Verdict {
 
   best = best_clear_strength(peaks) else return :no_clear_peak
   contenders = peaks.filter(peak => peak.clarity >= audible and peak.strength * 100 >= best * tie)
+
+  // The strongest clear peak is a contender, so an ambiguous verdict has two or more.
+  prove any peak in peaks {
+    peak.clarity >= 4.0 and peak.strength == best and contenders.has(peak)
+  }
+
+  prove contenders.size >= 1
+
   findings = contenders.map(peak => Finding { peak, place: place_of(pipe, peak) })
   if findings.size == 1 { :single(findings[0]) } else { :ambiguous(findings) }
 }
