@@ -1,19 +1,11 @@
 # Notes
 
 ## Open questions about the spec
-- **May a hum be refused when it's clipped by under 1%, or in only part of the recording?** That
-  limit alone breaks rule 9, since such a hum can still give a LEAK. So we refuse it too, but only
-  in place of a report that has a position. A real leak that's some 30 dB below a clipped hum is
-  then refused as well, where it could be located. README.md gives the rule.
-- **Should more count as no shift when there are two recorders?** Rule 8 goes by the measured shift.
-  A drift between the clocks that's left in gives interference a shift of up to a few milliseconds,
-  and it then gets a position. Noise can also move a low peak beyond its margin of error, rarely.
-- **Should a hum that's distorted in some other way be refused?** Clipping is seen only where
-  samples are at the recording's highest or lowest value, and not if noise was added afterward. And
-  rounding to 8 bits can turn an unclipped hum with almost no hiss into a LEAK, which breaks rule 6.
-- **May the search for a drift be changed, though that changes some figures?** Cutting out a noise
-  can make a drift of about 100 ppm seem twice as large. Undoing that much is no clearer, so the
-  drift is left in, and each leak can get two rows, about half a meter apart.
+- **Should a SPEED say that it takes the sound to be from behind a sensor?** If the hydrant isn't
+  heard, a leak just inside a sensor has a peak that "may be at or behind" it, and the ticket makes
+  that shift the crossing time. The speed then comes out too high, and its percentage can miss the
+  true one. Nothing in one recording tells the two apart, so rule 13 is only for a sound that really
+  is at or behind a sensor.
 
 ## Rules that must always hold
 1. The distance I'm given accounts for each segment's own length and sound speed.
@@ -21,39 +13,65 @@
 3. A peak that's lost in the noise never becomes a place to dig.
 4. When separate peaks are about equally strong, I'm told that the result is ambiguous, and I see
    all of them, with their strengths.
-5. A lone, clear peak inside the pipe is reported as the leak, unless it has no shift. One plain
-   leak is one leak, in plastic as in iron, and I needn't know its frequencies.
+5. A lone, clear peak inside the pipe is reported as the leak, unless it has no shift, or may be at
+   or behind a sensor. One plain leak is one leak, in plastic as in iron, and I needn't know its
+   frequencies.
 6. Hiss, hum or a passing noise never becomes a place to dig. The owner accepts that a sound that
    comes and goes can, if its pauses are lost in the noise.
 7. Damaged or mismatched input is refused with a reason, and never gives a location.
 8. A peak with no shift never becomes a place to dig.
 9. Clipping, however slight, never turns a hum into a place to dig.
 10. I'm warned of every LEAK with a clarity under 7, and of no other.
+11. If the true speeds are within my tolerances, and the true shift within the margin of error, the
+    leak is within its stretch.
+12. A sound that any allowed speeds could put behind a sensor never becomes a place to dig.
+13. On rule 11's terms, a measured speed's percentage covers the true speed.
 
 ## Other rules
 - A peak at a sensor isn't a dig location, since any sound from behind the sensor gives the same
-  shift. A shift within 1% of the pipe's crossing time is "at or behind" it, with no position.
-- A peak also gets no position if its margin of error reaches a sensor. That margin is 1.25 times
-  the width of its top, over its clarity. For a faint, low sound in iron it can be 3 m.
+  shift. A shift within 1% of the pipe's crossing time is "at or behind" it, with no position. With
+  tolerances, one from 99% of the shortest crossing time to 101% of the longest "may be" there, and
+  only a larger one is too large. The owner accepts moving a sensor for a real leak there.
+- A peak also gets no position if its margin of error reaches the shortest crossing time. That
+  margin is 1.25 times the width of its top, over its clarity. For a faint, low sound in iron it can
+  be 3 m.
+- A tolerance is from 0 to 50%, and an empty cell is 0. Each segment has one true speed along its
+  whole length, anywhere within its tolerance, whatever the others' are. With no tolerance above 0,
+  a report has no stretches, and one crossing time.
+- A position goes by the given speeds. Its stretch runs from the nearest to the farthest place that
+  any allowed speeds give, for any shift within the margin of error. The ends are rounded outward to
+  0.1 m, even if that's a few centimeters past the second sensor. Rows whose stretches overlap stay
+  separate.
+- `--measure` takes the shift of a lone peak that is, or may be, at or behind a sensor as the true
+  crossing time. The speed goes by the other segments' given speeds, to the nearest 1 m/s. Its
+  percentage is the least, in tenths, that covers what their tolerances and the margin of error
+  allow. The segment's own tolerance doesn't limit either figure.
+- There's NO SPEED if the pipe's description couldn't take both figures, or for any other lone peak,
+  or none. AMBIGUOUS is the same with `--measure` as without.
 - If a shift that's too large, or a peak with no shift, is about as strong as one that fits the
   pipe, the result is ambiguous, and only the one that fits gets a position. If it's much stronger,
   there's no location.
-- Lengths and speeds have at most three decimal places. A pipe is at most 100 km long, and a speed
-  is from 1 to 100,000 m/s.
+- No shift goes by the measured shift, with two recorders too. The owner accepts that a drift
+  between their clocks, or rarely noise, can give interference a shift, and so a position.
+- Lengths, speeds and tolerances have at most three decimal places. A pipe is at most 100 km long,
+  and a speed is from 1 to 100,000 m/s. A column with any other name is ignored.
 - Samples are PCM of 8, 16, 24 or 32 bits, or floats of 32 or 64 bits.
 - A WAV file is refused if its bytes per second don't fit its sample rate. The size in its RIFF
   header is ignored, and so is whatever follows the samples.
 - Recordings that are silent are refused. So are two that differ only by gain, polarity, offset and
   rounding, since they're one recording given twice.
+- A hum that's clipped by under 1%, or in only part of the recording, is refused in place of a SPEED
+  or of any report that has a position. So is a real leak that's some 30 dB below such a hum.
+- Hums that are distorted in other ways aren't looked for. The owner accepts that one can be a LEAK.
 - In looking for a clipped hum, a second is clipped if three or more of its samples are at the
   recording's highest or lowest value. It's nearly all hum if the sound between its tones has under
   0.1% of its power, or under a tenth of the share of its samples that are clipped.
 - A recording that's so quiet that it has only a few values can be refused as clipped.
-- A recording must last eight times as long as sound takes to cross the pipe. It's also refused if
-  it's too short to resolve its range of frequencies, as under about 3 s is for a range of 100 Hz.
+- A recording must last eight times the longest crossing time. It's also refused if it's too short
+  to resolve its range of frequencies, as under about 3 s is for a range of 100 Hz.
 - Frequencies above half the sample rate are left out, and the report gives the range that was used.
 - Shifts are searched up to an eighth of the recording or 2 s, whichever is less, but always to 1.25
-  times the crossing time. A sound with a larger shift than that gives no peak.
+  times the longest crossing time. A sound with a larger shift than that gives no peak.
 - Two summits are separate peaks if the correlation between them dips below 80% of the lower one,
   and by more than the hiss of frequencies with no leak in them could make it.
 - A row of summits that one source could make, by being loud in two ranges of frequencies, is one
@@ -77,13 +95,15 @@
   under 16 s.
 - A sound that begins late and ends early can be ignored too, if it's missing from a fifth of the
   recording or more.
-- The limit on passing noise is for pipes that sound crosses in under 2 s. On a longer one, a leak
-  near a sensor can need more than 30 s.
+- The limit on passing noise is for pipes whose longest crossing time is under 2 s. On a longer one,
+  a leak near a sensor can need more than 30 s.
 - Two barely clear leaks may need a longer recording. Until then, a row may have no position, or one
   leak or both may be lost in the noise.
 - A sound whose frequencies travel at different speeds may get several rows, and so may a leak
   that's loud in two ranges of frequencies. The rows aren't merged.
-- A drift is searched for only once some peak is clear.
+- A drift is searched for only once some peak is clear. Cutting out a noise can make one of about
+  100 ppm seem twice as large. It's then left in, and each leak can get two rows, about half a meter
+  apart. A later ticket may change that search, and its figures with it.
 - Pure tones are ignored. A buzz with dozens of harmonics, each far louder than everything else, can
   still show as an ambiguous result, mostly in recordings under 10 s.
 - The worst passing noise is cut out, whatever its frequencies, if it's about twice the usual power
