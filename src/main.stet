@@ -29,7 +29,7 @@ claim never uses Console except [io.write_stdout, cli.read, cli.report]
 // Estimates where a pipe is leaking, from two sensors that were recorded at once.
 // Exits with 0 for one location, 1 for none, 2 for an error, and 3 if the result is ambiguous.
 data Options {
-  pipe: cli.File,              // a CSV file with the columns material, length_m and speed_m_s
+  pipe: cli.File,              // a CSV file of material, length_m, speed_m_s, [tolerance_percent]
   recordings: List<cli.File>,  // a mono WAV file for each sensor, or one stereo file
   low: Hertz = 10,             // the lowest frequency to listen to
   high: Hertz = 3000,          // the highest frequency to listen to

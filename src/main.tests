@@ -339,3 +339,34 @@ test "a peak with a clarity from 3 to 4 makes the result ambiguous" with scenari
       """)
   })
 }
+
+// The same pipe as `cast_iron_csv`, with these tolerances.
+fn tolerant_csv(iron: Str = "5", plastic: Str = "15") -> Text {
+  """
+    material,length_m,speed_m_s,tolerance_percent
+    cast iron,60,1200,{iron}
+    PVC,40,400,{plastic}
+
+    """
+}
+
+// The leak is at 10 m, and the PVC's true speed is 440 m/s.
+const leak_with_faster_pvc: [u8] = embed "samples/leak_with_faster_pvc.wav"
+
+test "a tolerance over 50 is refused" with scenarios {
+  with_sample(tolerant_csv(plastic: "50.001"), leak_with_faster_pvc, () => {
+    expect run_command("pipe.csv both.wav")
+      == refusal("pipe.csv: tolerance_percent: must be from 0 to 50, on line 3")
+  })
+}
+
+test "with no tolerance above 0, the report is as if there were no such column" with scenarios {
+  with_sample(tolerant_csv("0", ""), leak_with_faster_pvc, () => {
+    expect run_command("pipe.csv both.wav") == report_of_8_s(0, """
+      LEAK at 15.5 m from the first sensor.
+
+           Shift  Strength  Clarity  Distance from the first sensor
+      -124.24 ms     0.742     27.3  15.5 m, which is 15.5 m into segment 1 (cast iron)
+      """)
+  })
+}

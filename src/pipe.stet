@@ -6,15 +6,19 @@
 pub type Meters = Decimal(3)
 pub type MetersPerSecond = Decimal(3)
 pub type Nanoseconds = Int
+pub type Percent = Decimal(3)
 
 // These limits are far beyond any real survey. They keep the arithmetic from overflowing.
 pub const max_length: Meters = 100_000
 pub type Length = Meters where 0 < it <= max_length, "must be above 0 and at most 100000"
 pub type Speed = MetersPerSecond where 1 <= it <= 100_000, "must be from 1 to 100000"
 
+// How far a segment's true speed may be from the given one, to either side.
+pub type Tolerance = Percent where 0 <= it <= 50, "must be from 0 to 50"
+
 pub const nanoseconds_per_second = 1_000_000_000
 
-pub data Segment { material: Text, length: Length, speed: Speed }
+pub data Segment { material: Text, length: Length, speed: Speed, tolerance: Tolerance = 0 }
 
 // The time that sound takes to pass through the whole segment, rounded down.
 pub fn Segment.travel_time(self) -> Nanoseconds {

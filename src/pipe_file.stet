@@ -2,7 +2,12 @@
 import csv
 import ./pipe { Pipe, Segment }
 
-data Row { material: Text, length_m: pipe.Length, speed_m_s: pipe.Speed }
+data Row {
+  material: Text,
+  length_m: pipe.Length,
+  speed_m_s: pipe.Speed,
+  tolerance_percent: pipe.Tolerance?,
+}
 
 Row is csv.Csv
 
@@ -17,22 +22,27 @@ pub fn Problem.message(self) -> Text {
 }
 
 pub fn parse(text: Str) -> Pipe {
-  // Each row of a well-formed table is a segment, in order, with its own length and speed.
+  // Each row of a well-formed table is a segment, in order, with its own three figures.
   claim if succeeds {
     any csv.decode<Row>(source, _, _) returned rows {
       source == text and rows.size == result.segments.size and every index, row in rows {
         result.segments[index].length == row.length_m
           and result.segments[index].speed == row.speed_m_s
+          and result.segments[index].tolerance == (row.tolerance_percent else 0)
       }
     }
   }
 
-  rows = csv.decode<Row>(text, ',', csv.RecordOptions { trim_cells: true }) catch e {
-    fail Problem.bad_table("{e}")
-  }
+  options = csv.RecordOptions { trim_cells: true, allow_missing: ["tolerance_percent"] }
+  rows = csv.decode<Row>(text, ',', options) catch e { fail Problem.bad_table("{e}") }
 
   if rows.is_empty() { fail Problem.no_segments }
-  segments =
-    rows.map(row => Segment { material: row.material, length: row.length_m, speed: row.speed_m_s })
+  segments = rows.map(row => Segment {
+    material: row.material,
+    length: row.length_m,
+    speed: row.speed_m_s,
+    tolerance: row.tolerance_percent else 0,
+  })
+
   Pipe.of(segments) else fail Problem.too_long
 }

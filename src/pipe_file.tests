@@ -35,3 +35,17 @@ test "a row or a header with a missing or extra cell is refused" {
   text = each("", "iron,60,1200\n", "{header}iron,60\n", "{header}iron,60,5,1200\n")
   expect refusal(text) != "accepted"
 }
+
+const tolerant_header = "material,length_m,speed_m_s,tolerance_percent\n"
+
+test "a tolerance is from 0 to 50, and an empty cell is 0" {
+  rows = ["0", "", " ", "0.001", " 2.5", "50"].map(cell => "PVC,40,400,{cell}\n")
+  expect parse(tolerant_header + rows.join("")).segments.map(segment => segment.tolerance.units)
+    == [0, 0, 0, 1, 2500, 50_000]
+}
+
+test "any other tolerance is refused, with its line and column" {
+  bad = each("-0.001", "50.001", "1.0001", "5%", "some", "NaN", "inf", "-", "\"2,5\"", "1e30")
+  message = refusal("{tolerant_header}iron,60,1200,5\nPVC,40,400,{bad}\n")
+  expect message.contains("line 3") and message.contains("tolerance_percent")
+}
