@@ -370,3 +370,18 @@ test "with no tolerance above 0, the report is as if there were no such column" 
       """)
   })
 }
+
+test "the search and the shortest recording go by the longest crossing time" with scenarios {
+  with_files(Scene(seconds: 2), () => {
+    write_file("fits.csv", tolerant_csv("", "50"))
+    expect run_command("fits.csv both.wav").stdout.ends_with("""
+      Pipe: 100.0 m in 2 segments, which sound crosses in 150.00 ms (116.67 to 250.00 ms).
+      Searched: 2.0 s of sound, 10 to 2000 Hz, shifts up to 313 ms either way.
+
+      """)
+
+    write_file("slower.csv", tolerant_csv("0.001", "50"))
+    expect run_command("slower.csv both.wav")
+      == refusal("the recordings are too short for this pipe, which needs 2.1 s or more")
+  })
+}

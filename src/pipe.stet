@@ -28,6 +28,24 @@ pub fn Segment.travel_time(self) -> Nanoseconds {
   @length.units * nanoseconds_per_second / @speed.units
 }
 
+// The travel time at the highest speed that the tolerance allows, rounded down.
+pub fn Segment.shortest_time(self) -> Nanoseconds { @time_at(100 + @tolerance, :floor) }
+
+// The travel time at the lowest speed that the tolerance allows.
+pub fn Segment.longest_time(self, rounding: Round) -> Nanoseconds {
+  @time_at(100 - @tolerance, rounding)
+}
+
+// The travel time if the true speed is this percentage of the given one.
+fn Segment.time_at(self, share: Percent, rounding: Round) -> Nanoseconds {
+  whole: Percent = 100
+  (@length.units * nanoseconds_per_second).mul_div(
+    whole.units,
+    @speed.units * share.units,
+    rounding,
+  ) else panic("sound passes through a segment in under three days")
+}
+
 // The segments are in order, from the first sensor to the second.
 pub type Pipe { pub readonly segments: List<Segment> }
   claim @segments.size > 0
@@ -44,11 +62,22 @@ pub fn Pipe.of(take segments: List<Segment>) -> Pipe? {
 
 pub fn Pipe.length(self) -> Meters { @segments.sum(segment => segment.length) }
 
-// The time that sound takes from one sensor to the other. No leak can cause a larger shift.
+pub fn Pipe.has_tolerance(self) -> Bool { @segments.any(segment => segment.tolerance > 0) }
+
+// The time that sound takes from one sensor to the other, at the given speeds.
 pub fn Pipe.crossing_time(self) -> Nanoseconds {
   claim result == time_through(@segments) and result > 0
 
   @segments.sum(segment => segment.travel_time())
+}
+
+// These two are rounded as `crossing_time` is, so with no tolerance all three are the same.
+pub fn Pipe.shortest_crossing(self) -> Nanoseconds {
+  @segments.sum(segment => segment.shortest_time())
+}
+
+pub fn Pipe.longest_crossing(self) -> Nanoseconds {
+  @segments.sum(segment => segment.longest_time(:floor))
 }
 
 // A place on the pipe. `distance` is from the first sensor, and `offset` is from the start of the

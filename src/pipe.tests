@@ -41,6 +41,25 @@ test "a pipe has at least one segment, and a limited length" {
   expect Pipe.of([]) is none
 }
 
+test "the shortest and longest crossing times go by each segment's own tolerance" {
+  pipe = pipe_of([Segment { ..iron, tolerance: 25 }, Segment { ..plastic, tolerance: 50 }, iron])
+  expect pipe.has_tolerance() and pipe.crossing_time() == 200 * millisecond
+  expect pipe.shortest_crossing() == 40 * millisecond + 66_666_666 + 50 * millisecond
+  expect pipe.longest_crossing() == 66_666_666 + 200 * millisecond + 50 * millisecond
+}
+
+test "with no tolerance, there's just one crossing time" (length: Length, speed: Speed) {
+  pipe = pipe_of([Segment { material: "", length, speed }])
+  expect not pipe.has_tolerance()
+  expect pipe.shortest_crossing() == pipe.crossing_time() == pipe.longest_crossing()
+}
+
+test "the longest and slowest pipe has crossing times" {
+  pipe = pipe_of([Segment { material: "", length: max_length, speed: 1, tolerance: 50 }])
+  expect pipe.shortest_crossing() == 66_666_666_666_666
+  expect pipe.longest_crossing() == 200_000 * nanoseconds_per_second
+}
+
 // This goes the other way, from a place to its shift, and in floats.
 test "a leak is found again from the shift that it causes" (
   first: (u8, u8),

@@ -114,7 +114,7 @@ fn row_for(pipe: Pipe, finding: Finding) -> List<Text> {
 
   peak = finding.peak
   strength = F64(peak.strength).to_fixed(3)
-  [milliseconds(peak.shift), strength, "{peak.clarity}", position(pipe, finding.place)]
+  ["{milliseconds(peak.shift)} ms", strength, "{peak.clarity}", position(pipe, finding.place)]
 }
 
 // A cell has a distance just if there's a place to dig. People count segments from 1.
@@ -151,13 +151,19 @@ fn position(pipe: Pipe, place: Place) -> Text {
 
 fn basis(pipe: Pipe, survey: Survey) -> Text {
   segments = pipe.segments.size.with_noun("segment", "segments")
-  crossing = milliseconds(pipe.crossing_time())
+  crossing = crossing_times(pipe)
   frequencies = "{survey.filter.low_hz} to {survey.filter.high_hz} Hz"
   reach = "{(survey.reach_seconds * 1000.0).to_fixed(0)} ms"
   """
     Pipe: {meters(pipe.length())} in {segments}, which sound crosses in {crossing}.
     Searched: {survey.seconds.to_fixed(1)} s of sound, {frequencies}, shifts up to {reach} either way.
     """
+}
+
+fn crossing_times(pipe: Pipe) -> Text {
+  given = "{milliseconds(pipe.crossing_time())} ms"
+  if not pipe.has_tolerance() { return given }
+  "{given} ({milliseconds(pipe.shortest_crossing())} to {milliseconds(pipe.longest_crossing())} ms)"
 }
 
 // The place is known to a few centimeters at best.
@@ -174,4 +180,4 @@ fn meters(length: Meters) -> Text {
   "{tenths / 10}.{tenths % 10} m"
 }
 
-fn milliseconds(time: Nanoseconds) -> Text { "{(F64(time) / 1e6).to_fixed(2)} ms" }
+fn milliseconds(time: Nanoseconds) -> Text { (F64(time) / 1e6).to_fixed(2) }

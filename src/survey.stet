@@ -52,7 +52,10 @@ pub fn run(pipe: Pipe, recordings: Recordings, filter: Filter, tie: Tie) -> Surv
   }
 }
 
-fn crossing_seconds(pipe: Pipe) -> F64 { F64(pipe.crossing_time()) / F64(nanoseconds_per_second) }
+// The analysis has to allow for the lowest speeds.
+fn crossing_seconds(pipe: Pipe) -> F64 {
+  F64(pipe.longest_crossing()) / F64(nanoseconds_per_second)
+}
 
 fn plan_for(pipe: Pipe, recordings: Recordings, filter: Filter) -> Plan {
   Plan(recordings.first.size, recordings.sample_rate, crossing_seconds(pipe), filter)
