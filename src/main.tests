@@ -248,11 +248,11 @@ test "a passing truck is no location" with scenarios {
 }
 
 // What a run gives if its report on one of the owner's recordings of 8 s begins with these lines.
-fn report_of_8_s(exit_code: Int, lines: Str) -> CommandResult {
+fn report_of_8_s(exit_code: Int, lines: Str, crossing: Str = "150.00 ms") -> CommandResult {
   stdout = """
     {lines}
 
-    Pipe: 100.0 m in 2 segments, which sound crosses in 150.00 ms.
+    Pipe: 100.0 m in 2 segments, which sound crosses in {crossing}.
     Searched: 8.0 s of sound, 10 to 2048 Hz, shifts up to 1000 ms either way.
 
     """
@@ -350,6 +350,9 @@ fn tolerant_csv(iron: Str = "5", plastic: Str = "15") -> Text {
     """
 }
 
+// These are the times for the default tolerances of `tolerant_csv`.
+const tolerant_crossing = "150.00 ms (134.58 to 170.28 ms)"
+
 // The leak is at 10 m, and the PVC's true speed is 440 m/s.
 const leak_with_faster_pvc: [u8] = embed "samples/leak_with_faster_pvc.wav"
 
@@ -383,5 +386,24 @@ test "the search and the shortest recording go by the longest crossing time" wit
     write_file("slower.csv", tolerant_csv("0.001", "50"))
     expect run_command("slower.csv both.wav")
       == refusal("the recordings are too short for this pipe, which needs 2.1 s or more")
+  })
+}
+
+// The pump is behind the second sensor, and the true speeds are 3% above the given ones.
+const pump_with_faster_pipe: [u8] = embed "samples/pump_with_faster_pipe.wav"
+
+test "a pump behind a sensor is no location, though the speeds are off" with scenarios {
+  with_sample(tolerant_csv(), pump_with_faster_pipe, () => {
+    expect run_command("pipe.csv both.wav") == report_of_8_s(
+      1,
+      """
+        NO LOCATION: allowing for the speeds, the sound may come from behind the second sensor.
+        Move that sensor farther out and record again, or measure the speeds.
+
+            Shift  Strength  Clarity  Distance from the first sensor
+        145.64 ms     0.586     32.1  none: it may be at or behind the second sensor
+        """,
+      tolerant_crossing,
+    )
   })
 }

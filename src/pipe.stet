@@ -73,10 +73,16 @@ pub fn Pipe.crossing_time(self) -> Nanoseconds {
 
 // These two are rounded as `crossing_time` is, so with no tolerance all three are the same.
 pub fn Pipe.shortest_crossing(self) -> Nanoseconds {
+  claim result == shortest_through(@segments) and 0 < result <= time_through(@segments)
+  claim if not @has_tolerance() { result == time_through(@segments) }
+
   @segments.sum(segment => segment.shortest_time())
 }
 
 pub fn Pipe.longest_crossing(self) -> Nanoseconds {
+  claim result == longest_through(@segments) and result >= time_through(@segments)
+  claim if not @has_tolerance() { result == time_through(@segments) }
+
   @segments.sum(segment => segment.longest_time(:floor))
 }
 
@@ -86,6 +92,14 @@ pub data Spot { distance: Meters, segment: Size, offset: Meters }
 
 pub spec fn time_through(segments: [Segment]) -> Int {
   segments.sum(segment => segment.travel_time())
+}
+
+pub spec fn shortest_through(segments: [Segment]) -> Int {
+  segments.sum(segment => segment.shortest_time())
+}
+
+pub spec fn longest_through(segments: [Segment]) -> Int {
+  segments.sum(segment => segment.longest_time(:floor))
 }
 
 pub spec fn millimeters_in(segments: [Segment]) -> Int {

@@ -9,7 +9,7 @@ import ./verdict { Finding, Place, Verdict }
 const warning_clarity: Clarity = 7.0
 
 // Whether a report begins with the right words for its verdict.
-pub spec fn announces(report: [u8], result: Verdict) -> Bool {
+pub spec fn announces(report: [u8], pipe: Pipe, result: Verdict) -> Bool {
   match result {
     :no_clear_peak => report.starts_with("NO LOCATION: no steady peak")
     :ambiguous(_) => report.starts_with("AMBIGUOUS: ")
@@ -17,6 +17,12 @@ pub spec fn announces(report: [u8], result: Verdict) -> Bool {
       :in_pipe(spot) => report.starts_with("LEAK at {meters(spot.distance)} from the first sensor.")
       :no_shift => report.starts_with("NO LOCATION: the peak has no shift")
       :maybe_outside => report.starts_with("NO LOCATION: the peak is too broad")
+      :at_first_sensor if pipe.has_tolerance() => report.starts_with(
+        "NO LOCATION: allowing for the speeds, the sound may come from behind the first "
+      )
+      :at_second_sensor if pipe.has_tolerance() => report.starts_with(
+        "NO LOCATION: allowing for the speeds, the sound may come from behind the second "
+      )
       :at_first_sensor => report.starts_with("NO LOCATION: the sound comes from the first ")
       :at_second_sensor => report.starts_with("NO LOCATION: the sound comes from the second ")
       :too_large => report.starts_with("NO LOCATION: the peak's shift is too large")
@@ -38,23 +44,23 @@ spec fn warns_if_faint(report: [u8], result: Verdict) -> Bool {
 }
 
 pub fn text(pipe: Pipe, survey: Survey) -> Text {
-  claim announces(result.bytes, survey.verdict)
+  claim announces(result.bytes, pipe, survey.verdict)
   claim warns_if_faint(result.bytes, survey.verdict)
 
   findings = survey.verdict.findings()
   peaks = if findings.is_empty() { "" } else { "{peak_table(pipe, findings)}\n\n" }
-  "{headline(survey.verdict)}\n\n{peaks}{basis(pipe, survey)}\n"
+  "{headline(pipe, survey.verdict)}\n\n{peaks}{basis(pipe, survey)}\n"
 }
 
-fn headline(verdict: Verdict) -> Text {
-  claim announces(result.bytes, verdict)
+fn headline(pipe: Pipe, verdict: Verdict) -> Text {
+  claim announces(result.bytes, pipe, verdict)
 
   match verdict {
     :no_clear_peak => """
       NO LOCATION: no steady peak stands out from the noise.
       Record for longer, check that both sensors touch the pipe, or try other frequencies.
       """
-    :single(finding) => headline_for(finding)
+    :single(finding) => headline_for(pipe, finding)
     :ambiguous(findings) => """
       AMBIGUOUS: {findings.size} separate peaks are about equally strong.
       There may be several sources, or echoes. Move a sensor and record again before digging.
@@ -62,7 +68,7 @@ fn headline(verdict: Verdict) -> Text {
   }
 }
 
-fn headline_for(finding: Finding) -> Text {
+fn headline_for(pipe: Pipe, finding: Finding) -> Text {
   match finding.place {
     :in_pipe(spot) if finding.peak.clarity < warning_clarity => """
       LEAK at {meters(spot.distance)} from the first sensor.
@@ -77,8 +83,8 @@ fn headline_for(finding: Finding) -> Text {
       NO LOCATION: the peak is too broad to tell whether the sound comes from between the sensors.
       Move the sensors farther apart, or record for longer.
       """
-    :at_first_sensor => from_behind("first")
-    :at_second_sensor => from_behind("second")
+    :at_first_sensor => from_behind(pipe, "first")
+    :at_second_sensor => from_behind(pipe, "second")
     :too_large => """
       NO LOCATION: the peak's shift is too large for this pipe to explain.
       Check the lengths and speeds, and that the recordings began together.
@@ -87,7 +93,14 @@ fn headline_for(finding: Finding) -> Text {
   }
 }
 
-fn from_behind(sensor: Str) -> Text {
+fn from_behind(pipe: Pipe, sensor: Str) -> Text {
+  if pipe.has_tolerance() {
+    return """
+      NO LOCATION: allowing for the speeds, the sound may come from behind the {sensor} sensor.
+      Move that sensor farther out and record again, or measure the speeds.
+      """
+  }
+
   """
     NO LOCATION: the sound comes from the {sensor} sensor's position, or from behind it.
     Move that sensor farther out and record again.
@@ -102,7 +115,7 @@ fn table_rows(pipe: Pipe, findings: [Finding]) -> List<List<Text>> {
   // Below the headings, each finding has a row that ends with its own place.
   claim result.size == findings.size + 1
   claim every index, finding in findings {
-    result[index + 1].size == 4 and describes(result[index + 1][3].bytes, finding.place)
+    result[index + 1].size == 4 and describes(result[index + 1][3].bytes, pipe, finding.place)
   }
 
   headings: List<Text> = ["Shift", "Strength", "Clarity", "Distance from the first sensor"]
@@ -110,7 +123,7 @@ fn table_rows(pipe: Pipe, findings: [Finding]) -> List<List<Text>> {
 }
 
 fn row_for(pipe: Pipe, finding: Finding) -> List<Text> {
-  claim result.size == 4 and describes(result[3].bytes, finding.place)
+  claim result.size == 4 and describes(result[3].bytes, pipe, finding.place)
 
   peak = finding.peak
   strength = F64(peak.strength).to_fixed(3)
@@ -118,13 +131,17 @@ fn row_for(pipe: Pipe, finding: Finding) -> List<Text> {
 }
 
 // A cell has a distance just if there's a place to dig. People count segments from 1.
-spec fn describes(cell: [u8], place: Place) -> Bool {
+spec fn describes(cell: [u8], pipe: Pipe, place: Place) -> Bool {
   match place {
     :in_pipe(spot) => cell.starts_with(
       "{meters(spot.distance)}, which is {meters(spot.offset)} into segment {spot.segment + 1} ("
     )
     :no_shift => cell == "none: no shift, so it may be electrical".bytes
     :maybe_outside => cell == "none: it may be outside the sensors".bytes
+    :at_first_sensor if pipe.has_tolerance() =>
+      cell == "none: it may be at or behind the first sensor".bytes
+    :at_second_sensor if pipe.has_tolerance() =>
+      cell == "none: it may be at or behind the second sensor".bytes
     :at_first_sensor => cell == "none: at or behind the first sensor".bytes
     :at_second_sensor => cell == "none: at or behind the second sensor".bytes
     :too_large => cell.starts_with("none: the shift is too large")
@@ -133,7 +150,7 @@ spec fn describes(cell: [u8], place: Place) -> Bool {
 }
 
 fn position(pipe: Pipe, place: Place) -> Text {
-  claim describes(result.bytes, place)
+  claim describes(result.bytes, pipe, place)
 
   match place {
     :in_pipe(spot) => {
@@ -142,11 +159,16 @@ fn position(pipe: Pipe, place: Place) -> Text {
     }
     :no_shift => "none: no shift, so it may be electrical"
     :maybe_outside => "none: it may be outside the sensors"
-    :at_first_sensor => "none: at or behind the first sensor"
-    :at_second_sensor => "none: at or behind the second sensor"
+    :at_first_sensor => at_sensor(pipe, "first")
+    :at_second_sensor => at_sensor(pipe, "second")
     :too_large => "none: the shift is too large for this pipe"
     :too_faint => "none: too close to the noise"
   }
+}
+
+fn at_sensor(pipe: Pipe, sensor: Str) -> Text {
+  if pipe.has_tolerance() { return "none: it may be at or behind the {sensor} sensor" }
+  "none: at or behind the {sensor} sensor"
 }
 
 fn basis(pipe: Pipe, survey: Survey) -> Text {

@@ -6,10 +6,10 @@ fn peak(shift_ms: Int, strength: Strength = 0.5, clarity: peaks.Clarity = 12.5) 
   Peak { shift: shift_ms * 1_000_000, spread: 1_000_000, error: 0, strength, clarity }
 }
 
-fn report_on(found: [Peak], material: Str = "PVC") -> Text {
+fn report_on(found: [Peak], material: Str = "PVC", tolerance: pipe.Tolerance = 0) -> Text {
   mixed = Pipe.of([
     Segment { material: "iron", length: 60, speed: 1200 },
-    Segment { material, length: 40, speed: 400 },
+    Segment { material, length: 40, speed: 400, tolerance },
   ]) else panic("the pipe is valid")
   filter = Filter { low_hz: 10, high_hz: 2000 }
   result = verdict.judge(mixed, found, 70)
@@ -67,6 +67,14 @@ test "a report with no location says why, and names no place" {
   report = report_on([found])
   expect report.starts_with("NO LOCATION: {reason}")
   expect report.count(" m ") == 1 and not report.contains(" m,")  // That's the pipe's length.
+}
+
+test "with a tolerance, a sound only may be from behind a sensor" {
+  (shift_ms, sensor) = each((-140, "first"), (-150, "first"), (150, "second"), (165, "second"))
+  report = report_on([peak(shift_ms)], tolerance: 15)
+  expect report.lines()[0]
+    == "NO LOCATION: allowing for the speeds, the sound may come from behind the {sensor} sensor."
+  expect report.lines()[4].ends_with("  none: it may be at or behind the {sensor} sensor")
 }
 
 test "a report has the warning just if it's a LEAK with a clarity under 7" {

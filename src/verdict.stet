@@ -1,6 +1,6 @@
 // Decides what the peaks mean: one place to dig, several, or none.
 import ./peaks { Clarity, Peak, Strength }
-import ./pipe { Nanoseconds, Pipe, Spot, explains, time_through }
+import ./pipe { Nanoseconds, Pipe, Spot, explains, longest_through, shortest_through }
 
 // Chance alone almost never reaches this clarity. Only a peak that does gets a position.
 const clear: Clarity = 4.0
@@ -42,29 +42,30 @@ spec fn counts(peak: Peak, peaks: [Peak], tie: Int) -> Bool {
   }
 }
 
-// A peak gets a position if it's clear, its shift is under 99% of the crossing time and short of
-// that time by more than its error, and it's farther from zero than both 0.1 ms and that error, and
-// only then. Otherwise there's just one right reason. A sound at the first sensor reaches it a
-// whole crossing time early, and one at the second reaches it that much late.
+// A peak gets a position if it's clear, its shift is under 99% of the shortest crossing time and
+// short of that time by more than its error, and it's farther from zero than both 0.1 ms and that
+// error, and only then. Otherwise there's just one right reason. A sound at the first sensor
+// reaches it a whole crossing time early, and one at the second reaches it that much late.
 pub spec fn is_placed_right(pipe: Pipe, peak: Peak, place: Place) -> Bool {
-  crossing = time_through(pipe.segments)
+  shortest = shortest_through(pipe.segments)
+  longest = longest_through(pipe.segments)
   is_clear = peak.clarity >= 4.0
   match place {
     :in_pipe(spot) => is_clear
-      and 100 * peak.shift.abs() < 99 * crossing
-      and peak.shift.abs() + peak.error < crossing
+      and 100 * peak.shift.abs() < 99 * shortest
+      and peak.shift.abs() + peak.error < shortest
       and peak.shift.abs() > max(100_000, peak.error)
       and explains(pipe.segments, spot, peak.shift)
     :no_shift => is_clear
-      and 100 * peak.shift.abs() < 99 * crossing
-      and peak.shift.abs() + peak.error < crossing
+      and 100 * peak.shift.abs() < 99 * shortest
+      and peak.shift.abs() + peak.error < shortest
       and peak.shift.abs() <= max(100_000, peak.error)
     :maybe_outside => is_clear
-      and 100 * peak.shift.abs() < 99 * crossing
-      and peak.shift.abs() + peak.error >= crossing
-    :at_first_sensor => is_clear and 100 * (peak.shift + crossing).abs() <= crossing
-    :at_second_sensor => is_clear and 100 * (peak.shift - crossing).abs() <= crossing
-    :too_large => is_clear and 100 * peak.shift.abs() > 101 * crossing
+      and 100 * peak.shift.abs() < 99 * shortest
+      and peak.shift.abs() + peak.error >= shortest
+    :at_first_sensor => is_clear and 99 * shortest <= -100 * peak.shift <= 101 * longest
+    :at_second_sensor => is_clear and 99 * shortest <= 100 * peak.shift <= 101 * longest
+    :too_large => is_clear and 100 * peak.shift.abs() > 101 * longest
     :too_faint => not is_clear
   }
 }
@@ -309,7 +310,9 @@ fn place_of(pipe: Pipe, peak: Peak) -> Place {
   // Nobody is sent to dig for a sound that could be from behind a sensor, for all that's measured.
   claim if result is :in_pipe(_) {
     every true_shift: Int {
-      if (true_shift - peak.shift).abs() <= peak.error { true_shift.abs() < pipe.crossing_time() }
+      if (true_shift - peak.shift).abs() <= peak.error {
+        true_shift.abs() < pipe.shortest_crossing()
+      }
     }
   }
 
@@ -323,16 +326,17 @@ fn place_of(pipe: Pipe, peak: Peak) -> Place {
   if peak.clarity < clear { return :too_faint }
 
   // Any sound from behind a sensor has a shift of the whole crossing time, give or take an error of
-  // measurement. So within 1% of that, there's no telling where it comes from.
-  crossing = pipe.crossing_time()
+  // measurement. So within 1% of any time that the tolerances allow, there's no telling where it
+  // comes from.
+  shortest = pipe.shortest_crossing()
   size = peak.shift.abs()
-  if 100 * size > 101 * crossing { return :too_large }
-  if 100 * size >= 99 * crossing {
+  if 100 * size > 101 * pipe.longest_crossing() { return :too_large }
+  if 100 * size >= 99 * shortest {
     return if peak.shift < 0 { :at_first_sensor } else { :at_second_sensor }
   }
 
   // A broad or faint peak's error can be more than that.
-  if size + peak.error >= crossing { return :maybe_outside }
+  if size + peak.error >= shortest { return :maybe_outside }
 
   // Electrical interference reaches both channels at once.
   if size <= negligible_shift or size <= peak.error { return :no_shift }

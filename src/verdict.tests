@@ -61,6 +61,30 @@ test "a shift whose error reaches a sensor is nowhere" {
     == "at_first_sensor, maybe_outside, 3 m, 97 m, maybe_outside, at_second_sensor"
 }
 
+// Sound crosses this in 80 to 133.333_333 ms.
+fn place_with_tolerance(shift: Nanoseconds, error: peaks.Spread = 0) -> Place {
+  uncertain = Pipe.of([Segment { material: "iron", length: 100, speed: 1000, tolerance: 25 }])
+    else panic("the pipe is valid")
+  place_of(uncertain, Peak { ..peak(0), shift, error })
+}
+
+test "a sensor has the shifts from 99% of the shortest crossing time to 101% of the longest" {
+  (side, sensor) = each((-1, Place.at_first_sensor), (1, Place.at_second_sensor))
+  expect place_with_tolerance(side * 79_199_999) is :in_pipe(_)
+  expect place_with_tolerance(side * each(79_200_000, 100_000_000, 134_666_666)) == sensor
+  expect place_with_tolerance(side * 134_666_667) is :too_large
+}
+
+test "a shift whose error reaches the shortest crossing time is nowhere" {
+  shift = each(-75_000_000, 75_000_000)
+  expect place_with_tolerance(shift, error: 4_999_999) is :in_pipe(_)
+  expect place_with_tolerance(shift, error: 5_000_000) is :maybe_outside
+}
+
+test "a position goes by the given speeds, whatever the tolerance" {
+  expect place_with_tolerance(-40_000_000) == place_of(iron_pipe(), peak(-40))
+}
+
 test "a shift within 0.1 ms of zero, or within its error, is nowhere" {
   side = each(-1, 1)
   (limit, error) = each((100_000, 0), (100_000, 99_999), (3_000_000, 3_000_000))
