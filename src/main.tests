@@ -407,3 +407,59 @@ test "a pump behind a sensor is no location, though the speeds are off" with sce
     )
   })
 }
+
+test "a leak's stretch has its true place, though a speed is 10% off" with scenarios {
+  with_sample(tolerant_csv(), leak_with_faster_pvc, () => {
+    expect run_command("pipe.csv both.wav") == report_of_8_s(
+      0,
+      """
+        LEAK at 15.5 m from the first sensor.
+        Allowing for the speeds, it's between 6.4 m and 26.3 m.
+
+             Shift  Strength  Clarity  Distance from the first sensor
+        -124.24 ms     0.742     27.3  15.5 m, which is 15.5 m into segment 1 (cast iron); between 6.4 m and 26.3 m
+        """,
+      tolerant_crossing,
+    )
+  })
+}
+
+const four_sources: [u8] = embed "samples/four_sources.wav"
+
+test "rows whose stretches overlap stay separate" with scenarios {
+  with_sample(tolerant_csv(iron: ""), four_sources, () => {
+    expect run_command("pipe.csv both.wav") == report_of_8_s(
+      3,
+      """
+        AMBIGUOUS: 4 separate peaks are about equally strong.
+        There may be several sources, or echoes. Move a sensor and record again before digging.
+
+             Shift  Strength  Clarity  Distance from the first sensor
+        -175.02 ms     0.218     10.6  none: the shift is too large for this pipe
+        -108.34 ms     0.216     10.6  25.0 m, which is 25.0 m into segment 1 (cast iron); between 17.1 m and 35.7 m
+        -100.02 ms     0.220     10.6  30.0 m, which is 30.0 m into segment 1 (cast iron); between 22.1 m and 40.7 m
+         164.99 ms     0.220     11.0  none: it may be at or behind the second sensor
+        """,
+      "150.00 ms (136.96 to 167.65 ms)",
+    )
+  })
+}
+
+const faint_leak_in_pvc: [u8] = embed "samples/faint_leak_in_pvc.wav"
+
+test "a faint leak's stretch comes after its warning" with scenarios {
+  with_sample(tolerant_csv("2.5", "10"), faint_leak_in_pvc, () => {
+    expect run_command("pipe.csv both.wav") == report_of_8_s(
+      0,
+      """
+        LEAK at 89.9 m from the first sensor.
+        The peak is faint, and may be a sound that comes and goes. Record again before digging.
+        Allowing for the speeds, it's between 88.3 m and 91.6 m.
+
+           Shift  Strength  Clarity  Distance from the first sensor
+        99.60 ms     0.461      6.7  89.9 m, which is 29.9 m into segment 2 (PVC); between 88.3 m and 91.6 m
+        """,
+      "150.00 ms (139.69 to 162.39 ms)",
+    )
+  })
+}

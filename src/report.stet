@@ -1,7 +1,8 @@
 // Words a survey's result for the technician.
 import unicode
-import ./peaks { Clarity }
-import ./pipe { Meters, Nanoseconds, Pipe }
+import ./peaks { Clarity, Peak }
+import ./pipe { Meters, Nanoseconds, Pipe, Spot }
+import ./stretch
 import ./survey { Survey }
 import ./verdict { Finding, Place, Verdict }
 
@@ -32,12 +33,14 @@ pub spec fn announces(report: [u8], pipe: Pipe, result: Verdict) -> Bool {
 }
 
 // Whether a LEAK's first line is followed by the warning if its clarity is under 7, and otherwise
-// by the blank line above the table.
-spec fn warns_if_faint(report: [u8], result: Verdict) -> Bool {
+// by its stretch, or with no tolerance by the blank line above the table.
+spec fn warns_if_faint(report: [u8], pipe: Pipe, result: Verdict) -> Bool {
   :single(finding) = result else return true
   :in_pipe(spot) = finding.place else return true
   if finding.peak.clarity < 7.0 {
     report.starts_with("LEAK at {meters(spot.distance)} from the first sensor.\nThe peak is faint")
+  } else if pipe.has_tolerance() {
+    report.starts_with("LEAK at {meters(spot.distance)} from the first sensor.\nAllowing for ")
   } else {
     report.starts_with("LEAK at {meters(spot.distance)} from the first sensor.\n\n")
   }
@@ -45,7 +48,7 @@ spec fn warns_if_faint(report: [u8], result: Verdict) -> Bool {
 
 pub fn text(pipe: Pipe, survey: Survey) -> Text {
   claim announces(result.bytes, pipe, survey.verdict)
-  claim warns_if_faint(result.bytes, survey.verdict)
+  claim warns_if_faint(result.bytes, pipe, survey.verdict)
 
   findings = survey.verdict.findings()
   peaks = if findings.is_empty() { "" } else { "{peak_table(pipe, findings)}\n\n" }
@@ -70,11 +73,7 @@ fn headline(pipe: Pipe, verdict: Verdict) -> Text {
 
 fn headline_for(pipe: Pipe, finding: Finding) -> Text {
   match finding.place {
-    :in_pipe(spot) if finding.peak.clarity < warning_clarity => """
-      LEAK at {meters(spot.distance)} from the first sensor.
-      The peak is faint, and may be a sound that comes and goes. Record again before digging.
-      """
-    :in_pipe(spot) => "LEAK at {meters(spot.distance)} from the first sensor."
+    :in_pipe(spot) => leak_at(pipe, finding.peak, spot)
     :no_shift => """
       NO LOCATION: the peak has no shift, so it may be electrical interference.
       Check the cables. If it stays, move one sensor and record again.
@@ -91,6 +90,24 @@ fn headline_for(pipe: Pipe, finding: Finding) -> Text {
       """
     :too_faint => panic("a lone finding is the strongest clear peak")
   }
+}
+
+fn leak_at(pipe: Pipe, peak: Peak, spot: Spot) -> Text {
+  var lines = "LEAK at {meters(spot.distance)} from the first sensor."
+  if peak.clarity < warning_clarity {
+    lines += "\nThe peak is faint, and may be a sound that comes and goes. Record again before digging."
+  }
+
+  if pipe.has_tolerance() {
+    lines += "\nAllowing for the speeds, it's {between(pipe, peak)}."
+  }
+
+  lines
+}
+
+fn between(pipe: Pipe, peak: Peak) -> Text {
+  ends = stretch.around(pipe, peak.shift, peak.error)
+  "between {meters(ends.nearest)} and {meters(ends.farthest)}"
 }
 
 fn from_behind(pipe: Pipe, sensor: Str) -> Text {
@@ -127,7 +144,7 @@ fn row_for(pipe: Pipe, finding: Finding) -> List<Text> {
 
   peak = finding.peak
   strength = F64(peak.strength).to_fixed(3)
-  ["{milliseconds(peak.shift)} ms", strength, "{peak.clarity}", position(pipe, finding.place)]
+  ["{milliseconds(peak.shift)} ms", strength, "{peak.clarity}", position(pipe, finding)]
 }
 
 // A cell has a distance just if there's a place to dig. People count segments from 1.
@@ -149,13 +166,14 @@ spec fn describes(cell: [u8], pipe: Pipe, place: Place) -> Bool {
   }
 }
 
-fn position(pipe: Pipe, place: Place) -> Text {
-  claim describes(result.bytes, pipe, place)
+fn position(pipe: Pipe, finding: Finding) -> Text {
+  claim describes(result.bytes, pipe, finding.place)
 
-  match place {
+  match finding.place {
     :in_pipe(spot) => {
       segment = "segment {spot.segment + 1} ({pipe.segments[spot.segment].material})"
-      "{meters(spot.distance)}, which is {meters(spot.offset)} into {segment}"
+      ends = if pipe.has_tolerance() { "; {between(pipe, finding.peak)}" } else { "" }
+      "{meters(spot.distance)}, which is {meters(spot.offset)} into {segment}{ends}"
     }
     :no_shift => "none: no shift, so it may be electrical"
     :maybe_outside => "none: it may be outside the sensors"

@@ -90,6 +90,13 @@ test "a report has the warning just if it's a LEAK with a clarity under 7" {
   expect not report_on(shifts.map(shift => peak(shift, clarity: clarity))).contains("is faint")
 }
 
+test "only a position has a stretch, and only if some tolerance is above 0" {
+  found = [peak(-150), peak(0), peak(10), peak(20, 0.4, 3.5), peak(200)]
+  expect report_on(found, tolerance: 0.001).count("between") == 1
+  expect report_on([peak(10)], tolerance: 0.001).count("between 71.9 m and 72.1 m") == 2
+  expect not report_on(found).contains("between")
+}
+
 test "a material's name can't add lines to the report" {
   expect report_on([peak(10)], "a\nLEAK").lines().size == report_on([peak(10)]).lines().size
 }
