@@ -1,0 +1,108 @@
+import random
+import ./peaks { Peak }
+import ./true_pipe
+
+const millisecond = 1_000_000
+
+// Sound takes 50 ms through the iron and 100 ms through the plastic, at the given speeds.
+const iron = Segment { material: "iron", length: 60, speed: 1200 }
+const plastic = Segment { material: "PVC", length: 40, speed: 400, tolerance: 25 }
+
+fn peak(shift_ms: Int, error_ms: Int = 0, clarity: peaks.Clarity = 10.0) -> Peak {
+  error = error_ms * millisecond
+  Peak { shift: shift_ms * millisecond, spread: millisecond, error, strength: 0.5, clarity }
+}
+
+fn measured(index: Size, found: [Peak]) -> Measurement? {
+  mixed = Pipe.of([iron, plastic]) else panic("the pipe is valid")
+  of(mixed, index, verdict.judge(mixed, found, 70))
+}
+
+test "a sound from behind either sensor gives a speed" {
+  expect measured(1, [peak(each(-130, 130))])
+    == :speed(Figures { segment: 1, speed: 500, tolerance: 0 })
+}
+
+test "any other lone peak gives none, and nor does no peak" {
+  found: List<Peak> =
+    each([], [peak(150, clarity: 3.9)], [peak(0)], [peak(10)], [peak(125, 5)], [peak(190)])
+  expect measured(1, found) == :nothing_behind
+}
+
+test "an ambiguous verdict isn't measured" {
+  expect measured(1, [peak(-150), peak(each(10, 150))]) is none
+}
+
+test "the percentage covers the margin of error and the other segments' tolerances" {
+  // The plastic takes 80 to 100 ms, so its speed is from 400 to 500 m/s.
+  expect measured(1, [peak(140, 10)]) == :speed(Figures { segment: 1, speed: 444, tolerance: 12.7 })
+
+  // This iron takes at least 466.67 ms, so its speed is at most 1286 m/s.
+  expect figures_for([Segment { ..iron, length: 600 }, plastic], 0, 600 * millisecond, 0)
+    == Figures { segment: 0, speed: 1200, tolerance: 7.2 }
+}
+
+test "there's no speed if the other segments could take up all of the time" {
+  expect measured(0, [peak(each(130, 133))]) == :too_uncertain
+  expect figures_for([iron, plastic], 1, each(40, 50, 60) * millisecond, 10 * millisecond) is none
+}
+
+test "a percentage is at most 50" {
+  expect figures_for([iron], 0, 60 * millisecond, 20 * millisecond)?.tolerance == 50
+  expect figures_for([iron], 0, 60 * millisecond, 20 * millisecond + 1) is none
+}
+
+test "a speed is from 1 to 100,000, once it's rounded" {
+  expect figures_for([iron], 0, 599_998, 0)?.speed == 100_000
+  expect figures_for([iron], 0, 599_997, 0) is none
+  expect figures_for([iron], 0, 120_000 * millisecond, 0)
+    == Figures { segment: 0, speed: 1, tolerance: 50 }
+  expect figures_for([iron], 0, 120_000 * millisecond + 1, 0) is none
+}
+
+test "the longest segment's speed is too uncertain if it could take no time" {
+  longest = Segment { material: "", length: pipe.max_length, speed: 1 }
+  crossing = longest.travel_time()
+  expect figures_for([longest], 0, crossing, crossing - each(0, 1)) is none
+}
+
+test "the figures are those of the slow model" {
+  var rng = random.new(each(0..2000))
+  drawn = true_pipe.draw_pipe(edit rng)
+  index = rng.below(drawn.segments.size)
+  shortest = drawn.shortest_crossing()
+  crossing = shortest + rng.below(drawn.longest_crossing() - shortest + 1)
+  error = rng.below(crossing / 50)
+
+  length = F64(drawn.segments[index].length)
+  var others = copy drawn.segments
+  _ = others.remove(index)
+  times = true_pipe.all_allowed(others).flat_map(truth => {
+    [crossing - error, crossing + error].map(
+      time => F64(time) / 1e9 - true_pipe.seconds_through(truth)
+    )
+  })
+
+  found = figures_for(drawn.segments, index, crossing, error)
+  if times.any(time => time <= 0.0) {
+    expect found is none
+    return
+  }
+
+  given = others.map(other => true_pipe.TrueSegment {
+    length: F64(other.length),
+    speed: F64(other.speed),
+  })
+
+  speed = (length / (F64(crossing) / 1e9 - true_pipe.seconds_through(given))).round()
+  miss = times.map(time => (length / time / speed - 1.0).abs()).max_by(share => share)
+    else panic("some speeds are allowed")
+  tenths = (1000.0 * miss).ceil()
+  if speed < 1.0 or speed > 100_000.0 or tenths > 500.0 {
+    expect found is none
+  } else {
+    expect found is some(figures)
+      and F64(figures.speed) == speed
+      and F64(figures.tolerance.units) == 100.0 * tenths
+  }
+}
