@@ -9,8 +9,8 @@ import ./pipe_file
 import ./plan { Filter }
 import ./recordings { Recordings }
 import ./report
-import ./survey
-import ./verdict { Tie, Verdict }
+import ./survey { Survey }
+import ./verdict { Tie }
 import ./wav
 
 // Nothing is reported unless every file was intact, and the recordings belong together.
@@ -27,13 +27,14 @@ claim before io.write_stdout(_) {
 claim never uses Console except [io.write_stdout, cli.read, cli.report]
 
 // Estimates where a pipe is leaking, from two sensors that were recorded at once.
-// Exits with 0 for one location, 1 for none, 2 for an error, and 3 if the result is ambiguous.
+// Exits with 0 for one location or a speed, 1 for none, 2 for an error, and 3 if it's ambiguous.
 data Options {
   pipe: cli.File,              // a CSV file of material, length_m, speed_m_s, [tolerance_percent]
   recordings: List<cli.File>,  // a mono WAV file for each sensor, or one stereo file
   low: Hertz = 10,             // the lowest frequency to listen to
   high: Hertz = 3000,          // the highest frequency to listen to
   tie: Tie = 70,               // give every peak with this percentage of the best one's strength
+  measure: SegmentNumber?,     // measure this segment's speed, from a sound behind a sensor
 } where low < high, "--low must be below --high"
 
 Options is cli.Cli {
@@ -41,10 +42,12 @@ Options is cli.Cli {
   recordings as "RECORDING",
   low as "--low HZ",
   high as "--high HZ",
-  tie as "--tie PERCENT"
+  tie as "--tie PERCENT",
+  measure as "--measure N"
 }
 
 type Hertz = Int where it >= 1
+type SegmentNumber = Int where it >= 1
 
 const error_code = 2
 
@@ -68,8 +71,23 @@ fn read_recordings(files: [cli.File]) -> Recordings {
   Recordings.of(sounds) catch problem { fail Failure { message: problem.message } }
 }
 
-fn exit_code(found: Verdict) -> u8 {
-  match found {
+// People count segments from 1.
+fn index_to_measure(pipe: Pipe, asked: SegmentNumber?) -> Size? {
+  number = try asked
+  if number > pipe.segments.size {
+    segments = pipe.segments.size.with_noun("segment", "segments")
+    fail Failure { message: "--measure {number}: the pipe has only {segments}" }
+  }
+
+  number - 1
+}
+
+fn exit_code(found: Survey) -> u8 {
+  if found.measurement is some(measurement) {
+    return if measurement is :speed(_) { 0 } else { 1 }
+  }
+
+  match found.verdict {
     :single(finding) if finding.place is :in_pipe(_) => 0
     :single(_) | :no_clear_peak => 1
     :ambiguous(_) => 3
@@ -80,16 +98,19 @@ fn exit_code(found: Verdict) -> u8 {
 spec fn code_matches(code: Int, printed: [u8]) -> Bool {
   (code == 0 and printed.starts_with("LEAK at "))
     or (code == 1 and printed.starts_with("NO LOCATION: "))
+    or (code == 0 and printed.starts_with("SPEED: "))
+    or (code == 1 and printed.starts_with("NO SPEED: "))
     or (code == 3 and printed.starts_with("AMBIGUOUS: "))
 }
 
 fn run(options: Options) -> u8 {
   // All that's printed is the report on the survey of the pipe and the recordings that were read.
   claim if succeeds {
-    any survey.run(pipe, recordings, filter, tie) returned found {
+    any survey.run(pipe, recordings, filter, tie, measured) returned found {
       (any read_pipe(_) returned given { given == pipe })
         and (any read_recordings(_) returned given { identical(given, recordings) })
         and (filter.low_hz, filter.high_hz, tie) == (options.low, options.high, options.tie)
+        and measured == options.measure.map(number => number - 1)
         and verdict.is_valid(pipe, found.verdict)
         and io.printed() == report.text(pipe, found).bytes
     }
@@ -100,9 +121,10 @@ fn run(options: Options) -> u8 {
   }
 
   pipe = read_pipe(options.pipe)
+  measured = index_to_measure(pipe, options.measure)
   recordings = read_recordings(options.recordings)
   filter = Filter { low_hz: options.low, high_hz: options.high }
-  found = survey.run(pipe, recordings, filter, options.tie) catch problem {
+  found = survey.run(pipe, recordings, filter, options.tie, measured) catch problem {
     match problem {
       plan.Problem(unfit) => fail Failure { message: unfit.message() }
       recordings.Problem(clipped) => fail Failure { message: clipped.message }
@@ -113,7 +135,7 @@ fn run(options: Options) -> u8 {
     fail Failure { message: "the report is incomplete: {e.unquoted()}" }
   }
 
-  exit_code(found.verdict)
+  exit_code(found)
 }
 
 fn main() -> u8 {

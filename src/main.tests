@@ -126,7 +126,17 @@ test "frequencies that the recordings can't support are refused" with scenarios 
 }
 
 test "bad options are refused" with scenarios {
-  option = each("--low 0", "--low 3000", "--high 5", "--tie 0", "--tie 101")
+  option = each(
+    "--low 0",
+    "--low 3000",
+    "--high 5",
+    "--tie 0",
+    "--tie 101",
+    "--measure 0",
+    "--measure -1",
+    "--measure 1.5",
+    "--measure 3",
+  )
   with_files(Scene(seconds: 2), () => {
     result = run_command("pipe.csv both.wav {option}")
     expect result.exit_code == 2 and result.stdout.is_empty()
@@ -461,5 +471,64 @@ test "a faint leak's stretch comes after its warning" with scenarios {
         """,
       "150.00 ms (139.69 to 162.39 ms)",
     )
+  })
+}
+
+// The hydrant is behind the first sensor, and the PVC's true speed is 440 m/s.
+const hydrant_with_faster_pvc: [u8] = embed "samples/hydrant_with_faster_pvc.wav"
+
+test "a hydrant gives the speed in the PVC, but the iron's is too uncertain" with scenarios {
+  rows = """
+         Shift  Strength  Clarity  Distance from the first sensor
+    -140.93 ms     0.739     25.2  none: it may be at or behind the first sensor
+    """
+  with_sample(tolerant_csv(), hydrant_with_faster_pvc, () => {
+    speed = "SPEED: 440 m/s in segment 2 (PVC), give or take 3.1%."
+    expect run_command("pipe.csv both.wav --measure 2")
+      == report_of_8_s(0, "{speed}\n\n{rows}", tolerant_crossing)
+
+    no_speed = """
+      NO SPEED: this segment's speed would be too uncertain.
+      Put the sensors at its two ends, and record again.
+      """
+    expect run_command("pipe.csv both.wav --measure 1")
+      == report_of_8_s(1, "{no_speed}\n\n{rows}", tolerant_crossing)
+  })
+}
+
+test "a leak gives no speed" with scenarios {
+  with_sample(tolerant_csv(), leak_with_faster_pvc, () => {
+    expect run_command("pipe.csv both.wav --measure 2") == report_of_8_s(
+      1,
+      """
+        NO SPEED: no clear sound seems to come from behind a sensor.
+        Make a steady noise behind one and record again, or widen the tolerances.
+
+             Shift  Strength  Clarity  Distance from the first sensor
+        -124.24 ms     0.742     27.3  15.5 m, which is 15.5 m into segment 1 (cast iron); between 6.4 m and 26.3 m
+        """,
+      tolerant_crossing,
+    )
+  })
+}
+
+test "a speed can be measured with no tolerances" with scenarios {
+  var made = Scene()
+  made.add_leak(each(-149.0, 149.0))
+  with_files(made, () => {
+    expect reports(
+      "pipe.csv both.wav --measure 2",
+      0,
+      "SPEED: 404 m/s in segment 2 (PVC), give or take 0.1%.\n\n",
+    )
+  })
+}
+
+test "an ambiguous report is the same with --measure, if the pipe has that segment" with scenarios {
+  with_sample(tolerant_csv(), four_sources, () => {
+    result = run_command("pipe.csv both.wav --measure 2")
+    expect result.exit_code == 3 and result == run_command("pipe.csv both.wav")
+    expect run_command("pipe.csv both.wav --measure 3")
+      == refusal("--measure 3: the pipe has only 2 segments")
   })
 }

@@ -1,5 +1,7 @@
 // Words a survey's result for the technician.
+import printf
 import unicode
+import ./measure { Measurement }
 import ./peaks { Clarity, Peak }
 import ./pipe { Meters, Nanoseconds, Pipe, Spot }
 import ./stretch
@@ -46,13 +48,51 @@ spec fn warns_if_faint(report: [u8], pipe: Pipe, result: Verdict) -> Bool {
   }
 }
 
+// Whether a report begins with the right words for its measurement.
+spec fn announces_speed(report: [u8], measurement: Measurement) -> Bool {
+  match measurement {
+    :speed(figures) => report.starts_with(
+      "SPEED: {figures.speed.units / 1000} m/s in segment {figures.segment + 1} ("
+    )
+    :too_uncertain => report.starts_with("NO SPEED: this segment's speed would be too uncertain.")
+    :nothing_behind => report.starts_with("NO SPEED: no clear sound ")
+  }
+}
+
 pub fn text(pipe: Pipe, survey: Survey) -> Text {
-  claim announces(result.bytes, pipe, survey.verdict)
-  claim warns_if_faint(result.bytes, pipe, survey.verdict)
+  claim if survey.measurement is none { announces(result.bytes, pipe, survey.verdict) }
+  claim if survey.measurement is none { warns_if_faint(result.bytes, pipe, survey.verdict) }
+  claim if survey.measurement is some(measurement) { announces_speed(result.bytes, measurement) }
+
+  top = match survey.measurement {
+    some(measurement) => speed_headline(pipe, measurement)
+    none => headline(pipe, survey.verdict)
+  }
 
   findings = survey.verdict.findings()
   peaks = if findings.is_empty() { "" } else { "{peak_table(pipe, findings)}\n\n" }
-  "{headline(pipe, survey.verdict)}\n\n{peaks}{basis(pipe, survey)}\n"
+  "{top}\n\n{peaks}{basis(pipe, survey)}\n"
+}
+
+fn speed_headline(pipe: Pipe, measurement: Measurement) -> Text {
+  claim announces_speed(result.bytes, measurement)
+
+  match measurement {
+    :speed(figures) => {
+      material = printf.replace_control_chars(pipe.segments[figures.segment].material)
+      segment = "segment {figures.segment + 1} ({material})"
+      tenths = figures.tolerance.units / 100
+      "SPEED: {figures.speed.units / 1000} m/s in {segment}, give or take {tenths / 10}.{tenths % 10}%."
+    }
+    :too_uncertain => """
+      NO SPEED: this segment's speed would be too uncertain.
+      Put the sensors at its two ends, and record again.
+      """
+    :nothing_behind => """
+      NO SPEED: no clear sound seems to come from behind a sensor.
+      Make a steady noise behind one and record again, or widen the tolerances.
+      """
+  }
 }
 
 fn headline(pipe: Pipe, verdict: Verdict) -> Text {

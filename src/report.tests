@@ -6,14 +6,20 @@ fn peak(shift_ms: Int, strength: Strength = 0.5, clarity: peaks.Clarity = 12.5) 
   Peak { shift: shift_ms * 1_000_000, spread: 1_000_000, error: 0, strength, clarity }
 }
 
-fn report_on(found: [Peak], material: Str = "PVC", tolerance: pipe.Tolerance = 0) -> Text {
+fn report_on(
+  found: [Peak],
+  material: Str = "PVC",
+  tolerance: pipe.Tolerance = 0,
+  measured: Size? = none,
+) -> Text {
   mixed = Pipe.of([
     Segment { material: "iron", length: 60, speed: 1200 },
     Segment { material, length: 40, speed: 400, tolerance },
   ]) else panic("the pipe is valid")
   filter = Filter { low_hz: 10, high_hz: 2000 }
   result = verdict.judge(mixed, found, 70)
-  text(mixed, Survey { verdict: result, seconds: 4.0, filter, reach_seconds: 0.5 })
+  measurement = if measured is some(index) { measure.of(mixed, index, result) } else { none }
+  text(mixed, Survey { verdict: result, measurement, seconds: 4.0, filter, reach_seconds: 0.5 })
 }
 
 test "a leak's report" {
@@ -99,6 +105,21 @@ test "only a position has a stretch, and only if some tolerance is above 0" {
 
 test "a material's name can't add lines to the report" {
   expect report_on([peak(10)], "a\nLEAK").lines().size == report_on([peak(10)]).lines().size
+}
+
+test "a material's name can't add lines above a speed's table" {
+  expect report_on([peak(150)], "a\n\nLEAK", measured: 1).lines()[..2]
+    == ["SPEED: 400 m/s in segment 2 (a\u{fffd}\u{fffd}LEAK), give or take 0.0%.", ""]
+}
+
+test "measuring changes only the lines above the first blank one" {
+  shifts: List<Int> = each([], [0], [10], [-134], [150], [200])
+  found = shifts.map(shift => peak(shift, clarity: 6.0))
+  tolerance: pipe.Tolerance = each(0, 25)
+  (top, rest) = report_on(found, tolerance: tolerance, measured: each(0, 1)).cut_text("\n\n")
+  expect rest == report_on(found, tolerance: tolerance).cut_text("\n\n").1
+  expect (top.starts_with("SPEED: ") and top.lines().size == 1)
+    or (top.starts_with("NO SPEED: ") and top.lines().size == 2)
 }
 
 test meters {

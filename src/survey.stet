@@ -3,6 +3,7 @@ import ./clipping { is_clipped_hum }
 import ./correlation { Spectra }
 import ./drift
 import ./listening
+import ./measure { Measurement }
 import ./passing
 import ./peaks { Clarity, Peak }
 import ./pipe { Pipe, nanoseconds_per_second }
@@ -12,7 +13,13 @@ import ./steady
 import ./verdict { Tie, Verdict, is_valid }
 
 // The verdict, and what it was based on.
-pub data Survey { verdict: Verdict, seconds: F64, filter: Filter, reach_seconds: F64 }
+pub data Survey {
+  verdict: Verdict,
+  measurement: Measurement? = none,  // Only if one was asked for, and the verdict isn't ambiguous.
+  seconds: F64,
+  filter: Filter,
+  reach_seconds: F64,
+}
 
 // A verdict, and the plan that led to it. The clarity and the drift are those of the clearest peak,
 // even if it isn't steady, since a drift can make a leak seem to come and go.
@@ -21,7 +28,14 @@ data Analysis { verdict: Verdict, plan: Plan, clarity: Clarity = 0, drift: F64? 
 // Cutting out a noise makes a drift seem larger, so undoing it can take a few tries.
 const max_retimings = 3
 
-pub fn run(pipe: Pipe, recordings: Recordings, filter: Filter, tie: Tie) -> Survey {
+// `measured` is the index of a segment whose speed is wanted.
+pub fn run(
+  pipe: Pipe,
+  recordings: Recordings,
+  filter: Filter,
+  tie: Tie,
+  measured: Size? = none,
+) -> Survey {
   claim if succeeds { is_valid(pipe, result.verdict) }
 
   // Every analysis has the options that were asked for, however the recordings were edited for it.
@@ -39,6 +53,7 @@ pub fn run(pipe: Pipe, recordings: Recordings, filter: Filter, tie: Tie) -> Surv
 
   plan = plan_for(pipe, recordings, filter)
   result = analyze_without_drift(pipe, recordings, plan, tie)
+  measurement = if measured is some(index) { measure.of(pipe, index, result.verdict) } else { none }
   if result.verdict.findings().any(row => row.place is :in_pipe(_)) {
     recordings.refuse_clipped_hum()
   }
@@ -46,6 +61,7 @@ pub fn run(pipe: Pipe, recordings: Recordings, filter: Filter, tie: Tie) -> Surv
   rate = F64(recordings.sample_rate)
   Survey {
     verdict: result.verdict,
+    measurement,
     seconds: F64(recordings.first.size) / rate,
     filter: result.plan.filter,
     reach_seconds: F64(result.plan.reach) / rate,
