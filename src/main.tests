@@ -532,3 +532,24 @@ test "an ambiguous report is the same with --measure, if the pipe has that segme
       == refusal("--measure 3: the pipe has only 2 segments")
   })
 }
+
+test "a clipped hum is refused in place of a speed, but not where there's none" with scenarios {
+  var made = Scene(seconds: 8)
+  made.add_buzz(50.0, harmonics: 8, level: 2000.0, drift_hz: 0.05, shift_ms: 5.0)
+  made.clip_share(0.005)
+  with_files(made, () => {
+    clipped = refusal("the first sensor's recording is clipped, so check its gain and record again")
+
+    // Sound crosses this in the hum's 5 ms, of which the second segment has too little to measure.
+    write_file(
+      "short.csv",
+      "material,length_m,speed_m_s,tolerance_percent\niron,5.9,1200,10\niron,0.1,1200,\n",
+    )
+    expect reports("short.csv both.wav", 1, "NO LOCATION: allowing for the speeds")
+    expect reports("short.csv both.wav --measure 2", 1, "NO SPEED: this segment's")
+    expect run_command("short.csv both.wav --measure 1") == clipped
+
+    // Here, the table below a NO SPEED would have a position.
+    expect run_command("pipe.csv both.wav --measure 1") == clipped
+  })
+}

@@ -45,8 +45,10 @@ pub fn run(
       and used.filter.high_hz == min(filter.high_hz, recordings.sample_rate / 2)
   }
 
-  // Nobody is given a place to dig from a recording that's found to be a clipped hum.
-  claim if succeeds and (any row in result.verdict.findings() { row.place is :in_pipe(_) }) {
+  // Nobody is given a place to dig, or a speed, from a recording that's found to be a clipped hum.
+  claim if succeeds
+      and (result.measurement is some(:speed(_))
+        or any row in result.verdict.findings() { row.place is :in_pipe(_) }) {
     not is_clipped_hum(recordings.first, recordings.sample_rate)
       and not is_clipped_hum(recordings.second, recordings.sample_rate)
   }
@@ -54,9 +56,8 @@ pub fn run(
   plan = plan_for(pipe, recordings, filter)
   result = analyze_without_drift(pipe, recordings, plan, tie)
   measurement = if measured is some(index) { measure.of(pipe, index, result.verdict) } else { none }
-  if result.verdict.findings().any(row => row.place is :in_pipe(_)) {
-    recordings.refuse_clipped_hum()
-  }
+  has_position = result.verdict.findings().any(row => row.place is :in_pipe(_))
+  if has_position or measurement is some(:speed(_)) { recordings.refuse_clipped_hum() }
 
   rate = F64(recordings.sample_rate)
   Survey {
