@@ -1,7 +1,12 @@
 // Works out one segment's speed from a sound behind a sensor, which crosses the whole pipe.
 import ./peaks { Spread }
-import ./pipe { MetersPerSecond, Nanoseconds, Percent, Pipe, Segment, Speed, Tolerance }
+import ./pipe {
+  MetersPerSecond, Nanoseconds, Percent, Pipe, Segment, Speed, Tolerance, are_allowed, bound_times,
+  shortest_through, time_through,
+}
 import ./verdict { Verdict }
+
+part proofs/measure
 
 // Figures that a pipe's description can take, for the segment that has this index. The speed is in
 // whole meters a second, and the tolerance is in tenths of a percent.
@@ -12,6 +17,24 @@ pub type Measurement = speed(Figures) | too_uncertain | nothing_behind
 // Measures the segment that has this index. Returns none if the verdict is ambiguous.
 pub fn of(pipe: Pipe, index: Size, found: Verdict) -> Measurement? {
   require index < pipe.segments.size
+  claim (result is none) == (found is :ambiguous(_))
+  claim match found {
+    :single(finding) if finding.place is :at_first_sensor | :at_second_sensor => {
+      figures = figures_for(pipe.segments, index, finding.peak.shift.abs(), finding.peak.error)
+      if figures is some(right) { result == :speed(right) } else { result == :too_uncertain }
+    }
+    else => result is none | some(:nothing_behind)
+  }
+
+  // Whatever the true speeds are, the percentage covers this segment's.
+  claim if result is some(:speed(figures)) and found is :single(finding) {
+    every times: List<Int> {
+      if are_allowed(pipe.segments, times)
+          and (times.sum() - finding.peak.shift.abs()).abs() <= finding.peak.error {
+        covers(figures, pipe.segments[index].length.units, times[index])
+      }
+    }
+  }
 
   match found {
     :ambiguous(_) => none
@@ -24,26 +47,82 @@ pub fn of(pipe: Pipe, index: Size, found: Verdict) -> Measurement? {
   }
 }
 
+// Whether sound that passes through this many millimeters in this time has a speed within the
+// figures' tolerance, whose units are hundred-thousandths of their speed.
+spec fn covers(figures: Figures, length: Int, time: Int) -> Bool {
+  time * (figures.speed.units * (100_000 - figures.tolerance.units))
+    <= length * 1_000_000_000 * 100_000
+    <= time * (figures.speed.units * (100_000 + figures.tolerance.units))
+}
+
 // Returns none if the other segments could take up all of the crossing time, or if the figures are
 // beyond what a description can take.
 fn figures_for(segments: [Segment], index: Size, crossing: Nanoseconds, error: Spread) -> Figures? {
+  require index < segments.size
+  claim if result is some(figures) {
+    figures.segment == index
+      and figures.speed.units % 1000 == 0
+      and figures.tolerance.units % 100 == 0
+  }
+
+  // The speed is to the nearest 1 m/s, in the time that the others leave at their given speeds.
+  claim if result is some(figures) {
+    time = crossing - (time_through(segments) - segments[index].travel_time())
+    (figures.speed.units - 500) * time
+      <= segments[index].length.units * 1_000_000_000
+      < (figures.speed.units + 500) * time
+  }
+
+  claim if result is some(figures) {
+    every times: List<Int> {
+      if are_allowed(segments, times) and (times.sum() - crossing).abs() <= error {
+        covers(figures, segments[index].length.units, times[index])
+      }
+    }
+  }
+
   own = segments[index]
-  others = segments[..index] + segments[index + 1..]
 
   // The segment's own time is what the others leave.
-  least = crossing - error - others.sum(other => other.longest_time(:ceiling))
-  given = crossing - others.sum(other => other.travel_time())
-  most = crossing + error - others.sum(other => other.shortest_time())
+  least = crossing - error - sum_of_others(segments, index, other => other.longest_time(:ceiling))
+  given = crossing - sum_of_others(segments, index, other => other.travel_time())
+  most = crossing + error - sum_of_others(segments, index, other => other.shortest_time())
   if least <= 0 { return none }
 
   // Dividing this by a time gives millimeters a second, which are a speed's units.
   span = own.length.units * pipe.nanoseconds_per_second
   whole = (span / given + 500) / 1000
   speed = try Speed.of(MetersPerSecond.units(1000 * whole))
+  lowest = span / most
+  highest = span.ceil_div(least)
 
   // A tenth of a percent of the speed is `whole` millimeters a second.
-  miss = max(span.ceil_div(least) - speed.units, speed.units - span / most)
+  miss = max(highest - speed.units, speed.units - lowest)
   tenths = miss.ceil_div(whole)
   tolerance = try Tolerance.of(Percent.units(try tenths.checked_mul(100)))
-  Figures { segment: index, speed, tolerance }
+  figures = Figures { segment: index, speed, tolerance }
+  prove given > 0
+  prove (speed.units - 500) * given <= span < (speed.units + 500) * given
+  prove 100_000 * miss <= speed.units * tolerance.units
+  prove every times: List<Int> {
+    if are_allowed(segments, times) and (times.sum() - crossing).abs() <= error {
+      covers(figures, own.length.units, times[index])
+    }
+  } by {
+    bound_others(segments, times, index)
+    prove least <= times[index]
+    prove times[index] <= most
+    prove lowest * times[index] <= span <= highest * times[index]
+    covers_between(figures, own.length.units, times[index], lowest, highest)
+  }
+
+  figures
+}
+
+fn sum_of_others(
+  segments: [Segment],
+  index: Size,
+  time: fn(Segment) -> Nanoseconds,
+) -> Nanoseconds {
+  segments.sum(time) - time(segments[index])
 }

@@ -29,10 +29,20 @@ pub fn Segment.travel_time(self) -> Nanoseconds {
 }
 
 // The travel time at the highest speed that the tolerance allows, rounded down.
-pub fn Segment.shortest_time(self) -> Nanoseconds { @time_at(100 + @tolerance, :floor) }
+pub fn Segment.shortest_time(self) -> Nanoseconds {
+  claim 0 < result <= @travel_time()
+  claim every time: Int { (time >= result) == is_slow_enough(self, time) }
+
+  @time_at(100 + @tolerance, :floor)
+}
 
 // The travel time at the lowest speed that the tolerance allows.
 pub fn Segment.longest_time(self, rounding: Round) -> Nanoseconds {
+  claim if rounding is :floor | :ceiling { result >= @travel_time() }
+  claim if rounding is :ceiling {
+    every time: Int { (time <= result) == is_fast_enough(self, time) }
+  }
+
   @time_at(100 - @tolerance, rounding)
 }
 
@@ -44,6 +54,35 @@ fn Segment.time_at(self, share: Percent, rounding: Round) -> Nanoseconds {
     @speed.units * share.units,
     rounding,
   ) else panic("sound passes through a segment in under three days")
+}
+
+// These say whether a true travel time, rounded either way to the nanosecond, is within a segment's
+// tolerance. A tolerance's units are hundred-thousandths of the speed.
+spec fn is_slow_enough(segment: Segment, time: Int) -> Bool {
+  (time + 1) * (segment.speed.units * (100_000 + segment.tolerance.units))
+    > segment.length.units * 1_000_000_000 * 100_000
+}
+
+spec fn is_fast_enough(segment: Segment, time: Int) -> Bool {
+  (time - 1) * (segment.speed.units * (100_000 - segment.tolerance.units))
+    < segment.length.units * 1_000_000_000 * 100_000
+}
+
+// Whether these could be the segments' true travel times. None depends on another.
+pub spec fn are_allowed(segments: [Segment], times: [Int]) -> Bool {
+  times.size == segments.size and every index, segment in segments {
+    is_slow_enough(segment, times[index]) and is_fast_enough(segment, times[index])
+  }
+}
+
+// The true time through any run of segments is between its two extremes.
+pub proof fn bound_times(segments: [Segment], times: [Int], start: Int, end: Int) {
+  require are_allowed(segments, times) and 0 <= start <= end <= segments.size
+  claim shortest_through(segments[start..end]) <= times[start..end].sum()
+  claim times[start..end].sum()
+    <= segments[start..end].sum(segment => segment.longest_time(:ceiling))
+
+  if start < end { bound_times(segments, times, start, end - 1) }
 }
 
 // The segments are in order, from the first sensor to the second.

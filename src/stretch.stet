@@ -1,6 +1,11 @@
 // Works out how far along the pipe a leak could be, when the speeds and the shift aren't exact.
 import ./peaks { Spread }
-import ./pipe { Meters, Nanoseconds, Pipe, Segment }
+import ./pipe {
+  Meters, Nanoseconds, Pipe, Segment, Spot, are_allowed, bound_times, millimeters_in,
+  shortest_through,
+}
+
+part proofs/stretch
 
 // Both ends are distances from the first sensor, in whole tenths of a meter.
 pub data Stretch { nearest: Meters, farthest: Meters }
@@ -12,13 +17,55 @@ const millimeters_per_tenth = 100
 // Covers each place that any allowed speeds give, for any shift within `error` of this one.
 pub fn around(pipe: Pipe, shift: Nanoseconds, error: Spread) -> Stretch {
   require shift.abs() + error < pipe.shortest_crossing()
+  claim result.nearest.units % 100 == 0 and result.farthest.units % 100 == 0 and result.nearest >= 0
 
-  nearest = millimeters_to(:nearest, pipe.segments, shift - error)
-  farthest = millimeters_to(:farthest, pipe.segments, shift + error)
-  Stretch {
-    nearest: Meters.units(nearest - nearest % millimeters_per_tenth),
-    farthest: Meters.units(farthest.round_up(millimeters_per_tenth)),
+  // Whatever the true speeds are, a leak whose shift is within the margin is within the stretch.
+  claim every times: List<Int> {
+    every leak: Spot {
+      if are_allowed(pipe.segments, times)
+          and causes(pipe.segments, times, leak, shift - error, shift + error) {
+        result.nearest <= leak.distance <= result.farthest
+      }
+    }
   }
+
+  nearest = spot_at(:nearest, pipe.segments, shift - error)
+  farthest = spot_at(:farthest, pipe.segments, shift + error)
+  prove every times: List<Int> {
+    every leak: Spot {
+      if are_allowed(pipe.segments, times)
+          and causes(pipe.segments, times, leak, shift - error, shift + error) {
+        nearest.distance <= leak.distance <= farthest.distance
+      }
+    }
+  } by {
+    if are_allowed(pipe.segments, times)
+        and causes(pipe.segments, times, leak, shift - error, shift + error) {
+      none_is_beyond(:nearest, pipe.segments, times, leak, shift - error, shift + error, nearest)
+      none_is_beyond(:farthest, pipe.segments, times, leak, shift - error, shift + error, farthest)
+    }
+  }
+
+  Stretch {
+    nearest: Meters.units(nearest.distance.units - nearest.distance.units % millimeters_per_tenth),
+    farthest: Meters.units(farthest.distance.units.round_up(millimeters_per_tenth)),
+  }
+}
+
+// Whether a leak has a shift from `least` to `most`, if these are the true travel times. Its own
+// segment's time is shared between the two sensors, in proportion to the length on each side.
+spec fn causes(segments: [Segment], times: [Int], leak: Spot, least: Int, most: Int) -> Bool {
+  if leak.segment >= segments.size or times.size != segments.size { return false }
+  length = segments[leak.segment].length.units
+  others = times[..leak.segment].sum() - times[leak.segment + 1..].sum()
+  own_by_length = (2 * leak.offset.units - length) * times[leak.segment]
+  is_on(segments, leak) and (least - others) * length <= own_by_length <= (most - others) * length
+}
+
+spec fn is_on(segments: [Segment], spot: Spot) -> Bool {
+  spot.segment < segments.size
+    and 0 <= spot.offset <= segments[spot.segment].length
+    and spot.distance.units == millimeters_in(segments[..spot.segment]) + spot.offset.units
 }
 
 // For one shift, a leak is nearest if sound is slow in the segments before it, and fast in those
@@ -31,18 +78,39 @@ fn End.time_after(self, segment: Segment) -> Nanoseconds {
   if self is :nearest { segment.shortest_time() } else { segment.longest_time(:ceiling) }
 }
 
+// The shift of a leak at the start of this segment, at the speeds that suit this end.
+spec fn shift_at_joint(end: End, segments: [Segment], index: Int) -> Int {
+  if not (0 <= index <= segments.size) { return 0 }
+  segments[..index].sum(segment => end.time_before(segment))
+    - segments[index..].sum(segment => end.time_after(segment))
+}
+
+spec fn is_end(end: End, segments: [Segment], shift: Int, spot: Spot) -> Bool {
+  if not is_on(segments, spot) { return false }
+  here = segments[spot.segment]
+  left = shift - shift_at_joint(end, segments, spot.segment)
+  0 < left <= end.time_before(here) + end.time_after(here)
+    and spot.offset.units == offset_in(end, here, left - end.time_after(here))
+}
+
 // Finds the nearest or the farthest place that could cause this shift, rounded outward.
-fn millimeters_to(end: End, segments: [Segment], shift: Nanoseconds) -> Int {
-  // What's left is how much `shift` exceeds that of a leak at the start of the segment.
-  var left = shift + segments.sum(segment => end.time_after(segment)), start = 0
-  for segment in segments {
+fn spot_at(end: End, segments: [Segment], shift: Nanoseconds) -> Spot {
+  proved require shift.abs() < shortest_through(segments)
+  claim is_end(end, segments, shift, result)
+
+  var left = shift + segments.sum(segment => end.time_after(segment)), start: Meters = 0
+  for index, segment in segments {
+    invariant left == shift - shift_at_joint(end, segments, index) and left > 0
+    invariant start.units == millimeters_in(segments[..index])
+
     through = end.time_before(segment) + end.time_after(segment)
     if left <= through {
-      return start + offset_in(end, segment, left - end.time_after(segment))
+      offset = Meters.units(offset_in(end, segment, left - end.time_after(segment)))
+      return Spot { distance: start + offset, segment: index, offset }
     }
 
     left -= through
-    start += segment.length.units
+    start += segment.length
   }
 
   panic("a shift within the shortest crossing time falls in some segment")

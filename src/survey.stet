@@ -37,6 +37,12 @@ pub fn run(
   measured: Size? = none,
 ) -> Survey {
   claim if succeeds { is_valid(pipe, result.verdict) }
+  claim if succeeds {
+    match measured {
+      some(index) => result.measurement == measure.of(pipe, index, result.verdict)
+      none => result.measurement is none
+    }
+  }
 
   // Every analysis has the options that were asked for, however the recordings were edited for it.
   claim before verdict.on_all(_, _, used) { used == tie }

@@ -1,6 +1,8 @@
 // Decides what the peaks mean: one place to dig, several, or none.
 import ./peaks { Clarity, Peak, Strength }
-import ./pipe { Nanoseconds, Pipe, Spot, explains, longest_through, shortest_through }
+import ./pipe {
+  Nanoseconds, Pipe, Spot, are_allowed, bound_times, explains, longest_through, shortest_through,
+}
 
 // Chance alone almost never reaches this clarity. Only a peak that does gets a position.
 const clear: Clarity = 4.0
@@ -68,6 +70,16 @@ pub spec fn is_placed_right(pipe: Pipe, peak: Peak, place: Place) -> Bool {
     :too_large => is_clear and 100 * peak.shift.abs() > 101 * longest
     :too_faint => not is_clear
   }
+}
+
+// A sound from behind a sensor has a shift of the whole true crossing time. Whichever of the
+// allowed speeds are the true ones, that's beyond the margin of error of any place to dig.
+pub proof fn no_digging_for_a_sound_behind(pipe: Pipe, finding: Finding, times: [Int]) {
+  require is_placed_right(pipe, finding.peak, finding.place) and finding.place is :in_pipe(_)
+  require are_allowed(pipe.segments, times)
+  claim finding.peak.shift.abs() + finding.peak.error < times.sum()
+
+  bound_times(pipe.segments, times, 0, times.size)
 }
 
 // What's true of any verdict on this pipe, whichever peaks it came from.
