@@ -3,13 +3,16 @@ import printf
 import unicode
 import ./measure { Measurement }
 import ./peaks { Clarity, Peak }
-import ./pipe { Meters, Nanoseconds, Pipe, Spot }
+import ./pipe { Meters, Nanoseconds, Pipe, Spot, Tolerance }
 import ./stretch
 import ./survey { Survey }
-import ./verdict { Finding, Place, Verdict }
+import ./verdict { Finding, Verdict }
 
 // Most of the sounds that come and go and still pass for a leak are below this. Some are far above.
 const warning_clarity: Clarity = 7.0
+
+const faint_warning: Str =
+  "\nThe peak is faint, and may be a sound that comes and goes. Record again before digging."
 
 // Whether a report begins with the right words for its verdict.
 pub spec fn announces(report: [u8], pipe: Pipe, result: Verdict) -> Bool {
@@ -48,11 +51,22 @@ spec fn warns_if_faint(report: [u8], pipe: Pipe, result: Verdict) -> Bool {
   }
 }
 
-// Whether a report begins with the right words for its measurement.
-spec fn announces_speed(report: [u8], measurement: Measurement) -> Bool {
+// Whether a LEAK on a pipe with a tolerance has its own peak's stretch, after any warning.
+spec fn gives_stretch(report: [u8], pipe: Pipe, result: Verdict) -> Bool {
+  :single(finding) = result else return true
+  :in_pipe(spot) = finding.place else return true
+  if not pipe.has_tolerance() { return true }
+  warning = if finding.peak.clarity < 7.0 { faint_warning } else { "" }
+  report.starts_with(
+    "LEAK at {meters(spot.distance)} from the first sensor.{warning}\nAllowing for the speeds, it's {between(pipe, finding.peak)}."
+  )
+}
+
+// Whether a report begins with the right words for its measurement, and with its own figures.
+spec fn announces_speed(report: [u8], pipe: Pipe, measurement: Measurement) -> Bool {
   match measurement {
     :speed(figures) => report.starts_with(
-      "SPEED: {figures.speed.units / 1000} m/s in segment {figures.segment + 1} ("
+      "SPEED: {figures.speed.units / 1000} m/s in {segment_named(pipe, figures.segment)}, give or take {percent(figures.tolerance)}."
     )
     :too_uncertain => report.starts_with("NO SPEED: this segment's speed would be too uncertain.")
     :nothing_behind => report.starts_with("NO SPEED: no clear sound ")
@@ -62,7 +76,10 @@ spec fn announces_speed(report: [u8], measurement: Measurement) -> Bool {
 pub fn text(pipe: Pipe, survey: Survey) -> Text {
   claim if survey.measurement is none { announces(result.bytes, pipe, survey.verdict) }
   claim if survey.measurement is none { warns_if_faint(result.bytes, pipe, survey.verdict) }
-  claim if survey.measurement is some(measurement) { announces_speed(result.bytes, measurement) }
+  claim if survey.measurement is none { gives_stretch(result.bytes, pipe, survey.verdict) }
+  claim if survey.measurement is some(measurement) {
+    announces_speed(result.bytes, pipe, measurement)
+  }
 
   top = match survey.measurement {
     some(measurement) => speed_headline(pipe, measurement)
@@ -75,14 +92,12 @@ pub fn text(pipe: Pipe, survey: Survey) -> Text {
 }
 
 fn speed_headline(pipe: Pipe, measurement: Measurement) -> Text {
-  claim announces_speed(result.bytes, measurement)
+  claim announces_speed(result.bytes, pipe, measurement)
 
   match measurement {
     :speed(figures) => {
-      material = printf.replace_control_chars(pipe.segments[figures.segment].material)
-      segment = "segment {figures.segment + 1} ({material})"
-      tenths = figures.tolerance.units / 100
-      "SPEED: {figures.speed.units / 1000} m/s in {segment}, give or take {tenths / 10}.{tenths % 10}%."
+      speed = "{figures.speed.units / 1000} m/s in {segment_named(pipe, figures.segment)}"
+      "SPEED: {speed}, give or take {percent(figures.tolerance)}."
     }
     :too_uncertain => """
       NO SPEED: this segment's speed would be too uncertain.
@@ -93,6 +108,13 @@ fn speed_headline(pipe: Pipe, measurement: Measurement) -> Text {
       Make a steady noise behind one and record again, or widen the tolerances.
       """
   }
+}
+
+// A material's name mustn't add lines to the report.
+fn segment_named(pipe: Pipe, index: Size) -> Text {
+  claim result.starts_with("segment {index + 1} (")
+
+  "segment {index + 1} ({printf.replace_control_chars(pipe.segments[index].material)})"
 }
 
 fn headline(pipe: Pipe, verdict: Verdict) -> Text {
@@ -134,10 +156,7 @@ fn headline_for(pipe: Pipe, finding: Finding) -> Text {
 
 fn leak_at(pipe: Pipe, peak: Peak, spot: Spot) -> Text {
   var lines = "LEAK at {meters(spot.distance)} from the first sensor."
-  if peak.clarity < warning_clarity {
-    lines += "\nThe peak is faint, and may be a sound that comes and goes. Record again before digging."
-  }
-
+  if peak.clarity < warning_clarity { lines += faint_warning }
   if pipe.has_tolerance() {
     lines += "\nAllowing for the speeds, it's {between(pipe, peak)}."
   }
@@ -146,6 +165,9 @@ fn leak_at(pipe: Pipe, peak: Peak, spot: Spot) -> Text {
 }
 
 fn between(pipe: Pipe, peak: Peak) -> Text {
+  spec right = stretch.around(pipe, peak.shift, peak.error)
+  claim result == "between {meters(right.nearest)} and {meters(right.farthest)}"
+
   ends = stretch.around(pipe, peak.shift, peak.error)
   "between {meters(ends.nearest)} and {meters(ends.farthest)}"
 }
@@ -172,7 +194,7 @@ fn table_rows(pipe: Pipe, findings: [Finding]) -> List<List<Text>> {
   // Below the headings, each finding has a row that ends with its own place.
   claim result.size == findings.size + 1
   claim every index, finding in findings {
-    result[index + 1].size == 4 and describes(result[index + 1][3].bytes, pipe, finding.place)
+    result[index + 1].size == 4 and describes(result[index + 1][3].bytes, pipe, finding)
   }
 
   headings: List<Text> = ["Shift", "Strength", "Clarity", "Distance from the first sensor"]
@@ -180,7 +202,7 @@ fn table_rows(pipe: Pipe, findings: [Finding]) -> List<List<Text>> {
 }
 
 fn row_for(pipe: Pipe, finding: Finding) -> List<Text> {
-  claim result.size == 4 and describes(result[3].bytes, pipe, finding.place)
+  claim result.size == 4 and describes(result[3].bytes, pipe, finding)
 
   peak = finding.peak
   strength = F64(peak.strength).to_fixed(3)
@@ -188,11 +210,16 @@ fn row_for(pipe: Pipe, finding: Finding) -> List<Text> {
 }
 
 // A cell has a distance just if there's a place to dig. People count segments from 1.
-spec fn describes(cell: [u8], pipe: Pipe, place: Place) -> Bool {
-  match place {
+spec fn describes(cell: [u8], pipe: Pipe, finding: Finding) -> Bool {
+  match finding.place {
     :in_pipe(spot) => cell.starts_with(
       "{meters(spot.distance)}, which is {meters(spot.offset)} into segment {spot.segment + 1} ("
     )
+      and if pipe.has_tolerance() {
+        cell.ends_with("; {between(pipe, finding.peak)}")
+      } else {
+        cell.ends_with(")")
+      }
     :no_shift => cell == "none: no shift, so it may be electrical".bytes
     :maybe_outside => cell == "none: it may be outside the sensors".bytes
     :at_first_sensor if pipe.has_tolerance() =>
@@ -207,7 +234,7 @@ spec fn describes(cell: [u8], pipe: Pipe, place: Place) -> Bool {
 }
 
 fn position(pipe: Pipe, finding: Finding) -> Text {
-  claim describes(result.bytes, pipe, finding.place)
+  claim describes(result.bytes, pipe, finding)
 
   match finding.place {
     :in_pipe(spot) => {
@@ -258,6 +285,19 @@ fn meters(length: Meters) -> Text {
 
   tenths = (length.units + 50) / 100
   "{tenths / 10}.{tenths % 10} m"
+}
+
+fn percent(tolerance: Tolerance) -> Text {
+  claim if tolerance.units % 100 == 0 {
+    any whole: Int {
+      any digit in 0..10 {
+        result == "{whole}.{digit}%" and 1000 * whole + 100 * digit == tolerance.units
+      }
+    }
+  }
+
+  tenths = tolerance.units / 100
+  "{tenths / 10}.{tenths % 10}%"
 }
 
 fn milliseconds(time: Nanoseconds) -> Text { (F64(time) / 1e6).to_fixed(2) }
