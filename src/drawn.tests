@@ -3,6 +3,7 @@ import ./pipe { Pipe, Segment }
 import ./plan { Filter }
 import ./recordings
 import ./scene { Scene }
+import ./stretch
 import ./survey
 
 const speed = 350.0
@@ -407,4 +408,48 @@ test "a drift between the clocks neither splits leaks, nor merges them, nor move
 
   made.add_drift(ppm: made.draw(30.0, 200.0) * if made.rng.chance(0.5) { 1.0 } else { -1.0 })
   expect are_near(distances_in(made), leaks, tolerance: 0.2)
+}
+
+// 60 m of iron and 40 m of PVC, whose speeds are from tables.
+fn pipe_from_tables() -> Pipe {
+  Pipe.of([
+    Segment { material: "iron", length: 60, speed: 1200, tolerance: 5 },
+    Segment { material: "PVC", length: 40, speed: 400, tolerance: 15 },
+  ]) else panic("the pipe is valid")
+}
+
+// Draws true speeds for the iron and the PVC, each at one end of its tolerance or anywhere in it.
+fn draw_speeds(edit made: Scene) -> (F64, F64) {
+  iron = made.draw(1100.0, 1300.0).clamp(1140.0, 1260.0)
+  (iron, made.draw(300.0, 500.0).clamp(340.0, 460.0))
+}
+
+test "a leak is within its stretch, whatever the true speeds" {
+  var made = Scene(seed: each(0..20), seconds: 8)
+  (iron, plastic) = draw_speeds(edit made)
+  meters = made.draw(25.0, 90.0)
+  to_first = min(meters, 60.0) / iron + max(meters - 60.0, 0.0) / plastic
+  shift_ms = 1000.0 * (2.0 * to_first - 60.0 / iron - 40.0 / plastic)
+  made.add_rush(made.draw_rush(max_low_hz: 400.0, clarity: 16.0), shift_ms)
+
+  given = pipe_from_tables()
+  result = survey.run(given, made.recordings(), Filter { low_hz: 10, high_hz: 3000 }, 70)
+  :single(finding) = result.verdict else panic("one leak is one peak")
+  expect finding.place is :in_pipe(_)
+  ends = stretch.around(given, finding.peak.shift, finding.peak.error)
+  expect F64(ends.nearest) <= meters <= F64(ends.farthest)
+}
+
+test "a hydrant has no position, and its percentage covers the true speed, whatever that is" {
+  var made = Scene(seed: each(0..10), seconds: 8)
+  (iron, plastic) = draw_speeds(edit made)
+  shift_ms = each(-1000.0, 1000.0) * (60.0 / iron + 40.0 / plastic)
+  made.add_rush(made.draw_rush(max_low_hz: 400.0, clarity: 16.0), shift_ms)
+
+  filter = Filter { low_hz: 10, high_hz: 3000 }
+  result = survey.run(pipe_from_tables(), made.recordings(), filter, 70, measured: 1)
+  expect result.verdict is :single(finding)
+    and finding.place is :at_first_sensor | :at_second_sensor
+  expect result.measurement is some(:speed(figures))
+    and (plastic / F64(figures.speed) - 1.0).abs() <= F64(figures.tolerance) / 100.0
 }
