@@ -17,6 +17,8 @@ The pipe has a row for each segment, in order from the first sensor, in meters a
     cast iron,60,1200
     PVC,40,400
 
+If a speed isn't exact, [give it a tolerance, or measure it](#when-the-speeds-come-from-tables).
+
 The recordings are uncompressed WAV files with the same sample rate and length. **They must begin at
 the same instant,** since a small offset looks just like a leak somewhere else. Keep both sensors
 on the pipe from start to end. Aim for 10 seconds or more, and for 30 in plastic or beside a road.
@@ -46,6 +48,8 @@ To try it, make up a recording of two leaks, at 30 m and 72 m:
 |-|-|-|
 | `LEAK` | 0 | One clear peak stands alone, and it's inside the pipe. |
 | `NO LOCATION` | 1 | No peak is clear, or the lone peak has no shift, may be at or behind a sensor, or is too large for the pipe. |
+| `SPEED` | 0 | With `--measure`, the lone peak is or may be at or behind a sensor, and gives a speed. |
+| `NO SPEED` | 1 | With `--measure`, there's no such peak, or the speed would be too uncertain. |
 | An error | 2 | A file or an option is wrong, or the report couldn't be written. |
 | `AMBIGUOUS` | 3 | Several separate peaks are about equally strong. |
 
@@ -68,12 +72,14 @@ recorders, a difference between their clocks can give interference a shift, and 
 over 1% of the samples are at its highest or lowest value, even if it holds a real leak. Less than
 that is enough for a hum that's far louder than all else. So if over a quarter of a recording's
 seconds are clipped at all and are nearly all hum, it's refused in place of any report that has a
-position. Lower the gain, and record again.
+position or a speed. Lower the gain, and record again. **A hum that's distorted in some other way
+isn't looked for,** and can be a `LEAK`. Rounding to 8 bits with almost no hiss can do that, and so
+can clipping that had noise added afterward.
 
 **Passing noise.** In a recording of 30 s or more, one passing noise of up to 5 s doesn't hide or
 move a leak whose clarity would be 15 or more without it. That holds however loud the noise is,
-whenever it comes, and whether one sensor hears it or both, on a pipe that sound crosses in under
-2 s (700 m of PE). On a longer pipe, record for longer. The noise is cut out of both recordings, so
+whenever it comes, and whether one sensor hears it or both, on a pipe whose longest crossing time is
+under 2 s (700 m of PE). On a longer pipe, record for longer. The noise is cut out of both, so
 the clarity is a little lower. A longer noise, or a second one, can still hide a leak. A sound
 that's heard for under half of such a recording isn't listed, however often it comes, unless it or
 an echo of it is so faint or so rapid that its pauses are lost in the noise. Then it can be a
@@ -95,17 +101,75 @@ about 1 / (the sound's bandwidth) merge into one peak. Two leaks with the same f
 about half as clear as one would be, so a pair in plastic may need a longer recording. A sound whose
 frequencies travel at different speeds may get several rows.
 
+## When the speeds come from tables
+
+Add the column `tolerance_percent`, from 0 to 50, to say how far off each speed may be. An empty
+cell is 0. Here's the whole job, on a made-up pipe that leaks at 10 m, and whose PVC really carries
+sound at 440 m/s. Only the top of each report is shown.
+
+**1. Locate.** A position still goes by the given speeds, and gains a *stretch*. That covers every
+place that the allowed speeds and the peak's margin of error could give.
+
+    $ cat examples/from_tables.csv
+    material,length_m,speed_m_s,tolerance_percent
+    cast iron,60,1200,5
+    PVC,40,400,15
+    $ python3 examples/make_recording.py examples/true_speeds.csv out/leak.wav 10
+    $ out/leakfind examples/from_tables.csv out/leak.wav
+    LEAK at 15.5 m from the first sensor.
+    Allowing for the speeds, it's between 6.5 m and 26.3 m.
+
+**2. Measure.** Leave the sensors where they are, open a hydrant behind either one, and record. Then
+give `--measure` the number of the segment whose speed you want, counting from 1.
+
+    $ python3 examples/make_recording.py examples/true_speeds.csv out/hydrant.wav 0
+    $ out/leakfind examples/from_tables.csv out/hydrant.wav --measure 2
+    SPEED: 440 m/s in segment 2 (PVC), give or take 3.1%.
+
+**3. Locate again.** Copy both figures into the pipe's description. The first recording will do.
+
+    $ sed 's/400,15/440,3.1/' examples/from_tables.csv > out/measured.csv
+    $ out/leakfind out/measured.csv out/leak.wav
+    LEAK at 10.0 m from the first sensor.
+    Allowing for the speeds, it's between 7.2 m and 12.7 m.
+
+With any tolerance above 0, the Pipe line adds the shortest and longest crossing times. A recording
+must last eight times the longest. A shift from 99% of the shortest to 101% of the longest may be at
+or behind a sensor, and gets no position. So for a real leak near a sensor, move that sensor farther
+out, or measure the speeds.
+
+A measured speed's percentage comes from the other segments' tolerances and the margin of error. If
+it would be over 50, or the speed isn't from 1 to 100,000 m/s, there's `NO SPEED`. Put the sensors
+at that segment's two ends, and describe just that segment. Measuring works with no tolerances too,
+but only if the crossing time is within 1% of the given one.
+
+**The hydrant has to drown out the leak.** If the two are about equally strong, the result is
+`AMBIGUOUS`. If only a leak just inside a sensor is heard, it's taken for the hydrant, and the speed
+comes out too high. So check that the peak goes away or moves when the hydrant is shut.
+
 ## What's proved
 
 **Positions,** for any pipe, and any peaks that were found:
 - A position is the place that causes its peak's shift, going by each segment's own length and
   speed. That's to the millimeter, with each segment's travel time rounded to the nanosecond. It's
   never outside the sensors.
-- A peak gets a position only if it's clear, its shift is under 99% of the time that sound takes to
-  cross the pipe, its margin of error doesn't reach a sensor, and its shift is farther from zero
-  than both 0.1 ms and that margin. Every listed peak that meets all four conditions gets one.
+- A peak gets a position only if it's clear, its shift is under 99% of the shortest crossing time,
+  its margin of error doesn't reach that time, and its shift is farther from zero than both 0.1 ms
+  and that margin. Every listed peak that meets all four conditions gets one.
 - Any other listed peak gets the right reason: too faint, at the first sensor, at the second, too
   large, too broad to be sure that it's between the sensors, or no shift.
+
+**Tolerances and speeds,** if each segment's true speed is within its tolerance, and the true shift
+is within the peak's margin of error. True travel times are taken to the nanosecond, and a leak's
+place to the millimeter.
+- The leak is within its stretch, whose ends are whole tenths of a meter. That the stretch is no
+  wider than it need be is only tested.
+- A sound from behind a sensor gets no position.
+- If the sound is from behind a sensor, a measured speed's percentage covers the true speed. That
+  it's the least that does is only tested, and so is telling when a speed is too uncertain.
+- A speed comes only from a lone peak that is or may be at or behind a sensor. It's for the segment
+  that was asked for, and goes by the others' given speeds, to the nearest 1 m/s.
+- With no tolerance above 0, the shortest and longest crossing times are the given one.
 
 **Which peaks are listed,** in one analysis of the recordings, out of those that were found steady:
 - If a way of listening has a clear peak, its verdict lists exactly those that have a clarity of 3
@@ -124,11 +188,14 @@ to the verdict, and the choice of analysis when a passing noise is cut out or th
 
 **The report:**
 - All that a successful run prints is the report on the pipe and the recordings that it read.
-- The exit code is 0 just when that begins with `LEAK at`, 1 with `NO LOCATION`, and 3 with
-  `AMBIGUOUS`. The headline is the right one for the verdict. A run that fails exits with 2.
+- The exit code is 0 just when that begins with `LEAK at` or `SPEED`, 1 with `NO LOCATION` or
+  `NO SPEED`, and 3 with `AMBIGUOUS`. The headline is the right one for the verdict, or for the
+  measurement. A run that fails exits with 2.
 - A `LEAK`'s second line is the warning just when its clarity is under 7.0.
 - The distance in the headline, and the distance and segment in each row, are the verdict's own, to
   the nearest 0.1 m. For the rows, that's as far as the table's cells, which a library lays out.
+- With a tolerance above 0, a `LEAK` and each row with a position give their own peak's stretch. A
+  `SPEED` gives the speed and the percentage that were worked out.
 
 **Damaged and mismatched input:**
 - A WAV file is accepted only if its chunks are whole up to the end of the samples, its format is a
@@ -137,9 +204,11 @@ to the verdict, and the choice of analysis when a passing noise is cut out or th
 - The recordings are accepted just when they're two channels with the same rate and length, that
   aren't silent, identical, or found to be clipped or copies of each other. The channels stay in
   their order.
-- Of those, one that's found to be a clipped hum never gives a position. That's checked on every run
-  that has one. It's only tested that this finds the hums that matter, and spares other recordings.
-- Each row that the CSV library reads becomes a segment, in order, with its own length and speed.
+- Of those, one that's found to be a clipped hum never gives a position or a speed. That's checked
+  on every run that has one. It's only tested that this finds the hums that matter, and spares other
+  recordings.
+- Each row that the CSV library reads becomes a segment, in order, with its own length, speed and
+  tolerance.
 - If a file can't be read or is refused, no report is printed, and a message goes to standard error.
 
 Damage that leaves a file well formed, such as changed samples or a mistyped speed, isn't noticed.
@@ -148,7 +217,8 @@ Damage that leaves a file well formed, such as changed samples or a mistyped spe
 
 - Opening the files in their order, decoding the samples, reading the CSV's cells, telling that a
   recording is clipped, is a clipped hum, or is a louder, quieter or inverted copy of the other, and
-  refusing those that are too short.
+  refusing those that are too short. So is going by the longest crossing time, for that and for
+  the search.
 - All of the signal processing: cutting out a passing noise, undoing a drift between the clocks,
   filtering, weighting the bands, finding the peaks, telling them from ripples and from sounds that
   come and go, and measuring their shift, width, margin of error, strength and clarity. So it's
@@ -158,6 +228,7 @@ Damage that leaves a file well formed, such as changed samples or a mistyped spe
 - The order of the rows, the report's other figures, and the wording of the messages.
 
 The tests use made-up recordings of faint and loud leaks, hiss, echoes, mains hum, knocks, trucks,
-crosstalk, clipping and drifting clocks, many of them drawn at random. Nothing has been tried on a
-real pipe. The ranges of lengths and speeds are checked at run time, as are indexes and overflow
-outside the WAV reader.
+crosstalk, clipping, drifting clocks and wrong speeds, many of them drawn at random. Stretches and
+measured speeds are compared with a slow model. Nothing has been tried on a real pipe. The ranges of
+lengths, speeds and tolerances are checked at run time, as are indexes and overflow outside the WAV
+reader.

@@ -42,6 +42,21 @@ expect_text 'at or behind the second sensor'
 survey 1
 expect_text 'no steady peak'
 
+# The whole job, as README.md shows it: locate, measure, and locate again.
+python3 "$examples/make_recording.py" "$examples/true_speeds.csv" leak.wav 10
+expect_exit 0 "$examples/from_tables.csv" leak.wav
+expect_text 'LEAK at 15.5 m from the first sensor.'
+expect_text "it's between 6.5 m and 26.3 m."
+
+python3 "$examples/make_recording.py" "$examples/true_speeds.csv" hydrant.wav 0
+expect_exit 0 "$examples/from_tables.csv" hydrant.wav --measure 2
+expect_text 'SPEED: 440 m/s in segment 2 (PVC), give or take 3.1%.'
+
+sed 's/400,15/440,3.1/' "$examples/from_tables.csv" > measured.csv
+expect_exit 0 measured.csv leak.wav
+expect_text 'LEAK at 10.0 m from the first sensor.'
+expect_text "it's between 7.2 m and 12.7 m."
+
 expect_exit 2 missing.csv made.wav
 expect_text 'missing.csv: no such file or folder'
 

@@ -1,0 +1,3 @@
+material,length_m,speed_m_s
+cast iron,60,1200
+PVC,40,440
