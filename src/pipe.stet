@@ -101,7 +101,11 @@ pub fn Pipe.of(take segments: List<Segment>) -> Pipe? {
 
 pub fn Pipe.length(self) -> Meters { @segments.sum(segment => segment.length) }
 
-pub fn Pipe.has_tolerance(self) -> Bool { @segments.any(segment => segment.tolerance > 0) }
+pub fn Pipe.has_tolerance(self) -> Bool {
+  claim result == not every segment in @segments { segment.tolerance == 0 }
+
+  @segments.any(segment => segment.tolerance > 0)
+}
 
 // The time that sound takes from one sensor to the other, at the given speeds.
 pub fn Pipe.crossing_time(self) -> Nanoseconds {
