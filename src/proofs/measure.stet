@@ -12,8 +12,6 @@ proof fn bound_others(segments: [Segment], times: [Int], index: Int) {
 
   bound_times(segments, times, 0, index)
   bound_times(segments, times, index + 1, segments.size)
-  prove segments == segments[..index] + [own] + segments[index + 1..]
-  prove times == times[..index] + [times[index]] + times[index + 1..]
 }
 
 // Figures that reach two speeds cover any speed between them.

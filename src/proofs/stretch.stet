@@ -120,10 +120,7 @@ proof fn joints_in_order(segments: [Segment], times: [Int], early: Int, late: In
   claim millimeters_in(segments[..early]) <= millimeters_in(segments[..late])
   claim true_shift_at(times, early) + (late - early) <= true_shift_at(times, late)
 
-  if early < late {
-    joints_in_order(segments, times, early, late - 1)
-    across(:nearest, segments, times, late - 1)
-  }
+  if early < late { joints_in_order(segments, times, early, late - 1) }
 }
 
 // A leak's own segment adds at most its whole time to the shift, and takes that away only at its
@@ -166,7 +163,6 @@ proof fn offset_is_outermost(
     prove added * length <= (2 * offset - length) * time
     prove added * length <= (2 * offset - length) * used
   } else {
-    prove added * length >= (2 * offset - length) * time
     prove added * length >= (2 * offset - length) * used
   }
 }
