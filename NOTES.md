@@ -1,11 +1,11 @@
 # Notes
 
 ## Open questions about the spec
-- **Should a SPEED say that it takes the sound to be from behind a sensor?** If the hydrant isn't
-  heard, a leak just inside a sensor has a peak that "may be at or behind" it, and the ticket makes
-  that shift the crossing time. The speed then comes out too high, and its percentage can miss the
-  true one. Nothing in one recording tells the two apart, so rule 13 is only for a sound that really
-  is at or behind a sensor.
+- **With a delay, should a peak that has no shift as recorded get a position or a speed?** The
+  ticket says that the report goes by the corrected shift. But interference at the recorder never
+  passes through the link, so `--delay 40` would make it a LEAK at 78 m in examples/pipe.csv,
+  against rule 8. A delay near the crossing time would make it a SPEED, against rule 13. So it gets
+  neither. The cost is a second spot on the pipe where a real leak needs a sensor moved.
 
 ## Rules that must always hold
 1. The distance I'm given accounts for each segment's own length and sound speed.
@@ -19,13 +19,17 @@
 6. Hiss, hum or a passing noise never becomes a place to dig. The owner accepts that a sound that
    comes and goes can, if its pauses are lost in the noise.
 7. Damaged or mismatched input is refused with a reason, and never gives a location.
-8. A peak with no shift never becomes a place to dig.
+8. A peak with no shift never becomes a place to dig, whether that's as recorded or once the delay
+   is added.
 9. Clipping, however slight, never turns a hum into a place to dig.
 10. I'm warned of every LEAK with a clarity under 7, and of no other.
 11. If the true speeds are within my tolerances, and the true shift within the margin of error, the
     leak is within its stretch.
 12. A sound that any allowed speeds could put behind a sensor never becomes a place to dig.
-13. On rule 11's terms, a measured speed's percentage covers the true speed.
+13. On rule 11's terms, a measured speed's percentage covers the true speed. The owner accepts that
+    one recording can't tell a sound behind a sensor from a leak just inside it.
+14. Every position, stretch and speed that I'm given allows for the delay.
+15. A delay of 0 is the same as none, and changes no answer.
 
 ## Other rules
 - A peak at a sensor isn't a dig location, since any sound from behind the sensor gives the same
@@ -46,8 +50,16 @@
   crossing time. The speed goes by the other segments' given speeds, to the nearest 1 m/s. Its
   percentage is the least, in tenths, that covers what their tolerances and the margin of error
   allow. The segment's own tolerance doesn't limit either figure.
+- A SPEED's second line says that it assumes a sound from behind a sensor, and names that sensor.
 - There's NO SPEED if the pipe's description couldn't take both figures, or for any other lone peak,
   or none. AMBIGUOUS is the same with `--measure` as without.
+- `--delay` is added to each peak's shift once the peaks are found, and is taken to be exact. The
+  table and the rest of the report go by that corrected shift, but the Searched line gives the
+  shifts as recorded. The Pipe line leaves the delay out, and a last line gives it.
+- A delay's two decimal places go by its value, so `40.120` is accepted, and `40.125` isn't.
+- With a delay, a peak with no shift as recorded is listed at its corrected shift. It's called "no
+  shift" only if it has no other reason for having no position. If it's at or behind a sensor,
+  `--measure` gives a NO SPEED that says that it may be interference.
 - If a shift that's too large, or a peak with no shift, is about as strong as one that fits the
   pipe, the result is ambiguous, and only the one that fits gets a position. If it's much stronger,
   there's no location.
@@ -67,11 +79,12 @@
   recording's highest or lowest value. It's nearly all hum if the sound between its tones has under
   0.1% of its power, or under a tenth of the share of its samples that are clipped.
 - A recording that's so quiet that it has only a few values can be refused as clipped.
-- A recording must last eight times the longest crossing time. It's also refused if it's too short
-  to resolve its range of frequencies, as under about 3 s is for a range of 100 Hz.
-- Frequencies above half the sample rate are left out, and the report gives the range that was used.
+- A recording must last eight times the sum of the longest crossing time and the delay's size. It's
+  also refused if it's too short to resolve its range of frequencies, as under about 3 s is for a
+  range of 100 Hz.
 - Shifts are searched up to an eighth of the recording or 2 s, whichever is less, but always to 1.25
-  times the longest crossing time. A sound with a larger shift than that gives no peak.
+  times that sum. A sound with a larger shift than that, as recorded, gives no peak.
+- Frequencies above half the sample rate are left out, and the report gives the range that was used.
 - Two summits are separate peaks if the correlation between them dips below 80% of the lower one,
   and by more than the hiss of frequencies with no leak in them could make it.
 - A row of summits that one source could make, by being loud in two ranges of frequencies, is one
@@ -95,8 +108,8 @@
   under 16 s.
 - A sound that begins late and ends early can be ignored too, if it's missing from a fifth of the
   recording or more.
-- The limit on passing noise is for pipes whose longest crossing time is under 2 s. On a longer one,
-  a leak near a sensor can need more than 30 s.
+- The limit on passing noise is for pipes whose longest crossing time is under 2 s, with the delay's
+  size added. On a longer one, a leak near a sensor can need more than 30 s.
 - Two barely clear leaks may need a longer recording. Until then, a row may have no position, or one
   leak or both may be lost in the noise.
 - A sound whose frequencies travel at different speeds may get several rows, and so may a leak
