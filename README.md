@@ -125,6 +125,7 @@ give `--measure` the number of the segment whose speed you want, counting from 1
     $ python3 examples/make_recording.py examples/true_speeds.csv out/hydrant.wav 0
     $ out/leakfind examples/from_tables.csv out/hydrant.wav --measure 2
     SPEED: 440 m/s in segment 2 (PVC), give or take 3.1%.
+    This assumes a sound from behind the first sensor. Check that the peak goes when the hydrant is shut.
 
 **3. Locate again.** Copy both figures into the pipe's description. The first recording will do.
 

@@ -84,7 +84,7 @@ fn index_to_measure(pipe: Pipe, asked: SegmentNumber?) -> Size? {
 
 fn exit_code(found: Survey) -> u8 {
   if found.measurement is some(measurement) {
-    return if measurement is :speed(_) { 0 } else { 1 }
+    return if measurement is :speed(_, _) { 0 } else { 1 }
   }
 
   match found.verdict {

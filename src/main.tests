@@ -483,7 +483,10 @@ test "a hydrant gives the speed in the PVC, but the iron's is too uncertain" wit
     -140.93 ms     0.739     25.2  none: it may be at or behind the first sensor
     """
   with_sample(tolerant_csv(), hydrant_with_faster_pvc, () => {
-    speed = "SPEED: 440 m/s in segment 2 (PVC), give or take 3.1%."
+    speed = """
+      SPEED: 440 m/s in segment 2 (PVC), give or take 3.1%.
+      This assumes a sound from behind the first sensor. Check that the peak goes when the hydrant is shut.
+      """
     expect run_command("pipe.csv both.wav --measure 2")
       == report_of_8_s(0, "{speed}\n\n{rows}", tolerant_crossing)
 
@@ -514,13 +517,14 @@ test "a leak gives no speed" with scenarios {
 
 test "a speed can be measured with no tolerances" with scenarios {
   var made = Scene()
-  made.add_leak(each(-149.0, 149.0))
+  (shift_ms, sensor) = each((-149.0, "first"), (149.0, "second"))
+  made.add_leak(shift_ms)
   with_files(made, () => {
-    expect reports(
-      "pipe.csv both.wav --measure 2",
-      0,
-      "SPEED: 404 m/s in segment 2 (PVC), give or take 0.1%.\n\n",
-    )
+    speed = """
+      SPEED: 404 m/s in segment 2 (PVC), give or take 0.1%.
+      This assumes a sound from behind the {sensor} sensor. Check that the peak goes when the hydrant is shut.
+      """
+    expect reports("pipe.csv both.wav --measure 2", 0, "{speed}\n\n")
   })
 }
 

@@ -12,7 +12,10 @@ part proofs/measure
 // whole meters a second, and the tolerance is in tenths of a percent.
 pub data Figures { segment: Size, speed: Speed, tolerance: Tolerance }
 
-pub type Measurement = speed(Figures) | too_uncertain | nothing_behind
+pub type Sensor = first | second
+
+// A speed holds only if the sound really is from behind that sensor.
+pub type Measurement = speed(Figures, behind: Sensor) | too_uncertain | nothing_behind
 
 // Measures the segment that has this index. Returns none if the verdict is ambiguous.
 pub fn of(pipe: Pipe, index: Size, found: Verdict) -> Measurement? {
@@ -21,13 +24,18 @@ pub fn of(pipe: Pipe, index: Size, found: Verdict) -> Measurement? {
   claim match found {
     :single(finding) if finding.place is :at_first_sensor | :at_second_sensor => {
       figures = figures_for(pipe.segments, index, finding.peak.shift.abs(), finding.peak.error)
-      if figures is some(right) { result == :speed(right) } else { result == :too_uncertain }
+      sensor: Sensor = if finding.place is :at_first_sensor { :first } else { :second }
+      if figures is some(right) {
+        result == :speed(right, sensor)
+      } else {
+        result == :too_uncertain
+      }
     }
     else => result is none | some(:nothing_behind)
   }
 
   // Whatever the true speeds are, the percentage covers this segment's.
-  claim if result is some(:speed(figures)) and found is :single(finding) {
+  claim if result is some(:speed(figures, _)) and found is :single(finding) {
     every times: List<Int> {
       if are_allowed(pipe.segments, times)
           and (times.sum() - finding.peak.shift.abs()).abs() <= finding.peak.error {
@@ -41,7 +49,7 @@ pub fn of(pipe: Pipe, index: Size, found: Verdict) -> Measurement? {
     :single(finding) if finding.place is :at_first_sensor | :at_second_sensor => {
       figures = figures_for(pipe.segments, index, finding.peak.shift.abs(), finding.peak.error)
         else return :too_uncertain
-      :speed(figures)
+      :speed(figures, if finding.place is :at_first_sensor { :first } else { :second })
     }
     :single(_) | :no_clear_peak => :nothing_behind
   }

@@ -18,9 +18,10 @@ fn measured(index: Size, found: [Peak]) -> Measurement? {
   of(mixed, index, verdict.judge(mixed, found, 70))
 }
 
-test "a sound from behind either sensor gives a speed" {
-  expect measured(1, [peak(each(-130, 130))])
-    == :speed(Figures { segment: 1, speed: 500, tolerance: 0 })
+test "a sound from behind either sensor gives a speed, and names that sensor" {
+  (shift_ms, sensor) = each((-130, Sensor.first), (130, Sensor.second))
+  expect measured(1, [peak(shift_ms)])
+    == :speed(Figures { segment: 1, speed: 500, tolerance: 0 }, sensor)
 }
 
 test "any other lone peak gives none, and nor does no peak" {
@@ -35,7 +36,8 @@ test "an ambiguous verdict isn't measured" {
 
 test "the percentage covers the margin of error and the other segments' tolerances" {
   // The plastic takes 80 to 100 ms, so its speed is from 400 to 500 m/s.
-  expect measured(1, [peak(140, 10)]) == :speed(Figures { segment: 1, speed: 444, tolerance: 12.7 })
+  expect measured(1, [peak(140, 10)])
+    == :speed(Figures { segment: 1, speed: 444, tolerance: 12.7 }, :second)
 
   // This iron takes at least 466.67 ms, so its speed is at most 1286 m/s.
   expect figures_for([Segment { ..iron, length: 600 }, plastic], 0, 600 * millisecond, 0)

@@ -62,11 +62,12 @@ spec fn gives_stretch(report: [u8], pipe: Pipe, result: Verdict) -> Bool {
   )
 }
 
-// Whether a report begins with the right words for its measurement, and with its own figures.
+// Whether a report begins with the right words for its measurement, and with its own figures and
+// sensor.
 spec fn announces_speed(report: [u8], pipe: Pipe, measurement: Measurement) -> Bool {
   match measurement {
-    :speed(figures) => report.starts_with(
-      "SPEED: {figures.speed.units / 1000} m/s in {segment_named(pipe, figures.segment)}, give or take {percent(figures.tolerance)}."
+    :speed(figures, behind) => report.starts_with(
+      "SPEED: {figures.speed.units / 1000} m/s in {segment_named(pipe, figures.segment)}, give or take {percent(figures.tolerance)}.\nThis assumes a sound from behind the {behind.name} sensor."
     )
     :too_uncertain => report.starts_with("NO SPEED: this segment's speed would be too uncertain.")
     :nothing_behind => report.starts_with("NO SPEED: no clear sound ")
@@ -95,9 +96,12 @@ fn speed_headline(pipe: Pipe, measurement: Measurement) -> Text {
   claim announces_speed(result.bytes, pipe, measurement)
 
   match measurement {
-    :speed(figures) => {
+    :speed(figures, behind) => {
       speed = "{figures.speed.units / 1000} m/s in {segment_named(pipe, figures.segment)}"
-      "SPEED: {speed}, give or take {percent(figures.tolerance)}."
+      """
+        SPEED: {speed}, give or take {percent(figures.tolerance)}.
+        This assumes a sound from behind the {behind.name} sensor. Check that the peak goes when the hydrant is shut.
+        """
     }
     :too_uncertain => """
       NO SPEED: this segment's speed would be too uncertain.

@@ -108,8 +108,11 @@ test "a material's name can't add lines to the report" {
 }
 
 test "a material's name can't add lines above a speed's table" {
-  expect report_on([peak(150)], "a\n\nLEAK", measured: 1).lines()[..2]
-    == ["SPEED: 400 m/s in segment 2 (a\u{fffd}\u{fffd}LEAK), give or take 0.0%.", ""]
+  expect report_on([peak(150)], "a\n\nLEAK", measured: 1).lines()[..3] == [
+    "SPEED: 400 m/s in segment 2 (a\u{fffd}\u{fffd}LEAK), give or take 0.0%.",
+    "This assumes a sound from behind the second sensor. Check that the peak goes when the hydrant is shut.",
+    "",
+  ]
 }
 
 test "measuring changes only the lines above the first blank one" {
@@ -118,8 +121,7 @@ test "measuring changes only the lines above the first blank one" {
   tolerance: pipe.Tolerance = each(0, 25)
   (top, rest) = report_on(found, tolerance: tolerance, measured: each(0, 1)).cut_text("\n\n")
   expect rest == report_on(found, tolerance: tolerance).cut_text("\n\n").1
-  expect (top.starts_with("SPEED: ") and top.lines().size == 1)
-    or (top.starts_with("NO SPEED: ") and top.lines().size == 2)
+  expect (top.starts_with("SPEED: ") or top.starts_with("NO SPEED: ")) and top.lines().size == 2
 }
 
 test meters {

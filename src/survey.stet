@@ -53,7 +53,7 @@ pub fn run(
 
   // Nobody is given a place to dig, or a speed, from a recording that's found to be a clipped hum.
   claim if succeeds
-      and (result.measurement is some(:speed(_))
+      and (result.measurement is some(:speed(_, _))
         or any row in result.verdict.findings() { row.place is :in_pipe(_) }) {
     not is_clipped_hum(recordings.first, recordings.sample_rate)
       and not is_clipped_hum(recordings.second, recordings.sample_rate)
@@ -63,7 +63,7 @@ pub fn run(
   result = analyze_without_drift(pipe, recordings, plan, tie)
   measurement = if measured is some(index) { measure.of(pipe, index, result.verdict) } else { none }
   has_position = result.verdict.findings().any(row => row.place is :in_pipe(_))
-  if has_position or measurement is some(:speed(_)) { recordings.refuse_clipped_hum() }
+  if has_position or measurement is some(:speed(_, _)) { recordings.refuse_clipped_hum() }
 
   rate = F64(recordings.sample_rate)
   Survey {

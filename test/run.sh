@@ -51,6 +51,7 @@ expect_text "it's between 6.5 m and 26.3 m."
 python3 "$examples/make_recording.py" "$examples/true_speeds.csv" hydrant.wav 0
 expect_exit 0 "$examples/from_tables.csv" hydrant.wav --measure 2
 expect_text 'SPEED: 440 m/s in segment 2 (PVC), give or take 3.1%.'
+expect_text 'This assumes a sound from behind the first sensor.'
 
 sed 's/400,15/440,3.1/' "$examples/from_tables.csv" > measured.csv
 expect_exit 0 measured.csv leak.wav
