@@ -25,6 +25,9 @@ pub data Peak {
   // How much later the sound reached the first sensor than the second.
   shift: Nanoseconds,
 
+  // How much of `shift` was added to allow for a radio link.
+  delay: Nanoseconds = 0,
+
   // How far to each side of `shift` the peak is nearly at its full height.
   spread: Spread,
 
@@ -36,6 +39,15 @@ pub data Peak {
 }
 
 pub type Spread = Nanoseconds where it >= 0
+
+// Where the peak is in the recordings as they are.
+pub fn Peak.recorded_shift(self) -> Nanoseconds { @shift - @delay }
+
+// Corrects the shift for a link that holds the second sensor's sound back by `delay`, or the
+// first's if it's negative.
+pub fn Peak.allowing_for(self, delay: Nanoseconds) -> Peak {
+  Peak { ..self, shift: @recorded_shift() + delay, delay }
+}
 
 // A separate summit, and how many points away its farthest tall beat is.
 data Top { index: Size, beats: Size = 0 }

@@ -45,23 +45,24 @@ spec fn counts(peak: Peak, peaks: [Peak], tie: Int) -> Bool {
 }
 
 // A peak gets a position if it's clear, its shift is under 99% of the shortest crossing time and
-// short of that time by more than its error, and it's farther from zero than both 0.1 ms and that
-// error, and only then. Otherwise there's just one right reason. A sound at the first sensor
-// reaches it a whole crossing time early, and one at the second reaches it that much late.
+// short of that time by more than its error, and with or without the delay it's farther from zero
+// than both 0.1 ms and that error, and only then. Otherwise there's just one right reason. A sound
+// at the first sensor reaches it a whole crossing time early, and one at the second that much late.
 pub spec fn is_placed_right(pipe: Pipe, peak: Peak, place: Place) -> Bool {
   shortest = shortest_through(pipe.segments)
   longest = longest_through(pipe.segments)
   is_clear = peak.clarity >= 4.0
+  from_zero = min(peak.shift.abs(), (peak.shift - peak.delay).abs())
   match place {
     :in_pipe(spot) => is_clear
       and 100 * peak.shift.abs() < 99 * shortest
       and peak.shift.abs() + peak.error < shortest
-      and peak.shift.abs() > max(100_000, peak.error)
+      and from_zero > max(100_000, peak.error)
       and explains(pipe.segments, spot, peak.shift)
     :no_shift => is_clear
       and 100 * peak.shift.abs() < 99 * shortest
       and peak.shift.abs() + peak.error < shortest
-      and peak.shift.abs() <= max(100_000, peak.error)
+      and from_zero <= max(100_000, peak.error)
     :maybe_outside => is_clear
       and 100 * peak.shift.abs() < 99 * shortest
       and peak.shift.abs() + peak.error >= shortest
@@ -328,10 +329,13 @@ fn place_of(pipe: Pipe, peak: Peak) -> Place {
     }
   }
 
-  // Nor for a signal that could have reached both channels at once, as an electrical one does.
+  // Nor for a signal that could have reached both channels at once, as an electrical one does,
+  // whether that's at the sensors or at the recorder.
   claim if result is :in_pipe(_) {
     every true_shift: Int {
-      if (true_shift - peak.shift).abs() <= peak.error { true_shift != 0 }
+      if (true_shift - peak.shift).abs() <= peak.error {
+        true_shift != 0 and true_shift != peak.delay
+      }
     }
   }
 
@@ -350,7 +354,12 @@ fn place_of(pipe: Pipe, peak: Peak) -> Place {
   // A broad or faint peak's error can be more than that.
   if size + peak.error >= shortest { return :maybe_outside }
 
-  // Electrical interference reaches both channels at once.
-  if size <= negligible_shift or size <= peak.error { return :no_shift }
+  if may_be_electrical(peak) { return :no_shift }
   :in_pipe(pipe.spot_for(peak.shift) else panic("the shift is less than the crossing time"))
+}
+
+// Electrical interference reaches both channels at once. A link delays what's picked up at its
+// sensor, but not what's picked up at the recorder.
+pub fn may_be_electrical(peak: Peak) -> Bool {
+  min(peak.shift.abs(), peak.recorded_shift().abs()) <= max(negligible_shift, peak.error)
 }

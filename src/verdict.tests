@@ -97,6 +97,28 @@ test "a peak with no shift keeps any other reason for having no position" {
   expect summary_of([peak(-40), peak(0, clarity: 3.9)]) == "30 m or too_faint"
 }
 
+test "a peak's place goes by its corrected shift" {
+  expect summary_of([peak(-80).allowing_for(40_000_000)]) == "30 m"
+  expect summary_of([peak(500).allowing_for(-480_000_000)]) == "60 m"
+  expect summary_of([peak(60).allowing_for(40_000_000)]) == "at_second_sensor"
+  expect summary_of([peak(70).allowing_for(40_000_000)]) == "too_large"
+}
+
+test "with a delay, a peak with no shift is nowhere, as recorded or as corrected" {
+  (side, delay) = (each(-1, 1), each(-40_000_000, 40_000_000))
+  (limit, error) = each((100_000, 0), (3_000_000, 3_000_000))
+  zero = each(0, -delay)
+  at_limit = Peak { ..peak(0), shift: zero + side * limit, error }
+  beyond = Peak { ..at_limit, shift: at_limit.shift + side }
+  expect summary_of([at_limit.allowing_for(delay)]) == "no_shift"
+  expect summary_of([beyond.allowing_for(delay)]).ends_with(" m")
+}
+
+test "a peak with no shift as recorded keeps any other reason for having no position" {
+  expect summary_of([peak(0).allowing_for(-100_000_000)]) == "at_first_sensor"
+  expect summary_of([peak(0).allowing_for(200_000_000)]) == "too_large"
+}
+
 test "a peak with no shift still competes with the others" {
   expect summary_of([peak(-40), peak(0)]) == "30 m or no_shift"
   expect summary_of([peak(-40, 0.1), peak(0)]) == "no_shift"
