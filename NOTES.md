@@ -58,8 +58,8 @@
   shifts as recorded. The Pipe line leaves the delay out, and a last line gives it.
 - A delay's two decimal places go by its value, so `40.120` is accepted, and `40.125` isn't.
 - With a delay, a peak with no shift as recorded is listed at its corrected shift. It's called "no
-  shift" only if it has no other reason for having no position. If it's at or behind a sensor,
-  `--measure` gives a NO SPEED that says that it may be interference.
+  shift" only if it has no other reason for having no position. In place of a speed from it, there's
+  a NO SPEED that says that it may be interference.
 - If a shift that's too large, or a peak with no shift, is about as strong as one that fits the
   pipe, the result is ambiguous, and only the one that fits gets a position. If it's much stronger,
   there's no location.

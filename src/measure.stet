@@ -1,10 +1,10 @@
 // Works out one segment's speed from a sound behind a sensor, which crosses the whole pipe.
-import ./peaks { Spread }
+import ./peaks { Peak, Spread }
 import ./pipe {
   MetersPerSecond, Nanoseconds, Percent, Pipe, Segment, Speed, Tolerance, are_allowed, bound_times,
   shortest_through, time_through,
 }
-import ./verdict { Verdict }
+import ./verdict { Verdict, may_be_electrical }
 
 part proofs/measure
 
@@ -15,7 +15,7 @@ pub data Figures { segment: Size, speed: Speed, tolerance: Tolerance }
 pub type Sensor = first | second
 
 // A speed holds only if the sound really is from behind that sensor.
-pub type Measurement = speed(Figures, behind: Sensor) | too_uncertain | nothing_behind
+pub type Measurement = speed(Figures, behind: Sensor) | too_uncertain | no_shift | nothing_behind
 
 // Measures the segment that has this index. Returns none if the verdict is ambiguous.
 pub fn of(pipe: Pipe, index: Size, found: Verdict) -> Measurement? {
@@ -25,10 +25,10 @@ pub fn of(pipe: Pipe, index: Size, found: Verdict) -> Measurement? {
     :single(finding) if finding.place is :at_first_sensor | :at_second_sensor => {
       figures = figures_for(pipe.segments, index, finding.peak.shift.abs(), finding.peak.error)
       sensor: Sensor = if finding.place is :at_first_sensor { :first } else { :second }
-      if figures is some(right) {
-        result == :speed(right, sensor)
-      } else {
-        result == :too_uncertain
+      match figures {
+        none => result == :too_uncertain
+        some(_) if is_delayed_interference(finding.peak) => result == :no_shift
+        some(right) => result == :speed(right, sensor)
       }
     }
     else => result is none | some(:nothing_behind)
@@ -49,10 +49,19 @@ pub fn of(pipe: Pipe, index: Size, found: Verdict) -> Measurement? {
     :single(finding) if finding.place is :at_first_sensor | :at_second_sensor => {
       figures = figures_for(pipe.segments, index, finding.peak.shift.abs(), finding.peak.error)
         else return :too_uncertain
+
+      // A delay that's about the crossing time makes interference look like a sound from behind.
+      if finding.peak.delay != 0 and may_be_electrical(finding.peak) { return :no_shift }
       :speed(figures, if finding.place is :at_first_sensor { :first } else { :second })
     }
     :single(_) | :no_clear_peak => :nothing_behind
   }
+}
+
+// Whether there's a delay, and the peak is within 0.1 ms or its error of zero, with it or without.
+spec fn is_delayed_interference(peak: Peak) -> Bool {
+  peak.delay != 0
+    and min(peak.shift.abs(), (peak.shift - peak.delay).abs()) <= max(100_000, peak.error)
 }
 
 // Whether sound that passes through this many millimeters in this time has a speed within the

@@ -1,5 +1,4 @@
 import random
-import ./peaks { Peak }
 import ./true_pipe
 
 const millisecond = 1_000_000
@@ -22,6 +21,24 @@ test "a sound from behind either sensor gives a speed, and names that sensor" {
   (shift_ms, sensor) = each((-130, Sensor.first), (130, Sensor.second))
   expect measured(1, [peak(shift_ms)])
     == :speed(Figures { segment: 1, speed: 500, tolerance: 0 }, sensor)
+}
+
+test "a speed and its sensor go by the corrected shift" {
+  expect measured(1, [peak(130).allowing_for(-40 * millisecond)]) == :nothing_behind
+  expect measured(1, [peak(-870).allowing_for(1000 * millisecond)])
+    == :speed(Figures { segment: 1, speed: 500, tolerance: 0 }, :second)
+}
+
+test "a peak with no shift as recorded gives no speed, though the delay puts it at a sensor" {
+  delay = each(-140, 140) * millisecond
+  expect measured(1, [peak(each(-1, 0, 1), error_ms: 1).allowing_for(delay)]) == :no_shift
+  expect measured(1, [peak(each(-2, 2), error_ms: 1).allowing_for(delay)]) is some(:speed(_, _))
+}
+
+test "with no delay, a pipe that sound crosses in 0.1 ms can be measured" {
+  stub = Pipe.of([Segment { ..iron, length: 0.12 }]) else panic("the pipe is valid")
+  found = verdict.judge(stub, [Peak { ..peak(0), shift: 100_000 }], 70)
+  expect of(stub, 0, found) == :speed(Figures { segment: 0, speed: 1200, tolerance: 0 }, :second)
 }
 
 test "any other lone peak gives none, and nor does no peak" {

@@ -70,6 +70,7 @@ spec fn announces_speed(report: [u8], pipe: Pipe, measurement: Measurement) -> B
       "SPEED: {figures.speed.units / 1000} m/s in {segment_named(pipe, figures.segment)}, give or take {percent(figures.tolerance)}.\nThis assumes a sound from behind the {behind.name} sensor."
     )
     :too_uncertain => report.starts_with("NO SPEED: this segment's speed would be too uncertain.")
+    :no_shift => report.starts_with("NO SPEED: the peak has no shift")
     :nothing_behind => report.starts_with("NO SPEED: no clear sound ")
   }
 }
@@ -106,6 +107,10 @@ fn speed_headline(pipe: Pipe, measurement: Measurement) -> Text {
     :too_uncertain => """
       NO SPEED: this segment's speed would be too uncertain.
       Put the sensors at its two ends, and record again.
+      """
+    :no_shift => """
+      NO SPEED: the peak has no shift as recorded, so it may be electrical interference.
+      Check the cables. If it stays, move one sensor and record again.
       """
     :nothing_behind => """
       NO SPEED: no clear sound seems to come from behind a sensor.

@@ -115,6 +115,11 @@ test "a material's name can't add lines above a speed's table" {
   ]
 }
 
+test "a speed that may be from interference is withheld, with that reason" {
+  report = report_on([peak(0).allowing_for(150_000_000)], measured: 1)
+  expect report.starts_with("NO SPEED: the peak has no shift as recorded, so it may be electrical")
+}
+
 test "measuring changes only the lines above the first blank one" {
   shifts: List<Int> = each([], [0], [10], [-134], [150], [200])
   found = shifts.map(shift => peak(shift, clarity: 6.0))
