@@ -424,16 +424,25 @@ fn draw_speeds(edit made: Scene) -> (F64, F64) {
   (iron, made.draw(300.0, 500.0).clamp(340.0, 460.0))
 }
 
-test "a leak is within its stretch, whatever the true speeds" {
+// Tries both a cable and a link, and returns the delay. 8 s allows for little over 800 ms.
+fn maybe_add_link(edit made: Scene) -> pipe.Nanoseconds {
+  delay_ms = if each(false, true) { made.rng.between(-800, 800) } else { 0 }
+  made.hold_back(delay_ms)
+  delay_ms * 1_000_000
+}
+
+test "a leak is within its stretch, whatever the true speeds and the delay" {
   var made = Scene(seed: each(0..20), seconds: 8)
   (iron, plastic) = draw_speeds(edit made)
   meters = made.draw(25.0, 90.0)
   to_first = min(meters, 60.0) / iron + max(meters - 60.0, 0.0) / plastic
   shift_ms = 1000.0 * (2.0 * to_first - 60.0 / iron - 40.0 / plastic)
   made.add_rush(made.draw_rush(max_low_hz: 400.0, clarity: 16.0), shift_ms)
+  delay = maybe_add_link(edit made)
 
   given = pipe_from_tables()
-  result = survey.run(given, made.recordings(), Filter { low_hz: 10, high_hz: 3000 }, 70)
+  filter = Filter { low_hz: 10, high_hz: 3000 }
+  result = survey.run(given, made.recordings(), filter, 70, delay: delay)
   :single(finding) = result.verdict else panic("one leak is one peak")
   expect finding.place is :in_pipe(_)
   ends = stretch.around(given, finding.peak.shift, finding.peak.error)
@@ -445,9 +454,10 @@ test "a hydrant has no position, and its percentage covers the true speed, whate
   (iron, plastic) = draw_speeds(edit made)
   shift_ms = each(-1000.0, 1000.0) * (60.0 / iron + 40.0 / plastic)
   made.add_rush(made.draw_rush(max_low_hz: 400.0, clarity: 16.0), shift_ms)
+  delay = maybe_add_link(edit made)
 
   filter = Filter { low_hz: 10, high_hz: 3000 }
-  result = survey.run(pipe_from_tables(), made.recordings(), filter, 70, measured: 1)
+  result = survey.run(pipe_from_tables(), made.recordings(), filter, 70, measured: 1, delay)
   expect result.verdict is :single(finding)
     and finding.place is :at_first_sensor | :at_second_sensor
   expect result.measurement is some(:speed(figures, _))

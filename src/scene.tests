@@ -201,6 +201,14 @@ pub fn Scene.add_drift(edit self, ppm: F64) {
   }
 }
 
+// Sends all that the second sensor has heard through a link with this delay, or the first's if it's
+// negative. What's pushed off the end fills the gap at the start.
+pub fn Scene.hold_back(edit self, delay_ms: Int) {
+  edit samples = if delay_ms >= 0 { @second } else { @first }
+  late = samples.split_off(samples.size - delay_ms.abs() * sample_rate / 1000)
+  samples = late + samples
+}
+
 // Gives each recorder a full scale, beyond which its samples are clipped.
 pub fn Scene.clip(edit self, first_limit: F64, second_limit: F64) {
   for edit sample in @first { sample = sample.clamp(-first_limit, first_limit) }

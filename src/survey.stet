@@ -6,7 +6,7 @@ import ./listening
 import ./measure { Measurement }
 import ./passing
 import ./peaks { Clarity, Peak }
-import ./pipe { Pipe, nanoseconds_per_second }
+import ./pipe { Nanoseconds, Pipe, nanoseconds_per_second }
 import ./plan { Filter, Plan }
 import ./recordings { Recordings }
 import ./steady
@@ -19,6 +19,7 @@ pub data Survey {
   seconds: F64,
   filter: Filter,
   reach_seconds: F64,
+  delay: Nanoseconds = 0,
 }
 
 // A verdict, and the plan that led to it. The clarity and the drift are those of the clearest peak,
@@ -28,13 +29,15 @@ data Analysis { verdict: Verdict, plan: Plan, clarity: Clarity = 0, drift: F64? 
 // Cutting out a noise makes a drift seem larger, so undoing it can take a few tries.
 const max_retimings = 3
 
-// `measured` is the index of a segment whose speed is wanted.
+// `measured` is the index of a segment whose speed is wanted. `delay` is how long a radio link
+// holds back the second sensor's sound, or the first's if it's negative.
 pub fn run(
   pipe: Pipe,
   recordings: Recordings,
   filter: Filter,
   tie: Tie,
   measured: Size? = none,
+  delay: Nanoseconds = 0,
 ) -> Survey {
   claim if succeeds { is_valid(pipe, result.verdict) }
   claim if succeeds {
@@ -59,8 +62,8 @@ pub fn run(
       and not is_clipped_hum(recordings.second, recordings.sample_rate)
   }
 
-  plan = plan_for(pipe, recordings, filter)
-  result = analyze_without_drift(pipe, recordings, plan, tie)
+  plan = plan_for(pipe, recordings, filter, delay)
+  result = analyze_without_drift(pipe, recordings, plan, tie, delay)
   measurement = if measured is some(index) { measure.of(pipe, index, result.verdict) } else { none }
   has_position = result.verdict.findings().any(row => row.place is :in_pipe(_))
   if has_position or measurement is some(:speed(_, _)) { recordings.refuse_clipped_hum() }
@@ -72,26 +75,33 @@ pub fn run(
     seconds: F64(recordings.first.size) / rate,
     filter: result.plan.filter,
     reach_seconds: F64(result.plan.reach) / rate,
+    delay,
   }
 }
 
-// The analysis has to allow for the lowest speeds.
-fn crossing_seconds(pipe: Pipe) -> F64 {
-  F64(pipe.longest_crossing()) / F64(nanoseconds_per_second)
+// The analysis has to allow for the lowest speeds, and for the link on top of those.
+fn crossing_seconds(pipe: Pipe, delay: Nanoseconds) -> F64 {
+  F64(pipe.longest_crossing() + delay.abs()) / F64(nanoseconds_per_second)
 }
 
-fn plan_for(pipe: Pipe, recordings: Recordings, filter: Filter) -> Plan {
-  Plan(recordings.first.size, recordings.sample_rate, crossing_seconds(pipe), filter)
+fn plan_for(pipe: Pipe, recordings: Recordings, filter: Filter, delay: Nanoseconds) -> Plan {
+  Plan(recordings.first.size, recordings.sample_rate, crossing_seconds(pipe, delay), filter)
 }
 
 // Undoes any drift between the recorders' clocks, as long as that makes the result clearer.
-fn analyze_without_drift(pipe: Pipe, recordings: Recordings, plan: Plan, tie: Tie) -> Analysis {
+fn analyze_without_drift(
+  pipe: Pipe,
+  recordings: Recordings,
+  plan: Plan,
+  tie: Tie,
+  delay: Nanoseconds,
+) -> Analysis {
   claim is_valid(pipe, result.verdict)
 
-  var best = analyze_around_noise(pipe, recordings, plan, tie), total = 0.0
+  var best = analyze_around_noise(pipe, recordings, plan, tie, delay), total = 0.0
   for _ in 0..max_retimings {
     total += best.drift else break
-    again = analyze_around_noise(pipe, recordings.retimed(total), plan, tie)
+    again = analyze_around_noise(pipe, recordings.retimed(total), plan, tie, delay)
     if again.clarity <= best.clarity { break }
     best = again
   }
@@ -100,13 +110,24 @@ fn analyze_without_drift(pipe: Pipe, recordings: Recordings, plan: Plan, tie: Ti
 }
 
 // Cuts out any passing noise first.
-fn analyze_around_noise(pipe: Pipe, recordings: Recordings, plan: Plan, tie: Tie) -> Analysis {
+fn analyze_around_noise(
+  pipe: Pipe,
+  recordings: Recordings,
+  plan: Plan,
+  tie: Tie,
+  delay: Nanoseconds,
+) -> Analysis {
   claim is_valid(pipe, result.verdict)
 
-  if passing.find(recordings, crossing_seconds(pipe)) is some(noise) {
+  if passing.find(recordings, crossing_seconds(pipe, delay)) is some(noise) {
     blend = plan.stretch.ramp
-    if analyze_edited(pipe, recordings.without(noise.start, noise.end, blend), plan.filter, tie)
-        is some(found) {
+    if analyze_edited(
+      pipe,
+      recordings.without(noise.start, noise.end, blend),
+      plan.filter,
+      tie,
+      delay,
+    ) is some(found) {
       return found
     }
 
@@ -114,25 +135,38 @@ fn analyze_around_noise(pipe: Pipe, recordings: Recordings, plan: Plan, tie: Tie
     // leak, so then it's moved to the two ends, which leaves the middle piece without it.
     if plan.is_spanned_by(noise.start, noise.end) {
       rotated = recordings.rotated((noise.start + noise.end) / 2, blend)
-      return analyze_edited(pipe, rotated, plan.filter, tie)
+      return analyze_edited(pipe, rotated, plan.filter, tie, delay)
         else Analysis { verdict: :no_clear_peak, plan }
     }
   }
 
-  analyze(pipe, recordings, plan, tie)
+  analyze(pipe, recordings, plan, tie, delay)
 }
 
 // Returns none if no peak is clear, or if these edited recordings are too short to tell.
-fn analyze_edited(pipe: Pipe, edited: Recordings, filter: Filter, tie: Tie) -> Analysis? {
+fn analyze_edited(
+  pipe: Pipe,
+  edited: Recordings,
+  filter: Filter,
+  tie: Tie,
+  delay: Nanoseconds,
+) -> Analysis? {
   claim if result is some(found) { is_valid(pipe, found.verdict) }
 
-  plan = plan_for(pipe, edited, filter) catch _ { return none }
-  result = analyze(pipe, edited, plan, tie)
+  plan = plan_for(pipe, edited, filter, delay) catch _ { return none }
+  result = analyze(pipe, edited, plan, tie, delay)
   if result.clarity == 0 { none } else { result }
 }
 
-// Listens in each way, and combines the verdicts.
-fn analyze(pipe: Pipe, recordings: Recordings, plan: Plan, tie: Tie) -> Analysis {
+// Listens in each way, and combines the verdicts. The peaks stay where they were recorded for as
+// long as the sound at their shifts is looked at. Only then is the delay added.
+fn analyze(
+  pipe: Pipe,
+  recordings: Recordings,
+  plan: Plan,
+  tie: Tie,
+  delay: Nanoseconds,
+) -> Analysis {
   claim is_valid(pipe, result.verdict)
 
   spectra = Spectra(recordings, plan)
@@ -141,8 +175,9 @@ fn analyze(pipe: Pipe, recordings: Recordings, plan: Plan, tie: Tie) -> Analysis
   heard = verdict.on_all(pipe, ways, tie)
   steady_ways =
     List.filled_by(ways.size, way => steady_among(ways[way], spectra, hearings[way].weights))
+  corrected = steady_ways.map(found => found.map(peak => peak.allowing_for(delay)))
   Analysis {
-    verdict: verdict.on_all(pipe, steady_ways, tie),
+    verdict: verdict.on_all(pipe, corrected, tie),
     plan,
     clarity: heard.clarity(),
     drift: drift_of(spectra, heard),

@@ -15,8 +15,15 @@ fn shift_ms_at(meters: F64) -> F64 {
   to_first - (150.0 - to_first)
 }
 
-fn verdict_on(made: Scene, low_hz: Int = 10, high_hz: Int = 3000, tie: Tie = 70) -> Verdict {
-  run(mixed_pipe(), made.recordings(), Filter { low_hz, high_hz }, tie).verdict
+fn verdict_on(
+  made: Scene,
+  low_hz: Int = 10,
+  high_hz: Int = 3000,
+  tie: Tie = 70,
+  delay_ms: Int = 0,
+) -> Verdict {
+  filter = Filter { low_hz, high_hz }
+  run(mixed_pipe(), made.recordings(), filter, tie, delay: delay_ms * 1_000_000).verdict
 }
 
 fn is_near(finding: verdict.Finding, meters: F64, tolerance: F64 = 0.1) -> Bool {
@@ -288,6 +295,47 @@ test "a faint rival makes the result ambiguous when a noise is cut out or a drif
   expect verdict_on(made, tie: 10) is :ambiguous([a, b])
     and is_near(a, 65.0)
     and b.place is :too_faint
+}
+
+test "a leak is found to within 10 cm through a link, up to the longest delay on either sensor" {
+  (meters, delay_ms) = (each(2.0, 99.0), each(-1000, -40, 40, 1000))
+  var made = Scene(seconds: 10)
+  made.add_leak(shift_ms_at(meters))
+  made.hold_back(delay_ms)
+  expect verdict_on(made, delay_ms: delay_ms) is :single(finding) and is_near(finding, meters)
+}
+
+test "a pump behind a sensor is no location, though a link makes its shift fit the pipe" {
+  var made = Scene()
+  made.add_leak(150.0)
+  made.hold_back(40)
+  expect verdict_on(made, delay_ms: 40) is :single(finding) and finding.place is :at_second_sensor
+}
+
+test "interference is no location, whether it's picked up before a link or after it" {
+  var made = Scene()
+  made.add_leak(0.0)
+  delay_ms = each(-40, 40)
+  if each(false, true) { made.hold_back(delay_ms) }
+  expect verdict_on(made, delay_ms: delay_ms) is :single(finding) and finding.place is :no_shift
+}
+
+test "the delay holds when a noise is cut out or a drift is undone" {
+  var made = Scene(seconds: 30)
+  made.add_leak(shift_ms_at(80.0))
+  add_trouble(edit made, each(Trouble.all))
+  made.hold_back(-400)
+  expect verdict_on(made, delay_ms: -400) is :single(finding) and is_near(finding, 80.0)
+}
+
+test "a truck is cut out of both recordings, though a link holds one back by a second" {
+  var made = Scene(seconds: 30)
+  made.add_leak(shift_ms_at(25.0), level: 0.5)
+  truck = scene.Rush { low_hz: 20.0, high_hz: 1500.0, level: 1000.0 }
+  made.add_passing(truck, shift_ms: 0.0, start: each(5.0, 12.0, 18.0), seconds: 5.0)
+  delay_ms = each(-1000, 1000)
+  made.hold_back(delay_ms)
+  expect verdict_on(made, delay_ms: delay_ms) is :single(finding) and is_near(finding, 25.0)
 }
 
 // The samples repeat a short pattern, at the extremes of loudness, length and sample rate.
