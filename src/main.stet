@@ -29,12 +29,13 @@ claim never uses Console except [io.write_stdout, cli.read, cli.report]
 // Estimates where a pipe is leaking, from two sensors that were recorded at once.
 // Exits with 0 for one location or a speed, 1 for none, 2 for an error, and 3 if it's ambiguous.
 data Options {
-  pipe: cli.File,              // a CSV file of material, length_m, speed_m_s, [tolerance_percent]
+  pipe: cli.File,  // a CSV file of material, length_m, speed_m_s, [tolerance_percent]
   recordings: List<cli.File>,  // a mono WAV file for each sensor, or one stereo file
-  low: Hertz = 10,             // the lowest frequency to listen to
-  high: Hertz = 3000,          // the highest frequency to listen to
-  tie: Tie = 70,               // give every peak with this percentage of the best one's strength
-  measure: SegmentNumber?,     // measure this segment's speed, from a sound behind a sensor
+  low: Hertz = 10,  // the lowest frequency to listen to
+  high: Hertz = 3000,  // the highest frequency to listen to
+  tie: Tie = 70,  // give every peak with this percentage of the best one's strength
+  measure: SegmentNumber?,  // measure this segment's speed, from a sound behind a sensor
+  delay: Delay = 0,  // a radio link's delay of the second sensor, or the first if negative
 } where low < high, "--low must be below --high"
 
 Options is cli.Cli {
@@ -43,11 +44,16 @@ Options is cli.Cli {
   low as "--low HZ",
   high as "--high HZ",
   tie as "--tie PERCENT",
-  measure as "--measure N"
+  measure as "--measure N",
+  delay as "--delay MS"
 }
 
 type Hertz = Int where it >= 1
 type SegmentNumber = Int where it >= 1
+type Milliseconds = Decimal(2)
+type Delay = Milliseconds where -1000 <= it <= 1000, "must be from -1000 to 1000"
+
+const nanoseconds_per_delay_unit = 10_000
 
 const error_code = 2
 
@@ -106,11 +112,12 @@ spec fn code_matches(code: Int, printed: [u8]) -> Bool {
 fn run(options: Options) -> u8 {
   // All that's printed is the report on the survey of the pipe and the recordings that were read.
   claim if succeeds {
-    any survey.run(pipe, recordings, filter, tie, measured) returned found {
+    any survey.run(pipe, recordings, filter, tie, measured, delay) returned found {
       (any read_pipe(_) returned given { given == pipe })
         and (any read_recordings(_) returned given { identical(given, recordings) })
         and (filter.low_hz, filter.high_hz, tie) == (options.low, options.high, options.tie)
         and measured == options.measure.map(number => number - 1)
+        and 100 * delay == 1_000_000 * options.delay.units
         and verdict.is_valid(pipe, found.verdict)
         and io.printed() == report.text(pipe, found).bytes
     }
@@ -124,7 +131,8 @@ fn run(options: Options) -> u8 {
   measured = index_to_measure(pipe, options.measure)
   recordings = read_recordings(options.recordings)
   filter = Filter { low_hz: options.low, high_hz: options.high }
-  found = survey.run(pipe, recordings, filter, options.tie, measured) catch problem {
+  delay = options.delay.units * nanoseconds_per_delay_unit
+  found = survey.run(pipe, recordings, filter, options.tie, measured, delay) catch problem {
     match problem {
       plan.Problem(unfit) => fail Failure { message: unfit.message() }
       recordings.Problem(clipped) => fail Failure { message: clipped.message }

@@ -136,6 +136,13 @@ test "bad options are refused" with scenarios {
     "--measure -1",
     "--measure 1.5",
     "--measure 3",
+    "--delay 40.125",
+    "--delay 1000.01",
+    "--delay -1000.01",
+    "--delay 40ms",
+    "--delay nan",
+    "--delay 99999999999999999999",
+    "--delay",
   )
   with_files(Scene(seconds: 2), () => {
     result = run_command("pipe.csv both.wav {option}")
@@ -555,5 +562,171 @@ test "a clipped hum is refused in place of a speed, but not where there's none" 
 
     // Here, the table below a NO SPEED would have a position.
     expect run_command("pipe.csv both.wav --measure 1") == clipped
+  })
+}
+
+// What a run with `--delay 40` gives, if its report on a recording of 8 s begins with these lines.
+fn delayed_report(exit_code: Int, lines: Str, crossing: Str = "150.00 ms") -> CommandResult {
+  stdout = report_of_8_s(exit_code, lines, crossing).stdout
+    + "Delay: allowed for 40.00 ms in the second sensor's sound.\n"
+  CommandResult { exit_code, stdout }
+}
+
+// In these four, a link holds the second sensor's sound back by 40 ms.
+const delayed_leak: [u8] = embed "samples/delayed_leak.wav"
+const delayed_pump: [u8] = embed "samples/delayed_pump.wav"
+const delayed_two_sources: [u8] = embed "samples/delayed_two_sources.wav"
+const delayed_hydrant: [u8] = embed "samples/delayed_hydrant.wav"
+
+test "--delay moves a leak from 6 m back to 30 m" with scenarios {
+  with_sample(cast_iron_csv, delayed_leak, () => {
+    expect reports("pipe.csv both.wav", 0, "LEAK at 6.0 m from")
+    expect run_command("pipe.csv both.wav --delay 40") == delayed_report(0, """
+      LEAK at 30.0 m from the first sensor.
+
+           Shift  Strength  Clarity  Distance from the first sensor
+      -100.00 ms     0.657     38.1  30.0 m, which is 30.0 m into segment 1 (cast iron)
+      """)
+  })
+}
+
+test "a delay of 0 is the same as none" with scenarios {
+  with_sample(cast_iron_csv, delayed_leak, () => {
+    zero = each("0", "-0.00")
+    expect run_command("pipe.csv both.wav --delay {zero}") == run_command("pipe.csv both.wav")
+  })
+}
+
+test "a pump behind a sensor is no location once the delay is added" with scenarios {
+  with_sample(cast_iron_csv, delayed_pump, () => {
+    expect run_command("pipe.csv both.wav --delay 40") == delayed_report(1, """
+      NO LOCATION: the sound comes from the second sensor's position, or from behind it.
+      Move that sensor farther out and record again.
+
+          Shift  Strength  Clarity  Distance from the first sensor
+      150.01 ms     0.677     38.3  none: at or behind the second sensor
+      """)
+  })
+}
+
+test "every row of an ambiguous report allows for the delay" with scenarios {
+  with_sample(cast_iron_csv, delayed_two_sources, () => {
+    expect run_command("pipe.csv both.wav --delay 40") == delayed_report(3, """
+      AMBIGUOUS: 2 separate peaks are about equally strong.
+      There may be several sources, or echoes. Move a sensor and record again before digging.
+
+           Shift  Strength  Clarity  Distance from the first sensor
+      -130.00 ms     0.391     20.7  12.0 m, which is 12.0 m into segment 1 (cast iron)
+       174.99 ms     0.403     21.3  none: the shift is too large for this pipe
+      """)
+  })
+}
+
+test "a speed allows for the delay" with scenarios {
+  with_sample(tolerant_csv(), delayed_hydrant, () => {
+    expect run_command("pipe.csv both.wav --delay 40 --measure 2") == delayed_report(
+      0,
+      """
+        SPEED: 440 m/s in segment 2 (PVC), give or take 3.0%.
+        This assumes a sound from behind the second sensor. Check that the peak goes when the hydrant is shut.
+
+            Shift  Strength  Clarity  Distance from the first sensor
+        140.91 ms     0.664     35.5  none: it may be at or behind the second sensor
+        """,
+      tolerant_crossing,
+    )
+  })
+}
+
+// Here it's the first sensor's sound that's held back, by 12.25 ms.
+const delayed_mono_first: [u8] = embed "samples/delayed_mono_first.wav"
+const delayed_mono_second: [u8] = embed "samples/delayed_mono_second.wav"
+
+test "a stretch allows for a negative delay, with two mono files" with scenarios {
+  scenarios.run(main, autostart: false, files: [("pipe.csv", tolerant_csv())], () => {
+    write_file("first.wav", delayed_mono_first)
+    write_file("second.wav", delayed_mono_second)
+    stdout = """
+      LEAK at 73.0 m from the first sensor.
+      Allowing for the speeds, it's between 71.3 m and 74.5 m.
+
+         Shift  Strength  Clarity  Distance from the first sensor
+      14.99 ms     0.621     26.1  73.0 m, which is 13.0 m into segment 2 (PVC); between 71.3 m and 74.5 m
+
+      Pipe: 100.0 m in 2 segments, which sound crosses in 150.00 ms (134.58 to 170.28 ms).
+      Searched: 4.0 s of sound, 10 to 2048 Hz, shifts up to 500 ms either way.
+      Delay: allowed for 12.25 ms in the first sensor's sound.
+
+      """
+    expect run_command("pipe.csv first.wav second.wav --delay -12.25")
+      == CommandResult { exit_code: 0, stdout }
+  })
+}
+
+const long_delayed_leak: [u8] = embed "samples/long_delayed_leak.wav"
+
+test "the search and the shortest recording allow for the delay's size" with scenarios {
+  with_sample(cast_iron_csv, long_delayed_leak, () => {
+    stdout = """
+      LEAK at 90.0 m from the first sensor.
+
+          Shift  Strength  Clarity  Distance from the first sensor
+      100.00 ms     0.650     33.4  90.0 m, which is 30.0 m into segment 2 (PVC)
+
+      Pipe: 100.0 m in 2 segments, which sound crosses in 150.00 ms.
+      Searched: 8.0 s of sound, 10 to 2048 Hz, shifts up to 1200 ms either way.
+      Delay: allowed for 810.00 ms in the first sensor's sound.
+
+      """
+    expect run_command("pipe.csv both.wav --delay -810") == CommandResult { exit_code: 0, stdout }
+    expect run_command("pipe.csv both.wav --delay 850").stdout.contains("up to 1250 ms")
+    for (delay, seconds) in [
+      ("850.01", "8.1"),
+      ("-903", "8.5"),
+      ("1000", "9.2"),
+      ("-1000", "9.2"),
+    ] {
+      expect run_command("pipe.csv both.wav --delay {delay}")
+        == refusal("the recordings are too short for this pipe, which needs {seconds} s or more")
+    }
+  })
+}
+
+test "a delay makes neither a leak nor a speed out of crosstalk" with scenarios {
+  with_sample(cast_iron_csv, crosstalk, () => {
+    expect run_command("pipe.csv both.wav --delay 40") == delayed_report(1, """
+      NO LOCATION: the peak has no shift, so it may be electrical interference.
+      Check the cables. If it stays, move one sensor and record again.
+
+         Shift  Strength  Clarity  Distance from the first sensor
+      40.01 ms     0.153      8.8  none: no shift, so it may be electrical
+      """)
+    expect reports(
+      "pipe.csv both.wav --delay 150 --measure 2",
+      1,
+      "NO SPEED: the peak has no shift",
+    )
+  })
+}
+
+test "a clipped hum is refused where only the delay would give it a position" with scenarios {
+  var made = Scene(seconds: 8)
+  made.add_buzz(50.0, harmonics: 8, level: 2000.0, drift_hz: 0.05, shift_ms: 5.0)
+  made.clip_share(0.005)
+  with_files(made, () => {
+    write_file("short.csv", "material,length_m,speed_m_s\niron,3,1200\n")
+    expect reports("short.csv both.wav", 1, "NO LOCATION: the peak's shift is too large")
+    expect run_command("short.csv both.wav --delay -4")
+      == refusal("the first sensor's recording is clipped, so check its gain and record again")
+  })
+}
+
+test "a report with no peak gives the delay too" with scenarios {
+  with_files(Scene(), () => {
+    result = run_command("pipe.csv both.wav --delay -0.01 {each("", "--measure 1")}")
+    expect result.exit_code == 1
+    expect result.stdout.ends_with(
+      "way.\nDelay: allowed for 0.01 ms in the first sensor's sound.\n"
+    )
   })
 }

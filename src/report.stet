@@ -90,7 +90,7 @@ pub fn text(pipe: Pipe, survey: Survey) -> Text {
 
   findings = survey.verdict.findings()
   peaks = if findings.is_empty() { "" } else { "{peak_table(pipe, findings)}\n\n" }
-  "{top}\n\n{peaks}{basis(pipe, survey)}\n"
+  "{top}\n\n{peaks}{basis(pipe, survey)}\n{delay_line(survey.delay)}"
 }
 
 fn speed_headline(pipe: Pipe, measurement: Measurement) -> Text {
@@ -274,6 +274,12 @@ fn basis(pipe: Pipe, survey: Survey) -> Text {
     Pipe: {meters(pipe.length())} in {segments}, which sound crosses in {crossing}.
     Searched: {survey.seconds.to_fixed(1)} s of sound, {frequencies}, shifts up to {reach} either way.
     """
+}
+
+fn delay_line(delay: Nanoseconds) -> Text {
+  if delay == 0 { return "" }
+  sensor = if delay < 0 { "first" } else { "second" }
+  "Delay: allowed for {milliseconds(delay.abs())} ms in the {sensor} sensor's sound.\n"
 }
 
 fn crossing_times(pipe: Pipe) -> Text {
