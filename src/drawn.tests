@@ -12,10 +12,11 @@ const speed = 350.0
 fn shift_ms_at(meters: F64, length: F64 = 100.0) -> F64 { (2.0 * meters - length) / speed * 1000.0 }
 
 // The distance in each row of the verdict, with the default options. A row without one gives -1.
-fn distances_in(made: Scene, length: pipe.Length = 100) -> List<F64> {
+fn distances_in(made: Scene, length: pipe.Length = 100, delay_ms: Int = 0) -> List<F64> {
   plastic =
     Pipe.of([Segment { material: "PE", length, speed: 350 }]) else panic("the pipe is valid")
-  result = survey.run(plastic, made.recordings(), Filter { low_hz: 10, high_hz: 3000 }, 70)
+  filter = Filter { low_hz: 10, high_hz: 3000 }
+  result = survey.run(plastic, made.recordings(), filter, 70, delay: delay_ms * 1_000_000)
   result.verdict.findings().map(finding => {
     if finding.place is :in_pipe(spot) { F64(spot.distance) } else { -1.0 }
   })
@@ -162,6 +163,17 @@ test "a truck doesn't hide a leak near the end of a long pipe" {
   truck = scene.Rush { low_hz: 10.0, high_hz: 500.0, level: 1000.0 }
   made.add_passing(truck, each(0.0, 2000.0), start: 2.5 * F64(each(0..10)), seconds: 5.0)
   expect are_near(distances_in(made, length: 700), [10.0])
+}
+
+test "a truck doesn't hide a leak if the delay and the crossing time add up to nearly 2 s" {
+  set_time_limit(120s)
+  var made = Scene(seconds: 30)
+  made.add_rush(made.draw_rush(max_low_hz: 100.0, clarity: 15.0), shift_ms_at(10.0, length: 340.0))
+  truck = scene.Rush { low_hz: 10.0, high_hz: 500.0, level: 1000.0 }
+  (shift_ms, delay_ms) = each((-970.0, 1000), (970.0, -1000))
+  made.add_passing(truck, shift_ms, start: 2.5 + 4.0 * F64(each(0..5)), seconds: 5.0)
+  made.hold_back(delay_ms)
+  expect are_near(distances_in(made, length: 340, delay_ms), [10.0])
 }
 
 test "a passing noise neither hides a leak nor moves it" {
