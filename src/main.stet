@@ -29,13 +29,13 @@ claim never uses Console except [io.write_stdout, cli.read, cli.report]
 // Estimates where a pipe is leaking, from two sensors that were recorded at once.
 // Exits with 0 for one location or a speed, 1 for none, 2 for an error, and 3 if it's ambiguous.
 data Options {
-  pipe: cli.File,  // a CSV file of material, length_m, speed_m_s, [tolerance_percent]
+  pipe: cli.File,              // a CSV file of material, length_m, speed_m_s, [tolerance_percent]
   recordings: List<cli.File>,  // a mono WAV file for each sensor, or one stereo file
-  low: Hertz = 10,  // the lowest frequency to listen to
-  high: Hertz = 3000,  // the highest frequency to listen to
-  tie: Tie = 70,  // give every peak with this percentage of the best one's strength
-  measure: SegmentNumber?,  // measure this segment's speed, from a sound behind a sensor
-  delay: Delay = 0,  // a radio link's delay of the second sensor, or the first if negative
+  low: Hertz = 10,             // the lowest frequency to listen to
+  high: Hertz = 3000,          // the highest frequency to listen to
+  tie: Tie = 70,               // give every peak with this percentage of the best one's strength
+  measure: SegmentNumber?,     // measure this segment's speed, from a sound behind a sensor
+  delay: Delay = 0,            // how late the second sensor's sound is (if negative, the first's)
 } where low < high, "--low must be below --high"
 
 Options is cli.Cli {
@@ -109,6 +109,15 @@ spec fn code_matches(code: Int, printed: [u8]) -> Bool {
     or (code == 3 and printed.starts_with("AMBIGUOUS: "))
 }
 
+proof fn code_matches_report(pipe: Pipe, found: Survey, printed: [u8]) {
+  require match found.measurement {
+    some(measurement) => report.announces_speed(printed, pipe, measurement)
+    none => report.announces(printed, pipe, found.verdict)
+  }
+
+  claim code_matches(exit_code(found), printed)
+}
+
 fn run(options: Options) -> u8 {
   // All that's printed is the report on the survey of the pipe and the recordings that were read.
   claim if succeeds {
@@ -139,7 +148,9 @@ fn run(options: Options) -> u8 {
     }
   }
 
-  io.write_stdout(report.text(pipe, found)) catch e {
+  text = report.text(pipe, found)
+  proof code_matches_report(pipe, found, text.bytes)
+  io.write_stdout(text) catch e {
     fail Failure { message: "the report is incomplete: {e.unquoted()}" }
   }
 

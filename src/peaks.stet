@@ -54,6 +54,8 @@ data Top { index: Size, beats: Size = 0 }
 
 // Returns every peak, however faint, in order of shift.
 pub fn find(hearing: Hearing) -> List<Peak> {
+  claim every peak in result { peak.delay == 0 }
+
   heights = hearing.curve.strengths()
   tops = summits(heights, hiss_dip * hearing.hiss)
   without_beats(tops, heights, hearing.outline).map(top => peak_at(hearing.curve, heights, top))

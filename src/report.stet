@@ -64,7 +64,7 @@ spec fn gives_stretch(report: [u8], pipe: Pipe, result: Verdict) -> Bool {
 
 // Whether a report begins with the right words for its measurement, and with its own figures and
 // sensor.
-spec fn announces_speed(report: [u8], pipe: Pipe, measurement: Measurement) -> Bool {
+pub spec fn announces_speed(report: [u8], pipe: Pipe, measurement: Measurement) -> Bool {
   match measurement {
     :speed(figures, behind) => report.starts_with(
       "SPEED: {figures.speed.units / 1000} m/s in {segment_named(pipe, figures.segment)}, give or take {percent(figures.tolerance)}.\nThis assumes a sound from behind the {behind.name} sensor."
@@ -75,6 +75,22 @@ spec fn announces_speed(report: [u8], pipe: Pipe, measurement: Measurement) -> B
   }
 }
 
+// Whether a report's last line gives the delay's size and its sensor, or with no delay, is
+// Searched.
+spec fn ends_with_delay(report: [u8], delay: Int) -> Bool {
+  if delay > 0 {
+    report.ends_with(
+      "\nDelay: allowed for {milliseconds(delay)} ms in the second sensor's sound.\n"
+    )
+  } else if delay < 0 {
+    report.ends_with(
+      "\nDelay: allowed for {milliseconds(-delay)} ms in the first sensor's sound.\n"
+    )
+  } else {
+    report.ends_with(" either way.\n")
+  }
+}
+
 pub fn text(pipe: Pipe, survey: Survey) -> Text {
   claim if survey.measurement is none { announces(result.bytes, pipe, survey.verdict) }
   claim if survey.measurement is none { warns_if_faint(result.bytes, pipe, survey.verdict) }
@@ -82,6 +98,8 @@ pub fn text(pipe: Pipe, survey: Survey) -> Text {
   claim if survey.measurement is some(measurement) {
     announces_speed(result.bytes, pipe, measurement)
   }
+
+  claim ends_with_delay(result.bytes, survey.delay)
 
   top = match survey.measurement {
     some(measurement) => speed_headline(pipe, measurement)

@@ -29,6 +29,11 @@ data Analysis { verdict: Verdict, plan: Plan, clarity: Clarity = 0, drift: F64? 
 // Cutting out a noise makes a drift seem larger, so undoing it can take a few tries.
 const max_retimings = 3
 
+// Whether every row's shift has had this delay added, and its place goes by that shift.
+spec fn allows_for(pipe: Pipe, found: Verdict, delay: Int) -> Bool {
+  is_valid(pipe, found) and every row in found.findings() { row.peak.delay == delay }
+}
+
 // `measured` is the index of a segment whose speed is wanted. `delay` is how long a radio link
 // holds back the second sensor's sound, or the first's if it's negative.
 pub fn run(
@@ -39,7 +44,10 @@ pub fn run(
   measured: Size? = none,
   delay: Nanoseconds = 0,
 ) -> Survey {
-  claim if succeeds { is_valid(pipe, result.verdict) }
+  claim if succeeds {
+    allows_for(pipe, result.verdict, delay) and result.delay == delay
+  }
+
   claim if succeeds {
     match measured {
       some(index) => result.measurement == measure.of(pipe, index, result.verdict)
@@ -96,7 +104,7 @@ fn analyze_without_drift(
   tie: Tie,
   delay: Nanoseconds,
 ) -> Analysis {
-  claim is_valid(pipe, result.verdict)
+  claim allows_for(pipe, result.verdict, delay)
 
   var best = analyze_around_noise(pipe, recordings, plan, tie, delay), total = 0.0
   for _ in 0..max_retimings {
@@ -117,7 +125,7 @@ fn analyze_around_noise(
   tie: Tie,
   delay: Nanoseconds,
 ) -> Analysis {
-  claim is_valid(pipe, result.verdict)
+  claim allows_for(pipe, result.verdict, delay)
 
   if passing.find(recordings, crossing_seconds(pipe, delay)) is some(noise) {
     blend = plan.stretch.ramp
@@ -151,7 +159,7 @@ fn analyze_edited(
   tie: Tie,
   delay: Nanoseconds,
 ) -> Analysis? {
-  claim if result is some(found) { is_valid(pipe, found.verdict) }
+  claim if result is some(found) { allows_for(pipe, found.verdict, delay) }
 
   plan = plan_for(pipe, edited, filter, delay) catch _ { return none }
   result = analyze(pipe, edited, plan, tie, delay)
@@ -167,7 +175,14 @@ fn analyze(
   tie: Tie,
   delay: Nanoseconds,
 ) -> Analysis {
-  claim is_valid(pipe, result.verdict)
+  claim allows_for(pipe, result.verdict, delay)
+
+  // Each row is a peak of these recordings, with the delay added once and nothing else changed.
+  claim every row in result.verdict.findings() {
+    any hearing in listening.hearings(Spectra(recordings, plan)) {
+      any peak in peaks.find(hearing) { is_corrected(row.peak, peak, delay) }
+    }
+  }
 
   spectra = Spectra(recordings, plan)
   hearings = listening.hearings(spectra)
@@ -175,13 +190,37 @@ fn analyze(
   heard = verdict.on_all(pipe, ways, tie)
   steady_ways =
     List.filled_by(ways.size, way => steady_among(ways[way], spectra, hearings[way].weights))
-  corrected = steady_ways.map(found => found.map(peak => peak.allowing_for(delay)))
+  prove every way, found in steady_ways {
+    every peak in found { peaks.find(hearings[way]).has(peak) }
+  }
+
   Analysis {
-    verdict: verdict.on_all(pipe, corrected, tie),
+    verdict: corrected_verdict(pipe, steady_ways, tie, delay),
     plan,
     clarity: heard.clarity(),
     drift: drift_of(spectra, heard),
   }
+}
+
+// Takes the peaks from each way of listening, as they were recorded.
+fn corrected_verdict(pipe: Pipe, ways: [List<Peak>], tie: Tie, delay: Nanoseconds) -> Verdict {
+  proved require every found in ways {
+    every peak in found { peak.delay == 0 }
+  }
+
+  claim allows_for(pipe, result, delay)
+  claim every row in result.findings() {
+    any found in ways {
+      any peak in found { is_corrected(row.peak, peak, delay) }
+    }
+  }
+
+  verdict.on_all(pipe, ways.map(found => found.map(peak => peak.allowing_for(delay))), tie)
+}
+
+spec fn is_corrected(peak: Peak, recorded: Peak, delay: Int) -> Bool {
+  peak.shift == recorded.shift + delay
+    and Peak { ..peak, shift: recorded.shift, delay: 0 } == recorded
 }
 
 // Only the peaks that a verdict could list are worth checking.
@@ -189,6 +228,8 @@ fn steady_among(found: [Peak], spectra: Spectra, weights: [F64]) -> List<Peak> {
   claim every peak in found {
     if peak.clarity >= 3.0 and steady.is_steady(peak, spectra.sounds(weights)) { result.has(peak) }
   }
+
+  claim every peak in result { found.has(peak) }
 
   sounds = spectra.sounds(weights)
   found.filter(peak => peak.clarity >= verdict.audible and steady.is_steady(peak, sounds))
