@@ -18,6 +18,7 @@ The pipe has a row for each segment, in order from the first sensor, in meters a
     PVC,40,400
 
 If a speed isn't exact, [give it a tolerance, or measure it](#when-the-speeds-come-from-tables).
+If a sensor is on a radio link, [give its delay](#when-a-sensor-is-on-a-radio-link).
 
 The recordings are uncompressed WAV files with the same sample rate and length. **They must begin at
 the same instant,** since a small offset looks just like a leak somewhere else. Keep both sensors
@@ -39,7 +40,8 @@ To try it, make up a recording of two leaks, at 30 m and 72 m:
     Pipe: 100.0 m in 2 segments, which sound crosses in 150.00 ms.
     Searched: 10.0 s of sound, 10 to 3000 Hz, shifts up to 1250 ms either way.
 
-- **Shift** is how much later the sound reached the first sensor than the second.
+- **Shift** is how much later the sound reached the first sensor than the second, with any
+  `--delay` added.
 - **Strength** runs from 0, for nothing in common, to about 1, for just the same sound.
 - **Clarity** is the peak's height over the noise, in the worst of three pieces of the recording. A
   peak is *clear* at 4 or more. A leak never stops, so a passing noise doesn't count.
@@ -49,7 +51,7 @@ To try it, make up a recording of two leaks, at 30 m and 72 m:
 | `LEAK` | 0 | One clear peak stands alone, and it's inside the pipe. |
 | `NO LOCATION` | 1 | No peak is clear, or the lone peak has no shift, may be at or behind a sensor, or is too large for the pipe. |
 | `SPEED` | 0 | With `--measure`, the lone peak is or may be at or behind a sensor, and gives a speed. |
-| `NO SPEED` | 1 | With `--measure`, there's no such peak, or the speed would be too uncertain. |
+| `NO SPEED` | 1 | With `--measure`, there's no such peak, or it may be interference, or the speed would be too uncertain. |
 | An error | 2 | A file or an option is wrong, or the report couldn't be written. |
 | `AMBIGUOUS` | 3 | Several separate peaks are about equally strong. |
 
@@ -79,11 +81,11 @@ can clipping that had noise added afterward.
 **Passing noise.** In a recording of 30 s or more, one passing noise of up to 5 s doesn't hide or
 move a leak whose clarity would be 15 or more without it. That holds however loud the noise is,
 whenever it comes, and whether one sensor hears it or both, on a pipe whose longest crossing time is
-under 2 s (700 m of PE). On a longer pipe, record for longer. The noise is cut out of both, so
-the clarity is a little lower. A longer noise, or a second one, can still hide a leak. A sound
-that's heard for under half of such a recording isn't listed, however often it comes, unless it or
-an echo of it is so faint or so rapid that its pauses are lost in the noise. Then it can be a
-`LEAK`.
+under 2 s (700 m of PE), with any delay's size added. On a longer pipe, record for longer. The noise
+is cut out of both, so the clarity is a little lower. A longer noise, or a second one, can still
+hide a leak. A sound that's heard for under half of such a recording isn't listed, however often it
+comes, unless it or an echo of it is so faint or so rapid that its pauses are lost in the noise.
+Then it can be a `LEAK`.
 
 **Faint peaks.** A `LEAK` with a clarity under 7.0 has a second line, which says to record again
 before digging. It still exits with 0. **No clarity is safe, though:** bursts that were quieter than
@@ -148,6 +150,33 @@ but only if the crossing time is within 1% of the given one.
 `AMBIGUOUS`. If only a leak just inside a sensor is heard, it's taken for the hydrant, and the speed
 comes out too high. So check that the peak goes away or moves when the hydrant is shut.
 
+## When a sensor is on a radio link
+
+A link holds its sensor's sound back by a fixed time, which its maker gives. Pass that as
+`--delay MS` if it's the second sensor, and as a negative number if it's the first. It's from -1000
+to 1000, with up to two decimal places, and 0 is the same as none. Without the option, this leak at
+30 m would be given as 6 m:
+
+    $ python3 examples/make_recording.py examples/pipe.csv out/radio.wav 30 --delay 40
+    $ out/leakfind examples/pipe.csv out/radio.wav --delay 40
+    LEAK at 30.0 m from the first sensor.
+
+         Shift  Strength  Clarity  Distance from the first sensor
+    -100.00 ms     0.481     37.6  30.0 m, which is 30.0 m into segment 1 (cast iron)
+
+    Pipe: 100.0 m in 2 segments, which sound crosses in 150.00 ms.
+    Searched: 10.0 s of sound, 10 to 3000 Hz, shifts up to 1250 ms either way.
+    Delay: allowed for 40.00 ms in the second sensor's sound.
+
+The delay is added to each peak's shift, and positions, stretches and speeds go by that. It's taken
+to be exact. The Searched line gives the shifts as recorded. A recording must last eight times the
+sum of the longest crossing time and the delay's size.
+
+**Interference at the recorder** doesn't pass through the link, so its row shows the delay itself as
+its shift. Such a peak has no shift as recorded, and gives neither a position nor a speed. Nor is
+there a position if the corrected shift is zero. So a link makes two spots where a real leak needs a
+sensor moved, which here are 70 m and 78 m.
+
 ## What's proved
 
 **Positions,** for any pipe, and any peaks that were found:
@@ -155,10 +184,18 @@ comes out too high. So check that the peak goes away or moves when the hydrant i
   speed. That's to the millimeter, with each segment's travel time rounded to the nanosecond. It's
   never outside the sensors.
 - A peak gets a position only if it's clear, its shift is under 99% of the shortest crossing time,
-  its margin of error doesn't reach that time, and its shift is farther from zero than both 0.1 ms
-  and that margin. Every listed peak that meets all four conditions gets one.
+  its margin of error doesn't reach that time, and with or without the delay its shift is farther
+  from zero than both 0.1 ms and that margin. Every listed peak that meets all four conditions gets
+  one.
 - Any other listed peak gets the right reason: too faint, at the first sensor, at the second, too
   large, too broad to be sure that it's between the sensors, or no shift.
+
+**The delay:**
+- Every row allows for the `--delay` that was given, even when a passing noise is cut out or a drift
+  is undone. In each analysis, a row is a peak that was found in the recordings, with the delay
+  added to its shift once, and nothing else changed. Positions, stretches and speeds go by that
+  shift.
+- With a delay, a peak that has no shift as recorded gives no speed.
 
 **Tolerances and speeds,** if each segment's true speed is within its tolerance, and the true shift
 is within the peak's margin of error. True travel times are taken to the nanosecond, and a leak's
@@ -196,7 +233,10 @@ to the verdict, and the choice of analysis when a passing noise is cut out or th
 - The distance in the headline, and the distance and segment in each row, are the verdict's own, to
   the nearest 0.1 m. For the rows, that's as far as the table's cells, which a library lays out.
 - With a tolerance above 0, a `LEAK` and each row with a position give their own peak's stretch. A
-  `SPEED` gives the speed and the percentage that were worked out.
+  `SPEED` gives the speed and the percentage that were worked out, and its second line names the
+  sensor that the peak is or may be behind.
+- With a delay, the last line is the Delay line, and names the right sensor. With none, there's no
+  such last line. Writing the delay's size to two places is only tested.
 
 **Damaged and mismatched input:**
 - A WAV file is accepted only if its chunks are whole up to the end of the samples, its format is a
@@ -218,8 +258,8 @@ Damage that leaves a file well formed, such as changed samples or a mistyped spe
 
 - Opening the files in their order, decoding the samples, reading the CSV's cells, telling that a
   recording is clipped, is a clipped hum, or is a louder, quieter or inverted copy of the other, and
-  refusing those that are too short. So is going by the longest crossing time, for that and for
-  the search.
+  refusing those that are too short. So is going by the longest crossing time and the delay's size,
+  for that and for the search.
 - All of the signal processing: cutting out a passing noise, undoing a drift between the clocks,
   filtering, weighting the bands, finding the peaks, telling them from ripples and from sounds that
   come and go, and measuring their shift, width, margin of error, strength and clarity. So it's
@@ -229,7 +269,7 @@ Damage that leaves a file well formed, such as changed samples or a mistyped spe
 - The order of the rows, the report's other figures, and the wording of the messages.
 
 The tests use made-up recordings of faint and loud leaks, hiss, echoes, mains hum, knocks, trucks,
-crosstalk, clipping, drifting clocks and wrong speeds, many of them drawn at random. Stretches and
-measured speeds are compared with a slow model. Nothing has been tried on a real pipe. The ranges of
-lengths, speeds and tolerances are checked at run time, as are indexes and overflow outside the WAV
-reader.
+crosstalk, clipping, drifting clocks, radio links and wrong speeds, many of them drawn at random.
+Stretches and measured speeds are compared with a slow model. Nothing has been tried on a real pipe.
+The ranges of lengths, speeds, tolerances and delays are checked at run time, as are indexes and
+overflow outside the WAV reader.

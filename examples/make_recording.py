@@ -29,6 +29,7 @@ parser = argparse.ArgumentParser(description=__doc__)
 parser.add_argument("pipe", help="the pipe's CSV file")
 parser.add_argument("out", help="the WAV file to write")
 parser.add_argument("leaks", nargs="*", type=float, help="meters from the first sensor")
+parser.add_argument("--delay", type=float, default=0, help="ms that the second sensor is late by")
 args = parser.parse_args()
 
 with open(args.pipe, newline="") as file:
@@ -38,7 +39,9 @@ random.seed(1)
 count = RATE * SECONDS
 channels = [noise(count), noise(count)]
 for leak in args.leaks:
-    delays = [round(seconds * RATE) for seconds in travel_times(segments, leak)]
+    to_first, to_second = travel_times(segments, leak)
+    times = [to_first + max(-args.delay, 0) / 1000, to_second + max(args.delay, 0) / 1000]
+    delays = [round(seconds * RATE) for seconds in times]
     source = noise(count + max(delays))
     for channel, delay in zip(channels, delays):
         lead = max(delays) - delay

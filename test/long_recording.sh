@@ -33,3 +33,7 @@ for recording in long.wav passing.wav; do
   "$PROGRAM" "$(dirname "$0")/../examples/pipe.csv" $recording > out
   grep -qF 'LEAK at 30.0 m from the first sensor.' out || { cat out; exit 1; }
 done
+
+# As recorded, the shift is -100 ms. This delay makes it 10 ms.
+"$PROGRAM" "$(dirname "$0")/../examples/pipe.csv" passing.wav --delay 110 > out
+grep -qF 'LEAK at 72.0 m from the first sensor.' out || { cat out; exit 1; }

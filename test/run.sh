@@ -58,6 +58,19 @@ expect_exit 0 measured.csv leak.wav
 expect_text 'LEAK at 10.0 m from the first sensor.'
 expect_text "it's between 7.2 m and 12.7 m."
 
+# A radio link, as README.md shows it, and then on the first sensor.
+python3 "$examples/make_recording.py" "$examples/pipe.csv" radio.wav 30 --delay 40
+expect_exit 0 "$examples/pipe.csv" radio.wav
+expect_text 'LEAK at 6.0 m from the first sensor.'
+expect_exit 0 "$examples/pipe.csv" radio.wav --delay 40
+expect_text 'LEAK at 30.0 m from the first sensor.'
+expect_text "Delay: allowed for 40.00 ms in the second sensor's sound."
+
+python3 "$examples/make_recording.py" "$examples/pipe.csv" radio.wav 30 --delay -1000
+expect_exit 0 "$examples/pipe.csv" radio.wav --delay -1000
+expect_text 'LEAK at 30.0 m from the first sensor.'
+expect_text "Delay: allowed for 1000.00 ms in the first sensor's sound."
+
 expect_exit 2 missing.csv made.wav
 expect_text 'missing.csv: no such file or folder'
 
