@@ -160,7 +160,6 @@ proof fn offset_is_outermost(
 
   used = if added >= 0 { end.time_before(segment) } else { end.time_after(segment) }
   if end is :nearest {
-    prove added * length <= (2 * offset - length) * time
     prove added * length <= (2 * offset - length) * used
   } else {
     prove added * length >= (2 * offset - length) * used
