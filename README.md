@@ -179,22 +179,27 @@ sensor moved, which here are 70 m and 78 m.
 
 ## What's proved
 
-**Positions,** for any pipe, and any peaks that were found:
+The proofs cover what's done with the peaks once they're found. **Finding them is only tested,** so
+nothing here proves that a leak makes a peak, or that a peak is a leak. The same goes for a peak's
+*margin of error*, which is the program's estimate of how far noise may have moved its shift.
+
+**Positions,** for any pipe:
 - A position is the place that causes its peak's shift, going by each segment's own length and
   speed. That's to the millimeter, with each segment's travel time rounded to the nanosecond. It's
   never outside the sensors.
-- A peak gets a position only if it's clear, its shift is under 99% of the shortest crossing time,
-  its margin of error doesn't reach that time, and with or without the delay its shift is farther
-  from zero than both 0.1 ms and that margin. Every listed peak that meets all four conditions gets
-  one.
+- A listed peak gets a position just when all of these hold:
+  - It's clear.
+  - Its shift's size is under 99% of the shortest crossing time.
+  - That size plus its margin of error is under that crossing time.
+  - Its shift is farther from zero than both 0.1 ms and that margin, as recorded and with the delay
+    added.
 - Any other listed peak gets the right reason: too faint, at the first sensor, at the second, too
   large, too broad to be sure that it's between the sensors, or no shift.
 
 **The delay:**
-- Every row allows for the `--delay` that was given, even when a passing noise is cut out or a drift
-  is undone. In each analysis, a row is a peak that was found in the recordings, with the delay
-  added to its shift once, and nothing else changed. Positions, stretches and speeds go by that
-  shift.
+- Each row is a peak that was found, with `--delay` added to its shift once, and nothing else
+  changed. That holds even when a passing noise is cut out or a drift is undone. Positions,
+  stretches and speeds go by that shift.
 - With a delay, a peak that has no shift as recorded gives no speed.
 
 **Tolerances and speeds,** if each segment's true speed is within its tolerance, and the true shift
@@ -209,29 +214,31 @@ place to the millimeter.
   that was asked for, and goes by the others' given speeds, to the nearest 1 m/s.
 - With no tolerance above 0, the shortest and longest crossing times are the given one.
 
-**Which peaks are listed,** in one analysis of the recordings, out of those that were found steady:
-- If a way of listening has a clear peak, its verdict lists exactly those that have a clarity of 3
-  or more and are about as strong as its strongest clear one. Otherwise it lists none.
-- Each of those peaks, from every way, has a row or overlaps one that does. If the peak is clear, so
-  is that row. No row is made up, and no way lists more. The result is ambiguous just when there are
-  two or more rows.
-- If the ways that show anything all show the same peaks, and all of those are clear, the result is
-  one of their own verdicts.
-- Every analysis is planned for the `--low` and `--high` that were given, and judged by that
-  `--tie`, even when a passing noise is cut out or a drift is undone.
-- The check for steady sounds keeps every steady peak that has a clarity of 3 or more.
+**Which peaks are listed.** The program listens in up to three ways, and each finds its own peaks.
+- The check for sounds that come and go keeps every peak that it judges steady, if its clarity is 3
+  or more.
+- If a way has a clear peak, it picks just those that have a clarity of 3 or more and are about as
+  strong as its strongest clear one. Otherwise it picks none.
+- Each picked peak has a row, or overlaps one that does. If the peak is clear, so is that row.
+- Every row is a picked peak, and there are at least as many rows as any one way picked.
+- The result is ambiguous just when there are two or more rows.
+- If the ways that pick anything agree, and all of their peaks are clear, the rows are one way's
+  own. So listening in several ways doesn't turn one peak into two.
+- The `--low`, `--high` and `--tie` that were given are passed to every analysis, even when a
+  passing noise is cut out or a drift is undone.
 
-How wide a peak is, and so what it overlaps, is only tested. So is handing the peaks that were kept
-to the verdict, and the choice of analysis when a passing noise is cut out or the clocks differ.
+It's only tested which peaks are steady, that all of those go on to be picked from, and how wide a
+peak is, which decides what it overlaps. So is choosing which result to report when a passing noise
+is cut out or the clocks differ.
 
 **The report:**
 - All that a successful run prints is the report on the pipe and the recordings that it read.
 - The exit code is 0 just when that begins with `LEAK at` or `SPEED`, 1 with `NO LOCATION` or
-  `NO SPEED`, and 3 with `AMBIGUOUS`. The headline is the right one for the verdict, or for the
-  measurement. A run that fails exits with 2.
+  `NO SPEED`, and 3 with `AMBIGUOUS`. The headline is the right one for the rows, or for the
+  measurement. A file or an option that's refused gives 2, as does a failure to write the report.
 - A `LEAK`'s second line is the warning just when its clarity is under 7.0.
-- The distance in the headline, and the distance and segment in each row, are the verdict's own, to
-  the nearest 0.1 m. For the rows, that's as far as the table's cells, which a library lays out.
+- The headline and each row's text give the position that was worked out, to the nearest 0.1 m. A
+  row also names the right segment. Laying the rows out as a table is only tested.
 - With a tolerance above 0, a `LEAK` and each row with a position give their own peak's stretch. A
   `SPEED` gives the speed and the percentage that were worked out, and its second line names the
   sensor that the peak is or may be behind.
@@ -240,19 +247,22 @@ to the verdict, and the choice of analysis when a passing noise is cut out or th
 
 **Damaged and mismatched input:**
 - A WAV file is accepted only if its chunks are whole up to the end of the samples, its format is a
-  known one whose numbers agree, and its samples are whole frames of finite numbers. Nothing else
-  gets one refused, and no file makes the reader crash.
-- The recordings are accepted just when they're two channels with the same rate and length, that
-  aren't silent, identical, or found to be clipped or copies of each other. The channels stay in
-  their order.
-- Of those, one that's found to be a clipped hum never gives a position or a speed. That's checked
-  on every run that has one. It's only tested that this finds the hums that matter, and spares other
-  recordings.
+  known one whose numbers agree, and its samples are whole frames of finite numbers. No file makes
+  the reader crash.
+- A file with good chunks, format and frames is never called damaged or cut short. It can still be
+  refused for a sample that's infinite or isn't a number. That good samples pass is only tested.
+- The recordings are accepted as a pair just when they're two channels with the same rate and
+  length, that aren't silent, identical, or found to be clipped or copies of each other. The
+  channels stay in their order. A pair can still be refused later, as when it's too short.
+- A recording that's found to be a clipped hum never gives a position or a speed. That's checked on
+  every run that would give one. It's only tested that this finds the hums that matter, and spares
+  other recordings.
 - Each row that the CSV library reads becomes a segment, in order, with its own length, speed and
   tolerance.
 - If a file can't be read or is refused, no report is printed, and a message goes to standard error.
 
 Damage that leaves a file well formed, such as changed samples or a mistyped speed, isn't noticed.
+Nor is a misspelled `tolerance_percent`, even by a capital letter: every tolerance is then 0.
 
 ## What's only tested
 
@@ -264,7 +274,8 @@ Damage that leaves a file well formed, such as changed samples or a mistyped spe
   filtering, weighting the bands, finding the peaks, telling them from ripples and from sounds that
   come and go, and measuring their shift, width, margin of error, strength and clarity. So it's
   tested, and not proved, that one leak makes one peak and that noise makes none, and so are the
-  limits on passing noise and on clocks.
+  limits on passing noise and on clocks. REVIEWS.md has cases where the first two fail: a leak with
+  a narrow range of frequencies, and a hum whose pitch wanders.
 - Putting the table in the report.
 - The order of the rows, the report's other figures, and the wording of the messages.
 
