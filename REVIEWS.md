@@ -99,3 +99,69 @@ random.seed(1); save("lost.wav", (band(850, 40, 100), -100))
 random.seed(1); save("motor.wav", (hum(0.2), -100))
 random.seed(3); save("mains.wav", (hum(0.1), 0))
 ```
+
+## 2027-01-07, a second look
+
+I ran the built program on some 9,000 more made-up recordings, of kinds that the review above left
+out. These held up: every sample format at 500 Hz to 192 kHz, the largest and smallest floats, sound
+that fades along the pipe, resonant sensors, loud sound outside `--low` and `--high`, ticking,
+sweeps, a clipped hum with a rumble, seven kinds of passing noise, two leaks under a truck or a hum,
+and half an hour at 8 kHz (50 s). I also tried up to five leaks at once, drifts in up to five
+minutes of sound, and more odd CSV files and options. Nothing panicked. I found one bug.
+
+### Bug
+
+**3. A hum that throbs, or two pumps that run at nearly the same speed, becomes a place to dig.**
+Unlike in bug 2, each pitch is exact. Neither input has a leak or any clipping, and neither sound
+ever stops. Each hum has six harmonics. Both go with examples/pipe.csv, and need no options.
+
+| Input | Right answer | What the program did |
+|-|-|-|
+| throb.wav: a 24.7 Hz hum from 30 m, which swells and fades by 50% every 2.5 s | `NO LOCATION` (rule 6) | `LEAK at 30.0 m`, clarity 13.1, no warning, exit 0. So did 5 seeds of 5, with clarities over 11. |
+| pumps.wav: two steady hums, of 50 and 49.6 Hz, both from behind the first sensor | `NO LOCATION` (rules 6 and 12) | `LEAK at 24.1 m`, where nothing makes a sound. Clarity 5.2, with the warning, exit 0. |
+
+At 24.7 to 60 Hz, a throb of 30 to 50% gave a place to dig in 68 runs of 80, mostly as `AMBIGUOUS`.
+With one of 20% or none, all 40 gave `NO LOCATION`. Pairs of pumps gave a place in 47 runs of 80,
+and 7 of those were a `LEAK`. The waveform matters: these hums have one spike in each cycle, and 110
+throbbing sawtooths gave no place. NOTES.md excuses a distorted hum, and a buzz with dozens of
+harmonics. But pumps.wav is just twelve pure tones, and NOTES.md says that pure tones are ignored.
+
+### Gaps for the owner to decide
+
+- **A drift that's left in can defeat the margin of error.** README.md says that it can move a low
+  leak by a meter or two, but not what follows. Here the clocks differ by 130 ppm, on 120 m of iron
+  at 1200 m/s, and no report has a warning. A hydrant behind the first sensor (hydrant.wav) is
+  `LEAK at 1.1 m`, with a clarity of 18.5, though rule 12 says never. With a tolerance of 1%,
+  `--measure 1` gives 1222 m/s, give or take 1.2%, which misses 1200. And a leak at 54.0 m
+  (drift.wav) is "between 54.5 m and 55.7 m". A drift of 60 ppm has made a hydrant a `LEAK` too.
+- **Ditto marks in the material column can drop a segment without a word.** Take the rows
+  `iron,30,1200`, `",30,1200`, `",20,400` and `PVC,20,400`. To CSV, the two marks quote one cell, so
+  a leak at 30 m is `LEAK at 15.0 m`, with exit 0. Likewise, a row that's commented out with `#`
+  still counts as a segment. In both cases, the Pipe line does show the wrong length.
+- **Unrelated noises that pulse at the same times at both sensors can, rarely, make a clear peak.**
+  8 runs of 2,000 did, with clarities under 5. One, of 4.8 s, was a `LEAK`, with the warning.
+- **Sources that are close together can hide others.** Of four equal leaks, at about 53.2, 53.6,
+  83.1 and 92.6 m, the first two make one tall peak. That's a lone `LEAK`, with no other row.
+
+### The recordings
+
+Add this to the script above.
+
+```python
+def pump(hz, level, throb=0):  # Its loudness rises and falls by this share, every 2.5 s.
+    return [(1 + throb * math.sin(math.tau * 0.4 * i / R))
+            * sum(level / k * math.cos(math.tau * k * hz * i / R) for k in range(1, 7))
+            for i in range(N + 2 * R)]
+
+def drifting(name, x, ms, ppm):  # The second recorder's clock is this much slower.
+    with wave.open(name, "wb") as w:
+        w.setparams((2, 2, R, N, "NONE", ""))
+        for i in range(N):
+            pair = x[R + i], x[R + ms * 8 + round(i * (1 + ppm / 1e6))]
+            w.writeframes(struct.pack("<hh", *(round(v + random.gauss(0, 100)) for v in pair)))
+
+random.seed(1); save("throb.wav", (pump(24.7, 8000, 0.5), -100))
+random.seed(1); save("pumps.wav", (pump(50, 7000), -150), (pump(49.6, 3000), -150))
+random.seed(1); drifting("hydrant.wav", band(25, 60, 500), -100, 130)
+random.seed(1); drifting("drift.wav", band(25, 60, 500), -10, 130)
+```
