@@ -506,6 +506,14 @@ test "a hydrant gives the speed in the PVC, but the iron's is too uncertain" wit
   })
 }
 
+test "a misspelled tolerance column is refused, and doesn't make a hydrant a leak" with scenarios {
+  misspelled = tolerant_csv().replace("tolerance", "Tolerance")
+  with_sample(misspelled, hydrant_with_faster_pvc, () => {
+    expect run_command("pipe.csv both.wav")
+      == refusal("pipe.csv: the heading \"Tolerance_percent\" should be \"tolerance_percent\"")
+  })
+}
+
 test "a leak gives no speed" with scenarios {
   with_sample(tolerant_csv(), leak_with_faster_pvc, () => {
     expect run_command("pipe.csv both.wav --measure 2") == report_of_8_s(
