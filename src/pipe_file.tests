@@ -49,3 +49,32 @@ test "any other tolerance is refused, with its line and column" {
   message = refusal("{tolerant_header}iron,60,1200,5\nPVC,40,400,{bad}\n")
   expect message.contains("line 3") and message.contains("tolerance_percent")
 }
+
+// The figure 15 is under this heading, which is in any column, and may have spaces or quotes.
+fn pipe_with(heading: Str) -> Text {
+  cell = each("{heading}", " {heading}\t", "\"{heading}\"")
+  each(
+    "{cell},material,length_m,speed_m_s\n15,PVC,40,400\n",
+    "\u{feff}{cell},material,length_m,speed_m_s\r\n15,PVC,40,400\r\n",
+    "\nmaterial,length_m,note,speed_m_s,{cell}\nPVC,40,,400,15\n",
+  )
+}
+
+test "a tolerance is never taken for 0, however its heading goes on from \"tol\"" {
+  start = each("t", "T") + each("o", "O") + each("l", "L")
+  heading = start + each("", ".", "erance", "erance %", "erance_percent", "erance_percents", "é")
+  text = pipe_with(heading)
+  if heading == "tolerance_percent" {
+    expect parse(text).segments[0].tolerance == 15
+  } else {
+    expect refusal(text) == "the heading \"{heading}\" should be \"tolerance_percent\""
+  }
+}
+
+test "other columns are ignored, and so is any beside the right tolerance column" {
+  expect parse(pipe_with(each("", "to", "total", "atoll", "speed_tolerance"))).segments
+    == [Segment { material: "PVC", length: 40, speed: 400 }]
+
+  both = "Tol,material,length_m,speed_m_s, tolerance_percent\n30,PVC,40,400,15\n"
+  expect parse(both).segments[0].tolerance == 15
+}
