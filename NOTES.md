@@ -66,7 +66,8 @@
 - No shift goes by the measured shift, with two recorders too. The owner accepts that a drift
   between their clocks, or rarely noise, can give interference a shift, and so a position.
 - Lengths, speeds and tolerances have at most three decimal places. A pipe is at most 100 km long,
-  and a speed is from 1 to 100,000 m/s. A column with any other name is ignored.
+  and a speed is from 1 to 100,000 m/s. A column with any other name is ignored, but with no
+  `tolerance_percent` column, a heading that begins with "tol", in capitals or not, is refused.
 - Samples are PCM of 8, 16, 24 or 32 bits, or floats of 32 or 64 bits.
 - A WAV file is refused if its bytes per second don't fit its sample rate. The size in its RIFF
   header is ignored, and so is whatever follows the samples.

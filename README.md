@@ -106,8 +106,9 @@ frequencies travel at different speeds may get several rows.
 ## When the speeds come from tables
 
 Add the column `tolerance_percent`, from 0 to 50, to say how far off each speed may be. An empty
-cell is 0. Here's the whole job, on a made-up pipe that leaks at 10 m, and whose PVC really carries
-sound at 440 m/s. Only the top of each report is shown.
+cell is 0. If there's no such column, any other heading that begins with "tol", in capitals or not,
+is refused as a misspelling. Here's the whole job, on a made-up pipe that leaks at 10 m, and whose
+PVC really carries sound at 440 m/s. Only the top of each report is shown.
 
 **1. Locate.** A position still goes by the given speeds, and gains a *stretch*. That covers every
 place that the allowed speeds and the peak's margin of error could give.
@@ -262,7 +263,7 @@ is cut out or the clocks differ.
 - If a file can't be read or is refused, no report is printed, and a message goes to standard error.
 
 Damage that leaves a file well formed, such as changed samples or a mistyped speed, isn't noticed.
-Nor is a misspelled `tolerance_percent`, even by a capital letter: every tolerance is then 0.
+Nor is a tolerance column whose heading doesn't begin with "tol": every tolerance is then 0.
 
 ## What's only tested
 

@@ -11,11 +11,17 @@ data Row {
 
 Row is csv.Csv
 
-pub type Problem = bad_table(Text) | no_segments | too_long
+const tolerance_heading: Str = "tolerance_percent"
+
+// What the CSV library trims from a heading.
+const blanks = ascii_set(" \t")
+
+pub type Problem = bad_table(Text) | misspelled_tolerance(heading: Text) | no_segments | too_long
 
 pub fn Problem.message(self) -> Text {
   match self {
     :bad_table(reason) => reason
+    :misspelled_tolerance(heading) => "the heading \"{heading}\" should be \"{tolerance_heading}\""
     :no_segments => "the pipe has no segments"
     :too_long => "the pipe is longer than {pipe.max_length.to_int(:down)} m"
   }
@@ -33,8 +39,9 @@ pub fn parse(text: Str) -> Pipe {
     }
   }
 
-  options = csv.RecordOptions { trim_cells: true, allow_missing: ["tolerance_percent"] }
+  options = csv.RecordOptions { trim_cells: true, allow_missing: [tolerance_heading] }
   rows = csv.decode<Row>(text, ',', options) catch e { fail Problem.bad_table("{e}") }
+  refuse_misspelled_tolerance(text)
 
   if rows.is_empty() { fail Problem.no_segments }
   segments = rows.map(row => Segment {
@@ -45,4 +52,14 @@ pub fn parse(text: Str) -> Pipe {
   })
 
   Pipe.of(segments) else fail Problem.too_long
+}
+
+// The column may be left out, so one that's misspelled would pass for tolerances of 0.
+fn refuse_misspelled_tolerance(text: Str) {
+  reader = csv.named_reader(text, ',') catch e { fail Problem.bad_table("{e}") }
+  headings = reader.names.map(name => name.trim_chars(blanks))
+  if headings.has(tolerance_heading) { return }
+  if headings.first_where(name => name.lower_ascii().starts_with("tol")) is some(heading) {
+    fail Problem.misspelled_tolerance(heading)
+  }
 }
