@@ -159,6 +159,41 @@ fn buzz_at(seconds: F64, hz: F64, harmonics: Int, drift_hz: F64) -> F64 {
   sample
 }
 
+// A machine's hum. Its pitch strays at random by about `wander_hz` in the course of some 5 s, and its
+// loudness swells and fades by the share `throb` every 2.5 s. Its harmonics are in step, which gives
+// it a spike in each cycle, unless it has a `twist`. With a `fall` of 1 they get quieter in turn.
+pub data Hum {
+  hz: F64,
+  harmonics: Int,
+  level: F64,
+  fall: F64 = 1.0,
+  twist: F64 = 0.0,
+  wander_hz: F64 = 0.0,
+  throb: F64 = 0.0,
+}
+
+// Adds a hum that reaches the first sensor `shift_ms` later, which is under a second.
+pub fn Scene.add_hum(edit self, hum: Hum, shift_ms: Int) {
+  rate = F64(sample_rate)
+  levels = List.filled_by(hum.harmonics, index => hum.level / F64(index + 1).pow(hum.fall))
+  var source = List<F64>(), turns = 0.0, off_hz = hum.wander_hz * @rng.normal()
+  for index in 0..@first.size + 2 * sample_rate {
+    off_hz += hum.wander_hz * (0.4 / rate).sqrt() * @rng.normal() - 0.2 * off_hz / rate
+    turns += (hum.hz + off_hz) / rate
+    var sample = 0.0
+    for number, level in levels {
+      sample += level * (2.0 * pi * F64(number + 1) * turns + hum.twist * F64(number * number)).cos()
+    }
+
+    source.push(sample * (1.0 + hum.throb * (0.8 * pi * F64(index) / rate).sin()))
+  }
+
+  for index in 0..@first.size {
+    @first[index] += source[sample_rate + index - shift_ms * sample_rate / 1000]
+    @second[index] += source[sample_rate + index]
+  }
+}
+
 // Makes all that's heard `gain` times as loud, in the course of half a second from `start`.
 pub fn Scene.turn_up(edit self, start: F64, gain: F64) {
   for index in 0..@first.size {
