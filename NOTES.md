@@ -17,7 +17,8 @@
    or behind a sensor. One plain leak is one leak, in plastic as in iron, and I needn't know its
    frequencies.
 6. Hiss, hum or a passing noise never becomes a place to dig. The owner accepts that a sound that
-   comes and goes can, if its pauses are lost in the noise.
+   comes and goes can, if its pauses are lost in the noise. A hum needn't be steady, within
+   README.md's limits, and a wide leak under one is still found.
 7. Damaged or mismatched input is refused with a reason, and never gives a location.
 8. A peak with no shift never becomes a place to dig, whether that's as recorded or once the delay
    is added.
@@ -118,8 +119,10 @@
 - A drift is searched for only once some peak is clear. Cutting out a noise can make one of about
   100 ppm seem twice as large. It's then left in, and each leak can get two rows, about half a meter
   apart. A later ticket may change that search, and its figures with it.
-- Pure tones are ignored. A buzz with dozens of harmonics, each far louder than everything else, can
-  still show as an ambiguous result, mostly in recordings under 10 s.
+- Tones are ignored, and so are the frequencies around each that its wandering reaches at either
+  sensor. So is a gap between two tones that's hardly wider than they are. A buzz with dozens of
+  harmonics, each far louder than everything else, can still show as an ambiguous result, mostly in
+  recordings under 10 s.
 - The worst passing noise is cut out, whatever its frequencies, if it's about twice the usual power
   or more in some band. If no peak is clear in what's left, the whole recording is judged. The
   report gives the whole recording's length, and the shifts that were searched in the part that was

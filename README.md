@@ -70,6 +70,11 @@ is no farther from zero than 0.1 ms, or than its margin of error. A real leak lo
 sound takes equally long to reach each sensor. Move one sensor, and record again. With two
 recorders, a difference between their clocks can give interference a shift, and so a position.
 
+**Hums.** In 30 s or more, a hum with up to eight harmonics gives no location, even if its pitch
+wanders by about 0.2 Hz, or it swells and fades by 50%, or it's from two pumps at nearly the same
+speed. A wide leak under it is still found, unless the hum wanders and is some 50 dB louder. Then a
+leak that has only the hum's frequencies can be lost, or get a second row.
+
 **Clipping** can make a hum pass for a leak. So a recording is refused if, in each quarter of it,
 over 1% of the samples are at its highest or lowest value, even if it holds a real leak. Less than
 that is enough for a hum that's far louder than all else. So if over a quarter of a recording's

@@ -5,7 +5,9 @@
 // one sensor is wired backward.
 import math
 import parallel
+import ./filtering { Leveled, Raw }
 import ./fourier { Complex }
+import ./hum
 import ./plan { Band, Plan, piece_count }
 import ./recordings { Recordings }
 import ./spectrum { Fade }
@@ -50,9 +52,6 @@ pub fn Curve.strength_at(self, shift: F64) -> F64 {
   before + (place - F64(index)) * (@points[index + 1].strength - before)
 }
 
-// The filter's bins, once they're leveled, and how loud each band was before that.
-data Leveled { bins: List<Complex>, loudness: List<F64> }
-
 // The leveled bins of each sensor's whole stretch, and those of the piece's correlation.
 data Piece { first: List<Complex>, second: List<Complex>, bins: List<Complex>, loudness: List<F64> }
 
@@ -60,16 +59,42 @@ data Piece { first: List<Complex>, second: List<Complex>, bins: List<Complex>, l
 pub type Spectra { pub readonly plan: Plan, sample_rate: Int, pieces: List<Piece> }
 
 pub fn Spectra.new(recordings: Recordings, plan: Plan) -> Spectra {
-  pieces = List.filled_by(piece_count, piece => cross_spectrum(recordings, plan, piece))
+  first_stretches = stretches_of(recordings.first, plan)
+  second_stretches = stretches_of(recordings.second, plan)
+  is_hum = hum.find(
+    first_stretches.map(raw => raw.profile),
+    second_stretches.map(raw => raw.profile),
+    plan,
+  )
+
+  pieces = List.filled_by(piece_count, piece => {
+    start = piece * plan.piece.size + plan.margin
+    first = Raw(recordings.first[start..], plan.piece, plan.margin, plan)
+    cross_spectrum(
+      first.leveled(is_hum, plan),
+      first_stretches[piece].leveled(is_hum, plan),
+      second_stretches[piece].leveled(is_hum, plan),
+      plan,
+    )
+  })
+
   Spectra { plan, sample_rate: recordings.sample_rate, pieces }
 }
 
-// A bin's average size is 1 if the recordings match.
-fn cross_spectrum(recordings: Recordings, plan: Plan, piece: Size) -> Piece {
-  start = piece * plan.piece.size
-  first = leveled_bins(recordings.first[start + plan.margin..], plan.piece, plan.margin, plan)
-  second = leveled_bins(recordings.second[start..], plan.stretch, 0, plan)
+fn stretches_of(samples: [F32], plan: Plan) -> List<Raw> {
+  List.filled_by(
+    piece_count,
+    piece => Raw(samples[piece * plan.piece.size..], plan.stretch, 0, plan),
+  )
+}
 
+// A bin's average size is 1 if the recordings match.
+fn cross_spectrum(
+  first: Leveled,
+  take first_stretch: Leveled,
+  take second: Leveled,
+  plan: Plan,
+) -> Piece {
   // This makes up for the part of the longer stretch that the piece doesn't overlap.
   scale = (plan.piece.total_power() * plan.stretch.total_power()).sqrt() / plan.piece.total_gain()
   bins = List.filled_by(
@@ -77,21 +102,7 @@ fn cross_spectrum(recordings: Recordings, plan: Plan, piece: Size) -> Piece {
     bin => first.bins[bin].times(second.bins[bin].conjugate()).scaled(scale),
   )
   loudness = List.filled_by(plan.bands.size, band => first.loudness[band] * second.loudness[band])
-  first_stretch = leveled_bins(recordings.first[start..], plan.stretch, 0, plan)
   Piece { first: first_stretch.bins, second: second.bins, bins, loudness }
-}
-
-fn leveled_bins(samples: [F32], fade: Fade, start: Size, plan: Plan) -> Leveled {
-  whole = spectrum.of(samples[..fade.size], fade, start, plan.transform_size, plan.buzz_period)
-  var bins = copy whole[plan.first_bin..plan.first_bin + plan.bin_count], loudness = List<F64>()
-  powers = bins.map(bin => bin.power())
-  for band in plan.bands {
-    usual = spectrum.usual_power(powers, band.start, band.end)
-    spectrum.remove_tones(edit bins[band.start..band.end], usual, plan.tone_spill())
-    loudness.push(spectrum.level(edit bins[band.start..band.end]))
-  }
-
-  Leveled { bins, loudness }
 }
 
 // How well the pieces' spectra match each other in a band, from about 0 for noise to about 1.

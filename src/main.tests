@@ -107,12 +107,23 @@ test "a buzz with only 0.5% of its samples clipped is refused, and isn't a leak"
 
 test "a hum that's clipped in only three quarters is refused, and isn't a leak" with scenarios {
   var made = Scene(seconds: 8)
+  made.add_buzz(50.0, harmonics: 4, level: 2000.0, drift_hz: 0.3, shift_ms: 5.0)
+  made.turn_up(start: 2.0, gain: 10.0)
+  made.clip_share(0.1)
+  _ = made.recordings()  // It gets past the limit of 1%.
+  with_files(made, () => {
+    expect run_command("pipe.csv both.wav")
+      == refusal("the first sensor's recording is clipped, so check its gain and record again")
+  })
+}
+
+test "a partly clipped hum that makes no peak is no location" with scenarios {
+  var made = Scene(seconds: 8)
   made.add_buzz(50.0, harmonics: 4, level: 2000.0, drift_hz: 0.02, shift_ms: 5.0)
   made.turn_up(start: 2.0, gain: 10.0)
   made.clip_share(0.3)
   with_files(made, () => {
-    expect run_command("pipe.csv both.wav")
-      == refusal("the first sensor's recording is clipped, so check its gain and record again")
+    expect reports("pipe.csv both.wav", 1, "NO LOCATION: no steady peak")
   })
 }
 

@@ -41,6 +41,7 @@ pub data Plan {
   first_bin: Size,
   bin_count: Size,
   bands: List<Band>,
+  cell_count: Size,   // A whole spectrum has a cell for each hertz, unless its bins are wider.
   buzz_period: Size,  // The most samples that a buzz takes to repeat.
 }
 
@@ -103,6 +104,7 @@ pub fn Plan.new(
       bin_count,
       round_up(min_frequencies / piece_seconds * bins_per_hz),
     ),
+    cell_count: min(sample_rate, transform_size),
     buzz_period: sample_rate.ceil_div(lowest_buzz_hz),
   }
 }
@@ -115,6 +117,15 @@ pub fn Plan.frequencies_in(self, band: Band) -> F64 {
 
 // How many bins to each side a tone spills into, which is two of a piece's independent frequencies.
 pub fn Plan.tone_spill(self) -> Size { 2 * @transform_size / @piece.size }
+
+// These count bins from the start of the whole spectrum, and not from `first_bin`.
+pub fn Plan.cell_of(self, bin: Size) -> Size { bin * @cell_count / @transform_size }
+pub fn Plan.start_of(self, cell: Size) -> Size { (cell * @transform_size).ceil_div(@cell_count) }
+
+// How many independent frequencies this many samples have in a cell.
+pub fn Plan.frequencies_per_cell(self, sample_count: Size) -> F64 {
+  F64(sample_count) / F64(@cell_count)
+}
 
 // Whether a sound that lasts from sample `start` up to `end` is heard in every piece.
 pub fn Plan.is_spanned_by(self, start: Size, end: Size) -> Bool {

@@ -159,9 +159,10 @@ fn buzz_at(seconds: F64, hz: F64, harmonics: Int, drift_hz: F64) -> F64 {
   sample
 }
 
-// A machine's hum. Its pitch strays at random by about `wander_hz` in the course of some 5 s, and its
-// loudness swells and fades by the share `throb` every 2.5 s. Its harmonics are in step, which gives
-// it a spike in each cycle, unless it has a `twist`. With a `fall` of 1 they get quieter in turn.
+// A machine's hum. Its pitch strays at random by about `wander_hz` in the course of some 5 s, and
+// its loudness swells and fades by the share `throb` every 2.5 s. Its harmonics are in step, which
+// gives it a spike in each cycle, unless it has a `twist`. With a `fall` of 1 they get quieter in
+// turn.
 pub data Hum {
   hz: F64,
   harmonics: Int,
@@ -182,7 +183,8 @@ pub fn Scene.add_hum(edit self, hum: Hum, shift_ms: Int) {
     turns += (hum.hz + off_hz) / rate
     var sample = 0.0
     for number, level in levels {
-      sample += level * (2.0 * pi * F64(number + 1) * turns + hum.twist * F64(number * number)).cos()
+      sample += level
+        * (2.0 * pi * F64(number + 1) * turns + hum.twist * F64(number * number)).cos()
     }
 
     source.push(sample * (1.0 + hum.throb * (0.8 * pi * F64(index) / rate).sin()))

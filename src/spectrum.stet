@@ -27,21 +27,33 @@ pub fn Fade.gain(self, index: Int) -> F64 {
 pub fn Fade.total_gain(self) -> F64 { F64(@size) - F64(@ramp) }
 pub fn Fade.total_power(self) -> F64 { F64(@size) - 1.25 * F64(@ramp) }
 
+// If a knock was clipped, this has the size that it was clipped to.
+pub data Spectrum { bins: List<Complex>, clipped_at: F64? }
+
 // Returns the spectrum of `size` samples that are silent, apart from `samples` beginning at
-// `start`.
-pub fn of(samples: [F32], fade: Fade, start: Size, size: Size, buzz_period: Size) -> List<Complex> {
+// `start`. No sample within `spared` of their center is taken for a knock.
+pub fn of(
+  samples: [F32],
+  fade: Fade,
+  start: Size,
+  size: Size,
+  buzz_period: Size,
+  spared: F64 = 0.0,
+) -> Spectrum {
   require samples.size == fade.size, start + samples.size <= size
 
   // A knock is clipped, or it would drown the rest of the stretch.
   center = median(samples.map(sample => F64(sample)))
-  limit = knock_limit(samples.map(sample => (F64(sample) - center).abs()), buzz_period)
+  sizes = samples.map(sample => (F64(sample) - center).abs())
+  highest = sizes.max() else panic("a stretch has samples")
+  limit = max(knock_limit(sizes, buzz_period), spared)
   var values = List.filled(size, fourier.zero)
   for index, sample in samples {
     values[start + index].re = (F64(sample) - center).clamp(-limit, limit) * fade.gain(index)
   }
 
   fourier.transform(edit values)
-  values
+  Spectrum { bins: values, clipped_at: if highest > limit { limit } else { none } }
 }
 
 // Takes the size of each sample. A buzz has spikes too, but at least one in every `buzz_period`

@@ -7,7 +7,7 @@ test "a fade's totals are the sums of its gains" {
 
 test "a tone lands in its own bin, and a constant offset is dropped" {
   samples = List.filled_by(64, index => F32(3.0 + (2.0 * pi * 5.0 * F64(index) / 64.0).cos()))
-  bins = of(samples, Fade { size: 64, ramp: 0 }, 0, 64, buzz_period: 16)
+  bins = of(samples, Fade { size: 64, ramp: 0 }, 0, 64, buzz_period: 16).bins
   for frequency, bin in bins[..32] {
     expect bin.magnitude().is_near(if frequency == 5 { 32.0 } else { 0.0 }, 1e-4)
   }
