@@ -761,3 +761,26 @@ test "a hum that wanders or throbs is no location" with scenarios {
     expect reports("pipe.csv both.wav", 1, "NO LOCATION: no steady peak")
   })
 }
+
+// These have 32 s of hiss, and a leak at 30 m whose sound is around 850 Hz. The third also has an
+// equally loud, wide one at 80 m.
+const narrow_leak: [u8] = embed "samples/narrow_leak.wav"
+const less_narrow_leak: [u8] = embed "samples/less_narrow_leak.wav"
+const narrow_and_wide_leaks: [u8] = embed "samples/narrow_and_wide_leaks.wav"
+
+test "a leak with a narrow range of frequencies is one leak" with scenarios {
+  sample = if each(false, true) { less_narrow_leak } else { narrow_leak }
+  with_sample(cast_iron_csv, sample, () => {
+    result = run_command("pipe.csv both.wav")
+    expect result.exit_code == 0 and result.stdout.starts_with("LEAK at ")
+    expect places_in(result) is [place] and is_near(place, 30.0, 1.0)
+  })
+}
+
+test "a narrow leak is listed beside an equally loud, wide one" with scenarios {
+  with_sample(cast_iron_csv, narrow_and_wide_leaks, () => {
+    result = run_command("pipe.csv both.wav")
+    expect result.exit_code == 3 and result.stdout.starts_with("AMBIGUOUS: 2 ")
+    expect places_in(result) is [a, b] and is_near(a, 30.0, 1.0) and is_near(b, 80.0, 1.0)
+  })
+}
