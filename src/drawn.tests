@@ -61,6 +61,38 @@ test "one octave with sheer edges is one leak, wherever it falls among the bands
   expect are_near(distances_in(made), [30.0])
 }
 
+// Draws a leak that's this wide at half power, with any edges from gentle to sheer. Its level is
+// the hiss's, or up to `max_level` times that.
+fn draw_narrow_rush(edit made: Scene, width: F64, max_level: F64) -> scene.Rush {
+  low_hz = made.draw(20.0, 1800.0)
+  order = made.rng.choice([1, 2, 4, 20]) else panic("there's a choice")
+  level = if made.rng.chance(0.3) { 1.0 } else { made.draw(1.0, max_level) }
+  scene.Rush { low_hz, high_hz: low_hz + width, level, order, is_resonant: true }
+}
+
+test "one leak is one leak, however narrow and loud it is, down to 15 Hz" {
+  set_time_limit(120s)
+  seed = each(0..40)
+  var made = Scene(seed, seconds: 30)
+  width = if seed % 2 == 0 { 15.0 } else { made.draw(15.0, 150.0) }
+  made.add_rush(draw_narrow_rush(edit made, width, max_level: 1000.0), shift_ms_at(30.0))
+  expect are_near(distances_in(made), [30.0], tolerance: 0.3)
+}
+
+test "a narrow leak and an equally loud, wide one are two rows" {
+  set_time_limit(120s)
+  var made = Scene(seed: each(0..16), seconds: 30)
+  width = made.draw(15.0, 60.0)
+  narrow = draw_narrow_rush(edit made, width, max_level: 30.0)
+  low_hz = made.draw(20.0, 400.0)
+  made.add_rush(narrow, shift_ms_at(30.0))
+  made.add_rush(
+    scene.Rush { low_hz, high_hz: 3.0 * low_hz, level: narrow.level },
+    shift_ms_at(80.0),
+  )
+  expect are_near(distances_in(made), [30.0, 80.0])
+}
+
 test "one leak is one leak, whatever else it has at higher frequencies" {
   var made = Scene(seed: each(0..25), seconds: 16)
   low = made.draw_rush(max_low_hz: 100.0, clarity: made.draw(8.0, 16.0))

@@ -39,7 +39,18 @@ pub fn Scene.add_leak(
 
 // A sound that's shaped in frequency, so that it can be narrower than `add_leak` allows. Beyond
 // each edge, it falls by 6 dB an octave for each `order`.
-pub data Rush { low_hz: F64, high_hz: F64, level: F64, order: Int = 2 }
+// A resonant one has half its power at its edges, and falls the faster the closer they are.
+pub data Rush { low_hz: F64, high_hz: F64, level: F64, order: Int = 2, is_resonant: Bool = false }
+
+// How many times less power it has at this frequency than at its loudest.
+fn Rush.loss_at(self, hz: F64) -> F64 {
+  if @is_resonant {
+    off = (hz - @low_hz * @high_hz / hz) / (@high_hz - @low_hz)
+    return 1.0 + off.powi(2 * @order)
+  }
+
+  (1.0 + (@low_hz / hz).powi(2 * @order)) * (1.0 + (hz / @high_hz).powi(2 * @order))
+}
 
 // Adds a steady rush that reaches the first sensor `shift_ms` later than the second.
 pub fn Scene.add_rush(edit self, rush: Rush, shift_ms: F64) {
@@ -95,8 +106,7 @@ fn Scene.rush_pairs(edit self, rush: Rush, shift_ms: F64) -> List<Complex> {
   var values = List.filled(size, fourier.zero), power = 0.0
   for bin in 1..size / 2 {
     hz = F64(bin * sample_rate) / F64(size)
-    loss = (1.0 + (rush.low_hz / hz).powi(2 * rush.order))
-      * (1.0 + (hz / rush.high_hz).powi(2 * rush.order))
+    loss = rush.loss_at(hz)
     second = Complex { re: @rng.normal(), im: @rng.normal() }.scaled(1.0 / loss.sqrt())
     angle = -2.0 * pi * hz * shift_ms / 1000.0
     first = second.times(Complex { re: angle.cos(), im: angle.sin() })
