@@ -15,7 +15,7 @@
    all of them, with their strengths.
 5. A lone, clear peak inside the pipe is reported as the leak, unless it has no shift, or may be at
    or behind a sensor. One plain leak is one leak, in plastic as in iron, and I needn't know its
-   frequencies.
+   frequencies. It may be as narrow as README.md's limit says.
 6. Hiss, hum or a passing noise never becomes a place to dig. The owner accepts that a sound that
    comes and goes can, if its pauses are lost in the noise. A hum needn't be steady, within
    README.md's limits, and a wide leak under one is still found.

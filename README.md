@@ -70,10 +70,15 @@ is no farther from zero than 0.1 ms, or than its margin of error. A real leak lo
 sound takes equally long to reach each sensor. Move one sensor, and record again. With two
 recorders, a difference between their clocks can give interference a shift, and so a position.
 
+**Narrow leaks.** In 30 s or more, steady noise is a leak like any other if it's at least 15 Hz wide
+at half power, and as loud as the hiss or louder. Its peak is broad, though. Two such leaks can pull
+each other a few meters out of place in iron, or rarely beat against each other and get more rows.
+
 **Hums.** In 30 s or more, a hum with up to eight harmonics gives no location, even if its pitch
 wanders by about 0.2 Hz, or it swells and fades by 50%, or it's from two pumps at nearly the same
 speed. A wide leak under it is still found, unless the hum wanders and is some 50 dB louder. Then a
-leak that has only the hum's frequencies can be lost, or get a second row.
+leak that has only the hum's frequencies can be lost, or get a second row. **A sound that's between
+these two limits may be taken for either,** as may a narrow leak or an unsteady hum in under 30 s.
 
 **Clipping** can make a hum pass for a leak. So a recording is refused if, in each quarter of it,
 over 1% of the samples are at its highest or lowest value, even if it holds a real leak. Less than

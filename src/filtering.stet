@@ -42,7 +42,11 @@ pub fn Raw.leveled(self, is_hum: [Bool], plan: Plan) -> Leveled {
   powers = bins.map(bin => bin.power())
   for band in plan.bands {
     usual = spectrum.usual_power(powers, band.start, band.end)
-    spectrum.remove_tones(edit bins[band.start..band.end], usual, plan.tone_spill())
+    spectrum.remove_tones(
+      edit bins[band.start..band.end],
+      index => @profile.usual_at(plan.cell_of(plan.first_bin + band.start + index), usual, plan),
+      plan.tone_spill(),
+    )
     for bin in band.start..band.end {
       if is_hum[plan.cell_of(plan.first_bin + bin)] { bins[bin] = fourier.zero }
     }

@@ -10,6 +10,9 @@ import ./profile { Cell, Profile }
 // A faint tone is looked for in this many cells together.
 const tone_cells = 3
 
+// The top of a narrow leak stands out too, but by under this many times the slope around it.
+const slope_factor = 1.5
+
 // What stands out below this cell may be just a sensor's drift.
 const lowest_cell = 10
 
@@ -33,8 +36,7 @@ fn mark_tones(edit is_hum: [Bool], cells: [Cell], plan: Plan) {
   sample_count = piece_count * plan.piece.size + 2 * plan.margin
   chance = profile.chance_factor(F64(tone_cells) * plan.frequencies_per_cell(sample_count))
 
-  // The top of a leak stands out too, but by less than the slope that it's on.
-  limits = cells.map(cell => chance * cell.high + (cell.high - cell.low))
+  limits = cells.map(cell => chance * cell.high + slope_factor * (cell.high - cell.low))
   faint = faint_skirt / plan.frequencies_per_cell(plan.piece.size).sqrt()
   var start = lowest_cell
   while start < cells.size {

@@ -105,11 +105,15 @@ test "a buzz with only 0.5% of its samples clipped is refused, and isn't a leak"
   })
 }
 
-test "a hum that's clipped in only three quarters is refused, and isn't a leak" with scenarios {
+// Such a hum makes a peak only now and then. The faint leak under this one makes sure of a
+// position.
+test "a hum that's clipped in only three quarters is refused in place of a position"
+    with scenarios {
   var made = Scene(seconds: 8)
-  made.add_buzz(50.0, harmonics: 4, level: 2000.0, drift_hz: 0.3, shift_ms: 5.0)
+  made.add_buzz(50.0, harmonics: 4, level: 2000.0, drift_hz: 0.02, shift_ms: 5.0)
+  made.add_leak(-100.0, level: 50.0)
   made.turn_up(start: 2.0, gain: 10.0)
-  made.clip_share(0.1)
+  made.clip_share(0.02)
   _ = made.recordings()  // It gets past the limit of 1%.
   with_files(made, () => {
     expect run_command("pipe.csv both.wav")
@@ -234,8 +238,8 @@ test "--tie holds when a truck is cut out" with scenarios {
       There may be several sources, or echoes. Move a sensor and record again before digging.
 
            Shift  Strength  Clarity  Distance from the first sensor
-      -108.36 ms     0.445     31.0  25.0 m, which is 25.0 m into segment 1 (cast iron)
-        50.04 ms     0.254     17.8  80.0 m, which is 20.0 m into segment 2 (PVC)
+      -108.35 ms     0.447     32.0  25.0 m, which is 25.0 m into segment 1 (cast iron)
+        50.03 ms     0.255     17.8  80.0 m, which is 20.0 m into segment 2 (PVC)
 
       Pipe: 100.0 m in 2 segments, which sound crosses in 150.00 ms.
       Searched: 32.0 s of sound, 10 to 1024 Hz, shifts up to 2000 ms either way.
@@ -312,8 +316,8 @@ test "crosstalk competes with a leak, but gets no position" with scenarios {
       There may be several sources, or echoes. Move a sensor and record again before digging.
 
            Shift  Strength  Clarity  Distance from the first sensor
-      -108.34 ms     0.380     19.2  25.0 m, which is 25.0 m into segment 1 (cast iron)
-         0.01 ms     0.388     20.2  none: no shift, so it may be electrical
+      -108.34 ms     0.380     19.1  25.0 m, which is 25.0 m into segment 1 (cast iron)
+         0.01 ms     0.388     20.1  none: no shift, so it may be electrical
       """)
   })
 }
@@ -463,7 +467,7 @@ test "rows whose stretches overlap stay separate" with scenarios {
         There may be several sources, or echoes. Move a sensor and record again before digging.
 
              Shift  Strength  Clarity  Distance from the first sensor
-        -175.02 ms     0.218     10.6  none: the shift is too large for this pipe
+        -175.02 ms     0.218     10.7  none: the shift is too large for this pipe
         -108.34 ms     0.216     10.6  25.0 m, which is 25.0 m into segment 1 (cast iron); between 17.1 m and 35.7 m
         -100.02 ms     0.220     10.6  30.0 m, which is 30.0 m into segment 1 (cast iron); between 22.1 m and 40.7 m
          164.99 ms     0.220     11.0  none: it may be at or behind the second sensor
@@ -498,7 +502,7 @@ const hydrant_with_faster_pvc: [u8] = embed "samples/hydrant_with_faster_pvc.wav
 test "a hydrant gives the speed in the PVC, but the iron's is too uncertain" with scenarios {
   rows = """
          Shift  Strength  Clarity  Distance from the first sensor
-    -140.93 ms     0.739     25.2  none: it may be at or behind the first sensor
+    -140.93 ms     0.748     25.5  none: it may be at or behind the first sensor
     """
   with_sample(tolerant_csv(), hydrant_with_faster_pvc, () => {
     speed = """

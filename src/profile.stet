@@ -15,8 +15,9 @@ const min_deviations = 4.0
 // The fades leave about this share of a stretch's independent frequencies.
 const faded_share = 0.85
 
-// A third of the cell's neighborhood has less power than `low`, and a third more than `high`.
-pub data Cell { power: F64, low: F64, high: F64 }
+// A third of the cell's neighborhood has less power than `low`, and a third has more than `high`.
+// `median` is the neighborhood's too.
+pub data Cell { power: F64, low: F64, median: F64, high: F64 }
 
 pub data Profile { cells: List<Cell> }
 
@@ -32,7 +33,12 @@ pub fn Profile.new(bins: [Complex], plan: Plan) -> Profile {
 pub fn Profile.of(powers: [F64]) -> Profile {
   cells = List.filled_by(powers.size, index => {
     near = around(powers, index, reach).sorted_by(power => power)
-    Cell { power: powers[index], low: near[near.size / 3], high: near[near.size * 2 / 3] }
+    Cell {
+      power: powers[index],
+      low: near[near.size / 3],
+      median: near[near.size / 2],
+      high: near[near.size * 2 / 3],
+    }
   })
 
   Profile { cells }
@@ -46,6 +52,15 @@ pub fn Profile.pooled(pieces: [Profile]) -> Profile {
     if heard.is_empty() { return 0.0 }
     math.sum_of(heard, cell => cell.power / cell.high) / math.sum_of(heard, cell => 1.0 / cell.high)
   }))
+}
+
+// The power that a tone has to stand out from in this cell, given the median bin of its band. A
+// leak that's too narrow to raise that median is still wide enough to raise its neighborhood's. In
+// even noise, the median bin has ln 2 times a cell's power.
+pub fn Profile.usual_at(self, cell: Size, band_median: F64, plan: Plan) -> F64 {
+  frequencies = F64(2 * reach + 1) * plan.frequencies_per_cell(plan.piece.size)
+  near = @cells[cell].median
+  if near * 2.0.ln() > chance_factor(frequencies) * band_median { near } else { band_median }
 }
 
 // The total power of the cells, as far as it's in tones.

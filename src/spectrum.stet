@@ -3,7 +3,7 @@ import math { pi }
 import sorted
 import ./fourier { Complex }
 
-// A bin with this many times its band's usual power is taken for a tone. A leak's own noise is
+// A bin with this many times the usual power around it is taken for a tone. A leak's own noise is
 // that far above its median in one bin out of 1,024.
 const tone_power = 10.0
 
@@ -13,6 +13,11 @@ const knock_level = 6.0
 
 // It must also be this many times as high as the spikes that come all the time.
 const spike_level = 1.5
+
+// Nothing is clipped unless some sample is this many times as high as a knock has to be. Steady
+// noise isn't, and clipping a loud, narrow leak's highest samples would put clicks in all the other
+// bands.
+const sure_knock = 1.5
 
 // How a stretch of `size` samples fades in and out. An abrupt start would sound like a click.
 pub data Fade { size: Size, ramp: Size }
@@ -46,14 +51,16 @@ pub fn of(
   center = median(samples.map(sample => F64(sample)))
   sizes = samples.map(sample => (F64(sample) - center).abs())
   highest = sizes.max() else panic("a stretch has samples")
-  limit = max(knock_limit(sizes, buzz_period), spared)
+  knock = max(knock_limit(sizes, buzz_period), spared)
+  clipped_at: F64? = if highest > sure_knock * knock { knock } else { none }
+  limit = clipped_at else highest
   var values = List.filled(size, fourier.zero)
   for index, sample in samples {
     values[start + index].re = (F64(sample) - center).clamp(-limit, limit) * fade.gain(index)
   }
 
   fourier.transform(edit values)
-  Spectrum { bins: values, clipped_at: if highest > limit { limit } else { none } }
+  Spectrum { bins: values, clipped_at }
 }
 
 // Takes the size of each sample. A buzz has spikes too, but at least one in every `buzz_period`
@@ -78,11 +85,10 @@ pub fn usual_power(powers: [F64], start: Size, end: Size) -> F64 {
 // Silences pure tones, such as the hum of a pump or the mains. A tone matches itself once in each
 // cycle, so it says nothing about where it comes from. It also spills into the bins beside it, so
 // `spill` of those are silenced on each side.
-pub fn remove_tones(edit band: [Complex], usual: F64, spill: Size) {
+pub fn remove_tones(edit band: [Complex], usual_at: fn(Size) -> F64, spill: Size) {
   powers = band.map(bin => bin.power())
-  limit = tone_power * usual
   for index, power in powers {
-    if power > limit {
+    if power > tone_power * usual_at(index) {
       band[max(index - spill, 0)..min(index + spill + 1, band.size)].fill(fourier.zero)
     }
   }

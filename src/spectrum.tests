@@ -44,3 +44,13 @@ test "spikes are clipped unless they come in every period" {
   sizes[23] = 1.0
   expect knock_limit(sizes, buzz_period: 10) == 6.0
 }
+
+test "a stretch is clipped only if it has a knock" {
+  var samples = List.filled_by(64, index => F32(index % 3 - 1))
+  fade = Fade { size: 64, ramp: 0 }
+  samples[5] = 8.0
+  expect of(samples, fade, 0, 64, buzz_period: 16).clipped_at is none
+  samples[5] = 10.0
+  expect of(samples, fade, 0, 64, buzz_period: 16).clipped_at == 6.0
+  expect of(samples, fade, 0, 64, buzz_period: 16, spared: 10.0).clipped_at is none
+}
