@@ -788,3 +788,28 @@ test "a narrow leak is listed beside an equally loud, wide one" with scenarios {
     expect places_in(result) is [a, b] and is_near(a, 30.0, 1.0) and is_near(b, 80.0, 1.0)
   })
 }
+
+// These have 32 s of a low sound from behind the first sensor, on 120 m of iron whose speed is
+// 1200 m/s. The recorders' clocks differ by 150 ppm.
+const drifting_hydrant_first: [u8] = embed "samples/drifting_hydrant_first.wav"
+const drifting_hydrant_second: [u8] = embed "samples/drifting_hydrant_second.wav"
+
+test "with two recorders, a hydrant is no leak, and its speed's percentage holds" with scenarios {
+  files = [
+    ("pipe.csv", "material,length_m,speed_m_s\niron,120,1200\n"),
+    ("tolerant.csv", "material,length_m,speed_m_s,tolerance_percent\niron,120,1200,5\n"),
+  ]
+
+  scenarios.run(main, autostart: false, files: files.map(x => (x.0, x.1.bytes)), () => {
+    write_file("first.wav", drifting_hydrant_first)
+    write_file("second.wav", drifting_hydrant_second)
+    expect reports("pipe.csv first.wav second.wav", 1, "NO LOCATION: ")
+
+    headline = run_command("tolerant.csv first.wav second.wav --measure 1").stdout.cut('%').0
+    words = headline.words().list()
+    expect words[0] == "SPEED:"
+      and words[1].to_float() is some(speed)
+      and words[words.size - 1].to_float() is some(percent)
+      and (1200.0 / speed - 1.0).abs() <= percent / 100.0
+  })
+}
