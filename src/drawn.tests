@@ -5,6 +5,7 @@ import ./recordings
 import ./scene { Scene }
 import ./stretch
 import ./survey
+import ./verdict
 
 const speed = 350.0
 
@@ -499,6 +500,52 @@ test "a drift between the clocks neither splits leaks, nor merges them, nor move
 
   made.add_drift(ppm: made.draw(30.0, 200.0) * if made.rng.chance(0.5) { 1.0 } else { -1.0 })
   expect are_near(distances_in(made), leaks, tolerance: 0.2)
+}
+
+// The rows for 120 m of iron, which sound crosses in 100 ms.
+fn rows_in_iron(heard: recordings.Recordings) -> List<verdict.Finding> {
+  iron = Pipe.of([Segment { material: "iron", length: 120, speed: 1200 }])
+    else panic("the pipe is valid")
+  survey.run(iron, heard, Filter { low_hz: 10, high_hz: 3000 }, 70).verdict.findings()
+}
+
+// Stretches, speeds' percentages and the places that are refused are all proved to hold if this
+// does.
+fn allows_for(row: verdict.Finding, true_shift_ms: F64) -> Bool {
+  (F64(row.peak.shift) - 1e6 * true_shift_ms).abs() <= F64(row.peak.error)
+}
+
+test "with two files, the margin of error covers any drift, whether it's undone or left in" {
+  set_time_limit(120s)
+  seed = each(0..30)
+  var made = Scene(seed, seconds: if seed % 5 == 0 { 12 } else { 30 })
+  shift_ms = made.draw(1.0, 200.0) - 100.0
+  made.add_rush(made.draw_rush(max_low_hz: 200.0, clarity: made.draw(12.0, 40.0)), shift_ms)
+  if seed % 3 == 0 {
+    add_truck(edit made, shift_ms: 0.0, seconds: 4.0, min_level: 2.0)
+  }
+
+  ppm = min(made.draw(30.0, 400.0), 200.0)
+  made.add_drift(if made.rng.chance(0.5) { ppm } else { -ppm })
+  rows = rows_in_iron(made.two_files())
+  expect not rows.is_empty() and rows.all(row => allows_for(row, shift_ms))
+}
+
+test "a sound that shows that the clocks agree keeps a narrow margin of error" {
+  var made = Scene(seed: each(0..4), seconds: 30)
+  made.add_leak(-50.0)
+  expect rows_in_iron(made.two_files()) is [row] and row.peak.error < 200_000
+}
+
+test "a low sound's margin of error allows for the worst drift with two files, and none with one" {
+  var made = Scene(seconds: 30)
+  made.add_rush(scene.Rush { low_hz: 10.0, high_hz: 30.0, level: 1.0, order: 8 }, -50.0)
+  ([one], [two]) = (rows_in_iron(made.recordings()), rows_in_iron(made.two_files()))
+    else panic("one leak is one row")
+
+  // At 200 ppm, the shift has moved by 3 ms in the middle of the recording.
+  expect two.peak.shift == one.peak.shift
+    and 3_000_000 <= two.peak.error - one.peak.error < 3_100_000
 }
 
 // 60 m of iron and 40 m of PVC, whose speeds are from tables.

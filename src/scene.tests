@@ -280,6 +280,11 @@ pub fn Scene.recordings(self) -> Recordings {
   Recordings.of([wav.Sound { sample_rate, channels: @channels() }])
 }
 
+// The same, from a recorder for each sensor.
+pub fn Scene.two_files(self) -> Recordings {
+  Recordings.of(@channels().map(samples => wav.Sound { sample_rate, channels: [samples] }))
+}
+
 fn white_noise(edit rng: random.Rng, count: Size, level: F64) -> List<F64> {
   var samples = List<F64>()
   for _ in 0..count { samples.push(level * rng.normal()) }
