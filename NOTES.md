@@ -31,6 +31,8 @@
     one recording can't tell a sound behind a sensor from a leak just inside it.
 14. Every position, stretch and speed that I'm given allows for the delay.
 15. A delay of 0 is the same as none, and changes no answer.
+16. With two files, the margin of error covers any difference of up to 200 ppm between their clocks
+    that's left in. A stereo file's margin assumes one clock.
 
 ## Other rules
 - A peak at a sensor isn't a dig location, since any sound from behind the sensor gives the same
@@ -40,6 +42,9 @@
 - A peak also gets no position if its margin of error reaches the shortest crossing time. That
   margin is 1.25 times the width of its top, over its clarity. For a faint, low sound in iron it can
   be 3 m.
+- With two files, the margin also has what the largest drift that the sound doesn't rule out would
+  do by the middle of the recording. If the sound shows a drift that's left in, it's by the end. So
+  the same samples can get a position as one stereo file, and none as two files.
 - A tolerance is from 0 to 50%, and an empty cell is 0. Each segment has one true speed along its
   whole length, anywhere within its tolerance, whatever the others' are. With no tolerance above 0,
   a report has no stretches, and one crossing time.
@@ -64,8 +69,8 @@
 - If a shift that's too large, or a peak with no shift, is about as strong as one that fits the
   pipe, the result is ambiguous, and only the one that fits gets a position. If it's much stronger,
   there's no location.
-- No shift goes by the measured shift, with two recorders too. The owner accepts that a drift
-  between their clocks, or rarely noise, can give interference a shift, and so a position.
+- No shift goes by the measured shift and its margin. The owner accepts that noise can, rarely, give
+  interference a shift, and so a position.
 - Lengths, speeds and tolerances have at most three decimal places. A pipe is at most 100 km long,
   and a speed is from 1 to 100,000 m/s. A column with any other name is ignored, but with no
   `tolerance_percent` column, a heading that begins with "tol", in capitals or not, is refused.

@@ -67,8 +67,7 @@ the same way of listening by default. Lower it to look for a second, smaller lea
 
 **Electrical interference** reaches both channels at once, so a peak gets no position if its shift
 is no farther from zero than 0.1 ms, or than its margin of error. A real leak looks the same if its
-sound takes equally long to reach each sensor. Move one sensor, and record again. With two
-recorders, a difference between their clocks can give interference a shift, and so a position.
+sound takes equally long to reach each sensor. Move one sensor, and record again.
 
 **Narrow leaks.** In 30 s or more, steady noise is a leak like any other if it's at least 15 Hz wide
 at half power, and as loud as the hiss or louder. Its peak is broad, though. Two such leaks can pull
@@ -104,9 +103,12 @@ the hiss, and came four times a second, have reached 23, and such a `LEAK` has n
 **Two recorders.** If their clocks differ, a leak's peak is smeared along the pipe. A difference of
 up to 200 ppm is measured from the sound and undone, which takes two to four times as long, and
 600 MB for five minutes at 48 kHz. That needs some peak to be clear in spite of the smear, so if a
-long recording shows none, try a shorter one. A difference that hardly smears a low leak's peak is
-left in, and can move it by a meter or two. With a passing noise, a large one can be left in too,
-and split a leak's row. One stereo recorder has no such trouble.
+long recording shows none, try a shorter one. A narrow leak at a high frequency can be lost that way
+in 30 s. A difference that hardly smears a low leak's peak is left in, and can move it by a meter or
+two. With a passing noise, a large one can be left in too, and split a leak's row. With two files,
+the margin of error covers whatever may be left in, up to 200 ppm. Where the sound can't show the
+difference, it allows for the worst, which is 3 ms in 30 s, or 1.8 m in iron. **A stereo file's
+margin assumes one clock,** so don't merge two recorders' files into one.
 
 A position is only as good as the speeds that you give. Two sources whose shifts differ by less than
 about 1 / (the sound's bandwidth) merge into one peak. Two leaks with the same frequencies are each

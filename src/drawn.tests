@@ -520,7 +520,8 @@ test "with two files, the margin of error covers any drift, whether it's undone 
   seed = each(0..30)
   var made = Scene(seed, seconds: if seed % 5 == 0 { 12 } else { 30 })
   shift_ms = made.draw(1.0, 200.0) - 100.0
-  made.add_rush(made.draw_rush(max_low_hz: 200.0, clarity: made.draw(12.0, 40.0)), shift_ms)
+  rush = made.draw_rush(max_low_hz: 200.0, clarity: made.draw(12.0, 40.0))
+  made.add_rush(rush, shift_ms)
   if seed % 3 == 0 {
     add_truck(edit made, shift_ms: 0.0, seconds: 4.0, min_level: 2.0)
   }
@@ -528,7 +529,10 @@ test "with two files, the margin of error covers any drift, whether it's undone 
   ppm = min(made.draw(30.0, 400.0), 200.0)
   made.add_drift(if made.rng.chance(0.5) { ppm } else { -ppm })
   rows = rows_in_iron(made.two_files())
-  expect not rows.is_empty() and rows.all(row => allows_for(row, shift_ms))
+  expect rows.all(row => allows_for(row, shift_ms))
+
+  // A leak can be lost if the drift smears it by half a cycle in each piece of 8 s.
+  expect not rows.is_empty() or 8.0 * ppm * 1e-6 * rush.high_hz > 0.5
 }
 
 test "a sound that shows that the clocks agree keeps a narrow margin of error" {

@@ -6,8 +6,9 @@
 import ./correlation { Spectra }
 import ./fourier
 import ./plan { Band, piece_count }
+import ./recordings { Recordings }
 
-// Two ordinary clocks are within 200 parts in a million of each other.
+// The search goes a little beyond what two ordinary clocks can differ by.
 const max_drift = 250e-6
 
 // The bins are averaged in blocks, which keeps just the shifts that a peak can be smeared over.
@@ -21,8 +22,14 @@ const tries_per_cycle = 32
 const min_gain = 0.05
 const min_deviations = 4.0
 
-// Returns how many seconds the peak near `shift` moves by in each second, or none if it stays put.
-pub fn find(spectra: Spectra, shift: F64) -> F64? {
+// These are in seconds that a peak moves by in each second.
+pub data Drift {
+  shown: F64? = none,             // It's none if the peak stays put, for all that the sound shows.
+  largest: F64 = F64.infinity(),  // The size of the largest drift that the sound doesn't rule out.
+}
+
+// Goes by the peak near `shift`.
+pub fn find(spectra: Spectra, shift: F64) -> Drift {
   plan = spectra.plan
   first_block = plan.first_bin / bins_per_block
   end_block = (plan.first_bin + plan.bin_count).ceil_div(bins_per_block)
@@ -52,10 +59,21 @@ pub fn find(spectra: Spectra, shift: F64) -> F64? {
   // Hiss adds a variance of one half to each of the two scores, for each pair of pieces and block.
   pairs = piece_count * (piece_count - 1) / 2
   deviation = F64(pairs * (end_block - first_block)).sqrt()
-  gain = scores[best] - scores[reach]
-  if gain > max(min_gain * scores[best], min_deviations * deviation) {
-    F64(best - reach) * step
-  } else {
-    none
+  ruled_out = scores[best] - max(min_gain * scores[best], min_deviations * deviation)
+  lowest = scores.find_where(score => score >= ruled_out) else panic("the best isn't ruled out")
+  highest = scores.find_last_where(score => score >= ruled_out) else lowest
+  steps = max(reach - lowest, highest - reach)
+  Drift {
+    shown: if scores[reach] < ruled_out { F64(best - reach) * step } else { none },
+    largest: if steps < reach { F64(steps + 1) * step } else { F64.infinity() },
   }
+}
+
+// How many seconds a peak at `shift` may have moved by since the recordings began.
+pub fn Drift.error_at(self, shift: F64, recordings: Recordings) -> F64 {
+  // A peak has the shift of the recordings' middle. But a smeared one may have that of any part.
+  size = recordings.first.size
+  latest = recordings.timing.skipped + if @shown is none { size / 2 } else { size }
+  seconds = F64(latest) / F64(recordings.sample_rate) + shift.abs()
+  min(@largest, recordings.timing.max_drift) * seconds
 }

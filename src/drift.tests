@@ -5,7 +5,7 @@ import ./scene { Rush, Scene }
 fn ppm_in(made: Scene) -> F64? {
   filter = Filter { low_hz: 10, high_hz: 3000 }
   spectra = Spectra(made.recordings(), Plan(made.first.size, scene.sample_rate, 0.15, filter))
-  find(spectra, shift: 0.020).map(drift => 1e6 * drift)
+  find(spectra, shift: 0.020).shown.map(drift => 1e6 * drift)
 }
 
 test "a drift is measured, whichever clock is faster" {

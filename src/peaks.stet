@@ -31,7 +31,7 @@ pub data Peak {
   // How far to each side of `shift` the peak is nearly at its full height.
   spread: Spread,
 
-  // How far hiss may have moved `shift` from the sound's true one.
+  // How far `shift` may be from the sound's true one. `find` allows for just the hiss.
   error: Spread,
 
   strength: Strength,
@@ -47,6 +47,16 @@ pub fn Peak.recorded_shift(self) -> Nanoseconds { @shift - @delay }
 // first's if it's negative.
 pub fn Peak.allowing_for(self, delay: Nanoseconds) -> Peak {
   Peak { ..self, shift: @recorded_shift() + delay, delay }
+}
+
+pub fn Peak.shift_seconds(self) -> F64 { F64(@shift) / F64(pipe.nanoseconds_per_second) }
+
+// Allows for something else that may have moved the peak by this many seconds.
+pub fn Peak.widened(self, seconds: F64) -> Peak {
+  claim result.error >= @error and Peak { ..result, error: @error } == self
+
+  more: Spread = nanoseconds(seconds)
+  Peak { ..self, error: @error + more }
 }
 
 // A separate summit, and how many points away its farthest tall beat is.

@@ -10,10 +10,22 @@ import ./wav
 const taps = 32
 const fractions = 1024
 
+// Two ordinary clocks are within 200 parts in a million of each other.
+const max_clock_difference = 200e-6
+
+pub data Timing {
+  // The most that the shifts can grow or shrink by in each second. It's 0 if there's one clock.
+  max_drift: F64 = 0.0,
+
+  // Editing has moved no sample toward the start by more than this many.
+  skipped: Size = 0,
+}
+
 pub type Recordings {
   pub readonly sample_rate: wav.SampleRate,
   pub readonly first: List<F32>,
   pub readonly second: List<F32>,
+  pub readonly timing: Timing = Timing {},
 }
   claim @first.size == @second.size
 
@@ -62,6 +74,7 @@ pub fn Recordings.of(take sounds: List<wav.Sound>) -> Recordings {
   sample_rate = sounds.first()?.sample_rate else fail Problem.wrong_channels
   if sounds.any(sound => sound.sample_rate != sample_rate) { fail Problem.different_rates }
 
+  timing = Timing { max_drift: if sounds.size == 1 { 0.0 } else { max_clock_difference } }
   var channels = List<List<F32>>()
   for sound in take sounds { channels.append(take sound.channels) }
   if channels.size != 2 { fail Problem.wrong_channels }
@@ -77,7 +90,7 @@ pub fn Recordings.of(take sounds: List<wav.Sound>) -> Recordings {
   // One recording given twice would match itself perfectly, like a leak halfway along.
   if first == second { fail Problem.identical }
   if are_copies(first, second) { fail Problem.copied }
-  Recordings { sample_rate, first, second }
+  Recordings { timing, sample_rate, first, second }
 }
 
 fn is_silent(samples: [F32]) -> Bool { samples.all(sample => sample == samples[0]) }
@@ -92,6 +105,7 @@ pub fn Recordings.refuse_clipped_hum(self) {
 // Leaves out the samples from `start` up to `end`.
 pub fn Recordings.without(self, start: Size, end: Size, blend: Size) -> Recordings {
   Recordings {
+    timing: Timing { ..@timing, skipped: @timing.skipped + end - start + blend },
     sample_rate: @sample_rate,
     first: joined(@first[..start], @first[end..], blend),
     second: joined(@second[..start], @second[end..], blend),
@@ -101,6 +115,7 @@ pub fn Recordings.without(self, start: Size, end: Size, blend: Size) -> Recordin
 // Begins with the sample at `start`, and moves those before it to the end.
 pub fn Recordings.rotated(self, start: Size, blend: Size) -> Recordings {
   Recordings {
+    timing: Timing { ..@timing, skipped: @timing.skipped + start },
     sample_rate: @sample_rate,
     first: joined(@first[start..], @first[..start], blend),
     second: joined(@second[start..], @second[..start], blend),
@@ -125,7 +140,14 @@ pub fn Recordings.retimed(self, drift: F64) -> Recordings {
     F32(total.clamp(-F64(F32.max_value()), F64(F32.max_value())))
   })
 
-  Recordings { sample_rate: @sample_rate, first: @first, second }
+  // A drift that was measured wrongly adds to the true one.
+  max_drift = if @timing.max_drift == 0.0 { 0.0 } else { @timing.max_drift + drift.abs() }
+  Recordings {
+    timing: Timing { ..@timing, max_drift },
+    sample_rate: @sample_rate,
+    first: @first,
+    second,
+  }
 }
 
 // A windowed sinc, which gives the value that's this fraction of the way to the next sample.

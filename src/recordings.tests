@@ -7,9 +7,10 @@ fn sound(channels: List<List<F32>>, sample_rate: wav.SampleRate = 8000) -> wav.S
 const rising: List<F32> = [0.0, 0.5, 0.5]
 const falling: List<F32> = [0.5, 0.5, 0.0]
 
-test "two mono sounds and one stereo sound give the same recordings" {
+test "two mono sounds and one stereo sound give the same recordings, but for their clocks" {
   expected = Recordings { sample_rate: 8000, first: rising, second: falling }
-  expect Recordings.of([sound([rising]), sound([falling])]) == expected
+  expect Recordings.of([sound([rising]), sound([falling])])
+    == Recordings { ..expected, timing: Timing { max_drift: 200e-6 } }
   expect Recordings.of([sound([rising, falling])]) == expected
 }
 
@@ -112,16 +113,25 @@ test "a cut takes the same samples from both recordings, and blends what's left"
   }
 
   expect whole.without(2, 3, blend: 0).first == [1.0, 1.0, 3.0, 3.0]
-  expect whole.without(2, 3, blend: 1)
-    == Recordings { sample_rate: 8000, first: [1.0, 2.0, 3.0], second: [2.0, 1.0, 0.0] }
+  expect whole.without(2, 3, blend: 1) == Recordings {
+    sample_rate: 8000,
+    first: [1.0, 2.0, 3.0],
+    second: [2.0, 1.0, 0.0],
+    timing: Timing { skipped: 2 },
+  }
+
   expect whole.without(0, 3, blend: 9).first == [3.0, 3.0]
   expect whole.without(2, 5, blend: 9).second == [2.0, 2.0]
 }
 
 test "a rotation moves the start of both recordings to their end" {
   whole = Recordings { sample_rate: 8000, first: [1.0, 2.0, 3.0], second: [4.0, 5.0, 6.0] }
-  expect whole.rotated(1, blend: 0)
-    == Recordings { sample_rate: 8000, first: [2.0, 3.0, 1.0], second: [5.0, 6.0, 4.0] }
+  expect whole.rotated(1, blend: 0) == Recordings {
+    sample_rate: 8000,
+    first: [2.0, 3.0, 1.0],
+    second: [5.0, 6.0, 4.0],
+    timing: Timing { skipped: 1 },
+  }
 }
 
 test "retiming changes the second recording's pace, from its start" {
@@ -134,6 +144,12 @@ test "retiming changes the second recording's pace, from its start" {
     angle = 2.0 * pi * cycles_per_sample * F64(index) * (1.0 - drift)
     expect F64(retimed.second[index]).is_near(5.0 + angle.sin(), 0.01)
   }
+}
+
+test "retiming may add to the drift between two clocks, but one clock still has none" {
+  two = Recordings.of([sound([rising]), sound([falling])])
+  expect two.retimed(each(-50e-6, 50e-6)).timing.max_drift.is_near(250e-6, 1e-12)
+  expect Recordings.of([sound([rising, falling])]).retimed(50e-6).timing.max_drift == 0.0
 }
 
 test "retiming keeps the largest samples finite" {

@@ -6,7 +6,6 @@
 import ./correlation { Sounds }
 import ./fourier { Complex }
 import ./peaks { Peak }
-import ./pipe { nanoseconds_per_second }
 
 // A block is quiet if it has less than this share of its piece's average.
 const quiet_level = 1.0 / 3.0
@@ -26,7 +25,7 @@ const short_block_clarity = 1.0
 const moment_count = 32
 
 pub fn is_steady(peak: Peak, pieces: [Sounds]) -> Bool {
-  shift = F64(peak.shift) / F64(nanoseconds_per_second)
+  shift = peak.shift_seconds()
   if is_only_in_the_middle(pieces, shift) { return false }
 
   count = max(count_for(peak, pieces, block_clarity), min_blocks)

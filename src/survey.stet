@@ -1,7 +1,7 @@
 // Runs the whole analysis, from the recordings to a verdict.
 import ./clipping { is_clipped_hum }
 import ./correlation { Spectra }
-import ./drift
+import ./drift { Drift }
 import ./listening
 import ./measure { Measurement }
 import ./passing
@@ -177,10 +177,14 @@ fn analyze(
 ) -> Analysis {
   claim allows_for(pipe, result.verdict, delay)
 
-  // Each row is a peak of these recordings, with the delay added once and nothing else changed.
+  // Each row is a peak of these recordings, with the delay added once. Nothing else has changed,
+  // except that its margin of error may have grown.
   claim every row in result.verdict.findings() {
     any hearing in listening.hearings(Spectra(recordings, plan)) {
-      any peak in peaks.find(hearing) { is_corrected(row.peak, peak, delay) }
+      any peak in peaks.find(hearing) {
+        row.peak.error >= peak.error
+          and is_corrected(Peak { ..row.peak, error: peak.error }, peak, delay)
+      }
     }
   }
 
@@ -188,17 +192,17 @@ fn analyze(
   hearings = listening.hearings(spectra)
   ways = hearings.map(hearing => peaks.find(hearing))
   heard = verdict.on_all(pipe, ways, tie)
-  steady_ways =
-    List.filled_by(ways.size, way => steady_among(ways[way], spectra, hearings[way].weights))
-  prove every way, found in steady_ways {
-    every peak in found { peaks.find(hearings[way]).has(peak) }
-  }
+  clocks = drift_of(spectra, heard)
+  steady_ways = List.filled_by(ways.size, way => {
+    steady_among(ways[way], spectra, hearings[way].weights)
+      .map(peak => peak.widened(clocks.error_at(peak.shift_seconds(), recordings)))
+  })
 
   Analysis {
     verdict: corrected_verdict(pipe, steady_ways, tie, delay),
     plan,
     clarity: heard.clarity(),
-    drift: drift_of(spectra, heard),
+    drift: clocks.shown,
   }
 }
 
@@ -235,8 +239,8 @@ fn steady_among(found: [Peak], spectra: Spectra, weights: [F64]) -> List<Peak> {
   found.filter(peak => peak.clarity >= verdict.audible and steady.is_steady(peak, sounds))
 }
 
-fn drift_of(spectra: Spectra, result: Verdict) -> F64? {
+fn drift_of(spectra: Spectra, result: Verdict) -> Drift {
   findings = result.findings()
-  clearest = try findings.max_by(finding => finding.peak.clarity)
-  drift.find(spectra, F64(clearest.peak.shift) / F64(nanoseconds_per_second))
+  clearest = findings.max_by(finding => finding.peak.clarity) else return Drift {}
+  drift.find(spectra, clearest.peak.shift_seconds())
 }
