@@ -813,3 +813,16 @@ test "with two recorders, a hydrant is no leak, and its speed's percentage holds
       and (1200.0 / speed - 1.0).abs() <= percent / 100.0
   })
 }
+
+// This has 16 s of interference with no shift, and of a leak at 68 m, both from 20 to 300 Hz.
+const interference_beside_leak: [u8] = embed "samples/interference_beside_leak.wav"
+
+test "interference gets no position, though a leak beside it pulls its peak" with scenarios {
+  with_sample(cast_iron_csv, interference_beside_leak, () => {
+    result = run_command("pipe.csv both.wav")
+    expect result.exit_code == 3 and result.stdout.starts_with("AMBIGUOUS: 2 ")
+    expect places_in(result) is [leak, interference]
+      and is_near(leak, 68.0, 0.2)
+      and interference == "none: no shift, so it may be electrical"
+  })
+}
