@@ -552,6 +552,57 @@ test "a low sound's margin of error allows for the worst drift with two files, a
     and 3_000_000 <= two.peak.error - one.peak.error < 3_100_000
 }
 
+// Draws a low sound of two to four octaves, with gentle or sheer edges.
+fn draw_low_rush(edit made: Scene) -> scene.Rush {
+  low_hz = made.draw(12.0, 30.0)
+  order = made.rng.choice([2, 4, 40]) else panic("there's a choice")
+  scene.Rush { low_hz, high_hz: low_hz * made.draw(4.0, 16.0), level: made.draw(0.5, 5.0), order }
+}
+
+// Sounds whose shifts differ by less than about this can pass for one.
+fn peak_width_ms(rush: scene.Rush) -> F64 { 1000.0 / (rush.high_hz - rush.low_hz) }
+
+test "the margin of error allows for a neighbor, whether that's as loud or too quiet to list" {
+  set_time_limit(120s)
+  seed = each(0..60)
+  var made = Scene(seed, seconds: 16)
+  rush = draw_low_rush(edit made)
+  (shift_ms, level) = (-80.0, if seed % 3 == 0 { made.draw(0.5, 0.8) } else { 1.0 })
+  beside_ms = shift_ms + made.draw(1.3, 6.0) * peak_width_ms(rush)
+  made.add_rush(rush, shift_ms)
+  made.add_rush(scene.Rush { ..rush, level: level * rush.level }, beside_ms)
+  rows = rows_in_iron(made.recordings())
+  expect rows.any(row => allows_for(row, shift_ms))
+  expect level < 1.0 or rows.any(row => allows_for(row, beside_ms))
+}
+
+test "beside interference, only the leak gets a position" {
+  set_time_limit(120s)
+  var made = Scene(seed: each(0..30), seconds: 16)
+  rush = scene.Rush { ..draw_low_rush(edit made), low_hz: 20.0, high_hz: 300.0 }
+  shift_ms = made.draw(7.0, 30.0) * if made.rng.chance(0.5) { 1.0 } else { -1.0 }
+  for source_ms in [0.0, shift_ms] { made.add_rush(rush, source_ms) }
+  placed = rows_in_iron(made.recordings()).filter(row => row.place is :in_pipe(_))
+  expect placed is [row] and allows_for(row, shift_ms)
+}
+
+// Their shifts differ by 15 ms, so their sounds cancel at 33 Hz, and have opposite signs below
+// that.
+test "two leaks that make one peak are both within its margin, if the sound shows that it's two" {
+  var made = Scene(seed: each(0..4), seconds: 30)
+  rush = scene.Rush { low_hz: 20.0, high_hz: 80.0, level: 2.0, order: 40 }
+  for shift_ms in [-50.0, -35.0] { made.add_rush(rush, shift_ms) }
+  expect rows_in_iron(made.recordings()) is [row]
+    and allows_for(row, -50.0)
+    and allows_for(row, -35.0)
+}
+
+test "a lone leak's margin of error isn't widened for its own ripples" {
+  var made = Scene(seed: each(0..6), seconds: 16)
+  made.add_rush(scene.Rush { low_hz: 20.0, high_hz: 300.0, level: 5.0, order: 40 }, -50.0)
+  expect rows_in_iron(made.recordings()) is [row] and row.peak.error < row.peak.spread / 5
+}
+
 // 60 m of iron and 40 m of PVC, whose speeds are from tables.
 fn pipe_from_tables() -> Pipe {
   Pipe.of([
