@@ -33,6 +33,7 @@
 15. A delay of 0 is the same as none, and changes no answer.
 16. With two files, the margin of error covers any difference of up to 200 ppm between their clocks
     that's left in. A stereo file's margin assumes one clock.
+17. The margin of error allows for a neighboring sound, within README.md's limits.
 
 ## Other rules
 - A peak at a sensor isn't a dig location, since any sound from behind the sensor gives the same
@@ -42,6 +43,9 @@
 - A peak also gets no position if its margin of error reaches the shortest crossing time. That
   margin is 1.25 times the width of its top, over its clarity. For a faint, low sound in iron it can
   be 3 m.
+- The margin grows for each other peak with a clarity of 3 or more, listed or not, and the more the
+  closer and stronger that is. It also grows if the peak's frequencies are out of step, as when two
+  sounds make one peak. So a leak beside another sound can lose its position near a sensor.
 - With two files, the margin also has what the largest drift that the sound doesn't rule out would
   do by the middle of the recording. If the sound shows a drift that's left in, it's by the end. So
   the same samples can get a position as one stereo file, and none as two files.

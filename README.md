@@ -110,8 +110,14 @@ the margin of error covers whatever may be left in, up to 200 ppm. Where the sou
 difference, it allows for the worst, which is 3 ms in 30 s, or 1.8 m in iron. **A stereo file's
 margin assumes one clock,** so don't merge two recorders' files into one.
 
-A position is only as good as the speeds that you give. Two sources whose shifts differ by less than
-about 1 / (the sound's bandwidth) merge into one peak. Two leaks with the same frequencies are each
+**Neighboring sounds** pull each other's peaks, whether they're leaks, echoes or interference. The
+margin of error allows for that, so stretches are wider beside one. But two sources whose shifts
+differ by less than about 1 / (the sound's bandwidth) merge into one peak, between them. For 10 to
+60 Hz, that's 12 m in iron, or 3.5 m in PE. **Such a pair often sounds just like one leak,** and then
+the margin doesn't reach either. That goes for a leak and interference too. A pair that has only
+just come apart is, rarely, a little outside its margins.
+
+A position is only as good as the speeds that you give. Two leaks with the same frequencies are each
 about half as clear as one would be, so a pair in plastic may need a longer recording. A sound whose
 frequencies travel at different speeds may get several rows.
 

@@ -134,6 +134,11 @@ pub fn Spectra.values_at(self, shift: F64, band: Band) -> List<Complex> {
   totals.map(total => total.scaled(@plan.frequencies_in(band).sqrt() / F64(band.size())))
 }
 
+// How many bins this many hertz span, up to all of the filter's.
+pub fn Spectra.bins_in(self, hertz: F64) -> Size {
+  (hertz * F64(@plan.transform_size) / F64(@sample_rate)).to_int_clamped(0, @plan.bin_count)
+}
+
 // The weight that undoes the leveling of the band with this number.
 pub fn Spectra.loudness(self, number: Size) -> F64 {
   spectrum.median(@pieces.map(piece => piece.loudness[number]))

@@ -28,6 +28,12 @@ pub fn Complex.conjugate(self) -> Complex { Complex { re: @re, im: -@im } }
 pub fn Complex.power(self) -> F64 { @re * @re + @im * @im }
 pub fn Complex.magnitude(self) -> F64 { @power().sqrt() }
 
+pub fn sum(values: [Complex]) -> Complex {
+  var total = zero
+  for value in values { total = total.plus(value) }
+  total
+}
+
 // The smallest size of transform that holds this many values.
 pub fn size_for(count: Int) -> Size {
   var size = 1

@@ -7,7 +7,7 @@ import ./pipe { Nanoseconds }
 const dip = 0.8
 
 // The dip must also be deeper than hiss makes by itself, which is this many standard deviations.
-const hiss_dip = 6.0
+pub const hiss_dip = 6.0
 
 // Noise may leave a beat's counterparts with as little as this share of their height.
 const likeness = 0.7
@@ -50,6 +50,7 @@ pub fn Peak.allowing_for(self, delay: Nanoseconds) -> Peak {
 }
 
 pub fn Peak.shift_seconds(self) -> F64 { F64(@shift) / F64(pipe.nanoseconds_per_second) }
+pub fn Peak.spread_seconds(self) -> F64 { F64(@spread) / F64(pipe.nanoseconds_per_second) }
 
 // Allows for something else that may have moved the peak by this many seconds.
 pub fn Peak.widened(self, seconds: F64) -> Peak {

@@ -73,7 +73,6 @@ fn levels_in(pieces: [Sounds], shift: F64, count: Size) -> List<F64> {
 
 // Each block's share of their average. Only the part that's in step with that counts.
 fn levels_of(blocks: [Complex]) -> List<F64> {
-  var total = fourier.zero
-  for block in blocks { total = total.plus(block) }
+  total = fourier.sum(blocks)
   blocks.map(block => F64(blocks.size) * block.times(total.conjugate()).re / total.power())
 }

@@ -4,6 +4,7 @@ import ./correlation { Spectra }
 import ./drift { Drift }
 import ./listening
 import ./measure { Measurement }
+import ./neighbors
 import ./passing
 import ./peaks { Clarity, Peak }
 import ./pipe { Nanoseconds, Pipe, nanoseconds_per_second }
@@ -194,8 +195,10 @@ fn analyze(
   heard = verdict.on_all(pipe, ways, tie)
   clocks = drift_of(spectra, heard)
   steady_ways = List.filled_by(ways.size, way => {
-    steady_among(ways[way], spectra, hearings[way].weights)
-      .map(peak => peak.widened(clocks.error_at(peak.shift_seconds(), recordings)))
+    steady_among(ways[way], spectra, hearings[way].weights).map(peak => {
+      pull = neighbors.pull_on(peak, ways[way], hearings[way], spectra)
+      peak.widened(pull + clocks.error_at(peak.shift_seconds(), recordings))
+    })
   })
 
   Analysis {
