@@ -47,7 +47,7 @@
   closer and stronger that is. It also grows if the peak's frequencies are out of step, as when two
   sounds make one peak. So a leak beside another sound can lose its position near a sensor.
 - With two files, the margin also has what the largest drift that the sound doesn't rule out would
-  do by the middle of the recording. If the sound shows a drift that's left in, it's by the end. So
+  do by the middle of the recording. If one that's left in smears the peak, it's by the end. So
   the same samples can get a position as one stereo file, and none as two files.
 - A tolerance is from 0 to 50%, and an empty cell is 0. Each segment has one true speed along its
   whole length, anywhere within its tolerance, whatever the others' are. With no tolerance above 0,

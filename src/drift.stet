@@ -5,6 +5,7 @@
 // along, so the drift is the one that brings the pieces back into step.
 import ./correlation { Spectra }
 import ./fourier
+import ./peaks { Peak }
 import ./plan { Band, piece_count }
 import ./recordings { Recordings }
 
@@ -69,11 +70,14 @@ pub fn find(spectra: Spectra, shift: F64) -> Drift {
   }
 }
 
-// How many seconds a peak at `shift` may have moved by since the recordings began.
-pub fn Drift.error_at(self, shift: F64, recordings: Recordings) -> F64 {
+// How many seconds this peak may have moved by since the recordings began.
+pub fn Drift.error_in(self, peak: Peak, recordings: Recordings) -> F64 {
+  drift = min(@largest, recordings.timing.max_drift)
+  rate = F64(recordings.sample_rate)
+  seconds = F64(recordings.first.size) / rate
+
   // A peak has the shift of the recordings' middle. But a smeared one may have that of any part.
-  size = recordings.first.size
-  latest = recordings.timing.skipped + if @shown is none { size / 2 } else { size }
-  seconds = F64(latest) / F64(recordings.sample_rate) + shift.abs()
-  min(@largest, recordings.timing.max_drift) * seconds
+  is_smeared = @shown is not none and drift * seconds > peak.spread_seconds()
+  latest = F64(recordings.timing.skipped) / rate + if is_smeared { seconds } else { seconds / 2.0 }
+  drift * (latest + peak.shift_seconds().abs())
 }

@@ -197,7 +197,7 @@ fn analyze(
   steady_ways = List.filled_by(ways.size, way => {
     steady_among(ways[way], spectra, hearings[way].weights).map(peak => {
       pull = neighbors.pull_on(peak, ways[way], hearings[way], spectra)
-      peak.widened(pull + clocks.error_at(peak.shift_seconds(), recordings))
+      peak.widened(pull + clocks.error_in(peak, recordings))
     })
   })
 
