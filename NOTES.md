@@ -1,11 +1,11 @@
 # Notes
 
 ## Open questions about the spec
-- **With a delay, should a peak that has no shift as recorded get a position or a speed?** The
-  ticket says that the report goes by the corrected shift. But interference at the recorder never
-  passes through the link, so `--delay 40` would make it a LEAK at 78 m in examples/pipe.csv,
-  against rule 8. A delay near the crossing time would make it a SPEED, against rule 13. So it gets
-  neither. The cost is a second spot on the pipe where a real leak needs a sensor moved.
+- **Should every low leak's stretch allow for a neighbor that can't be heard?** The ticket wants
+  both of two low leaks 3 to 15 m apart inside their stretches, and they are if each has a peak. But
+  two that are closer than about 1 / bandwidth make one peak, and can sound just like one leak.
+  Covering them would widen every leak's margin to its whole top, or some 6 m each way for a low one
+  in iron. So the margin grows only if the sound shows a neighbor, and README.md gives the limit.
 
 ## Rules that must always hold
 1. The distance I'm given accounts for each segment's own length and sound speed.
@@ -67,9 +67,9 @@
   table and the rest of the report go by that corrected shift, but the Searched line gives the
   shifts as recorded. The Pipe line leaves the delay out, and a last line gives it.
 - A delay's two decimal places go by its value, so `40.120` is accepted, and `40.125` isn't.
-- With a delay, a peak with no shift as recorded is listed at its corrected shift. It's called "no
-  shift" only if it has no other reason for having no position. In place of a speed from it, there's
-  a NO SPEED that says that it may be interference.
+- With a delay, a peak with no shift as recorded gets neither a position nor a speed. It's listed at
+  its corrected shift. It's called "no shift" only if it has no other reason for having no position.
+  In place of a speed from it, there's a NO SPEED that says that it may be interference.
 - If a shift that's too large, or a peak with no shift, is about as strong as one that fits the
   pipe, the result is ambiguous, and only the one that fits gets a position. If it's much stronger,
   there's no location.

@@ -23,8 +23,8 @@ If a sensor is on a radio link, [give its delay](#when-a-sensor-is-on-a-radio-li
 The recordings are uncompressed WAV files with the same sample rate and length. **They must begin at
 the same instant,** since a small offset looks just like a leak somewhere else. Keep both sensors
 on the pipe from start to end. Aim for 10 seconds or more, and for 30 in plastic or beside a road.
-On four cores, five minutes at 48 kHz takes about 7 seconds and 370 MB. With a passing noise, it
-takes 480 MB, and twice as long if no peak is clear.
+On four cores, five minutes at 48 kHz takes about 7 seconds and 400 MB. With a passing noise, it
+takes 510 MB, and twice as long if no peak is clear.
 
 To try it, make up a recording of two leaks, at 30 m and 72 m:
 
@@ -99,6 +99,7 @@ Then it can be a `LEAK`.
 **Faint peaks.** A `LEAK` with a clarity under 7.0 has a second line, which says to record again
 before digging. It still exits with 0. **No clarity is safe, though:** bursts that were quieter than
 the hiss, and came four times a second, have reached 23, and such a `LEAK` has no warning.
+Unrelated noises that pulse at the same times at both sensors can, rarely, be a faint `LEAK` too.
 
 **Two recorders.** If their clocks differ, a leak's peak is smeared along the pipe. A difference of
 up to 200 ppm is measured from the sound and undone, which takes two to four times as long, and
@@ -113,9 +114,10 @@ margin assumes one clock,** so don't merge two recorders' files into one.
 **Neighboring sounds** pull each other's peaks, whether they're leaks, echoes or interference. The
 margin of error allows for that, so stretches are wider beside one. But two sources whose shifts
 differ by less than about 1 / (the sound's bandwidth) merge into one peak, between them. For 10 to
-60 Hz, that's 12 m in iron, or 3.5 m in PE. **Such a pair often sounds just like one leak,** and then
-the margin doesn't reach either. That goes for a leak and interference too. A pair that has only
-just come apart is, rarely, a little outside its margins.
+60 Hz, that's 12 m in iron, or 3.5 m in PE. **Such a pair often sounds just like one leak,** and
+then the margin doesn't reach either. That goes for a leak and interference too. A pair that has
+only just come apart is, rarely, a little outside its margins. A merged pair's peak is also taller
+than either's would be, so it can keep other leaks from being listed. Lower `--tie` to see those.
 
 A position is only as good as the speeds that you give. Two leaks with the same frequencies are each
 about half as clear as one would be, so a pair in plastic may need a longer recording. A sound whose
@@ -173,8 +175,9 @@ comes out too high. So check that the peak goes away or moves when the hydrant i
 
 A link holds its sensor's sound back by a fixed time, which its maker gives. Pass that as
 `--delay MS` if it's the second sensor, and as a negative number if it's the first. It's from -1000
-to 1000, with up to two decimal places, and 0 is the same as none. Without the option, this leak at
-30 m would be given as 6 m:
+to 1000, with up to two decimal places, and 0 is the same as none. A second `--delay` replaces the
+first, so with a link on each sensor, give their difference. Without the option, this leak at 30 m
+would be given as 6 m:
 
     $ python3 examples/make_recording.py examples/pipe.csv out/radio.wav 30 --delay 40
     $ out/leakfind examples/pipe.csv out/radio.wav --delay 40
@@ -194,13 +197,15 @@ sum of the longest crossing time and the delay's size.
 **Interference at the recorder** doesn't pass through the link, so its row shows the delay itself as
 its shift. Such a peak has no shift as recorded, and gives neither a position nor a speed. Nor is
 there a position if the corrected shift is zero. So a link makes two spots where a real leak needs a
-sensor moved, which here are 70 m and 78 m.
+sensor moved, which here are 70 m and 78 m. And if the delay is about the crossing time, a hydrant
+behind one of the sensors has no shift as recorded, so open one behind the other.
 
 ## What's proved
 
 The proofs cover what's done with the peaks once they're found. **Finding them is only tested,** so
 nothing here proves that a leak makes a peak, or that a peak is a leak. The same goes for a peak's
-*margin of error*, which is the program's estimate of how far noise may have moved its shift.
+*margin of error*, which is the program's estimate of how far noise, a neighboring sound or two
+recorders' clocks may have moved its shift.
 
 **Positions,** for any pipe:
 - A position is the place that causes its peak's shift, going by each segment's own length and
@@ -216,9 +221,9 @@ nothing here proves that a leak makes a peak, or that a peak is a leak. The same
   large, too broad to be sure that it's between the sensors, or no shift.
 
 **The delay:**
-- Each row is a peak that was found, with `--delay` added to its shift once, and nothing else
-  changed. That holds even when a passing noise is cut out or a drift is undone. Positions,
-  stretches and speeds go by that shift.
+- Each row is a peak that was found, with `--delay` added to its shift once. Nothing else is
+  changed, except that its margin of error may grow. That holds even when a passing noise is cut out
+  or a drift is undone. Positions, stretches and speeds go by that shift.
 - With a delay, a peak that has no shift as recorded gives no speed.
 
 **Tolerances and speeds,** if each segment's true speed is within its tolerance, and the true shift
@@ -281,25 +286,28 @@ is cut out or the clocks differ.
 - If a file can't be read or is refused, no report is printed, and a message goes to standard error.
 
 Damage that leaves a file well formed, such as changed samples or a mistyped speed, isn't noticed.
-Nor is a tolerance column whose heading doesn't begin with "tol": every tolerance is then 0.
+Nor is a tolerance column whose heading doesn't begin with "tol": every tolerance is then 0. A row
+that begins with `#` is still a segment, and ditto marks (`"`) in two rows merge them into one, so
+check the length in the Pipe line. A copy of one sensor's recording is refused only if it lines up
+with the original. With 25 ms trimmed from opposite ends, the two are a `LEAK`.
 
 ## What's only tested
 
-- Opening the files in their order, decoding the samples, reading the CSV's cells, telling that a
-  recording is clipped, is a clipped hum, or is a louder, quieter or inverted copy of the other, and
-  refusing those that are too short. So is going by the longest crossing time and the delay's size,
-  for that and for the search.
+- Opening the files in their order, decoding the samples, reading the CSV's cells, refusing a
+  misspelled tolerance heading, telling that a recording is clipped, is a clipped hum, or is a
+  louder, quieter or inverted copy of the other, and refusing those that are too short. So is going
+  by the longest crossing time and the delay's size, for that and for the search.
 - All of the signal processing: cutting out a passing noise, undoing a drift between the clocks,
-  filtering, weighting the bands, finding the peaks, telling them from ripples and from sounds that
-  come and go, and measuring their shift, width, margin of error, strength and clarity. So it's
-  tested, and not proved, that one leak makes one peak and that noise makes none, and so are the
-  limits on passing noise and on clocks. REVIEWS.md has cases where the first two fail: a leak with
-  a narrow range of frequencies, and a hum whose pitch wanders.
+  filtering, telling a hum from a narrow leak, weighting the bands, finding the peaks, telling them
+  from ripples and from sounds that come and go, and measuring their shift, width, margin of error,
+  strength and clarity. So it's tested, and not proved, that one leak makes one peak and that noise
+  and hums make none, and that the margin covers a neighbor and two clocks. So are the limits on
+  narrow leaks, hums, passing noise and clocks.
 - Putting the table in the report.
 - The order of the rows, the report's other figures, and the wording of the messages.
 
-The tests use made-up recordings of faint and loud leaks, hiss, echoes, mains hum, knocks, trucks,
-crosstalk, clipping, drifting clocks, radio links and wrong speeds, many of them drawn at random.
-Stretches and measured speeds are compared with a slow model. Nothing has been tried on a real pipe.
-The ranges of lengths, speeds, tolerances and delays are checked at run time, as are indexes and
-overflow outside the WAV reader.
+The tests use made-up recordings of faint, loud, narrow and neighboring leaks, hiss, echoes, steady
+and unsteady hums, knocks, trucks, crosstalk, clipping, drifting clocks, radio links and wrong
+speeds, many of them drawn at random. Stretches and measured speeds are compared with a slow model.
+Nothing has been tried on a real pipe. The ranges of lengths, speeds, tolerances and delays are
+checked at run time, as are indexes and overflow outside the WAV reader.

@@ -1,5 +1,9 @@
 # Reviews
 
+These tell of the program as it was. Bugs 1 to 3 have since been fixed, and so have the misspelled
+column and, with two files, the drift that's left in. test/reviews.sh runs the recordings below. The
+owner accepts the other gaps, and README.md gives each as a limit.
+
 ## 2027-01-07, after `--delay`
 
 I ran the built program on over 3,500 made-up recordings: one leak and two, in iron and plastic,
