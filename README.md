@@ -76,8 +76,9 @@ each other a few meters out of place in iron, or rarely beat against each other 
 **Hums.** In 30 s or more, a hum with up to eight harmonics gives no location, even if its pitch
 wanders by about 0.2 Hz, or it swells and fades by 50%, or it's from two pumps at nearly the same
 speed. A wide leak under it is still found, unless the hum wanders and is some 50 dB louder. Then a
-leak that has only the hum's frequencies can be lost, or get a second row. **A sound that's between
-these two limits may be taken for either,** as may a narrow leak or an unsteady hum in under 30 s.
+leak that has only the hum's frequencies can be lost, or get a second row. A leak that's only some
+25 Hz wide can be lost under one of any hum's tones. **A sound that's between these two limits may
+be taken for either,** as may a narrow leak or an unsteady hum in under 30 s.
 
 **Clipping** can make a hum pass for a leak. So a recording is refused if, in each quarter of it,
 over 1% of the samples are at its highest or lowest value, even if it holds a real leak. Less than
