@@ -1,5 +1,6 @@
 #!/bin/sh
-# Runs the built program on the recordings that REVIEWS.md describes.
+# Checks that the built program finds narrow leaks, gives unsteady hums no location, and allows for
+# two recorders' clocks. The recordings are made in Python, and share no code with the program.
 set -eu
 pipe=$(dirname "$0")/../examples/pipe.csv
 
@@ -72,15 +73,18 @@ expect_report() {
     || { echo "$*: exited with $code: $(cat out)"; exit 1; }
 }
 
+# Each has a narrow leak at 30 m. hidden.wav also has a wide one at 80 m, which is 20 dB quieter.
 expect_report 3 '^AMBIGUOUS: 2 .*  (29\.[89]|30\.[0-2]) m, .*  80\.0 m, ' "$pipe" hidden.wav
 for leak in split.wav lost.wav; do
   expect_report 0 '^LEAK at (29\.[89]|30\.[0-2]) m' "$pipe" $leak
 done
 
+# None has a leak. The first two wander in pitch, the third throbs, and the last is two that beat.
 for hum in motor.wav mains.wav throb.wav pumps.wav; do
   expect_report 1 '^NO LOCATION: no steady peak' "$pipe" $hum
 done
 
+# The clocks differ by 130 ppm, which moves a hydrant behind the first sensor into the pipe.
 printf 'material,length_m,speed_m_s\niron,120,1200\n' > iron.csv
 expect_report 1 '^NO LOCATION: the peak is too broad' iron.csv hydrant1.wav hydrant2.wav
 
