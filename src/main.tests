@@ -3,18 +3,81 @@ import server/scenarios { CommandResult, run_command, write_file }
 import ./scene { Scene }
 import ./wav_builder { float_wav }
 
-// Sound crosses this in 150 ms. A shift of -100 ms is at 30 m, and one of 10 ms is at 72 m.
-const pipe_csv = "material,length_m,speed_m_s\niron,60,1200\nPVC,40,400\n"
+// 60 m of iron and 40 m of PVC, which sound crosses in 150 ms. A shift of -100 ms is at 30 m, and
+// one of 10 ms is at 72 m.
+fn mixed_csv(material: Str = "cast iron", tolerances: (Str, Str)? = none) -> Text {
+  var heading = "material,length_m,speed_m_s", iron = "{material},60,1200", plastic = "PVC,40,400"
+  if tolerances is some(cells) {
+    heading += ",tolerance_percent"
+    iron += ",{cells.0}"
+    plastic += ",{cells.1}"
+  }
 
-// Runs `commands` on a machine that has the pipe, and the scene as mono files and as a stereo one.
-fn with_files(made: Scene, commands: fn()) {
-  channels = made.channels()
+  "{heading}\n{iron}\n{plastic}\n"
+}
+
+fn tolerant_csv(iron: Str = "5", plastic: Str = "15") -> Text {
+  mixed_csv(tolerances: (iron, plastic))
+}
+
+// Runs `commands` on a machine that has pipe.csv and these recordings.
+fn with_files(pipe_csv: Str, wavs: [(Str, [u8])], commands: fn()) {
   scenarios.run(main, autostart: false, files: [("pipe.csv", pipe_csv)], () => {
-    write_file("a.wav", float_wav(channels[..1], scene.sample_rate))
-    write_file("b.wav", float_wav(channels[1..], scene.sample_rate))
-    write_file("both.wav", float_wav(channels, scene.sample_rate))
+    for (name, bytes) in wavs { write_file(name, bytes) }
     commands()
   })
+}
+
+// The machine has the mixed pipe, and the scene both as two mono files and as a stereo one.
+fn with_scene(made: Scene, commands: fn()) {
+  channels = made.channels()
+  first = float_wav(channels[..1], scene.sample_rate)
+  second = float_wav(channels[1..], scene.sample_rate)
+  both = float_wav(channels, scene.sample_rate)
+  with_files(mixed_csv("iron"), [("a.wav", first), ("b.wav", second), ("both.wav", both)], commands)
+}
+
+// These two are for the owner's recordings, which are in samples/.
+fn with_stereo(pipe_csv: Str, both: [u8], commands: fn()) {
+  with_files(pipe_csv, [("both.wav", both)], commands)
+}
+
+fn with_mono(pipe_csv: Str, first: [u8], second: [u8], commands: fn()) {
+  with_files(pipe_csv, [("first.wav", first), ("second.wav", second)], commands)
+}
+
+// What a report's last lines say. The defaults are for 8 s of the owner's, on the mixed pipe.
+data Footer {
+  pipe: Text = "100.0 m in 2 segments",
+  crossing: Text = "150.00 ms",
+  seconds: Int = 8,
+  frequencies: Text = "10 to 2048 Hz",
+  reach_ms: Int = 1000,
+  delay: Text? = none,
+}
+
+const footer_of_32_s = Footer { seconds: 32, frequencies: "10 to 1024 Hz", reach_ms: 2000 }
+
+// This is for the default tolerances of `tolerant_csv`.
+const tolerant_footer = Footer { crossing: "150.00 ms (134.58 to 170.28 ms)" }
+
+fn Footer.text(self) -> Text {
+  delay_line = if @delay is some(delay) {
+    "Delay: allowed for {delay} sensor's sound.\n"
+  } else {
+    ""
+  }
+
+  """
+    Pipe: {@pipe}, which sound crosses in {@crossing}.
+    Searched: {@seconds}.0 s of sound, {@frequencies}, shifts up to {@reach_ms} ms either way.
+    {delay_line}
+    """
+}
+
+// What a run gives if its report has these lines above the footer.
+fn whole_report(exit_code: Int, footer: Footer, lines: Str) -> CommandResult {
+  CommandResult { exit_code, stdout: "{lines}\n\n{footer.text()}" }
 }
 
 fn reports(arguments: Str, code: Int, headline: Str) -> Bool {
@@ -29,7 +92,7 @@ fn refusal(message: Str) -> CommandResult {
 test "a leak is located from two mono files or one stereo file" with scenarios {
   var made = Scene()
   made.add_leak(-100.0)
-  with_files(made, () => {
+  with_scene(made, () => {
     expect reports("pipe.csv a.wav b.wav", 0, "LEAK at 30.0 m from")
     expect run_command("pipe.csv both.wav") == run_command("pipe.csv a.wav b.wav")
     expect reports("pipe.csv b.wav a.wav", 0, "LEAK at 90.0 m from")
@@ -40,7 +103,7 @@ test "--tie sets how close a second peak has to be" with scenarios {
   var made = Scene()
   made.add_leak(-100.0)
   made.add_leak(10.0, level: 0.75)
-  with_files(made, () => {
+  with_scene(made, () => {
     expect reports("pipe.csv both.wav", 0, "LEAK at 30.0 m from")
     result = run_command("pipe.csv both.wav --tie 40")
     expect result.exit_code == 3 and result.stdout.starts_with("AMBIGUOUS: 2 ")
@@ -52,7 +115,7 @@ test "--low and --high choose which sound is heard" with scenarios {
   var made = Scene()
   made.add_leak(200.0, low_hz: 100.0, high_hz: 700.0)
   made.add_leak(10.0, low_hz: 900.0, high_hz: 1500.0)
-  with_files(made, () => {
+  with_scene(made, () => {
     expect reports("pipe.csv both.wav --high 800", 1, "NO LOCATION: the peak's shift is too large")
     expect reports("pipe.csv both.wav --low 800", 0, "LEAK at 72.0 m from")
     expect reports("pipe.csv both.wav --low 1600", 1, "NO LOCATION: no steady peak")
@@ -60,7 +123,7 @@ test "--low and --high choose which sound is heard" with scenarios {
 }
 
 test "bad input is refused with a reason, and no report" with scenarios {
-  with_files(Scene(seconds: 1), () => {
+  with_scene(Scene(seconds: 1), () => {
     write_file("bad.csv", "material,length_m,speed_m_s\niron,60,0\n")
     expect run_command("bad.csv both.wav")
       == refusal("bad.csv: speed_m_s: must be from 1 to 100000, on line 2")
@@ -79,29 +142,35 @@ test "one recording given twice is refused, even if it's quieter or inverted" wi
   var made = Scene()
   gain = each(0.5, -1.0)
   made.second = made.first.map(sample => gain * sample)
-  with_files(made, () => {
+  with_scene(made, () => {
     expect run_command("pipe.csv a.wav b.wav")
       == refusal("one recording is a copy of the other, so they aren't from two sensors")
   })
+}
+
+const refused_as_clipped =
+  refusal("the first sensor's recording is clipped, so check its gain and record again")
+
+// Its peak is at 5 ms, and 0.5% of its samples are clipped.
+fn clipped_buzz() -> Scene {
+  var made = Scene(seconds: 8)
+  made.add_buzz(50.0, harmonics: 8, level: 2000.0, drift_hz: 0.05, shift_ms: 5.0)
+  made.clip_share(0.005)
+  made
 }
 
 test "a hum that overloads the recorder is refused, and isn't a leak" with scenarios {
   var made = Scene(seconds: 10, hiss: 0.001)
   made.add_buzz(50.0, harmonics: 1, level: 5.0, drift_hz: 0.05)
   made.clip(1.0, 1.0)
-  with_files(made, () => {
-    expect run_command("pipe.csv both.wav")
-      == refusal("the first sensor's recording is clipped, so check its gain and record again")
+  with_scene(made, () => {
+    expect run_command("pipe.csv both.wav") == refused_as_clipped
   })
 }
 
 test "a buzz with only 0.5% of its samples clipped is refused, and isn't a leak" with scenarios {
-  var made = Scene(seconds: 8)
-  made.add_buzz(50.0, harmonics: 8, level: 2000.0, drift_hz: 0.05, shift_ms: 5.0)
-  made.clip_share(0.005)
-  with_files(made, () => {
-    expect run_command("pipe.csv both.wav")
-      == refusal("the first sensor's recording is clipped, so check its gain and record again")
+  with_scene(clipped_buzz(), () => {
+    expect run_command("pipe.csv both.wav") == refused_as_clipped
   })
 }
 
@@ -115,9 +184,8 @@ test "a hum that's clipped in only three quarters is refused in place of a posit
   made.turn_up(start: 2.0, gain: 10.0)
   made.clip_share(0.02)
   _ = made.recordings()  // It gets past the limit of 1%.
-  with_files(made, () => {
-    expect run_command("pipe.csv both.wav")
-      == refusal("the first sensor's recording is clipped, so check its gain and record again")
+  with_scene(made, () => {
+    expect run_command("pipe.csv both.wav") == refused_as_clipped
   })
 }
 
@@ -126,13 +194,13 @@ test "a partly clipped hum that makes no peak is no location" with scenarios {
   made.add_buzz(50.0, harmonics: 4, level: 2000.0, drift_hz: 0.02, shift_ms: 5.0)
   made.turn_up(start: 2.0, gain: 10.0)
   made.clip_share(0.3)
-  with_files(made, () => {
+  with_scene(made, () => {
     expect reports("pipe.csv both.wav", 1, "NO LOCATION: no steady peak")
   })
 }
 
 test "frequencies that the recordings can't support are refused" with scenarios {
-  with_files(Scene(seconds: 2), () => {
+  with_scene(Scene(seconds: 2), () => {
     expect run_command("pipe.csv both.wav --low 2000")
       == refusal("the sample rate is too low to hold any of the frequencies asked for")
     expect run_command("pipe.csv both.wav --low 100 --high 110")
@@ -159,25 +227,17 @@ test "bad options are refused" with scenarios {
     "--delay 99999999999999999999",
     "--delay",
   )
-  with_files(Scene(seconds: 2), () => {
+  with_scene(Scene(seconds: 2), () => {
     result = run_command("pipe.csv both.wav {option}")
     expect result.exit_code == 2 and result.stdout.is_empty()
     expect result.stderr.contains(option.cut(' ').0)
   })
 }
 
-// The recordings in samples/ are the owner's. These two have 16 s of hiss and of leaks in 100 m of
-// PE, whose sound is mostly from 15 to 40 Hz.
+// These have 16 s of hiss and of leaks in 100 m of PE, whose sound is mostly from 15 to 40 Hz.
 const plastic_one_leak: [u8] = embed "samples/plastic_one_leak.wav"
 const plastic_two_leaks: [u8] = embed "samples/plastic_two_leaks.wav"
 const plastic_csv = "material,length_m,speed_m_s\nPE,100,350\n"
-
-fn with_sample(pipe_text: Str, sample: [u8], commands: fn()) {
-  scenarios.run(main, autostart: false, files: [("pipe.csv", pipe_text)], () => {
-    write_file("both.wav", sample)
-    commands()
-  })
-}
 
 // The last column of each row of a report's table.
 fn places_in(result: CommandResult) -> List<Text> {
@@ -191,7 +251,7 @@ fn is_near(place: Str, meters: F64, tolerance: F64) -> Bool {
 
 test "a leak in plastic is one leak, with or without --high" with scenarios {
   options = each("", "--high 100")
-  with_sample(plastic_csv, plastic_one_leak, () => {
+  with_stereo(plastic_csv, plastic_one_leak, () => {
     result = run_command("pipe.csv both.wav {options}")
     expect result.exit_code == 0 and result.stdout.starts_with("LEAK at ")
     expect places_in(result) is [place] and is_near(place, 30.0, 0.5)
@@ -199,7 +259,7 @@ test "a leak in plastic is one leak, with or without --high" with scenarios {
 }
 
 test "a leak in plastic is one shift that's too large for a shorter pipe" with scenarios {
-  with_sample("material,length_m,speed_m_s\nPE,20,350\n", plastic_one_leak, () => {
+  with_stereo("material,length_m,speed_m_s\nPE,20,350\n", plastic_one_leak, () => {
     result = run_command("pipe.csv both.wav")
     expect result.exit_code == 1 and result.stdout.starts_with("NO LOCATION: ")
     expect places_in(result) == ["none: the shift is too large for this pipe"]
@@ -207,7 +267,7 @@ test "a leak in plastic is one shift that's too large for a shorter pipe" with s
 }
 
 test "two leaks in plastic are two rows" with scenarios {
-  with_sample(plastic_csv, plastic_two_leaks, () => {
+  with_stereo(plastic_csv, plastic_two_leaks, () => {
     result = run_command("pipe.csv both.wav")
     expect result.exit_code == 3 and result.stdout.starts_with("AMBIGUOUS: 2 ")
     expect places_in(result) is [a, b] and is_near(a, 30.0, 0.5) and is_near(b, 70.0, 0.5)
@@ -218,10 +278,9 @@ test "two leaks in plastic are two rows" with scenarios {
 // a leak at 25 m and one sensor hears the noise. In the second, both do.
 const truck_and_leak: [u8] = embed "samples/truck_and_leak.wav"
 const truck_alone: [u8] = embed "samples/truck_alone.wav"
-const cast_iron_csv = "material,length_m,speed_m_s\ncast iron,60,1200\nPVC,40,400\n"
 
 test "a passing truck doesn't hide a leak" with scenarios {
-  with_sample(cast_iron_csv, truck_and_leak, () => {
+  with_stereo(mixed_csv(), truck_and_leak, () => {
     result = run_command("pipe.csv both.wav")
     expect result.exit_code == 0 and result.stdout.starts_with("LEAK at ")
     expect places_in(result) is [place] and is_near(place, 25.0, 0.2)
@@ -232,63 +291,37 @@ test "a passing truck doesn't hide a leak" with scenarios {
 const truck_and_leaks: [u8] = embed "samples/truck_and_leaks.wav"
 
 test "--tie holds when a truck is cut out" with scenarios {
-  with_sample(cast_iron_csv, truck_and_leaks, () => {
-    stdout = """
+  with_stereo(mixed_csv(), truck_and_leaks, () => {
+    expect run_command("pipe.csv both.wav --tie 40") == whole_report(3, footer_of_32_s, """
       AMBIGUOUS: 2 separate peaks are about equally strong.
       There may be several sources, or echoes. Move a sensor and record again before digging.
 
            Shift  Strength  Clarity  Distance from the first sensor
       -108.35 ms     0.447     32.0  25.0 m, which is 25.0 m into segment 1 (cast iron)
         50.03 ms     0.255     17.8  80.0 m, which is 20.0 m into segment 2 (PVC)
-
-      Pipe: 100.0 m in 2 segments, which sound crosses in 150.00 ms.
-      Searched: 32.0 s of sound, 10 to 1024 Hz, shifts up to 2000 ms either way.
-
-      """
-    expect run_command("pipe.csv both.wav --tie 40") == CommandResult { exit_code: 3, stdout }
+      """)
   })
 }
 
 test "--low holds when a truck is cut out" with scenarios {
-  with_sample(cast_iron_csv, truck_and_leaks, () => {
-    stdout = """
+  with_stereo(mixed_csv(), truck_and_leaks, () => {
+    footer = Footer { ..footer_of_32_s, frequencies: "500 to 1024 Hz" }
+    expect run_command("pipe.csv both.wav --low 500") == whole_report(0, footer, """
       LEAK at 50.0 m from the first sensor.
 
           Shift  Strength  Clarity  Distance from the first sensor
       -66.62 ms     0.273     16.9  50.0 m, which is 50.0 m into segment 1 (cast iron)
-
-      Pipe: 100.0 m in 2 segments, which sound crosses in 150.00 ms.
-      Searched: 32.0 s of sound, 500 to 1024 Hz, shifts up to 2000 ms either way.
-
-      """
-    expect run_command("pipe.csv both.wav --low 500") == CommandResult { exit_code: 0, stdout }
+      """)
   })
 }
 
 test "a passing truck is no location" with scenarios {
-  with_sample(cast_iron_csv, truck_alone, () => {
-    stdout = """
+  with_stereo(mixed_csv(), truck_alone, () => {
+    expect run_command("pipe.csv both.wav") == whole_report(1, footer_of_32_s, """
       NO LOCATION: no steady peak stands out from the noise.
       Record for longer, check that both sensors touch the pipe, or try other frequencies.
-
-      Pipe: 100.0 m in 2 segments, which sound crosses in 150.00 ms.
-      Searched: 32.0 s of sound, 10 to 1024 Hz, shifts up to 2000 ms either way.
-
-      """
-    expect run_command("pipe.csv both.wav") == CommandResult { exit_code: 1, stdout }
+      """)
   })
-}
-
-// What a run gives if its report on one of the owner's recordings of 8 s begins with these lines.
-fn report_of_8_s(exit_code: Int, lines: Str, crossing: Str = "150.00 ms") -> CommandResult {
-  stdout = """
-    {lines}
-
-    Pipe: 100.0 m in 2 segments, which sound crosses in {crossing}.
-    Searched: 8.0 s of sound, 10 to 2048 Hz, shifts up to 1000 ms either way.
-
-    """
-  CommandResult { exit_code, stdout }
 }
 
 // In the first, each channel picks up 8% of the other. The second has interference and a leak at
@@ -298,8 +331,8 @@ const crosstalk_and_leak: [u8] = embed "samples/crosstalk_and_leak.wav"
 const leak_beside_no_shift: [u8] = embed "samples/leak_beside_no_shift.wav"
 
 test "crosstalk is no location" with scenarios {
-  with_sample(cast_iron_csv, crosstalk, () => {
-    expect run_command("pipe.csv both.wav") == report_of_8_s(1, """
+  with_stereo(mixed_csv(), crosstalk, () => {
+    expect run_command("pipe.csv both.wav") == whole_report(1, Footer {}, """
       NO LOCATION: the peak has no shift, so it may be electrical interference.
       Check the cables. If it stays, move one sensor and record again.
 
@@ -310,8 +343,8 @@ test "crosstalk is no location" with scenarios {
 }
 
 test "crosstalk competes with a leak, but gets no position" with scenarios {
-  with_sample(cast_iron_csv, crosstalk_and_leak, () => {
-    expect run_command("pipe.csv both.wav") == report_of_8_s(3, """
+  with_stereo(mixed_csv(), crosstalk_and_leak, () => {
+    expect run_command("pipe.csv both.wav") == whole_report(3, Footer {}, """
       AMBIGUOUS: 2 separate peaks are about equally strong.
       There may be several sources, or echoes. Move a sensor and record again before digging.
 
@@ -323,8 +356,8 @@ test "crosstalk competes with a leak, but gets no position" with scenarios {
 }
 
 test "a leak with a shift of 1 ms keeps its position" with scenarios {
-  with_sample(cast_iron_csv, leak_beside_no_shift, () => {
-    expect run_command("pipe.csv both.wav") == report_of_8_s(0, """
+  with_stereo(mixed_csv(), leak_beside_no_shift, () => {
+    expect run_command("pipe.csv both.wav") == whole_report(0, Footer {}, """
       LEAK at 70.2 m from the first sensor.
 
         Shift  Strength  Clarity  Distance from the first sensor
@@ -337,17 +370,16 @@ test "a leak with a shift of 1 ms keeps its position" with scenarios {
 const clipped_hum: [u8] = embed "samples/clipped_hum.wav"
 
 test "a slightly clipped hum is refused" with scenarios {
-  with_sample(cast_iron_csv, clipped_hum, () => {
-    expect run_command("pipe.csv both.wav")
-      == refusal("the first sensor's recording is clipped, so check its gain and record again")
+  with_stereo(mixed_csv(), clipped_hum, () => {
+    expect run_command("pipe.csv both.wav") == refused_as_clipped
   })
 }
 
 const faint_peak: [u8] = embed "samples/faint_peak.wav"
 
 test "a faint leak comes with a warning, and still exits with 0" with scenarios {
-  with_sample(cast_iron_csv, faint_peak, () => {
-    expect run_command("pipe.csv both.wav") == report_of_8_s(0, """
+  with_stereo(mixed_csv(), faint_peak, () => {
+    expect run_command("pipe.csv both.wav") == whole_report(0, Footer {}, """
       LEAK at 24.9 m from the first sensor.
       The peak is faint, and may be a sound that comes and goes. Record again before digging.
 
@@ -360,8 +392,8 @@ test "a faint leak comes with a warning, and still exits with 0" with scenarios 
 const leak_and_faint_rival: [u8] = embed "samples/leak_and_faint_rival.wav"
 
 test "a peak with a clarity from 3 to 4 makes the result ambiguous" with scenarios {
-  with_sample(cast_iron_csv, leak_and_faint_rival, () => {
-    expect run_command("pipe.csv both.wav") == report_of_8_s(3, """
+  with_stereo(mixed_csv(), leak_and_faint_rival, () => {
+    expect run_command("pipe.csv both.wav") == whole_report(3, Footer {}, """
       AMBIGUOUS: 2 separate peaks are about equally strong.
       There may be several sources, or echoes. Move a sensor and record again before digging.
 
@@ -372,32 +404,19 @@ test "a peak with a clarity from 3 to 4 makes the result ambiguous" with scenari
   })
 }
 
-// The same pipe as `cast_iron_csv`, with these tolerances.
-fn tolerant_csv(iron: Str = "5", plastic: Str = "15") -> Text {
-  """
-    material,length_m,speed_m_s,tolerance_percent
-    cast iron,60,1200,{iron}
-    PVC,40,400,{plastic}
-
-    """
-}
-
-// These are the times for the default tolerances of `tolerant_csv`.
-const tolerant_crossing = "150.00 ms (134.58 to 170.28 ms)"
-
 // The leak is at 10 m, and the PVC's true speed is 440 m/s.
 const leak_with_faster_pvc: [u8] = embed "samples/leak_with_faster_pvc.wav"
 
 test "a tolerance over 50 is refused" with scenarios {
-  with_sample(tolerant_csv(plastic: "50.001"), leak_with_faster_pvc, () => {
+  with_stereo(tolerant_csv(plastic: "50.001"), leak_with_faster_pvc, () => {
     expect run_command("pipe.csv both.wav")
       == refusal("pipe.csv: tolerance_percent: must be from 0 to 50, on line 3")
   })
 }
 
 test "with no tolerance above 0, the report is as if there were no such column" with scenarios {
-  with_sample(tolerant_csv("0", ""), leak_with_faster_pvc, () => {
-    expect run_command("pipe.csv both.wav") == report_of_8_s(0, """
+  with_stereo(tolerant_csv("0", ""), leak_with_faster_pvc, () => {
+    expect run_command("pipe.csv both.wav") == whole_report(0, Footer {}, """
       LEAK at 15.5 m from the first sensor.
 
            Shift  Strength  Clarity  Distance from the first sensor
@@ -407,13 +426,16 @@ test "with no tolerance above 0, the report is as if there were no such column" 
 }
 
 test "the search and the shortest recording go by the longest crossing time" with scenarios {
-  with_files(Scene(seconds: 2), () => {
+  with_scene(Scene(seconds: 2), () => {
     write_file("fits.csv", tolerant_csv("", "50"))
-    expect run_command("fits.csv both.wav").stdout.ends_with("""
-      Pipe: 100.0 m in 2 segments, which sound crosses in 150.00 ms (116.67 to 250.00 ms).
-      Searched: 2.0 s of sound, 10 to 2000 Hz, shifts up to 313 ms either way.
+    footer = Footer {
+      crossing: "150.00 ms (116.67 to 250.00 ms)",
+      seconds: 2,
+      frequencies: "10 to 2000 Hz",
+      reach_ms: 313,
+    }
 
-      """)
+    expect run_command("fits.csv both.wav").stdout.ends_with(footer.text())
 
     write_file("slower.csv", tolerant_csv("0.001", "50"))
     expect run_command("slower.csv both.wav")
@@ -425,74 +447,60 @@ test "the search and the shortest recording go by the longest crossing time" wit
 const pump_with_faster_pipe: [u8] = embed "samples/pump_with_faster_pipe.wav"
 
 test "a pump behind a sensor is no location, though the speeds are off" with scenarios {
-  with_sample(tolerant_csv(), pump_with_faster_pipe, () => {
-    expect run_command("pipe.csv both.wav") == report_of_8_s(
-      1,
-      """
-        NO LOCATION: allowing for the speeds, the sound may come from behind the second sensor.
-        Move that sensor farther out and record again, or measure the speeds.
+  with_stereo(tolerant_csv(), pump_with_faster_pipe, () => {
+    expect run_command("pipe.csv both.wav") == whole_report(1, tolerant_footer, """
+      NO LOCATION: allowing for the speeds, the sound may come from behind the second sensor.
+      Move that sensor farther out and record again, or measure the speeds.
 
-            Shift  Strength  Clarity  Distance from the first sensor
-        145.64 ms     0.586     32.1  none: it may be at or behind the second sensor
-        """,
-      tolerant_crossing,
-    )
+          Shift  Strength  Clarity  Distance from the first sensor
+      145.64 ms     0.586     32.1  none: it may be at or behind the second sensor
+      """)
   })
 }
 
 test "a leak's stretch has its true place, though a speed is 10% off" with scenarios {
-  with_sample(tolerant_csv(), leak_with_faster_pvc, () => {
-    expect run_command("pipe.csv both.wav") == report_of_8_s(
-      0,
-      """
-        LEAK at 15.5 m from the first sensor.
-        Allowing for the speeds, it's between 6.4 m and 26.3 m.
+  with_stereo(tolerant_csv(), leak_with_faster_pvc, () => {
+    expect run_command("pipe.csv both.wav") == whole_report(0, tolerant_footer, """
+      LEAK at 15.5 m from the first sensor.
+      Allowing for the speeds, it's between 6.4 m and 26.3 m.
 
-             Shift  Strength  Clarity  Distance from the first sensor
-        -124.24 ms     0.742     27.3  15.5 m, which is 15.5 m into segment 1 (cast iron); between 6.4 m and 26.3 m
-        """,
-      tolerant_crossing,
-    )
+           Shift  Strength  Clarity  Distance from the first sensor
+      -124.24 ms     0.742     27.3  15.5 m, which is 15.5 m into segment 1 (cast iron); between 6.4 m and 26.3 m
+      """)
   })
 }
 
 const four_sources: [u8] = embed "samples/four_sources.wav"
 
 test "rows whose stretches overlap stay separate" with scenarios {
-  with_sample(tolerant_csv(iron: ""), four_sources, () => {
-    expect run_command("pipe.csv both.wav") == report_of_8_s(
-      3,
-      """
-        AMBIGUOUS: 4 separate peaks are about equally strong.
-        There may be several sources, or echoes. Move a sensor and record again before digging.
+  with_stereo(tolerant_csv(iron: ""), four_sources, () => {
+    footer = Footer { crossing: "150.00 ms (136.96 to 167.65 ms)" }
+    expect run_command("pipe.csv both.wav") == whole_report(3, footer, """
+      AMBIGUOUS: 4 separate peaks are about equally strong.
+      There may be several sources, or echoes. Move a sensor and record again before digging.
 
-             Shift  Strength  Clarity  Distance from the first sensor
-        -175.02 ms     0.218     10.7  none: the shift is too large for this pipe
-        -108.34 ms     0.216     10.6  25.0 m, which is 25.0 m into segment 1 (cast iron); between 17.1 m and 35.7 m
-        -100.02 ms     0.220     10.6  30.0 m, which is 30.0 m into segment 1 (cast iron); between 22.1 m and 40.7 m
-         164.99 ms     0.220     11.0  none: it may be at or behind the second sensor
-        """,
-      "150.00 ms (136.96 to 167.65 ms)",
-    )
+           Shift  Strength  Clarity  Distance from the first sensor
+      -175.02 ms     0.218     10.7  none: the shift is too large for this pipe
+      -108.34 ms     0.216     10.6  25.0 m, which is 25.0 m into segment 1 (cast iron); between 17.1 m and 35.7 m
+      -100.02 ms     0.220     10.6  30.0 m, which is 30.0 m into segment 1 (cast iron); between 22.1 m and 40.7 m
+       164.99 ms     0.220     11.0  none: it may be at or behind the second sensor
+      """)
   })
 }
 
 const faint_leak_in_pvc: [u8] = embed "samples/faint_leak_in_pvc.wav"
 
 test "a faint leak's stretch comes after its warning" with scenarios {
-  with_sample(tolerant_csv("2.5", "10"), faint_leak_in_pvc, () => {
-    expect run_command("pipe.csv both.wav") == report_of_8_s(
-      0,
-      """
-        LEAK at 89.9 m from the first sensor.
-        The peak is faint, and may be a sound that comes and goes. Record again before digging.
-        Allowing for the speeds, it's between 88.3 m and 91.6 m.
+  with_stereo(tolerant_csv("2.5", "10"), faint_leak_in_pvc, () => {
+    footer = Footer { crossing: "150.00 ms (139.69 to 162.39 ms)" }
+    expect run_command("pipe.csv both.wav") == whole_report(0, footer, """
+      LEAK at 89.9 m from the first sensor.
+      The peak is faint, and may be a sound that comes and goes. Record again before digging.
+      Allowing for the speeds, it's between 88.3 m and 91.6 m.
 
-           Shift  Strength  Clarity  Distance from the first sensor
-        99.60 ms     0.461      6.7  89.9 m, which is 29.9 m into segment 2 (PVC); between 88.3 m and 91.6 m
-        """,
-      "150.00 ms (139.69 to 162.39 ms)",
-    )
+         Shift  Strength  Clarity  Distance from the first sensor
+      99.60 ms     0.461      6.7  89.9 m, which is 29.9 m into segment 2 (PVC); between 88.3 m and 91.6 m
+      """)
   })
 }
 
@@ -504,44 +512,40 @@ test "a hydrant gives the speed in the PVC, but the iron's is too uncertain" wit
          Shift  Strength  Clarity  Distance from the first sensor
     -140.93 ms     0.748     25.5  none: it may be at or behind the first sensor
     """
-  with_sample(tolerant_csv(), hydrant_with_faster_pvc, () => {
+  with_stereo(tolerant_csv(), hydrant_with_faster_pvc, () => {
     speed = """
       SPEED: 440 m/s in segment 2 (PVC), give or take 3.1%.
       This assumes a sound from behind the first sensor. Check that the peak goes when the hydrant is shut.
       """
     expect run_command("pipe.csv both.wav --measure 2")
-      == report_of_8_s(0, "{speed}\n\n{rows}", tolerant_crossing)
+      == whole_report(0, tolerant_footer, "{speed}\n\n{rows}")
 
     no_speed = """
       NO SPEED: this segment's speed would be too uncertain.
       Put the sensors at its two ends, and record again.
       """
     expect run_command("pipe.csv both.wav --measure 1")
-      == report_of_8_s(1, "{no_speed}\n\n{rows}", tolerant_crossing)
+      == whole_report(1, tolerant_footer, "{no_speed}\n\n{rows}")
   })
 }
 
 test "a misspelled tolerance column is refused, and doesn't make a hydrant a leak" with scenarios {
   misspelled = tolerant_csv().replace("tolerance", "Tolerance")
-  with_sample(misspelled, hydrant_with_faster_pvc, () => {
+  with_stereo(misspelled, hydrant_with_faster_pvc, () => {
     expect run_command("pipe.csv both.wav")
       == refusal("pipe.csv: the heading \"Tolerance_percent\" should be \"tolerance_percent\"")
   })
 }
 
 test "a leak gives no speed" with scenarios {
-  with_sample(tolerant_csv(), leak_with_faster_pvc, () => {
-    expect run_command("pipe.csv both.wav --measure 2") == report_of_8_s(
-      1,
-      """
-        NO SPEED: no clear sound seems to come from behind a sensor.
-        Make a steady noise behind one and record again, or widen the tolerances.
+  with_stereo(tolerant_csv(), leak_with_faster_pvc, () => {
+    expect run_command("pipe.csv both.wav --measure 2") == whole_report(1, tolerant_footer, """
+      NO SPEED: no clear sound seems to come from behind a sensor.
+      Make a steady noise behind one and record again, or widen the tolerances.
 
-             Shift  Strength  Clarity  Distance from the first sensor
-        -124.24 ms     0.742     27.3  15.5 m, which is 15.5 m into segment 1 (cast iron); between 6.4 m and 26.3 m
-        """,
-      tolerant_crossing,
-    )
+           Shift  Strength  Clarity  Distance from the first sensor
+      -124.24 ms     0.742     27.3  15.5 m, which is 15.5 m into segment 1 (cast iron); between 6.4 m and 26.3 m
+      """)
   })
 }
 
@@ -549,7 +553,7 @@ test "a speed can be measured with no tolerances" with scenarios {
   var made = Scene()
   (shift_ms, sensor) = each((-149.0, "first"), (149.0, "second"))
   made.add_leak(shift_ms)
-  with_files(made, () => {
+  with_scene(made, () => {
     speed = """
       SPEED: 404 m/s in segment 2 (PVC), give or take 0.1%.
       This assumes a sound from behind the {sensor} sensor. Check that the peak goes when the hydrant is shut.
@@ -559,7 +563,7 @@ test "a speed can be measured with no tolerances" with scenarios {
 }
 
 test "an ambiguous report is the same with --measure, if the pipe has that segment" with scenarios {
-  with_sample(tolerant_csv(), four_sources, () => {
+  with_stereo(tolerant_csv(), four_sources, () => {
     result = run_command("pipe.csv both.wav --measure 2")
     expect result.exit_code == 3 and result == run_command("pipe.csv both.wav")
     expect run_command("pipe.csv both.wav --measure 3")
@@ -568,12 +572,7 @@ test "an ambiguous report is the same with --measure, if the pipe has that segme
 }
 
 test "a clipped hum is refused in place of a speed, but not where there's none" with scenarios {
-  var made = Scene(seconds: 8)
-  made.add_buzz(50.0, harmonics: 8, level: 2000.0, drift_hz: 0.05, shift_ms: 5.0)
-  made.clip_share(0.005)
-  with_files(made, () => {
-    clipped = refusal("the first sensor's recording is clipped, so check its gain and record again")
-
+  with_scene(clipped_buzz(), () => {
     // Sound crosses this in the hum's 5 ms, of which the second segment has too little to measure.
     write_file(
       "short.csv",
@@ -581,19 +580,14 @@ test "a clipped hum is refused in place of a speed, but not where there's none" 
     )
     expect reports("short.csv both.wav", 1, "NO LOCATION: allowing for the speeds")
     expect reports("short.csv both.wav --measure 2", 1, "NO SPEED: this segment's")
-    expect run_command("short.csv both.wav --measure 1") == clipped
+    expect run_command("short.csv both.wav --measure 1") == refused_as_clipped
 
     // Here, the table below a NO SPEED would have a position.
-    expect run_command("pipe.csv both.wav --measure 1") == clipped
+    expect run_command("pipe.csv both.wav --measure 1") == refused_as_clipped
   })
 }
 
-// What a run with `--delay 40` gives, if its report on a recording of 8 s begins with these lines.
-fn delayed_report(exit_code: Int, lines: Str, crossing: Str = "150.00 ms") -> CommandResult {
-  stdout = report_of_8_s(exit_code, lines, crossing).stdout
-    + "Delay: allowed for 40.00 ms in the second sensor's sound.\n"
-  CommandResult { exit_code, stdout }
-}
+const delayed_footer = Footer { delay: "40.00 ms in the second" }
 
 // In these four, a link holds the second sensor's sound back by 40 ms.
 const delayed_leak: [u8] = embed "samples/delayed_leak.wav"
@@ -602,9 +596,9 @@ const delayed_two_sources: [u8] = embed "samples/delayed_two_sources.wav"
 const delayed_hydrant: [u8] = embed "samples/delayed_hydrant.wav"
 
 test "--delay moves a leak from 6 m back to 30 m" with scenarios {
-  with_sample(cast_iron_csv, delayed_leak, () => {
+  with_stereo(mixed_csv(), delayed_leak, () => {
     expect reports("pipe.csv both.wav", 0, "LEAK at 6.0 m from")
-    expect run_command("pipe.csv both.wav --delay 40") == delayed_report(0, """
+    expect run_command("pipe.csv both.wav --delay 40") == whole_report(0, delayed_footer, """
       LEAK at 30.0 m from the first sensor.
 
            Shift  Strength  Clarity  Distance from the first sensor
@@ -614,15 +608,15 @@ test "--delay moves a leak from 6 m back to 30 m" with scenarios {
 }
 
 test "a delay of 0 is the same as none" with scenarios {
-  with_sample(cast_iron_csv, delayed_leak, () => {
+  with_stereo(mixed_csv(), delayed_leak, () => {
     zero = each("0", "-0.00")
     expect run_command("pipe.csv both.wav --delay {zero}") == run_command("pipe.csv both.wav")
   })
 }
 
 test "a pump behind a sensor is no location once the delay is added" with scenarios {
-  with_sample(cast_iron_csv, delayed_pump, () => {
-    expect run_command("pipe.csv both.wav --delay 40") == delayed_report(1, """
+  with_stereo(mixed_csv(), delayed_pump, () => {
+    expect run_command("pipe.csv both.wav --delay 40") == whole_report(1, delayed_footer, """
       NO LOCATION: the sound comes from the second sensor's position, or from behind it.
       Move that sensor farther out and record again.
 
@@ -633,8 +627,8 @@ test "a pump behind a sensor is no location once the delay is added" with scenar
 }
 
 test "every row of an ambiguous report allows for the delay" with scenarios {
-  with_sample(cast_iron_csv, delayed_two_sources, () => {
-    expect run_command("pipe.csv both.wav --delay 40") == delayed_report(3, """
+  with_stereo(mixed_csv(), delayed_two_sources, () => {
+    expect run_command("pipe.csv both.wav --delay 40") == whole_report(3, delayed_footer, """
       AMBIGUOUS: 2 separate peaks are about equally strong.
       There may be several sources, or echoes. Move a sensor and record again before digging.
 
@@ -646,18 +640,15 @@ test "every row of an ambiguous report allows for the delay" with scenarios {
 }
 
 test "a speed allows for the delay" with scenarios {
-  with_sample(tolerant_csv(), delayed_hydrant, () => {
-    expect run_command("pipe.csv both.wav --delay 40 --measure 2") == delayed_report(
-      0,
-      """
-        SPEED: 440 m/s in segment 2 (PVC), give or take 3.0%.
-        This assumes a sound from behind the second sensor. Check that the peak goes when the hydrant is shut.
+  with_stereo(tolerant_csv(), delayed_hydrant, () => {
+    footer = Footer { ..tolerant_footer, delay: delayed_footer.delay }
+    expect run_command("pipe.csv both.wav --delay 40 --measure 2") == whole_report(0, footer, """
+      SPEED: 440 m/s in segment 2 (PVC), give or take 3.0%.
+      This assumes a sound from behind the second sensor. Check that the peak goes when the hydrant is shut.
 
-            Shift  Strength  Clarity  Distance from the first sensor
-        140.91 ms     0.664     35.5  none: it may be at or behind the second sensor
-        """,
-      tolerant_crossing,
-    )
+          Shift  Strength  Clarity  Distance from the first sensor
+      140.91 ms     0.664     35.5  none: it may be at or behind the second sensor
+      """)
   })
 }
 
@@ -666,42 +657,30 @@ const delayed_mono_first: [u8] = embed "samples/delayed_mono_first.wav"
 const delayed_mono_second: [u8] = embed "samples/delayed_mono_second.wav"
 
 test "a stretch allows for a negative delay, with two mono files" with scenarios {
-  scenarios.run(main, autostart: false, files: [("pipe.csv", tolerant_csv())], () => {
-    write_file("first.wav", delayed_mono_first)
-    write_file("second.wav", delayed_mono_second)
-    stdout = """
-      LEAK at 73.0 m from the first sensor.
-      Allowing for the speeds, it's between 71.3 m and 74.5 m.
-
-         Shift  Strength  Clarity  Distance from the first sensor
-      14.99 ms     0.621     26.1  73.0 m, which is 13.0 m into segment 2 (PVC); between 71.3 m and 74.5 m
-
-      Pipe: 100.0 m in 2 segments, which sound crosses in 150.00 ms (134.58 to 170.28 ms).
-      Searched: 4.0 s of sound, 10 to 2048 Hz, shifts up to 500 ms either way.
-      Delay: allowed for 12.25 ms in the first sensor's sound.
-
-      """
+  with_mono(tolerant_csv(), delayed_mono_first, delayed_mono_second, () => {
+    footer = Footer { ..tolerant_footer, seconds: 4, reach_ms: 500, delay: "12.25 ms in the first" }
     expect run_command("pipe.csv first.wav second.wav --delay -12.25")
-      == CommandResult { exit_code: 0, stdout }
+      == whole_report(0, footer, """
+        LEAK at 73.0 m from the first sensor.
+        Allowing for the speeds, it's between 71.3 m and 74.5 m.
+
+           Shift  Strength  Clarity  Distance from the first sensor
+        14.99 ms     0.621     26.1  73.0 m, which is 13.0 m into segment 2 (PVC); between 71.3 m and 74.5 m
+        """)
   })
 }
 
 const long_delayed_leak: [u8] = embed "samples/long_delayed_leak.wav"
 
 test "the search and the shortest recording allow for the delay's size" with scenarios {
-  with_sample(cast_iron_csv, long_delayed_leak, () => {
-    stdout = """
+  with_stereo(mixed_csv(), long_delayed_leak, () => {
+    footer = Footer { reach_ms: 1200, delay: "810.00 ms in the first" }
+    expect run_command("pipe.csv both.wav --delay -810") == whole_report(0, footer, """
       LEAK at 90.0 m from the first sensor.
 
           Shift  Strength  Clarity  Distance from the first sensor
       100.00 ms     0.650     33.4  90.0 m, which is 30.0 m into segment 2 (PVC)
-
-      Pipe: 100.0 m in 2 segments, which sound crosses in 150.00 ms.
-      Searched: 8.0 s of sound, 10 to 2048 Hz, shifts up to 1200 ms either way.
-      Delay: allowed for 810.00 ms in the first sensor's sound.
-
-      """
-    expect run_command("pipe.csv both.wav --delay -810") == CommandResult { exit_code: 0, stdout }
+      """)
     expect run_command("pipe.csv both.wav --delay 850").stdout.contains("up to 1250 ms")
     for (delay, seconds) in [
       ("850.01", "8.1"),
@@ -716,8 +695,8 @@ test "the search and the shortest recording allow for the delay's size" with sce
 }
 
 test "a delay makes neither a leak nor a speed out of crosstalk" with scenarios {
-  with_sample(cast_iron_csv, crosstalk, () => {
-    expect run_command("pipe.csv both.wav --delay 40") == delayed_report(1, """
+  with_stereo(mixed_csv(), crosstalk, () => {
+    expect run_command("pipe.csv both.wav --delay 40") == whole_report(1, delayed_footer, """
       NO LOCATION: the peak has no shift, so it may be electrical interference.
       Check the cables. If it stays, move one sensor and record again.
 
@@ -733,24 +712,25 @@ test "a delay makes neither a leak nor a speed out of crosstalk" with scenarios 
 }
 
 test "a clipped hum is refused where only the delay would give it a position" with scenarios {
-  var made = Scene(seconds: 8)
-  made.add_buzz(50.0, harmonics: 8, level: 2000.0, drift_hz: 0.05, shift_ms: 5.0)
-  made.clip_share(0.005)
-  with_files(made, () => {
+  with_scene(clipped_buzz(), () => {
     write_file("short.csv", "material,length_m,speed_m_s\niron,3,1200\n")
     expect reports("short.csv both.wav", 1, "NO LOCATION: the peak's shift is too large")
-    expect run_command("short.csv both.wav --delay -4")
-      == refusal("the first sensor's recording is clipped, so check its gain and record again")
+    expect run_command("short.csv both.wav --delay -4") == refused_as_clipped
   })
 }
 
 test "a report with no peak gives the delay too" with scenarios {
-  with_files(Scene(), () => {
+  with_scene(Scene(), () => {
     result = run_command("pipe.csv both.wav --delay -0.01 {each("", "--measure 1")}")
     expect result.exit_code == 1
-    expect result.stdout.ends_with(
-      "way.\nDelay: allowed for 0.01 ms in the first sensor's sound.\n"
-    )
+    footer = Footer {
+      seconds: 4,
+      frequencies: "10 to 2000 Hz",
+      reach_ms: 500,
+      delay: "0.01 ms in the first",
+    }
+
+    expect result.stdout.ends_with(footer.text())
   })
 }
 
@@ -761,7 +741,7 @@ const throbbing_hum: [u8] = embed "samples/throbbing_hum.wav"
 
 test "a hum that wanders or throbs is no location" with scenarios {
   sample = if each(false, true) { throbbing_hum } else { wandering_hum }
-  with_sample(cast_iron_csv, sample, () => {
+  with_stereo(mixed_csv(), sample, () => {
     expect reports("pipe.csv both.wav", 1, "NO LOCATION: no steady peak")
   })
 }
@@ -774,7 +754,7 @@ const narrow_and_wide_leaks: [u8] = embed "samples/narrow_and_wide_leaks.wav"
 
 test "a leak with a narrow range of frequencies is one leak" with scenarios {
   sample = if each(false, true) { less_narrow_leak } else { narrow_leak }
-  with_sample(cast_iron_csv, sample, () => {
+  with_stereo(mixed_csv(), sample, () => {
     result = run_command("pipe.csv both.wav")
     expect result.exit_code == 0 and result.stdout.starts_with("LEAK at ")
     expect places_in(result) is [place] and is_near(place, 30.0, 1.0)
@@ -782,7 +762,7 @@ test "a leak with a narrow range of frequencies is one leak" with scenarios {
 }
 
 test "a narrow leak is listed beside an equally loud, wide one" with scenarios {
-  with_sample(cast_iron_csv, narrow_and_wide_leaks, () => {
+  with_stereo(mixed_csv(), narrow_and_wide_leaks, () => {
     result = run_command("pipe.csv both.wav")
     expect result.exit_code == 3 and result.stdout.starts_with("AMBIGUOUS: 2 ")
     expect places_in(result) is [a, b] and is_near(a, 30.0, 1.0) and is_near(b, 80.0, 1.0)
@@ -795,14 +775,9 @@ const drifting_hydrant_first: [u8] = embed "samples/drifting_hydrant_first.wav"
 const drifting_hydrant_second: [u8] = embed "samples/drifting_hydrant_second.wav"
 
 test "with two recorders, a hydrant is no leak, and its speed's percentage holds" with scenarios {
-  files = [
-    ("pipe.csv", "material,length_m,speed_m_s\niron,120,1200\n"),
-    ("tolerant.csv", "material,length_m,speed_m_s,tolerance_percent\niron,120,1200,5\n"),
-  ]
-
-  scenarios.run(main, autostart: false, files: files.map(x => (x.0, x.1.bytes)), () => {
-    write_file("first.wav", drifting_hydrant_first)
-    write_file("second.wav", drifting_hydrant_second)
+  iron_csv = "material,length_m,speed_m_s\niron,120,1200\n"
+  with_mono(iron_csv, drifting_hydrant_first, drifting_hydrant_second, () => {
+    write_file("tolerant.csv", "material,length_m,speed_m_s,tolerance_percent\niron,120,1200,5\n")
     expect reports("pipe.csv first.wav second.wav", 1, "NO LOCATION: ")
 
     headline = run_command("tolerant.csv first.wav second.wav --measure 1").stdout.cut('%').0
@@ -818,7 +793,7 @@ test "with two recorders, a hydrant is no leak, and its speed's percentage holds
 const interference_beside_leak: [u8] = embed "samples/interference_beside_leak.wav"
 
 test "interference gets no position, though a leak beside it pulls its peak" with scenarios {
-  with_sample(cast_iron_csv, interference_beside_leak, () => {
+  with_stereo(mixed_csv(), interference_beside_leak, () => {
     result = run_command("pipe.csv both.wav")
     expect result.exit_code == 3 and result.stdout.starts_with("AMBIGUOUS: 2 ")
     expect places_in(result) is [leak, interference]
