@@ -1,11 +1,12 @@
-// These tests run the real main on a simulated machine.
+// Runs the real main on a simulated machine. The tests here are of its files and options. Those in
+// command/ have a file for each other subject, and share these helpers.
 import server/scenarios { CommandResult, run_command, write_file }
 import ./scene { Scene }
 import ./wav_builder { float_wav }
 
 // 60 m of iron and 40 m of PVC, which sound crosses in 150 ms. A shift of -100 ms is at 30 m, and
 // one of 10 ms is at 72 m.
-fn mixed_csv(material: Str = "cast iron", tolerances: (Str, Str)? = none) -> Text {
+pub fn mixed_csv(material: Str = "cast iron", tolerances: (Str, Str)? = none) -> Text {
   var heading = "material,length_m,speed_m_s", iron = "{material},60,1200", plastic = "PVC,40,400"
   if tolerances is some(cells) {
     heading += ",tolerance_percent"
@@ -16,7 +17,7 @@ fn mixed_csv(material: Str = "cast iron", tolerances: (Str, Str)? = none) -> Tex
   "{heading}\n{iron}\n{plastic}\n"
 }
 
-fn tolerant_csv(iron: Str = "5", plastic: Str = "15") -> Text {
+pub fn tolerant_csv(iron: Str = "5", plastic: Str = "15") -> Text {
   mixed_csv(tolerances: (iron, plastic))
 }
 
@@ -29,7 +30,7 @@ fn with_files(pipe_csv: Str, wavs: [(Str, [u8])], commands: fn()) {
 }
 
 // The machine has the mixed pipe, and the scene both as two mono files and as a stereo one.
-fn with_scene(made: Scene, commands: fn()) {
+pub fn with_scene(made: Scene, commands: fn()) {
   channels = made.channels()
   first = float_wav(channels[..1], scene.sample_rate)
   second = float_wav(channels[1..], scene.sample_rate)
@@ -38,16 +39,16 @@ fn with_scene(made: Scene, commands: fn()) {
 }
 
 // These two are for the owner's recordings, which are in samples/.
-fn with_stereo(pipe_csv: Str, both: [u8], commands: fn()) {
+pub fn with_stereo(pipe_csv: Str, both: [u8], commands: fn()) {
   with_files(pipe_csv, [("both.wav", both)], commands)
 }
 
-fn with_mono(pipe_csv: Str, first: [u8], second: [u8], commands: fn()) {
+pub fn with_mono(pipe_csv: Str, first: [u8], second: [u8], commands: fn()) {
   with_files(pipe_csv, [("first.wav", first), ("second.wav", second)], commands)
 }
 
 // What a report's last lines say. The defaults are for 8 s of the owner's, on the mixed pipe.
-data Footer {
+pub data Footer {
   pipe: Text = "100.0 m in 2 segments",
   crossing: Text = "150.00 ms",
   seconds: Int = 8,
@@ -56,12 +57,12 @@ data Footer {
   delay: Text? = none,
 }
 
-const footer_of_32_s = Footer { seconds: 32, frequencies: "10 to 1024 Hz", reach_ms: 2000 }
+pub const footer_of_32_s = Footer { seconds: 32, frequencies: "10 to 1024 Hz", reach_ms: 2000 }
 
 // This is for the default tolerances of `tolerant_csv`.
-const tolerant_footer = Footer { crossing: "150.00 ms (134.58 to 170.28 ms)" }
+pub const tolerant_footer = Footer { crossing: "150.00 ms (134.58 to 170.28 ms)" }
 
-fn Footer.text(self) -> Text {
+pub fn Footer.text(self) -> Text {
   delay_line = if @delay is some(delay) {
     "Delay: allowed for {delay} sensor's sound.\n"
   } else {
@@ -76,17 +77,27 @@ fn Footer.text(self) -> Text {
 }
 
 // What a run gives if its report has these lines above the footer.
-fn whole_report(exit_code: Int, footer: Footer, lines: Str) -> CommandResult {
+pub fn whole_report(exit_code: Int, footer: Footer, lines: Str) -> CommandResult {
   CommandResult { exit_code, stdout: "{lines}\n\n{footer.text()}" }
 }
 
-fn reports(arguments: Str, code: Int, headline: Str) -> Bool {
+pub fn reports(arguments: Str, code: Int, headline: Str) -> Bool {
   result = run_command(arguments)
   result.exit_code == code and result.stdout.starts_with(headline) and result.stderr.is_empty()
 }
 
-fn refusal(message: Str) -> CommandResult {
+pub fn refusal(message: Str) -> CommandResult {
   CommandResult { exit_code: 2, stderr: "leakfind: {message}\n" }
+}
+
+// The last column of each row of a report's table.
+pub fn places_in(result: CommandResult) -> List<Text> {
+  rows = result.stdout.lines().filter(line => line.contains(" ms  "))
+  rows.map(row => row.words().list()[4..].join(" "))
+}
+
+pub fn is_near(place: Str, meters: F64, tolerance: F64) -> Bool {
+  place.cut(' ').0.to_float() is some(distance) and distance.is_near(meters, tolerance)
 }
 
 test "a leak is located from two mono files or one stereo file" with scenarios {
@@ -148,57 +159,6 @@ test "one recording given twice is refused, even if it's quieter or inverted" wi
   })
 }
 
-const refused_as_clipped =
-  refusal("the first sensor's recording is clipped, so check its gain and record again")
-
-// Its peak is at 5 ms, and 0.5% of its samples are clipped.
-fn clipped_buzz() -> Scene {
-  var made = Scene(seconds: 8)
-  made.add_buzz(50.0, harmonics: 8, level: 2000.0, drift_hz: 0.05, shift_ms: 5.0)
-  made.clip_share(0.005)
-  made
-}
-
-test "a hum that overloads the recorder is refused, and isn't a leak" with scenarios {
-  var made = Scene(seconds: 10, hiss: 0.001)
-  made.add_buzz(50.0, harmonics: 1, level: 5.0, drift_hz: 0.05)
-  made.clip(1.0, 1.0)
-  with_scene(made, () => {
-    expect run_command("pipe.csv both.wav") == refused_as_clipped
-  })
-}
-
-test "a buzz with only 0.5% of its samples clipped is refused, and isn't a leak" with scenarios {
-  with_scene(clipped_buzz(), () => {
-    expect run_command("pipe.csv both.wav") == refused_as_clipped
-  })
-}
-
-// Such a hum makes a peak only now and then. The faint leak under this one makes sure of a
-// position.
-test "a hum that's clipped in only three quarters is refused in place of a position"
-    with scenarios {
-  var made = Scene(seconds: 8)
-  made.add_buzz(50.0, harmonics: 4, level: 2000.0, drift_hz: 0.02, shift_ms: 5.0)
-  made.add_leak(-100.0, level: 50.0)
-  made.turn_up(start: 2.0, gain: 10.0)
-  made.clip_share(0.02)
-  _ = made.recordings()  // It gets past the limit of 1%.
-  with_scene(made, () => {
-    expect run_command("pipe.csv both.wav") == refused_as_clipped
-  })
-}
-
-test "a partly clipped hum that makes no peak is no location" with scenarios {
-  var made = Scene(seconds: 8)
-  made.add_buzz(50.0, harmonics: 4, level: 2000.0, drift_hz: 0.02, shift_ms: 5.0)
-  made.turn_up(start: 2.0, gain: 10.0)
-  made.clip_share(0.3)
-  with_scene(made, () => {
-    expect reports("pipe.csv both.wav", 1, "NO LOCATION: no steady peak")
-  })
-}
-
 test "frequencies that the recordings can't support are refused" with scenarios {
   with_scene(Scene(seconds: 2), () => {
     expect run_command("pipe.csv both.wav --low 2000")
@@ -231,96 +191,6 @@ test "bad options are refused" with scenarios {
     result = run_command("pipe.csv both.wav {option}")
     expect result.exit_code == 2 and result.stdout.is_empty()
     expect result.stderr.contains(option.cut(' ').0)
-  })
-}
-
-// These have 16 s of hiss and of leaks in 100 m of PE, whose sound is mostly from 15 to 40 Hz.
-const plastic_one_leak: [u8] = embed "samples/plastic_one_leak.wav"
-const plastic_two_leaks: [u8] = embed "samples/plastic_two_leaks.wav"
-const plastic_csv = "material,length_m,speed_m_s\nPE,100,350\n"
-
-// The last column of each row of a report's table.
-fn places_in(result: CommandResult) -> List<Text> {
-  rows = result.stdout.lines().filter(line => line.contains(" ms  "))
-  rows.map(row => row.words().list()[4..].join(" "))
-}
-
-fn is_near(place: Str, meters: F64, tolerance: F64) -> Bool {
-  place.cut(' ').0.to_float() is some(distance) and distance.is_near(meters, tolerance)
-}
-
-test "a leak in plastic is one leak, with or without --high" with scenarios {
-  options = each("", "--high 100")
-  with_stereo(plastic_csv, plastic_one_leak, () => {
-    result = run_command("pipe.csv both.wav {options}")
-    expect result.exit_code == 0 and result.stdout.starts_with("LEAK at ")
-    expect places_in(result) is [place] and is_near(place, 30.0, 0.5)
-  })
-}
-
-test "a leak in plastic is one shift that's too large for a shorter pipe" with scenarios {
-  with_stereo("material,length_m,speed_m_s\nPE,20,350\n", plastic_one_leak, () => {
-    result = run_command("pipe.csv both.wav")
-    expect result.exit_code == 1 and result.stdout.starts_with("NO LOCATION: ")
-    expect places_in(result) == ["none: the shift is too large for this pipe"]
-  })
-}
-
-test "two leaks in plastic are two rows" with scenarios {
-  with_stereo(plastic_csv, plastic_two_leaks, () => {
-    result = run_command("pipe.csv both.wav")
-    expect result.exit_code == 3 and result.stdout.starts_with("AMBIGUOUS: 2 ")
-    expect places_in(result) is [a, b] and is_near(a, 30.0, 0.5) and is_near(b, 70.0, 0.5)
-  })
-}
-
-// These have 32 s of hiss, and a noise of 5 s that's about 20 times as loud. In the first, there's
-// a leak at 25 m and one sensor hears the noise. In the second, both do.
-const truck_and_leak: [u8] = embed "samples/truck_and_leak.wav"
-const truck_alone: [u8] = embed "samples/truck_alone.wav"
-
-test "a passing truck doesn't hide a leak" with scenarios {
-  with_stereo(mixed_csv(), truck_and_leak, () => {
-    result = run_command("pipe.csv both.wav")
-    expect result.exit_code == 0 and result.stdout.starts_with("LEAK at ")
-    expect places_in(result) is [place] and is_near(place, 25.0, 0.2)
-  })
-}
-
-// This has a truck, leaks at 25 m and 80 m, and a higher sound at 50 m.
-const truck_and_leaks: [u8] = embed "samples/truck_and_leaks.wav"
-
-test "--tie holds when a truck is cut out" with scenarios {
-  with_stereo(mixed_csv(), truck_and_leaks, () => {
-    expect run_command("pipe.csv both.wav --tie 40") == whole_report(3, footer_of_32_s, """
-      AMBIGUOUS: 2 separate peaks are about equally strong.
-      There may be several sources, or echoes. Move a sensor and record again before digging.
-
-           Shift  Strength  Clarity  Distance from the first sensor
-      -108.35 ms     0.447     32.0  25.0 m, which is 25.0 m into segment 1 (cast iron)
-        50.03 ms     0.255     17.8  80.0 m, which is 20.0 m into segment 2 (PVC)
-      """)
-  })
-}
-
-test "--low holds when a truck is cut out" with scenarios {
-  with_stereo(mixed_csv(), truck_and_leaks, () => {
-    footer = Footer { ..footer_of_32_s, frequencies: "500 to 1024 Hz" }
-    expect run_command("pipe.csv both.wav --low 500") == whole_report(0, footer, """
-      LEAK at 50.0 m from the first sensor.
-
-          Shift  Strength  Clarity  Distance from the first sensor
-      -66.62 ms     0.273     16.9  50.0 m, which is 50.0 m into segment 1 (cast iron)
-      """)
-  })
-}
-
-test "a passing truck is no location" with scenarios {
-  with_stereo(mixed_csv(), truck_alone, () => {
-    expect run_command("pipe.csv both.wav") == whole_report(1, footer_of_32_s, """
-      NO LOCATION: no steady peak stands out from the noise.
-      Record for longer, check that both sensors touch the pipe, or try other frequencies.
-      """)
   })
 }
 
@@ -362,44 +232,6 @@ test "a leak with a shift of 1 ms keeps its position" with scenarios {
 
         Shift  Strength  Clarity  Distance from the first sensor
       1.00 ms     0.653     35.4  70.2 m, which is 10.2 m into segment 2 (PVC)
-      """)
-  })
-}
-
-// This is only mains hum, with about 17% of its samples clipped.
-const clipped_hum: [u8] = embed "samples/clipped_hum.wav"
-
-test "a slightly clipped hum is refused" with scenarios {
-  with_stereo(mixed_csv(), clipped_hum, () => {
-    expect run_command("pipe.csv both.wav") == refused_as_clipped
-  })
-}
-
-const faint_peak: [u8] = embed "samples/faint_peak.wav"
-
-test "a faint leak comes with a warning, and still exits with 0" with scenarios {
-  with_stereo(mixed_csv(), faint_peak, () => {
-    expect run_command("pipe.csv both.wav") == whole_report(0, Footer {}, """
-      LEAK at 24.9 m from the first sensor.
-      The peak is faint, and may be a sound that comes and goes. Record again before digging.
-
-           Shift  Strength  Clarity  Distance from the first sensor
-      -108.42 ms     0.115      6.3  24.9 m, which is 24.9 m into segment 1 (cast iron)
-      """)
-  })
-}
-
-const leak_and_faint_rival: [u8] = embed "samples/leak_and_faint_rival.wav"
-
-test "a peak with a clarity from 3 to 4 makes the result ambiguous" with scenarios {
-  with_stereo(mixed_csv(), leak_and_faint_rival, () => {
-    expect run_command("pipe.csv both.wav") == whole_report(3, Footer {}, """
-      AMBIGUOUS: 2 separate peaks are about equally strong.
-      There may be several sources, or echoes. Move a sensor and record again before digging.
-
-           Shift  Strength  Clarity  Distance from the first sensor
-      -108.34 ms     0.108      5.5  25.0 m, which is 25.0 m into segment 1 (cast iron)
-        49.99 ms     0.076      3.6  none: too close to the noise
       """)
   })
 }
@@ -571,22 +403,6 @@ test "an ambiguous report is the same with --measure, if the pipe has that segme
   })
 }
 
-test "a clipped hum is refused in place of a speed, but not where there's none" with scenarios {
-  with_scene(clipped_buzz(), () => {
-    // Sound crosses this in the hum's 5 ms, of which the second segment has too little to measure.
-    write_file(
-      "short.csv",
-      "material,length_m,speed_m_s,tolerance_percent\niron,5.9,1200,10\niron,0.1,1200,\n",
-    )
-    expect reports("short.csv both.wav", 1, "NO LOCATION: allowing for the speeds")
-    expect reports("short.csv both.wav --measure 2", 1, "NO SPEED: this segment's")
-    expect run_command("short.csv both.wav --measure 1") == refused_as_clipped
-
-    // Here, the table below a NO SPEED would have a position.
-    expect run_command("pipe.csv both.wav --measure 1") == refused_as_clipped
-  })
-}
-
 const delayed_footer = Footer { delay: "40.00 ms in the second" }
 
 // In these four, a link holds the second sensor's sound back by 40 ms.
@@ -711,14 +527,6 @@ test "a delay makes neither a leak nor a speed out of crosstalk" with scenarios 
   })
 }
 
-test "a clipped hum is refused where only the delay would give it a position" with scenarios {
-  with_scene(clipped_buzz(), () => {
-    write_file("short.csv", "material,length_m,speed_m_s\niron,3,1200\n")
-    expect reports("short.csv both.wav", 1, "NO LOCATION: the peak's shift is too large")
-    expect run_command("short.csv both.wav --delay -4") == refused_as_clipped
-  })
-}
-
 test "a report with no peak gives the delay too" with scenarios {
   with_scene(Scene(), () => {
     result = run_command("pipe.csv both.wav --delay -0.01 {each("", "--measure 1")}")
@@ -731,41 +539,6 @@ test "a report with no peak gives the delay too" with scenarios {
     }
 
     expect result.stdout.ends_with(footer.text())
-  })
-}
-
-// These have 32 s of hiss and a hum from 30 m. The first one's pitch wanders by about 0.2 Hz, and
-// the second swells and fades by 50% every 2.5 s.
-const wandering_hum: [u8] = embed "samples/wandering_hum.wav"
-const throbbing_hum: [u8] = embed "samples/throbbing_hum.wav"
-
-test "a hum that wanders or throbs is no location" with scenarios {
-  sample = if each(false, true) { throbbing_hum } else { wandering_hum }
-  with_stereo(mixed_csv(), sample, () => {
-    expect reports("pipe.csv both.wav", 1, "NO LOCATION: no steady peak")
-  })
-}
-
-// These have 32 s of hiss, and a leak at 30 m whose sound is around 850 Hz. The third also has an
-// equally loud, wide one at 80 m.
-const narrow_leak: [u8] = embed "samples/narrow_leak.wav"
-const less_narrow_leak: [u8] = embed "samples/less_narrow_leak.wav"
-const narrow_and_wide_leaks: [u8] = embed "samples/narrow_and_wide_leaks.wav"
-
-test "a leak with a narrow range of frequencies is one leak" with scenarios {
-  sample = if each(false, true) { less_narrow_leak } else { narrow_leak }
-  with_stereo(mixed_csv(), sample, () => {
-    result = run_command("pipe.csv both.wav")
-    expect result.exit_code == 0 and result.stdout.starts_with("LEAK at ")
-    expect places_in(result) is [place] and is_near(place, 30.0, 1.0)
-  })
-}
-
-test "a narrow leak is listed beside an equally loud, wide one" with scenarios {
-  with_stereo(mixed_csv(), narrow_and_wide_leaks, () => {
-    result = run_command("pipe.csv both.wav")
-    expect result.exit_code == 3 and result.stdout.starts_with("AMBIGUOUS: 2 ")
-    expect places_in(result) is [a, b] and is_near(a, 30.0, 1.0) and is_near(b, 80.0, 1.0)
   })
 }
 
