@@ -159,6 +159,16 @@ test "one recording given twice is refused, even if it's quieter or inverted" wi
   })
 }
 
+const original: [u8] = embed "samples/original.wav"
+const inverted_copy: [u8] = embed "samples/inverted_copy.wav"
+
+test "an inverted copy is refused, though it's in 8 bits" with scenarios {
+  with_mono(mixed_csv(), original, inverted_copy, () => {
+    expect run_command("pipe.csv first.wav second.wav")
+      == refusal("one recording is a copy of the other, so they aren't from two sensors")
+  })
+}
+
 test "frequencies that the recordings can't support are refused" with scenarios {
   with_scene(Scene(seconds: 2), () => {
     expect run_command("pipe.csv both.wav --low 2000")

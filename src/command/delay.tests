@@ -1,8 +1,8 @@
 // Runs the command on recordings that a radio link has held back.
 import server/scenarios { run_command }
 import ../main {
-  Footer, mixed_csv, refusal, reports, tolerant_csv, tolerant_footer, whole_report, with_mono,
-  with_scene, with_stereo,
+  Footer, footer_of_32_s, mixed_csv, refusal, reports, tolerant_csv, tolerant_footer, whole_report,
+  with_mono, with_scene, with_stereo,
 }
 import ../scene { Scene }
 
@@ -125,5 +125,27 @@ test "a report with no peak gives the delay too" with scenarios {
     }
 
     expect result.stdout.ends_with(footer.text())
+  })
+}
+
+// These have a leak and a truck. The recorders' clocks differ, and the second one is on a link.
+const truck_drift_and_link_first: [u8] = embed "../samples/truck_drift_and_link_first.wav"
+const truck_drift_and_link_second: [u8] = embed "../samples/truck_drift_and_link_second.wav"
+
+test "a leak is found through a truck, two clocks and a link at once" with scenarios {
+  with_mono(tolerant_csv(), truck_drift_and_link_first, truck_drift_and_link_second, () => {
+    footer = Footer {
+      ..footer_of_32_s,
+      crossing: tolerant_footer.crossing,
+      delay: delayed_footer.delay,
+    }
+
+    expect run_command("pipe.csv first.wav second.wav --delay 40") == whole_report(0, footer, """
+      LEAK at 25.1 m from the first sensor.
+      Allowing for the speeds, it's between 15.9 m and 36.8 m.
+
+           Shift  Strength  Clarity  Distance from the first sensor
+      -108.08 ms     0.463     39.7  25.1 m, which is 25.1 m into segment 1 (cast iron); between 15.9 m and 36.8 m
+      """)
   })
 }

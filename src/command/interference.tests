@@ -61,3 +61,18 @@ test "a leak with a shift of 1 ms keeps its position" with scenarios {
       """)
   })
 }
+
+const interference: [u8] = embed "../samples/interference.wav"
+
+test "interference gives no speed, though the delay puts it at a sensor" with scenarios {
+  with_stereo(mixed_csv(), interference, () => {
+    footer = Footer { delay: "150.00 ms in the second" }
+    expect run_command("pipe.csv both.wav --delay 150 --measure 2") == whole_report(1, footer, """
+      NO SPEED: the peak has no shift as recorded, so it may be electrical interference.
+      Check the cables. If it stays, move one sensor and record again.
+
+          Shift  Strength  Clarity  Distance from the first sensor
+      150.00 ms     0.521     29.1  none: at or behind the second sensor
+      """)
+  })
+}

@@ -51,3 +51,14 @@ test "--low holds when a truck is cut out" with scenarios {
       """)
   })
 }
+
+const short_passing_noise: [u8] = embed "../samples/short_passing_noise.wav"
+
+test "a passing noise in a short recording is no location" with scenarios {
+  with_stereo(mixed_csv(), short_passing_noise, () => {
+    expect run_command("pipe.csv both.wav") == whole_report(1, Footer {}, """
+      NO LOCATION: no steady peak stands out from the noise.
+      Record for longer, check that both sensors touch the pipe, or try other frequencies.
+      """)
+  })
+}
