@@ -1,8 +1,11 @@
 // Cross-correlates the two recordings, to show how alike they are at each shift.
 //
-// Everything here is the correlation's envelope. The correlation itself swings once for each cycle
-// of the sound, and those swings would look like separate peaks. The envelope is also the same if
-// one sensor is wired backward.
+// A `Curve` is the correlation's envelope. The correlation itself swings once for each cycle of the
+// sound, and those swings would look like separate peaks. The envelope is also the same if one
+// sensor is wired backward.
+//
+// `Spectra.values_at` and `Sounds.blocks_at` keep the phase, which shows whether pieces, bands or
+// moments are in step with each other.
 import math
 import parallel
 import ./filtering { Leveled, Raw }
@@ -52,28 +55,25 @@ pub fn Curve.strength_at(self, shift: F64) -> F64 {
   before + (place - F64(index)) * (@points[index + 1].strength - before)
 }
 
-// The leveled bins of each sensor's whole stretch, and those of the piece's correlation.
+// The leveled bins of each sensor's padded piece, and those of the piece's correlation.
 data Piece { first: List<Complex>, second: List<Complex>, bins: List<Complex>, loudness: List<F64> }
 
 // The spectra of each piece.
 pub type Spectra { pub readonly plan: Plan, sample_rate: Int, pieces: List<Piece> }
 
 pub fn Spectra.new(recordings: Recordings, plan: Plan) -> Spectra {
-  first_stretches = stretches_of(recordings.first, plan)
-  second_stretches = stretches_of(recordings.second, plan)
-  is_hum = hum.find(
-    first_stretches.map(raw => raw.profile),
-    second_stretches.map(raw => raw.profile),
-    plan,
-  )
+  first_padded = padded_pieces_of(recordings.first, plan)
+  second_padded = padded_pieces_of(recordings.second, plan)
+  is_hum =
+    hum.find(first_padded.map(raw => raw.profile), second_padded.map(raw => raw.profile), plan)
 
   pieces = List.filled_by(piece_count, piece => {
-    start = piece * plan.piece.size + plan.margin
-    first = Raw(recordings.first[start..], plan.piece, plan.margin, plan)
+    start = piece * plan.piece.size + plan.padding
+    first = Raw(recordings.first[start..], plan.piece, plan.padding, plan)
     cross_spectrum(
       first.leveled(is_hum, plan),
-      first_stretches[piece].leveled(is_hum, plan),
-      second_stretches[piece].leveled(is_hum, plan),
+      first_padded[piece].leveled(is_hum, plan),
+      second_padded[piece].leveled(is_hum, plan),
       plan,
     )
   })
@@ -81,28 +81,29 @@ pub fn Spectra.new(recordings: Recordings, plan: Plan) -> Spectra {
   Spectra { plan, sample_rate: recordings.sample_rate, pieces }
 }
 
-fn stretches_of(samples: [F32], plan: Plan) -> List<Raw> {
+fn padded_pieces_of(samples: [F32], plan: Plan) -> List<Raw> {
   List.filled_by(
     piece_count,
-    piece => Raw(samples[piece * plan.piece.size..], plan.stretch, 0, plan),
+    piece => Raw(samples[piece * plan.piece.size..], plan.padded_piece, 0, plan),
   )
 }
 
 // A bin's average size is 1 if the recordings match.
 fn cross_spectrum(
   first: Leveled,
-  take first_stretch: Leveled,
+  take first_padded: Leveled,
   take second: Leveled,
   plan: Plan,
 ) -> Piece {
-  // This makes up for the part of the longer stretch that the piece doesn't overlap.
-  scale = (plan.piece.total_power() * plan.stretch.total_power()).sqrt() / plan.piece.total_gain()
+  // This makes up for the part of the padded piece that the bare one doesn't overlap.
+  scale =
+    (plan.piece.total_power() * plan.padded_piece.total_power()).sqrt() / plan.piece.total_gain()
   bins = List.filled_by(
     plan.bin_count,
     bin => first.bins[bin].times(second.bins[bin].conjugate()).scaled(scale),
   )
   loudness = List.filled_by(plan.bands.size, band => first.loudness[band] * second.loudness[band])
-  Piece { first: first_stretch.bins, second: second.bins, bins, loudness }
+  Piece { first: first_padded.bins, second: second.bins, bins, loudness }
 }
 
 // How well the pieces' spectra match each other in a band, from about 0 for noise to about 1.
@@ -197,14 +198,14 @@ fn Spectra.transformed_back(self, bins: [Complex], gains: [F64], size: Size) -> 
   values
 }
 
-// What each sensor heard during one piece and its margins, with a point every `step` seconds. Each
-// margin has this many points.
+// What each sensor heard during one padded piece, with a point every `step` seconds. The padding
+// has this many points on each side.
 pub type Sounds {
   first: List<Complex>,
   second: List<Complex>,
   step: F64,
-  stretch: Fade,
-  margin: Size,
+  padded_piece: Fade,
+  padding: Size,
 }
 
 // The sounds around each piece, as the curve that has these weights hears them.
@@ -215,25 +216,26 @@ pub fn Spectra.sounds(self, weights: [F64]) -> List<Sounds> {
     first: @transformed_back(piece.first, gains, size),
     second: @transformed_back(piece.second, gains, size),
     step: @step_for(size),
-    stretch: Fade {
-      size: @plan.stretch.size * size / @plan.transform_size,
-      ramp: @plan.stretch.ramp * size / @plan.transform_size,
+    padded_piece: Fade {
+      size: @plan.padded_piece.size * size / @plan.transform_size,
+      ramp: @plan.padded_piece.ramp * size / @plan.transform_size,
     },
-    margin: @plan.margin * size / @plan.transform_size,
+    padding: @plan.padding * size / @plan.transform_size,
   })
 }
 
-// Which of a piece's margins is heard with it.
-pub type Margin = neither | before | after
+// Which side of a piece's padding is heard with it.
+pub type Side = neither | before | after
 
-pub fn Sounds.max_blocks(self) -> Size { (@stretch.size - 2 * @margin) / min_block_points }
+pub fn Sounds.max_blocks(self) -> Size { (@padded_piece.size - 2 * @padding) / min_block_points }
 
-// Splits the correlation at a shift by when the sound was heard. It leaves out the part of a margin
-// in which either sensor is faded, so a steady sound has an equal part in each block.
-pub fn Sounds.blocks_at(self, shift: F64, count: Size, margin: Margin = :neither) -> List<Complex> {
+// Splits the correlation at a shift by when the sound was heard. It leaves out the part of the
+// padding in which either sensor is faded, so a steady sound has an equal part in each block.
+pub fn Sounds.blocks_at(self, shift: F64, count: Size, side: Side = :neither) -> List<Complex> {
   lag = (shift / @step).round().to_int() else panic("a shift is shorter than the recordings")
-  start = if margin is :before { @stretch.ramp + max(lag, 0) } else { @margin }
-  end = @stretch.size - if margin is :after { @stretch.ramp + max(-lag, 0) } else { @margin }
+  start = if side is :before { @padded_piece.ramp + max(lag, 0) } else { @padding }
+  end = @padded_piece.size
+    - if side is :after { @padded_piece.ramp + max(-lag, 0) } else { @padding }
   var blocks = List.filled(count, fourier.zero)
   for at in start..end {
     edit block = blocks[(at - start) * count / (end - start)]

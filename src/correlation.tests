@@ -75,13 +75,13 @@ test "a sound has an equal part in each block while it lasts, and none afterward
   expect (parts[1][4..] + parts[2]).all(part => part / whole < 0.15)
 }
 
-test "a steady sound has an equal part in each block of a piece and its margin" {
+test "a steady sound has an equal part in each block of a piece and its padding" {
   var made = Scene(seconds: 16, hiss: 0.1)
   shift_ms = each(-1900.0, 0.0, 1900.0)
   made.add_leak(shift_ms, low_hz: 0.0, high_hz: 2000.0)
   spectra = spectra_of(made)
   sounds = spectra.sounds(List.filled(spectra.plan.bands.size, 1.0))
-  (piece, margin) = each((0, Margin.before), (2, Margin.after))
-  parts = sounds[piece].blocks_at(shift_ms / 1000.0, 8, margin).map(block => block.magnitude())
+  (piece, side) = each((0, Side.before), (2, Side.after))
+  parts = sounds[piece].blocks_at(shift_ms / 1000.0, 8, side).map(block => block.magnitude())
   expect parts.all(part => (8.0 * part / math.sum(parts)).is_near(1.0, 0.15))
 }

@@ -1,4 +1,5 @@
-// Takes one sensor's stretch to the bins that are correlated: leveled, and with no knocks or tones.
+// Takes a piece of one sensor's recording to the bins that are correlated: leveled, and with no
+// knocks or tones.
 import ./fourier { Complex }
 import ./plan { Plan }
 import ./profile { Profile }

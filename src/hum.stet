@@ -24,7 +24,7 @@ const faint_skirt = 0.4
 // through narrower gaps, one leak would make a row of peaks.
 const min_gap = 1.25
 
-// Says which cells to silence. Takes a profile of each piece's stretch, for each sensor.
+// Says which cells to silence. Takes a profile of each padded piece, for each sensor.
 pub fn find(first: [Profile], second: [Profile], plan: Plan) -> List<Bool> {
   var is_hum = List.filled(first[0].cells.size, false)
   for pieces in [first, second] { mark_tones(edit is_hum, Profile.pooled(pieces).cells, plan) }
@@ -33,7 +33,7 @@ pub fn find(first: [Profile], second: [Profile], plan: Plan) -> List<Bool> {
 }
 
 fn mark_tones(edit is_hum: [Bool], cells: [Cell], plan: Plan) {
-  sample_count = piece_count * plan.piece.size + 2 * plan.margin
+  sample_count = piece_count * plan.piece.size + 2 * plan.padding
   chance = profile.chance_factor(F64(tone_cells) * plan.frequencies_per_cell(sample_count))
 
   limits = cells.map(cell => chance * cell.high + slope_factor * (cell.high - cell.low))

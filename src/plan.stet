@@ -1,10 +1,11 @@
 // Decides which samples, shifts and frequencies a correlation compares.
 //
-// The first recording is cut into three pieces. Each slides along a longer stretch of the second,
-// so that every shift has the same overlap, and peaks at different shifts can be compared fairly.
+// The first recording is cut into three pieces. Each slides along the same piece of the second,
+// which is padded on both sides with more of that recording. So every shift has the same overlap,
+// and peaks at different shifts can be compared fairly.
 //
-//     first          |  piece  |
-//     second  |margin|         |margin|
+//     first           |  piece  |
+//     second  |padding|  piece  |padding|
 import ./fourier
 import ./spectrum { Fade }
 
@@ -32,10 +33,10 @@ pub data Band { start: Size, end: Size }
 pub fn Band.size(self) -> Size { @end - @start }
 
 pub data Plan {
-  reach: Size,  // The largest shift that's searched, in samples.
-  margin: Size,
+  reach: Size,    // The largest shift that's searched, in samples.
+  padding: Size,  // How many samples a padded piece has on each side.
   piece: Fade,
-  stretch: Fade,
+  padded_piece: Fade,
   transform_size: Size,
   filter: Filter,  // What was asked for, less any frequencies that the recordings can't hold.
   first_bin: Size,
@@ -75,26 +76,26 @@ pub fn Plan.new(
     rate * max(min_reach_in_crossings * crossing_seconds, min(usual_reach_seconds, seconds / 8.0))
   )
 
-  // The two recordings' fades resemble each other where they line up. This margin puts that beyond
+  // The two recordings' fades resemble each other where they line up. This padding puts that beyond
   // the shifts that are searched.
   ramp = reach / 4
-  margin = reach + 2 * ramp
-  piece_size = (sample_count - 2 * margin) / piece_count
+  padding = reach + 2 * ramp
+  piece_size = (sample_count - 2 * padding) / piece_count
 
   piece_seconds = F64(piece_size) / rate
   if F64(filter.high_hz - filter.low_hz) * piece_seconds < min_frequencies {
     fail Problem.too_short_for_filter
   }
 
-  transform_size = fourier.size_for(piece_size + 2 * margin)
+  transform_size = fourier.size_for(piece_size + 2 * padding)
   bins_per_hz = F64(transform_size) / rate
   first_bin = round_up(F64(filter.low_hz) * bins_per_hz)
   bin_count = round_up(F64(filter.high_hz) * bins_per_hz) - first_bin
   Plan {
     reach,
-    margin,
+    padding,
     piece: Fade { size: piece_size, ramp: piece_size / 8 },
-    stretch: Fade { size: piece_size + 2 * margin, ramp },
+    padded_piece: Fade { size: piece_size + 2 * padding, ramp },
     transform_size,
     filter,
     first_bin,
@@ -110,7 +111,7 @@ pub fn Plan.new(
 }
 
 // How many independent frequencies a piece has in this band. That's fewer than the band's bins,
-// since a piece is padded with silence.
+// since the rest of its transform is silence.
 pub fn Plan.frequencies_in(self, band: Band) -> F64 {
   F64(band.size()) * F64(@piece.size) / F64(@transform_size)
 }
@@ -129,7 +130,7 @@ pub fn Plan.frequencies_per_cell(self, sample_count: Size) -> F64 {
 
 // Whether a sound that lasts from sample `start` up to `end` is heard in every piece.
 pub fn Plan.is_spanned_by(self, start: Size, end: Size) -> Bool {
-  start < @margin + @piece.size and end > @margin + (piece_count - 1) * @piece.size
+  start < @padding + @piece.size and end > @padding + (piece_count - 1) * @piece.size
 }
 
 // Splits the bins into bands of about half an octave, or wider where that's under `min_bins`.

@@ -26,8 +26,8 @@ test "a plan fits its recordings, and reaches beyond the pipe" (
   plan = Plan(sample_count, sample_rate, crossing, filter) catch _ { return }
 
   expect F64(plan.reach) / F64(sample_rate) > 1.2 * crossing
-  expect piece_count * plan.piece.size + 2 * plan.margin <= sample_count
-  expect plan.margin - plan.stretch.ramp >= plan.reach
+  expect piece_count * plan.piece.size + 2 * plan.padding <= sample_count
+  expect plan.padding - plan.padded_piece.ramp >= plan.reach
   expect plan.first_bin + plan.bin_count <= plan.transform_size / 2 + 1
 
   var covered = 0

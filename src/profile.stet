@@ -12,7 +12,7 @@ const tone_power = 10.0
 // A power has to stand out by this many standard deviations.
 const min_deviations = 4.0
 
-// The fades leave about this share of a stretch's independent frequencies.
+// The fades leave about this share of a piece's independent frequencies.
 const faded_share = 0.85
 
 // A third of the cell's neighborhood has less power than `low`, and a third has more than `high`.

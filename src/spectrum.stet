@@ -1,4 +1,4 @@
-// Turns a stretch of one sensor's recording into a spectrum, and filters it.
+// Turns a part of one sensor's recording into a spectrum, and filters it.
 import math { pi }
 import sorted
 import ./fourier { Complex }
@@ -19,7 +19,7 @@ const spike_level = 1.5
 // bands.
 const sure_knock = 1.5
 
-// How a stretch of `size` samples fades in and out. An abrupt start would sound like a click.
+// How `size` samples fade in and out. An abrupt start would sound like a click.
 pub data Fade { size: Size, ramp: Size }
 
 pub fn Fade.gain(self, index: Int) -> F64 {
@@ -28,7 +28,7 @@ pub fn Fade.gain(self, index: Int) -> F64 {
   0.5 - 0.5 * (pi * (F64(from_end) + 0.5) / F64(@ramp)).cos()
 }
 
-// The sums of `gain` and of its square, over the stretch.
+// The sums of `gain` and of its square, over all of the samples.
 pub fn Fade.total_gain(self) -> F64 { F64(@size) - F64(@ramp) }
 pub fn Fade.total_power(self) -> F64 { F64(@size) - 1.25 * F64(@ramp) }
 
@@ -47,10 +47,10 @@ pub fn of(
 ) -> Spectrum {
   require samples.size == fade.size, start + samples.size <= size
 
-  // A knock is clipped, or it would drown the rest of the stretch.
+  // A knock is clipped, or it would drown the rest of the samples.
   center = median(samples.map(sample => F64(sample)))
   sizes = samples.map(sample => (F64(sample) - center).abs())
-  highest = sizes.max() else panic("a stretch has samples")
+  highest = sizes.max() else panic("there are samples")
   knock = max(knock_limit(sizes, buzz_period), spared)
   clipped_at: F64? = if highest > sure_knock * knock { knock } else { none }
   limit = clipped_at else highest

@@ -45,7 +45,7 @@ test "spikes are clipped unless they come in every period" {
   expect knock_limit(sizes, buzz_period: 10) == 6.0
 }
 
-test "a stretch is clipped only if it has a knock" {
+test "samples are clipped only if they have a knock" {
   var samples = List.filled_by(64, index => F32(index % 3 - 1))
   fade = Fade { size: 64, ramp: 0 }
   samples[5] = 8.0

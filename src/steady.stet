@@ -37,8 +37,8 @@ pub fn is_steady(peak: Peak, pieces: [Sounds]) -> Bool {
     and levels_in(pieces, shift, moment_count).all(level => level < F64(moment_count) / 2.0)
 }
 
-// In a short recording, one noise can fill all the pieces. Its pauses are then in the margins at
-// the recording's two ends. Together they're longer than a piece and its margin.
+// In a short recording, one noise can fill all the pieces. Its pauses are then in the padding at
+// the recording's two ends. Together they're longer than a piece and one side of its padding.
 fn is_only_in_the_middle(pieces: [Sounds], shift: F64) -> Bool {
   beginning = levels_of(pieces[0].blocks_at(shift, moment_count, :before))
   ending = levels_of(pieces[pieces.size - 1].blocks_at(shift, moment_count, :after))

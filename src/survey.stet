@@ -129,7 +129,7 @@ fn analyze_around_noise(
   claim allows_for(pipe, result.verdict, delay)
 
   if passing.find(recordings, crossing_seconds(pipe, delay)) is some(noise) {
-    blend = plan.stretch.ramp
+    blend = plan.padded_piece.ramp
     if analyze_edited(
       pipe,
       recordings.without(noise.start, noise.end, blend),
