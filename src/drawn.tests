@@ -511,8 +511,8 @@ fn rows_in_iron(heard: recordings.Recordings) -> List<verdict.Finding> {
 
 // Stretches, speeds' percentages and the places that are refused are all proved to hold if this
 // does.
-fn allows_for(row: verdict.Finding, true_shift_ms: F64) -> Bool {
-  (F64(row.peak.shift) - 1e6 * true_shift_ms).abs() <= F64(row.peak.error)
+fn margin_covers(row: verdict.Finding, true_shift_ms: F64) -> Bool {
+  (F64(row.peak.shift) - 1e6 * true_shift_ms).abs() <= F64(row.peak.margin)
 }
 
 test "with two files, the margin of error covers any drift, whether it's undone or left in" {
@@ -529,7 +529,7 @@ test "with two files, the margin of error covers any drift, whether it's undone 
   ppm = min(made.draw(30.0, 400.0), 200.0)
   made.add_drift(if made.rng.chance(0.5) { ppm } else { -ppm })
   rows = rows_in_iron(made.two_files())
-  expect rows.all(row => allows_for(row, shift_ms))
+  expect rows.all(row => margin_covers(row, shift_ms))
 
   // A leak can be lost if the drift smears it by half a cycle in each piece of 8 s.
   expect not rows.is_empty() or 8.0 * ppm * 1e-6 * rush.high_hz > 0.5
@@ -538,7 +538,7 @@ test "with two files, the margin of error covers any drift, whether it's undone 
 test "a sound that shows that the clocks agree keeps a narrow margin of error" {
   var made = Scene(seed: each(0..4), seconds: 30)
   made.add_leak(-50.0)
-  expect rows_in_iron(made.two_files()) is [row] and row.peak.error < 200_000
+  expect rows_in_iron(made.two_files()) is [row] and row.peak.margin < 200_000
 }
 
 test "a low sound's margin of error allows for the worst drift with two files, and none with one" {
@@ -549,7 +549,7 @@ test "a low sound's margin of error allows for the worst drift with two files, a
 
   // At 200 ppm, the shift has moved by 3 ms in the middle of the recording.
   expect two.peak.shift == one.peak.shift
-    and 3_000_000 <= two.peak.error - one.peak.error < 3_100_000
+    and 3_000_000 <= two.peak.margin - one.peak.margin < 3_100_000
 }
 
 // Draws a low sound of two to four octaves, with gentle or sheer edges.
@@ -572,8 +572,8 @@ test "the margin of error allows for a neighbor, whether that's as loud or too q
   made.add_rush(rush, shift_ms)
   made.add_rush(scene.Rush { ..rush, level: level * rush.level }, beside_ms)
   rows = rows_in_iron(made.recordings())
-  expect rows.any(row => allows_for(row, shift_ms))
-  expect level < 1.0 or rows.any(row => allows_for(row, beside_ms))
+  expect rows.any(row => margin_covers(row, shift_ms))
+  expect level < 1.0 or rows.any(row => margin_covers(row, beside_ms))
 }
 
 test "beside interference, only the leak gets a position" {
@@ -583,7 +583,7 @@ test "beside interference, only the leak gets a position" {
   shift_ms = made.draw(7.0, 30.0) * if made.rng.chance(0.5) { 1.0 } else { -1.0 }
   for source_ms in [0.0, shift_ms] { made.add_rush(rush, source_ms) }
   placed = rows_in_iron(made.recordings()).filter(row => row.place is :in_pipe(_))
-  expect placed is [row] and allows_for(row, shift_ms)
+  expect placed is [row] and margin_covers(row, shift_ms)
 }
 
 // Their shifts differ by 15 ms, so their sounds cancel at 33 Hz, and have opposite signs below
@@ -593,14 +593,14 @@ test "two leaks that make one peak are both within its margin, if the sound show
   rush = scene.Rush { low_hz: 20.0, high_hz: 80.0, level: 2.0, order: 40 }
   for shift_ms in [-50.0, -35.0] { made.add_rush(rush, shift_ms) }
   expect rows_in_iron(made.recordings()) is [row]
-    and allows_for(row, -50.0)
-    and allows_for(row, -35.0)
+    and margin_covers(row, -50.0)
+    and margin_covers(row, -35.0)
 }
 
 test "a lone leak's margin of error isn't widened for its own ripples" {
   var made = Scene(seed: each(0..6), seconds: 16)
   made.add_rush(scene.Rush { low_hz: 20.0, high_hz: 300.0, level: 5.0, order: 40 }, -50.0)
-  expect rows_in_iron(made.recordings()) is [row] and row.peak.error < row.peak.spread / 5
+  expect rows_in_iron(made.recordings()) is [row] and row.peak.margin < row.peak.spread / 5
 }
 
 // 60 m of iron and 40 m of PVC, whose speeds are from tables.
@@ -638,7 +638,7 @@ test "a leak is within its stretch, whatever the true speeds and the delay" {
   result = survey.run(given, made.recordings(), filter, 70, delay: delay)
   :single(finding) = result.verdict else panic("one leak is one peak")
   expect finding.place is :in_pipe(_)
-  ends = stretch.around(given, finding.peak.shift, finding.peak.error)
+  ends = stretch.around(given, finding.peak.shift, finding.peak.margin)
   expect F64(ends.nearest) <= meters <= F64(ends.farthest)
 }
 

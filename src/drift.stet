@@ -71,7 +71,7 @@ pub fn find(spectra: Spectra, shift: F64) -> Drift {
 }
 
 // How many seconds this peak may have moved by since the recordings began.
-pub fn Drift.error_in(self, peak: Peak, recordings: Recordings) -> F64 {
+pub fn Drift.margin_for(self, peak: Peak, recordings: Recordings) -> F64 {
   drift = min(@largest, recordings.timing.max_drift)
   rate = F64(recordings.sample_rate)
   seconds = F64(recordings.first.size) / rate

@@ -1,5 +1,5 @@
 // Works out one segment's speed from a sound behind a sensor, which crosses the whole pipe.
-import ./peaks { Peak, Spread }
+import ./peaks { Peak, Margin }
 import ./pipe {
   MetersPerSecond, Nanoseconds, Percent, Pipe, Segment, Speed, Tolerance, are_allowed, bound_times,
   shortest_through, time_through,
@@ -23,7 +23,7 @@ pub fn of(pipe: Pipe, index: Size, found: Verdict) -> Measurement? {
   claim (result is none) == (found is :ambiguous(_))
   claim match found {
     :single(finding) if finding.place is :at_first_sensor | :at_second_sensor => {
-      figures = figures_for(pipe.segments, index, finding.peak.shift.abs(), finding.peak.error)
+      figures = figures_for(pipe.segments, index, finding.peak.shift.abs(), finding.peak.margin)
       sensor: Sensor = if finding.place is :at_first_sensor { :first } else { :second }
       match figures {
         none => result == :too_uncertain
@@ -38,7 +38,7 @@ pub fn of(pipe: Pipe, index: Size, found: Verdict) -> Measurement? {
   claim if result is some(:speed(figures, _)) and found is :single(finding) {
     every times: List<Int> {
       if are_allowed(pipe.segments, times)
-          and (times.sum() - finding.peak.shift.abs()).abs() <= finding.peak.error {
+          and (times.sum() - finding.peak.shift.abs()).abs() <= finding.peak.margin {
         covers(figures, pipe.segments[index].length.units, times[index])
       }
     }
@@ -47,7 +47,7 @@ pub fn of(pipe: Pipe, index: Size, found: Verdict) -> Measurement? {
   match found {
     :ambiguous(_) => none
     :single(finding) if finding.place is :at_first_sensor | :at_second_sensor => {
-      figures = figures_for(pipe.segments, index, finding.peak.shift.abs(), finding.peak.error)
+      figures = figures_for(pipe.segments, index, finding.peak.shift.abs(), finding.peak.margin)
         else return :too_uncertain
 
       // A delay that's about the crossing time makes interference look like a sound from behind.
@@ -58,10 +58,10 @@ pub fn of(pipe: Pipe, index: Size, found: Verdict) -> Measurement? {
   }
 }
 
-// Whether there's a delay, and the peak is within 0.1 ms or its error of zero, with it or without.
+// Whether there's a delay, and the peak is within 0.1 ms or its margin of zero, with it or without.
 spec fn is_delayed_interference(peak: Peak) -> Bool {
   peak.delay != 0
-    and min(peak.shift.abs(), (peak.shift - peak.delay).abs()) <= max(100_000, peak.error)
+    and min(peak.shift.abs(), (peak.shift - peak.delay).abs()) <= max(100_000, peak.margin)
 }
 
 // Whether sound that passes through this many millimeters in this time has a speed within the
@@ -74,7 +74,12 @@ spec fn covers(figures: Figures, length: Int, time: Int) -> Bool {
 
 // Returns none if the other segments could take up all of the crossing time, or if the figures are
 // beyond what a description can take.
-fn figures_for(segments: [Segment], index: Size, crossing: Nanoseconds, error: Spread) -> Figures? {
+fn figures_for(
+  segments: [Segment],
+  index: Size,
+  crossing: Nanoseconds,
+  margin: Margin,
+) -> Figures? {
   require index < segments.size
   claim if result is some(figures) {
     figures.segment == index
@@ -92,7 +97,7 @@ fn figures_for(segments: [Segment], index: Size, crossing: Nanoseconds, error: S
 
   claim if result is some(figures) {
     every times: List<Int> {
-      if are_allowed(segments, times) and (times.sum() - crossing).abs() <= error {
+      if are_allowed(segments, times) and (times.sum() - crossing).abs() <= margin {
         covers(figures, segments[index].length.units, times[index])
       }
     }
@@ -101,9 +106,9 @@ fn figures_for(segments: [Segment], index: Size, crossing: Nanoseconds, error: S
   own = segments[index]
 
   // The segment's own time is what the others leave.
-  least = crossing - error - sum_of_others(segments, index, other => other.longest_time(:ceiling))
+  least = crossing - margin - sum_of_others(segments, index, other => other.longest_time(:ceiling))
   given = crossing - sum_of_others(segments, index, other => other.travel_time())
-  most = crossing + error - sum_of_others(segments, index, other => other.shortest_time())
+  most = crossing + margin - sum_of_others(segments, index, other => other.shortest_time())
   if least <= 0 { return none }
 
   // Dividing this by a time gives millimeters a second, which are a speed's units.
@@ -122,7 +127,7 @@ fn figures_for(segments: [Segment], index: Size, crossing: Nanoseconds, error: S
   prove (speed.units - 500) * given <= span < (speed.units + 500) * given
   prove 100_000 * miss <= speed.units * tolerance.units
   prove every times: List<Int> {
-    if are_allowed(segments, times) and (times.sum() - crossing).abs() <= error {
+    if are_allowed(segments, times) and (times.sum() - crossing).abs() <= margin {
       covers(figures, own.length.units, times[index])
     }
   } by {

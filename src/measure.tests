@@ -7,9 +7,9 @@ const millisecond = 1_000_000
 const iron = Segment { material: "iron", length: 60, speed: 1200 }
 const plastic = Segment { material: "PVC", length: 40, speed: 400, tolerance: 25 }
 
-fn peak(shift_ms: Int, error_ms: Int = 0, clarity: peaks.Clarity = 10.0) -> Peak {
-  error = error_ms * millisecond
-  Peak { shift: shift_ms * millisecond, spread: millisecond, error, strength: 0.5, clarity }
+fn peak(shift_ms: Int, margin_ms: Int = 0, clarity: peaks.Clarity = 10.0) -> Peak {
+  margin = margin_ms * millisecond
+  Peak { shift: shift_ms * millisecond, spread: millisecond, margin, strength: 0.5, clarity }
 }
 
 fn measured(index: Size, found: [Peak]) -> Measurement? {
@@ -31,8 +31,8 @@ test "a speed and its sensor go by the corrected shift" {
 
 test "a peak with no shift as recorded gives no speed, though the delay puts it at a sensor" {
   delay = each(-140, 140) * millisecond
-  expect measured(1, [peak(each(-1, 0, 1), error_ms: 1).allowing_for(delay)]) == :no_shift
-  expect measured(1, [peak(each(-2, 2), error_ms: 1).allowing_for(delay)]) is some(:speed(_, _))
+  expect measured(1, [peak(each(-1, 0, 1), margin_ms: 1).allowing_for(delay)]) == :no_shift
+  expect measured(1, [peak(each(-2, 2), margin_ms: 1).allowing_for(delay)]) is some(:speed(_, _))
 }
 
 test "with no delay, a pipe that sound crosses in 0.1 ms can be measured" {
@@ -91,18 +91,18 @@ test "the figures are those of the slow model" {
   index = rng.below(drawn.segments.size)
   shortest = drawn.shortest_crossing()
   crossing = shortest + rng.below(drawn.longest_crossing() - shortest + 1)
-  error = rng.below(crossing / 50)
+  margin = rng.below(crossing / 50)
 
   length = F64(drawn.segments[index].length)
   var others = copy drawn.segments
   _ = others.remove(index)
   times = true_pipe.all_allowed(others).flat_map(truth => {
-    [crossing - error, crossing + error].map(
+    [crossing - margin, crossing + margin].map(
       time => F64(time) / 1e9 - true_pipe.seconds_through(truth)
     )
   })
 
-  found = figures_for(drawn.segments, index, crossing, error)
+  found = figures_for(drawn.segments, index, crossing, margin)
   if times.any(time => time <= 0.0) {
     expect found is none
     return

@@ -13,8 +13,8 @@ pub const hiss_dip = 6.0
 const likeness = 0.7
 
 // Hiss moves a peak by about 0.6 times its spread over its clarity, as a standard deviation. Its
-// error allows for four of those.
-const error_factor = 2.5
+// margin allows for four of those.
+const margin_factor = 2.5
 
 // These are exact versions of a `correlation.Point`'s measures.
 pub type Millionths = Decimal(6)
@@ -31,14 +31,16 @@ pub data Peak {
   // How far to each side of `shift` the peak is nearly at its full height.
   spread: Spread,
 
-  // How far `shift` may be from the sound's true one. `find` allows for just the hiss.
-  error: Spread,
+  // The margin of error, which is how far `shift` may be from the sound's true one. `find` allows
+  // for just the hiss.
+  margin: Margin,
 
   strength: Strength,
   clarity: Clarity,
 }
 
 pub type Spread = Nanoseconds where it >= 0
+pub type Margin = Nanoseconds where it >= 0
 
 // Where the peak is in the recordings as they are.
 pub fn Peak.recorded_shift(self) -> Nanoseconds { @shift - @delay }
@@ -54,10 +56,10 @@ pub fn Peak.spread_seconds(self) -> F64 { F64(@spread) / F64(pipe.nanoseconds_pe
 
 // Allows for something else that may have moved the peak by this many seconds.
 pub fn Peak.widened(self, seconds: F64) -> Peak {
-  claim result.error >= @error and Peak { ..result, error: @error } == self
+  claim result.margin >= @margin and Peak { ..result, margin: @margin } == self
 
-  more: Spread = nanoseconds(seconds)
-  Peak { ..self, error: @error + more }
+  more: Margin = nanoseconds(seconds)
+  Peak { ..self, margin: @margin + more }
 }
 
 // A separate summit, and how many points away its farthest tall beat is.
@@ -151,10 +153,10 @@ fn peak_at(curve: Curve, heights: [F64], top: Top) -> Peak {
   shift = nanoseconds(curve.first_shift + center_of(heights, top.index) * curve.step)
   (start, end) = cap_of(heights, top.index)
   spread = (F64(end - start) / 2.0 + F64(top.beats)) * curve.step
-  error = nanoseconds(error_factor * spread / max(point.clarity, 1.0))
+  margin = nanoseconds(margin_factor * spread / max(point.clarity, 1.0))
   strength = Millionths.from_float(point.strength, :half_even) else panic("a strength is finite")
   clarity = Clarity.from_float(point.clarity, :down) else panic("a clarity is finite")
-  Peak { shift, spread: nanoseconds(spread), error, strength, clarity }
+  Peak { shift, spread: nanoseconds(spread), margin, strength, clarity }
 }
 
 fn nanoseconds(seconds: F64) -> Nanoseconds {

@@ -55,7 +55,7 @@ test "a flat top is one peak, and an end can be a peak" {
 
 test "a peak's shift can fall between points" {
   expect find(hearing_of([0.0, 0.2, 0.5, 0.2, 0.0]))
-    == [Peak { shift: 0, spread: 500_000, error: 250_000, strength: 0.5, clarity: 5.0 }]
+    == [Peak { shift: 0, spread: 500_000, margin: 250_000, strength: 0.5, clarity: 5.0 }]
   expect find(hearing_of([0.0, 0.5, 0.5, 0.0, 0.0])).map(peak => peak.shift) == [-500_000]
 }
 

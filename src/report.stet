@@ -192,10 +192,10 @@ fn leak_at(pipe: Pipe, peak: Peak, spot: Spot) -> Text {
 }
 
 fn between(pipe: Pipe, peak: Peak) -> Text {
-  spec right = stretch.around(pipe, peak.shift, peak.error)
+  spec right = stretch.around(pipe, peak.shift, peak.margin)
   claim result == "between {meters(right.nearest)} and {meters(right.farthest)}"
 
-  ends = stretch.around(pipe, peak.shift, peak.error)
+  ends = stretch.around(pipe, peak.shift, peak.margin)
   "between {meters(ends.nearest)} and {meters(ends.farthest)}"
 }
 

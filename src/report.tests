@@ -3,7 +3,7 @@ import ./pipe { Segment }
 import ./plan { Filter }
 
 fn peak(shift_ms: Int, strength: Strength = 0.5, clarity: peaks.Clarity = 12.5) -> Peak {
-  Peak { shift: shift_ms * 1_000_000, spread: 1_000_000, error: 0, strength, clarity }
+  Peak { shift: shift_ms * 1_000_000, spread: 1_000_000, margin: 0, strength, clarity }
 }
 
 fn report_on(
@@ -66,7 +66,7 @@ test "a report with no location says why, and names no place" {
     (peak(0, clarity: 3.9), "no steady peak"),
     (peak(0), "the peak has no shift"),
     (peak(200), "the peak's shift is too large"),
-    (Peak { ..peak(-140), error: 10_000_000 }, "the peak is too broad"),
+    (Peak { ..peak(-140), margin: 10_000_000 }, "the peak is too broad"),
     (peak(-150), "the sound comes from the first sensor's"),
     (peak(150), "the sound comes from the second sensor's"),
   )

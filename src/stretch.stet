@@ -1,5 +1,5 @@
 // Works out how far along the pipe a leak could be, when the speeds and the shift aren't exact.
-import ./peaks { Spread }
+import ./peaks { Margin }
 import ./pipe {
   Meters, Nanoseconds, Pipe, Segment, Spot, are_allowed, bound_times, millimeters_in,
   shortest_through,
@@ -14,35 +14,43 @@ type End = nearest | farthest
 
 const millimeters_per_tenth = 100
 
-// Covers each place that any allowed speeds give, for any shift within `error` of this one.
-pub fn around(pipe: Pipe, shift: Nanoseconds, error: Spread) -> Stretch {
-  require shift.abs() + error < pipe.shortest_crossing()
+// Covers each place that any allowed speeds give, for any shift within `margin` of this one.
+pub fn around(pipe: Pipe, shift: Nanoseconds, margin: Margin) -> Stretch {
+  require shift.abs() + margin < pipe.shortest_crossing()
   claim result.nearest.units % 100 == 0 and result.farthest.units % 100 == 0 and result.nearest >= 0
 
   // Whatever the true speeds are, a leak whose shift is within the margin is within the stretch.
   claim every times: List<Int> {
     every leak: Spot {
       if are_allowed(pipe.segments, times)
-          and causes(pipe.segments, times, leak, shift - error, shift + error) {
+          and causes(pipe.segments, times, leak, shift - margin, shift + margin) {
         result.nearest <= leak.distance <= result.farthest
       }
     }
   }
 
-  nearest = spot_at(:nearest, pipe.segments, shift - error)
-  farthest = spot_at(:farthest, pipe.segments, shift + error)
+  nearest = spot_at(:nearest, pipe.segments, shift - margin)
+  farthest = spot_at(:farthest, pipe.segments, shift + margin)
   prove every times: List<Int> {
     every leak: Spot {
       if are_allowed(pipe.segments, times)
-          and causes(pipe.segments, times, leak, shift - error, shift + error) {
+          and causes(pipe.segments, times, leak, shift - margin, shift + margin) {
         nearest.distance <= leak.distance <= farthest.distance
       }
     }
   } by {
     if are_allowed(pipe.segments, times)
-        and causes(pipe.segments, times, leak, shift - error, shift + error) {
-      none_is_beyond(:nearest, pipe.segments, times, leak, shift - error, shift + error, nearest)
-      none_is_beyond(:farthest, pipe.segments, times, leak, shift - error, shift + error, farthest)
+        and causes(pipe.segments, times, leak, shift - margin, shift + margin) {
+      none_is_beyond(:nearest, pipe.segments, times, leak, shift - margin, shift + margin, nearest)
+      none_is_beyond(
+        :farthest,
+        pipe.segments,
+        times,
+        leak,
+        shift - margin,
+        shift + margin,
+        farthest,
+      )
     }
   }
 

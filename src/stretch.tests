@@ -44,14 +44,14 @@ test "a stretch has every place that the allowed speeds give, and under 0.1 m mo
   drawn = true_pipe.draw_pipe(edit rng)
   shortest = drawn.shortest_crossing()
   shift = rng.below(2 * shortest - 1) - (shortest - 1)
-  error = rng.below(shortest - shift.abs()) / (1 + rng.below(100))
+  margin = rng.below(shortest - shift.abs()) / (1 + rng.below(100))
   places = true_pipe.all_allowed(drawn.segments).flat_map(truth => {
-    [shift - error, shift + error].map(time => true_pipe.place_for(truth, F64(time) / 1e9))
+    [shift - margin, shift + margin].map(time => true_pipe.place_for(truth, F64(time) / 1e9))
   })
 
   nearest = places.min_by(place => place) else panic("some speeds are allowed")
   farthest = places.max_by(place => place) else panic("some speeds are allowed")
-  found = around(drawn, shift, error)
+  found = around(drawn, shift, margin)
   expect found.nearest.units % 100 == 0 and found.farthest.units % 100 == 0
 
   // Rounding the travel times outward can add a few micrometers.

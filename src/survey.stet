@@ -31,7 +31,7 @@ data Analysis { verdict: Verdict, plan: Plan, clarity: Clarity = 0, drift: F64? 
 const max_retimings = 3
 
 // Whether every row's shift has had this delay added, and its place goes by that shift.
-spec fn allows_for(pipe: Pipe, found: Verdict, delay: Int) -> Bool {
+spec fn is_valid_with_delay(pipe: Pipe, found: Verdict, delay: Int) -> Bool {
   is_valid(pipe, found) and every row in found.findings() { row.peak.delay == delay }
 }
 
@@ -46,7 +46,7 @@ pub fn run(
   delay: Nanoseconds = 0,
 ) -> Survey {
   claim if succeeds {
-    allows_for(pipe, result.verdict, delay) and result.delay == delay
+    is_valid_with_delay(pipe, result.verdict, delay) and result.delay == delay
   }
 
   claim if succeeds {
@@ -105,7 +105,7 @@ fn analyze_without_drift(
   tie: Tie,
   delay: Nanoseconds,
 ) -> Analysis {
-  claim allows_for(pipe, result.verdict, delay)
+  claim is_valid_with_delay(pipe, result.verdict, delay)
 
   var best = analyze_around_noise(pipe, recordings, plan, tie, delay), total = 0.0
   for _ in 0..max_retimings {
@@ -126,7 +126,7 @@ fn analyze_around_noise(
   tie: Tie,
   delay: Nanoseconds,
 ) -> Analysis {
-  claim allows_for(pipe, result.verdict, delay)
+  claim is_valid_with_delay(pipe, result.verdict, delay)
 
   if passing.find(recordings, crossing_seconds(pipe, delay)) is some(noise) {
     blend = plan.padded_piece.ramp
@@ -160,7 +160,7 @@ fn analyze_edited(
   tie: Tie,
   delay: Nanoseconds,
 ) -> Analysis? {
-  claim if result is some(found) { allows_for(pipe, found.verdict, delay) }
+  claim if result is some(found) { is_valid_with_delay(pipe, found.verdict, delay) }
 
   plan = plan_for(pipe, edited, filter, delay) catch _ { return none }
   result = analyze(pipe, edited, plan, tie, delay)
@@ -176,15 +176,15 @@ fn analyze(
   tie: Tie,
   delay: Nanoseconds,
 ) -> Analysis {
-  claim allows_for(pipe, result.verdict, delay)
+  claim is_valid_with_delay(pipe, result.verdict, delay)
 
   // Each row is a peak of these recordings, with the delay added once. Nothing else has changed,
   // except that its margin of error may have grown.
   claim every row in result.verdict.findings() {
     any hearing in listening.hearings(Spectra(recordings, plan)) {
       any peak in peaks.find(hearing) {
-        row.peak.error >= peak.error
-          and is_corrected(Peak { ..row.peak, error: peak.error }, peak, delay)
+        row.peak.margin >= peak.margin
+          and is_corrected(Peak { ..row.peak, margin: peak.margin }, peak, delay)
       }
     }
   }
@@ -197,7 +197,7 @@ fn analyze(
   steady_ways = List.filled_by(ways.size, way => {
     steady_among(ways[way], spectra, hearings[way].weights).map(peak => {
       pull = neighbors.pull_on(peak, ways[way], hearings[way], spectra)
-      peak.widened(pull + clocks.error_in(peak, recordings))
+      peak.widened(pull + clocks.margin_for(peak, recordings))
     })
   })
 
@@ -215,7 +215,7 @@ fn corrected_verdict(pipe: Pipe, ways: [List<Peak>], tie: Tie, delay: Nanosecond
     every peak in found { peak.delay == 0 }
   }
 
-  claim allows_for(pipe, result, delay)
+  claim is_valid_with_delay(pipe, result, delay)
   claim every row in result.findings() {
     any found in ways {
       any peak in found { is_corrected(row.peak, peak, delay) }

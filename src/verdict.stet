@@ -45,8 +45,8 @@ spec fn counts(peak: Peak, peaks: [Peak], tie: Int) -> Bool {
 }
 
 // A peak gets a position if it's clear, its shift is under 99% of the shortest crossing time and
-// short of that time by more than its error, and with or without the delay it's farther from zero
-// than both 0.1 ms and that error, and only then. Otherwise there's just one right reason. A sound
+// short of that time by more than its margin, and with or without the delay it's farther from zero
+// than both 0.1 ms and that margin, and only then. Otherwise there's just one right reason. A sound
 // at the first sensor reaches it a whole crossing time early, and one at the second that much late.
 pub spec fn is_placed_right(pipe: Pipe, peak: Peak, place: Place) -> Bool {
   shortest = shortest_through(pipe.segments)
@@ -56,16 +56,16 @@ pub spec fn is_placed_right(pipe: Pipe, peak: Peak, place: Place) -> Bool {
   match place {
     :in_pipe(spot) => is_clear
       and 100 * peak.shift.abs() < 99 * shortest
-      and peak.shift.abs() + peak.error < shortest
-      and from_zero > max(100_000, peak.error)
+      and peak.shift.abs() + peak.margin < shortest
+      and from_zero > max(100_000, peak.margin)
       and explains(pipe.segments, spot, peak.shift)
     :no_shift => is_clear
       and 100 * peak.shift.abs() < 99 * shortest
-      and peak.shift.abs() + peak.error < shortest
-      and from_zero <= max(100_000, peak.error)
+      and peak.shift.abs() + peak.margin < shortest
+      and from_zero <= max(100_000, peak.margin)
     :maybe_outside => is_clear
       and 100 * peak.shift.abs() < 99 * shortest
-      and peak.shift.abs() + peak.error >= shortest
+      and peak.shift.abs() + peak.margin >= shortest
     :at_first_sensor => is_clear and 99 * shortest <= -100 * peak.shift <= 101 * longest
     :at_second_sensor => is_clear and 99 * shortest <= 100 * peak.shift <= 101 * longest
     :too_large => is_clear and 100 * peak.shift.abs() > 101 * longest
@@ -78,7 +78,7 @@ pub spec fn is_placed_right(pipe: Pipe, peak: Peak, place: Place) -> Bool {
 pub proof fn no_digging_for_a_sound_behind(pipe: Pipe, finding: Finding, times: [Int]) {
   require is_placed_right(pipe, finding.peak, finding.place) and finding.place is :in_pipe(_)
   require are_allowed(pipe.segments, times)
-  claim finding.peak.shift.abs() + finding.peak.error < times.sum()
+  claim finding.peak.shift.abs() + finding.peak.margin < times.sum()
 
   bound_times(pipe.segments, times, 0, times.size)
 }
@@ -323,7 +323,7 @@ fn place_of(pipe: Pipe, peak: Peak) -> Place {
   // Nobody is sent to dig for a sound that could be from behind a sensor, for all that's measured.
   claim if result is :in_pipe(_) {
     every true_shift: Int {
-      if (true_shift - peak.shift).abs() <= peak.error {
+      if (true_shift - peak.shift).abs() <= peak.margin {
         true_shift.abs() < pipe.shortest_crossing()
       }
     }
@@ -333,7 +333,7 @@ fn place_of(pipe: Pipe, peak: Peak) -> Place {
   // whether that's at the sensors or at the recorder.
   claim if result is :in_pipe(_) {
     every true_shift: Int {
-      if (true_shift - peak.shift).abs() <= peak.error {
+      if (true_shift - peak.shift).abs() <= peak.margin {
         true_shift != 0 and true_shift != peak.delay
       }
     }
@@ -351,8 +351,8 @@ fn place_of(pipe: Pipe, peak: Peak) -> Place {
     return if peak.shift < 0 { :at_first_sensor } else { :at_second_sensor }
   }
 
-  // A broad or faint peak's error can be more than that.
-  if size + peak.error >= shortest { return :maybe_outside }
+  // A broad or faint peak's margin can be more than that.
+  if size + peak.margin >= shortest { return :maybe_outside }
 
   if may_be_electrical(peak) { return :no_shift }
   :in_pipe(pipe.spot_for(peak.shift) else panic("the shift is less than the crossing time"))
@@ -361,5 +361,5 @@ fn place_of(pipe: Pipe, peak: Peak) -> Place {
 // Electrical interference reaches both channels at once. A link delays what's picked up at its
 // sensor, but not what's picked up at the recorder.
 pub fn may_be_electrical(peak: Peak) -> Bool {
-  min(peak.shift.abs(), peak.recorded_shift().abs()) <= max(negligible_shift, peak.error)
+  min(peak.shift.abs(), peak.recorded_shift().abs()) <= max(negligible_shift, peak.margin)
 }

@@ -6,7 +6,7 @@ fn iron_pipe() -> Pipe {
 }
 
 fn peak(shift_ms: Int, strength: Strength = 0.5, clarity: Clarity = 10.0) -> Peak {
-  Peak { shift: shift_ms * 1_000_000, spread: 1_000_000, error: 0, strength, clarity }
+  Peak { shift: shift_ms * 1_000_000, spread: 1_000_000, margin: 0, strength, clarity }
 }
 
 fn Finding.summary(self) -> Text {
@@ -55,17 +55,17 @@ test "a shift near the crossing time is at a sensor, and a larger one is nowhere
       + "99 m, at_second_sensor, at_second_sensor, too_large"
 }
 
-test "a shift whose error reaches a sensor is nowhere" {
+test "a shift whose margin reaches a sensor is nowhere" {
   shifts = [-100, -95, -94, 94, 95, 100]
-  expect shifts.map(shift => summary_of([Peak { ..peak(shift), error: 5_000_000 }])).join(", ")
+  expect shifts.map(shift => summary_of([Peak { ..peak(shift), margin: 5_000_000 }])).join(", ")
     == "at_first_sensor, maybe_outside, 3 m, 97 m, maybe_outside, at_second_sensor"
 }
 
 // Sound crosses this in 80 to 133.333_333 ms.
-fn place_with_tolerance(shift: Nanoseconds, error: peaks.Spread = 0) -> Place {
+fn place_with_tolerance(shift: Nanoseconds, margin: peaks.Margin = 0) -> Place {
   uncertain = Pipe.of([Segment { material: "iron", length: 100, speed: 1000, tolerance: 25 }])
     else panic("the pipe is valid")
-  place_of(uncertain, Peak { ..peak(0), shift, error })
+  place_of(uncertain, Peak { ..peak(0), shift, margin })
 }
 
 test "a sensor has the shifts from 99% of the shortest crossing time to 101% of the longest" {
@@ -75,25 +75,25 @@ test "a sensor has the shifts from 99% of the shortest crossing time to 101% of 
   expect place_with_tolerance(side * 134_666_667) is :too_large
 }
 
-test "a shift whose error reaches the shortest crossing time is nowhere" {
+test "a shift whose margin reaches the shortest crossing time is nowhere" {
   shift = each(-75_000_000, 75_000_000)
-  expect place_with_tolerance(shift, error: 4_999_999) is :in_pipe(_)
-  expect place_with_tolerance(shift, error: 5_000_000) is :maybe_outside
+  expect place_with_tolerance(shift, margin: 4_999_999) is :in_pipe(_)
+  expect place_with_tolerance(shift, margin: 5_000_000) is :maybe_outside
 }
 
 test "a position goes by the given speeds, whatever the tolerance" {
   expect place_with_tolerance(-40_000_000) == place_of(iron_pipe(), peak(-40))
 }
 
-test "a shift within 0.1 ms of zero, or within its error, is nowhere" {
+test "a shift within 0.1 ms of zero, or within its margin, is nowhere" {
   side = each(-1, 1)
-  (limit, error) = each((100_000, 0), (100_000, 99_999), (3_000_000, 3_000_000))
-  expect summary_of([Peak { ..peak(0), shift: side * limit, error }]) == "no_shift"
-  expect summary_of([Peak { ..peak(0), shift: side * (limit + 1), error }]).ends_with(" m")
+  (limit, margin) = each((100_000, 0), (100_000, 99_999), (3_000_000, 3_000_000))
+  expect summary_of([Peak { ..peak(0), shift: side * limit, margin }]) == "no_shift"
+  expect summary_of([Peak { ..peak(0), shift: side * (limit + 1), margin }]).ends_with(" m")
 }
 
 test "a peak with no shift keeps any other reason for having no position" {
-  expect summary_of([Peak { ..peak(0), error: 100_000_000 }]) == "maybe_outside"
+  expect summary_of([Peak { ..peak(0), margin: 100_000_000 }]) == "maybe_outside"
   expect summary_of([peak(-40), peak(0, clarity: 3.9)]) == "30 m or too_faint"
 }
 
@@ -106,9 +106,9 @@ test "a peak's place goes by its corrected shift" {
 
 test "with a delay, a peak with no shift is nowhere, as recorded or as corrected" {
   (side, delay) = (each(-1, 1), each(-40_000_000, 40_000_000))
-  (limit, error) = each((100_000, 0), (3_000_000, 3_000_000))
+  (limit, margin) = each((100_000, 0), (3_000_000, 3_000_000))
   zero = each(0, -delay)
-  at_limit = Peak { ..peak(0), shift: zero + side * limit, error }
+  at_limit = Peak { ..peak(0), shift: zero + side * limit, margin }
   beyond = Peak { ..at_limit, shift: at_limit.shift + side }
   expect summary_of([at_limit.allowing_for(delay)]) == "no_shift"
   expect summary_of([beyond.allowing_for(delay)]).ends_with(" m")
