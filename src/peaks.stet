@@ -54,14 +54,6 @@ pub fn Peak.allowing_for(self, delay: Nanoseconds) -> Peak {
 pub fn Peak.shift_seconds(self) -> F64 { F64(@shift) / F64(pipe.nanoseconds_per_second) }
 pub fn Peak.spread_seconds(self) -> F64 { F64(@spread) / F64(pipe.nanoseconds_per_second) }
 
-// Allows for something else that may have moved the peak by this many seconds.
-pub fn Peak.widened(self, seconds: F64) -> Peak {
-  claim result.margin >= @margin and Peak { ..result, margin: @margin } == self
-
-  more: Margin = nanoseconds(seconds)
-  Peak { ..self, margin: @margin + more }
-}
-
 // A separate summit, and how many points away its farthest tall beat is.
 data Top { index: Size, beats: Size = 0 }
 
@@ -159,7 +151,7 @@ fn peak_at(curve: Curve, heights: [F64], top: Top) -> Peak {
   Peak { shift, spread: nanoseconds(spread), margin, strength, clarity }
 }
 
-fn nanoseconds(seconds: F64) -> Nanoseconds {
+pub fn nanoseconds(seconds: F64) -> Nanoseconds {
   (seconds * F64(pipe.nanoseconds_per_second)).round().to_int()
     else panic("a shift is shorter than the recordings")
 }

@@ -305,7 +305,7 @@ fn fullest(verdicts: [Verdict]) -> Verdict {
   verdicts.max_by(one => (one.findings().size, one.clarity())) else panic("there's a verdict")
 }
 
-pub fn Verdict.clarity(self) -> Clarity {
+fn Verdict.clarity(self) -> Clarity {
   @findings().map(finding => finding.peak.clarity).max() else 0
 }
 
