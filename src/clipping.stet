@@ -61,7 +61,8 @@ fn is_all_tones(second: [F32], except_share: F64) -> Bool {
 
   size = fourier.size_for(second.size)
   fade = Fade { size: second.size, ramp: second.size / 2 }
-  bins = spectrum.of(second, fade, start: 0, size, buzz_period: second.size).bins
+  offset = spectrum.offset_of(second)
+  bins = spectrum.of(fade, start: 0, size, index => F64(second[index]) - offset)
   powers = bins[lowest_hz * size / second.size..size / 2].map(bin => bin.power())
 
   // Noise has a median power of ln 2 times its average, and tones don't change that.

@@ -1,13 +1,11 @@
 // Takes a piece of one sensor's recording to the bins that are correlated: leveled, and with no
 // knocks or tones.
 import ./fourier { Complex }
+import ./hum
+import ./knocks { Limiter }
 import ./plan { Plan }
 import ./profile { Profile }
 import ./spectrum { Fade }
-
-// A hum's spikes are under this many times its root mean square. Those of sixteen equal tones reach
-// 5.7 times that, and a throb can add half.
-const max_crest = 10.0
 
 // The filter's bins, and the profile of the spectrum that they're from.
 pub data Raw { bins: List<Complex>, profile: Profile }
@@ -17,24 +15,22 @@ pub data Leveled { bins: List<Complex>, loudness: List<F64> }
 
 // Takes as many samples as the fade has, and puts them at `start` in the transform.
 pub fn Raw.new(samples: [F32], fade: Fade, start: Size, plan: Plan) -> Raw {
-  (raw, clipped_at) = transformed(samples, fade, start, plan, spared: 0.0)
+  limiter = Limiter(samples[..fade.size], plan.buzz_period)
+  raw = transformed(samples, limiter, fade, start, plan)
 
-  // A hum's spikes look like knocks where it swells, or where two hums fall into step. Clipping
-  // them would spread it over all frequencies.
-  mean_square = 2.0 * raw.profile.power_in_tones() / F64(plan.cell_count) / fade.total_power()
-  spikes = max_crest * mean_square.sqrt()
-  if clipped_at is some(limit) and limit < spikes {
-    return transformed(samples, fade, start, plan, spared: spikes).0
-  }
-
-  raw
+  // A hum's spikes look like knocks where it swells, or where two hums fall into step. Limiting
+  // them would spread it over all frequencies. It takes a spectrum to tell that there's a hum, so
+  // in that case the samples are transformed twice.
+  gentler = limiter.sparing(hum.spike_size(raw.profile, fade, plan)) else return raw
+  transformed(samples, gentler, fade, start, plan)
 }
 
-fn transformed(samples: [F32], fade: Fade, start: Size, plan: Plan, spared: F64) -> (Raw, F64?) {
-  whole =
-    spectrum.of(samples[..fade.size], fade, start, plan.transform_size, plan.buzz_period, spared)
-  bins = copy whole.bins[plan.first_bin..plan.first_bin + plan.bin_count]
-  (Raw { bins, profile: Profile(whole.bins, plan) }, whole.clipped_at)
+fn transformed(samples: [F32], limiter: Limiter, fade: Fade, start: Size, plan: Plan) -> Raw {
+  whole = spectrum.of(fade, start, plan.transform_size, index => limiter.apply(samples[index]))
+  Raw {
+    bins: copy whole[plan.first_bin..plan.first_bin + plan.bin_count],
+    profile: Profile(whole, plan),
+  }
 }
 
 // `is_hum` says which cells to silence.

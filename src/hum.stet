@@ -6,6 +6,7 @@
 import math
 import ./plan { Plan, piece_count }
 import ./profile { Cell, Profile }
+import ./spectrum { Fade }
 
 // A faint tone is looked for in this many cells together.
 const tone_cells = 3
@@ -23,6 +24,20 @@ const faint_skirt = 0.4
 // The gap between two tones is heard only if it's this many times as wide as they are. Heard
 // through narrower gaps, one leak would make a row of peaks.
 const min_gap = 1.25
+
+// A cell with this many times its `high` is surely a tone's.
+const sure_tone = 10.0
+
+// A hum's spikes are under this many times its root mean square. Those of sixteen equal tones reach
+// 5.7 times that, and a throb can add half.
+const max_crest = 10.0
+
+// How large a hum's spikes could be, in the samples that gave this profile with this fade.
+pub fn spike_size(shape: Profile, fade: Fade, plan: Plan) -> F64 {
+  in_tones = math.sum_of(shape.cells, cell => max(cell.power - sure_tone * cell.high, 0.0))
+  mean_square = 2.0 * in_tones / F64(plan.cell_count) / fade.total_power()
+  max_crest * mean_square.sqrt()
+}
 
 // Says which cells to silence. Takes a profile of each padded piece, for each sensor.
 pub fn find(first: [Profile], second: [Profile], plan: Plan) -> List<Bool> {

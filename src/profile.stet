@@ -6,9 +6,6 @@ import ./plan { Plan }
 // A cell's neighborhood has this many cells to each side.
 const reach = 12
 
-// A cell with this many times its `high` is surely a tone's.
-const tone_power = 10.0
-
 // A power has to stand out by this many standard deviations.
 const min_deviations = 4.0
 
@@ -61,11 +58,6 @@ pub fn Profile.usual_at(self, cell: Size, band_median: F64, plan: Plan) -> F64 {
   frequencies = F64(2 * reach + 1) * plan.frequencies_per_cell(plan.piece.size)
   near = @cells[cell].median
   if near * 2.0.ln() > chance_factor(frequencies) * band_median { near } else { band_median }
-}
-
-// The total power of the cells, as far as it's in tones.
-pub fn Profile.power_in_tones(self) -> F64 {
-  math.sum_of(@cells, cell => max(cell.power - tone_power * cell.high, 0.0))
 }
 
 // Chance almost never raises the average power of this many frequencies by more than this factor.

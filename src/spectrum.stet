@@ -7,18 +7,6 @@ import ./fourier { Complex }
 // that far above its median in one bin out of 1,024.
 const tone_power = 10.0
 
-// A sample this many times the median size is taken for a knock. For steady noise, that's four
-// standard deviations.
-const knock_level = 6.0
-
-// It must also be this many times as high as the spikes that come all the time.
-const spike_level = 1.5
-
-// Nothing is clipped unless some sample is this many times as high as a knock has to be. Steady
-// noise isn't, and clipping a loud, narrow leak's highest samples would put clicks in all the other
-// bands.
-const sure_knock = 1.5
-
 // How `size` samples fade in and out. An abrupt start would sound like a click.
 pub data Fade { size: Size, ramp: Size }
 
@@ -32,45 +20,22 @@ pub fn Fade.gain(self, index: Int) -> F64 {
 pub fn Fade.total_gain(self) -> F64 { F64(@size) - F64(@ramp) }
 pub fn Fade.total_power(self) -> F64 { F64(@size) - 1.25 * F64(@ramp) }
 
-// If a knock was clipped, this has the size that it was clipped to.
-pub data Spectrum { bins: List<Complex>, clipped_at: F64? }
+// Returns the spectrum of `size` values that are silent, apart from the faded samples beginning at
+// `start`. `sample_at` gives each of those by its index in the fade.
+pub fn of(fade: Fade, start: Size, size: Size, sample_at: fn(Size) -> F64) -> List<Complex> {
+  require start + fade.size <= size
 
-// Returns the spectrum of `size` samples that are silent, apart from `samples` beginning at
-// `start`. No sample within `spared` of their center is taken for a knock.
-pub fn of(
-  samples: [F32],
-  fade: Fade,
-  start: Size,
-  size: Size,
-  buzz_period: Size,
-  spared: F64 = 0.0,
-) -> Spectrum {
-  require samples.size == fade.size, start + samples.size <= size
-
-  // A knock is clipped, or it would drown the rest of the samples.
-  center = median(samples.map(sample => F64(sample)))
-  sizes = samples.map(sample => (F64(sample) - center).abs())
-  highest = sizes.max() else panic("there are samples")
-  knock = max(knock_limit(sizes, buzz_period), spared)
-  clipped_at: F64? = if highest > sure_knock * knock { knock } else { none }
-  limit = clipped_at else highest
   var values = List.filled(size, fourier.zero)
-  for index, sample in samples {
-    values[start + index].re = (F64(sample) - center).clamp(-limit, limit) * fade.gain(index)
+  for index in 0..fade.size {
+    values[start + index].re = sample_at(index) * fade.gain(index)
   }
 
   fourier.transform(edit values)
-  Spectrum { bins: values, clipped_at }
+  values
 }
 
-// Takes the size of each sample. A buzz has spikes too, but at least one in every `buzz_period`
-// samples. Clipping those would spread it over all frequencies, where it would pass for a leak.
-fn knock_limit(take sizes: List<F64>, buzz_period: Size) -> F64 {
-  spikes = sizes.chunks(buzz_period)
-    .filter(period => period.size == buzz_period)
-    .filter_map(period => period.max())
-  max(spike_level * (spikes.min() else 0.0), knock_level * median(sizes))
-}
+// The constant that the samples swing around. It's their median, which a knock doesn't move.
+pub fn offset_of(samples: [F32]) -> F64 { median(samples.map(sample => F64(sample))) }
 
 // The power that a tone has to stand out from, in the band from `start` up to `end`. That's the
 // band's median, or the median around one of its edges if that's higher. Otherwise a leak that

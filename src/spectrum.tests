@@ -1,3 +1,5 @@
+import ./knocks { Limiter }
+
 test "a fade's totals are the sums of its gains" {
   fade = Fade { size: 100, ramp: each(0, 2, 7, 50) }
   gains = List.filled_by(fade.size, index => fade.gain(index))
@@ -7,7 +9,8 @@ test "a fade's totals are the sums of its gains" {
 
 test "a tone lands in its own bin, and a constant offset is dropped" {
   samples = List.filled_by(64, index => F32(3.0 + (2.0 * pi * 5.0 * F64(index) / 64.0).cos()))
-  bins = of(samples, Fade { size: 64, ramp: 0 }, 0, 64, buzz_period: 16).bins
+  limiter = Limiter(samples, buzz_period: 16)
+  bins = of(Fade { size: 64, ramp: 0 }, 0, 64, index => limiter.apply(samples[index]))
   for frequency, bin in bins[..32] {
     expect bin.magnitude().is_near(if frequency == 5 { 32.0 } else { 0.0 }, 1e-4)
   }
@@ -36,21 +39,4 @@ test "a sliver of sound in a band isn't raised into a tone" {
   band[..3].fill(Complex { re: 0.0, im: 50.0 })
   _ = level(edit band)
   expect band[0].power().is_near(4.0, 0.01)
-}
-
-test "spikes are clipped unless they come in every period" {
-  var sizes = List.filled_by(40, index => if index % 10 == 3 { 100.0 } else { 1.0 })
-  expect knock_limit(sizes, buzz_period: 10) > 100.0
-  sizes[23] = 1.0
-  expect knock_limit(sizes, buzz_period: 10) == 6.0
-}
-
-test "samples are clipped only if they have a knock" {
-  var samples = List.filled_by(64, index => F32(index % 3 - 1))
-  fade = Fade { size: 64, ramp: 0 }
-  samples[5] = 8.0
-  expect of(samples, fade, 0, 64, buzz_period: 16).clipped_at is none
-  samples[5] = 10.0
-  expect of(samples, fade, 0, 64, buzz_period: 16).clipped_at == 6.0
-  expect of(samples, fade, 0, 64, buzz_period: 16, spared: 10.0).clipped_at is none
 }
