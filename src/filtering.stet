@@ -1,11 +1,21 @@
-// Takes a piece of one sensor's recording to the bins that are correlated: leveled, and with no
-// knocks or tones.
+// Takes a piece of one sensor's samples to the bins that are correlated, in these steps:
+// 1. `Raw.new` limits any knock (knocks.stet), and takes the spectrum and its profile.
+// 2. `hum.find` looks for a hum in the profiles of all the pieces, from both sensors.
+// 3. `Raw.leveled` silences pure tones (tones.stet) and that hum (hum.stet), and levels each band.
+//
+// Tones are silenced in two ways, since each misses some:
+// - tones.stet goes by single bins, in one piece. It misses a tone that's too faint to show in one
+//   piece, and the skirt of one that wanders or throbs.
+// - hum.stet goes by cells of 1 Hz, which it compares with those around them. It misses tones that
+//   are under about 3 Hz apart, since those raise each other's whole neighborhood.
+import math
 import ./fourier { Complex }
 import ./hum
 import ./knocks { Limiter }
 import ./plan { Plan }
 import ./profile { Profile }
 import ./spectrum { Fade }
+import ./tones
 
 // The filter's bins, and the profile of the spectrum that they're from.
 pub data Raw { bins: List<Complex>, profile: Profile }
@@ -33,23 +43,28 @@ fn transformed(samples: [F32], limiter: Limiter, fade: Fade, start: Size, plan: 
   }
 }
 
-// `is_hum` says which cells to silence.
+// `is_hum` says which cells have a hum.
 pub fn Raw.leveled(self, is_hum: [Bool], plan: Plan) -> Leveled {
   var bins = copy @bins, loudness = List<F64>()
-  powers = bins.map(bin => bin.power())
-  for band in plan.bands {
-    usual = spectrum.usual_power(powers, band.start, band.end)
-    spectrum.remove_tones(
-      edit bins[band.start..band.end],
-      index => @profile.usual_at(plan.cell_of(plan.first_bin + band.start + index), usual, plan),
-      plan.tone_spill(),
-    )
-    for bin in band.start..band.end {
-      if is_hum[plan.cell_of(plan.first_bin + bin)] { bins[bin] = fourier.zero }
-    }
-
-    loudness.push(spectrum.level(edit bins[band.start..band.end]))
-  }
-
+  tones.silence(edit bins, @profile, plan)
+  hum.silence(edit bins, is_hum, plan)
+  for band in plan.bands { loudness.push(level(edit bins[band.start..band.end])) }
   Leveled { bins, loudness }
+}
+
+// Scales a band of frequencies to an average power of 1, so that a loud rumble in one band can't
+// drown a leak in another. Silent bins don't count, or a band that's mostly silenced would have
+// its last few bins raised into tones. Returns the size that a bin had before.
+fn level(edit band: [Complex]) -> F64 {
+  power = math.sum_of(band, bin => bin.power())
+  if power == 0.0 { return 0.0 }
+
+  average = power / F64(band.count(bin => bin != fourier.zero))
+
+  // A sound that fills under half of the band isn't raised to make up for the rest, or a sliver of
+  // it would become a tone. `loud_average` is the average power of the part that it fills.
+  loud_average = math.sum_of(band, bin => bin.power().powi(2)) / power / 2.0
+  gain = 1.0 / max(average, loud_average / 2.0).sqrt()
+  for edit bin in band { bin = bin.scaled(gain) }
+  1.0 / gain
 }

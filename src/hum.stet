@@ -1,9 +1,11 @@
 // Finds the frequencies that belong to a hum, even if its pitch wanders or it throbs.
+// filtering.stet says why tones.stet is needed too.
 //
 // Such a hum's tones are a few hertz wide. Each also has a skirt, of faint noise that comes from
 // the same place and would pass for a leak. A tone is told from a leak by its width, which is less
 // than a third of a cell's neighborhood.
 import math
+import ./fourier { Complex }
 import ./plan { Plan, piece_count }
 import ./profile { Cell, Profile }
 import ./spectrum { Fade }
@@ -45,6 +47,13 @@ pub fn find(first: [Profile], second: [Profile], plan: Plan) -> List<Bool> {
   for pieces in [first, second] { mark_tones(edit is_hum, Profile.pooled(pieces).cells, plan) }
   close_gaps(edit is_hum)
   is_hum
+}
+
+// Takes the filter's bins, and what `find` returned.
+pub fn silence(edit bins: [Complex], is_hum: [Bool], plan: Plan) {
+  for bin in 0..bins.size {
+    if is_hum[plan.cell_of(plan.first_bin + bin)] { bins[bin] = fourier.zero }
+  }
 }
 
 fn mark_tones(edit is_hum: [Bool], cells: [Cell], plan: Plan) {

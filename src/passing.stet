@@ -64,7 +64,7 @@ fn bursts_in(samples: [F32], frame_size: Size, longest: F64) -> List<Burst> {
   fade = Fade { size: frame_size, ramp: hop }
   gains = List.filled_by(frame_size, index => fade.gain(index))
   frames = parallel.filled_by(frame_count, frame => powers_of(samples[frame * hop..], gains))
-  usual = parallel.filled_by(hop, bin => usual_power(frames.map(powers => powers[bin])))
+  usual = parallel.filled_by(hop, bin => power_when_quiet(frames.map(powers => powers[bin])))
   plan.half_octaves(0, hop, min_bins).filter_map(band => {
     ratios = frames.map(
       powers => loudness_ratio(powers[band.start..band.end], usual[band.start..band.end])
@@ -86,7 +86,7 @@ fn powers_of(samples: [F32], gains: [F64]) -> List<F64> {
 
 // A bin's average power, judged by the quietest third of the frames. Steady noise is under ln(3/2)
 // times its average for that much of the time.
-fn usual_power(take powers: List<F64>) -> F64 {
+fn power_when_quiet(take powers: List<F64>) -> F64 {
   third = powers.size / 3
   sorted.select_nth(edit powers, third, (a, b) => a < b)
   powers[third] / 1.5.ln()

@@ -5,6 +5,7 @@ import ./plan { Plan }
 
 // A cell's neighborhood has this many cells to each side.
 const reach = 12
+pub const neighborhood_size = 2 * reach + 1
 
 // A power has to stand out by this many standard deviations.
 const min_deviations = 4.0
@@ -49,15 +50,6 @@ pub fn Profile.pooled(pieces: [Profile]) -> Profile {
     if heard.is_empty() { return 0.0 }
     math.sum_of(heard, cell => cell.power / cell.high) / math.sum_of(heard, cell => 1.0 / cell.high)
   }))
-}
-
-// The power that a tone has to stand out from in this cell, given the median bin of its band. A
-// leak that's too narrow to raise that median is still wide enough to raise its neighborhood's. In
-// even noise, the median bin has ln 2 times a cell's power.
-pub fn Profile.usual_at(self, cell: Size, band_median: F64, plan: Plan) -> F64 {
-  frequencies = F64(2 * reach + 1) * plan.frequencies_per_cell(plan.piece.size)
-  near = @cells[cell].median
-  if near * 2.0.ln() > chance_factor(frequencies) * band_median { near } else { band_median }
 }
 
 // Chance almost never raises the average power of this many frequencies by more than this factor.

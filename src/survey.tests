@@ -164,6 +164,16 @@ test "a hum with many harmonics is no location" {
   expect verdict_on(made) is :no_clear_peak
 }
 
+// These are too close together for hum.stet, so it's tones.stet that silences them.
+test "eight tones that are under 3 Hz apart are no location" {
+  var made = Scene(seed: each(0..3), seconds: 8)
+  for number in 0..8 {
+    made.add_tone(100.0 + 1.7 * F64(number), shift_ms: -100.0, level: 0.3)
+  }
+
+  expect verdict_on(made) is :no_clear_peak
+}
+
 test "a loud buzz whose frequency drifts is no location" {
   var made = Scene(seconds: 16)
   made.add_buzz(50.0, harmonics: 10, level: 100.0, drift_hz: 0.1)
