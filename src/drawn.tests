@@ -651,8 +651,7 @@ test "a hydrant has no position, and its percentage covers the true speed, whate
 
   filter = Filter { low_hz: 10, high_hz: 3000 }
   result = survey.run(pipe_from_tables(), made.recordings(), filter, 70, measured: 1, delay)
-  expect result.verdict is :single(finding)
-    and finding.place is :at_first_sensor | :at_second_sensor
+  expect result.verdict is :single(finding) and finding.place is :at_sensor(_)
   expect result.measurement is some(:speed(figures, _))
     and (plastic / F64(figures.speed) - 1.0).abs() <= F64(figures.tolerance) / 100.0
 }

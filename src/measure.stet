@@ -1,8 +1,8 @@
 // Works out one segment's speed from a sound behind a sensor, which crosses the whole pipe.
 import ./peaks { Peak, Margin }
 import ./pipe {
-  MetersPerSecond, Nanoseconds, Percent, Pipe, Segment, Speed, Tolerance, are_allowed, bound_times,
-  shortest_through, time_through,
+  MetersPerSecond, Nanoseconds, Percent, Pipe, Segment, Sensor, Speed, Tolerance, are_allowed,
+  bound_times, shortest_through, time_through,
 }
 import ./verdict { Verdict, may_be_electrical }
 
@@ -12,8 +12,6 @@ part proofs/measure
 // whole meters a second, and the tolerance is in tenths of a percent.
 pub data Figures { segment: Size, speed: Speed, tolerance: Tolerance }
 
-pub type Sensor = first | second
-
 // A speed holds only if the sound really is from behind that sensor.
 pub type Measurement = speed(Figures, behind: Sensor) | too_uncertain | no_shift | nothing_behind
 
@@ -22,9 +20,8 @@ pub fn of(pipe: Pipe, index: Size, found: Verdict) -> Measurement? {
   require index < pipe.segments.size
   claim (result is none) == (found is :ambiguous(_))
   claim match found {
-    :single(finding) if finding.place is :at_first_sensor | :at_second_sensor => {
+    :single(finding) if finding.place is :at_sensor(sensor) => {
       figures = figures_for(pipe.segments, index, finding.peak.shift.abs(), finding.peak.margin)
-      sensor: Sensor = if finding.place is :at_first_sensor { :first } else { :second }
       match figures {
         none => result == :too_uncertain
         some(_) if is_delayed_interference(finding.peak) => result == :no_shift
@@ -44,19 +41,19 @@ pub fn of(pipe: Pipe, index: Size, found: Verdict) -> Measurement? {
     }
   }
 
-  match found {
-    :ambiguous(_) => none
-    :single(finding) if finding.place is :at_first_sensor | :at_second_sensor => {
-      figures = figures_for(pipe.segments, index, finding.peak.shift.abs(), finding.peak.margin)
-        else return :too_uncertain
-
-      // A delay that's about the crossing time makes interference look like a sound from behind.
-      if finding.peak.delay != 0 and may_be_electrical(finding.peak) { return :no_shift }
-      :speed(figures, if finding.place is :at_first_sensor { :first } else { :second })
-    }
-    :single(_) | :no_clear_peak => :nothing_behind
-  }
+  if found is :ambiguous(_) { return none }
+  :single(finding) = found else return :nothing_behind
+  :at_sensor(behind) = finding.place else return :nothing_behind
+  figures = figures_for(pipe.segments, index, finding.peak.shift.abs(), finding.peak.margin)
+    else return :too_uncertain
+  if may_be_moved_interference(finding.peak) { :no_shift } else { :speed(figures, behind) }
 }
+
+// A delay that's about the crossing time moves interference to a sensor, where it looks like a
+// sound from behind. Nothing moves it if there's no delay, and a peak whose margin reaches zero
+// gives no figures anyway. One that does give figures can then have "no shift" only because sound
+// crosses the whole pipe in about 0.1 ms, so it's measured.
+fn may_be_moved_interference(peak: Peak) -> Bool { peak.delay != 0 and may_be_electrical(peak) }
 
 // Whether there's a delay, and the peak is within 0.1 ms or its margin of zero, with it or without.
 spec fn is_delayed_interference(peak: Peak) -> Bool {

@@ -18,6 +18,8 @@ pub type Tolerance = Percent where 0 <= it <= 50, "must be from 0 to 50"
 
 pub const nanoseconds_per_second = 1_000_000_000
 
+pub type Sensor = first | second
+
 pub data Segment { material: Text, length: Length, speed: Speed, tolerance: Tolerance = 0 }
 
 // The time that sound takes to pass through the whole segment, rounded down.

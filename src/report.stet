@@ -3,7 +3,7 @@ import printf
 import unicode
 import ./measure { Measurement }
 import ./peaks { Clarity, Peak }
-import ./pipe { Meters, Nanoseconds, Pipe, Spot, Tolerance }
+import ./pipe { Meters, Nanoseconds, Pipe, Sensor, Spot, Tolerance }
 import ./stretch
 import ./survey { Survey }
 import ./verdict { Finding, Verdict }
@@ -23,14 +23,14 @@ pub spec fn announces(report: [u8], pipe: Pipe, result: Verdict) -> Bool {
       :in_pipe(spot) => report.starts_with("LEAK at {meters(spot.distance)} from the first sensor.")
       :no_shift => report.starts_with("NO LOCATION: the peak has no shift")
       :maybe_outside => report.starts_with("NO LOCATION: the peak is too broad")
-      :at_first_sensor if pipe.has_tolerance() => report.starts_with(
+      :at_sensor(:first) if pipe.has_tolerance() => report.starts_with(
         "NO LOCATION: allowing for the speeds, the sound may come from behind the first "
       )
-      :at_second_sensor if pipe.has_tolerance() => report.starts_with(
+      :at_sensor(:second) if pipe.has_tolerance() => report.starts_with(
         "NO LOCATION: allowing for the speeds, the sound may come from behind the second "
       )
-      :at_first_sensor => report.starts_with("NO LOCATION: the sound comes from the first ")
-      :at_second_sensor => report.starts_with("NO LOCATION: the sound comes from the second ")
+      :at_sensor(:first) => report.starts_with("NO LOCATION: the sound comes from the first ")
+      :at_sensor(:second) => report.starts_with("NO LOCATION: the sound comes from the second ")
       :too_large => report.starts_with("NO LOCATION: the peak's shift is too large")
       :too_faint => false
     }
@@ -171,8 +171,7 @@ fn headline_for(pipe: Pipe, finding: Finding) -> Text {
       NO LOCATION: the peak is too broad to tell whether the sound comes from between the sensors.
       Move the sensors farther apart, or record for longer.
       """
-    :at_first_sensor => from_behind(pipe, "first")
-    :at_second_sensor => from_behind(pipe, "second")
+    :at_sensor(sensor) => from_behind(pipe, sensor)
     :too_large => """
       NO LOCATION: the peak's shift is too large for this pipe to explain.
       Check the lengths and speeds, and that the recordings began together.
@@ -199,16 +198,16 @@ fn between(pipe: Pipe, peak: Peak) -> Text {
   "between {meters(ends.nearest)} and {meters(ends.farthest)}"
 }
 
-fn from_behind(pipe: Pipe, sensor: Str) -> Text {
+fn from_behind(pipe: Pipe, sensor: Sensor) -> Text {
   if pipe.has_tolerance() {
     return """
-      NO LOCATION: allowing for the speeds, the sound may come from behind the {sensor} sensor.
+      NO LOCATION: allowing for the speeds, the sound may come from behind the {sensor.name} sensor.
       Move that sensor farther out and record again, or measure the speeds.
       """
   }
 
   """
-    NO LOCATION: the sound comes from the {sensor} sensor's position, or from behind it.
+    NO LOCATION: the sound comes from the {sensor.name} sensor's position, or from behind it.
     Move that sensor farther out and record again.
     """
 }
@@ -249,12 +248,12 @@ spec fn describes(cell: [u8], pipe: Pipe, finding: Finding) -> Bool {
       }
     :no_shift => cell == "none: no shift, so it may be electrical".bytes
     :maybe_outside => cell == "none: it may be outside the sensors".bytes
-    :at_first_sensor if pipe.has_tolerance() =>
+    :at_sensor(:first) if pipe.has_tolerance() =>
       cell == "none: it may be at or behind the first sensor".bytes
-    :at_second_sensor if pipe.has_tolerance() =>
+    :at_sensor(:second) if pipe.has_tolerance() =>
       cell == "none: it may be at or behind the second sensor".bytes
-    :at_first_sensor => cell == "none: at or behind the first sensor".bytes
-    :at_second_sensor => cell == "none: at or behind the second sensor".bytes
+    :at_sensor(:first) => cell == "none: at or behind the first sensor".bytes
+    :at_sensor(:second) => cell == "none: at or behind the second sensor".bytes
     :too_large => cell.starts_with("none: the shift is too large")
     :too_faint => cell.starts_with("none: too close to the noise")
   }
@@ -271,16 +270,18 @@ fn position(pipe: Pipe, finding: Finding) -> Text {
     }
     :no_shift => "none: no shift, so it may be electrical"
     :maybe_outside => "none: it may be outside the sensors"
-    :at_first_sensor => at_sensor(pipe, "first")
-    :at_second_sensor => at_sensor(pipe, "second")
+    :at_sensor(sensor) => at_sensor(pipe, sensor)
     :too_large => "none: the shift is too large for this pipe"
     :too_faint => "none: too close to the noise"
   }
 }
 
-fn at_sensor(pipe: Pipe, sensor: Str) -> Text {
-  if pipe.has_tolerance() { return "none: it may be at or behind the {sensor} sensor" }
-  "none: at or behind the {sensor} sensor"
+fn at_sensor(pipe: Pipe, sensor: Sensor) -> Text {
+  if pipe.has_tolerance() {
+    return "none: it may be at or behind the {sensor.name} sensor"
+  }
+
+  "none: at or behind the {sensor.name} sensor"
 }
 
 fn basis(pipe: Pipe, survey: Survey) -> Text {
@@ -296,8 +297,8 @@ fn basis(pipe: Pipe, survey: Survey) -> Text {
 
 fn delay_line(delay: Nanoseconds) -> Text {
   if delay == 0 { return "" }
-  sensor = if delay < 0 { "first" } else { "second" }
-  "Delay: allowed for {milliseconds(delay.abs())} ms in the {sensor} sensor's sound.\n"
+  sensor: Sensor = if delay < 0 { :first } else { :second }
+  "Delay: allowed for {milliseconds(delay.abs())} ms in the {sensor.name} sensor's sound.\n"
 }
 
 fn crossing_times(pipe: Pipe) -> Text {

@@ -136,7 +136,7 @@ test "a shift beyond the search doesn't wrap around into the pipe" {
 test "a pump behind a sensor is no location" {
   var made = Scene()
   made.add_leak(-150.0)
-  expect verdict_on(made) is :single(finding) and finding.place is :at_first_sensor
+  expect verdict_on(made) is :single(finding) and finding.place is :at_sensor(:first)
 }
 
 test "a low rumble from behind a sensor is no location, though its peak is broad" {
@@ -319,7 +319,7 @@ test "a pump behind a sensor is no location, though a link makes its shift fit t
   var made = Scene()
   made.add_leak(150.0)
   made.hold_back(40)
-  expect verdict_on(made, delay_ms: 40) is :single(finding) and finding.place is :at_second_sensor
+  expect verdict_on(made, delay_ms: 40) is :single(finding) and finding.place is :at_sensor(:second)
 }
 
 test "interference is no location, whether it's picked up before a link or after it" {

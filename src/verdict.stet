@@ -1,7 +1,8 @@
 // Decides what the peaks mean: one place to dig, several, or none.
 import ./peaks { Clarity, Peak, Strength }
 import ./pipe {
-  Nanoseconds, Pipe, Spot, are_allowed, bound_times, explains, longest_through, shortest_through,
+  Nanoseconds, Pipe, Sensor, Spot, are_allowed, bound_times, explains, longest_through,
+  shortest_through,
 }
 
 // Chance alone almost never reaches this clarity. Only a peak that does gets a position.
@@ -20,8 +21,7 @@ pub type Place =
   | in_pipe(Spot)
   | no_shift
   | maybe_outside
-  | at_first_sensor
-  | at_second_sensor
+  | at_sensor(Sensor)
   | too_large
   | too_faint
 
@@ -66,8 +66,8 @@ pub spec fn is_placed_right(pipe: Pipe, peak: Peak, place: Place) -> Bool {
     :maybe_outside => is_clear
       and 100 * peak.shift.abs() < 99 * shortest
       and peak.shift.abs() + peak.margin >= shortest
-    :at_first_sensor => is_clear and 99 * shortest <= -100 * peak.shift <= 101 * longest
-    :at_second_sensor => is_clear and 99 * shortest <= 100 * peak.shift <= 101 * longest
+    :at_sensor(:first) => is_clear and 99 * shortest <= -100 * peak.shift <= 101 * longest
+    :at_sensor(:second) => is_clear and 99 * shortest <= 100 * peak.shift <= 101 * longest
     :too_large => is_clear and 100 * peak.shift.abs() > 101 * longest
     :too_faint => not is_clear
   }
@@ -317,8 +317,8 @@ fn place_of(pipe: Pipe, peak: Peak) -> Place {
   claim is_placed_right(pipe, peak, result)
 
   // Nobody is told to move the sensor that the sound reached last.
-  claim if result is :at_first_sensor { peak.shift < 0 }
-  claim if result is :at_second_sensor { peak.shift > 0 }
+  claim if result is :at_sensor(:first) { peak.shift < 0 }
+  claim if result is :at_sensor(:second) { peak.shift > 0 }
 
   // Nobody is sent to dig for a sound that could be from behind a sensor, for all that's measured.
   claim if result is :in_pipe(_) {
@@ -348,7 +348,7 @@ fn place_of(pipe: Pipe, peak: Peak) -> Place {
   size = peak.shift.abs()
   if 100 * size > 101 * pipe.longest_crossing() { return :too_large }
   if 100 * size >= 99 * shortest {
-    return if peak.shift < 0 { :at_first_sensor } else { :at_second_sensor }
+    return :at_sensor(if peak.shift < 0 { :first } else { :second })
   }
 
   // A broad or faint peak's margin can be more than that.

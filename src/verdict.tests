@@ -51,14 +51,14 @@ test "a rival that's just too faint makes the result ambiguous, but gets no posi
 test "a shift near the crossing time is at a sensor, and a larger one is nowhere" {
   shifts = [-102, -101, -99, -98, 98, 99, 101, 102]
   expect shifts.map(shift => summary_of([peak(shift)])).join(", ")
-    == "too_large, at_first_sensor, at_first_sensor, 1 m, "
-      + "99 m, at_second_sensor, at_second_sensor, too_large"
+    == "too_large, at_sensor(first), at_sensor(first), 1 m, "
+      + "99 m, at_sensor(second), at_sensor(second), too_large"
 }
 
 test "a shift whose margin reaches a sensor is nowhere" {
   shifts = [-100, -95, -94, 94, 95, 100]
   expect shifts.map(shift => summary_of([Peak { ..peak(shift), margin: 5_000_000 }])).join(", ")
-    == "at_first_sensor, maybe_outside, 3 m, 97 m, maybe_outside, at_second_sensor"
+    == "at_sensor(first), maybe_outside, 3 m, 97 m, maybe_outside, at_sensor(second)"
 }
 
 // Sound crosses this in 80 to 133.333_333 ms.
@@ -69,7 +69,7 @@ fn place_with_tolerance(shift: Nanoseconds, margin: peaks.Margin = 0) -> Place {
 }
 
 test "a sensor has the shifts from 99% of the shortest crossing time to 101% of the longest" {
-  (side, sensor) = each((-1, Place.at_first_sensor), (1, Place.at_second_sensor))
+  (side, sensor) = each((-1, Place.at_sensor(:first)), (1, Place.at_sensor(:second)))
   expect place_with_tolerance(side * 79_199_999) is :in_pipe(_)
   expect place_with_tolerance(side * each(79_200_000, 100_000_000, 134_666_666)) == sensor
   expect place_with_tolerance(side * 134_666_667) is :too_large
@@ -100,7 +100,7 @@ test "a peak with no shift keeps any other reason for having no position" {
 test "a peak's place goes by its corrected shift" {
   expect summary_of([peak(-80).allowing_for(40_000_000)]) == "30 m"
   expect summary_of([peak(500).allowing_for(-480_000_000)]) == "60 m"
-  expect summary_of([peak(60).allowing_for(40_000_000)]) == "at_second_sensor"
+  expect summary_of([peak(60).allowing_for(40_000_000)]) == "at_sensor(second)"
   expect summary_of([peak(70).allowing_for(40_000_000)]) == "too_large"
 }
 
@@ -115,7 +115,7 @@ test "with a delay, a peak with no shift is nowhere, as recorded or as corrected
 }
 
 test "a peak with no shift as recorded keeps any other reason for having no position" {
-  expect summary_of([peak(0).allowing_for(-100_000_000)]) == "at_first_sensor"
+  expect summary_of([peak(0).allowing_for(-100_000_000)]) == "at_sensor(first)"
   expect summary_of([peak(0).allowing_for(200_000_000)]) == "too_large"
 }
 
