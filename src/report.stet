@@ -67,7 +67,7 @@ spec fn gives_stretch(report: [u8], pipe: Pipe, result: Verdict) -> Bool {
 pub spec fn announces_speed(report: [u8], pipe: Pipe, measurement: Measurement) -> Bool {
   match measurement {
     :speed(figures, behind) => report.starts_with(
-      "SPEED: {figures.speed.units / 1000} m/s in {segment_named(pipe, figures.segment)}, give or take {percent(figures.tolerance)}.\nThis assumes a sound from behind the {behind.name} sensor."
+      "SPEED: {figures.speed.units / 1000} m/s in {measured_segment(pipe, figures.segment)}, give or take {percent(figures.tolerance)}.\nThis assumes a sound from behind the {behind.name} sensor."
     )
     :too_uncertain => report.starts_with("NO SPEED: this segment's speed would be too uncertain.")
     :no_shift => report.starts_with("NO SPEED: the peak has no shift")
@@ -116,7 +116,7 @@ fn speed_headline(pipe: Pipe, measurement: Measurement) -> Text {
 
   match measurement {
     :speed(figures, behind) => {
-      speed = "{figures.speed.units / 1000} m/s in {segment_named(pipe, figures.segment)}"
+      speed = "{figures.speed.units / 1000} m/s in {measured_segment(pipe, figures.segment)}"
       """
         SPEED: {speed}, give or take {percent(figures.tolerance)}.
         This assumes a sound from behind the {behind.name} sensor. Check that the peak goes when the hydrant is shut.
@@ -137,11 +137,14 @@ fn speed_headline(pipe: Pipe, measurement: Measurement) -> Text {
   }
 }
 
-// A material's name mustn't add lines to the report.
-fn segment_named(pipe: Pipe, index: Size) -> Text {
+// People count segments from 1.
+fn segment_named(index: Size, material: Str) -> Text { "segment {index + 1} ({material})" }
+
+// A material's name mustn't add lines to the report. In a row, the table sees to that.
+fn measured_segment(pipe: Pipe, index: Size) -> Text {
   claim result.starts_with("segment {index + 1} (")
 
-  "segment {index + 1} ({printf.replace_control_chars(pipe.segments[index].material)})"
+  segment_named(index, printf.replace_control_chars(pipe.segments[index].material))
 }
 
 fn headline(pipe: Pipe, verdict: Verdict) -> Text {
@@ -264,7 +267,7 @@ fn position(pipe: Pipe, finding: Finding) -> Text {
 
   match finding.place {
     :in_pipe(spot) => {
-      segment = "segment {spot.segment + 1} ({pipe.segments[spot.segment].material})"
+      segment = segment_named(spot.segment, pipe.segments[spot.segment].material)
       ends = if pipe.has_tolerance() { "; {between(pipe, finding.peak)}" } else { "" }
       "{meters(spot.distance)}, which is {meters(spot.offset)} into {segment}{ends}"
     }

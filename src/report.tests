@@ -115,6 +115,12 @@ test "a material's name can't add lines above a speed's table" {
   ]
 }
 
+test "a direction mark in a material's name is left out of a row, and replaced in a speed's line" {
+  lines = report_on([peak(10)], "P\u{200e}VC").lines()
+  expect lines[3].ends_with("into segment 2 (PVC)")
+  expect report_on([peak(150)], "P\u{200e}VC", measured: 1).contains("segment 2 (P\u{fffd}VC)")
+}
+
 test "a speed that may be from interference is withheld, with that reason" {
   report = report_on([peak(0).allowing_for(150_000_000)], measured: 1)
   expect report.starts_with("NO SPEED: the peak has no shift as recorded, so it may be electrical")
