@@ -37,6 +37,10 @@ pub spec fn is_valid_with_delay(pipe: Pipe, found: Verdict, delay: Int) -> Bool 
   is_valid(pipe, found) and every row in found.findings() { row.peak.delay == delay }
 }
 
+spec fn is_widened(peak: Peak, found: Peak) -> Bool {
+  peak.margin >= found.margin and Peak { ..peak, margin: found.margin } == found
+}
+
 spec fn is_corrected(peak: Peak, recorded: Peak, delay: Int) -> Bool {
   peak.shift == recorded.shift + delay
     and Peak { ..peak, shift: recorded.shift, delay: 0 } == recorded
@@ -60,11 +64,7 @@ pub fn of(setup: Setup, recordings: Recordings, plan: Plan) -> Analysis {
   ways = ways_of_listening(spectra)
   clearest = clearest_peak(setup, ways)
   clocks = if clearest is some(peak) { drift.find(spectra, peak.shift_seconds()) } else { Drift {} }
-  candidates = ways.map(way => {
-    steady_among(way.found, spectra, way.hearing.weights)
-      .map(peak => with_whole_margin(peak, way, spectra, clocks, recordings))
-  })
-
+  candidates = ways.map(way => candidates_in(way, spectra, clocks, recordings))
   Analysis {
     verdict: corrected_verdict(setup, candidates),
     plan,
@@ -92,6 +92,16 @@ fn clearest_peak(setup: Setup, ways: [Way]) -> Peak? {
   rows.max_by(row => row.peak.clarity)?.peak
 }
 
+// The peaks that a verdict is made from, which are the steady ones with their whole margins.
+fn candidates_in(way: Way, spectra: Spectra, clocks: Drift, recordings: Recordings) -> List<Peak> {
+  claim every candidate in result {
+    any peak in way.found { is_widened(candidate, peak) }
+  }
+
+  steady_among(way.found, spectra, way.hearing.weights)
+    .map(peak => with_whole_margin(peak, way, spectra, clocks, recordings))
+}
+
 // Only the peaks that a verdict could list are worth checking.
 fn steady_among(found: [Peak], spectra: Spectra, weights: [F64]) -> List<Peak> {
   claim every peak in found {
@@ -113,7 +123,7 @@ fn with_whole_margin(
   clocks: Drift,
   recordings: Recordings,
 ) -> Peak {
-  claim result.margin >= peak.margin and Peak { ..result, margin: peak.margin } == peak
+  claim is_widened(result, peak)
 
   for_hiss = peak.margin
   for_neighbors = neighbors.pull_on(peak, way.found, way.hearing, spectra)
