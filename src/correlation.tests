@@ -1,10 +1,6 @@
+import ./fixtures { spectra_of }
 import ./listening
 import ./scene { Scene }
-
-fn spectra_of(made: Scene) -> Spectra {
-  filter = plan.Filter { low_hz: 10, high_hz: 3000 }
-  Spectra(made.recordings(), Plan(made.first.size, scene.sample_rate, 0.15, filter))
-}
 
 // The first way of listening hears all bands.
 fn curve_of(made: Scene) -> Curve { listening.hearings(spectra_of(made))[0].curve }

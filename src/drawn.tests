@@ -1,6 +1,6 @@
 // Draws whole kinds of recordings, and expects the leaks that were put in them, and nothing else.
+import ./fixtures { default_filter, millisecond, mixed_pipe, pipe_of }
 import ./pipe { Pipe, Segment }
-import ./plan { Filter }
 import ./recordings
 import ./scene { Scene }
 import ./stretch
@@ -14,10 +14,8 @@ fn shift_ms_at(meters: F64, length: F64 = 100.0) -> F64 { (2.0 * meters - length
 
 // The distance in each row of the verdict, with the default options. A row without one gives -1.
 fn distances_in(made: Scene, length: pipe.Length = 100, delay_ms: Int = 0) -> List<F64> {
-  plastic =
-    Pipe.of([Segment { material: "PE", length, speed: 350 }]) else panic("the pipe is valid")
-  filter = Filter { low_hz: 10, high_hz: 3000 }
-  result = survey.run(plastic, made.recordings(), filter, 70, delay: delay_ms * 1_000_000)
+  plastic = pipe_of([Segment { material: "PE", length, speed: 350 }])
+  result = survey.run(plastic, made.recordings(), default_filter, 70, delay: delay_ms * millisecond)
   result.verdict.findings().map(finding => {
     if finding.place is :in_pipe(spot) { F64(spot.distance) } else { -1.0 }
   })
@@ -504,9 +502,8 @@ test "a drift between the clocks neither splits leaks, nor merges them, nor move
 
 // The rows for 120 m of iron, which sound crosses in 100 ms.
 fn rows_in_iron(heard: recordings.Recordings) -> List<verdict.Finding> {
-  iron = Pipe.of([Segment { material: "iron", length: 120, speed: 1200 }])
-    else panic("the pipe is valid")
-  survey.run(iron, heard, Filter { low_hz: 10, high_hz: 3000 }, 70).verdict.findings()
+  iron = pipe_of([Segment { material: "iron", length: 120, speed: 1200 }])
+  survey.run(iron, heard, default_filter, 70).verdict.findings()
 }
 
 // Stretches, speeds' percentages and the places that are refused are all proved to hold if this
@@ -603,13 +600,8 @@ test "a lone leak's margin of error isn't widened for its own ripples" {
   expect rows_in_iron(made.recordings()) is [row] and row.peak.margin < row.peak.spread / 5
 }
 
-// 60 m of iron and 40 m of PVC, whose speeds are from tables.
-fn pipe_from_tables() -> Pipe {
-  Pipe.of([
-    Segment { material: "iron", length: 60, speed: 1200, tolerance: 5 },
-    Segment { material: "PVC", length: 40, speed: 400, tolerance: 15 },
-  ]) else panic("the pipe is valid")
-}
+// Its speeds are from tables.
+fn pipe_from_tables() -> Pipe { mixed_pipe(iron_tolerance: 5, plastic_tolerance: 15) }
 
 // Draws true speeds for the iron and the PVC, each at one end of its tolerance or anywhere in it.
 fn draw_speeds(edit made: Scene) -> (F64, F64) {
@@ -621,7 +613,7 @@ fn draw_speeds(edit made: Scene) -> (F64, F64) {
 fn maybe_add_link(edit made: Scene) -> pipe.Nanoseconds {
   delay_ms = if each(false, true) { made.rng.between(-800, 800) } else { 0 }
   made.hold_back(delay_ms)
-  delay_ms * 1_000_000
+  delay_ms * millisecond
 }
 
 test "a leak is within its stretch, whatever the true speeds and the delay" {
@@ -634,8 +626,7 @@ test "a leak is within its stretch, whatever the true speeds and the delay" {
   delay = maybe_add_link(edit made)
 
   given = pipe_from_tables()
-  filter = Filter { low_hz: 10, high_hz: 3000 }
-  result = survey.run(given, made.recordings(), filter, 70, delay: delay)
+  result = survey.run(given, made.recordings(), default_filter, 70, delay: delay)
   :single(finding) = result.verdict else panic("one leak is one peak")
   expect finding.place is :in_pipe(_)
   ends = stretch.around(given, finding.peak.shift, finding.peak.margin)
@@ -649,8 +640,7 @@ test "a hydrant has no position, and its percentage covers the true speed, whate
   made.add_rush(made.draw_rush(max_low_hz: 400.0, clarity: 16.0), shift_ms)
   delay = maybe_add_link(edit made)
 
-  filter = Filter { low_hz: 10, high_hz: 3000 }
-  result = survey.run(pipe_from_tables(), made.recordings(), filter, 70, measured: 1, delay)
+  result = survey.run(pipe_from_tables(), made.recordings(), default_filter, 70, measured: 1, delay)
   expect result.verdict is :single(finding) and finding.place is :at_sensor(_)
   expect result.measurement is some(:speed(figures, _))
     and (plastic / F64(figures.speed) - 1.0).abs() <= F64(figures.tolerance) / 100.0

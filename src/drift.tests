@@ -1,11 +1,9 @@
-import ./plan { Filter, Plan }
+import ./fixtures { spectra_of }
 import ./scene { Rush, Scene }
 
 // The drift that's found at a shift of 20 ms, in parts in a million.
 fn ppm_in(made: Scene) -> F64? {
-  filter = Filter { low_hz: 10, high_hz: 3000 }
-  spectra = Spectra(made.recordings(), Plan(made.first.size, scene.sample_rate, 0.15, filter))
-  find(spectra, shift: 0.020).shown.map(drift => 1e6 * drift)
+  find(spectra_of(made), shift: 0.020).shown.map(drift => 1e6 * drift)
 }
 
 test "a drift is measured, whichever clock is faster" {

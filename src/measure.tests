@@ -1,19 +1,11 @@
 import random
+import ./fixtures { iron, millisecond, mixed_pipe, peak, pipe_of }
 import ./true_pipe
 
-const millisecond = 1_000_000
-
-// Sound takes 50 ms through the iron and 100 ms through the plastic, at the given speeds.
-const iron = Segment { material: "iron", length: 60, speed: 1200 }
-const plastic = Segment { material: "PVC", length: 40, speed: 400, tolerance: 25 }
-
-fn peak(shift_ms: Int, margin_ms: Int = 0, clarity: peaks.Clarity = 10.0) -> Peak {
-  margin = margin_ms * millisecond
-  Peak { shift: shift_ms * millisecond, spread: millisecond, margin, strength: 0.5, clarity }
-}
+const plastic = Segment { ..fixtures.plastic, tolerance: 25 }
 
 fn measured(index: Size, found: [Peak]) -> Measurement? {
-  mixed = Pipe.of([iron, plastic]) else panic("the pipe is valid")
+  mixed = mixed_pipe(plastic_tolerance: plastic.tolerance)
   of(mixed, index, verdict.judge(mixed, found, 70))
 }
 
@@ -36,14 +28,20 @@ test "a peak with no shift as recorded gives no speed, though the delay puts it 
 }
 
 test "with no delay, a pipe that sound crosses in 0.1 ms can be measured" {
-  stub = Pipe.of([Segment { ..iron, length: 0.12 }]) else panic("the pipe is valid")
+  stub = pipe_of([Segment { ..iron, length: 0.12 }])
   found = verdict.judge(stub, [Peak { ..peak(0), shift: 100_000 }], 70)
   expect of(stub, 0, found) == :speed(Figures { segment: 0, speed: 1200, tolerance: 0 }, :second)
 }
 
 test "any other lone peak gives none, and nor does no peak" {
-  found: List<Peak> =
-    each([], [peak(150, clarity: 3.9)], [peak(0)], [peak(10)], [peak(125, 5)], [peak(190)])
+  found: List<Peak> = each(
+    [],
+    [peak(150, clarity: 3.9)],
+    [peak(0)],
+    [peak(10)],
+    [peak(125, margin_ms: 5)],
+    [peak(190)],
+  )
   expect measured(1, found) == :nothing_behind
 }
 
@@ -53,7 +51,7 @@ test "an ambiguous verdict isn't measured" {
 
 test "the percentage covers the margin of error and the other segments' tolerances" {
   // The plastic takes 80 to 100 ms, so its speed is from 400 to 500 m/s.
-  expect measured(1, [peak(140, 10)])
+  expect measured(1, [peak(140, margin_ms: 10)])
     == :speed(Figures { segment: 1, speed: 444, tolerance: 12.7 }, :second)
 
   // This iron takes at least 466.67 ms, so its speed is at most 1286 m/s.

@@ -1,16 +1,11 @@
-fn pipe_of(segments: [Segment]) -> Pipe { Pipe.of(segments) else panic("the pipe is valid") }
-
-// Sound takes 50 ms through the iron and 100 ms through the plastic.
-const iron = Segment { material: "iron", length: 60, speed: 1200 }
-const plastic = Segment { material: "PVC", length: 40, speed: 400 }
-const millisecond = 1_000_000
+import ./fixtures { iron, millisecond, mixed_pipe, pipe_of, plastic }
 
 test "in one material, no shift is the middle" {
   expect pipe_of([iron]).spot_for(0) == Spot { distance: 30, segment: 0, offset: 30 }
 }
 
 test "in mixed materials, travel time is worked out segment by segment" {
-  pipe = pipe_of([iron, plastic])
+  pipe = mixed_pipe()
   expect pipe.length() == 100
   expect pipe.crossing_time() == 150 * millisecond
 
@@ -20,12 +15,11 @@ test "in mixed materials, travel time is worked out segment by segment" {
 }
 
 test "a joint belongs to the segment before it" {
-  expect pipe_of([iron, plastic]).spot_for(-50 * millisecond)
-    == Spot { distance: 60, segment: 0, offset: 60 }
+  expect mixed_pipe().spot_for(-50 * millisecond) == Spot { distance: 60, segment: 0, offset: 60 }
 }
 
 test "the largest shifts are the two ends, and a larger one is nowhere" {
-  pipe = pipe_of([iron, plastic])
+  pipe = mixed_pipe()
   expect pipe.spot_for(-150 * millisecond)?.distance == 0
   expect pipe.spot_for(150 * millisecond)?.distance == 100
 

@@ -1,9 +1,9 @@
-import ./peaks { Peak, Strength }
-import ./pipe { Segment }
+import ./fixtures { mixed_pipe, peak }
 import ./plan { Filter }
 
-fn peak(shift_ms: Int, strength: Strength = 0.5, clarity: peaks.Clarity = 12.5) -> Peak {
-  Peak { shift: shift_ms * 1_000_000, spread: 1_000_000, margin: 0, strength, clarity }
+// Its clarity has a digit after the point, for the table to show.
+fn clear_peak(shift_ms: Int, strength: peaks.Strength = 0.5) -> Peak {
+  peak(shift_ms, strength, clarity: 12.5)
 }
 
 fn report_on(
@@ -12,10 +12,7 @@ fn report_on(
   tolerance: pipe.Tolerance = 0,
   measured: Size? = none,
 ) -> Text {
-  mixed = Pipe.of([
-    Segment { material: "iron", length: 60, speed: 1200 },
-    Segment { material, length: 40, speed: 400, tolerance },
-  ]) else panic("the pipe is valid")
+  mixed = mixed_pipe(plastic_tolerance: tolerance, plastic_name: material)
   filter = Filter { low_hz: 10, high_hz: 2000 }
   result = verdict.judge(mixed, found, 70)
   measurement = if measured is some(index) { measure.of(mixed, index, result) } else { none }
@@ -23,7 +20,7 @@ fn report_on(
 }
 
 test "a leak's report" {
-  expect report_on([peak(10)]) == """
+  expect report_on([clear_peak(10)]) == """
     LEAK at 72.0 m from the first sensor.
 
        Shift  Strength  Clarity  Distance from the first sensor
@@ -37,13 +34,13 @@ test "a leak's report" {
 
 test "an ambiguous report gives every peak, and a position for those that have one" {
   found = [
-    peak(-150),
-    peak(-100, 0.45),
-    peak(0),
-    peak(10),
+    clear_peak(-150),
+    clear_peak(-100, 0.45),
+    clear_peak(0),
+    clear_peak(10),
     peak(20, 0.4, 3.5),
-    peak(150),
-    peak(200),
+    clear_peak(150),
+    clear_peak(200),
   ]
   expect report_on(found).starts_with("""
     AMBIGUOUS: 7 separate peaks are about equally strong.
@@ -64,11 +61,11 @@ test "an ambiguous report gives every peak, and a position for those that have o
 test "a report with no location says why, and names no place" {
   (found, reason) = each(
     (peak(0, clarity: 3.9), "no steady peak"),
-    (peak(0), "the peak has no shift"),
-    (peak(200), "the peak's shift is too large"),
-    (Peak { ..peak(-140), margin: 10_000_000 }, "the peak is too broad"),
-    (peak(-150), "the sound comes from the first sensor's"),
-    (peak(150), "the sound comes from the second sensor's"),
+    (clear_peak(0), "the peak has no shift"),
+    (clear_peak(200), "the peak's shift is too large"),
+    (Peak { ..clear_peak(-140), margin: 10_000_000 }, "the peak is too broad"),
+    (clear_peak(-150), "the sound comes from the first sensor's"),
+    (clear_peak(150), "the sound comes from the second sensor's"),
   )
   report = report_on([found])
   expect report.starts_with("NO LOCATION: {reason}")
@@ -77,7 +74,7 @@ test "a report with no location says why, and names no place" {
 
 test "with a tolerance, a sound only may be from behind a sensor" {
   (shift_ms, sensor) = each((-140, "first"), (-150, "first"), (150, "second"), (165, "second"))
-  report = report_on([peak(shift_ms)], tolerance: 15)
+  report = report_on([clear_peak(shift_ms)], tolerance: 15)
   expect report.lines()[0]
     == "NO LOCATION: allowing for the speeds, the sound may come from behind the {sensor} sensor."
   expect report.lines()[4].ends_with("  none: it may be at or behind the {sensor} sensor")
@@ -97,18 +94,19 @@ test "a report has the warning just if it's a LEAK with a clarity under 7" {
 }
 
 test "only a position has a stretch, and only if some tolerance is above 0" {
-  found = [peak(-150), peak(0), peak(10), peak(20, 0.4, 3.5), peak(200)]
+  found = [clear_peak(-150), clear_peak(0), clear_peak(10), peak(20, 0.4, 3.5), clear_peak(200)]
   expect report_on(found, tolerance: 0.001).count("between") == 1
-  expect report_on([peak(10)], tolerance: 0.001).count("between 71.9 m and 72.1 m") == 2
+  expect report_on([clear_peak(10)], tolerance: 0.001).count("between 71.9 m and 72.1 m") == 2
   expect not report_on(found).contains("between")
 }
 
 test "a material's name can't add lines to the report" {
-  expect report_on([peak(10)], "a\nLEAK").lines().size == report_on([peak(10)]).lines().size
+  expect report_on([clear_peak(10)], "a\nLEAK").lines().size
+    == report_on([clear_peak(10)]).lines().size
 }
 
 test "a material's name can't add lines above a speed's table" {
-  expect report_on([peak(150)], "a\n\nLEAK", measured: 1).lines()[..3] == [
+  expect report_on([clear_peak(150)], "a\n\nLEAK", measured: 1).lines()[..3] == [
     "SPEED: 400 m/s in segment 2 (a\u{fffd}\u{fffd}LEAK), give or take 0.0%.",
     "This assumes a sound from behind the second sensor. Check that the peak goes when the hydrant is shut.",
     "",
@@ -116,13 +114,14 @@ test "a material's name can't add lines above a speed's table" {
 }
 
 test "a direction mark in a material's name is left out of a row, and replaced in a speed's line" {
-  lines = report_on([peak(10)], "P\u{200e}VC").lines()
+  lines = report_on([clear_peak(10)], "P\u{200e}VC").lines()
   expect lines[3].ends_with("into segment 2 (PVC)")
-  expect report_on([peak(150)], "P\u{200e}VC", measured: 1).contains("segment 2 (P\u{fffd}VC)")
+  expect report_on([clear_peak(150)], "P\u{200e}VC", measured: 1)
+    .contains("segment 2 (P\u{fffd}VC)")
 }
 
 test "a speed that may be from interference is withheld, with that reason" {
-  report = report_on([peak(0).allowing_for(150_000_000)], measured: 1)
+  report = report_on([clear_peak(0).allowing_for(150_000_000)], measured: 1)
   expect report.starts_with("NO SPEED: the peak has no shift as recorded, so it may be electrical")
 }
 

@@ -1,9 +1,6 @@
 import random
+import ./fixtures { millisecond, pipe_of }
 import ./true_pipe
-
-const millisecond = 1_000_000
-
-fn pipe_of(segments: [Segment]) -> Pipe { Pipe.of(segments) else panic("the pipe is valid") }
 
 // Sound takes 120 ms through this, at the given speed.
 fn iron(tolerance: pipe.Tolerance) -> Segment {

@@ -1,15 +1,9 @@
+import ./fixtures { millisecond, mixed_pipe, pipe_of }
 import ./pipe { Segment }
 import ./scene { Scene }
 import ./wav
 
-// 60 m of iron, which sound crosses in 50 ms, and then 40 m of plastic, which takes 100 ms.
-fn mixed_pipe() -> Pipe {
-  Pipe.of([
-    Segment { material: "iron", length: 60, speed: 1200 },
-    Segment { material: "PVC", length: 40, speed: 400 },
-  ]) else panic("the pipe is valid")
-}
-
+// The shift of a leak this far along the mixed pipe.
 fn shift_ms_at(meters: F64) -> F64 {
   to_first = if meters <= 60.0 { meters / 1.2 } else { 50.0 + (meters - 60.0) / 0.4 }
   to_first - (150.0 - to_first)
@@ -23,7 +17,7 @@ fn verdict_on(
   delay_ms: Int = 0,
 ) -> Verdict {
   filter = Filter { low_hz, high_hz }
-  run(mixed_pipe(), made.recordings(), filter, tie, delay: delay_ms * 1_000_000).verdict
+  run(mixed_pipe(), made.recordings(), filter, tie, delay: delay_ms * millisecond).verdict
 }
 
 fn is_near(finding: verdict.Finding, meters: F64, tolerance: F64 = 0.1) -> Bool {
@@ -365,7 +359,6 @@ test "odd recordings are refused or judged, and never cause a panic" (
 
   sound = wav.Sound { sample_rate: max(Int(rate), 1), channels }
   filter = Filter { low_hz: Int(low) + 1, high_hz: Int(low) + Int(width) + 2 }
-  short_pipe = Pipe.of([Segment { material: "", length: 0.001, speed: each(1, 100_000) }])
-    else panic("the pipe is valid")
+  short_pipe = pipe_of([Segment { material: "", length: 0.001, speed: each(1, 100_000) }])
   _ = run(short_pipe, Recordings.of([sound]), filter, 70) catch _ {}
 }

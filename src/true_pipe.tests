@@ -1,5 +1,6 @@
 // A slow model of what a pipe's tolerances allow. It's in floats, meters and seconds.
 import random
+import ./fixtures { pipe_of }
 import ./pipe { Meters, MetersPerSecond, Percent, Pipe, Segment }
 
 // A segment as it really is.
@@ -52,5 +53,5 @@ pub fn draw_pipe(edit rng: random.Rng) -> Pipe {
     })
   }
 
-  Pipe.of(segments) else panic("the pipe is valid")
+  pipe_of(segments)
 }

@@ -1,12 +1,9 @@
+import ./fixtures { peak, pipe_of }
 import ./pipe { Segment }
 
 // Sound crosses this in 100 ms, so each millisecond of shift is half a meter.
 fn iron_pipe() -> Pipe {
-  Pipe.of([Segment { material: "iron", length: 100, speed: 1000 }]) else panic("the pipe is valid")
-}
-
-fn peak(shift_ms: Int, strength: Strength = 0.5, clarity: Clarity = 10.0) -> Peak {
-  Peak { shift: shift_ms * 1_000_000, spread: 1_000_000, margin: 0, strength, clarity }
+  pipe_of([Segment { material: "iron", length: 100, speed: 1000 }])
 }
 
 fn Finding.summary(self) -> Text {
@@ -63,8 +60,7 @@ test "a shift whose margin reaches a sensor is nowhere" {
 
 // Sound crosses this in 80 to 133.333_333 ms.
 fn place_with_tolerance(shift: Nanoseconds, margin: peaks.Margin = 0) -> Place {
-  uncertain = Pipe.of([Segment { material: "iron", length: 100, speed: 1000, tolerance: 25 }])
-    else panic("the pipe is valid")
+  uncertain = pipe_of([Segment { material: "iron", length: 100, speed: 1000, tolerance: 25 }])
   place_of(uncertain, Peak { ..peak(0), shift, margin })
 }
 
