@@ -12,20 +12,23 @@ const speed = 350.0
 // The shift of a leak this far along the plastic pipe.
 fn shift_ms_at(meters: F64, length: F64 = 100.0) -> F64 { (2.0 * meters - length) / speed * 1000.0 }
 
-// The distance in each row of the verdict, with the default options. A row without one gives -1.
-fn distances_in(made: Scene, length: pipe.Length = 100, delay_ms: Int = 0) -> List<F64> {
+// The distance in each row of the verdict, with the default options, or none if it has no position.
+fn distances_in(made: Scene, length: pipe.Length = 100, delay_ms: Int = 0) -> List<F64?> {
   plastic = pipe_of([Segment { material: "PE", length, speed: 350 }])
   result = survey.run(plastic, made.recordings(), default_filter, 70, delay: delay_ms * millisecond)
   result.verdict.findings().map(finding => {
-    if finding.place is :in_pipe(spot) { F64(spot.distance) } else { -1.0 }
+    if finding.place is :in_pipe(spot) { F64(spot.distance) } else { none }
   })
 }
 
-fn are_near(found: [F64], leaks: [F64], tolerance: F64 = 1.0) -> Bool {
-  found.size == leaks.size
-    and List
-      .filled_by(leaks.size, row => found[row] - leaks[row])
-      .all(miss => miss.abs() <= tolerance)
+// Whether each row has a position, which is near its own leak.
+fn are_near(found: [F64?], leaks: [F64], tolerance: F64 = 1.0) -> Bool {
+  if found.size != leaks.size { return false }
+  for row, leak in leaks {
+    if not (found[row] is some(distance) and (distance - leak).abs() <= tolerance) { return false }
+  }
+
+  true
 }
 
 test "one leak is one leak, whatever its frequencies" {
@@ -159,7 +162,7 @@ test "a sound from outside the sensors never gets a position, however short the 
   // A shift can also be a little too large, as when the speed that's given is too high.
   crossings = made.rng.choice([-1.0, 1.0, -1.03, 1.03]) else panic("there's a choice")
   made.add_rush(rush, crossings * shift_ms_at(F64(length), F64(length)))
-  expect distances_in(made, length).all(distance => distance == -1.0)
+  expect distances_in(made, length).all(distance => distance is none)
 }
 
 test "a leak that's one peak's width inside a sensor gets a position" {
@@ -213,7 +216,7 @@ test "a passing noise neither hides a leak nor moves it" {
   meters = made.draw(10.0, 90.0)
   rush = made.draw_rush(max_low_hz: 400.0, clarity: 16.0)
   made.add_rush(rush, shift_ms_at(meters))
-  [before] = distances_in(made) else panic("the leak is found without the noise")
+  [some(before)] = distances_in(made) else panic("the leak is found without the noise")
 
   // A noise pulls the leak's peak most from just beside it. That peak is about this wide.
   width = speed / 2.0 / (rush.high_hz - rush.low_hz)
@@ -341,13 +344,13 @@ test "crosstalk never gets a position, whatever the sensors hear by themselves" 
   (both_ways, polarity) = (made.rng.chance(0.5), if made.rng.chance(0.5) { 1.0 } else { -1.0 })
   share = polarity * made.draw(0.01, 0.3)
   made.add_crosstalk(share, if both_ways { share } else { 0.0 })
-  expect distances_in(made).all(distance => distance == -1.0)
+  expect distances_in(made).all(distance => distance is none)
 }
 
 test "a signal that's in both channels at once is listed with no position, however broad its peak" {
   var made = Scene(seed: each(0..20), seconds: 8)
   made.add_rush(made.draw_rush(max_low_hz: 400.0, clarity: made.draw(6.0, 30.0)), shift_ms: 0.0)
-  expect distances_in(made) == [-1.0]
+  expect distances_in(made) is [none]
 }
 
 test "a hum is no location, whatever its waveform and drift" {
@@ -426,7 +429,7 @@ test "a hum never gets a position, however slightly it's clipped, and for howeve
     made.clip_share(made.draw(0.0005, 0.01))
   }
 
-  expect (distances_in(made) catch recordings.Problem(_) { [] }).all(distance => distance == -1.0)
+  expect (distances_in(made) catch recordings.Problem(_) { [] }).all(distance => distance is none)
 }
 
 test "a leak is found under a slightly clipped hum, or an unclipped one that's far louder" {
