@@ -1,4 +1,16 @@
 // Makes up what two sensors hear. It shares only the Fourier transform with the analysis.
+//
+// For a leak:
+// - `add_leak` is the plain one, for when its sound hardly matters. It's 100 Hz wide or more.
+// - `add_rush` is for one that's low or narrow, or whose edges matter. `draw_rush` draws one.
+//
+// For a hum:
+// - `add_tone` is one pure tone that never changes.
+// - `add_buzz` has equal harmonics and a smooth drift, and leaves nothing to chance. It suits
+//   clipping.
+// - `add_hum` is for one that wanders at random or throbs, or whose waveform matters.
+//
+// None can stand in for another in an existing test, since each gives other samples for a seed.
 import math { pi }
 import random
 import ./fourier { Complex }
@@ -17,7 +29,7 @@ pub fn Scene.new(seed: Int = 1, seconds: Int = 4, hiss: F64 = 1.0) -> Scene {
   Scene { first, second, rng }
 }
 
-// Adds a steady rush that reaches the first sensor `shift_ms` later than the second.
+// Adds steady, even noise that reaches the first sensor `shift_ms` later than the second.
 pub fn Scene.add_leak(
   edit self,
   shift_ms: F64,
