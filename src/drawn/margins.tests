@@ -5,7 +5,7 @@ import ../recordings
 import ../scene { Scene }
 import ../survey
 import ../verdict
-import ./helpers { add_truck, are_near, distances_in, shift_ms_at, speed }
+import ./helpers { add_truck, are_near, distances_in, shift_ms_at }
 
 // The rows for 120 m of iron, which sound crosses in 100 ms.
 fn rows_in_iron(heard: recordings.Recordings) -> List<verdict.Finding> {
