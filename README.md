@@ -1,32 +1,71 @@
 # leakfind
 
-Estimates where a pipe is leaking, from two sensors that were recorded at once, one on each side of
-the leak. It cross-correlates the recordings, and turns each peak's time shift into a distance from
-the first sensor, segment by segment.
+leakfind tells a water utility technician where to dig for a leak. You attach two sensors to the
+pipe, one on each side of the leak, and record both at once. The program finds how much later the
+leak's sound reached one sensor than the other. It turns that *shift* into a distance from the first
+sensor, allowing for each segment's own speed of sound. If several places fit, it lists them all.
 
-## Running it
+It's [proved](#whats-proved) that the place you're given fits the shift and your pipe. Finding the
+shift in the sound is [only tested](#whats-only-tested), on made-up recordings. Nothing has been
+tried on a real pipe, so read [the limits](#limits) before you dig.
 
-Build it with `stet release -o out/leakfind`. Then:
+## Getting ready
+
+Build the program with `stet release -o out/leakfind`. It takes a description of the pipe, and
+either a recording from each sensor or one stereo recording:
 
     leakfind PIPE.csv FIRST.wav SECOND.wav
     leakfind PIPE.csv STEREO.wav             # The first sensor is the left channel.
 
-The pipe has a row for each segment, in order from the first sensor, in meters and meters a second:
+The description has a row for each segment, in order from the first sensor. Lengths are in meters,
+and speeds are in meters a second. The last column says how far off each speed may be, since one
+from a table is seldom exact. You can leave that column out if yours are.
 
-    material,length_m,speed_m_s
-    cast iron,60,1200
-    PVC,40,400
-
-If a speed isn't exact, [give it a tolerance, or measure it](#when-the-speeds-come-from-tables).
-If a sensor is on a radio link, [give its delay](#when-a-sensor-is-on-a-radio-link).
+    $ cat examples/from_tables.csv
+    material,length_m,speed_m_s,tolerance_percent
+    cast iron,60,1200,5
+    PVC,40,400,15
 
 The recordings are uncompressed WAV files with the same sample rate and length. **They must begin at
 the same instant,** since a small offset looks just like a leak somewhere else. Keep both sensors
 on the pipe from start to end. Aim for 10 seconds or more, and for 30 in plastic or beside a road.
-On four cores, five minutes at 48 kHz takes about 7 seconds and 400 MB. With a passing noise, it
-takes 510 MB, and twice as long if no peak is clear.
+If a sensor is on a radio link, [give its delay](#when-a-sensor-is-on-a-radio-link).
 
-To try it, make up a recording of two leaks, at 30 m and 72 m:
+## Finding a leak
+
+The job is to locate the leak, measure a speed, and locate the leak again. If your speeds are exact,
+the first step is enough. These examples make up their recordings, for the pipe above. It leaks at
+10 m, and its PVC really carries sound at 440 m/s. Only the top of each report is shown.
+
+**1. Locate.** The position goes by the given speeds. The second line gives a *stretch* to dig in,
+which covers every place that the allowed speeds and the shift's margin of error could give.
+
+    $ python3 examples/make_recording.py examples/true_speeds.csv out/leak.wav 10
+    $ out/leakfind examples/from_tables.csv out/leak.wav
+    LEAK at 15.5 m from the first sensor.
+    Allowing for the speeds, it's between 6.5 m and 26.3 m.
+
+**2. Measure.** Leave the sensors where they are, open a hydrant behind either one, and record. Then
+give `--measure` the number of the segment whose speed you want, counting from 1.
+
+    $ python3 examples/make_recording.py examples/true_speeds.csv out/hydrant.wav 0
+    $ out/leakfind examples/from_tables.csv out/hydrant.wav --measure 2
+    SPEED: 440 m/s in segment 2 (PVC), give or take 3.1%.
+    This assumes a sound from behind the first sensor. Check that the peak goes when the hydrant is shut.
+
+**3. Locate again.** Copy both figures into the pipe's description. The first recording will do.
+
+    $ sed 's/400,15/440,3.1/' examples/from_tables.csv > out/measured.csv
+    $ out/leakfind out/measured.csv out/leak.wav
+    LEAK at 10.0 m from the first sensor.
+    Allowing for the speeds, it's between 7.2 m and 12.7 m.
+
+## Reading a report
+
+The program cross-correlates the recordings, which means that it slides one along the other. Each
+shift at which they're alike is a *peak*, and a peak's *margin of error* is how far noise, a
+neighboring sound or two recorders' clocks may have moved it. Here is a whole report, for two leaks
+at 30 m and 72 m on a pipe whose speeds are exact:
 
     $ python3 examples/make_recording.py examples/pipe.csv out/two.wav 30 72
     $ out/leakfind examples/pipe.csv out/two.wav
@@ -35,7 +74,7 @@ To try it, make up a recording of two leaks, at 30 m and 72 m:
 
          Shift  Strength  Clarity  Distance from the first sensor
     -100.00 ms     0.326     24.6  30.0 m, which is 30.0 m into segment 1 (cast iron)
-      10.00 ms     0.321     24.0  72.0 m, which is 12.0 m into segment 2 (PVC)
+      10.00 ms     0.321     23.9  72.0 m, which is 12.0 m into segment 2 (PVC)
 
     Pipe: 100.0 m in 2 segments, which sound crosses in 150.00 ms.
     Searched: 10.0 s of sound, 10 to 3000 Hz, shifts up to 1250 ms either way.
@@ -44,7 +83,8 @@ To try it, make up a recording of two leaks, at 30 m and 72 m:
   `--delay` added.
 - **Strength** runs from 0, for nothing in common, to about 1, for just the same sound.
 - **Clarity** is the peak's height over the noise, in the worst of three pieces of the recording. A
-  peak is *clear* at 4 or more. A leak never stops, so a passing noise doesn't count.
+  peak is *clear* at 4 or more. A leak never stops, so a passing noise doesn't count. A peak with a
+  clarity from 3 to 4 gets no position, but can make a result ambiguous.
 
 | Report | Exit code | When |
 |-|-|-|
@@ -54,6 +94,12 @@ To try it, make up a recording of two leaks, at 30 m and 72 m:
 | `NO SPEED` | 1 | With `--measure`, there's no such peak, or it may be interference, or the speed would be too uncertain. |
 | An error | 2 | A file or an option is wrong, or the report couldn't be written. |
 | `AMBIGUOUS` | 3 | Several separate peaks are about equally strong. |
+
+A sound from behind a sensor has a shift of the whole *crossing time*, which is how long sound takes
+from one sensor to the other. So a peak within 1% of that time gets no position, and one beyond that
+is too large for the pipe.
+
+## Choosing what's heard and listed
 
 You needn't know a leak's frequencies. The program listens to all of them, and to just the bands
 that carry a steady sound, both evened out and as loud as they were recorded. It reports whichever
@@ -65,13 +111,66 @@ be listed with quite different strengths, and strengths can't be compared betwee
 `--tie PERCENT` sets what "about equally strong" means, which is 70% of the strongest clear peak in
 the same way of listening by default. Lower it to look for a second, smaller leak.
 
+## More on tolerances and measuring
+
+A `tolerance_percent` is from 0 to 50, and an empty cell is 0. If there's no such column, any other
+heading that begins with "tol", in capitals or not, is refused as a misspelling. With no tolerance
+above 0, a report has no stretches.
+
+With any tolerance above 0, the Pipe line adds the shortest and longest crossing times. A recording
+must last eight times the longest. A shift from 99% of the shortest to 101% of the longest may be at
+or behind a sensor, and gets no position. So for a real leak near a sensor, move that sensor farther
+out, or measure the speeds.
+
+A measured speed's percentage comes from the other segments' tolerances and the margin of error. If
+it would be over 50, or the speed isn't from 1 to 100,000 m/s, there's `NO SPEED`. Put the sensors
+at that segment's two ends, and describe just that segment. Measuring works with no tolerances too,
+but only if the crossing time is within 1% of the given one.
+
+**The hydrant has to drown out the leak.** If the two are about equally strong, the result is
+`AMBIGUOUS`. If only a leak just inside a sensor is heard, it's taken for the hydrant, and the speed
+comes out too high. So check that the peak goes away or moves when the hydrant is shut.
+
+## When a sensor is on a radio link
+
+A link holds its sensor's sound back by a fixed time, which its maker gives. Pass that as
+`--delay MS` if it's the second sensor, and as a negative number if it's the first. It's from -1000
+to 1000, with up to two decimal places, and 0 is the same as none. A second `--delay` replaces the
+first, so with a link on each sensor, give their difference. Without the option, this leak at 30 m
+would be given as 6 m:
+
+    $ python3 examples/make_recording.py examples/pipe.csv out/radio.wav 30 --delay 40
+    $ out/leakfind examples/pipe.csv out/radio.wav --delay 40
+    LEAK at 30.0 m from the first sensor.
+
+         Shift  Strength  Clarity  Distance from the first sensor
+    -100.00 ms     0.481     37.6  30.0 m, which is 30.0 m into segment 1 (cast iron)
+
+    Pipe: 100.0 m in 2 segments, which sound crosses in 150.00 ms.
+    Searched: 10.0 s of sound, 10 to 3000 Hz, shifts up to 1250 ms either way.
+    Delay: allowed for 40.00 ms in the second sensor's sound.
+
+The delay is added to each peak's shift, and positions, stretches and speeds go by that. It's taken
+to be exact. The Searched line gives the shifts as recorded, and the Pipe line leaves the delay out.
+A recording must last eight times the sum of the longest crossing time and the delay's size.
+
+**Interference at the recorder** doesn't pass through the link, so its row shows the delay itself as
+its shift. Such a peak has no shift as recorded, and gives neither a position nor a speed. In place
+of a speed, the report says that it may be interference. Nor is there a position if the corrected
+shift is zero. So a link makes two spots where a real leak needs a sensor moved, which here are 70 m
+and 78 m. And if the delay is about the crossing time, a hydrant behind one of the sensors has no
+shift as recorded, so open one behind the other.
+
+## Limits
+
 **Electrical interference** reaches both channels at once, so a peak gets no position if its shift
 is no farther from zero than 0.1 ms, or than its margin of error. A real leak looks the same if its
 sound takes equally long to reach each sensor. Move one sensor, and record again.
 
 **Narrow leaks.** In 30 s or more, steady noise is a leak like any other if it's at least 15 Hz wide
-at half power, and as loud as the hiss or louder. Its peak is broad, though. Two such leaks can pull
-each other a few meters out of place in iron, or rarely beat against each other and get more rows.
+at half power, and as loud as the hiss or louder. Its peak is broad, though. **One that's only 15 Hz
+wide can get two rows** if its edges are sheer, as 8 of 140 did. Two narrow leaks can pull each
+other a few meters out of place in iron, or rarely beat against each other and get more rows.
 
 **Hums.** In 30 s or more, a hum with up to eight harmonics gives no location, even if its pitch
 wanders by about 0.2 Hz, or it swells and fades by 50%, or it's from two pumps at nearly the same
@@ -120,95 +219,27 @@ then the margin doesn't reach either. That goes for a leak and interference too.
 only just come apart is, rarely, a little outside its margins. A merged pair's peak is also taller
 than either's would be, so it can keep other leaks from being listed. Lower `--tie` to see those.
 
-A position is only as good as the speeds that you give. Two leaks with the same frequencies are each
-about half as clear as one would be, so a pair in plastic may need a longer recording. A sound whose
-frequencies travel at different speeds may get several rows.
+**Other limits.** A position is only as good as the speeds that you give. Two leaks with the same
+frequencies are each about half as clear as one would be, so a pair in plastic may need a longer
+recording. A sound whose frequencies travel at different speeds may get several rows.
 
-## When the speeds come from tables
+**Mistakes in the input.** Damage that leaves a file well formed, such as changed samples or a
+mistyped speed, isn't noticed. Nor is a tolerance column whose heading doesn't begin with "tol":
+every tolerance is then 0. A row that begins with `#` is still a segment, and ditto marks (`"`) in
+two rows merge them into one, so check the length in the Pipe line. A copy of one sensor's recording
+is refused only if it lines up with the original. With 25 ms trimmed from opposite ends, the two are
+a `LEAK`.
 
-Add the column `tolerance_percent`, from 0 to 50, to say how far off each speed may be. An empty
-cell is 0. If there's no such column, any other heading that begins with "tol", in capitals or not,
-is refused as a misspelling. Here's the whole job, on a made-up pipe that leaks at 10 m, and whose
-PVC really carries sound at 440 m/s. Only the top of each report is shown.
-
-**1. Locate.** A position still goes by the given speeds, and gains a *stretch*. That covers every
-place that the allowed speeds and the peak's margin of error could give.
-
-    $ cat examples/from_tables.csv
-    material,length_m,speed_m_s,tolerance_percent
-    cast iron,60,1200,5
-    PVC,40,400,15
-    $ python3 examples/make_recording.py examples/true_speeds.csv out/leak.wav 10
-    $ out/leakfind examples/from_tables.csv out/leak.wav
-    LEAK at 15.5 m from the first sensor.
-    Allowing for the speeds, it's between 6.5 m and 26.3 m.
-
-**2. Measure.** Leave the sensors where they are, open a hydrant behind either one, and record. Then
-give `--measure` the number of the segment whose speed you want, counting from 1.
-
-    $ python3 examples/make_recording.py examples/true_speeds.csv out/hydrant.wav 0
-    $ out/leakfind examples/from_tables.csv out/hydrant.wav --measure 2
-    SPEED: 440 m/s in segment 2 (PVC), give or take 3.1%.
-    This assumes a sound from behind the first sensor. Check that the peak goes when the hydrant is shut.
-
-**3. Locate again.** Copy both figures into the pipe's description. The first recording will do.
-
-    $ sed 's/400,15/440,3.1/' examples/from_tables.csv > out/measured.csv
-    $ out/leakfind out/measured.csv out/leak.wav
-    LEAK at 10.0 m from the first sensor.
-    Allowing for the speeds, it's between 7.2 m and 12.7 m.
-
-With any tolerance above 0, the Pipe line adds the shortest and longest crossing times. A recording
-must last eight times the longest. A shift from 99% of the shortest to 101% of the longest may be at
-or behind a sensor, and gets no position. So for a real leak near a sensor, move that sensor farther
-out, or measure the speeds.
-
-A measured speed's percentage comes from the other segments' tolerances and the margin of error. If
-it would be over 50, or the speed isn't from 1 to 100,000 m/s, there's `NO SPEED`. Put the sensors
-at that segment's two ends, and describe just that segment. Measuring works with no tolerances too,
-but only if the crossing time is within 1% of the given one.
-
-**The hydrant has to drown out the leak.** If the two are about equally strong, the result is
-`AMBIGUOUS`. If only a leak just inside a sensor is heard, it's taken for the hydrant, and the speed
-comes out too high. So check that the peak goes away or moves when the hydrant is shut.
-
-## When a sensor is on a radio link
-
-A link holds its sensor's sound back by a fixed time, which its maker gives. Pass that as
-`--delay MS` if it's the second sensor, and as a negative number if it's the first. It's from -1000
-to 1000, with up to two decimal places, and 0 is the same as none. A second `--delay` replaces the
-first, so with a link on each sensor, give their difference. Without the option, this leak at 30 m
-would be given as 6 m:
-
-    $ python3 examples/make_recording.py examples/pipe.csv out/radio.wav 30 --delay 40
-    $ out/leakfind examples/pipe.csv out/radio.wav --delay 40
-    LEAK at 30.0 m from the first sensor.
-
-         Shift  Strength  Clarity  Distance from the first sensor
-    -100.00 ms     0.481     37.6  30.0 m, which is 30.0 m into segment 1 (cast iron)
-
-    Pipe: 100.0 m in 2 segments, which sound crosses in 150.00 ms.
-    Searched: 10.0 s of sound, 10 to 3000 Hz, shifts up to 1250 ms either way.
-    Delay: allowed for 40.00 ms in the second sensor's sound.
-
-The delay is added to each peak's shift, and positions, stretches and speeds go by that. It's taken
-to be exact. The Searched line gives the shifts as recorded. A recording must last eight times the
-sum of the longest crossing time and the delay's size.
-
-**Interference at the recorder** doesn't pass through the link, so its row shows the delay itself as
-its shift. Such a peak has no shift as recorded, and gives neither a position nor a speed. Nor is
-there a position if the corrected shift is zero. So a link makes two spots where a real leak needs a
-sensor moved, which here are 70 m and 78 m. And if the delay is about the crossing time, a hydrant
-behind one of the sensors has no shift as recorded, so open one behind the other.
+**Time and memory.** On four cores, five minutes at 48 kHz takes about 7 seconds and 400 MB. With a
+passing noise, it takes 510 MB, and twice as long if no peak is clear.
 
 ## What's proved
 
 The proofs cover what's done with the peaks once they're found. **Finding them is only tested,** so
-nothing here proves that a leak makes a peak, or that a peak is a leak. The same goes for a peak's
-*margin of error*, which is the program's estimate of how far noise, a neighboring sound or two
-recorders' clocks may have moved its shift.
+nothing here proves that a leak makes a peak, or that a peak is a leak. The same goes for the size
+of a peak's margin of error.
 
-**Positions,** for any pipe:
+**Positions.** These hold for any pipe:
 - A position is the place that causes its peak's shift, going by each segment's own length and
   speed. That's to the millimeter, with each segment's travel time rounded to the nanosecond. It's
   never outside the sensors.
@@ -221,15 +252,15 @@ recorders' clocks may have moved its shift.
 - Any other listed peak gets the right reason: too faint, at the first sensor, at the second, too
   large, too broad to be sure that it's between the sensors, or no shift.
 
-**The delay:**
+**The delay.** These hold for any `--delay`:
 - Each row is a peak that was found, with `--delay` added to its shift once. Nothing else is
   changed, except that its margin of error may grow. That holds even when a passing noise is cut out
   or a drift is undone. Positions, stretches and speeds go by that shift.
 - With a delay, a peak that has no shift as recorded gives no speed.
 
-**Tolerances and speeds,** if each segment's true speed is within its tolerance, and the true shift
-is within the peak's margin of error. True travel times are taken to the nanosecond, and a leak's
-place to the millimeter.
+**Tolerances and speeds.** These hold if each segment's true speed is within its tolerance, and the
+true shift is within the peak's margin of error. True travel times are taken to the nanosecond, and
+a leak's place to the millimeter.
 - The leak is within its stretch, whose ends are whole tenths of a meter. That the stretch is no
   wider than it need be is only tested.
 - A sound from behind a sensor gets no position.
@@ -256,7 +287,7 @@ It's only tested which peaks are steady, that all of those go on to be picked fr
 peak is, which decides what it overlaps. So is choosing which result to report when a passing noise
 is cut out or the clocks differ.
 
-**The report:**
+**The report.** It says what was worked out:
 - All that a successful run prints is the report on the pipe and the recordings that it read.
 - The exit code is 0 just when that begins with `LEAK at` or `SPEED`, 1 with `NO LOCATION` or
   `NO SPEED`, and 3 with `AMBIGUOUS`. The headline is the right one for the rows, or for the
@@ -270,7 +301,7 @@ is cut out or the clocks differ.
 - With a delay, the last line is the Delay line, and names the right sensor. With none, there's no
   such last line. Writing the delay's size to two places is only tested.
 
-**Damaged and mismatched input:**
+**Damaged and mismatched input.** It's refused by these rules:
 - A WAV file is accepted only if its chunks are whole up to the end of the samples, its format is a
   known one whose numbers agree, and its samples are whole frames of finite numbers. No file makes
   the reader crash.
@@ -286,29 +317,26 @@ is cut out or the clocks differ.
   tolerance.
 - If a file can't be read or is refused, no report is printed, and a message goes to standard error.
 
-Damage that leaves a file well formed, such as changed samples or a mistyped speed, isn't noticed.
-Nor is a tolerance column whose heading doesn't begin with "tol": every tolerance is then 0. A row
-that begins with `#` is still a segment, and ditto marks (`"`) in two rows merge them into one, so
-check the length in the Pipe line. A copy of one sensor's recording is refused only if it lines up
-with the original. With 25 ms trimmed from opposite ends, the two are a `LEAK`.
-
 ## What's only tested
 
-- Opening the files in their order, decoding the samples, reading the CSV's cells, refusing a
-  misspelled tolerance heading, telling that a recording is clipped, is a clipped hum, or is a
-  louder, quieter or inverted copy of the other, and refusing those that are too short. So is going
-  by the longest crossing time and the delay's size, for that and for the search.
-- All of the signal processing: cutting out a passing noise, undoing a drift between the clocks,
-  filtering, telling a hum from a narrow leak, weighting the bands, finding the peaks, telling them
-  from ripples and from sounds that come and go, and measuring their shift, width, margin of error,
-  strength and clarity. So it's tested, and not proved, that one leak makes one peak and that noise
-  and hums make none, and that the margin covers a neighbor and two clocks. So are the limits on
-  narrow leaks, hums, passing noise and clocks.
-- Putting the table in the report.
-- The order of the rows, the report's other figures, and the wording of the messages.
+**All of the signal processing is only tested.** That covers cutting out a passing noise, undoing a
+drift between the clocks, filtering, telling a hum from a narrow leak, and weighting the bands. It
+covers finding the peaks, telling them from ripples and from sounds that come and go, and measuring
+their shift, width, margin of error, strength and clarity. So it's tested, and not proved, that one
+leak makes one peak, that noise and hums make none, and that the margin covers a neighbor and two
+clocks. So are the limits on narrow leaks, hums, passing noise and clocks.
+
+**Much of reading the input is only tested.** That covers opening the files in their order, decoding
+the samples, reading the CSV's cells, and refusing a misspelled tolerance heading. It covers telling
+that a recording is clipped, is a clipped hum, or is a louder, quieter or inverted copy of the
+other, and refusing those that are too short. It's also only tested that the least length and the
+search go by the longest crossing time and the delay's size.
+
+**Some of the report is only tested.** That covers putting the table in it, the order of the rows,
+its other figures, and the wording of the messages.
 
 The tests use made-up recordings of faint, loud, narrow and neighboring leaks, hiss, echoes, steady
 and unsteady hums, knocks, trucks, crosstalk, clipping, drifting clocks, radio links and wrong
 speeds, many of them drawn at random. Stretches and measured speeds are compared with a slow model.
-Nothing has been tried on a real pipe. The ranges of lengths, speeds, tolerances and delays are
-checked at run time, as are indexes and overflow outside the WAV reader.
+The examples on this page are run as they're shown. The ranges of lengths, speeds, tolerances and
+delays are checked at run time, as are indexes and overflow outside the WAV reader.
