@@ -4,8 +4,8 @@
 // 3. `Raw.leveled` silences pure tones (tones.stet) and that hum (hum.stet), and levels each band.
 //
 // Tones are silenced in two ways, since each misses some:
-// - tones.stet goes by single bins, in one piece. It misses a tone that's too faint to show in one
-//   piece, and the skirt of one that wanders or throbs.
+// - tones.stet goes by single bins. It misses the faint skirt around a tone that's very loud, or
+//   that wanders or throbs.
 // - hum.stet goes by cells of 1 Hz, which it compares with those around them. It misses tones that
 //   are under about 3 Hz apart, since those raise each other's whole neighborhood.
 import math
